@@ -1,0 +1,96 @@
+// Reads fixes.txt, in which a batch says what it corrects.
+import ./numbers { FrameNumber, Range, parse_number, parse_range }
+
+pub const file_name = "fixes.txt"
+
+pub type Side = before | after
+
+// `frames` and `frame` are numbers of the edition, and `pictures` are those of the batch's files.
+pub type Change =
+  | replace(frames: Range, pictures: Range)
+  | insert(pictures: Range, side: Side, frame: FrameNumber)
+  | remove(frames: Range)
+
+pub data Fix { line_number: Int, change: Change }
+
+pub data Fixes {
+  edition: Text,     // the delivery that completed the edition that these were made for
+  numbered: Range?,  // how the sender's copy of that edition was numbered
+  list: List<Fix>,
+}
+
+pub table Problem | message: Str {
+  unknown_line    | "expected a line such as 'replace 101-110 with 1-10', 'insert 1-10 after 100' or 'remove 101-110'"
+  bad_range       | "expected a frame number of up to 18 digits, or a rising range such as 101-110"
+  unequal_counts  | "a replacement needs one picture for each frame, so insert or remove the difference"
+  no_edition      | "has to begin by naming the edition that it was made for, as in 'edition original'"
+  misplaced       | "'edition' and 'numbered' may each come once, before the corrections"
+  no_corrections  | "lists no corrections"
+}
+
+pub data BadFixes { line_number: Int?, problem: Problem }
+
+pub fn parse(text: Str) -> Fixes {
+  var fixes: Fixes? = none
+  for index, line in text.lines() {
+    if line.is_blank() or line.trim().starts_with("#") { continue }
+
+    line_number = index + 1
+    {
+      if edit fixes is some(begun) { begun.add(line_number, line) } else { fixes = begin(line) }
+    } catch problem {
+      fail BadFixes { line_number, problem }
+    }
+  }
+
+  parsed = fixes else fail BadFixes { line_number: none, problem: :no_edition }
+  if parsed.list.is_empty() {
+    fail BadFixes { line_number: none, problem: :no_corrections }
+  }
+
+  parsed
+}
+
+// The name is the rest of the line, since a folder's name may have spaces in it.
+fn begin(line: Str) -> Fixes {
+  ["edition", _, ..] = line.words().list() else fail Problem.no_edition
+  Fixes { edition: line.trim().trim_prefix("edition").trim(), numbered: none, list: [] }
+}
+
+fn Fixes.add(edit self, line_number: Int, line: Str) {
+  words = line.words().list()
+  match words {
+    ["numbered", range] if @numbered is none and @list.is_empty() => @numbered = range_of(range)
+    ["numbered", _] | ["edition", ..] => fail Problem.misplaced
+    else => @list.push(Fix { line_number, change: parse_change(words) })
+  }
+}
+
+fn parse_change(words: [Str]) -> Change {
+  match words {
+    ["replace", old_range, "with", new_range] => {
+      (frames, pictures) = (range_of(old_range), range_of(new_range))
+      if frames.count() != pictures.count() { fail Problem.unequal_counts }
+      :replace(frames, pictures)
+    }
+    ["insert", pictures, side, frame] => :insert(
+      range_of(pictures),
+      Side.from_name(side) else fail Problem.unknown_line,
+      parse_number(frame) else fail Problem.unknown_line,
+    )
+    ["remove", frames] => :remove(range_of(frames))
+    else => fail Problem.unknown_line
+  }
+}
+
+fn range_of(word: Str) -> Range { parse_range(word) else fail Problem.bad_range }
+
+pub Change is Shown {
+  fn text(self) -> LogLine {
+    match self {
+      :replace(frames, pictures) => "replace {frames} with {pictures}"
+      :insert(pictures, side, frame) => "insert {pictures} {side} {frame}"
+      :remove(frames) => "remove {frames}"
+    }
+  }
+}

@@ -1,0 +1,62 @@
+fn range(first: FrameNumber, last: FrameNumber) -> Range { Range { first, last } }
+
+test "reads each kind of line" {
+  text = """
+    # From the lab
+    edition  March regrade #2
+    numbered 1-500
+
+    replace 0010-0012 with 1-3
+      insert 4 before 1
+    insert 5-6 after 500
+    remove 7
+    """
+  expect parse(text) == Fixes {
+    edition: "March regrade #2",
+    numbered: range(1, 500),
+    list: [
+      Fix { line_number: 5, change: :replace(range(10, 12), range(1, 3)) },
+      Fix { line_number: 6, change: :insert(range(4, 4), :before, 1) },
+      Fix { line_number: 7, change: :insert(range(5, 6), :after, 500) },
+      Fix { line_number: 8, change: :remove(range(7, 7)) },
+    ],
+  }
+}
+
+test "reads a file that was written on Windows" {
+  expect parse("\u{feff}edition a\r\nremove 7\r\n") == parse("edition a\nremove 7")
+}
+
+test "refuses a bad line, and says which" {
+  (line, problem) = each(
+    ("replace 1-3 with 1-2", Problem.unequal_counts),
+    ("replace 1-3", Problem.unknown_line),
+    ("remove 3-1", Problem.bad_range),
+    ("remove 1 - 3", Problem.unknown_line),
+    ("insert 1 at 3", Problem.unknown_line),
+    ("insert 1 after 3-4", Problem.unknown_line),
+    ("numbered 1-9", Problem.misplaced),
+    ("edition b", Problem.misplaced),
+  )
+  expect parse("edition a\nremove 1\n{line}\n") fails BadFixes { line_number: 3, problem }
+}
+
+test "never guesses the edition" {
+  expect parse(each("remove 1", "edition", "editions a")) fails BadFixes {
+    line_number: 1,
+    problem: :no_edition,
+  }
+
+  expect parse("") fails BadFixes { line_number: none, problem: :no_edition }
+}
+
+expect parse("edition a\n") fails BadFixes { line_number: none, problem: :no_corrections }
+
+test "a correction reads back as it's printed" (change: Change) {
+  text = "edition a\n{change}"
+  if change is :replace(frames, pictures) and frames.count() != pictures.count() {
+    expect parse(text) fails BadFixes { line_number: 2, problem: :unequal_counts }
+  } else {
+    expect parse(text).list == [Fix { line_number: 2, change }]
+  }
+}
