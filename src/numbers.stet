@@ -18,9 +18,11 @@ pub fn parse_range(text: Str) -> Range? {
   if first <= last { Range { first, last } } else { none }
 }
 
-pub fn Range.count(self) -> Int { @last - @first + 1 }
+pub fn range_from(first: FrameNumber, count: Int) -> Range {
+  Range { first, last: first + count - 1 }
+}
 
-pub fn Range.contains(self, other: Range) -> Bool { @first <= other.first and other.last <= @last }
+pub fn Range.count(self) -> Int { @last - @first + 1 }
 
 pub Range is Shown {
   fn text(self) -> LogLine {

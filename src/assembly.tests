@@ -1,0 +1,79 @@
+import ./helpers { Batch, assemble, delivery_of }
+
+// Writes each segment as FRAMES=DELIVERY:PICTURES, with a ? if it's missing.
+fn outline(assembly: Assembly) -> Text {
+  assembly.segments()
+    .map(segment => {
+      name = assembly.deliveries[assembly.delivery_of(segment.step)].name
+      "{segment.frames}={name}:{segment.pictures}{if segment.is_missing { "?" } else { "" }}"
+    })
+    .join(" ")
+}
+
+const scan: List<Int> = [11, 12, 13, 14, 15]
+
+fn with_one(text: Str) -> Assembly {
+  assemble(scan, [Batch { name: "a", pictures: [1, 2], text }])
+}
+
+test "a batch's lines don't shift each other" {
+  expect outline(with_one("edition scan\nremove 11\ninsert 1 after 12\nreplace 14 with 2"))
+    == "11=scan:12 12=a:1 13=scan:13 14=a:2 15=scan:15"
+}
+
+test "the same numbers name other frames in another edition" {
+  (edition, expected) = each(
+    ("edition original", "11=b:7 12-13=scan:14-15"),
+    ("edition a", "11-12=scan:13-14 13=b:7"),
+    ("edition a\nnumbered 12-14", "11=scan:13 12=b:7 13=scan:15"),
+  )
+  cut = Batch { name: "a", text: "edition original\nremove 11-12" }
+  fix = Batch { name: "b", pictures: [7], text: "{edition}\nreplace 13 with 7" }
+  expect outline(assemble(scan, [cut, fix])) == expected
+}
+
+test "a gap in the original keeps its number until it's repaired" {
+  expect outline(assemble([1, 3], [])) == "1=scan:1 2=scan:2? 3=scan:3"
+  repair = Batch { name: "a", pictures: [9], text: "edition scan\nreplace 2 with 9" }
+  expect outline(assemble([1, 3], [repair])) == "1=scan:1 2=a:9 3=scan:3"
+}
+
+test "the older picture doesn't stand in for a missing replacement" {
+  expect outline(with_one("edition scan\nreplace 13-15 with 1-3"))
+    == "11-12=scan:11-12 13-14=a:1-2 15=a:3?"
+}
+
+test "a declared range shows the frames that are missing from the ends" {
+  expect outline(Assembly(delivery_of("scan", [2]), Range { first: 1, last: 4 }))
+    == "1=scan:1? 2=scan:2 3-4=scan:3-4?"
+}
+
+test "a huge gap is one segment" {
+  expect outline(assemble([0, max_frame_number], [])).contains("1-999999999999999998?")
+}
+
+test "refuses a frame that the edition doesn't have" {
+  line = each(
+    "remove 10-11",
+    "remove 15-16",
+    "replace 16 with 1",
+    "insert 1 after 10",
+    "insert 1 before 16",
+  )
+  expect with_one("edition scan\n{line}") fails Refusal.outside_edition(2, 11, 5)
+}
+
+test "refuses an edition that it can't be sure of" {
+  expect with_one("edition a\nremove 11") fails Refusal.unknown_edition("a")
+  expect with_one("edition scan\nnumbered 1-6\nremove 1") fails Refusal.wrong_length(_, 5)
+  expect assemble(scan, [
+    Batch { name: each("scan", "original"), text: "edition scan\nremove 11" },
+  ]) fails Refusal.name_taken
+}
+
+test "refuses a reel that it couldn't number" {
+  expect assemble([], []) fails Refusal.no_pictures
+  expect with_one(
+    "edition scan\ninsert 0-{max_frame_number} after 11"
+  ) fails Refusal.too_many_frames(2)
+}
