@@ -47,6 +47,16 @@ pub fn Timeline.length(self, edition: Step) -> Int {
 // Returns the frames of the latest edition, in order.
 pub fn Timeline.reel(self) -> List<Run> { @runs.filter(run => run.is_in(@latest)) }
 
+// Returns the runs from one position to another, with those of other editions that lie among them.
+// A position may be one past either end of the edition, to take in all that lies out there.
+pub fn Timeline.runs_across(self, edition: Step, first: Int, last: Int) -> [Run] {
+  require -1 <= first <= last
+
+  from = if first < 0 { 0 } else { locate(@runs, edition, first).0 }
+  (to, _) = locate(@runs, edition, last)
+  @runs[from..min(to + 1, @runs.size)]
+}
+
 // Gives the stretch new pictures. Frames that have since been removed stay removed.
 pub fn Timeline.replace(edit self, stretch: Stretch, first_picture: Int) {
   (from, to) = isolate(edit @runs, stretch)

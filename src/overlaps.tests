@@ -1,0 +1,66 @@
+import ./helpers { Batch, assemble }
+
+// Each line is a batch of its own, made for the original, so line n is step n.
+fn for_original(lines: [Str]) -> Assembly {
+  var batches = List<Batch>()
+  for index, line in lines {
+    batches.push(Batch { name: "batch{index}", text: "edition original\n{line}" })
+  }
+
+  assemble([1, 9], batches)
+}
+
+fn overlap(step: Step, others: [Step]) -> List<Overlap> { [Overlap { step, others }] }
+
+test "several corrections may supersede one between them" {
+  expect superseded(for_original(["replace 2-5 with 1-4", "remove 1-3", "replace 4-6 with 1-3"]))
+    == overlap(1, [2, 3])
+}
+
+test "a correction that keeps one frame isn't superseded" {
+  expect superseded(for_original(["replace 2-5 with 1-4", "remove 1-4"])) == []
+  expect superseded(for_original(["remove 2-5", "remove 1-4"])) == []
+}
+
+test "a removal supersedes a replacement, whichever came first" {
+  expect superseded(for_original(["replace 2 with 1", "remove 2"])) == overlap(1, [2])
+  expect superseded(for_original(["remove 2", "replace 2 with 1"])) == overlap(2, [1])
+}
+
+test "a removal is superseded by a later one that covers it" {
+  expect superseded(for_original(["remove 2-3", "remove 2-4"])) == overlap(1, [2])
+}
+
+test "an insertion is superseded once none of its pictures is left" {
+  first = Batch { name: "a", text: "edition original\ninsert 1-2 after 1" }
+  second = Batch { name: "b", text: "edition a\nremove 2\nreplace 3 with 1" }
+  expect superseded(assemble([1, 9], [first, second])) == overlap(1, [2, 3])
+}
+
+test "finds the cuts that neither sender saw" {
+  (first, second) = each(
+    ("insert 1 after 4", "insert 1 before 5"),
+    ("insert 1 before 1", "insert 1 before 1"),
+    ("insert 1 after 9", "insert 1 after 9"),
+    ("insert 1 after 4", "remove 3-6"),
+    ("insert 1 after 4", "remove 5-6"),
+    ("insert 1 after 4", "replace 4-5 with 1-2"),
+    ("remove 3-6", "insert 1 after 4"),
+    ("remove 3-6", "replace 6-7 with 1-2"),
+  )
+  expect crossed(for_original([first, second])) == overlap(2, [1])
+}
+
+test "says nothing of corrections that keep apart, or that only replace" {
+  (first, second) = each(
+    ("insert 1 after 4", "insert 1 after 5"),
+    ("insert 1 after 4", "replace 5-6 with 1-2"),
+    ("remove 2-3", "remove 5-6"),
+    ("replace 3-6 with 1-4", "replace 4-5 with 1-2"),
+  )
+  expect crossed(for_original([first, second])) == []
+}
+
+test "says nothing of lines that came together" {
+  expect crossed(for_original(["remove 1", "remove 4-5\ninsert 1-3 after 4"])) == []
+}
