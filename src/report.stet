@@ -1,0 +1,87 @@
+// Writes the report on an assembly.
+import printf
+import unicode
+import ./assembly { Assembly, Segment }
+import ./overlaps
+import ./timeline { Step }
+
+pub fn write(assembly: Assembly, segments: [Segment]) -> Text {
+  [
+    sources(assembly, segments),
+    section("Superseded", superseded(assembly)),
+    section("Missing", missing(assembly, segments)),
+    section("Check", crossed(assembly)),
+    count(assembly),
+  ]
+    .filter(part => not part.is_empty())
+    .join("\n")
+}
+
+// Names come from other people's deliveries, so they mustn't be able to forge a line.
+fn section(title: Str, lines: [Text]) -> Text {
+  if lines.is_empty() { return "" }
+  "{title}:\n" + lines.map(line => "  {printf.replace_control_chars(line)}\n").join("")
+}
+
+fn sources(assembly: Assembly, segments: [Segment]) -> Text {
+  var rows: List<List<Text>> = [["FRAMES", "SUPPLIED BY", "PICTURES"]]
+  for segment in segments {
+    var row: List<Text> = [
+      "{segment.frames}",
+      name_of(assembly, segment.step),
+      "{segment.pictures}",
+    ]
+    if segment.is_missing { row.push("MISSING") }
+    rows.push(row)
+  }
+
+  unicode.format_table(rows, [])
+}
+
+fn name_of(assembly: Assembly, step: Step) -> Text {
+  name = assembly.deliveries[assembly.delivery_of(step)].name
+  if step == 0 { name } else { "{name} line {assembly.correction(step).fix.line_number}" }
+}
+
+fn names_of(assembly: Assembly, steps: [Step]) -> Text {
+  steps.map(step => name_of(assembly, step)).join(", ")
+}
+
+fn describe(assembly: Assembly, step: Step) -> Text {
+  "{name_of(assembly, step)} ({assembly.correction(step).fix.change})"
+}
+
+fn superseded(assembly: Assembly) -> List<Text> {
+  var lines = List<Text>(), counts = Map<Size, Int>()
+  for overlap in overlaps.superseded(assembly) {
+    lines.push("{describe(assembly, overlap.step)}, by {names_of(assembly, overlap.others)}")
+    counts.increment(assembly.delivery_of(overlap.step))
+  }
+
+  for batch, superseded_count in counts {
+    if superseded_count == assembly.editions[batch] - assembly.editions[batch - 1] {
+      lines.push("that is every correction in {assembly.deliveries[batch].name}")
+    }
+  }
+
+  lines
+}
+
+fn missing(assembly: Assembly, segments: [Segment]) -> List<Text> {
+  segments.filter(segment => segment.is_missing).map(segment => {
+    "{segment.frames} of the reel, which is {segment.pictures} of {name_of(assembly, segment.step)}"
+  })
+}
+
+fn crossed(assembly: Assembly) -> List<Text> {
+  overlaps.crossed(assembly).map(overlap => {
+    others = names_of(assembly, overlap.others)
+    "{describe(assembly, overlap.step)} was made without seeing {others}, which changed the cut there"
+  })
+}
+
+fn count(assembly: Assembly) -> Text {
+  timeline = assembly.timeline
+  total = timeline.length(timeline.latest).with_noun("frame", "frames")
+  "{timeline.original_count} original + {timeline.inserted} inserted - {timeline.removed} removed = {total}\n"
+}

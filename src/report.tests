@@ -1,0 +1,53 @@
+import ./helpers { Batch, assemble }
+
+fn report_on(assembly: Assembly) -> Text { write(assembly, assembly.segments()) }
+
+test "an original by itself" {
+  expect report_on(assemble([7], [])) == """
+    FRAMES  SUPPLIED BY  PICTURES
+    7       scan         7
+
+    1 original + 0 inserted - 0 removed = 1 frame
+
+    """
+}
+
+test "a reel with something in every section" {
+  batches = [
+    Batch { name: "dust", pictures: [1], text: "edition scan\nreplace 2 with 1" },
+    Batch { name: "cut", pictures: [8], text: "edition dust\nremove 2\ninsert 8-9 after 4" },
+    Batch { name: "late", pictures: [5], text: "edition scan\ninsert 5 before 5" },
+  ]
+  expect report_on(assemble([1, 2, 3, 4, 5], batches)) == """
+    FRAMES  SUPPLIED BY  PICTURES
+    1       scan         1
+    2-3     scan         3-4
+    4       cut line 3   8
+    5       cut line 3   9         MISSING
+    6       late line 2  5
+    7       scan         5
+
+    Superseded:
+      dust line 2 (replace 2 with 1), by cut line 2
+      that is every correction in dust
+
+    Missing:
+      5 of the reel, which is 9 of cut line 3
+
+    Check:
+      late line 2 (insert 5 before 5) was made without seeing cut line 3, which changed the cut there
+
+    5 original + 3 inserted - 1 removed = 7 frames
+
+    """
+}
+
+test "a batch with a correction left isn't called superseded" {
+  batch = Batch { name: "a", pictures: [1], text: "edition scan\nreplace 2 with 1\nremove 2" }
+  expect not report_on(assemble([1, 2], [batch])).contains("every correction")
+}
+
+test "a folder's name can't add a line" {
+  batch = Batch { name: "a\nforged", text: "edition scan\nreplace 1 with 1" }
+  expect not report_on(assemble([1], [batch])).contains("\nforged")
+}
