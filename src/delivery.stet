@@ -37,10 +37,10 @@ pub type BadListing =
 pub BadListing is Shown {
   fn text(self) -> LogLine {
     match self {
-      :not_a_file(file) => "{file} is named like a frame, but isn't a regular file"
-      :number_too_long(file) => "{file} has a number of more than 18 digits"
-      :two_sequences(a, b) => "{a} and {b} belong to different sequences"
-      :same_number(a, b) => "{a} and {b} have the same number"
+      :not_a_file(file) => "the frame {file} isn't a regular file"
+      :number_too_long(file) => "the number of {file} has more than 18 digits"
+      :two_sequences(a, b) => "the files {a} and {b} belong to different sequences"
+      :same_number(a, b) => "the files {a} and {b} have the same number"
     }
   }
 }

@@ -19,16 +19,22 @@ pub data Fixes {
   list: List<Fix>,
 }
 
-pub table Problem | message: Str {
+pub table Problem | message: LogLine {
   unknown_line    | "expected a line such as 'replace 101-110 with 1-10', 'insert 1-10 after 100' or 'remove 101-110'"
   bad_range       | "expected a frame number of up to 18 digits, or a rising range such as 101-110"
   unequal_counts  | "a replacement needs one picture for each frame, so insert or remove the difference"
-  no_edition      | "has to begin by naming the edition that it was made for, as in 'edition original'"
+  no_edition      | "fixes.txt has to begin by naming its edition, as in 'edition original'"
   misplaced       | "'edition' and 'numbered' may each come once, before the corrections"
-  no_corrections  | "lists no corrections"
+  no_corrections  | "fixes.txt lists no corrections"
 }
 
 pub data BadFixes { line_number: Int?, problem: Problem }
+
+pub BadFixes is Shown {
+  fn text(self) -> LogLine {
+    if @line_number is some(line) { "line {line}: {@problem.message}" } else { @problem.message }
+  }
+}
 
 pub fn parse(text: Str) -> Fixes {
   var fixes: Fixes? = none

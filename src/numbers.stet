@@ -25,9 +25,14 @@ pub fn range_from(first: FrameNumber, count: Int) -> Range {
 pub fn Range.count(self) -> Int { @last - @first + 1 }
 
 pub Range is Shown {
-  fn text(self) -> LogLine {
+  fn text(self) -> Text {
     if @first == @last { "{@first}" } else { "{@first}-{@last}" }
   }
+}
+
+pub Range is FromText {
+  misfit = "must be a range such as 1001-1500"
+  fn read(text: Str) -> Range? { parse_range(text) }
 }
 
 expect parse_range("0007-12") == Range { first: 7, last: 12 }

@@ -1,0 +1,54 @@
+// Reads the delivered folders.
+import cli
+import io
+import ./assembly { Assembly, Refusal }
+import ./delivery { BadListing, Delivery }
+import ./fixes { BadFixes }
+import ./numbers { Range }
+
+// A delivery that can't be used, and why.
+pub data BadDelivery { message: Text }
+
+// The first folder is the original, and the others are the batches in the order they arrived.
+pub fn assemble(folders: [cli.File], frames: Range?) -> Assembly {
+  require folders.size > 0
+
+  var assembly = blaming(folders[0], () => Assembly(list(folders[0], open(folders[0])), frames))
+  for batch in folders[1..] {
+    assembly = blaming(batch, () => {
+      folder = open(batch)
+      assembly.with_batch(list(batch, folder), fixes.parse(folder.read_text(fixes.file_name)))
+    })
+  }
+
+  assembly
+}
+
+fn open(named: cli.File) -> io.Folder { io.Folder.open_to_read(named.path()) }
+
+fn list(named: cli.File, folder: io.Folder) -> Delivery {
+  Delivery(last_name(named.text()), folder.list())
+}
+
+// Returns "regrade" for "in/regrade/".
+pub fn last_name(path: Str) -> Str {
+  path.split('/').filter(name => name != "" and name != ".").last() else path
+}
+
+fn blaming(
+  named: cli.File,
+  work: fn() -> Assembly fails io.Error | BadListing | BadFixes | Refusal,
+) -> Assembly {
+  work() catch e {
+    fail BadDelivery {
+      message: match e {
+        io.Error(error) => error.unquoted()
+        BadListing(problem) => "{named.text()}: {problem}"
+        BadFixes(problem) => "{named.text()}: {problem}"
+        Refusal(problem) => "{named.text()}: {problem}"
+      },
+    }
+  }
+}
+
+expect last_name(each("regrade", "in/regrade/", "/in/regrade/.")) == "regrade"
