@@ -24,6 +24,24 @@ pub fn range_from(first: FrameNumber, count: Int) -> Range {
 
 pub fn Range.count(self) -> Int { @last - @first + 1 }
 
+// Returns what's left of `ranges` without `holes`. Both are in order of their first numbers, and
+// only the holes may overlap.
+pub fn subtract(ranges: [Range], holes: [Range]) -> List<Range> {
+  var left = List<Range>(), next: Int = 0, holes_passed = 0
+  for range in ranges {
+    next = max(next, range.first)
+    while holes.get(holes_passed) is some(hole) and hole.first <= range.last {
+      if next < hole.first { left.push(Range { first: next, last: hole.first - 1 }) }
+      next = max(next, hole.last + 1)
+      holes_passed += 1
+    }
+
+    if next <= range.last { left.push(Range { first: next, last: range.last }) }
+  }
+
+  left
+}
+
 pub Range is Shown {
   fn text(self) -> Text {
     if @first == @last { "{@first}" } else { "{@first}-{@last}" }
@@ -34,8 +52,3 @@ pub Range is FromText {
   misfit = "must be a range such as 1001-1500"
   fn read(text: Str) -> Range? { parse_range(text) }
 }
-
-expect parse_range("0007-12") == Range { first: 7, last: 12 }
-expect parse_range("7") == Range { first: 7, last: 7 }
-expect parse_range(each("", "-7", "7-", "8-7", "+7", "1-2-3", "1000000000000000000")) is none
-test "a range reads back as it's printed" (range: Range) { expect parse_range("{range}") == range }

@@ -2,6 +2,7 @@
 import printf
 import unicode
 import ./assembly { Assembly, Segment }
+import ./leftovers
 import ./overlaps
 import ./timeline { Step }
 
@@ -10,7 +11,8 @@ pub fn write(assembly: Assembly, segments: [Segment]) -> Text {
     sources(assembly, segments),
     section("Superseded", superseded(assembly)),
     section("Missing", missing(assembly, segments)),
-    section("Check", crossed(assembly)),
+    section("Missing, but no longer needed", harmless_gaps(assembly, segments)),
+    section("Check", crossed(assembly) + unused_pictures(assembly)),
     count(assembly),
   ]
     .filter(part => not part.is_empty())
@@ -77,6 +79,17 @@ fn crossed(assembly: Assembly) -> List<Text> {
   overlaps.crossed(assembly).map(overlap => {
     others = names_of(assembly, overlap.others)
     "{describe(assembly, overlap.step)} was made without seeing {others}, which changed the cut there"
+  })
+}
+
+fn harmless_gaps(assembly: Assembly, segments: [Segment]) -> List<Text> {
+  leftovers.harmless_gaps(assembly, segments)
+    .map(((step, pictures)) => "{pictures} of {name_of(assembly, step)}")
+}
+
+fn unused_pictures(assembly: Assembly) -> List<Text> {
+  leftovers.unused_pictures(assembly).map(((index, pictures)) => {
+    "{assembly.deliveries[index].name} holds {pictures}, which nothing calls for"
   })
 }
 

@@ -14,11 +14,11 @@ test "an original by itself" {
 
 test "a reel with something in every section" {
   batches = [
-    Batch { name: "dust", pictures: [1], text: "edition scan\nreplace 2 with 1" },
+    Batch { name: "dust", pictures: [1, 2], text: "edition scan\nreplace 2 with 1" },
     Batch { name: "cut", pictures: [8], text: "edition dust\nremove 2\ninsert 8-9 after 4" },
     Batch { name: "late", pictures: [5], text: "edition scan\ninsert 5 before 5" },
   ]
-  expect report_on(assemble([1, 2, 3, 4, 5], batches)) == """
+  expect report_on(assemble([1, 3, 4, 5], batches)) == """
     FRAMES  SUPPLIED BY  PICTURES
     1       scan         1
     2-3     scan         3-4
@@ -34,8 +34,12 @@ test "a reel with something in every section" {
     Missing:
       5 of the reel, which is 9 of cut line 3
 
+    Missing, but no longer needed:
+      2 of scan
+
     Check:
       late line 2 (insert 5 before 5) was made without seeing cut line 3, which changed the cut there
+      dust holds 2, which nothing calls for
 
     5 original + 3 inserted - 1 removed = 7 frames
 
