@@ -3,6 +3,7 @@ import printf
 import unicode
 import ./assembly { Assembly, Segment }
 import ./leftovers
+import ./links
 import ./overlaps
 import ./timeline { Step }
 
@@ -12,7 +13,10 @@ pub fn write(assembly: Assembly, segments: [Segment]) -> Text {
     section("Superseded", superseded(assembly)),
     section("Missing", missing(assembly, segments)),
     section("Missing, but no longer needed", harmless_gaps(assembly, segments)),
-    section("Check", crossed(assembly) + unused_pictures(assembly)),
+    section(
+      "Check",
+      crossed(assembly) + unused_pictures(assembly) + other_formats(assembly, segments),
+    ),
     count(assembly),
   ]
     .filter(part => not part.is_empty())
@@ -90,6 +94,13 @@ fn harmless_gaps(assembly: Assembly, segments: [Segment]) -> List<Text> {
 fn unused_pictures(assembly: Assembly) -> List<Text> {
   leftovers.unused_pictures(assembly).map(((index, pictures)) => {
     "{assembly.deliveries[index].name} holds {pictures}, which nothing calls for"
+  })
+}
+
+fn other_formats(assembly: Assembly, segments: [Segment]) -> List<Text> {
+  suppliers = Set.of(segments.map(segment => assembly.delivery_of(segment.step)))
+  suppliers.keys().filter(index => links.is_in_another_format(assembly, index)).map(index => {
+    "{assembly.deliveries[index].name} isn't in the original's format, so its frames keep their extension"
   })
 }
 

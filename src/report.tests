@@ -1,4 +1,6 @@
-import ./helpers { Batch, assemble }
+import ./delivery { Delivery }
+import ./fixes
+import ./helpers { Batch, assemble, entry }
 
 fn report_on(assembly: Assembly) -> Text { write(assembly, assembly.segments()) }
 
@@ -54,4 +56,10 @@ test "a batch with a correction left isn't called superseded" {
 test "a folder's name can't add a line" {
   batch = Batch { name: "a\nforged", text: "edition scan\nreplace 1 with 1" }
   expect not report_on(assemble([1], [batch])).contains("\nforged")
+}
+
+test "warns of a reel in two formats" {
+  assembly = assemble([1, 2], [])
+    .with_batch(Delivery("a", [entry("7.exr")]), fixes.parse("edition scan\nreplace 1 with 7"))
+  expect report_on(assembly).contains("Check:\n  a isn't in the original's format")
 }
