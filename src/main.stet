@@ -1,20 +1,24 @@
-// reel ORIGINAL [BATCH...]
+// reel ORIGINAL [BATCH...] [--out FOLDER]
 import cli
 import io
 import system
 import ./input
+import ./links
 import ./numbers { Range }
+import ./output
 import ./report
 
 // Assembles one folder of numbered frames from an original delivery and batches of corrections.
 data Options {
-  original: cli.File,       // the folder of the original delivery
+  original: cli.File,  // the folder of the original delivery
   batches: List<cli.File>,  // folders of corrections, oldest first, each with a fixes.txt
-  frames: Range?,           // the frames that the original should have, such as 1001-1500
+  out: cli.File?,  // the folder to make. Without it, only the report is printed
+  allow_gaps: Bool,  // make the folder even if frames are missing, leaving their numbers vacant
+  frames: Range?,  // the frames that the original should have, such as 1001-1500
 }
 
 Options is cli.Cli {
-  original as "ORIGINAL", batches as "BATCH", frames as "--frames RANGE"
+  original as "ORIGINAL", batches as "BATCH", out as "-o --out FOLDER", frames as "--frames RANGE"
 }
 
 table Exit       | code: u8 {
@@ -38,8 +42,18 @@ fn run(options: Options) -> u8 {
 
   missing_count =
     segments.sum(segment => if segment.is_missing { segment.frames.count() } else { 0 })
-  if missing_count == 0 { return Exit.complete.code }
-  stop(:frames_missing, "{missing_count.with_noun("frame is", "frames are")} missing")
+  missing = "{missing_count.with_noun("frame is", "frames are")} missing"
+  if options.out is some(out) {
+    if missing_count > 0 and not options.allow_gaps {
+      return stop(:frames_missing, "{missing}, so {out.text()} wasn't made (see --allow-gaps)")
+    }
+
+    output.build(out, folders, links.plan(assembly, segments)) catch e {
+      return stop(:not_written, "couldn't make {out.text()}: {e}")
+    }
+  }
+
+  if missing_count > 0 { stop(:frames_missing, missing) } else { Exit.complete.code }
 }
 
 fn main() -> u8 {

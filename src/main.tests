@@ -1,5 +1,8 @@
 // These tests run the real main on a simulated machine.
-import server/scenarios { CommandResult, remove_file, run_command, write_file }
+import io
+import server/scenarios {
+  CommandResult, main_host, read_file, remove_file, run_command, write_file,
+}
 
 fn with_deliveries(scene: fn()) {
   files: [(Str, [u8])] = [
@@ -58,5 +61,72 @@ test "a refusal names the delivery at fault" with scenarios {
     write_file("scan/s.8.dpx", "again")
     expect run_command("scan")
       == refusal("scan: the files s.08.dpx and s.8.dpx have the same number")
+  })
+}
+
+// The simulated machine starts with a folder of its own, named data.
+fn names_in(folder: Path) -> Text {
+  main_host().run_function(() => io.list_names(folder)).join(" ")
+}
+
+fn is_same_file(a: Path, b: Path) -> Bool { main_host().run_function(() => io.is_same_file(a, b)) }
+
+test "makes a folder of hard links, and can be run again" with scenarios {
+  out = each("reel", "reel/", "./reel", "/here/reel")
+  with_deliveries(() => {
+    for _ in 0..2 {
+      expect run_command("scan in/cut dust --out {out}") == CommandResult { stdout: whole_report }
+      expect names_in(".") == "data dust in reel scan"
+      expect names_in("reel") == "s.08.dpx s.09.dpx s.10.dpx"
+      expect is_same_file("reel/s.08.dpx", "scan/s.09.dpx")
+      expect is_same_file("reel/s.09.dpx", "dust/d500.DPX")
+      expect is_same_file("reel/s.10.dpx", "in/cut/1.dpx")
+    }
+  })
+}
+
+test "a reel with a gap is made only on request, and keeps the gap" with scenarios {
+  with_deliveries(() => {
+    write_file("scan/s.09.dpx", "")
+    expect run_command("scan -o reel").exit_code == 1
+    expect names_in(".") == "data dust in scan"
+    expect run_command("scan -o reel --allow-gaps").exit_code == 1
+    expect names_in("reel") == "s.08.dpx s.10.dpx"
+  })
+}
+
+fn expect_not_made(arguments: Str, out: Str, why: Str) {
+  result = run_command("{arguments} -o {out}")
+  expect (result.exit_code, result.stderr) == (3, "reel: couldn't make {out}: {why}\n")
+}
+
+test "leaves alone whatever has the name already" with scenarios {
+  with_deliveries(() => {
+    expect run_command("scan -o reel").exit_code == 0
+    for out in ["reel", "in", ".", "dust/fixes.txt"] {
+      expect_not_made("scan in/cut", out, "it already exists, and isn't this reel")
+    }
+
+    expect read_file("reel/s.08.dpx") == "scan 8"
+  })
+}
+
+test "never writes in a delivery, or takes one for its own draft" with scenarios {
+  with_deliveries(() => {
+    expect_not_made("scan", "scan/reel", "it would change the delivery scan")
+    write_file(".reel.reel-partial/1.dpx", "one")
+    expect_not_made(".reel.reel-partial", "reel", "it would change the delivery .reel.reel-partial")
+    expect read_file(".reel.reel-partial/1.dpx") == "one"
+  })
+}
+
+test "doesn't fall back to copying across file systems" with scenarios {
+  with_deliveries(() => {
+    expect_not_made(
+      "scan",
+      "/tmp/reel",
+      "hard links can't reach scan, which is on another file system",
+    )
+    expect names_in("/tmp") == ""
   })
 }

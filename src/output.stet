@@ -1,0 +1,85 @@
+// Makes the reel's folder. It's built under a hidden name, and renamed once it's whole.
+import cli
+import file_details
+import io
+import ./input
+import ./links { Link }
+
+pub type NotBuilt =
+  | inside_delivery(Text)
+  | taken
+  | other_disk(Text)
+  | not_linked(Text, io.Error)
+  | delivery_changed
+
+pub NotBuilt is Shown {
+  fn text(self) -> LogLine {
+    match self {
+      :inside_delivery(folder) => "it would change the delivery {folder}"
+      :taken => "it already exists, and isn't this reel"
+      :other_disk(folder) => "hard links can't reach {folder}, which is on another file system"
+      :not_linked(file, error) => "couldn't link {file}: {error}"
+      :delivery_changed => "a picture changed while it was being linked"
+    }
+  }
+}
+
+// Succeeds without a change if `out` is already this reel, so a run can safely be repeated.
+pub fn build(out: cli.File, deliveries: [cli.File], links: [Link]) {
+  parent_path: Path = "{out.setting().parent_folder()}"
+  name = input.last_name(out.text())
+  draft_name = ".{name}.reel-partial"
+  draft_path: Path = "{parent_path}/{draft_name}"
+  for delivery in deliveries {
+    if io.is_within(out.path(), delivery.path()) or io.is_within(delivery.path(), draft_path) {
+      fail NotBuilt.inside_delivery(delivery.text())
+    }
+  }
+
+  // While this is held, a draft can only be one that a killed run left.
+  parent = io.Folder.open_to_edit(parent_path)
+  _lock = parent.lock()
+  parent.remove_tree(draft_name)
+  if io.stat(out.path()) is some(existing) {
+    if existing.kind is not :folder or not holds_exactly(out.path(), links) { fail NotBuilt.taken }
+    parent.sync()
+    return
+  }
+
+  {
+    fill(draft_path, deliveries, links)
+    parent.rename_new(draft_name, name)
+  } catch e {
+    parent.remove_tree(draft_name) catch left { Log.line("reel: couldn't clean up: {left}") }
+    fail e
+  }
+}
+
+fn fill(draft: Path, deliveries: [cli.File], links: [Link]) {
+  file_details.make_folder(draft, 0o777, durable: false)
+  for link in links {
+    delivery = deliveries[link.delivery]
+    file_details.make_hard_link(
+      "{delivery.path()}/{link.picture.file}",
+      "{draft}/{link.name}",
+    ) catch e {
+      if e.reason is :cross_device { fail NotBuilt.other_disk(delivery.text()) }
+      fail NotBuilt.not_linked("{delivery.text()}/{link.picture.file}", e)
+    }
+  }
+
+  if not holds_exactly(draft, links) { fail NotBuilt.delivery_changed }
+  io.sync(draft)
+}
+
+// Returns true if the folder has just these names, each for the very file that was listed earlier.
+// Both lists are in order of name.
+fn holds_exactly(folder: Path, links: [Link]) -> Bool {
+  entries = io.list(folder)
+  if entries.size != links.size { return false }
+  for index, link in links {
+    if entries[index].name != link.name or entries[index].stat != link.picture.stat { return false }
+  }
+
+  true
+}
