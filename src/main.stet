@@ -1,6 +1,7 @@
 // reel ORIGINAL [BATCH...] [--out FOLDER]
 import cli
 import io
+import sockets
 import system
 import ./input
 import ./links
@@ -58,5 +59,9 @@ fn run(options: Options) -> u8 {
 
 fn main() -> u8 {
   options = cli.read<Options>("reel") catch e { return cli.report(e) }
-  run(options)
+
+  // A signal cancels the run, which then removes its draft.
+  (exit_code, received) = sockets.until_signal([:int, :term, :hup], 30s, () => run(options))
+  if received is some(signal) { Signals.exit_with_signal(signal) }
+  exit_code
 }

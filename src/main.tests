@@ -1,7 +1,8 @@
 // These tests run the real main on a simulated machine.
 import io
 import server/scenarios {
-  CommandResult, main_host, read_file, remove_file, run_command, write_file,
+  CommandResult, check_all_or_nothing, check_concurrent, start_command, main_host, read_file,
+  remove_file, run_command, write_file,
 }
 
 fn with_deliveries(scene: fn()) {
@@ -77,10 +78,7 @@ test "makes a folder of hard links, and can be run again" with scenarios {
     for _ in 0..2 {
       expect run_command("scan in/cut dust --out {out}") == CommandResult { stdout: whole_report }
       expect names_in(".") == "data dust in reel scan"
-      expect names_in("reel") == "s.08.dpx s.09.dpx s.10.dpx"
-      expect is_same_file("reel/s.08.dpx", "scan/s.09.dpx")
-      expect is_same_file("reel/s.09.dpx", "dust/d500.DPX")
-      expect is_same_file("reel/s.10.dpx", "in/cut/1.dpx")
+      expect_whole_reel()
     }
   })
 }
@@ -128,5 +126,77 @@ test "doesn't fall back to copying across file systems" with scenarios {
       "hard links can't reach scan, which is on another file system",
     )
     expect names_in("/tmp") == ""
+  })
+}
+
+// The fake disk lists a linked file under any one of its names, and a restart may change which. So
+// the linked files are left out of its comparison, and the state is read by reporting on the reel
+// and the deliveries. The next test checks the files themselves.
+test "after a kill, a power cut or a disk error, the reel is whole or absent" with scenarios {
+  with_deliveries(
+    () => check_all_or_nothing(
+      "scan in/cut dust -o reel",
+      reads: ["reel", "scan in/cut dust"],
+      ignored_files: [
+        ".reel.reel-partial", "reel", "scan/s.09.dpx", "dust/d500.DPX", "in/cut/1.dpx",
+      ],
+    )
+  )
+}
+
+fn expect_whole_reel() {
+  expect names_in("reel") == "s.08.dpx s.09.dpx s.10.dpx"
+  expect is_same_file("reel/s.08.dpx", "scan/s.09.dpx")
+  expect is_same_file("reel/s.09.dpx", "dust/d500.DPX")
+  expect is_same_file("reel/s.10.dpx", "in/cut/1.dpx")
+}
+
+test "whatever fails, each name in the reel links to its own picture" with scenarios {
+  with_deliveries(() => {
+    var exit_code = 1
+    simulate(() => {
+      exit_code = run_command("scan in/cut dust -o reel").exit_code
+    })
+
+    if exit_code == 0 or main_host().run_function(() => io.exists("reel")) { expect_whole_reel() }
+
+    expect run_command("scan in/cut dust -o reel") == CommandResult { stdout: whole_report }
+    scenarios.power_loss()
+    expect_whole_reel()
+    expect names_in(".") == "data dust in reel scan"
+    expect main_host().run_function(() => io.read_text("scan/s.09.dpx")) == "scan 9"
+  })
+}
+
+table Rival | arguments: Str {
+  plain     | "scan -o reel"
+  cut       | "scan in/cut -o reel"
+  elsewhere | "scan in/cut -o other"
+}
+
+test "two runs at once act as if one came after the other" (first: Rival, second: Rival)
+    with scenarios {
+  with_deliveries(() => check_concurrent(first.arguments, second.arguments))
+}
+
+test "a killed run's draft is cleared away, and none of it is reused" with scenarios {
+  with_deliveries(() => {
+    write_file(".reel.reel-partial/s.07.dpx", "stale")
+    expect run_command("scan -o reel").exit_code == 0
+    expect names_in(".") == "data dust in reel scan"
+    expect names_in("reel") == "s.08.dpx s.09.dpx s.10.dpx"
+  })
+}
+
+test "a picture that changes after it was listed isn't put in the reel" with scenarios {
+  with_deliveries(() => {
+    var lock: io.Lock? = main_host().run_function(() => io.lock("./"))
+    process = start_command("scan -o reel")
+    scenarios.wait_for(5s, () => process.stdout() != "")
+    write_file("scan/s.09.dpx", "")
+    main_host().run_function(() => { _ = lock.take() })
+    expect process.wait_for_exit(1m) == 3
+    expect process.stderr().contains("a picture changed while it was being linked")
+    expect names_in(".") == "data dust in scan"
   })
 }

@@ -2,6 +2,7 @@
 import cli
 import file_details
 import io
+import tasks
 import ./input
 import ./links { Link }
 
@@ -11,6 +12,7 @@ pub type NotBuilt =
   | other_disk(Text)
   | not_linked(Text, io.Error)
   | delivery_changed
+  | interrupted
 
 pub NotBuilt is Shown {
   fn text(self) -> LogLine {
@@ -20,6 +22,7 @@ pub NotBuilt is Shown {
       :other_disk(folder) => "hard links can't reach {folder}, which is on another file system"
       :not_linked(file, error) => "couldn't link {file}: {error}"
       :delivery_changed => "a picture changed while it was being linked"
+      :interrupted => "the run was interrupted"
     }
   }
 }
@@ -50,7 +53,10 @@ pub fn build(out: cli.File, deliveries: [cli.File], links: [Link]) {
     fill(draft_path, deliveries, links)
     parent.rename_new(draft_name, name)
   } catch e {
-    parent.remove_tree(draft_name) catch left { Log.line("reel: couldn't clean up: {left}") }
+    as_cleanup(() => parent.remove_tree(draft_name)) catch left {
+      Log.line("reel: couldn't clean up: {left}")
+    }
+
     fail e
   }
 }
@@ -58,6 +64,9 @@ pub fn build(out: cli.File, deliveries: [cli.File], links: [Link]) {
 fn fill(draft: Path, deliveries: [cli.File], links: [Link]) {
   file_details.make_folder(draft, 0o777, durable: false)
   for link in links {
+    // Linking never waits, and a signal is only noticed at a wait.
+    if not tasks.yield_now() { fail NotBuilt.interrupted }
+
     delivery = deliveries[link.delivery]
     file_details.make_hard_link(
       "{delivery.path()}/{link.picture.file}",
