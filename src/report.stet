@@ -106,6 +106,7 @@ fn other_formats(assembly: Assembly, segments: [Segment]) -> List<Text> {
 
 fn count(assembly: Assembly) -> Text {
   timeline = assembly.timeline
-  total = timeline.length(timeline.latest).with_noun("frame", "frames")
+  length = timeline.length(timeline.latest)
+  total = "{length} {if length == 1 { "frame" } else { "frames" }}"
   "{timeline.original_count} original + {timeline.inserted} inserted - {timeline.removed} removed = {total}\n"
 }

@@ -18,10 +18,64 @@ expect_text() {
   grep -qF -- "$2" "$1" || { echo "expected '$2' in $1, but got: $(cat "$1")"; exit 1; }
 }
 
-mkdir scan
-for number in 1 2 4; do echo "scan $number" > "scan/s.000$number.dpx"; done
-expect_exit 1 "$PROGRAM" scan
-expect_text out '3 of the reel'
+# Makes a folder of pictures, each of which holds its own path.
+deliver() {
+  mkdir "$1"
+  for number in $(seq -f "$3" "$4" "$5"); do echo "$1/$2$number" > "$1/$2$number.dpx"; done
+}
+
+expect_link() {
+  [ "$1" -ef "$2" ] || { echo "$1 isn't a hard link to $2"; exit 1; }
+}
+
+# The example in README.md.
+deliver scan film. %06g 1001 1100
+rm scan/film.001050.dpx
+deliver dust d %g 1 5
+printf 'edition original\nreplace 1020-1024 with 1-5\n' > dust/fixes.txt
+deliver recut shot_ %04g 1 12
+printf 'edition original\nremove 1001-1004\ninsert 1-12 after 1080\n' > recut/fixes.txt
+deliver grade g %g 501 540
+printf 'edition recut\nnumbered 1-108\nreplace 11-50 with 501-540\n' > grade/fixes.txt
+
+cat > expected <<'END'
+FRAMES     SUPPLIED BY   PICTURES
+1001-1010  scan          1005-1014
+1011-1050  grade line 3  501-540
+1051-1076  scan          1055-1080
+1077-1088  recut line 3  1-12
+1089-1108  scan          1081-1100
+
+Superseded:
+  dust line 2 (replace 1020-1024 with 1-5), by grade line 3
+  that is every correction in dust
+
+Missing, but no longer needed:
+  1050 of scan
+
+100 original + 12 inserted - 4 removed = 108 frames
+END
+expect_exit 0 "$PROGRAM" scan dust recut grade --out reel
+diff expected out
+[ "$(ls -A reel | wc -l)" = 108 ]
+expect_link reel/film.001001.dpx scan/film.001005.dpx
+expect_link reel/film.001011.dpx grade/g501.dpx
+expect_link reel/film.001088.dpx recut/shot_0012.dpx
+expect_link reel/film.001108.dpx scan/film.001100.dpx
+expect_exit 0 "$PROGRAM" scan dust recut grade --out reel/
+expect_exit 3 "$PROGRAM" scan recut --out reel --allow-gaps
+
+expect_exit 1 "$PROGRAM" scan recut --out early
+expect_text out '1046 of the reel, which is 1050 of scan'
+[ ! -e early ]
+
+# Names needn't be UTF-8, and a delivery may be named through a symbolic link.
+latin=$(printf 'caf\351')
+deliver "$latin" "$latin" %g 1 2
+ln -s "$latin" shortcut
+expect_exit 0 "$PROGRAM" shortcut --out "$latin reel"
+expect_link "$latin reel/${latin}2.dpx" "$latin/${latin}2.dpx"
+expect_exit 3 "$PROGRAM" "$latin" --out shortcut/reel
 
 expect_exit 2 "$PROGRAM" missing
 expect_text err 'no such file or folder'

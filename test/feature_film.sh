@@ -1,0 +1,33 @@
+#!/bin/sh
+# Assembles a two-hour film with 5,000 scattered repairs, and interrupts one run as it links.
+set -eu
+
+frames=172800
+mkdir scan cut dust
+seq "$frames" | split -l 1 -d -a 6 --additional-suffix=.dpx - scan/f
+seq 5000 | split -l 1 -d -a 4 --additional-suffix=.dpx - dust/d
+printf 'edition original\nremove 0-99\n' > cut/fixes.txt
+{
+  echo 'edition original'
+  seq 0 4999 | awk '{ print "replace", 100 + $1 * 30, "with", $1 }'
+} > dust/fixes.txt
+
+"$PROGRAM" scan cut dust --out reel > report &
+run=$!
+while [ ! -e .reel.reel-partial/f000000.dpx ] && [ ! -e reel ]; do
+  kill -0 "$run"
+  sleep 0.01
+done
+kill -TERM "$run"
+code=0
+wait "$run" || code=$?
+[ "$code" = 143 ]
+[ ! -e reel ]
+[ ! -e .reel.reel-partial ]
+
+"$PROGRAM" scan cut dust --out reel > report
+[ "$(tail -n 1 report)" = "$frames original + 0 inserted - 100 removed = 172700 frames" ]
+[ "$(ls -A reel | wc -l)" = 172700 ]
+[ reel/f000001.dpx -ef scan/f000101.dpx ]
+[ reel/f149970.dpx -ef dust/d4999.dpx ]
+[ reel/f172699.dpx -ef scan/f172799.dpx ]
