@@ -99,8 +99,8 @@ fn place(change: Change, edition: Step, first: FrameNumber, length: Int) -> Stre
 
 fn Assembly.apply(edit self, fix: Fix, stretch: Stretch) {
   match fix.change {
-    :replace(_, pictures) => @timeline.replace(stretch, pictures.first)
-    :remove(_) => @timeline.remove(stretch)
+    :replace(_, pictures) => @timeline.correct(stretch, :replace(pictures.first))
+    :remove(_) => @timeline.correct(stretch, :remove)
     :insert(pictures, _, _) => {
       if @original.last + @timeline.inserted + pictures.count() > max_frame_number {
         fail Refusal.too_many_frames(fix.line_number)

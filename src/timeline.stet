@@ -2,6 +2,7 @@
 //
 // A frame stays in the timeline when it's removed, and remembers when it came and went. So any
 // earlier edition can be read back, and a position in it names the same frame for good.
+part proofs/timeline
 
 // The original is step 0, and each correction is the next step. An edition is named by the last
 // step that it includes.
@@ -23,6 +24,59 @@ pub fn Run.is_in(self, edition: Step) -> Bool {
 // Consecutive frames of one edition. Positions count from 0, whatever the frames' numbers are.
 pub data Stretch { edition: Step, start: Int, count: Int } where start >= 0, count >= 0
 
+// The claims speak of single frames, and say that keeping them in runs makes no difference.
+pub spec data Frame { added_at: Step, removed_at: Step?, decided_by: Step, picture: Int }
+
+pub spec fn is_seen(frame: Frame, edition: Step) -> Bool {
+  match frame.removed_at {
+    none => frame.added_at <= edition
+    some(step) => frame.added_at <= edition < step
+  }
+}
+
+pub spec fn count_seen(frames: [Frame], edition: Step) -> Int {
+  frames.count(frame => is_seen(frame, edition))
+}
+
+pub spec fn first_frames(run: Run, count: Int) -> [Frame] {
+  if count <= 0 { return [] }
+  picture = run.first_picture + count - 1
+  first_frames(run, count - 1) + [
+    Frame {
+      added_at: run.added_at,
+      removed_at: run.removed_at,
+      decided_by: run.decided_by,
+      picture,
+    },
+  ]
+}
+
+pub spec fn frames_in(runs: [Run]) -> [Frame] {
+  last = runs.last() else return []
+  frames_in(runs[..runs.size - 1]) + first_frames(last, last.count)
+}
+
+pub type Action = replace(first_picture: Int) | remove
+
+// What a step does to the frame that's `offset` frames into its stretch.
+pub spec fn acted_on(frame: Frame, offset: Int, action: Action, step: Step) -> Frame {
+  match action {
+    :replace(_) if frame.removed_at is not none => frame
+    :replace(first_picture) => Frame { ..frame, decided_by: step, picture: first_picture + offset }
+    :remove => Frame { ..frame, removed_at: frame.removed_at else step, decided_by: step }
+  }
+}
+
+// Acts on the frames that are in the stretch when only its edition's frames are counted.
+pub spec fn corrected(frames: [Frame], stretch: Stretch, action: Action, step: Step) -> [Frame] {
+  last = frames.last() else return []
+  earlier = frames[..frames.size - 1]
+  offset = count_seen(earlier, stretch.edition) - stretch.start
+  is_named = is_seen(last, stretch.edition) and 0 <= offset < stretch.count
+  corrected(earlier, stretch, action, step)
+    + [if is_named { acted_on(last, offset, action, step) } else { last }]
+}
+
 pub type Timeline {
   pub readonly runs: List<Run>,
   pub readonly latest: Step = 0,
@@ -30,9 +84,12 @@ pub type Timeline {
   pub readonly inserted: Int = 0,
   pub readonly removed: Int = 0,
 }
+  claim length_of(@runs, @latest) == @original_count + @inserted - @removed
+  claim is_within(@runs, @latest)
 
 pub fn Timeline.new(first_picture: Int, count: Int) -> Timeline {
   require count >= 1
+  claim result.original_count == count and result.inserted == 0 and result.removed == 0
 
   Timeline {
     runs: [Run { count, added_at: 0, decided_by: 0, first_picture }],
@@ -41,70 +98,147 @@ pub fn Timeline.new(first_picture: Int, count: Int) -> Timeline {
 }
 
 pub fn Timeline.length(self, edition: Step) -> Int {
+  claim result == count_seen(frames_in(@runs), edition)
+  claim if edition == @latest { result == @original_count + @inserted - @removed }
+
+  proof length_counts_frames(@runs, edition)
   @runs.sum(run => if run.is_in(edition) { run.count } else { 0 })
 }
 
 // Returns the frames of the latest edition, in order.
-pub fn Timeline.reel(self) -> List<Run> { @runs.filter(run => run.is_in(@latest)) }
+pub fn Timeline.reel(self) -> List<Run> {
+  claim result.sum(run => run.count) == @original_count + @inserted - @removed
+
+  @runs.filter(run => run.is_in(@latest))
+}
 
 // Returns the runs from one position to another, with those of other editions that lie among them.
 // A position may be one past either end of the edition, to take in all that lies out there.
 pub fn Timeline.runs_across(self, edition: Step, first: Int, last: Int) -> [Run] {
   require -1 <= first <= last
 
-  from = if first < 0 { 0 } else { locate(@runs, edition, first).0 }
-  (to, _) = locate(@runs, edition, last)
+  from = if first < 0 { 0 } else { locate(@runs, 0, edition, first).0 }
+  (to, _) = locate(@runs, 0, edition, last)
   @runs[from..min(to + 1, @runs.size)]
 }
 
-// Gives the stretch new pictures. Frames that have since been removed stay removed.
-pub fn Timeline.replace(edit self, stretch: Stretch, first_picture: Int) {
-  (from, to) = isolate(edit @runs, stretch)
+// Replaces or removes the stretch. Frames that have since been removed stay removed, and aren't
+// counted again.
+pub fn Timeline.correct(edit self, stretch: Stretch, action: Action) {
+  claim frames_in(@runs) == corrected(frames_in(old @runs), stretch, action, @latest)
+  claim @latest == old @latest + 1
+    and @original_count == old @original_count
+    and @inserted == old @inserted
+  claim if action is :replace(_) { @removed == old @removed }
+
+  from = split(edit @runs, 0, stretch.edition, stretch.start)
+  to = split(edit @runs, from, stretch.edition, stretch.count)
   @latest += 1
-
-  var picture = first_picture
-  for index in from..to {
-    run = @runs[index]
-    if run.is_in(stretch.edition) {
-      if run.removed_at is none {
-        @runs[index] = Run { ..run, decided_by: @latest, first_picture: picture }
-      }
-
-      picture += run.count
-    }
-  }
-}
-
-// Removes the stretch. A frame that has already been removed isn't counted again.
-pub fn Timeline.remove(edit self, stretch: Stretch) {
-  (from, to) = isolate(edit @runs, stretch)
-  @latest += 1
-
-  for index in from..to {
-    run = @runs[index]
-    if run.is_in(stretch.edition) {
-      if run.removed_at is none { @removed += run.count }
-      @runs[index] = Run { ..run, removed_at: run.removed_at else @latest, decided_by: @latest }
-    }
-  }
+  proof same_length_later(@runs, old @latest, @latest)
+  @removed += correct_runs(edit @runs, from, to, stretch, action, @latest)
 }
 
 // Adds frames just before the one at `position`, or at the very end. So they follow any that
 // earlier steps have put in the same place.
 pub fn Timeline.insert(edit self, edition: Step, position: Int, first_picture: Int, count: Int) {
   require position >= 0, count >= 1
+  spec before = frames_in(old @runs)
+  claim any at in 0..=before.size {
+    count_seen(before[..at], edition) == position
+      and frames_in(@runs)
+        == before[..at]
+          + first_frames(
+            Run { count, added_at: @latest, decided_by: @latest, first_picture },
+            count,
+          )
+          + before[at..]
+  }
 
-  index = split(edit @runs, edition, position)
+  claim @latest == old @latest + 1
+    and @original_count == old @original_count
+    and @removed == old @removed
+  claim @inserted == old @inserted + count
+
+  index = split(edit @runs, 0, edition, position)
   @latest += 1
-  @runs.insert(index, Run { count, added_at: @latest, decided_by: @latest, first_picture })
+  proof same_length_later(@runs, old @latest, @latest)
+  run = Run { count, added_at: @latest, decided_by: @latest, first_picture }
+  proof inserting(@runs, index, run, edition)
+  @runs.insert(index, run)
   @inserted += count
 }
 
-// Returns the index of the run that holds an edition's frame, and how far into the run it is. The
-// position after the last frame gives the index after the last run.
-fn locate(runs: [Run], edition: Step, position: Int) -> (Size, Int) {
+// Acts on runs[from..to], which begin and end with the stretch. Returns how many frames it removed.
+fn correct_runs(
+  edit runs: List<Run>,
+  from: Size,
+  to: Size,
+  stretch: Stretch,
+  action: Action,
+  step: Step,
+) -> Int {
+  proved require from <= to <= runs.size and is_within(runs, step)
+  proved require length_of(runs[..from], stretch.edition) == stretch.start
+  proved require length_of(runs[from..to], stretch.edition) == stretch.count
+  claim frames_in(runs) == corrected(frames_in(old runs), stretch, action, step)
+  claim length_of(runs, step) == length_of(old runs, step) - result and is_within(runs, step)
+  claim if action is :replace(_) { result == 0 }
+
+  spec before = runs
+  proof untouched_before(before[..from], stretch, action, step)
+  var offset = 0, removed = 0
+  for index in from..to {
+    invariant runs.size == before.size
+      and runs[index..] == before[index..]
+      and is_within(runs, step)
+    invariant offset == length_of(before[from..index], stretch.edition)
+    invariant frames_in(runs[..index])
+      == corrected(frames_in(before[..index]), stretch, action, step)
+    invariant length_of(runs, step) == length_of(before, step) - removed
+    invariant if action is :replace(_) { removed == 0 }
+
+    run = runs[index]
+    spec done = runs[..index]
+    if run.is_in(stretch.edition) {
+      match action {
+        :replace(first_picture) => if run.removed_at is none {
+          runs[index] = Run { ..run, decided_by: step, first_picture: first_picture + offset }
+        }
+        :remove => {
+          if run.removed_at is none { removed += run.count }
+          runs[index] = Run { ..run, removed_at: run.removed_at else step, decided_by: step }
+        }
+      }
+
+      offset += run.count
+    }
+
+    proof one_more_run(before, from, index, to, runs[index], stretch, action, step)
+    prove runs[..index + 1] == done + [runs[index]]
+    proof frames_join(done, [runs[index]])
+  }
+
+  proof untouched_after(before, runs, from, to, stretch, action, step)
+  removed
+}
+
+// Counts `position` frames of an edition from runs[from], and returns the index of the run that
+// holds the next one, and how far into the run it is. If there's no next one, that's runs.size.
+fn locate(runs: [Run], from: Size, edition: Step, position: Int) -> (Size, Int) {
+  require from <= runs.size, position >= 0
+  claim from <= result.0 <= runs.size and result.1 >= 0
+  claim length_of(runs[from..result.0], edition) + result.1 == position
+  claim if result.0 == runs.size {
+    result.1 == 0
+  } else {
+    runs[result.0].is_in(edition) and result.1 < runs[result.0].count
+  }
+
   var offset = position
-  for index, run in runs {
+  for index in from..runs.size {
+    invariant offset >= 0 and length_of(runs[from..index], edition) + offset == position
+
+    run = runs[index]
     if run.is_in(edition) {
       if offset < run.count { return (index, offset) }
       offset -= run.count
@@ -115,24 +249,24 @@ fn locate(runs: [Run], edition: Step, position: Int) -> (Size, Int) {
   (runs.size, 0)
 }
 
-// Makes a run begin at this position, and returns its index.
-fn split(edit runs: List<Run>, edition: Step, position: Int) -> Size {
-  require position >= 0
+// Makes a run begin at the frame that `locate` finds, and returns its index.
+fn split(edit runs: List<Run>, from: Size, edition: Step, position: Int) -> Size {
+  require from <= runs.size, position >= 0
+  claim from <= result <= runs.size and runs[..from] == (old runs)[..from]
+  claim length_of(runs[from..result], edition) == position
+  claim frames_in(runs) == frames_in(old runs)
+  claim every step: Step { length_of(runs, step) == length_of(old runs, step) }
+  claim every step: Step {
+    if is_within(old runs, step) { is_within(runs, step) }
+  }
 
-  (index, offset) = locate(runs, edition, position)
+  (index, offset) = locate(runs, from, edition, position)
   if offset == 0 { return index }
 
   run = runs[index]
   rest = Run { ..run, count: run.count - offset, first_picture: run.first_picture + offset }
   runs[index] = Run { ..run, count: offset }
   runs.insert(index + 1, rest)
+  proof splitting(old runs, runs, index)
   index + 1
-}
-
-// Splits the runs at both ends of the stretch, and returns the range of those between. Some of
-// them may not be in the stretch's edition.
-fn isolate(edit runs: List<Run>, stretch: Stretch) -> (Size, Size) {
-  from = split(edit runs, stretch.edition, stretch.start)
-  to = split(edit runs, stretch.edition, stretch.start + stretch.count)
-  (from, to)
 }

@@ -1,0 +1,232 @@
+// The lemmas that carry facts about runs over to their frames.
+part of timeline
+
+spec fn length_of(runs: [Run], edition: Step) -> Int {
+  claim result >= 0
+
+  runs.sum(run => if run.is_in(edition) { run.count } else { 0 })
+}
+
+// No run was added or removed after this step.
+spec fn is_within(runs: [Run], step: Step) -> Bool {
+  every run in runs { run.added_at <= step and (run.removed_at else 0) <= step }
+}
+
+proof fn same_length_later(runs: [Run], step: Step, later: Step) {
+  require is_within(runs, step), step <= later
+  claim length_of(runs, later) == length_of(runs, step) and is_within(runs, later)
+}
+
+proof fn frames_join(a: [Run], b: [Run]) {
+  claim frames_in(a + b) == frames_in(a) + frames_in(b)
+
+  if b.size > 0 { frames_join(a, b[..b.size - 1]) }
+}
+
+proof fn seen_in_run(run: Run, count: Int, edition: Step) {
+  require count >= 0
+  claim count_seen(first_frames(run, count), edition) == if run.is_in(edition) { count } else { 0 }
+
+  if count > 0 { seen_in_run(run, count - 1, edition) }
+}
+
+proof fn length_counts_frames(runs: [Run], edition: Step) {
+  claim length_of(runs, edition) == count_seen(frames_in(runs), edition)
+
+  if runs.last() is some(last) {
+    length_counts_frames(runs[..runs.size - 1], edition)
+    seen_in_run(last, last.count, edition)
+  }
+}
+
+spec fn shares_history(a: Run, b: Run) -> Bool {
+  a.added_at == b.added_at and a.removed_at == b.removed_at and a.decided_by == b.decided_by
+}
+
+proof fn cut_run(run: Run, head: Run, rest: Run, count: Int) {
+  require shares_history(run, head), shares_history(run, rest), count >= 0
+  require head.first_picture == run.first_picture,
+    rest.first_picture == run.first_picture + head.count
+  claim first_frames(run, count) == first_frames(head, count)
+  claim first_frames(run, head.count + count)
+    == first_frames(run, head.count) + first_frames(rest, count)
+
+  if count > 0 { cut_run(run, head, rest, count - 1) }
+}
+
+proof fn splitting(before: [Run], after: [Run], index: Int) {
+  require 0 <= index < before.size, after.size == before.size + 1
+
+  spec run = before[index]
+  spec head = after[index]
+  spec rest = after[index + 1]
+
+  require after == before[..index] + [head, rest] + before[index + 1..]
+  require shares_history(run, head), shares_history(run, rest), head.count + rest.count == run.count
+  require head.first_picture == run.first_picture,
+    rest.first_picture == run.first_picture + head.count
+
+  claim frames_in(after) == frames_in(before)
+
+  cut_run(run, head, rest, head.count)
+  cut_run(run, head, rest, rest.count)
+  frames_join([head], [rest])
+  prove frames_in([head, rest]) == frames_in([run])
+  frames_join(before[..index], [head, rest])
+  frames_join(before[..index] + [head, rest], before[index + 1..])
+  frames_join(before[..index], [run])
+  frames_join(before[..index] + [run], before[index + 1..])
+  prove before == before[..index] + [run] + before[index + 1..]
+}
+
+proof fn inserting(runs: [Run], index: Int, run: Run, edition: Step) {
+  require 0 <= index <= runs.size
+
+  spec frames = frames_in(runs)
+  spec at = frames_in(runs[..index]).size
+  claim at <= frames.size and count_seen(frames[..at], edition) == length_of(runs[..index], edition)
+  claim frames_in(runs[..index] + [run] + runs[index..])
+    == frames[..at] + first_frames(run, run.count) + frames[at..]
+
+  frames_join(runs[..index], runs[index..])
+  prove runs == runs[..index] + runs[index..]
+  prove frames[..at] == frames_in(runs[..index]) and frames[at..] == frames_in(runs[index..])
+  frames_join(runs[..index], [run])
+  frames_join(runs[..index] + [run], runs[index..])
+  length_counts_frames(runs[..index], edition)
+}
+
+// Frames that lie before the stretch, after it or outside its edition are left as they were.
+proof fn untouched(done: [Frame], more: [Frame], stretch: Stretch, action: Action, step: Step) {
+  spec start = count_seen(done, stretch.edition)
+  spec count = count_seen(more, stretch.edition)
+
+  require count == 0 or start + count <= stretch.start or start >= stretch.start + stretch.count
+
+  claim corrected(done + more, stretch, action, step)
+    == corrected(done, stretch, action, step) + more
+
+  if more.last() is some(last) {
+    earlier = more[..more.size - 1]
+    prove more == earlier + [last]
+    prove count
+      == count_seen(earlier, stretch.edition) + if is_seen(last, stretch.edition) { 1 } else { 0 }
+    untouched(done, earlier, stretch, action, step)
+    prove (done + more)[..(done + more).size - 1] == done + earlier
+    prove count_seen(done + earlier, stretch.edition)
+      == start + count_seen(earlier, stretch.edition)
+  }
+}
+
+proof fn untouched_before(runs: [Run], stretch: Stretch, action: Action, step: Step) {
+  require length_of(runs, stretch.edition) == stretch.start
+  claim corrected(frames_in(runs), stretch, action, step) == frames_in(runs)
+
+  length_counts_frames(runs, stretch.edition)
+  untouched([], frames_in(runs), stretch, action, step)
+}
+
+proof fn untouched_after(
+  before: [Run],
+  after: [Run],
+  from: Int,
+  to: Int,
+  stretch: Stretch,
+  action: Action,
+  step: Step,
+) {
+  require 0 <= from <= to <= before.size, after.size == before.size, after[to..] == before[to..]
+  require length_of(before[..from], stretch.edition) == stretch.start
+  require length_of(before[from..to], stretch.edition) == stretch.count
+  require frames_in(after[..to]) == corrected(frames_in(before[..to]), stretch, action, step)
+  claim frames_in(after) == corrected(frames_in(before), stretch, action, step)
+
+  prove before[..to] == before[..from] + before[from..to]
+
+  length_counts_frames(before[..to], stretch.edition)
+  untouched(frames_in(before[..to]), frames_in(before[to..]), stretch, action, step)
+  prove before == before[..to] + before[to..] and after == after[..to] + after[to..]
+  frames_join(before[..to], before[to..])
+  frames_join(after[..to], after[to..])
+}
+
+// `changed` is what the step makes of a run that's `offset` frames into its stretch.
+spec fn is_acted_on(run: Run, changed: Run, offset: Int, action: Action, step: Step) -> Bool {
+  changed.count == run.count and changed.added_at == run.added_at and match action {
+    :replace(_) if run.removed_at is not none => changed == run
+    :replace(first_picture) => changed.removed_at is none
+      and changed.decided_by == step
+      and changed.first_picture == first_picture + offset
+    :remove => changed.removed_at == some(run.removed_at else step)
+      and changed.decided_by == step
+      and changed.first_picture == run.first_picture
+  }
+}
+
+proof fn inside(
+  done: [Frame],
+  run: Run,
+  changed: Run,
+  count: Int,
+  stretch: Stretch,
+  action: Action,
+  step: Step,
+) {
+  spec offset = count_seen(done, stretch.edition) - stretch.start
+
+  require run.is_in(stretch.edition), offset >= 0, count >= 0, offset + count <= stretch.count
+  require is_acted_on(run, changed, offset, action, step)
+
+  claim corrected(done + first_frames(run, count), stretch, action, step)
+    == corrected(done, stretch, action, step) + first_frames(changed, count)
+
+  if count > 0 {
+    inside(done, run, changed, count - 1, stretch, action, step)
+    seen_in_run(run, count - 1, stretch.edition)
+    all = done + first_frames(run, count)
+    prove all[..all.size - 1] == done + first_frames(run, count - 1)
+    prove count_seen(all[..all.size - 1], stretch.edition) == stretch.start + offset + count - 1
+  }
+}
+
+proof fn one_more_run(
+  runs: [Run],
+  from: Int,
+  index: Int,
+  to: Int,
+  changed: Run,
+  stretch: Stretch,
+  action: Action,
+  step: Step,
+) {
+  require 0 <= from <= index < to <= runs.size
+  require length_of(runs[..from], stretch.edition) == stretch.start
+  require length_of(runs[from..to], stretch.edition) == stretch.count
+
+  spec run = runs[index]
+  spec offset = length_of(runs[from..index], stretch.edition)
+
+  require if run.is_in(stretch.edition) {
+    is_acted_on(run, changed, offset, action, step)
+  } else {
+    changed == run
+  }
+
+  claim corrected(frames_in(runs[..index + 1]), stretch, action, step)
+    == corrected(frames_in(runs[..index]), stretch, action, step) + frames_in([changed])
+
+  done = frames_in(runs[..index])
+  prove frames_in(runs[..index + 1]) == done + first_frames(run, run.count)
+  prove frames_in([changed]) == first_frames(changed, run.count)
+  if run.is_in(stretch.edition) {
+    length_counts_frames(runs[..index], stretch.edition)
+    prove runs[..index] == runs[..from] + runs[from..index]
+    prove runs[from..to] == runs[from..index] + [run] + runs[index + 1..to]
+    prove length_of(runs[from..to], stretch.edition)
+      == offset + run.count + length_of(runs[index + 1..to], stretch.edition)
+    inside(done, run, changed, run.count, stretch, action, step)
+  } else {
+    seen_in_run(run, run.count, stretch.edition)
+    untouched(done, first_frames(run, run.count), stretch, action, step)
+  }
+}
