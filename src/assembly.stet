@@ -85,6 +85,24 @@ fn Assembly.find_edition(self, name: Str) -> Step? {
 // Turns a change's numbers into positions, in an edition of `length` frames that's numbered from
 // `first`. Returns none if it names a frame that the edition doesn't have.
 fn place(change: Change, edition: Step, first: FrameNumber, length: Int) -> Stretch? {
+  claim match change {
+    :replace(frames, _) | :remove(frames) => if result is some(stretch) {
+      first + stretch.start == frames.first
+        and first + stretch.start + stretch.count - 1 == frames.last
+    } else {
+      frames.first < first or frames.last >= first + length
+    }
+    :insert(_, side, frame) => if result is some(stretch) {
+      first + stretch.start == if side == :before { frame } else { frame + 1 }
+    } else {
+      frame < first or frame >= first + length
+    }
+  }
+
+  claim if result is some(stretch) {
+    stretch.edition == edition and stretch.start + stretch.count <= length
+  }
+
   match change {
     :replace(frames, _) | :remove(frames) => {
       if frames.first < first or frames.last - first >= length { return none }

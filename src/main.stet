@@ -34,6 +34,9 @@ fn stop(exit: Exit, message: Str) -> u8 {
 }
 
 fn run(options: Options) -> u8 {
+  claim never uses files except [files.read, io.Folder.open_to_read, output.build]
+  claim if options.out is none { output.build never called }
+
   folders = [options.original] + options.batches
   assembly = input.assemble(folders, options.frames) catch e { return stop(:bad_input, e.message) }
   segments = assembly.segments()

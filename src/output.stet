@@ -29,6 +29,23 @@ pub NotBuilt is Shown {
 
 // Succeeds without a change if `out` is already this reel, so a run can safely be repeated.
 pub fn build(out: cli.File, deliveries: [cli.File], links: [Link]) {
+  // The folder gets its name only once it has been filled, checked and synced.
+  claim before io.Folder.rename_new(_, _, _, _, _) { fill returned _ }
+
+  // Nothing here can write a file's contents, or put anything in the place of another name.
+  claim never uses files except [
+    files.read,
+    io.is_within,
+    io.Folder.open_to_edit,
+    io.Folder.lock,
+    io.Folder.remove_tree,
+    io.Folder.rename_new,
+    io.Folder.sync,
+    io.sync,
+    file_details.make_folder,
+    file_details.make_hard_link,
+  ]
+
   parent_path: Path = "{out.setting().parent_folder()}"
   name = input.last_name(out.text())
   draft_name = ".{name}.reel-partial"
@@ -62,6 +79,8 @@ pub fn build(out: cli.File, deliveries: [cli.File], links: [Link]) {
 }
 
 fn fill(draft: Path, deliveries: [cli.File], links: [Link]) {
+  claim if succeeds { holds_exactly returned true and io.sync returned _ }
+
   file_details.make_folder(draft, 0o777, durable: false)
   for link in links {
     // Linking never waits, and a signal is only noticed at a wait.

@@ -77,6 +77,12 @@ pub spec fn corrected(frames: [Frame], stretch: Stretch, action: Action, step: S
     + [if is_named { acted_on(last, offset, action, step) } else { last }]
 }
 
+// An edition that has gone out never changes: each frame is in it, or not, as it always was.
+pub spec fn keeps_edition(before: [Frame], after: [Frame], edition: Step) -> Bool {
+  after.size == before.size
+    and every i in 0..before.size { is_seen(after[i], edition) == is_seen(before[i], edition) }
+}
+
 pub type Timeline {
   pub readonly runs: List<Run>,
   pub readonly latest: Step = 0,
@@ -130,6 +136,13 @@ pub fn Timeline.correct(edit self, stretch: Stretch, action: Action) {
     and @original_count == old @original_count
     and @inserted == old @inserted
   claim if action is :replace(_) { @removed == old @removed }
+  claim every edition: Step {
+    if edition < @latest {
+      keeps_edition(frames_in(old @runs), frames_in(@runs), edition)
+    }
+  } by {
+    editions_are_kept(frames_in(old @runs), stretch, action, @latest)
+  }
 
   from = split(edit @runs, 0, stretch.edition, stretch.start)
   to = split(edit @runs, from, stretch.edition, stretch.count)
@@ -158,6 +171,11 @@ pub fn Timeline.insert(edit self, edition: Step, position: Int, first_picture: I
     and @original_count == old @original_count
     and @removed == old @removed
   claim @inserted == old @inserted + count
+  claim every edition_sent: Step {
+    if edition_sent < @latest {
+      length_of(@runs, edition_sent) == length_of(old @runs, edition_sent)
+    }
+  }
 
   index = split(edit @runs, 0, edition, position)
   @latest += 1

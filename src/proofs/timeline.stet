@@ -230,3 +230,16 @@ proof fn one_more_run(
     untouched(done, first_frames(run, run.count), stretch, action, step)
   }
 }
+
+proof fn editions_are_kept(frames: [Frame], stretch: Stretch, action: Action, step: Step) {
+  claim corrected(frames, stretch, action, step).size == frames.size
+  claim every edition: Step {
+    if edition < step {
+      keeps_edition(frames, corrected(frames, stretch, action, step), edition)
+    }
+  }
+
+  if frames.size > 0 {
+    editions_are_kept(frames[..frames.size - 1], stretch, action, step)
+  }
+}
