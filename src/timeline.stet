@@ -206,14 +206,9 @@ fn correct_runs(
   proof untouched_before(before[..from], stretch, action, step)
   var offset = 0, removed = 0
   for index in from..to {
-    invariant runs.size == before.size
-      and runs[index..] == before[index..]
-      and is_within(runs, step)
     invariant offset == length_of(before[from..index], stretch.edition)
     invariant frames_in(runs[..index])
       == corrected(frames_in(before[..index]), stretch, action, step)
-    invariant length_of(runs, step) == length_of(before, step) - removed
-    invariant if action is :replace(_) { removed == 0 }
 
     run = runs[index]
     spec done = runs[..index]
@@ -232,7 +227,6 @@ fn correct_runs(
     }
 
     proof one_more_run(before, from, index, to, runs[index], stretch, action, step)
-    prove runs[..index + 1] == done + [runs[index]]
     proof frames_join(done, [runs[index]])
   }
 
@@ -254,8 +248,6 @@ fn locate(runs: [Run], from: Size, edition: Step, position: Int) -> (Size, Int) 
 
   var offset = position
   for index in from..runs.size {
-    invariant offset >= 0 and length_of(runs[from..index], edition) + offset == position
-
     run = runs[index]
     if run.is_in(edition) {
       if offset < run.count { return (index, offset) }

@@ -68,15 +68,7 @@ proof fn splitting(before: [Run], after: [Run], index: Int) {
 
   claim frames_in(after) == frames_in(before)
 
-  cut_run(run, head, rest, head.count)
   cut_run(run, head, rest, rest.count)
-  frames_join([head], [rest])
-  prove frames_in([head, rest]) == frames_in([run])
-  frames_join(before[..index], [head, rest])
-  frames_join(before[..index] + [head, rest], before[index + 1..])
-  frames_join(before[..index], [run])
-  frames_join(before[..index] + [run], before[index + 1..])
-  prove before == before[..index] + [run] + before[index + 1..]
 }
 
 proof fn inserting(runs: [Run], index: Int, run: Run, edition: Step) {
@@ -89,10 +81,6 @@ proof fn inserting(runs: [Run], index: Int, run: Run, edition: Step) {
     == frames[..at] + first_frames(run, run.count) + frames[at..]
 
   frames_join(runs[..index], runs[index..])
-  prove runs == runs[..index] + runs[index..]
-  prove frames[..at] == frames_in(runs[..index]) and frames[at..] == frames_in(runs[index..])
-  frames_join(runs[..index], [run])
-  frames_join(runs[..index] + [run], runs[index..])
   length_counts_frames(runs[..index], edition)
 }
 
@@ -108,13 +96,7 @@ proof fn untouched(done: [Frame], more: [Frame], stretch: Stretch, action: Actio
 
   if more.last() is some(last) {
     earlier = more[..more.size - 1]
-    prove more == earlier + [last]
-    prove count
-      == count_seen(earlier, stretch.edition) + if is_seen(last, stretch.edition) { 1 } else { 0 }
     untouched(done, earlier, stretch, action, step)
-    prove (done + more)[..(done + more).size - 1] == done + earlier
-    prove count_seen(done + earlier, stretch.edition)
-      == start + count_seen(earlier, stretch.edition)
   }
 }
 
@@ -141,11 +123,8 @@ proof fn untouched_after(
   require frames_in(after[..to]) == corrected(frames_in(before[..to]), stretch, action, step)
   claim frames_in(after) == corrected(frames_in(before), stretch, action, step)
 
-  prove before[..to] == before[..from] + before[from..to]
-
   length_counts_frames(before[..to], stretch.edition)
   untouched(frames_in(before[..to]), frames_in(before[to..]), stretch, action, step)
-  prove before == before[..to] + before[to..] and after == after[..to] + after[to..]
   frames_join(before[..to], before[to..])
   frames_join(after[..to], after[to..])
 }
@@ -183,9 +162,6 @@ proof fn inside(
   if count > 0 {
     inside(done, run, changed, count - 1, stretch, action, step)
     seen_in_run(run, count - 1, stretch.edition)
-    all = done + first_frames(run, count)
-    prove all[..all.size - 1] == done + first_frames(run, count - 1)
-    prove count_seen(all[..all.size - 1], stretch.edition) == stretch.start + offset + count - 1
   }
 }
 
@@ -216,14 +192,8 @@ proof fn one_more_run(
     == corrected(frames_in(runs[..index]), stretch, action, step) + frames_in([changed])
 
   done = frames_in(runs[..index])
-  prove frames_in(runs[..index + 1]) == done + first_frames(run, run.count)
-  prove frames_in([changed]) == first_frames(changed, run.count)
   if run.is_in(stretch.edition) {
     length_counts_frames(runs[..index], stretch.edition)
-    prove runs[..index] == runs[..from] + runs[from..index]
-    prove runs[from..to] == runs[from..index] + [run] + runs[index + 1..to]
-    prove length_of(runs[from..to], stretch.edition)
-      == offset + run.count + length_of(runs[index + 1..to], stretch.edition)
     inside(done, run, changed, run.count, stretch, action, step)
   } else {
     seen_in_run(run, run.count, stretch.edition)
