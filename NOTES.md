@@ -20,3 +20,24 @@ SPEC.md is silent on these. Each has the answer that the program gives today.
 5. The reel's folder appears whole or not at all.
 6. The report says truly who supplied each frame, and calls a correction superseded only if it has
    the last word on no frame.
+
+## Other rules
+- A picture is a file that isn't hidden, whose name ends in digits and then a picture's extension
+  (the list is in src/delivery.stet). Other files are passed over, and subfolders aren't searched.
+- A delivery is refused if its pictures differ in prefix or format, if two have the same number, if
+  one is a symbolic link or a folder, or if a number has more than 18 digits.
+- A delivery's name is the last part of its path as typed. Two can't share one, and no batch may be
+  named `original`. An `edition` line may also name the original by its folder.
+- A correction that names a frame outside its edition is refused, and so is a batch with none.
+- Within a batch, a later line wins over an earlier one.
+- Insertions at the same place are all kept, in the order they came.
+- Frames inserted into a stretch survive its removal by a batch that never saw them.
+- An insertion whose pictures have all been replaced is called superseded, though its frames still
+  count. A removal is superseded when later removals cover all of it.
+- The reel's files take the original's prefix, padding and extension, with more digits if the last
+  number needs them. A picture in another format keeps its own extension.
+- With `--frames`, the original's pictures outside that range are left out, and listed under Check.
+- If `--out` already is exactly this reel, the run succeeds and changes nothing. Anything else
+  there, even an empty folder, is refused, and so is a folder inside a delivery.
+- The folder is drafted beside `--out` as .NAME.reel-partial. A failure or a signal removes the
+  draft, and after a kill the next run does. Runs that write in the same parent folder take turns.
