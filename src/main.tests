@@ -4,6 +4,7 @@ import server/scenarios {
   CommandResult, check_all_or_nothing, check_concurrent, start_command, main_host, read_file,
   remove_file, run_command, write_file,
 }
+import ./model { DrawnFilm, Model, main_lines }
 
 fn with_deliveries(scene: fn()) {
   files: [(Str, [u8])] = [
@@ -70,6 +71,11 @@ fn names_in(folder: Path) -> Text {
   main_host().run_function(() => io.list_names(folder)).join(" ")
 }
 
+// `read_file` finds a linked file under only one of its names.
+fn text_of(path: Str) -> Text {
+  main_host().run_function(() => io.Folder.open_to_read(".").read_text(path))
+}
+
 fn is_same_file(a: Path, b: Path) -> Bool { main_host().run_function(() => io.is_same_file(a, b)) }
 
 test "makes a folder of hard links, and can be run again" with scenarios {
@@ -90,6 +96,32 @@ test "a reel with a gap is made only on request, and keeps the gap" with scenari
     expect names_in(".") == "data dust in scan"
     expect run_command("scan -o reel --allow-gaps").exit_code == 1
     expect names_in("reel") == "s.08.dpx s.10.dpx"
+  })
+}
+
+test "the folder, the report and the exit code match the model" (film: DrawnFilm, allow_gaps: Bool)
+    with scenarios {
+  model = Model.of(film) else return
+  var arguments = model.folders.map(folder => folder.name).join(" ") + " -o reel"
+  if model.declared is some(frames) { arguments += " --frames {frames}" }
+  if allow_gaps { arguments += " --allow-gaps" }
+  files = model.folders.flat_map(
+    folder => folder.files.map(((file, contents)) => ("{folder.name}/{file}", contents))
+  )
+
+  scenarios.run(main, autostart: false, () => {
+    for (path, contents) in files { write_file(path, contents) }
+    result = run_command(arguments)
+    expect main_lines(result.stdout) == model.report()
+    expect result.exit_code == if model.missing_count() == 0 { 0 } else { 1 }
+    for (path, contents) in files { expect text_of(path) == contents }
+
+    if model.missing_count() > 0 and not allow_gaps {
+      expect not names_in(".").contains("reel")
+    } else {
+      expect names_in("reel") == model.links().map(link => link.0).join(" ")
+      for (name, picture) in model.links() { expect text_of("reel/{name}") == picture }
+    }
   })
 }
 

@@ -1,27 +1,119 @@
 // Compares the program with a slow model, which keeps a record for each frame and a full copy of
-// each edition.
+// each edition. The model calls none of the program's code.
 import ./assembly { Assembly }
-import ./helpers { Batch, assemble }
+import ./delivery { Delivery }
+import ./fixes
+import ./helpers { entry }
+import ./links
+import ./numbers { Range }
 import ./overlaps
+import ./report
 
 type Small = Int where 0 <= it <= 11
 type Kind = replace | insert_before | insert_after | remove
+type Arrival = whole | absent | empty
 data DrawnLine { kind: Kind, start: Small, count: Small, picture: Small }
-data DrawnBatch { edition: Small, numbered_from: Small?, lost: Small, lines: List<DrawnLine> }
+
+data DrawnBatch {
+  edition: Small,
+  numbered_from: Small?,
+  lost: Small,
+  is_exr: Bool,
+  lines: List<DrawnLine>,
+}
+
+// `declared` gives the two ends of --frames, which may lie inside or outside the original's files.
+pub data DrawnFilm { original: [Arrival; 10], declared: (Small, Small)?, batches: List<DrawnBatch> }
 
 data Frame { step: Int, picture: Int, is_missing: Bool, is_removed: Bool = false }
 
-data Model {
+// A delivered folder. Each of its pictures holds its own path, unless it's empty.
+pub data Folder { name: Text, extension: Text, files: List<(Text, Text)> = [] }
+
+// The original, or a line of fixes.txt.
+data Source {
+  folder: Int,
+  name: Text,
+  line: Text = "",
+  named: List<Int> = [],  // the ids of the frames that it supplied, replaced or removed
+}
+
+pub data Model {
+  declared: Range? = none,
+  first_number: Int = 0,
+  folders: List<Folder> = [],
   frames: List<Frame> = [],  // by id
   order: List<Int> = [],     // the id of every frame that there has ever been
   editions: List<List<Int>> = [],
-  steps: Int = 0,
+  steps: List<Source> = [],
   inserted: Int = 0,
 }
 
-const first_number = 100
+// The original's files begin here, so that a reel may outgrow their two digits.
+const lowest_number = 93
 
-fn Model.finish_edition(edit self) {
+// Returns none if the original has no files, since that's refused.
+pub fn Model.of(film: DrawnFilm) -> Model? {
+  var model = Model {}, scan = Folder { name: "scan", extension: "dpx" }, listed = List<Int>()
+  for i, arrival in film.original {
+    if arrival == :absent { continue }
+
+    listed.push(lowest_number + i)
+    file = "s{lowest_number + i}.dpx"
+    scan.files.push((file, if arrival == :whole { "scan/{file}" } else { "" }))
+  }
+
+  var first = try listed.first(), last = try listed.last()
+  if film.declared is some((a, b)) {
+    (first, last) = (lowest_number - 1 + min(a, b), lowest_number - 1 + max(a, b))
+    model.declared = Range { first, last }
+  }
+
+  for picture in first..=last {
+    is_missing = film.original.get(picture - lowest_number) != Arrival.whole
+    model.add(model.order.size, Frame { step: 0, picture, is_missing })
+  }
+
+  model.first_number = first
+  model.steps.push(Source { folder: 0, name: "scan" })
+  model.finish_edition(scan)
+  for batch in film.batches { model.add_batch(batch) }
+  model
+}
+
+fn Model.add_batch(edit self, batch: DrawnBatch) {
+  index = batch.edition % @editions.size
+  edition = copy @editions[index]
+  if edition.is_empty() or batch.lines.is_empty() { return }  // Both are refused.
+
+  var folder = Folder {
+    name: "b{@folders.size}",
+    extension: if batch.is_exr { "exr" } else { "dpx" },
+  }
+
+  var lines: List<Text> = [if index == 0 { "edition original" } else { "edition b{index}" }]
+  if batch.numbered_from is some(first) {
+    lines.push("numbered {first}-{first + edition.size - 1}")
+  }
+
+  for line in batch.lines {
+    @steps.push(Source { folder: @folders.size, name: "{folder.name} line {lines.size + 1}" })
+    text = @correct(edition, batch.numbered_from else @first_number, batch.lost, line)
+    @steps[@steps.size - 1].line = text
+    lines.push(text)
+  }
+
+  folder.files.push(("fixes.txt", lines.join("\n")))
+  for picture in 0..16 {
+    file = "p{picture}.{folder.extension}"
+    if picture != batch.lost { folder.files.push((file, "{folder.name}/{file}")) }
+  }
+
+  @finish_edition(folder)
+}
+
+fn Model.finish_edition(edit self, folder: Folder) {
+  @folders.push(folder)
   @editions.push(@order.filter(id => not @frames[id].is_removed))
 }
 
@@ -32,19 +124,19 @@ fn Model.add(edit self, at: Int, frame: Frame) {
 
 // Makes the change in the model, and returns the line that asks the program for it.
 fn Model.correct(edit self, edition: [Int], first: Int, lost: Int, line: DrawnLine) -> Text {
-  @steps += 1
-  step = @steps
+  step = @steps.size - 1
   start = line.start % edition.size
   count = 1 + line.count % min(edition.size - start, 4)
   supplied = List.filled_by(count, i => {
     Frame { step, picture: line.picture + i, is_missing: line.picture + i == lost }
   })
 
-  frames = "{first + start}-{first + start + count - 1}"
-  pictures = "{line.picture}-{line.picture + count - 1}"
+  frames = range_text(first + start, count)
+  pictures = range_text(line.picture, count)
 
   match line.kind {
     :replace => {
+      @steps[step].named = edition[start..start + count]
       for i, id in edition[start..start + count] {
         if not @frames[id].is_removed { @frames[id] = supplied[i] }
       }
@@ -52,6 +144,7 @@ fn Model.correct(edit self, edition: [Int], first: Int, lost: Int, line: DrawnLi
       "replace {frames} with {pictures}"
     }
     :remove => {
+      @steps[step].named = edition[start..start + count]
       for id in edition[start..start + count] {
         @frames[id] = Frame { ..@frames[id], step, is_removed: true }
       }
@@ -62,14 +155,121 @@ fn Model.correct(edit self, edition: [Int], first: Int, lost: Int, line: DrawnLi
       is_after = line.kind == :insert_after
       next = edition.get(if is_after { start + 1 } else { start })
       at = if next is some(id) { @order.find(id) else panic("it's kept") } else { @order.size }
-      for i, frame in supplied { @add(at + i, frame) }
+      for i, frame in supplied {
+        @steps[step].named.push(@frames.size)
+        @add(at + i, frame)
+      }
+
       @inserted += count
       "insert {pictures} {if is_after { "after" } else { "before" }} {first + start}"
     }
   }
 }
 
-fn frames_of(assembly: Assembly) -> List<Frame> {
+fn range_text(first: Int, count: Int) -> Text {
+  if count == 1 { "{first}" } else { "{first}-{first + count - 1}" }
+}
+
+fn Model.reel(self) -> List<Frame> { @editions[@editions.size - 1].map(id => @frames[id]) }
+
+pub fn Model.missing_count(self) -> Int { @reel().count(frame => frame.is_missing) }
+
+// Returns each name in the reel's folder, with the path of its picture.
+pub fn Model.links(self) -> List<(Text, Text)> {
+  reel = @reel()
+  has_short_name = @folders[0].files.any(((file, _)) => file.size == "s99.dpx".size)
+  width = max(if has_short_name { 2 } else { 3 }, "{@first_number + reel.size - 1}".size)
+
+  var found = List<(Text, Text)>()
+  for i, frame in reel {
+    if frame.is_missing { continue }
+
+    folder = @folders[@steps[frame.step].folder]
+    found.push(
+      (
+        "s{(@first_number + i).zero_pad(width)}.{folder.extension}",
+        "{folder.name}/{if frame.step == 0 { "s" } else { "p" }}{frame.picture}.{folder.extension}",
+      )
+    )
+  }
+
+  found
+}
+
+// Returns each step that has the last word on no frame, with those that have it on its frames.
+fn Model.superseded(self) -> List<(Int, List<Int>)> {
+  steps = List.filled_by(@steps.size, step => Int(step))
+  steps[1..].filter(step => not @frames.any(frame => frame.step == step)).map(step => {
+    (step, steps.filter(other => @steps[step].named.any(id => @frames[id].step == other)))
+  })
+}
+
+// Returns the report as `main_lines` gives it.
+pub fn Model.report(self) -> List<Text> {
+  reel = @reel()
+  var rows: List<Text> = ["FRAMES SUPPLIED BY PICTURES"], missing = List<Text>(), start = 0
+  for i, frame in reel {
+    if reel.get(i + 1) == (Frame { ..frame, picture: frame.picture + 1 }) { continue }
+
+    frames = range_text(@first_number + start, i + 1 - start)
+    pictures = range_text(reel[start].picture, i + 1 - start)
+    name = @steps[frame.step].name
+    rows.push("{frames} {name} {pictures}{if frame.is_missing { " MISSING" } else { "" }}")
+    if frame.is_missing {
+      missing.push("{frames} of the reel, which is {pictures} of {name}")
+    }
+
+    start = i + 1
+  }
+
+  removed = @frames.count(frame => frame.is_removed)
+  total = "{reel.size} frame{if reel.size == 1 { "" } else { "s" }}"
+  rows
+    + titled("Superseded:", @superseded_lines())
+    + titled("Missing:", missing)
+    + ["{@editions[0].size} original + {@inserted} inserted - {removed} removed = {total}"]
+}
+
+fn Model.superseded_lines(self) -> List<Text> {
+  var lines = @superseded().map(((step, others)) => {
+    names = others.map(other => @steps[other].name).join(", ")
+    "{@steps[step].name} ({@steps[step].line}), by {names}"
+  })
+
+  for index in 1..@folders.size {
+    if not @frames.any(frame => @steps[frame.step].folder == index) {
+      lines.push("that is every correction in {@folders[index].name}")
+    }
+  }
+
+  lines
+}
+
+fn titled(title: Text, lines: [Text]) -> List<Text> {
+  if lines.is_empty() { [] } else { [title] + lines }
+}
+
+// Returns a report's lines with single spaces, and without the two sections that only advise.
+pub fn main_lines(text: Str) -> List<Text> {
+  text.split_text("\n\n")
+    .filter(part => not part.starts_with("Check:") and not part.starts_with("Missing, but"))
+    .flat_map(part => part.lines().map(line => line.words().list().join(" ")))
+}
+
+fn assemble(model: Model) -> Assembly {
+  var assembly = Assembly(delivery_in(model.folders[0]), model.declared)
+  for folder in model.folders[1..] {
+    assembly = assembly.with_batch(delivery_in(folder), fixes.parse(folder.files[0].1))
+  }
+
+  assembly
+}
+
+fn delivery_in(folder: Folder) -> Delivery {
+  Delivery(folder.name, folder.files.map(((file, contents)) => entry(file, contents.size)))
+}
+
+fn frames_of(assembly: Assembly, first_number: Int) -> List<Frame> {
   var frames = List<Frame>()
   for segment in assembly.segments() {
     expect segment.frames.first == first_number + frames.size
@@ -82,48 +282,28 @@ fn frames_of(assembly: Assembly) -> List<Frame> {
   frames
 }
 
-test "the reel, its count and what's superseded match the model" (
-  inner_arrived: [Bool; 8],
-  drawn: List<DrawnBatch>,
-) {
-  var model = Model {}, original = List<Int>(), batches = List<Batch>()
-  for i in 0..10 {
-    is_missing = 1 <= i <= 8 and not inner_arrived[i - 1]
-    model.add(i, Frame { step: 0, picture: first_number + i, is_missing })
-    if not is_missing { original.push(first_number + i) }
-  }
-
-  model.finish_edition()
-  for batch in drawn {
-    index = batch.edition % model.editions.size
-    edition = copy model.editions[index]
-    if edition.is_empty() or batch.lines.is_empty() { continue }  // Both are refused.
-
-    var text = if index == 0 { "edition original\n" } else { "edition b{index}\n" }
-    if batch.numbered_from is some(first) {
-      text += "numbered {first}-{first + edition.size - 1}\n"
-    }
-
-    for line in batch.lines {
-      text += model.correct(edition, batch.numbered_from else first_number, batch.lost, line) + "\n"
-    }
-
-    pictures = List.filled_by(16, i => Int(i)).filter(picture => picture != batch.lost)
-    batches.push(Batch { name: "b{model.editions.size}", pictures, text })
-    model.finish_edition()
-  }
-
-  assembly = assemble(original, batches)
-  expect frames_of(assembly) == model.editions[batches.size].map(id => model.frames[id])
+test "the reel, its count and what's superseded match the model" (film: DrawnFilm) {
+  model = Model.of(film) else return
+  assembly = assemble(model)
+  expect frames_of(assembly, model.first_number) == model.reel()
   expect assembly.editions.map(edition => assembly.timeline.length(edition))
     == model.editions.map(edition => Int(edition.size))
   expect assembly.timeline.inserted == model.inserted
   expect assembly.timeline.removed == model.frames.count(frame => frame.is_removed)
-  expect overlaps.superseded(assembly).map(overlap => Int(overlap.step))
-    == List
-      .filled_by(model.steps, i => i + 1)
-      .filter(step => not model.frames.any(frame => frame.step == step))
+  expect overlaps.superseded(assembly)
+      .map(overlap => (Int(overlap.step), overlap.others.map(step => Int(step))))
+    == model.superseded()
   for overlap in overlaps.superseded(assembly) + overlaps.crossed(assembly) {
     expect not overlap.others.is_empty() and not overlap.others.has(overlap.step)
   }
+}
+
+test "the links and the report match the model" (film: DrawnFilm) {
+  model = Model.of(film) else return
+  assembly = assemble(model)
+  segments = assembly.segments()
+  expect links.plan(assembly, segments)
+      .map(link => (link.name, "{model.folders[link.delivery].name}/{link.picture.file}"))
+    == model.links()
+  expect main_lines(report.write(assembly, segments)) == model.report()
 }
