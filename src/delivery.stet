@@ -77,6 +77,10 @@ pub fn Delivery.new(name: Str, listing: [io.Entry]) -> Delivery {
   Delivery { name, naming, span, pictures: found }
 }
 
+pub fn is_picture(entry: io.Entry) -> Bool {
+  entry.stat.kind is :file and split_name(entry.name) is not none
+}
+
 // Returns none for a file that isn't a numbered picture. Hidden files never are, since a Mac adds
 // a ._ file for each frame.
 fn split_name(file: Str) -> (Naming, Str)? {

@@ -1,4 +1,5 @@
 // These tests run the real main on a simulated machine.
+import file_details
 import io
 import server/scenarios {
   CommandResult, check_all_or_nothing, check_concurrent, start_command, main_host, read_file,
@@ -147,6 +148,50 @@ test "never writes in a delivery, or takes one for its own draft" with scenarios
     write_file(".reel.reel-partial/1.dpx", "one")
     expect_not_made(".reel.reel-partial", "reel", "it would change the delivery .reel.reel-partial")
     expect read_file(".reel.reel-partial/1.dpx") == "one"
+  })
+}
+
+test "clears no draft from a delivery, even if --out is a link that leads out of it"
+    with scenarios {
+  with_deliveries(() => {
+    main_host().run_function(() => file_details.make_symlink("../in", "scan/link"))
+    write_file("scan/.link.reel-partial/1.dpx", "one")
+    expect_not_made("scan", "scan/link", "it would change the delivery scan")
+    expect read_file("scan/.link.reel-partial/1.dpx") == "one"
+  })
+}
+
+test "what only has the draft's name isn't removed" with scenarios {
+  path =
+    each(".reel.reel-partial", ".reel.reel-partial/notes.txt", ".reel.reel-partial/1.dpx/1.dpx")
+  with_deliveries(() => {
+    write_file(path, "mine")
+    expect_not_made("scan", "reel", `".reel.reel-partial" is in the way, and isn't a draft`)
+    expect read_file(path) == "mine"
+  })
+}
+
+test "a link that leads to a delivery isn't removed with a draft" with scenarios {
+  with_deliveries(() => {
+    write_file(".reel.reel-partial/1.dpx", "one")
+    main_host().run_function(() => file_details.make_symlink("../scan", ".reel.reel-partial/via"))
+    expect_not_made(
+      ".reel.reel-partial/via",
+      "reel",
+      `".reel.reel-partial" is in the way, and isn't a draft`,
+    )
+    expect names_in(".reel.reel-partial") == "1.dpx via"
+  })
+}
+
+test "a finished reel can't have a name that a later run would clear away" with scenarios {
+  with_deliveries(() => {
+    expect_not_made(
+      "scan",
+      ".reel.reel-partial",
+      "names that end in .reel-partial are kept for drafts",
+    )
+    expect names_in(".") == "data dust in scan"
   })
 }
 

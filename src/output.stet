@@ -3,12 +3,17 @@ import cli
 import file_details
 import io
 import tasks
+import ./delivery { is_picture }
 import ./input
 import ./links { Link }
+
+const draft_suffix = ".reel-partial"
 
 pub type NotBuilt =
   | inside_delivery(Text)
   | taken
+  | named_as_draft
+  | not_a_draft(Text)
   | other_disk(Text)
   | not_linked(Text, io.Error)
   | delivery_changed
@@ -19,6 +24,8 @@ pub NotBuilt is Shown {
     match self {
       :inside_delivery(folder) => "it would change the delivery {folder}"
       :taken => "it already exists, and isn't this reel"
+      :named_as_draft => "names that end in .reel-partial are kept for drafts"
+      :not_a_draft(name) => "{name} is in the way, and isn't a draft"
       :other_disk(folder) => "hard links can't reach {folder}, which is on another file system"
       :not_linked(file, error) => "couldn't link {file}: {error}"
       :delivery_changed => "a picture changed while it was being linked"
@@ -48,10 +55,14 @@ pub fn build(out: cli.File, deliveries: [cli.File], links: [Link]) {
 
   parent_path: Path = "{out.setting().parent_folder()}"
   name = input.last_name(out.text())
-  draft_name = ".{name}.reel-partial"
+  if name.ends_with(draft_suffix) { fail NotBuilt.named_as_draft }
+
+  draft_name = ".{name}{draft_suffix}"
   draft_path: Path = "{parent_path}/{draft_name}"
   for delivery in deliveries {
-    if io.is_within(out.path(), delivery.path()) or io.is_within(delivery.path(), draft_path) {
+    if io.is_within(out.path(), delivery.path())
+        or io.is_within(parent_path, delivery.path())
+        or io.is_within(delivery.path(), draft_path) {
       fail NotBuilt.inside_delivery(delivery.text())
     }
   }
@@ -59,6 +70,7 @@ pub fn build(out: cli.File, deliveries: [cli.File], links: [Link]) {
   // While this is held, a draft can only be one that a killed run left.
   parent = io.Folder.open_to_edit(parent_path)
   _lock = parent.lock()
+  if not is_draft_or_absent(parent, draft_name) { fail NotBuilt.not_a_draft(draft_name) }
   parent.remove_tree(draft_name)
   if io.stat(out.path()) is some(existing) {
     if existing.kind is not :folder or not holds_exactly(out.path(), links) { fail NotBuilt.taken }
@@ -76,6 +88,12 @@ pub fn build(out: cli.File, deliveries: [cli.File], links: [Link]) {
 
     fail e
   }
+}
+
+// A draft is a folder, and not a link to one, that holds nothing but pictures.
+fn is_draft_or_absent(parent: io.Folder, name: Str) -> Bool {
+  stat = parent.stat(name) else return true
+  stat.kind is :folder and parent.list(name).all(is_picture)
 }
 
 fn fill(draft: Path, deliveries: [cli.File], links: [Link]) {
