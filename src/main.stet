@@ -9,6 +9,9 @@ import ./numbers { Range }
 import ./output
 import ./report
 
+// Only output.build changes anything on the disk, and its own claims say what.
+claim never uses files except [files.read, io.Folder.open_to_read, output.build]
+
 // Assembles one folder of numbered frames from an original delivery and batches of corrections.
 data Options {
   original: cli.File,  // the folder of the original delivery
@@ -34,7 +37,6 @@ fn stop(exit: Exit, message: Str) -> u8 {
 }
 
 fn run(options: Options) -> u8 {
-  claim never uses files except [files.read, io.Folder.open_to_read, output.build]
   claim if options.out is none { output.build never called }
 
   folders = [options.original] + options.batches

@@ -34,10 +34,46 @@ pub NotBuilt is Shown {
   }
 }
 
+fn parent_of(out: cli.File) -> Path { "{out.setting().parent_folder()}" }
+fn path_in(folder: Path, name: Str) -> Path { "{folder}/{name}" }
+
+spec fn is_draft_name(name: Str, out: cli.File) -> Bool {
+  name == ".{input.last_name(out.text())}.reel-partial"
+}
+
 // Succeeds without a change if `out` is already this reel, so a run can safely be repeated.
 pub fn build(out: cli.File, deliveries: [cli.File], links: [Link]) {
   // The folder gets its name only once it has been filled, checked and synced.
   claim before io.Folder.rename_new(_, _, _, _, _) { fill returned _ }
+  claim before io.Folder.rename_new(_, from, to, _, _) {
+    is_draft_name(from, out) and to == input.last_name(out.text())
+  }
+
+  // Only the draft beside `out` is ever removed, once the lock has been taken and what's there has
+  // been looked at. No delivery is in the draft, and the draft is in no delivery.
+  claim before io.Folder.open_to_edit(path) { path == parent_of(out) }
+  claim before io.Folder.remove_tree(folder, name, _) {
+    is_draft_name(name, out)
+      and io.Folder.open_to_edit returned folder
+      and io.Folder.lock(folder) returned _
+      and is_draft_or_absent(folder, name) returned true
+  }
+
+  claim before io.Folder.remove_tree(_, name, _) {
+    every delivery in deliveries {
+      io.is_within(parent_of(out), delivery.path()) returned false
+        and io.is_within(delivery.path(), path_in(parent_of(out), name)) returned false
+    }
+  }
+
+  // New names are made only in the draft.
+  claim never uses file_details.make_folder except [fill]
+  claim never uses file_details.make_hard_link except [fill]
+  claim before fill(draft, _, _) {
+    is_draft_or_absent returned true and any io.Folder.remove_tree(_, name, _) returned _ {
+      draft == path_in(parent_of(out), name)
+    }
+  }
 
   // Nothing here can write a file's contents, or put anything in the place of another name.
   claim never uses files except [
@@ -53,12 +89,12 @@ pub fn build(out: cli.File, deliveries: [cli.File], links: [Link]) {
     file_details.make_hard_link,
   ]
 
-  parent_path: Path = "{out.setting().parent_folder()}"
+  parent_path = parent_of(out)
   name = input.last_name(out.text())
   if name.ends_with(draft_suffix) { fail NotBuilt.named_as_draft }
 
   draft_name = ".{name}{draft_suffix}"
-  draft_path: Path = "{parent_path}/{draft_name}"
+  draft_path = path_in(parent_path, draft_name)
   for delivery in deliveries {
     if io.is_within(out.path(), delivery.path())
         or io.is_within(parent_path, delivery.path())
@@ -98,6 +134,14 @@ fn is_draft_or_absent(parent: io.Folder, name: Str) -> Bool {
 
 fn fill(draft: Path, deliveries: [cli.File], links: [Link]) {
   claim if succeeds { holds_exactly returned true and io.sync returned _ }
+  claim before file_details.make_folder(path, _, _) { path == draft }
+  claim before file_details.make_hard_link(from, at) {
+    any link in links {
+      link.delivery < deliveries.size
+        and from == path_in(deliveries[link.delivery].path(), link.picture.file)
+        and at == path_in(draft, link.name)
+    }
+  }
 
   file_details.make_folder(draft, 0o777, durable: false)
   for link in links {
@@ -106,8 +150,8 @@ fn fill(draft: Path, deliveries: [cli.File], links: [Link]) {
 
     delivery = deliveries[link.delivery]
     file_details.make_hard_link(
-      "{delivery.path()}/{link.picture.file}",
-      "{draft}/{link.name}",
+      path_in(delivery.path(), link.picture.file),
+      path_in(draft, link.name),
     ) catch e {
       if e.reason is :cross_device { fail NotBuilt.other_disk(delivery.text()) }
       fail NotBuilt.not_linked("{delivery.text()}/{link.picture.file}", e)
