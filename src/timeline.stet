@@ -38,7 +38,19 @@ pub spec fn count_seen(frames: [Frame], edition: Step) -> Int {
   frames.count(frame => is_seen(frame, edition))
 }
 
+pub spec fn edition_of(frames: [Frame], edition: Step) -> [Frame] {
+  frames.filter(frame => is_seen(frame, edition))
+}
+
 pub spec fn first_frames(run: Run, count: Int) -> [Frame] {
+  claim result.size == max(count, 0)
+  claim every i, frame in result {
+    frame.added_at == run.added_at
+      and frame.removed_at == run.removed_at
+      and frame.decided_by == run.decided_by
+      and frame.picture == run.first_picture + i
+  }
+
   if count <= 0 { return [] }
   picture = run.first_picture + count - 1
   first_frames(run, count - 1) + [
@@ -54,6 +66,68 @@ pub spec fn first_frames(run: Run, count: Int) -> [Frame] {
 pub spec fn frames_in(runs: [Run]) -> [Frame] {
   last = runs.last() else return []
   frames_in(runs[..runs.size - 1]) + first_frames(last, last.count)
+}
+
+// The frames that a step adds.
+pub spec fn new_frames(step: Step, first_picture: Int, count: Int) -> [Frame] {
+  claim result.size == max(count, 0)
+  claim every i, frame in result {
+    frame
+      == Frame { added_at: step, removed_at: none, decided_by: step, picture: first_picture + i }
+  }
+
+  if count <= 0 { return [] }
+  new_frames(step, first_picture, count - 1) + [
+    Frame {
+      added_at: step,
+      removed_at: none,
+      decided_by: step,
+      picture: first_picture + count - 1,
+    },
+  ]
+}
+
+// The last place that has `position` frames of the edition before it.
+pub spec fn place_of(frames: [Frame], edition: Step, position: Int) -> Int {
+  claim 0 <= result <= frames.size
+  claim if 0 <= position <= count_seen(frames, edition) {
+    count_seen(frames[..result], edition) == position
+      and (result == frames.size or is_seen(frames[result], edition))
+  }
+
+  if frames.size == 0 or count_seen(frames, edition) <= position { return frames.size }
+  place_of(frames[..frames.size - 1], edition, position)
+}
+
+pub spec fn with_inserted(
+  frames: [Frame],
+  edition: Step,
+  position: Int,
+  added: [Frame],
+) -> [Frame] {
+  at = place_of(frames, edition, position)
+  frames[..at] + added + frames[at..]
+}
+
+// Two insertions at one place are both kept, in the order they came.
+pub proof fn insertions_keep_their_order(
+  frames: [Frame],
+  edition: Step,
+  position: Int,
+  first: [Frame],
+  second: [Frame],
+) {
+  require 0 <= position <= count_seen(frames, edition), count_seen(first, edition) == 0
+  claim with_inserted(with_inserted(frames, edition, position, first), edition, position, second)
+    == with_inserted(frames, edition, position, first + second)
+
+  at = place_of(frames, edition, position)
+  only_one_place(
+    with_inserted(frames, edition, position, first),
+    edition,
+    position,
+    at + first.size,
+  )
 }
 
 pub type Action = replace(first_picture: Int) | remove
@@ -96,6 +170,7 @@ pub type Timeline {
 pub fn Timeline.new(first_picture: Int, count: Int) -> Timeline {
   require count >= 1
   claim result.original_count == count and result.inserted == 0 and result.removed == 0
+  claim result.latest == 0 and frames_in(result.runs) == new_frames(0, first_picture, count)
 
   Timeline {
     runs: [Run { count, added_at: 0, decided_by: 0, first_picture }],
@@ -114,7 +189,9 @@ pub fn Timeline.length(self, edition: Step) -> Int {
 // Returns the frames of the latest edition, in order.
 pub fn Timeline.reel(self) -> List<Run> {
   claim result.sum(run => run.count) == @original_count + @inserted - @removed
+  claim frames_in(result) == edition_of(frames_in(@runs), @latest)
 
+  proof filtering(@runs, @latest)
   @runs.filter(run => run.is_in(@latest))
 }
 
@@ -156,17 +233,9 @@ pub fn Timeline.correct(edit self, stretch: Stretch, action: Action) {
 pub fn Timeline.insert(edit self, edition: Step, position: Int, first_picture: Int, count: Int) {
   require position >= 0, count >= 1
   spec before = frames_in(old @runs)
-  claim any at in 0..=before.size {
-    count_seen(before[..at], edition) == position
-      and frames_in(@runs)
-        == before[..at]
-          + first_frames(
-            Run { count, added_at: @latest, decided_by: @latest, first_picture },
-            count,
-          )
-          + before[at..]
-  }
-
+  claim position <= count_seen(before, edition)
+  claim frames_in(@runs)
+    == with_inserted(before, edition, position, new_frames(@latest, first_picture, count))
   claim @latest == old @latest + 1
     and @original_count == old @original_count
     and @removed == old @removed
@@ -174,6 +243,7 @@ pub fn Timeline.insert(edit self, edition: Step, position: Int, first_picture: I
   claim every edition_sent: Step {
     if edition_sent < @latest {
       length_of(@runs, edition_sent) == length_of(old @runs, edition_sent)
+        and edition_of(frames_in(@runs), edition_sent) == edition_of(before, edition_sent)
     }
   }
 
@@ -264,6 +334,7 @@ fn split(edit runs: List<Run>, from: Size, edition: Step, position: Int) -> Size
   require from <= runs.size, position >= 0
   claim from <= result <= runs.size and runs[..from] == (old runs)[..from]
   claim length_of(runs[from..result], edition) == position
+  claim result == runs.size or runs[result].is_in(edition)
   claim frames_in(runs) == frames_in(old runs)
   claim every step: Step { length_of(runs, step) == length_of(old runs, step) }
   claim every step: Step {

@@ -71,17 +71,72 @@ proof fn splitting(before: [Run], after: [Run], index: Int) {
   cut_run(run, head, rest, rest.count)
 }
 
+proof fn filtering(runs: [Run], edition: Step) {
+  claim frames_in(runs.filter(run => run.is_in(edition))) == edition_of(frames_in(runs), edition)
+
+  if runs.last() is some(last) {
+    filtering(runs[..runs.size - 1], edition)
+    seen_in_run(last, last.count, edition)
+  }
+}
+
+proof fn new_run(run: Run, count: Int) {
+  require run.removed_at is none, run.decided_by == run.added_at
+  claim first_frames(run, count) == new_frames(run.added_at, run.first_picture, count)
+
+  if count > 0 { new_run(run, count - 1) }
+}
+
+proof fn only_one_place(frames: [Frame], edition: Step, position: Int, at: Int) {
+  require 0 <= at <= frames.size, count_seen(frames[..at], edition) == position
+  require at == frames.size or is_seen(frames[at], edition)
+  claim place_of(frames, edition, position) == at
+}
+
+proof fn unseen(head: [Frame], added: [Frame], rest: [Frame], edition: Step) {
+  require every frame in added { frame.added_at > edition }
+  claim edition_of(head + added + rest, edition) == edition_of(head + rest, edition)
+
+  prove edition_of(added, edition) == []
+}
+
 proof fn inserting(runs: [Run], index: Int, run: Run, edition: Step) {
-  require 0 <= index <= runs.size
+  require 0 <= index <= runs.size, index == runs.size or runs[index].is_in(edition)
+  require run.removed_at is none, run.decided_by == run.added_at
 
   spec frames = frames_in(runs)
-  spec at = frames_in(runs[..index]).size
-  claim at <= frames.size and count_seen(frames[..at], edition) == length_of(runs[..index], edition)
-  claim frames_in(runs[..index] + [run] + runs[index..])
-    == frames[..at] + first_frames(run, run.count) + frames[at..]
+  spec position = length_of(runs[..index], edition)
+  spec after = frames_in(runs[..index] + [run] + runs[index..])
+  claim position <= count_seen(frames, edition)
+  claim after == with_inserted(
+    frames,
+    edition,
+    position,
+    new_frames(run.added_at, run.first_picture, run.count),
+  )
+  claim every sent: Step {
+    if sent < run.added_at { edition_of(after, sent) == edition_of(frames, sent) }
+  }
 
+  at = frames_in(runs[..index]).size
   frames_join(runs[..index], runs[index..])
+  frames_join(runs[..index] + [run], runs[index..])
   length_counts_frames(runs[..index], edition)
+  if index < runs.size {
+    frames_join([runs[index]], runs[index + 1..])
+    prove is_seen(frames[at], edition)
+  }
+
+  only_one_place(frames, edition, position, at)
+  new_run(run, run.count)
+  added = first_frames(run, run.count)
+  prove after == frames[..at] + added + frames[at..]
+  prove every sent: Step {
+    if sent < run.added_at { edition_of(after, sent) == edition_of(frames, sent) }
+  } by {
+    unseen(frames[..at], added, frames[at..], sent)
+    prove frames == frames[..at] + frames[at..]
+  }
 }
 
 // Frames that lie before the stretch, after it or outside its edition are left as they were.
