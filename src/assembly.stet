@@ -2,13 +2,38 @@
 import ./delivery { Delivery }
 import ./fixes { Change, Fix, Fixes }
 import ./numbers { FrameNumber, Range, max_frame_number }
-import ./timeline { Step, Stretch, Timeline }
+import ./timeline {
+  Frame, Step, Stretch, Timeline, corrected, count_seen, frames_in, new_frames, with_inserted,
+}
 
 // Names the first edition in fixes.txt, whatever the original's folder is called.
 const original_name = "original"
 
 // A fix that has been placed in the timeline. An insertion's stretch is empty.
 pub data Correction { delivery: Size, fix: Fix, stretch: Stretch }
+
+pub spec fn size_of(range: Range) -> Int { range.last - range.first + 1 }
+
+// Every frame that there has ever been, once the corrections have been made one after another.
+pub spec fn history(original: Range, corrections: [Correction]) -> [Frame] {
+  last = corrections.last() else return new_frames(0, original.first, size_of(original))
+  before = history(original, corrections[..corrections.size - 1])
+  step = corrections.size
+  match last.fix.change {
+    :replace(_, pictures) => corrected(before, last.stretch, :replace(pictures.first), step)
+    :remove(_) => corrected(before, last.stretch, :remove, step)
+    :insert(pictures, _, _) => with_inserted(
+      before,
+      last.stretch.edition,
+      last.stretch.start,
+      new_frames(step, pictures.first, size_of(pictures)),
+    )
+  }
+}
+
+pub spec fn inserted_by(fix: Fix) -> Int {
+  if fix.change is :insert(pictures, _, _) { size_of(pictures) } else { 0 }
+}
 
 pub type Assembly {
   pub readonly original: Range,
@@ -17,6 +42,11 @@ pub type Assembly {
   pub readonly editions: List<Step>,                // the edition that each delivery completed
   pub readonly corrections: List<Correction> = [],  // steps 1 and up
 }
+  claim frames_in(@timeline.runs) == history(@original, @corrections)
+  claim @timeline.latest == @corrections.size and @editions.size == @deliveries.size
+  claim @timeline.original_count == size_of(@original)
+  claim @timeline.inserted == @corrections.sum(correction => inserted_by(correction.fix))
+  claim @original.last + @timeline.inserted <= max_frame_number
 
 pub type Refusal =
   | no_pictures
@@ -45,6 +75,14 @@ pub Refusal is Shown {
 // `frames` is what the original should hold. Without it, a frame that's missing from either end
 // can't be noticed.
 pub fn Assembly.new(take delivery: Delivery, frames: Range? = none) -> Assembly {
+  claim fails == (delivery.span is none)
+  claim if succeeds {
+    some(result.original) == (frames else delivery.span)
+      and result.deliveries == [delivery]
+      and result.editions == [0]
+      and result.corrections.is_empty()
+  }
+
   span = delivery.span else fail Refusal.no_pictures
   original = frames else span
   Assembly {
@@ -55,8 +93,73 @@ pub fn Assembly.new(take delivery: Delivery, frames: Range? = none) -> Assembly 
   }
 }
 
+// The edition that was completed by the delivery with this name.
+pub spec fn edition_named(assembly: Assembly, name: Str) -> Step? {
+  if name == "original" { return 0 }
+  assembly.editions[try assembly.deliveries.find_where(delivery => delivery.name == name)]
+}
+
+// The number that the batch's sender gave to the edition's first frame.
+pub spec fn first_number(assembly: Assembly, fixes: Fixes) -> Int {
+  if fixes.numbered is some(numbered) { numbered.first } else { assembly.original.first }
+}
+
+// The change names only frames of an edition of this length, which is numbered from `first`.
+pub spec fn fits(change: Change, first: Int, length: Int) -> Bool {
+  match change {
+    :replace(frames, _) | :remove(frames) => first <= frames.first and frames.last < first + length
+    :insert(_, _, frame) => first <= frame < first + length
+  }
+}
+
+// The stretch is what the change names, in an edition that's numbered from `first`.
+pub spec fn is_named(stretch: Stretch, change: Change, first: Int) -> Bool {
+  match change {
+    :replace(frames, _) | :remove(frames) =>
+      first + stretch.start == frames.first and stretch.count == size_of(frames)
+    :insert(_, side, frame) => first + stretch.start
+        == (if side == :before { frame } else { frame + 1 })
+      and stretch.count == 0
+  }
+}
+
+pub spec fn accepts(assembly: Assembly, name: Str, fixes: Fixes) -> Bool {
+  edition = edition_named(assembly, fixes.edition) else return false
+  length = count_seen(history(assembly.original, assembly.corrections), edition)
+  edition_named(assembly, name) is none
+    and (if fixes.numbered is some(numbered) { size_of(numbered) == length })
+    and (every fix in fixes.list { fits(fix.change, first_number(assembly, fixes), length) })
+    and assembly.original.last
+        + assembly.timeline.inserted
+        + fixes.list.sum(fix => inserted_by(fix))
+      <= max_frame_number
+}
+
 // Every number in the batch is read against its edition, so no line shifts the ones below it.
 pub fn Assembly.with_batch(take self, take delivery: Delivery, fixes: Fixes) -> Assembly {
+  spec before = old self
+  spec earlier = before.corrections.size
+  claim succeeds == accepts(before, delivery.name, fixes)
+  claim if succeeds {
+    result.original == before.original
+      and result.deliveries == before.deliveries + [delivery]
+      and result.editions == before.editions + [result.timeline.latest]
+  }
+
+  // Each line becomes the next step, at the frames that it names in the edition that the batch
+  // names.
+  claim if succeeds {
+    result.corrections.size == earlier + fixes.list.size
+      and result.corrections[..earlier] == before.corrections
+      and every i, fix in fixes.list {
+        correction = result.corrections[earlier + i]
+        correction.fix == fix
+          and correction.delivery == before.deliveries.size
+          and correction.stretch.edition == edition_named(before, fixes.edition)
+          and is_named(correction.stretch, fix.change, first_number(before, fixes))
+      }
+  }
+
   if @find_edition(delivery.name) is not none { fail Refusal.name_taken }
   edition = @find_edition(fixes.edition) else fail Refusal.unknown_edition(fixes.edition)
   length = @timeline.length(edition)
@@ -65,11 +168,26 @@ pub fn Assembly.with_batch(take self, take delivery: Delivery, fixes: Fixes) -> 
   }
 
   first = fixes.numbered?.first else @original.first
-  for fix in fixes.list {
+  for done, fix in fixes.list {
+    invariant @original == before.original
+      and @deliveries == before.deliveries
+      and @editions == before.editions
+    invariant @corrections.size == earlier + done and @corrections[..earlier] == before.corrections
+    invariant @timeline.inserted
+      == before.timeline.inserted + fixes.list[..done].sum(fix => inserted_by(fix))
+    invariant every i in 0..done {
+      correction = @corrections[earlier + i]
+      correction.fix == fixes.list[i]
+        and correction.delivery == before.deliveries.size
+        and correction.stretch.edition == edition
+        and is_named(correction.stretch, fixes.list[i].change, first)
+    }
+
+    invariant every i in 0..done { fits(fixes.list[i].change, first, length) }
+
     stretch = place(fix.change, edition, first, length)
       else fail Refusal.outside_edition(fix.line_number, first, length)
-    @apply(fix, stretch)
-    @corrections.push(Correction { delivery: @deliveries.size, fix, stretch })
+    @apply(Correction { delivery: @deliveries.size, fix, stretch })
   }
 
   @deliveries.push(delivery)
@@ -78,6 +196,8 @@ pub fn Assembly.with_batch(take self, take delivery: Delivery, fixes: Fixes) -> 
 }
 
 fn Assembly.find_edition(self, name: Str) -> Step? {
+  claim result == edition_named(self, name)
+
   if name == original_name { return 0 }
   @editions[try @deliveries.find_where(delivery => delivery.name == name)]
 }
@@ -85,20 +205,8 @@ fn Assembly.find_edition(self, name: Str) -> Step? {
 // Turns a change's numbers into positions, in an edition of `length` frames that's numbered from
 // `first`. Returns none if it names a frame that the edition doesn't have.
 fn place(change: Change, edition: Step, first: FrameNumber, length: Int) -> Stretch? {
-  claim match change {
-    :replace(frames, _) | :remove(frames) => if result is some(stretch) {
-      first + stretch.start == frames.first
-        and first + stretch.start + stretch.count - 1 == frames.last
-    } else {
-      frames.first < first or frames.last >= first + length
-    }
-    :insert(_, side, frame) => if result is some(stretch) {
-      first + stretch.start == if side == :before { frame } else { frame + 1 }
-    } else {
-      frame < first or frame >= first + length
-    }
-  }
-
+  claim (result is not none) == fits(change, first, length)
+  claim if result is some(stretch) { is_named(stretch, change, first) }
   claim if result is some(stretch) {
     stretch.edition == edition and stretch.start + stretch.count <= length
   }
@@ -115,7 +223,17 @@ fn place(change: Change, edition: Step, first: FrameNumber, length: Int) -> Stre
   }
 }
 
-fn Assembly.apply(edit self, fix: Fix, stretch: Stretch) {
+fn Assembly.apply(edit self, correction: Correction) {
+  claim fails
+    == (@original.last + old @timeline.inserted + inserted_by(correction.fix) > max_frame_number)
+  claim if succeeds {
+    @corrections == old @corrections + [correction]
+      and @timeline.inserted == old @timeline.inserted + inserted_by(correction.fix)
+  }
+
+  claim @original == old @original and @deliveries == old @deliveries and @editions == old @editions
+
+  (fix, stretch) = (correction.fix, correction.stretch)
   match fix.change {
     :replace(_, pictures) => @timeline.correct(stretch, :replace(pictures.first))
     :remove(_) => @timeline.correct(stretch, :remove)
@@ -127,6 +245,8 @@ fn Assembly.apply(edit self, fix: Fix, stretch: Stretch) {
       @timeline.insert(stretch.edition, stretch.start, pictures.first, pictures.count())
     }
   }
+
+  @corrections.push(correction)
 }
 
 pub fn Assembly.correction(self, step: Step) -> read Correction {

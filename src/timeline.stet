@@ -25,9 +25,9 @@ pub fn Run.is_in(self, edition: Step) -> Bool {
 pub data Stretch { edition: Step, start: Int, count: Int } where start >= 0, count >= 0
 
 // The claims speak of single frames, and say that keeping them in runs makes no difference.
-pub spec data Frame { added_at: Step, removed_at: Step?, decided_by: Step, picture: Int }
+pub spec data Frame { added_at: Int, removed_at: Int?, decided_by: Int, picture: Int }
 
-pub spec fn is_seen(frame: Frame, edition: Step) -> Bool {
+pub spec fn is_seen(frame: Frame, edition: Int) -> Bool {
   match frame.removed_at {
     none => frame.added_at <= edition
     some(step) => frame.added_at <= edition < step
@@ -38,7 +38,7 @@ pub spec fn count_seen(frames: [Frame], edition: Step) -> Int {
   frames.count(frame => is_seen(frame, edition))
 }
 
-pub spec fn edition_of(frames: [Frame], edition: Step) -> [Frame] {
+pub spec fn edition_of(frames: [Frame], edition: Int) -> [Frame] {
   frames.filter(frame => is_seen(frame, edition))
 }
 
@@ -69,7 +69,7 @@ pub spec fn frames_in(runs: [Run]) -> [Frame] {
 }
 
 // The frames that a step adds.
-pub spec fn new_frames(step: Step, first_picture: Int, count: Int) -> [Frame] {
+pub spec fn new_frames(step: Int, first_picture: Int, count: Int) -> [Frame] {
   claim result.size == max(count, 0)
   claim every i, frame in result {
     frame
@@ -133,7 +133,7 @@ pub proof fn insertions_keep_their_order(
 pub type Action = replace(first_picture: Int) | remove
 
 // What a step does to the frame that's `offset` frames into its stretch.
-pub spec fn acted_on(frame: Frame, offset: Int, action: Action, step: Step) -> Frame {
+pub spec fn acted_on(frame: Frame, offset: Int, action: Action, step: Int) -> Frame {
   match action {
     :replace(_) if frame.removed_at is not none => frame
     :replace(first_picture) => Frame { ..frame, decided_by: step, picture: first_picture + offset }
@@ -142,7 +142,7 @@ pub spec fn acted_on(frame: Frame, offset: Int, action: Action, step: Step) -> F
 }
 
 // Acts on the frames that are in the stretch when only its edition's frames are counted.
-pub spec fn corrected(frames: [Frame], stretch: Stretch, action: Action, step: Step) -> [Frame] {
+pub spec fn corrected(frames: [Frame], stretch: Stretch, action: Action, step: Int) -> [Frame] {
   last = frames.last() else return []
   earlier = frames[..frames.size - 1]
   offset = count_seen(earlier, stretch.edition) - stretch.start
