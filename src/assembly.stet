@@ -1,7 +1,7 @@
 // Applies each batch's corrections to the original, and works out the final reel.
 import ./delivery { Delivery }
 import ./fixes { Change, Fix, Fixes }
-import ./numbers { FrameNumber, Range, max_frame_number }
+import ./numbers { FrameNumber, Range, max_frame_number, size_of }
 import ./timeline {
   Frame, Step, Stretch, Timeline, corrected, count_seen, frames_in, new_frames, with_inserted,
 }
@@ -11,8 +11,6 @@ const original_name = "original"
 
 // A fix that has been placed in the timeline. An insertion's stretch is empty.
 pub data Correction { delivery: Size, fix: Fix, stretch: Stretch }
-
-pub spec fn size_of(range: Range) -> Int { range.last - range.first + 1 }
 
 // Every frame that there has ever been, once the corrections have been made one after another.
 pub spec fn history(original: Range, corrections: [Correction]) -> [Frame] {

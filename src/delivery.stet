@@ -27,6 +27,17 @@ pub type Delivery {
   // In order of number. Empty files are left out, since a failed transfer leaves them.
   pub readonly pictures: List<Picture>,
 }
+  claim is_rising(@pictures)
+
+pub spec fn is_rising(pictures: [Picture]) -> Bool {
+  every j in 0..pictures.size {
+    every i in 0..j { pictures[i].number < pictures[j].number }
+  }
+}
+
+pub spec fn has_number(pictures: [Picture], number: Int) -> Bool {
+  any picture in pictures { picture.number == number }
+}
 
 pub type BadListing =
   | not_a_file(Text)
@@ -46,8 +57,52 @@ pub BadListing is Shown {
 }
 
 pub fn Delivery.new(name: Str, listing: [io.Entry]) -> Delivery {
+  // Its pictures are the numbered files that aren't empty, each under its own number.
+  claim if succeeds {
+    every picture in result.pictures {
+      picture.stat.size > 0
+        and picture.stat.kind is :file
+        and number_in(picture.file) == picture.number
+        and any entry in listing { entry.name == picture.file and entry.stat == picture.stat }
+    }
+  }
+
+  claim if succeeds {
+    every entry in listing {
+      if entry.stat.size > 0 and number_in(entry.name) is some(number) {
+        has_number(result.pictures, number)
+      }
+    }
+  }
+
+  // The span runs from the lowest numbered file to the highest, even if those are empty.
+  claim if succeeds and result.span is some(span) {
+    (any entry in listing { number_in(entry.name) == span.first })
+      and any entry in listing { number_in(entry.name) == span.last }
+  }
+
+  claim if succeeds {
+    every entry in listing {
+      if number_in(entry.name) is some(number) {
+        result.span is some(span) and span.first <= number <= span.last
+      }
+    }
+  }
+
   var naming: Naming? = none, found = List<Picture>()
-  for entry in listing {
+  for done, entry in listing {
+    invariant every picture in found {
+      picture.stat.kind is :file
+        and number_in(picture.file) == picture.number
+        and any listed in listing { listed.name == picture.file and listed.stat == picture.stat }
+    }
+
+    invariant every listed in listing[..done] {
+      if number_in(listed.name) is some(number) {
+        any picture in found { picture.number == number and picture.stat == listed.stat }
+      }
+    }
+
     (own_naming, digits) = split_name(entry.name) else continue
     if entry.stat.kind is not :file { fail BadListing.not_a_file(entry.name) }
     number = parse_number(digits) else fail BadListing.number_too_long(entry.name)
@@ -67,6 +122,8 @@ pub fn Delivery.new(name: Str, listing: [io.Entry]) -> Delivery {
 
   found.sort_by_int(picture => picture.number)
   for i in 1..found.size {
+    invariant is_rising(found[..min(i, found.size)])
+
     if found[i - 1].number == found[i].number {
       fail BadListing.same_number(found[i - 1].file, found[i].file)
     }
@@ -76,6 +133,8 @@ pub fn Delivery.new(name: Str, listing: [io.Entry]) -> Delivery {
   found.retain(picture => picture.stat.size > 0)
   Delivery { name, naming, span, pictures: found }
 }
+
+fn number_in(file: Str) -> FrameNumber? { parse_number((try split_name(file)).1) }
 
 pub fn is_picture(entry: io.Entry) -> Bool {
   entry.stat.kind is :file and split_name(entry.name) is not none
@@ -103,6 +162,15 @@ fn span_of(sorted: [Picture]) -> Range? {
 
 // Returns the pictures that arrived, of those in the range.
 pub fn Delivery.pictures_in(self, range: Range) -> [Picture] {
+  claim is_rising(result)
+  claim every picture in result {
+    range.first <= picture.number <= range.last and @pictures.has(picture)
+  }
+
+  claim every number in range.first..=range.last {
+    has_number(result, number) == has_number(@pictures, number)
+  }
+
   from = @pictures.partition_point(picture => picture.number < range.first)
   to = @pictures.partition_point(picture => picture.number <= range.last)
   @pictures[from..to]
@@ -111,10 +179,28 @@ pub fn Delivery.pictures_in(self, range: Range) -> [Picture] {
 // Consecutive pictures that all arrived, or are all missing.
 pub data Part { pictures: Range, is_missing: Bool }
 
+// The parts follow one another from `first` up to `end`, and each is true of all its pictures.
+pub spec fn are_parts_of(parts: [Part], pictures: [Picture], first: Int, end: Int) -> Bool {
+  end == (if parts.last() is some(last) { last.pictures.last + 1 } else { first })
+    and every i, part in parts {
+      part.pictures.first == (if i == 0 { first } else { parts[i - 1].pictures.last + 1 })
+        and every number in part.pictures.first..=part.pictures.last {
+          part.is_missing == not has_number(pictures, number)
+        }
+    }
+}
+
 // Cuts the range wherever a gap begins or ends.
 pub fn Delivery.parts_of(self, range: Range) -> List<Part> {
+  claim are_parts_of(result, @pictures, range.first, range.last + 1)
+
   var parts = List<Part>(), next: Int = range.first
-  for picture in @pictures_in(range) {
+  arrived = @pictures_in(range)
+  for done, picture in arrived {
+    invariant next == if done == 0 { range.first } else { arrived[done - 1].number + 1 }
+    invariant are_parts_of(parts, @pictures, range.first, next)
+
+    prove every number in next..picture.number { not has_number(arrived, number) }
     if next < picture.number { parts.push(missing(next, picture.number - 1)) }
     if edit parts.last() is some(part) and not part.is_missing {
       part.pictures.last = picture.number
@@ -128,6 +214,7 @@ pub fn Delivery.parts_of(self, range: Range) -> List<Part> {
     next = picture.number + 1
   }
 
+  prove every number in next..=range.last { not has_number(arrived, number) }
   if next <= range.last { parts.push(missing(next, range.last)) }
   parts
 }

@@ -8,6 +8,8 @@ pub type FrameNumber = Int where 0 <= it <= max_frame_number
 // Includes both ends.
 pub data Range { first: FrameNumber, last: FrameNumber } where first <= last
 
+pub spec fn size_of(range: Range) -> Int { range.last - range.first + 1 }
+
 pub fn parse_number(digits: Str) -> FrameNumber? { FrameNumber.of(try digits.parse_digits(10)) }
 
 // Reads "1001-1010", or "1001" for a single frame.
