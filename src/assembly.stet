@@ -1,9 +1,12 @@
 // Applies each batch's corrections to the original, and works out the final reel.
-import ./delivery { Delivery }
+part proofs/assembly
+
+import ./delivery { Delivery, has_number }
 import ./fixes { Change, Fix, Fixes }
 import ./numbers { FrameNumber, Range, max_frame_number, size_of }
 import ./timeline {
-  Frame, Step, Stretch, Timeline, corrected, count_seen, frames_in, new_frames, with_inserted,
+  Frame, Step, Stretch, Timeline, corrected, count_seen, edition_of, frames_in, new_frames,
+  with_inserted,
 }
 
 // Names the first edition in fixes.txt, whatever the original's folder is called.
@@ -261,12 +264,81 @@ pub fn Assembly.delivery_of(self, step: Step) -> Size {
 // Consecutive frames of the final reel, and the pictures that one step supplies for them.
 pub data Segment { frames: Range, step: Step, pictures: Range, is_missing: Bool }
 
+// The frames that are left after the last correction, whether or not their pictures arrived.
+pub spec fn final_reel(assembly: Assembly) -> [Frame] {
+  edition_of(history(assembly.original, assembly.corrections), assembly.corrections.size)
+}
+
+// The original count, plus the frames that lines inserted, minus those that were removed.
+pub spec fn final_count(assembly: Assembly) -> Int {
+  size_of(assembly.original)
+    + assembly.corrections.sum(correction => inserted_by(correction.fix))
+    - history(assembly.original, assembly.corrections).count(frame => frame.removed_at is not none)
+}
+
+// The index of the delivery that a step came in.
+pub spec fn supplier(assembly: Assembly, step: Int) -> Int {
+  if assembly.corrections.get(step - 1) is some(correction) { correction.delivery } else { 0 }
+}
+
+// The picture that has the last word on the frame didn't arrive, whatever other pictures did.
+pub spec fn is_lost(assembly: Assembly, frame: Frame) -> Bool {
+  not (assembly.deliveries.get(supplier(assembly, frame.decided_by)) is some(delivery)
+    and has_number(delivery.pictures, frame.picture))
+}
+
+// The segment has the right step and picture for each of its numbers, and says if that's missing.
+pub spec fn is_true_of(segment: Segment, assembly: Assembly) -> Bool {
+  size_of(segment.pictures) == size_of(segment.frames)
+    and every number in segment.frames.first..=segment.frames.last {
+      final_reel(assembly).get(number - assembly.original.first) is some(frame)
+        and frame.decided_by == segment.step
+        and frame.picture == segment.pictures.first + number - segment.frames.first
+        and is_lost(assembly, frame) == segment.is_missing
+    }
+}
+
+// The segments have each number from `first` up to `end`, once and in order.
+pub spec fn are_numbered(segments: [Segment], first: Int, end: Int) -> Bool {
+  end == (if segments.last() is some(last) { last.frames.last + 1 } else { first })
+    and every i, segment in segments {
+      segment.frames.first == if i == 0 { first } else { segments[i - 1].frames.last + 1 }
+    }
+}
+
+pub spec fn is_reel_of(segments: [Segment], assembly: Assembly) -> Bool {
+  are_numbered(
+    segments,
+    assembly.original.first,
+    assembly.original.first + final_reel(assembly).size,
+  ) and every segment in segments { is_true_of(segment, assembly) }
+}
+
 // Returns the final reel, numbered on from the original's first frame.
 pub fn Assembly.segments(self) -> List<Segment> {
+  claim is_reel_of(result, self)
+  claim result.sum(segment => size_of(segment.frames)) == final_count(self) by {
+    counting_segments(result, self, final_reel(self).size)
+    count_adds_up(self)
+  }
+
   var segments = List<Segment>(), next: Int = @original.first
-  for run in @timeline.reel() {
+  runs = @timeline.reel()
+  for index, run in runs {
+    invariant next == @original.first + frames_in(runs[..index]).size
+    invariant are_numbered(segments, @original.first, next)
+    invariant every segment in segments { is_true_of(segment, self) }
+
+    spec start = next
+    proof timeline.frames_of_run(runs, index)
     delivery = @deliveries[@delivery_of(run.decided_by)]
-    for part in delivery.parts_of(numbers.range_from(run.first_picture, run.count)) {
+    parts = delivery.parts_of(numbers.range_from(run.first_picture, run.count))
+    for done, part in parts {
+      invariant next - start
+        == if done == 0 { 0 } else { parts[done - 1].pictures.last + 1 - run.first_picture }
+      invariant are_numbered(segments, @original.first, next)
+      invariant every segment in segments { is_true_of(segment, self) }
+
       frames = numbers.range_from(next, part.pictures.count())
       segment = Segment {
         frames,
@@ -275,6 +347,7 @@ pub fn Assembly.segments(self) -> List<Segment> {
         is_missing: part.is_missing,
       }
 
+      prove is_true_of(segment, self)
       if edit segments.last() is some(last) and last.is_continued_by(segment) {
         last.frames.last = segment.frames.last
         last.pictures.last = segment.pictures.last
@@ -287,6 +360,28 @@ pub fn Assembly.segments(self) -> List<Segment> {
   }
 
   segments
+}
+
+// Which pictures arrived has no bearing on how long the reel is, or on what belongs at a number.
+pub proof fn a_loss_moves_no_frame(
+  whole: Assembly,
+  ours: [Segment],
+  damaged: Assembly,
+  theirs: [Segment],
+) {
+  require whole.original == damaged.original, whole.corrections == damaged.corrections
+  require is_reel_of(ours, whole), is_reel_of(theirs, damaged)
+  claim ours.last()?.frames.last == theirs.last()?.frames.last
+  claim every a in ours {
+    every b in theirs {
+      if max(a.frames.first, b.frames.first) <= min(a.frames.last, b.frames.last) {
+        a.step == b.step and a.pictures.first - a.frames.first == b.pictures.first - b.frames.first
+      }
+    }
+  }
+
+  counting_segments(ours, whole, final_reel(whole).size)
+  counting_segments(theirs, damaged, final_reel(whole).size)
 }
 
 fn Segment.is_continued_by(self, next: Segment) -> Bool {

@@ -184,6 +184,8 @@ pub spec fn are_parts_of(parts: [Part], pictures: [Picture], first: Int, end: In
   end == (if parts.last() is some(last) { last.pictures.last + 1 } else { first })
     and every i, part in parts {
       part.pictures.first == (if i == 0 { first } else { parts[i - 1].pictures.last + 1 })
+        and first <= part.pictures.first
+        and part.pictures.last < end
         and every number in part.pictures.first..=part.pictures.last {
           part.is_missing == not has_number(pictures, number)
         }

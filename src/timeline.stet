@@ -143,6 +143,12 @@ pub spec fn acted_on(frame: Frame, offset: Int, action: Action, step: Int) -> Fr
 
 // Acts on the frames that are in the stretch when only its edition's frames are counted.
 pub spec fn corrected(frames: [Frame], stretch: Stretch, action: Action, step: Int) -> [Frame] {
+  claim result.size == frames.size
+  claim every i, frame in result {
+    frame.added_at == frames[i].added_at
+      and (frame.removed_at == frames[i].removed_at or frame.removed_at == step)
+  }
+
   last = frames.last() else return []
   earlier = frames[..frames.size - 1]
   offset = count_seen(earlier, stretch.edition) - stretch.start

@@ -268,3 +268,26 @@ proof fn editions_are_kept(frames: [Frame], stretch: Stretch, action: Action, st
     editions_are_kept(frames[..frames.size - 1], stretch, action, step)
   }
 }
+
+// Where one run's frames lie among those of all the runs.
+pub proof fn frames_of_run(runs: [Run], index: Int) {
+  require 0 <= index < runs.size
+
+  spec run = runs[index]
+  spec start = frames_in(runs[..index]).size
+  claim frames_in(runs[..index + 1]).size == start + run.count
+  claim every at in start..start + run.count {
+    frames_in(runs).get(at) is some(frame)
+      and frame.decided_by == run.decided_by
+      and frame.picture == run.first_picture + at - start
+  }
+
+  frames_join(runs[..index + 1], runs[index + 1..])
+}
+
+pub proof fn counting_the_latest(timeline: Timeline) {
+  claim edition_of(frames_in(timeline.runs), timeline.latest).size
+    == timeline.original_count + timeline.inserted - timeline.removed
+
+  length_counts_frames(timeline.runs, timeline.latest)
+}

@@ -1,0 +1,34 @@
+// The lemmas that count the final reel.
+part of assembly
+
+proof fn history_only_grows(original: Range, corrections: [Correction]) {
+  claim history(original, corrections).size
+    == size_of(original) + corrections.sum(correction => inserted_by(correction.fix))
+  claim every frame in history(original, corrections) {
+    frame.added_at <= corrections.size and (frame.removed_at else 0) <= corrections.size
+  }
+
+  if corrections.last() is some(last) {
+    history_only_grows(original, corrections[..corrections.size - 1])
+  }
+}
+
+pub proof fn count_adds_up(assembly: Assembly) {
+  spec frames = history(assembly.original, assembly.corrections)
+  claim final_reel(assembly).size == final_count(assembly)
+  claim assembly.timeline.removed == frames.count(frame => frame.removed_at is not none)
+
+  history_only_grows(assembly.original, assembly.corrections)
+  timeline.counting_the_latest(assembly.timeline)
+}
+
+// The segments are those of the reel's first `count` frames.
+pub proof fn counting_segments(segments: [Segment], assembly: Assembly, count: Int) {
+  require are_numbered(segments, assembly.original.first, assembly.original.first + count)
+  require every segment in segments { is_true_of(segment, assembly) }
+  claim segments.sum(segment => size_of(segment.frames)) == count
+
+  if segments.last() is some(last) {
+    counting_segments(segments[..segments.size - 1], assembly, count - size_of(last.frames))
+  }
+}
