@@ -287,6 +287,10 @@ pub spec fn is_lost(assembly: Assembly, frame: Frame) -> Bool {
     and has_number(delivery.pictures, frame.picture))
 }
 
+pub spec fn lost_count(assembly: Assembly) -> Int {
+  final_reel(assembly).count(frame => is_lost(assembly, frame))
+}
+
 // The segment has the right step and picture for each of its numbers, and says if that's missing.
 pub spec fn is_true_of(segment: Segment, assembly: Assembly) -> Bool {
   size_of(segment.pictures) == size_of(segment.frames)
