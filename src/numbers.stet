@@ -50,6 +50,8 @@ pub Range is Shown {
   }
 }
 
+pub proof fn a_range_reads_back(range: Range) { claim parse_range(range.text()) == range }
+
 pub Range is FromText {
   misfit = "must be a range such as 1001-1500"
   fn read(text: Str) -> Range? { parse_range(text) }

@@ -1,15 +1,22 @@
 // Writes the report on an assembly.
 import printf
 import unicode
-import ./assembly { Assembly, Segment }
+import ./assembly {
+  Assembly, Segment, count_adds_up, final_count, history, inserted_by, is_reel_of,
+}
 import ./leftovers
 import ./links
+import ./numbers { parse_range, size_of }
 import ./overlaps
 import ./timeline { Step }
 
 pub fn write(assembly: Assembly, segments: [Segment]) -> Text {
+  proved require is_reel_of(segments, assembly)
+  claim result.starts_with(unicode.format_table(source_rows(assembly, segments), []))
+  claim result.ends_with(count(assembly))
+
   [
-    sources(assembly, segments),
+    unicode.format_table(source_rows(assembly, segments), []),
     section("Superseded", superseded(assembly)),
     section("Missing", missing(assembly, segments)),
     section("Missing, but no longer needed", harmless_gaps(assembly, segments)),
@@ -29,9 +36,24 @@ fn section(title: Str, lines: [Text]) -> Text {
   "{title}:\n" + lines.map(line => "  {printf.replace_control_chars(line)}\n").join("")
 }
 
-fn sources(assembly: Assembly, segments: [Segment]) -> Text {
+// The row's cells read back as the segment, and it says MISSING just when that is.
+spec fn is_row_of(row: [Text], segment: Segment) -> Bool {
+  row.size == (if segment.is_missing { 4 } else { 3 })
+    and parse_range(row[0]) == segment.frames
+    and parse_range(row[2]) == segment.pictures
+    and (if segment.is_missing { row[3] == "MISSING" })
+}
+
+fn source_rows(assembly: Assembly, segments: [Segment]) -> List<List<Text>> {
+  claim result.size == 1 + segments.size
+  claim every i, segment in segments {
+    is_row_of(result[1 + i], segment) and result[1 + i][1] == name_of(assembly, segment.step)
+  }
+
   var rows: List<List<Text>> = [["FRAMES", "SUPPLIED BY", "PICTURES"]]
   for segment in segments {
+    proof numbers.a_range_reads_back(segment.frames)
+    proof numbers.a_range_reads_back(segment.pictures)
     var row: List<Text> = [
       "{segment.frames}",
       name_of(assembly, segment.step),
@@ -41,7 +63,7 @@ fn sources(assembly: Assembly, segments: [Segment]) -> Text {
     rows.push(row)
   }
 
-  unicode.format_table(rows, [])
+  rows
 }
 
 fn name_of(assembly: Assembly, step: Step) -> Text {
@@ -105,6 +127,21 @@ fn other_formats(assembly: Assembly, segments: [Segment]) -> List<Text> {
 }
 
 fn count(assembly: Assembly) -> Text {
+  spec inserted = assembly.corrections.sum(correction => inserted_by(correction.fix))
+  spec removed =
+    history(assembly.original, assembly.corrections).count(frame => frame.removed_at is not none)
+  claim (
+    signed_decimal(size_of(assembly.original))
+      + " original + "
+      + signed_decimal(inserted)
+      + " inserted - "
+      + signed_decimal(removed)
+      + " removed = "
+      + signed_decimal(final_count(assembly))
+      + " frame"
+  ).is_prefix_of(result.bytes)
+
+  proof count_adds_up(assembly)
   timeline = assembly.timeline
   length = timeline.length(timeline.latest)
   total = "{length} {if length == 1 { "frame" } else { "frames" }}"
