@@ -1,5 +1,5 @@
 // Works out how corrections bear on each other.
-import ./assembly { Assembly }
+import ./assembly { Assembly, history }
 import ./timeline { Run, Step }
 
 // A correction, and the other steps that something is said of, in order.
@@ -7,9 +7,18 @@ pub data Overlap { step: Step, others: List<Step> }
 
 // Returns the corrections that have the last word on no frame, each with the steps that have it.
 pub fn superseded(assembly: Assembly) -> List<Overlap> {
+  spec frames = history(assembly.original, assembly.corrections)
+  claim result.map(overlap => Int(overlap.step))
+    == range_list(1, assembly.corrections.size + 1)
+      .filter(step => not frames.any(frame => frame.decided_by == step))
+
   deciders = Set.of(assembly.timeline.runs.map(run => run.decided_by))
   var found = List<Overlap>()
   for step in 1..=assembly.timeline.latest {
+    invariant found.map(overlap => Int(overlap.step))
+      == range_list(1, step).filter(earlier => not frames.any(frame => frame.decided_by == earlier))
+
+    proof timeline.same_deciders(assembly.timeline.runs, step)
     if not deciders.has(step) {
       found.push(Overlap {
         step,

@@ -291,3 +291,13 @@ pub proof fn counting_the_latest(timeline: Timeline) {
 
   length_counts_frames(timeline.runs, timeline.latest)
 }
+
+pub proof fn same_deciders(runs: [Run], step: Step) {
+  claim frames_in(runs).any(frame => frame.decided_by == step)
+    == runs.any(run => run.decided_by == step)
+
+  if runs.last() is some(last) {
+    same_deciders(runs[..runs.size - 1], step)
+    prove first_frames(last, last.count)[0].decided_by == last.decided_by
+  }
+}
