@@ -366,6 +366,14 @@ pub fn Assembly.segments(self) -> List<Segment> {
   segments
 }
 
+pub fn Assembly.count_missing(self, segments: [Segment]) -> Int {
+  proved require is_reel_of(segments, self)
+  claim result == lost_count(self)
+
+  proof counting_segments(segments, self, final_reel(self).size)
+  segments.sum(segment => if segment.is_missing { segment.frames.count() } else { 0 })
+}
+
 // Which pictures arrived has no bearing on how long the reel is, or on what belongs at a number.
 pub proof fn a_loss_moves_no_frame(
   whole: Assembly,

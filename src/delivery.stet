@@ -57,6 +57,8 @@ pub BadListing is Shown {
 }
 
 pub fn Delivery.new(name: Str, listing: [io.Entry]) -> Delivery {
+  claim if succeeds { result.name == name }
+
   // Its pictures are the numbered files that aren't empty, each under its own number.
   claim if succeeds {
     every picture in result.pictures {

@@ -12,9 +12,20 @@ pub data BadDelivery { message: Text }
 // The first folder is the original, and the others are the batches in the order they arrived.
 pub fn assemble(folders: [cli.File], frames: Range?) -> Assembly {
   require folders.size > 0
+  claim if succeeds {
+    result.deliveries.size == folders.size
+      and (every i, folder in folders { result.deliveries[i].name == last_name(folder.text()) })
+      and (frames is none or frames == result.original)
+  }
 
   var assembly = blaming(folders[0], () => Assembly(list(folders[0], open(folders[0])), frames))
-  for batch in folders[1..] {
+  for done, batch in folders[1..] {
+    invariant assembly.deliveries.size == 1 + done
+      and (frames is none or frames == assembly.original)
+    invariant every i, delivery in assembly.deliveries {
+      delivery.name == last_name(folders[i].text())
+    }
+
     assembly = blaming(batch, () => {
       folder = open(batch)
       assembly.with_batch(list(batch, folder), fixes.parse(folder.read_text(fixes.file_name)))

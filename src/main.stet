@@ -3,6 +3,7 @@ import cli
 import io
 import sockets
 import system
+import ./assembly { lost_count }
 import ./input
 import ./links
 import ./numbers { Range }
@@ -39,6 +40,43 @@ fn stop(exit: Exit, message: Str) -> u8 {
 fn run(options: Options) -> u8 {
   claim if options.out is none { output.build never called }
 
+  // One assembly is made, of the folders in the order they were named, and is what's reported on.
+  claim input.assemble.calls.size <= 1
+  claim before input.assemble(folders, frames) {
+    folders == [options.original] + options.batches and frames == options.frames
+  }
+
+  claim before report.write(assembly, _) { input.assemble returned assembly }
+  claim before io.write_stdout(text) {
+    any report.write returned written { text == written.bytes }
+  }
+
+  // The folder is that assembly's. It's made only after the report, and has gaps only on request.
+  claim before output.build(out, folders, planned) {
+    out == options.out
+      and io.write_stdout returned _
+      and any input.assemble(named, _) returned assembly {
+        folders == named
+          and links.is_plan_of(planned, assembly)
+          and (options.allow_gaps or lost_count(assembly) == 0)
+      }
+  }
+
+  // Unless reading or writing failed, the exit code says whether frames are missing, and a reel
+  // that may be made has been.
+  claim if input.assemble failed {
+    result == 2
+  } else if io.write_stdout failed or output.build failed {
+    result == 3
+  } else {
+    io.write_stdout returned _ and any input.assemble returned assembly {
+      result == (if lost_count(assembly) == 0 { 0 } else { 1 })
+        and (options.out is none
+          or (result == 1 and not options.allow_gaps)
+          or output.build returned _)
+    }
+  }
+
   folders = [options.original] + options.batches
   assembly = input.assemble(folders, options.frames) catch e { return stop(:bad_input, e.message) }
   segments = assembly.segments()
@@ -46,8 +84,7 @@ fn run(options: Options) -> u8 {
     return stop(:not_written, "the report was lost: {e}")
   }
 
-  missing_count =
-    segments.sum(segment => if segment.is_missing { segment.frames.count() } else { 0 })
+  missing_count = assembly.count_missing(segments)
   missing = "{missing_count.with_noun("frame is", "frames are")} missing"
   if options.out is some(out) {
     if missing_count > 0 and not options.allow_gaps {

@@ -66,6 +66,12 @@ pub fn build(out: cli.File, deliveries: [cli.File], links: [Link]) {
     }
   }
 
+  // Success means that these very links were given that name, or were found under it.
+  claim before fill(_, from, planned) { from == deliveries and planned == links }
+  claim if succeeds {
+    io.Folder.rename_new returned _ or holds_exactly(out.path(), links) returned true
+  }
+
   // New names are made only in the draft.
   claim never uses file_details.make_folder except [fill]
   claim never uses file_details.make_hard_link except [fill]
@@ -133,7 +139,10 @@ fn is_draft_or_absent(parent: io.Folder, name: Str) -> Bool {
 }
 
 fn fill(draft: Path, deliveries: [cli.File], links: [Link]) {
-  claim if succeeds { holds_exactly returned true and io.sync returned _ }
+  claim if succeeds {
+    holds_exactly(draft, links) returned true and io.sync(draft) returned _
+  }
+
   claim before file_details.make_folder(path, _, _) { path == draft }
   claim before file_details.make_hard_link(from, at) {
     any link in links {
@@ -165,6 +174,14 @@ fn fill(draft: Path, deliveries: [cli.File], links: [Link]) {
 // Returns true if the folder has just these names, each for the very file that was listed earlier.
 // Both lists are in order of name.
 fn holds_exactly(folder: Path, links: [Link]) -> Bool {
+  claim if succeeds and result {
+    any io.list(listed) returned entries {
+      listed == folder and entries.size == links.size and every i, link in links {
+        entries[i].name == link.name and entries[i].stat == link.picture.stat
+      }
+    }
+  }
+
   entries = io.list(folder)
   if entries.size != links.size { return false }
   for index, link in links {

@@ -27,8 +27,14 @@ pub proof fn counting_segments(segments: [Segment], assembly: Assembly, count: I
   require are_numbered(segments, assembly.original.first, assembly.original.first + count)
   require every segment in segments { is_true_of(segment, assembly) }
   claim segments.sum(segment => size_of(segment.frames)) == count
+  claim 0 <= count <= final_reel(assembly).size
+  claim segments.sum(segment => if segment.is_missing { size_of(segment.frames) } else { 0 })
+    == final_reel(assembly)[..count].count(frame => is_lost(assembly, frame))
 
   if segments.last() is some(last) {
     counting_segments(segments[..segments.size - 1], assembly, count - size_of(last.frames))
+    prove every frame in final_reel(assembly)[count - size_of(last.frames)..count] {
+      is_lost(assembly, frame) == last.is_missing
+    }
   }
 }
