@@ -1,5 +1,5 @@
 // Reads fixes.txt, in which a batch says what it corrects.
-import ./numbers { FrameNumber, Range, parse_number, parse_range }
+import ./numbers { FrameNumber, Range, parse_number, parse_range, size_of, spells }
 
 pub const file_name = "fixes.txt"
 
@@ -36,9 +36,66 @@ pub BadFixes is Shown {
   }
 }
 
+// The words ask for this change.
+pub spec fn says(words: [[u8]], change: Change) -> Bool {
+  match change {
+    :replace(frames, pictures) => words is ["replace", first, "with", second]
+      and spells(first, frames)
+      and spells(second, pictures)
+      and size_of(frames) == size_of(pictures)
+    :insert(pictures, side, frame) => words is ["insert", first, word, second]
+      and spells(first, pictures)
+      and word == (if side == :before { "before" } else { "after" })
+      and second.parse_digits(10) == frame
+    :remove(frames) => words is ["remove", first] and spells(first, frames)
+  }
+}
+
+// The line is blank, is a comment, names the edition, or gave the numbering or a correction.
+pub spec fn is_heeded(line: Str, line_number: Int, fixes: Fixes) -> Bool {
+  line.is_blank()
+    or line.trim().starts_with("#")
+    or line.word_list() is ["edition", ..]
+    or (line.word_list() is ["numbered", word]
+      and fixes.numbered is some(range)
+      and spells(word, range))
+    or any fix in fixes.list { fix.line_number == line_number }
+}
+
+// Each correction is what its line says, and they're in the order of their lines.
+pub spec fn are_read_from(list: [Fix], lines: [Str]) -> Bool {
+  every i, fix in list {
+    lines.get(fix.line_number - 1) is some(line)
+      and says(line.word_list(), fix.change)
+      and (i == 0 or list[i - 1].line_number < fix.line_number)
+  }
+}
+
 pub fn parse(text: Str) -> Fixes {
+  claim if succeeds { are_read_from(result.list, text.lines()) }
+  claim if succeeds {
+    every index, line in text.lines() { is_heeded(line, index + 1, result) }
+  }
+
+  claim if succeeds and result.numbered is not none {
+    any line in text.lines() { line.word_list() is ["numbered", _] }
+  }
+
   var fixes: Fixes? = none
-  for index, line in text.lines() {
+  lines = text.lines()
+  for index, line in lines {
+    invariant if fixes?.numbered is not none {
+      any earlier in lines { earlier.word_list() is ["numbered", _] }
+    }
+
+    invariant if fixes is some(begun) {
+      are_read_from(begun.list, lines)
+        and (every fix in begun.list { fix.line_number <= index })
+        and every i in 0..index { is_heeded(lines[i], i + 1, begun) }
+    } else {
+      every i in 0..index { lines[i].is_blank() or lines[i].trim().starts_with("#") }
+    }
+
     if line.is_blank() or line.trim().starts_with("#") { continue }
 
     line_number = index + 1
@@ -73,6 +130,8 @@ fn Fixes.add(edit self, line_number: Int, line: Str) {
 }
 
 fn parse_change(words: [Str]) -> Change {
+  claim if succeeds { says(words.map(word => word.bytes), result) }
+
   match words {
     ["replace", old_range, "with", new_range] => {
       (frames, pictures) = (range_of(old_range), range_of(new_range))

@@ -12,8 +12,16 @@ pub spec fn size_of(range: Range) -> Int { range.last - range.first + 1 }
 
 pub fn parse_number(digits: Str) -> FrameNumber? { FrameNumber.of(try digits.parse_digits(10)) }
 
+pub spec fn spells(word: [u8], range: Range) -> Bool {
+  dash =
+    word.find('-') else return word.parse_digits(10) == range.first and range.last == range.first
+  word[..dash].parse_digits(10) == range.first and word[dash + 1..].parse_digits(10) == range.last
+}
+
 // Reads "1001-1010", or "1001" for a single frame.
 pub fn parse_range(text: Str) -> Range? {
+  claim if result is some(range) { spells(text, range) }
+
   (start, end) = text.cut('-')
   first = try parse_number(start)
   last = try parse_number(end else start)
