@@ -32,6 +32,19 @@ pub spec fn history(original: Range, corrections: [Correction]) -> [Frame] {
   }
 }
 
+// Whatever comes later, an edition has as many frames from each step, in the same order, as the
+// reel had when that edition was the latest.
+pub proof fn an_edition_stays_as_sent(original: Range, corrections: [Correction], edition: Step) {
+  require edition <= corrections.size
+  claim edition_of(history(original, corrections), edition).map(frame => frame.added_at)
+    == edition_of(history(original, corrections[..edition]), edition).map(frame => frame.added_at)
+
+  if edition < corrections.size {
+    an_edition_stays_as_sent(original, corrections[..corrections.size - 1], edition)
+    one_more_correction(original, corrections, edition)
+  }
+}
+
 pub spec fn inserted_by(fix: Fix) -> Int {
   if fix.change is :insert(pictures, _, _) { size_of(pictures) } else { 0 }
 }

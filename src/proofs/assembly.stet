@@ -1,4 +1,4 @@
-// The lemmas that count the final reel.
+// The lemmas about a whole history of corrections, and about counting the final reel.
 part of assembly
 
 proof fn history_only_grows(original: Range, corrections: [Correction]) {
@@ -10,6 +10,37 @@ proof fn history_only_grows(original: Range, corrections: [Correction]) {
 
   if corrections.last() is some(last) {
     history_only_grows(original, corrections[..corrections.size - 1])
+  }
+}
+
+proof fn one_more_correction(original: Range, corrections: [Correction], edition: Step) {
+  require edition < corrections.size
+
+  spec before = history(original, corrections[..corrections.size - 1])
+  spec after = history(original, corrections)
+  claim edition_of(after, edition).map(frame => frame.added_at)
+    == edition_of(before, edition).map(frame => frame.added_at)
+
+  last = corrections[corrections.size - 1]
+  match last.fix.change {
+    :replace(_, pictures) => timeline.correcting_later(
+      before,
+      last.stretch,
+      :replace(pictures.first),
+      corrections.size,
+      edition,
+    )
+    :remove(_) =>
+      timeline.correcting_later(before, last.stretch, :remove, corrections.size, edition)
+    :insert(pictures, _, _) => {
+      at = timeline.place_of(before, last.stretch.edition, last.stretch.start)
+      timeline.unseen(
+        before[..at],
+        new_frames(corrections.size, pictures.first, size_of(pictures)),
+        before[at..],
+        edition,
+      )
+    }
   }
 }
 

@@ -93,7 +93,7 @@ proof fn only_one_place(frames: [Frame], edition: Step, position: Int, at: Int) 
   claim place_of(frames, edition, position) == at
 }
 
-proof fn unseen(head: [Frame], added: [Frame], rest: [Frame], edition: Step) {
+pub proof fn unseen(head: [Frame], added: [Frame], rest: [Frame], edition: Step) {
   require every frame in added { frame.added_at > edition }
   claim edition_of(head + added + rest, edition) == edition_of(head + rest, edition)
 
@@ -299,5 +299,21 @@ pub proof fn same_deciders(runs: [Run], step: Step) {
   if runs.last() is some(last) {
     same_deciders(runs[..runs.size - 1], step)
     prove first_frames(last, last.count)[0].decided_by == last.decided_by
+  }
+}
+
+pub proof fn correcting_later(
+  frames: [Frame],
+  stretch: Stretch,
+  action: Action,
+  step: Int,
+  edition: Step,
+) {
+  require edition < step
+  claim edition_of(corrected(frames, stretch, action, step), edition).map(frame => frame.added_at)
+    == edition_of(frames, edition).map(frame => frame.added_at)
+
+  if frames.size > 0 {
+    correcting_later(frames[..frames.size - 1], stretch, action, step, edition)
   }
 }
