@@ -183,9 +183,6 @@ pub fn Assembly.with_batch(take self, take delivery: Delivery, fixes: Fixes) -> 
 
   first = fixes.numbered?.first else @original.first
   for done, fix in fixes.list {
-    invariant @original == before.original
-      and @deliveries == before.deliveries
-      and @editions == before.editions
     invariant @corrections.size == earlier + done and @corrections[..earlier] == before.corrections
     invariant @timeline.inserted
       == before.timeline.inserted + fixes.list[..done].sum(fix => inserted_by(fix))
@@ -343,7 +340,6 @@ pub fn Assembly.segments(self) -> List<Segment> {
   runs = @timeline.reel()
   for index, run in runs {
     invariant next == @original.first + frames_in(runs[..index]).size
-    invariant are_numbered(segments, @original.first, next)
     invariant every segment in segments { is_true_of(segment, self) }
 
     spec start = next
@@ -364,6 +360,7 @@ pub fn Assembly.segments(self) -> List<Segment> {
         is_missing: part.is_missing,
       }
 
+      // It's true by itself, so it stays true when it's joined to the one before.
       prove is_true_of(segment, self)
       if edit segments.last() is some(last) and last.is_continued_by(segment) {
         last.frames.last = segment.frames.last

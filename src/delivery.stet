@@ -204,7 +204,6 @@ pub fn Delivery.parts_of(self, range: Range) -> List<Part> {
     invariant next == if done == 0 { range.first } else { arrived[done - 1].number + 1 }
     invariant are_parts_of(parts, @pictures, range.first, next)
 
-    prove every number in next..picture.number { not has_number(arrived, number) }
     if next < picture.number { parts.push(missing(next, picture.number - 1)) }
     if edit parts.last() is some(part) and not part.is_missing {
       part.pictures.last = picture.number
@@ -218,7 +217,6 @@ pub fn Delivery.parts_of(self, range: Range) -> List<Part> {
     next = picture.number + 1
   }
 
-  prove every number in next..=range.last { not has_number(arrived, number) }
   if next <= range.last { parts.push(missing(next, range.last)) }
   parts
 }

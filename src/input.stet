@@ -22,9 +22,6 @@ pub fn assemble(folders: [cli.File], frames: Range?) -> Assembly {
   for done, batch in folders[1..] {
     invariant assembly.deliveries.size == 1 + done
       and (frames is none or frames == assembly.original)
-    invariant every i, delivery in assembly.deliveries {
-      delivery.name == last_name(folders[i].text())
-    }
 
     assembly = blaming(batch, () => {
       folder = open(batch)

@@ -52,6 +52,7 @@ fn source_rows(assembly: Assembly, segments: [Segment]) -> List<List<Text>> {
 
   var rows: List<List<Text>> = [["FRAMES", "SUPPLIED BY", "PICTURES"]]
   for segment in segments {
+    // A range reads back as it's printed.
     proof numbers.a_range_reads_back(segment.frames)
     proof numbers.a_range_reads_back(segment.pictures)
     var row: List<Text> = [

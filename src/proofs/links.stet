@@ -44,9 +44,5 @@ proof fn no_gaps(pictures: [Picture], first: Int, last: Int) {
   claim pictures.size == last - first + 1
   claim every i, picture in pictures { picture.number == first + i }
 
-  if first <= last {
-    prove has_number(pictures, last)
-    prove pictures[pictures.size - 1].number == last
-    no_gaps(pictures[..pictures.size - 1], first, last - 1)
-  }
+  if first <= last { no_gaps(pictures[..pictures.size - 1], first, last - 1) }
 }

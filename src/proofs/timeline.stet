@@ -33,25 +33,11 @@ proof fn seen_in_run(run: Run, count: Int, edition: Step) {
 proof fn length_counts_frames(runs: [Run], edition: Step) {
   claim length_of(runs, edition) == count_seen(frames_in(runs), edition)
 
-  if runs.last() is some(last) {
-    length_counts_frames(runs[..runs.size - 1], edition)
-    seen_in_run(last, last.count, edition)
-  }
+  if runs.last() is some(last) { length_counts_frames(runs[..runs.size - 1], edition) }
 }
 
 spec fn shares_history(a: Run, b: Run) -> Bool {
   a.added_at == b.added_at and a.removed_at == b.removed_at and a.decided_by == b.decided_by
-}
-
-proof fn cut_run(run: Run, head: Run, rest: Run, count: Int) {
-  require shares_history(run, head), shares_history(run, rest), count >= 0
-  require head.first_picture == run.first_picture,
-    rest.first_picture == run.first_picture + head.count
-  claim first_frames(run, count) == first_frames(head, count)
-  claim first_frames(run, head.count + count)
-    == first_frames(run, head.count) + first_frames(rest, count)
-
-  if count > 0 { cut_run(run, head, rest, count - 1) }
 }
 
 proof fn splitting(before: [Run], after: [Run], index: Int) {
@@ -67,8 +53,6 @@ proof fn splitting(before: [Run], after: [Run], index: Int) {
     rest.first_picture == run.first_picture + head.count
 
   claim frames_in(after) == frames_in(before)
-
-  cut_run(run, head, rest, rest.count)
 }
 
 proof fn filtering(runs: [Run], edition: Step) {
@@ -80,13 +64,6 @@ proof fn filtering(runs: [Run], edition: Step) {
   }
 }
 
-proof fn new_run(run: Run, count: Int) {
-  require run.removed_at is none, run.decided_by == run.added_at
-  claim first_frames(run, count) == new_frames(run.added_at, run.first_picture, count)
-
-  if count > 0 { new_run(run, count - 1) }
-}
-
 proof fn only_one_place(frames: [Frame], edition: Step, position: Int, at: Int) {
   require 0 <= at <= frames.size, count_seen(frames[..at], edition) == position
   require at == frames.size or is_seen(frames[at], edition)
@@ -96,8 +73,6 @@ proof fn only_one_place(frames: [Frame], edition: Step, position: Int, at: Int) 
 pub proof fn unseen(head: [Frame], added: [Frame], rest: [Frame], edition: Step) {
   require every frame in added { frame.added_at > edition }
   claim edition_of(head + added + rest, edition) == edition_of(head + rest, edition)
-
-  prove edition_of(added, edition) == []
 }
 
 proof fn inserting(runs: [Run], index: Int, run: Run, edition: Step) {
@@ -128,14 +103,11 @@ proof fn inserting(runs: [Run], index: Int, run: Run, edition: Step) {
   }
 
   only_one_place(frames, edition, position, at)
-  new_run(run, run.count)
   added = first_frames(run, run.count)
-  prove after == frames[..at] + added + frames[at..]
   prove every sent: Step {
     if sent < run.added_at { edition_of(after, sent) == edition_of(frames, sent) }
   } by {
     unseen(frames[..at], added, frames[at..], sent)
-    prove frames == frames[..at] + frames[at..]
   }
 }
 
@@ -281,8 +253,6 @@ pub proof fn frames_of_run(runs: [Run], index: Int) {
       and frame.decided_by == run.decided_by
       and frame.picture == run.first_picture + at - start
   }
-
-  frames_join(runs[..index + 1], runs[index + 1..])
 }
 
 pub proof fn counting_the_latest(timeline: Timeline) {
@@ -296,10 +266,7 @@ pub proof fn same_deciders(runs: [Run], step: Step) {
   claim frames_in(runs).any(frame => frame.decided_by == step)
     == runs.any(run => run.decided_by == step)
 
-  if runs.last() is some(last) {
-    same_deciders(runs[..runs.size - 1], step)
-    prove first_frames(last, last.count)[0].decided_by == last.decided_by
-  }
+  if runs.last() is some(last) { same_deciders(runs[..runs.size - 1], step) }
 }
 
 pub proof fn correcting_later(
