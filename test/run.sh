@@ -77,6 +77,14 @@ expect_exit 0 "$PROGRAM" shortcut --out "$latin reel"
 expect_link "$latin reel/${latin}2.dpx" "$latin/${latin}2.dpx"
 expect_exit 3 "$PROGRAM" "$latin" --out shortcut/reel
 
+# A killed run's draft is cleared away, but a link that only has a draft's name isn't.
+deliver .again.reel-partial film. %06g 1 3
+expect_exit 0 "$PROGRAM" dust --out again
+[ ! -e .again.reel-partial ]
+ln -s recut .linked.reel-partial
+expect_exit 3 "$PROGRAM" dust --out linked
+expect_link .linked.reel-partial/shot_0001.dpx recut/shot_0001.dpx
+
 expect_exit 2 "$PROGRAM" missing
 expect_text err 'no such file or folder'
 
