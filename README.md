@@ -80,22 +80,32 @@ A two-hour film (172,800 frames) with 5,000 corrections took 3 s and 53 MB. Time
 square of the number of corrections: reporting on 40,000 took 3 s, and on 172,000 two minutes.
 
 ## What's proved, and what's tested
-Proved, for every input:
-- Given an edition, a replacement or a removal changes exactly the frames that it names in that
-  edition, and no others. An insertion adds its frames at the named place, and changes no others.
-  No correction renumbers an earlier edition. Reading fixes.txt, and looking up the edition and its
-  first number, are only tested.
-- The count of frames is the original count plus those inserted minus those removed, where a frame
-  that's removed twice counts once.
-- The program has no call that writes a file's contents or renames over anything, and without
-  `--out` it only reads. That it removes nothing but its own draft is only tested.
+Proved, for every run that doesn't panic:
+
+| Rule | Where the proof stops |
+|-|-|
+| Each correction that's read from fixes.txt is what its line says. None is dropped or reordered. | Reading the name on the `edition` line, and that a good file is accepted, are only tested. |
+| A replacement or a removal changes exactly the frames that it names, counted in the batch's edition and numbering. An insertion goes at the named place, after any there that its sender hadn't seen, so insertions at one place keep their order. No correction renumbers an earlier edition. | Opening each batch's own fixes.txt is only tested. |
+| A batch that has been read is refused just when its name is taken, its edition is unknown or has another length, it names a frame outside that edition, or the reel would outgrow 18 digits. | The wording of a refusal is only tested. |
+| A frame is missing just when the picture that has the last word on it is absent or empty. It keeps its number, and losing a picture moves no other frame. | Listing a folder, telling which names are numbered pictures, and that a good listing is accepted, are only tested. Without `--frames`, a frame that's absent from either end of the original isn't known to exist. |
+| The report's table has each final number once and in order, with its picture, and MISSING just where that's missing. | The names under SUPPLIED BY and the table's layout are only tested, and so is the Missing section below it. |
+| One link is planned for each frame that isn't missing, from that frame's number to that frame's picture. No other link is made. | The names' extensions, the original's prefix and padding, and joining a name to its folder are only tested. |
+| The table's ranges, the links plus the missing frames, and the report's last line all come to the original count plus insertions minus removals, where a frame that's removed twice counts once. | The original count is that of `--frames`, or else from the lowest file to the highest. |
+| A correction is found to be superseded just when it has the last word on no frame. | Who superseded it, and printing that, are only tested. |
+| Unless the input is refused or writing fails, the exit code is 0 if no frame is missing, and otherwise 1. The folder is made only after the report is printed, and has gaps only with `--allow-gaps`. | Reading the command line, and signals, are only tested. |
+| The program has no call that writes a file's contents or renames over anything, and without `--out` it only reads. | It trusts the standard library's file calls. |
+| It removes nothing but .NAME.reel-partial beside `--out`, and makes new names only there, until it renames that to NAME. Before a removal it has taken the lock, and has checked that what's there looks like a draft, holds no delivery and is in none. | Splitting `--out` into its folder and NAME, what looks like a draft, and keeping the lock are only tested. A folder of pictures that someone else gave that very name would pass for a draft. |
+
+package.stet says `may edit anything`, because no argument names the draft. So it's the last two
+rows, and not a limit at run time, that keep the program away from other files.
 
 Checked on every run: before the folder gets its name, each of its entries is confirmed to be the
 very file that was planned for it, with the size and time that it had when it was listed.
 
-Only tested:
-- The final numbering, the missing frames and the superseded corrections, against a frame-by-frame
-  model. File names and the rest of the report are tested by examples.
+Tested:
+- The folder's names and pictures, the exit code and the report, against a frame-by-frame model, on
+  generated films that may have lost frames anywhere. The report's sections "Missing, but no longer
+  needed" and "Check" are tested by examples.
 - That the folder is whole or absent after a kill, a power cut, a disk error or a rival run, on a
   simulated machine.
 - Real hard links, SIGTERM and a two-hour film, by the scripts in test/.
