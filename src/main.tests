@@ -171,6 +171,14 @@ test "what only has the draft's name isn't removed" with scenarios {
   })
 }
 
+test "a folder of someone's pictures isn't taken for a draft" with scenarios {
+  with_deliveries(() => {
+    write_file(".reel.reel-partial/1.dpx", "the only copy")
+    expect run_command("scan -o reel").exit_code == 3
+    expect read_file(".reel.reel-partial/1.dpx") == "the only copy"
+  })
+}
+
 test "a link that leads to a delivery isn't removed with a draft" with scenarios {
   with_deliveries(() => {
     write_file(".reel.reel-partial/1.dpx", "one")
