@@ -179,6 +179,45 @@ test "a folder of someone's pictures isn't taken for a draft" with scenarios {
   })
 }
 
+type PictureId = Int where 0 <= it <= 2
+
+// Each name in the draft is a link to one of three pictures, which may have a name elsewhere too.
+test "a draft is cleared just when that loses no picture" (
+  drafted: [PictureId?; 4],
+  is_elsewhere: [Bool; 3],
+) with scenarios {
+  with_deliveries(() => {
+    for id in 0..3 { write_file("store/{id}.dpx", "picture {id}") }
+    main_host().run_function(() => {
+      io.make_folders(".reel.reel-partial")
+      for at, picture in drafted {
+        id = picture else continue
+        file_details.make_hard_link("store/{id}.dpx", ".reel.reel-partial/{at}.dpx")
+      }
+
+      for id, is_kept in is_elsewhere {
+        if not is_kept { io.remove("store/{id}.dpx") }
+      }
+    })
+
+    exit_code = run_command("scan -o reel").exit_code
+    var has_only_copy = false
+    for at, picture in drafted {
+      id = picture else continue
+      path = if is_elsewhere[id] { "store/{id}.dpx" } else { ".reel.reel-partial/{at}.dpx" }
+      expect text_of(path) == "picture {id}"
+      if not is_elsewhere[id] { has_only_copy = true }
+    }
+
+    expect (exit_code, names_in("."))
+      == if has_only_copy {
+        (3, ".reel.reel-partial data dust in scan store")
+      } else {
+        (0, "data dust in reel scan store")
+      }
+  })
+}
+
 test "a link that leads to a delivery isn't removed with a draft" with scenarios {
   with_deliveries(() => {
     write_file(".reel.reel-partial/1.dpx", "one")
