@@ -41,5 +41,6 @@ SPEC.md is silent on these. Each has the answer that the program gives today.
   there, even an empty folder, is refused, and so is a folder inside a delivery.
 - The folder is drafted beside `--out` as .NAME.reel-partial. A failure or a signal removes the
   draft, and after a kill the next run does. Runs that write in the same parent folder take turns.
-- Whatever has the draft's name is taken for one only if it's a folder of nothing but pictures.
-  Otherwise it's left alone, and the run is refused. So is an `--out` that ends in .reel-partial.
+- Whatever has the draft's name is taken for one only if it's a folder of nothing but pictures, each
+  of which has a hard link outside it. Otherwise it's left for a person to remove, and the run is
+  refused. So is an `--out` that ends in .reel-partial.

@@ -94,7 +94,7 @@ Proved, for every run that doesn't panic:
 | A correction is found to be superseded just when it has the last word on no frame. | Who superseded it, and printing that, are only tested. |
 | Unless the input is refused or writing fails, the exit code is 0 if no frame is missing, and otherwise 1. The folder is made only after the report is printed, and has gaps only with `--allow-gaps`. | Reading the command line, and signals, are only tested. |
 | The program has no call that writes a file's contents or renames over anything, and without `--out` it only reads. | It trusts the standard library's file calls. |
-| It removes nothing but .NAME.reel-partial beside `--out`, and makes new names only there, until it renames that to NAME. Before a removal it has taken the lock, and has checked that what's there looks like a draft, holds no delivery and is in none. | Splitting `--out` into its folder and NAME, what looks like a draft, and keeping the lock are only tested. A folder of pictures that someone else gave that very name would pass for a draft. |
+| It removes nothing but .NAME.reel-partial beside `--out`, and makes new names only there, until it renames that to NAME. Before a removal it has taken the lock, and has checked that what's there looks like a draft, holds no delivery and is in none. | Splitting `--out` into its folder and NAME, what looks like a draft, and keeping the lock are only tested. A draft has only pictures that have another name outside it, so someone else's folder of such links would pass for one. |
 
 package.stet says `may edit anything`, because no argument names the draft. So it's the last two
 rows, and not a limit at run time, that keep the program away from other files.

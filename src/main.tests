@@ -131,6 +131,14 @@ fn expect_not_made(arguments: Str, out: Str, why: Str) {
   expect (result.exit_code, result.stderr) == (3, "reel: couldn't make {out}: {why}\n")
 }
 
+// Makes what a killed run would leave: a link to a delivered picture, in the draft of `reel`.
+fn leave_draft(name: Str) {
+  main_host().run_function(() => {
+    io.make_folders(".reel.reel-partial")
+    file_details.make_hard_link("in/cut/1.dpx", ".reel.reel-partial/{name}")
+  })
+}
+
 test "leaves alone whatever has the name already" with scenarios {
   with_deliveries(() => {
     expect run_command("scan -o reel").exit_code == 0
@@ -166,7 +174,11 @@ test "what only has the draft's name isn't removed" with scenarios {
     each(".reel.reel-partial", ".reel.reel-partial/notes.txt", ".reel.reel-partial/1.dpx/1.dpx")
   with_deliveries(() => {
     write_file(path, "mine")
-    expect_not_made("scan", "reel", `".reel.reel-partial" is in the way, and isn't a draft`)
+    expect_not_made(
+      "scan",
+      "reel",
+      `".reel.reel-partial" is in the way, and removing it could lose files`,
+    )
     expect read_file(path) == "mine"
   })
 }
@@ -220,12 +232,12 @@ test "a draft is cleared just when that loses no picture" (
 
 test "a link that leads to a delivery isn't removed with a draft" with scenarios {
   with_deliveries(() => {
-    write_file(".reel.reel-partial/1.dpx", "one")
+    leave_draft("1.dpx")
     main_host().run_function(() => file_details.make_symlink("../scan", ".reel.reel-partial/via"))
     expect_not_made(
       ".reel.reel-partial/via",
       "reel",
-      `".reel.reel-partial" is in the way, and isn't a draft`,
+      `".reel.reel-partial" is in the way, and removing it could lose files`,
     )
     expect names_in(".reel.reel-partial") == "1.dpx via"
   })
@@ -305,7 +317,7 @@ test "two runs at once act as if one came after the other" (first: Rival, second
 
 test "a killed run's draft is cleared away, and none of it is reused" with scenarios {
   with_deliveries(() => {
-    write_file(".reel.reel-partial/s.07.dpx", "stale")
+    leave_draft("s.07.dpx")
     expect run_command("scan -o reel").exit_code == 0
     expect names_in(".") == "data dust in reel scan"
     expect names_in("reel") == "s.08.dpx s.09.dpx s.10.dpx"

@@ -25,7 +25,7 @@ pub NotBuilt is Shown {
       :inside_delivery(folder) => "it would change the delivery {folder}"
       :taken => "it already exists, and isn't this reel"
       :named_as_draft => "names that end in .reel-partial are kept for drafts"
-      :not_a_draft(name) => "{name} is in the way, and isn't a draft"
+      :not_a_draft(name) => "{name} is in the way, and removing it could lose files"
       :other_disk(folder) => "hard links can't reach {folder}, which is on another file system"
       :not_linked(file, error) => "couldn't link {file}: {error}"
       :delivery_changed => "a picture changed while it was being linked"
@@ -132,10 +132,24 @@ pub fn build(out: cli.File, deliveries: [cli.File], links: [Link]) {
   }
 }
 
-// A draft is a folder, and not a link to one, that holds nothing but pictures.
+// A draft is a folder, and not a link to one, that holds nothing but pictures. Each has a name
+// outside it too, so that removing a draft loses none.
 fn is_draft_or_absent(parent: io.Folder, name: Str) -> Bool {
   stat = parent.stat(name) else return true
-  stat.kind is :folder and parent.list(name).all(is_picture)
+  if stat.kind is not :folder { return false }
+
+  // A reel may use a picture more than once, so its other names may all be in here.
+  draft = parent.subfolder(name)
+  var names_here = Map<Int, Int>()
+  for entry in draft.list() {
+    if not is_picture(entry) { return false }
+
+    file = file_details.metadata_in(draft, entry.name) else continue
+    names_here.increment(file.inode)
+    if names_here[file.inode] >= file.links { return false }
+  }
+
+  true
 }
 
 fn fill(draft: Path, deliveries: [cli.File], links: [Link]) {

@@ -78,12 +78,19 @@ expect_link "$latin reel/${latin}2.dpx" "$latin/${latin}2.dpx"
 expect_exit 3 "$PROGRAM" "$latin" --out shortcut/reel
 
 # A killed run's draft is cleared away, but a link that only has a draft's name isn't.
-deliver .again.reel-partial film. %06g 1 3
+cp -al grade .again.reel-partial
+rm .again.reel-partial/fixes.txt
 expect_exit 0 "$PROGRAM" dust --out again
 [ ! -e .again.reel-partial ]
 ln -s recut .linked.reel-partial
 expect_exit 3 "$PROGRAM" dust --out linked
 expect_link .linked.reel-partial/shot_0001.dpx recut/shot_0001.dpx
+
+# Nor is a folder that has the only copy of a picture, even under two names.
+deliver .kept.reel-partial film. %g 1 1
+ln .kept.reel-partial/film.1.dpx .kept.reel-partial/film.2.dpx
+expect_exit 3 "$PROGRAM" dust --out kept
+expect_link .kept.reel-partial/film.1.dpx .kept.reel-partial/film.2.dpx
 
 expect_exit 2 "$PROGRAM" missing
 expect_text err 'no such file or folder'
