@@ -67,3 +67,36 @@ test "a comment that ends in a bare CR doesn't hide the next line" {
     ..,
   }
 }
+
+// All that Unicode counts as the end of a line.
+table Ending | characters: Str {
+  lf         | "\n"
+  cr_lf      | "\r\n"
+  cr         | "\r"
+  vertical   | "\u{b}"
+  form_feed  | "\u{c}"
+  next_line  | "\u{85}"
+  line       | "\u{2028}"
+  paragraph  | "\u{2029}"
+}
+
+// A line is a removal of that frame, or else a comment.
+test "however its lines end, a file is read whole or refused" (lines: [(Ending, u8?); 3]) {
+  var text = "edition a\nremove 0", expected: List<Change> = [:remove(range(0, 0))]
+  for (ending, frame) in lines {
+    text.add(ending.characters)
+    if frame is some(number) {
+      text.add("remove {number}")
+      expected.push(:remove(range(number, number)))
+    } else {
+      text.add("# A note")
+    }
+  }
+
+  fixes = parse(text) catch _ {
+    expect lines.any(((ending, _)) => ending is not :lf | :cr_lf)
+    return
+  }
+
+  expect fixes.list.map(fix => fix.change) == expected
+}
