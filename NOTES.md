@@ -28,6 +28,8 @@ SPEC.md is silent on these. Each has the answer that the program gives today.
   one is a symbolic link or a folder, or if a number has more than 18 digits.
 - A delivery's name is the last part of its path as typed. Two can't share one, and no batch may be
   named `original`. An `edition` line may also name the original by its folder.
+- fixes.txt has to be UTF-8, with lines that end in LF or CR LF. Any other line break within a line
+  is refused, even in a comment.
 - A correction that names a frame outside its edition is refused, and so is a batch with none.
 - Within a batch, a later line wins over an earlier one.
 - Insertions at the same place are all kept, in the order they came.

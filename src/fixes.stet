@@ -3,6 +3,9 @@ import ./numbers { FrameNumber, Range, parse_number, parse_range, size_of, spell
 
 pub const file_name = "fixes.txt"
 
+// An editor may begin a new line at any of these, so a comment could hide a correction behind one.
+const other_line_endings: List<Text> = ["\r", "\u{b}", "\u{c}", "\u{85}", "\u{2028}", "\u{2029}"]
+
 pub type Side = before | after
 
 // `frames` and `frame` are numbers of the edition, and `pictures` are those of the batch's files.
@@ -26,6 +29,7 @@ pub table Problem | message: LogLine {
   no_edition      | "fixes.txt has to begin by naming its edition, as in 'edition original'"
   misplaced       | "'edition' and 'numbered' may each come once, before the corrections"
   no_corrections  | "fixes.txt lists no corrections"
+  odd_line_ending | "lines have to end with LF or CR LF"
 }
 
 pub data BadFixes { line_number: Int?, problem: Problem }
@@ -96,9 +100,13 @@ pub fn parse(text: Str) -> Fixes {
       every i in 0..index { lines[i].is_blank() or lines[i].trim().starts_with("#") }
     }
 
+    line_number = index + 1
+    if other_line_endings.any(ending => line.trim().contains(ending)) {
+      fail BadFixes { line_number, problem: :odd_line_ending }
+    }
+
     if line.is_blank() or line.trim().starts_with("#") { continue }
 
-    line_number = index + 1
     {
       if edit fixes is some(begun) { begun.add(line_number, line) } else { fixes = begin(line) }
     } catch problem {

@@ -64,7 +64,7 @@ test "a correction reads back as it's printed" (change: Change) {
 test "a comment that ends in a bare CR doesn't hide the next line" {
   expect parse("edition a\n# The flash frame\rremove 3\nremove 4\n") fails BadFixes {
     line_number: 2,
-    ..,
+    problem: :odd_line_ending,
   }
 }
 
