@@ -67,6 +67,14 @@ test "a refusal names the delivery at fault" with scenarios {
   })
 }
 
+test "a batch isn't applied again under a link's name" with scenarios {
+  with_deliveries(() => {
+    main_host().run_function(() => file_details.make_symlink("cut", "in/latest"))
+    expect run_command("scan in/cut in/latest")
+      == refusal("in/latest: is the same folder as in/cut")
+  })
+}
+
 // The simulated machine starts with a folder of its own, named data.
 fn names_in(folder: Path) -> Text {
   main_host().run_function(() => io.list_names(folder)).join(" ")
