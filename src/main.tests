@@ -75,6 +75,35 @@ test "a batch isn't applied again under a link's name" with scenarios {
   })
 }
 
+table Spelling | path: Str       | batch: Str {
+  plain        | "in/cut"        | "cut"
+  slashed      | "./in/cut/"     | "cut"
+  linked       | "latest"        | "cut"
+  from_below   | "in/cut/sub/.." | "cut"
+  other        | "title"         | "title"
+  other_linked | "in/opening"    | "title"
+}
+
+test "however the batches are spelled, each inserts once" (drawn: [Spelling?; 3]) with scenarios {
+  named = drawn.filter_map(spelling => spelling)
+  with_deliveries(() => {
+    write_file("title/fixes.txt", "edition original\ninsert 1 before 9")
+    write_file("title/1.dpx", "title 1")
+    main_host().run_function(() => {
+      io.make_folders("in/cut/sub")
+      file_details.make_symlink("in/cut", "latest")
+      file_details.make_symlink("../title", "in/opening")
+    })
+
+    result = run_command("scan " + named.map(spelling => spelling.path).join(" "))
+    if Set.of(named.map(spelling => Text(spelling.batch))).size < named.size {
+      expect (result.exit_code, result.stdout) == (2, "")
+    } else {
+      expect result.exit_code == 0 and result.stdout.contains("+ {named.size} inserted")
+    }
+  })
+}
+
 // The simulated machine starts with a folder of its own, named data.
 fn names_in(folder: Path) -> Text {
   main_host().run_function(() => io.list_names(folder)).join(" ")
