@@ -28,6 +28,7 @@ SPEC.md is silent on these. Each has the answer that the program gives today.
   one is a symbolic link or a folder, or if a number has more than 18 digits.
 - A delivery's name is the last part of its path as typed. Two can't share one, and no batch may be
   named `original`. An `edition` line may also name the original by its folder.
+- A folder that's named twice is refused, even through a link. A copy of a batch is another batch.
 - fixes.txt has to be UTF-8, with lines that end in LF or CR LF. Any other line break within a line
   is refused, even in a comment.
 - A correction that names a frame outside its edition is refused, and so is a batch with none.

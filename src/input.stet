@@ -18,6 +18,7 @@ pub fn assemble(folders: [cli.File], frames: Range?) -> Assembly {
       and (frames is none or frames == result.original)
   }
 
+  refuse_repeats(folders)
   var assembly = blaming(folders[0], () => Assembly(list(folders[0], open(folders[0])), frames))
   for done, batch in folders[1..] {
     invariant assembly.deliveries.size == 1 + done
@@ -30,6 +31,21 @@ pub fn assemble(folders: [cli.File], frames: Range?) -> Assembly {
   }
 
   assembly
+}
+
+// A link gives a folder a second name, under which its corrections would be made again.
+fn refuse_repeats(folders: [cli.File]) {
+  var first_names = Map<(Int, Int), Text>()
+  for named in folders {
+    found = io.stat(named.path()) catch e { fail BadDelivery { message: e.unquoted() } }
+    stat = found else continue  // That's reported when it's opened.
+    identity = (stat.device, stat.inode)
+    if first_names.get(identity) is some(earlier) {
+      fail BadDelivery { message: "{named.text()}: is the same folder as {earlier}" }
+    }
+
+    first_names[identity] = named.text()
+  }
 }
 
 fn open(named: cli.File) -> io.Folder { io.Folder.open_to_read(named.path()) }
