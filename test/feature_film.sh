@@ -1,5 +1,6 @@
 #!/bin/sh
-# Assembles a two-hour film with 5,000 scattered repairs, and interrupts one run as it links.
+# Assembles a two-hour film with 5,000 scattered repairs, and interrupts one run as it links and
+# another as it works out the order.
 set -eu
 
 frames=172800
@@ -31,3 +32,19 @@ wait "$run" || code=$?
 [ reel/f000001.dpx -ef scan/f000101.dpx ]
 [ reel/f149970.dpx -ef dust/d4999.dpx ]
 [ reel/f172699.dpx -ef scan/f172799.dpx ]
+
+# With a line for every frame, working out the order takes minutes. A signal mustn't wait for that.
+{
+  echo 'edition original'
+  seq 0 $((frames - 1)) | awk '{ print "replace", $1, "with 0" }'
+} > dust/fixes.txt
+"$PROGRAM" scan dust --out never > report &
+run=$!
+sleep 3
+kill -TERM "$run"
+sent=$(date +%s)
+code=0
+wait "$run" || code=$?
+[ "$code" = 143 ]
+waited=$(($(date +%s) - sent))
+[ "$waited" -lt 10 ] || { echo "SIGTERM took $waited s to stop the run"; exit 1; }
