@@ -13,6 +13,9 @@ import ./report
 // Only output.build changes anything on the disk, and its own claims say what.
 claim never uses files except [files.read, io.Folder.open_to_read, output.build]
 
+// A signal that's caught isn't noticed until the next wait, and only a draft is worth that delay.
+claim never uses Signals except [output.build]
+
 // Assembles one folder of numbered frames from an original delivery and batches of corrections.
 data Options {
   original: cli.File,  // the folder of the original delivery
