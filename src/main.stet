@@ -1,7 +1,6 @@
 // reel ORIGINAL [BATCH...] [--out FOLDER]
 import cli
 import io
-import sockets
 import system
 import ./assembly { lost_count }
 import ./input
@@ -104,9 +103,5 @@ fn run(options: Options) -> u8 {
 
 fn main() -> u8 {
   options = cli.read<Options>("reel") catch e { return cli.report(e) }
-
-  // A signal cancels the run, which then removes its draft.
-  (exit_code, received) = sockets.until_signal([:int, :term, :hup], 30s, () => run(options))
-  if received is some(signal) { Signals.exit_with_signal(signal) }
-  exit_code
+  run(options)
 }

@@ -2,6 +2,7 @@
 import cli
 import file_details
 import io
+import sockets
 import tasks
 import ./delivery { is_picture }
 import ./input
@@ -120,16 +121,21 @@ pub fn build(out: cli.File, deliveries: [cli.File], links: [Link]) {
     return
   }
 
-  {
-    fill(draft_path, deliveries, links)
-    parent.rename_new(draft_name, name)
-  } catch e {
-    as_cleanup(() => parent.remove_tree(draft_name)) catch left {
-      Log.line("reel: couldn't clean up: {left}")
-    }
+  // A signal cancels this, so that the draft is removed before the program ends.
+  (_, received) = sockets.until_signal([:int, :term, :hup], 30s, () => {
+    {
+      fill(draft_path, deliveries, links)
+      parent.rename_new(draft_name, name)
+    } catch e {
+      as_cleanup(() => parent.remove_tree(draft_name)) catch left {
+        Log.line("reel: couldn't clean up: {left}")
+      }
 
-    fail e
-  }
+      fail e
+    }
+  })
+
+  if received is some(signal) { Signals.exit_with_signal(signal) }
 }
 
 // A draft is a folder, and not a link to one, that holds nothing but pictures. Each has a name
