@@ -46,8 +46,12 @@ spec fn is_draft_name(name: Str, out: cli.File) -> Bool {
 pub fn build(out: cli.File, deliveries: [cli.File], links: [Link]) {
   // The folder gets its name only once it has been filled, checked and synced.
   claim before io.Folder.rename_new(_, _, _, _, _) { fill returned _ }
-  claim before io.Folder.rename_new(_, from, to, _, _) {
-    is_draft_name(from, out) and to == input.last_name(out.text())
+  claim before io.Folder.rename_new(folder, from, to, durable, into) {
+    io.Folder.open_to_edit returned folder
+      and into is none
+      and is_draft_name(from, out)
+      and to == input.last_name(out.text())
+      and durable
   }
 
   // Only the draft beside `out` is ever removed, once the lock has been taken and what's there has
@@ -56,7 +60,7 @@ pub fn build(out: cli.File, deliveries: [cli.File], links: [Link]) {
   claim before io.Folder.remove_tree(folder, name, _) {
     is_draft_name(name, out)
       and io.Folder.open_to_edit returned folder
-      and io.Folder.lock(folder) returned _
+      and io.Folder.lock(folder, shared: false) returned _
       and is_draft_or_absent(folder, name) returned true
   }
 
@@ -67,10 +71,13 @@ pub fn build(out: cli.File, deliveries: [cli.File], links: [Link]) {
     }
   }
 
-  // Success means that these very links were given that name, or were found under it.
+  // Success means that these very links were given that name, or were found under it, and that the
+  // name has been synced.
   claim before fill(_, from, planned) { from == deliveries and planned == links }
   claim if succeeds {
-    io.Folder.rename_new returned _ or holds_exactly(out.path(), links) returned true
+    io.Folder.rename_new returned _
+      or (holds_exactly(out.path(), links) returned true
+        and any io.Folder.open_to_edit returned folder { io.Folder.sync(folder, "") returned _ })
   }
 
   // New names are made only in the draft.
