@@ -35,7 +35,8 @@ data Source {
   folder: Int,
   name: Text,
   line: Text = "",
-  named: List<Int> = [],  // the ids of the frames that it supplied, replaced or removed
+  named: List<Int> = [],   // the ids of the frames that it supplied, replaced or removed
+  unseen: List<Int> = [],  // the steps that changed the cut there, since its edition
 }
 
 pub data Model {
@@ -43,7 +44,9 @@ pub data Model {
   first_number: Int = 0,
   folders: List<Folder> = [],
   frames: List<Frame> = [],  // by id
-  order: List<Int> = [],     // the id of every frame that there has ever been
+  added_by: List<Int> = [],  // by id
+  first_removed_by: Map<Int, Int> = Map(),
+  order: List<Int> = [],  // the id of every frame that there has ever been
   editions: List<List<Int>> = [],
   steps: List<Source> = [],
   inserted: Int = 0,
@@ -120,7 +123,22 @@ fn Model.finish_edition(edit self, folder: Folder) {
 fn Model.add(edit self, at: Int, frame: Frame) {
   @order.insert(at, @frames.size)
   @frames.push(frame)
+  @added_by.push(frame.step)
 }
+
+// Returns the steps by which the latest edition differs from this one, from one of its frames to
+// another. A position outside it stands for that end of the film.
+fn Model.cuts_since(self, edition: [Int], first: Int, last: Int) -> List<Int> {
+  from = if edition.get(first) is some(id) { @place_of(id) } else { 0 }
+  to = if edition.get(last) is some(id) { @place_of(id) + 1 } else { @order.size }
+  latest = @editions[@editions.size - 1]
+  steps = @order[from..to]
+    .filter(id => edition.has(id) != latest.has(id))
+    .map(id => if latest.has(id) { @added_by[id] } else { @first_removed_by[id] })
+  Set.of(steps).keys().sorted()
+}
+
+fn Model.place_of(self, id: Int) -> Int { @order.find(id) else panic("every frame is kept") }
 
 // Makes the change in the model, and returns the line that asks the program for it.
 fn Model.correct(edit self, edition: [Int], first: Int, lost: Int, line: DrawnLine) -> Text {
@@ -134,6 +152,14 @@ fn Model.correct(edit self, edition: [Int], first: Int, lost: Int, line: DrawnLi
   frames = range_text(first + start, count)
   pictures = range_text(line.picture, count)
 
+  // A change to the cut also meets what lies between it and the frames on either side.
+  @steps[step].unseen = match line.kind {
+    :replace => @cuts_since(edition, start, start + count - 1)
+    :remove => @cuts_since(edition, start - 1, start + count)
+    :insert_before => @cuts_since(edition, start - 1, start)
+    :insert_after => @cuts_since(edition, start, start + 1)
+  }
+
   match line.kind {
     :replace => {
       @steps[step].named = edition[start..start + count]
@@ -146,6 +172,7 @@ fn Model.correct(edit self, edition: [Int], first: Int, lost: Int, line: DrawnLi
     :remove => {
       @steps[step].named = edition[start..start + count]
       for id in edition[start..start + count] {
+        if not @frames[id].is_removed { @first_removed_by[id] = step }
         @frames[id] = Frame { ..@frames[id], step, is_removed: true }
       }
 
@@ -154,7 +181,7 @@ fn Model.correct(edit self, edition: [Int], first: Int, lost: Int, line: DrawnLi
     :insert_before | :insert_after => {
       is_after = line.kind == :insert_after
       next = edition.get(if is_after { start + 1 } else { start })
-      at = if next is some(id) { @order.find(id) else panic("it's kept") } else { @order.size }
+      at = if next is some(id) { @place_of(id) } else { @order.size }
       for i, frame in supplied {
         @steps[step].named.push(@frames.size)
         @add(at + i, frame)
@@ -306,4 +333,16 @@ test "the links and the report match the model" (film: DrawnFilm) {
       .map(link => (link.name, "{model.folders[link.delivery].name}/{link.picture.file}"))
     == model.links()
   expect main_lines(report.write(assembly, segments)) == model.report()
+}
+
+test "the cuts that a sender hadn't seen match the model" (film: DrawnFilm) {
+  model = Model.of(film) else return
+  var expected = List<(Int, List<Int>)>()
+  for step, source in model.steps {
+    if not source.unseen.is_empty() { expected.push((step, source.unseen)) }
+  }
+
+  expect overlaps.crossed(assemble(model))
+      .map(overlap => (Int(overlap.step), overlap.others.map(step => Int(step))))
+    == expected
 }
