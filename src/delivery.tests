@@ -59,3 +59,15 @@ test "the parts of a range cover it, and say which pictures are missing" {
     }
   }
 }
+
+test "a picture's name gives back its parts" (number: FrameNumber, padding: u8, prefix_index: u8) {
+  prefixes: List<Text> = ["", "f", "film.v2.", "Òṣun 4K -", "1.dpx."]
+  prefix = prefixes[prefix_index % prefixes.size]
+  digits = number.zero_pad(padding % 19)
+  for extension in ["dpx", "DPX", "exr", "tif", "Tiff", "j2c", "dng", "png", "jpg", "jpeg"] {
+    file = "{prefix}{digits}.{extension}"
+    delivery = of_files([file, "._{file}", "{file}.md5", "{file}.part", "{file}~", "{file} "])
+    expect delivery.pictures.map(picture => (picture.number, picture.file)) == [(number, file)]
+    expect delivery.naming == Naming { prefix, width: digits.size, extension }
+  }
+}
