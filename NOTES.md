@@ -4,13 +4,24 @@
 SPEC.md is silent on these. Each has the answer that the program gives today.
 - **How does a batch say what it corrects?** In a file, fixes.txt, beside its pictures.
 - **What is an edition?** The original, or the reel as it stood after a given batch and all those
-  before it on the command line, numbered on from the original's first frame.
+  before it on the command line, numbered on from the original's first frame. So a batch that was
+  left off, or that the sender never had, can shift a correction unnoticed, unless fixes.txt has a
+  `numbered` line. Should that line be required?
 - **Who wins when corrections overlap?** The later one, even if it was made for an older edition.
   But it touches only frames that its own edition had, and a replacement never brings back a frame
   that was removed. Where that leaves a cut that neither sender saw, the report warns of it.
 - **May a replacement have another length than its stretch?** No, since the count changes only by
   insertions and removals. The batch has to insert or remove the difference.
 - **Is a reel with a missing frame built?** Only with `--allow-gaps`, and that number stays vacant.
+- **Which comes first, `insert … after 4` or `insert … before 5`?** The one that came first. So if a
+  batch extends two shots at one cut and lists `before 5` first, the two are swapped, with no
+  warning. The alternative is that `after` always comes first.
+- **Is a frame that's lost from either end of the original missing?** Only with `--frames`.
+  Otherwise the reel is shorter and the exit code is 0. Should `--frames` be required?
+- **Is a picture that was cut short missing?** Only if it's empty, since no picture is opened. The
+  alternative is to check sizes, or a list of checksums.
+- **How many corrections may a film have?** Any number, but beyond some 50,000 it gets slow
+  (README.md has the times). A line for every frame would need the timeline to be a tree.
 
 ## Rules that must always hold
 1. A correction lands on the frames that its sender saw, whatever has been cut or added since.
@@ -25,14 +36,14 @@ SPEC.md is silent on these. Each has the answer that the program gives today.
 - A picture is a file that isn't hidden, whose name ends in digits and then a picture's extension
   (the list is in src/delivery.stet). Other files are passed over, and subfolders aren't searched.
 - A delivery is refused if its pictures differ in prefix or format, if two have the same number, if
-  one is a symbolic link or a folder, or if a number has more than 18 digits.
+  one is a symbolic link or a folder, or if a number has more than 18 significant digits.
 - A delivery's name is the last part of its path as typed. Two can't share one, and no batch may be
   named `original`. An `edition` line may also name the original by its folder.
 - A folder that's named twice is refused, even through a link. A copy of a batch is another batch.
 - fixes.txt has to be UTF-8, with lines that end in LF or CR LF. Any other line break within a line
   is refused, even in a comment.
 - A correction that names a frame outside its edition is refused, and so is a batch with none.
-- Within a batch, a later line wins over an earlier one.
+- Within a batch, a later line wins over an earlier one, but can't bring back a removed frame.
 - Insertions at the same place are all kept, in the order they came.
 - Frames inserted into a stretch survive its removal by a batch that never saw them.
 - An insertion whose pictures have all been replaced is called superseded, though its frames still
@@ -43,7 +54,9 @@ SPEC.md is silent on these. Each has the answer that the program gives today.
 - If `--out` already is exactly this reel, the run succeeds and changes nothing. Anything else
   there, even an empty folder, is refused, and so is a folder inside a delivery.
 - The folder is drafted beside `--out` as .NAME.reel-partial. A failure or a signal removes the
-  draft, and after a kill the next run does. Runs that write in the same parent folder take turns.
+  draft, and after a kill the next run does. So NAME has at most 241 bytes.
+- Runs that write in the same parent folder take turns, by locking it. A run waits silently for
+  whatever holds that lock, so don't start one under `flock` on that folder.
 - Whatever has the draft's name is taken for one only if it's a folder of nothing but pictures, each
   of which has a hard link outside it. Otherwise it's left for a person to remove, and the run is
   refused. So is an `--out` that ends in .reel-partial.

@@ -77,16 +77,18 @@ The folder has to be new, and on the same file system as the deliveries. Linux u
 only to files that you own or may write. A frame that's edited in place changes in its delivery too.
 
 A two-hour film (172,800 frames) with 5,000 corrections took 3 s and 53 MB. Time grows with the
-square of the number of corrections: reporting on 40,000 took 3 s, and on 172,000 two minutes.
+square of the number of corrections: reporting on 40,000 took 3 s, and on 172,000 two minutes. The
+report names every correction that supersedes another, so thousands of lines that all overlap make
+it huge: 4,000 long removals under 4,000 short ones printed 256 MB.
 
 ## What's proved, and what's tested
 Proved, for every run that doesn't panic:
 
 | Rule | Where the proof stops |
 |-|-|
-| Each correction that's read from fixes.txt is what its line says. None is dropped or reordered. | Reading the name on the `edition` line, and that a good file is accepted, are only tested. |
+| Each correction that's read from fixes.txt is what its line says. None is dropped or reordered. | Reading the `edition` line, refusing a line break other than LF or CR LF, and that a good file is accepted, are only tested. |
 | A replacement or a removal changes exactly the frames that it names, counted in the batch's edition and numbering. An insertion goes at the named place, after any there that its sender hadn't seen, so insertions at one place keep their order. No correction renumbers an earlier edition. | Opening each batch's own fixes.txt is only tested. |
-| A batch that has been read is refused just when its name is taken, its edition is unknown or has another length, it names a frame outside that edition, or the reel would outgrow 18 digits. | The wording of a refusal is only tested. |
+| A batch that has been read is refused just when its name is taken, its edition is unknown or has another length, it names a frame outside that edition, or the reel would outgrow 18 digits. | The wording of a refusal is only tested, and so is refusing a folder that's named twice. |
 | A frame is missing just when the picture that has the last word on it is absent or empty. It keeps its number, and losing a picture moves no other frame. | Listing a folder, telling which names are numbered pictures, and that a good listing is accepted, are only tested. Without `--frames`, a frame that's absent from either end of the original isn't known to exist. |
 | The report's table has each final number once and in order, with its picture, and MISSING just where that's missing. | The names under SUPPLIED BY and the table's layout are only tested, and so is the Missing section below it. |
 | One link is planned for each frame that isn't missing, from that frame's number to that frame's picture. No other link is made. | The names' extensions, the original's prefix and padding, and joining a name to its folder are only tested. |
@@ -94,7 +96,7 @@ Proved, for every run that doesn't panic:
 | A correction is found to be superseded just when it has the last word on no frame. | Who superseded it, and printing that, are only tested. |
 | Unless the input is refused or writing fails, the exit code is 0 if no frame is missing, and otherwise 1. The folder is made only after the report is printed, and has gaps only with `--allow-gaps`. | Reading the command line, and signals, are only tested. |
 | The program has no call that writes a file's contents or renames over anything, and without `--out` it only reads. | It trusts the standard library's file calls. |
-| It removes nothing but .NAME.reel-partial beside `--out`, and makes new names only there, until it renames that to NAME. Before a removal it has taken the lock, and has checked that what's there looks like a draft, holds no delivery and is in none. | Splitting `--out` into its folder and NAME, what looks like a draft, and keeping the lock are only tested. A draft has only pictures that have another name outside it, so someone else's folder of such links would pass for one. |
+| It removes nothing but .NAME.reel-partial beside `--out`, and makes new names only there, until it renames that to NAME. Before its first removal it has taken the lock, and has checked that what's there looks like a draft, holds no delivery and is in none. Before it succeeds, it has synced the name. | Splitting `--out` into its folder and NAME, what looks like a draft, and keeping the lock are only tested. Someone else's folder with that very name passes for a draft if all it holds is hard links to pictures that are also elsewhere. A run that fails removes its own draft without looking again. |
 
 package.stet says `may edit anything`, because no argument names the draft. So it's the last two
 rows, and not a limit at run time, that keep the program away from other files.
@@ -104,8 +106,9 @@ very file that was planned for it, with the size and time that it had when it wa
 
 Tested:
 - The folder's names and pictures, the exit code and the report, against a frame-by-frame model, on
-  generated films that may have lost frames anywhere. The report's sections "Missing, but no longer
-  needed" and "Check" are tested by examples.
+  generated films that may have lost frames anywhere. That includes which corrections meet an unseen
+  cut. The rest of "Check", and "Missing, but no longer needed", are tested by examples.
+- That clearing an earlier draft loses no picture, on generated folders of links.
 - That the folder is whole or absent after a kill, a power cut, a disk error or a rival run, on a
   simulated machine.
 - Real hard links, SIGTERM and a two-hour film, by the scripts in test/.

@@ -78,8 +78,8 @@ expect_link "$latin reel/${latin}2.dpx" "$latin/${latin}2.dpx"
 expect_exit 3 "$PROGRAM" "$latin" --out shortcut/reel
 
 # A killed run's draft is cleared away, but a link that only has a draft's name isn't.
-cp -al grade .again.reel-partial
-rm .again.reel-partial/fixes.txt
+mkdir .again.reel-partial
+ln grade/*.dpx .again.reel-partial
 expect_exit 0 "$PROGRAM" dust --out again
 [ ! -e .again.reel-partial ]
 ln -s recut .linked.reel-partial
