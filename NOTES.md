@@ -1,27 +1,9 @@
 # Notes
 
 ## Open questions
-SPEC.md is silent on these. Each has the answer that the program gives today.
-- **How does a batch say what it corrects?** In a file, fixes.txt, beside its pictures.
-- **What is an edition?** The original, or the reel as it stood after a given batch and all those
-  before it on the command line, numbered on from the original's first frame. So a batch that was
-  left off, or that the sender never had, can shift a correction unnoticed, unless fixes.txt has a
-  `numbered` line. Should that line be required?
-- **Who wins when corrections overlap?** The later one, even if it was made for an older edition.
-  But it touches only frames that its own edition had, and a replacement never brings back a frame
-  that was removed. Where that leaves a cut that neither sender saw, the report warns of it.
-- **May a replacement have another length than its stretch?** No, since the count changes only by
-  insertions and removals. The batch has to insert or remove the difference.
-- **Is a reel with a missing frame built?** Only with `--allow-gaps`, and that number stays vacant.
 - **Which comes first, `insert … after 4` or `insert … before 5`?** The one that came first. So if a
   batch extends two shots at one cut and lists `before 5` first, the two are swapped, with no
   warning. The alternative is that `after` always comes first.
-- **Is a frame that's lost from either end of the original missing?** Only with `--frames`.
-  Otherwise the reel is shorter and the exit code is 0. Should `--frames` be required?
-- **Is a picture that was cut short missing?** Only if it's empty, since no picture is opened. The
-  alternative is to check sizes, or a list of checksums.
-- **How many corrections may a film have?** Any number, but beyond some 50,000 it gets slow
-  (README.md has the times). A line for every frame would need the timeline to be a tree.
 
 ## Rules that must always hold
 1. A correction lands on the frames that its sender saw, whatever has been cut or added since.
@@ -33,6 +15,23 @@ SPEC.md is silent on these. Each has the answer that the program gives today.
    the last word on no frame.
 
 ## Other rules
+The owner has settled these, on which SPEC.md is silent:
+- A batch says what it corrects in a file, fixes.txt, beside its pictures.
+- An edition is the original, or the reel as it stood after a given batch and all those before it on
+  the command line, numbered on from the original's first frame. `numbered` is optional. Without it,
+  a batch that was left off, or that the sender never had, can shift a correction unnoticed.
+- When corrections overlap, the later one wins, even if it was made for an older edition. But it
+  touches only frames that its own edition had, and a replacement never brings back a frame that was
+  removed. Where that leaves a cut that neither sender saw, the report warns of it.
+- A replacement has the length of its stretch. The batch has to insert or remove any difference.
+- A reel with a missing frame is built only with `--allow-gaps`, and that number stays vacant.
+- `--frames` is optional. Without it, a frame that's lost from either end of the original isn't
+  missing: the reel is shorter and the exit code is 0.
+- A picture that isn't empty counts as present, even if it was cut short.
+- A film may have any number of corrections, and may be slow beyond some 50,000. The other limits
+  that this page and README.md give are accepted too.
+
+And in more detail:
 - A picture is a file that isn't hidden, whose name ends in digits and then a picture's extension
   (the list is in src/delivery.stet). Other files are passed over, and subfolders aren't searched.
 - A delivery is refused if its pictures differ in prefix or format, if two have the same number, if
