@@ -35,8 +35,9 @@ data Source {
   folder: Int,
   name: Text,
   line: Text = "",
-  named: List<Int> = [],   // the ids of the frames that it supplied, replaced or removed
-  unseen: List<Int> = [],  // the steps that changed the cut there, since its edition
+  named: List<Int> = [],        // the ids of the frames that it supplied, replaced or removed
+  unseen: List<Int> = [],       // the steps that changed the cut there, since its edition
+  beside: (Kind, Int)? = none,  // for an insertion, its side and the id of the frame that it named
 }
 
 pub data Model {
@@ -99,9 +100,10 @@ fn Model.add_batch(edit self, batch: DrawnBatch) {
     lines.push("numbered {first}-{first + edition.size - 1}")
   }
 
+  seen_steps = @steps.count(source => source.folder <= index)
   for line in batch.lines {
     @steps.push(Source { folder: @folders.size, name: "{folder.name} line {lines.size + 1}" })
-    text = @correct(edition, batch.numbered_from else @first_number, batch.lost, line)
+    text = @correct(edition, seen_steps, batch.numbered_from else @first_number, batch.lost, line)
     @steps[@steps.size - 1].line = text
     lines.push(text)
   }
@@ -140,8 +142,30 @@ fn Model.cuts_since(self, edition: [Int], first: Int, last: Int) -> List<Int> {
 
 fn Model.place_of(self, id: Int) -> Int { @order.find(id) else panic("every frame is kept") }
 
+// Returns where an insertion after edition[start] goes, if its sender saw the first `seen_steps`.
+fn Model.place_after(self, edition: [Int], seen_steps: Int, start: Int) -> Int {
+  var to_pass: List<Int> = []
+  for source in @steps[seen_steps..] {
+    (kind, id) = source.beside else continue
+    if (kind == :insert_after and id == edition[start]) or to_pass.has(id) {
+      to_pass.extend(source.named)
+    }
+  }
+
+  end = if edition.get(start + 1) is some(next) { @place_of(next) } else { @order.size }
+  passed = to_pass.map(id => @place_of(id)).filter(at => at < end)
+  1 + (passed.max() else @place_of(edition[start]))
+}
+
 // Makes the change in the model, and returns the line that asks the program for it.
-fn Model.correct(edit self, edition: [Int], first: Int, lost: Int, line: DrawnLine) -> Text {
+fn Model.correct(
+  edit self,
+  edition: [Int],
+  seen_steps: Int,
+  first: Int,
+  lost: Int,
+  line: DrawnLine,
+) -> Text {
   step = @steps.size - 1
   start = line.start % edition.size
   count = 1 + line.count % min(edition.size - start, 4)
@@ -180,8 +204,13 @@ fn Model.correct(edit self, edition: [Int], first: Int, lost: Int, line: DrawnLi
     }
     :insert_before | :insert_after => {
       is_after = line.kind == :insert_after
-      next = edition.get(if is_after { start + 1 } else { start })
-      at = if next is some(id) { @place_of(id) } else { @order.size }
+      at = if is_after {
+        @place_after(edition, seen_steps, start)
+      } else {
+        @place_of(edition[start])
+      }
+
+      @steps[step].beside = (line.kind, edition[start])
       for i, frame in supplied {
         @steps[step].named.push(@frames.size)
         @add(at + i, frame)
@@ -345,4 +374,16 @@ test "the cuts that a sender hadn't seen match the model" (film: DrawnFilm) {
   expect overlaps.crossed(assemble(model))
       .map(overlap => (Int(overlap.step), overlap.others.map(step => Int(step))))
     == expected
+}
+
+test "crowded corrections match the model" (drawn: [(Small, [DrawnLine; 2]); 12]) {
+  batches = drawn.map(((edition, lines)) => {
+    near_start =
+      lines.map(line => DrawnLine { ..line, start: line.start % 3, count: line.count % 2 })
+    DrawnBatch { edition, numbered_from: none, lost: 0, is_exr: false, lines: near_start }
+  })
+
+  film = DrawnFilm { original: [:whole; 10], declared: none, batches }
+  model = Model.of(film) else panic("the original has files")
+  expect frames_of(assemble(model), model.first_number) == model.reel()
 }
