@@ -1,9 +1,7 @@
 # Notes
 
 ## Open questions
-- **Which comes first, `insert … after 4` or `insert … before 5`?** The one that came first. So if a
-  batch extends two shots at one cut and lists `before 5` first, the two are swapped, with no
-  warning. The alternative is that `after` always comes first.
+None.
 
 ## Rules that must always hold
 1. A correction lands on the frames that its sender saw, whatever has been cut or added since.
@@ -13,6 +11,11 @@
 5. The reel's folder appears whole or not at all.
 6. The report says truly who supplied each frame, and calls a correction superseded only if it has
    the last word on no frame.
+7. Where two senders saw the same two frames side by side, what one inserts `after` the first comes
+   ahead of what the other inserts `before` the second, in whatever order the lines and batches
+   arrive. So it does for two lines of one batch.
+8. An insertion lies between the frames that its sender saw on either side of it, and never splits
+   an insertion that its sender hadn't seen.
 
 ## Other rules
 The owner has settled these, on which SPEC.md is silent:
@@ -43,7 +46,8 @@ And in more detail:
   is refused, even in a comment.
 - A correction that names a frame outside its edition is refused, and so is a batch with none.
 - Within a batch, a later line wins over an earlier one, but can't bring back a removed frame.
-- Insertions at the same place are all kept, in the order they came.
+- An unseen insertion that lies beyond the next frame of a sender's edition has no bearing on where
+  that sender's `insert … after` goes.
 - Frames inserted into a stretch survive its removal by a batch that never saw them.
 - An insertion whose pictures have all been replaced is called superseded, though its frames still
   count. A removal is superseded when later removals cover all of it.

@@ -30,6 +30,18 @@ A batch is a folder of numbered pictures, with a fixes.txt:
 
 Where corrections overlap, the later one wins, but only on frames that its own edition had.
 
+An insertion stays beside the frame that it names. Its sender hasn't seen the insertions that came
+later than its edition, which include the earlier lines of its own batch.
+- `before N` goes directly ahead of frame N, so several of them stay in the order they came.
+- `after N` goes directly behind frame N, except that it goes behind unseen insertions that were
+  also made after that frame, so these too stay in the order they came. Whatever has since been
+  inserted before or after one of their frames counts as part of them, to any depth. It never passes
+  the next frame of its own edition.
+- A frame that has since been removed still marks its place, and replacing a picture moves nothing.
+
+So `insert 3-4 after 4` comes ahead of `insert 1-2 before 5`, whichever arrives first. Every edition
+has this order, and a later batch's numbers count in it.
+
 ## An example
 scan holds frames 1001 to 1100, and has lost 1050. The batches' fixes.txt files are:
 
@@ -87,7 +99,7 @@ Proved, for every run that doesn't panic:
 | Rule | Where the proof stops |
 |-|-|
 | Each correction that's read from fixes.txt is what its line says. None is dropped or reordered. | Reading the `edition` line, refusing a line break other than LF or CR LF, and that a good file is accepted, are only tested. |
-| A replacement or a removal changes exactly the frames that it names, counted in the batch's edition and numbering. An insertion goes at the named place, after any there that its sender hadn't seen, so insertions at one place keep their order. No correction renumbers an earlier edition. | Opening each batch's own fixes.txt is only tested. |
+| A replacement or a removal changes exactly the frames that it names, counted in the batch's edition and numbering. An insertion goes beside the frame that it names, by the rules under "A batch". No correction renumbers an earlier edition. | Opening each batch's own fixes.txt is only tested. |
 | A batch that has been read is refused just when its name is taken, its edition is unknown or has another length, it names a frame outside that edition, or the reel would outgrow 18 digits. | The wording of a refusal is only tested, and so is refusing a folder that's named twice. |
 | A frame is missing just when the picture that has the last word on it is absent or empty. It keeps its number, and losing a picture moves no other frame. | Listing a folder, telling which names are numbered pictures, and that a good listing is accepted, are only tested. Without `--frames`, a frame that's absent from either end of the original isn't known to exist. |
 | The report's table has each final number once and in order, with its picture, and MISSING just where that's missing. | The names under SUPPLIED BY and the table's layout are only tested, and so is the Missing section below it. |

@@ -5,8 +5,8 @@ import ./delivery { Delivery, has_number }
 import ./fixes { Change, Fix, Fixes }
 import ./numbers { FrameNumber, Range, max_frame_number, size_of }
 import ./timeline {
-  Frame, Step, Stretch, Timeline, corrected, count_seen, edition_of, frames_in, new_frames,
-  with_inserted,
+  Anchor, Frame, Step, Stretch, Timeline, anchor_at, corrected, count_seen, edition_of, frames_in,
+  new_frames, with_inserted,
 }
 
 // Names the first edition in fixes.txt, whatever the original's folder is called.
@@ -23,13 +23,26 @@ pub spec fn history(original: Range, corrections: [Correction]) -> [Frame] {
   match last.fix.change {
     :replace(_, pictures) => corrected(before, last.stretch, :replace(pictures.first), step)
     :remove(_) => corrected(before, last.stretch, :remove, step)
-    :insert(pictures, _, _) => with_inserted(
+    :insert(pictures, side, _) => with_inserted(
       before,
+      anchors_of(original, corrections[..corrections.size - 1]),
       last.stretch.edition,
       last.stretch.start,
+      side,
       new_frames(step, pictures.first, size_of(pictures)),
     )
   }
+}
+
+// The frame that each step was inserted beside, if it's an insertion.
+pub spec fn anchors_of(original: Range, corrections: [Correction]) -> [Anchor?] {
+  claim result.size == corrections.size + 1
+
+  last = corrections.last() else return [none]
+  earlier = corrections[..corrections.size - 1]
+  :insert(_, side, _) = last.fix.change else return anchors_of(original, earlier) + [none]
+  anchors_of(original, earlier)
+    + [anchor_at(history(original, earlier), last.stretch.edition, last.stretch.start, side)]
 }
 
 // Whatever comes later, an edition has as many frames from each step, in the same order, as the
@@ -57,6 +70,7 @@ pub type Assembly {
   pub readonly corrections: List<Correction> = [],  // steps 1 and up
 }
   claim frames_in(@timeline.runs) == history(@original, @corrections)
+  claim @timeline.anchors == anchors_of(@original, @corrections)
   claim @timeline.latest == @corrections.size and @editions.size == @deliveries.size
   claim @timeline.original_count == size_of(@original)
   claim @timeline.inserted == @corrections.sum(correction => inserted_by(correction.fix))
@@ -248,12 +262,12 @@ fn Assembly.apply(edit self, correction: Correction) {
   match fix.change {
     :replace(_, pictures) => @timeline.correct(stretch, :replace(pictures.first))
     :remove(_) => @timeline.correct(stretch, :remove)
-    :insert(pictures, _, _) => {
+    :insert(pictures, side, _) => {
       if @original.last + @timeline.inserted + pictures.count() > max_frame_number {
         fail Refusal.too_many_frames(fix.line_number)
       }
 
-      @timeline.insert(stretch.edition, stretch.start, pictures.first, pictures.count())
+      @timeline.insert(stretch.edition, stretch.start, side, pictures.first, pictures.count())
     }
   }
 

@@ -4,6 +4,8 @@
 // earlier edition can be read back, and a position in it names the same frame for good.
 part proofs/timeline
 
+import ./fixes { Side }
+
 // The original is step 0, and each correction is the next step. An edition is named by the last
 // step that it includes.
 pub type Step = Size
@@ -12,6 +14,7 @@ pub type Step = Size
 pub data Run {
   count: Int,
   added_at: Step,
+  first_serial: Int = 0,  // among the frames that were added with them, whatever their pictures
   removed_at: Step? = none,
   decided_by: Step,    // the last step to remove these frames, or else to supply their pictures
   first_picture: Int,  // in the numbering of the delivery that supplied it
@@ -24,8 +27,12 @@ pub fn Run.is_in(self, edition: Step) -> Bool {
 // Consecutive frames of one edition. Positions count from 0, whatever the frames' numbers are.
 pub data Stretch { edition: Step, start: Int, count: Int } where start >= 0, count >= 0
 
+// What an insertion was made beside: the side, and then the frame's `added_at` and serial, which
+// name it for good. It's a tuple so that the claims can make one of a Frame.
+pub type Anchor = (Side, Int, Int)
+
 // The claims speak of single frames, and say that keeping them in runs makes no difference.
-pub spec data Frame { added_at: Int, removed_at: Int?, decided_by: Int, picture: Int }
+pub spec data Frame { added_at: Int, serial: Int, removed_at: Int?, decided_by: Int, picture: Int }
 
 pub spec fn is_seen(frame: Frame, edition: Int) -> Bool {
   match frame.removed_at {
@@ -46,6 +53,7 @@ pub spec fn first_frames(run: Run, count: Int) -> [Frame] {
   claim result.size == max(count, 0)
   claim every i, frame in result {
     frame.added_at == run.added_at
+      and frame.serial == run.first_serial + i
       and frame.removed_at == run.removed_at
       and frame.decided_by == run.decided_by
       and frame.picture == run.first_picture + i
@@ -56,6 +64,7 @@ pub spec fn first_frames(run: Run, count: Int) -> [Frame] {
   first_frames(run, count - 1) + [
     Frame {
       added_at: run.added_at,
+      serial: run.first_serial + count - 1,
       removed_at: run.removed_at,
       decided_by: run.decided_by,
       picture,
@@ -72,14 +81,20 @@ pub spec fn frames_in(runs: [Run]) -> [Frame] {
 pub spec fn new_frames(step: Int, first_picture: Int, count: Int) -> [Frame] {
   claim result.size == max(count, 0)
   claim every i, frame in result {
-    frame
-      == Frame { added_at: step, removed_at: none, decided_by: step, picture: first_picture + i }
+    frame == Frame {
+      added_at: step,
+      serial: i,
+      removed_at: none,
+      decided_by: step,
+      picture: first_picture + i,
+    }
   }
 
   if count <= 0 { return [] }
   new_frames(step, first_picture, count - 1) + [
     Frame {
       added_at: step,
+      serial: count - 1,
       removed_at: none,
       decided_by: step,
       picture: first_picture + count - 1,
@@ -99,35 +114,120 @@ pub spec fn place_of(frames: [Frame], edition: Step, position: Int) -> Int {
   place_of(frames[..frames.size - 1], edition, position)
 }
 
-pub spec fn with_inserted(
+// An insertion at `position` names the edition's frame that's there, or else the previous one.
+pub spec fn anchor_at(frames: [Frame], edition: Step, position: Int, side: Side) -> Anchor? {
+  named = if side == :before { position } else { position - 1 }
+  frame = try frames.get(place_of(frames, edition, named))
+  (side, frame.added_at, frame.serial)
+}
+
+// Where an insertion that the edition hadn't seen is attached to the frames that it knew. One that
+// was made beside another unseen insertion counts as part of that, to any depth.
+pub spec fn hangs_on(anchors: [Anchor?], step: Int, edition: Int) -> Anchor? {
+  decreases step - edition
+
+  if step <= edition { return none }
+  (side, parent, serial) = try (try anchors.get(step))
+  if edition < parent < step { hangs_on(anchors, parent, edition) } else { (side, parent, serial) }
+}
+
+// The place behind the last of these frames that's in the edition or hangs on the anchor.
+pub spec fn place_behind(
   frames: [Frame],
+  anchors: [Anchor?],
+  edition: Step,
+  anchor: Anchor,
+) -> Int {
+  claim 0 <= result <= frames.size
+  claim result == 0
+    or is_seen(frames[result - 1], edition)
+    or hangs_on(anchors, frames[result - 1].added_at, edition) == anchor
+  claim every i in result..frames.size {
+    not is_seen(frames[i], edition) and hangs_on(anchors, frames[i].added_at, edition) != anchor
+  }
+
+  last = frames.last() else return 0
+  if is_seen(last, edition) or hangs_on(anchors, last.added_at, edition) == anchor {
+    return frames.size
+  }
+
+  place_behind(frames[..frames.size - 1], anchors, edition, anchor)
+}
+
+// Before a frame is directly ahead of it. After a frame is behind it, and behind whatever unseen
+// insertions were made after it too, short of the edition's next frame.
+pub spec fn insertion_place(
+  frames: [Frame],
+  anchors: [Anchor?],
   edition: Step,
   position: Int,
+  side: Side,
+) -> Int {
+  claim 0 <= result <= frames.size
+
+  next = place_of(frames, edition, position)
+  if side == :after and anchor_at(frames, edition, position, side) is some(anchor) {
+    place_behind(frames[..next], anchors, edition, anchor)
+  } else {
+    next
+  }
+}
+
+pub spec fn with_inserted(
+  frames: [Frame],
+  anchors: [Anchor?],
+  edition: Step,
+  position: Int,
+  side: Side,
   added: [Frame],
 ) -> [Frame] {
-  at = place_of(frames, edition, position)
+  at = insertion_place(frames, anchors, edition, position, side)
   frames[..at] + added + frames[at..]
 }
 
-// Two insertions at one place are both kept, in the order they came.
+// Two insertions for one edition, on the same side of a frame, are kept in the order they came.
 pub proof fn insertions_keep_their_order(
   frames: [Frame],
+  anchors: [Anchor?],
   edition: Step,
   position: Int,
+  side: Side,
   first: [Frame],
   second: [Frame],
 ) {
-  require 0 <= position <= count_seen(frames, edition), count_seen(first, edition) == 0
-  claim with_inserted(with_inserted(frames, edition, position, first), edition, position, second)
-    == with_inserted(frames, edition, position, first + second)
+  require (if side == :before { 0 } else { 1 }) <= position <= count_seen(frames, edition)
+  require edition < anchors.size,
+    first.size > 0,
+    every frame in first { frame.added_at == anchors.size }
+  require every frame in frames { frame.added_at < anchors.size }
 
-  at = place_of(frames, edition, position)
-  only_one_place(
-    with_inserted(frames, edition, position, first),
-    edition,
-    position,
-    at + first.size,
-  )
+  spec once = with_inserted(frames, anchors, edition, position, side, first)
+  spec anchor = anchor_at(frames, edition, position, side)
+  claim with_inserted(once, anchors + [anchor], edition, position, side, second)
+    == with_inserted(frames, anchors, edition, position, side, first + second)
+
+  at = insertion_place(frames, anchors, edition, position, side)
+  next = place_of(frames, edition, position)
+  prove count_seen(first, edition) == 0
+  only_one_place(once, edition, position, next + first.size)
+  if side == :after {
+    named = place_of(frames, edition, position - 1)
+    prove named < next
+    prove named < at
+    only_one_place(once, edition, position - 1, named)
+    prove anchor_at(once, edition, position, side) == anchor
+    prove hangs_on(anchors + [anchor], anchors.size, edition) == anchor
+    prove every frame in frames {
+      hangs_on(anchors + [anchor], frame.added_at, edition)
+        == hangs_on(anchors, frame.added_at, edition)
+    } by {
+      hangs_as_before(anchors, anchor, frame.added_at, edition)
+    }
+
+    prove once[at + first.size - 1].added_at == anchors.size
+  }
+
+  prove insertion_place(once, anchors + [anchor], edition, position, side) == at + first.size
 }
 
 pub type Action = replace(first_picture: Int) | remove
@@ -146,6 +246,7 @@ pub spec fn corrected(frames: [Frame], stretch: Stretch, action: Action, step: I
   claim result.size == frames.size
   claim every i, frame in result {
     frame.added_at == frames[i].added_at
+      and frame.serial == frames[i].serial
       and (frame.removed_at == frames[i].removed_at or frame.removed_at == step)
   }
 
@@ -165,6 +266,7 @@ pub spec fn keeps_edition(before: [Frame], after: [Frame], edition: Step) -> Boo
 
 pub type Timeline {
   pub readonly runs: List<Run>,
+  pub readonly anchors: List<Anchor?> = [none],  // by step, and none unless it inserted
   pub readonly latest: Step = 0,
   pub readonly original_count: Int,
   pub readonly inserted: Int = 0,
@@ -172,11 +274,13 @@ pub type Timeline {
 }
   claim length_of(@runs, @latest) == @original_count + @inserted - @removed
   claim is_within(@runs, @latest)
+  claim @anchors.size == @latest + 1 and point_back(@anchors)
 
 pub fn Timeline.new(first_picture: Int, count: Int) -> Timeline {
   require count >= 1
   claim result.original_count == count and result.inserted == 0 and result.removed == 0
   claim result.latest == 0 and frames_in(result.runs) == new_frames(0, first_picture, count)
+  claim result.anchors == [none]
 
   Timeline {
     runs: [Run { count, added_at: 0, decided_by: 0, first_picture }],
@@ -215,6 +319,7 @@ pub fn Timeline.runs_across(self, edition: Step, first: Int, last: Int) -> [Run]
 // counted again.
 pub fn Timeline.correct(edit self, stretch: Stretch, action: Action) {
   claim frames_in(@runs) == corrected(frames_in(old @runs), stretch, action, @latest)
+  claim @anchors == old @anchors + [none]
   claim @latest == old @latest + 1
     and @original_count == old @original_count
     and @inserted == old @inserted
@@ -230,18 +335,33 @@ pub fn Timeline.correct(edit self, stretch: Stretch, action: Action) {
   from = split(edit @runs, 0, stretch.edition, stretch.start)
   to = split(edit @runs, from, stretch.edition, stretch.count)
   @latest += 1
+  @anchors.push(none)
   proof same_length_later(@runs, old @latest, @latest)
   @removed += correct_runs(edit @runs, from, to, stretch, action, @latest)
 }
 
-// Adds frames just before the one at `position`, or at the very end. So they follow any that
-// earlier steps have put in the same place.
-pub fn Timeline.insert(edit self, edition: Step, position: Int, first_picture: Int, count: Int) {
+// Adds frames that have `position` of the edition's frames ahead of them. Frames of other editions
+// may lie there too, and `side` says which of its two neighbors the insertion stays beside.
+pub fn Timeline.insert(
+  edit self,
+  edition: Step,
+  position: Int,
+  side: Side,
+  first_picture: Int,
+  count: Int,
+) {
   require position >= 0, count >= 1
   spec before = frames_in(old @runs)
   claim position <= count_seen(before, edition)
-  claim frames_in(@runs)
-    == with_inserted(before, edition, position, new_frames(@latest, first_picture, count))
+  claim frames_in(@runs) == with_inserted(
+    before,
+    old @anchors,
+    edition,
+    position,
+    side,
+    new_frames(@latest, first_picture, count),
+  )
+  claim @anchors == old @anchors + [anchor_at(before, edition, position, side)]
   claim @latest == old @latest + 1
     and @original_count == old @original_count
     and @removed == old @removed
@@ -253,13 +373,85 @@ pub fn Timeline.insert(edit self, edition: Step, position: Int, first_picture: I
     }
   }
 
-  index = split(edit @runs, 0, edition, position)
+  next = split(edit @runs, 0, edition, position)
+  (index, anchor) = find_place(@runs, @anchors, next, edition, side)
   @latest += 1
+  @anchors.push(anchor)
   proof same_length_later(@runs, old @latest, @latest)
   run = Run { count, added_at: @latest, decided_by: @latest, first_picture }
-  proof inserting(@runs, index, run, edition)
+  proof inserting(@runs, index, run)
   @runs.insert(index, run)
   @inserted += count
+}
+
+// Returns the index and the anchor for an insertion, given the run that begins with the next frame
+// of its edition.
+fn find_place(
+  runs: [Run],
+  anchors: [Anchor?],
+  next: Size,
+  edition: Step,
+  side: Side,
+) -> (Size, Anchor?) {
+  proved require next == runs.size or (next < runs.size and runs[next].is_in(edition))
+  proved require point_back(anchors)
+  spec frames = frames_in(runs)
+  spec position = length_of(runs[..next], edition)
+  claim result.0 <= next and position <= count_seen(frames, edition)
+  claim frames_in(runs[..result.0]).size
+    == insertion_place(frames, anchors, edition, position, side)
+  claim result.1 == anchor_at(frames, edition, position, side)
+  claim if result.1 is some((_, parent, _)) {
+    any run in runs { run.added_at == parent }
+  }
+
+  proof begins_at(runs, next, edition)
+  if side == :before {
+    run = runs.get(next) else return (next, none)
+    return (next, (side, run.added_at, run.first_serial))
+  }
+
+  named = runs[..next].find_last_where(run => run.is_in(edition))
+    else panic("there's no frame to insert after")
+  anchor: Anchor = (side, runs[named].added_at, runs[named].first_serial + runs[named].count - 1)
+  index = named + 1 + count_to_pass(runs[named + 1..next], anchors, edition, anchor)
+  proof ends_at(runs, named, next, edition)
+  proof passing(runs, anchors, index, next, edition, anchor)
+  (index, anchor)
+}
+
+// Returns how many runs there are up to and including the last one that hangs on the anchor.
+fn count_to_pass(runs: [Run], anchors: [Anchor?], edition: Step, anchor: Anchor) -> Size {
+  proved require point_back(anchors) and anchor.1 <= edition
+  claim result <= runs.size
+  claim result == 0 or hangs_on(anchors, runs[result - 1].added_at, edition) == anchor
+  claim every i in result..runs.size { hangs_on(anchors, runs[i].added_at, edition) != anchor }
+
+  // No chain of insertions is followed twice, or deep nesting would make this quadratic.
+  var followed = Set<Int>()
+  for index, run in reverse runs {
+    invariant every i in index..runs.size { hangs_on(anchors, runs[i].added_at, edition) != anchor }
+    invariant every other in followed { hangs_on(anchors, other, edition) != anchor }
+
+    spec root = hangs_on(anchors, run.added_at, edition)
+    var step: Int = run.added_at
+    while step > edition and anchors[step] is some(beside) {
+      invariant hangs_on(anchors, step, edition) == root
+      invariant root == anchor
+        or every other in followed { hangs_on(anchors, other, edition) != anchor }
+      invariant every other in followed {
+        other >= step or hangs_on(anchors, other, edition) != anchor
+      }
+
+      if beside == anchor { return index + 1 }
+
+      (_, parent, _) = beside
+      if parent <= edition or not followed.add(parent) { break }
+      step = parent
+    }
+  }
+
+  0
 }
 
 // Acts on runs[from..to], which begin and end with the stretch. Returns how many frames it removed.
@@ -351,7 +543,13 @@ fn split(edit runs: List<Run>, from: Size, edition: Step, position: Int) -> Size
   if offset == 0 { return index }
 
   run = runs[index]
-  rest = Run { ..run, count: run.count - offset, first_picture: run.first_picture + offset }
+  rest = Run {
+    ..run,
+    count: run.count - offset,
+    first_serial: run.first_serial + offset,
+    first_picture: run.first_picture + offset,
+  }
+
   runs[index] = Run { ..run, count: offset }
   runs.insert(index + 1, rest)
   proof splitting(old runs, runs, index)

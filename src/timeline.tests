@@ -12,14 +12,14 @@ fn of_original(start: Int, count: Int) -> Stretch { Stretch { edition: 0, start,
 test "a correction for the original isn't shifted by earlier cuts" {
   var timeline = Timeline(10, 6)
   timeline.correct(of_original(0, 2), :remove)
-  timeline.insert(0, 3, 100, 3)
+  timeline.insert(0, 3, each(Side.all), 100, 3)
   timeline.correct(of_original(4, 1), :replace(200))
   expect pictures(timeline) == [12, 100, 101, 102, 13, 200, 15]
 }
 
 test "a correction for a later edition counts that edition's frames" {
   var timeline = Timeline(10, 4)
-  timeline.insert(0, 1, 100, 2)
+  timeline.insert(0, 1, each(Side.all), 100, 2)
   timeline.correct(of_original(0, 1), :remove)
   timeline.correct(Stretch { edition: 1, start: 2, count: 2 }, :replace(200))
   expect pictures(timeline) == [100, 200, 201, 12, 13]
@@ -27,7 +27,7 @@ test "a correction for a later edition counts that edition's frames" {
 
 test "a correction leaves alone the frames that its edition didn't have" {
   var timeline = Timeline(10, 4)
-  timeline.insert(0, 2, 100, 1)
+  timeline.insert(0, 2, each(Side.all), 100, 1)
   timeline.correct(of_original(1, 2), :replace(200))
   expect pictures(timeline) == [10, 200, 100, 201, 13]
   timeline.correct(of_original(1, 2), :remove)
@@ -52,17 +52,53 @@ test "a frame that's removed twice is counted once" {
 test "insertions at one place keep their order, at either end too" {
   var timeline = Timeline(10, 1)
   for picture in [100, 200] {
-    timeline.insert(0, 0, picture, 1)
-    timeline.insert(0, 1, picture + 1, 1)
+    timeline.insert(0, 0, :before, picture, 1)
+    timeline.insert(0, 1, :after, picture + 1, 1)
   }
 
   expect pictures(timeline) == [100, 200, 10, 101, 201]
+}
+
+test "an insertion doesn't follow an unseen one past the next frame of its edition" {
+  var timeline = Timeline(10, 2)
+  timeline.insert(0, 1, :after, 100, 1)
+  timeline.insert(0, 1, :after, 200, 1)
+  timeline.insert(1, 1, :before, 300, 1)
+  timeline.insert(1, 1, :after, 400, 1)
+  expect pictures(timeline) == [10, 400, 300, 100, 200, 11]
+}
+
+test "an insertion follows an unseen one past a frame that its sender saw removed" {
+  var timeline = Timeline(10, 2)
+  timeline.insert(0, 1, :after, 100, 1)
+  timeline.correct(Stretch { edition: 1, start: 1, count: 1 }, :remove)
+  timeline.insert(0, 1, :after, 200, 1)
+  timeline.insert(2, 1, :after, 300, 1)
+  expect pictures(timeline) == [10, 200, 300, 11]
+}
+
+test "a frame is known by its place, whatever picture it has" {
+  var timeline = Timeline(10, 3)
+  timeline.insert(0, 1, :after, 100, 1)
+  timeline.correct(of_original(1, 1), :remove)
+  timeline.insert(0, 2, :after, 200, 1)
+  timeline.correct(of_original(0, 1), :replace(11))
+  timeline.insert(0, 1, :after, 300, 1)
+  expect pictures(timeline) == [11, 100, 300, 200, 12]
+}
+
+test "an insertion stays ahead of an unseen one that was made after a removed neighbor" {
+  var timeline = Timeline(10, 3)
+  timeline.correct(of_original(1, 1), :remove)
+  timeline.insert(0, 2, :after, 100, 1)
+  timeline.insert(1, 1, :after, 200, 1)
+  expect pictures(timeline) == [10, 200, 100, 12]
 }
 
 test "an emptied reel can be filled again" {
   var timeline = Timeline(10, 2)
   timeline.correct(of_original(0, 2), :remove)
   expect timeline.length(1) == 0
-  timeline.insert(1, 0, 100, 1)
+  timeline.insert(1, 0, :before, 100, 1)
   expect pictures(timeline) == [100]
 }

@@ -32,8 +32,9 @@ proof fn one_more_correction(original: Range, corrections: [Correction], edition
     )
     :remove(_) =>
       timeline.correcting_later(before, last.stretch, :remove, corrections.size, edition)
-    :insert(pictures, _, _) => {
-      at = timeline.place_of(before, last.stretch.edition, last.stretch.start)
+    :insert(pictures, side, _) => {
+      anchors = anchors_of(original, corrections[..corrections.size - 1])
+      at = timeline.insertion_place(before, anchors, last.stretch.edition, last.stretch.start, side)
       timeline.unseen(
         before[..at],
         new_frames(corrections.size, pictures.first, size_of(pictures)),

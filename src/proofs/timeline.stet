@@ -12,6 +12,18 @@ spec fn is_within(runs: [Run], step: Step) -> Bool {
   every run in runs { run.added_at <= step and (run.removed_at else 0) <= step }
 }
 
+// Each insertion names a frame that's older than it.
+spec fn point_back(anchors: [Anchor?]) -> Bool {
+  every step, anchor in anchors {
+    if anchor is some((_, parent, _)) { parent < step }
+  }
+}
+
+proof fn hangs_as_before(anchors: [Anchor?], added: Anchor?, step: Int, edition: Int) {
+  require step < anchors.size
+  claim hangs_on(anchors + [added], step, edition) == hangs_on(anchors, step, edition)
+}
+
 proof fn same_length_later(runs: [Run], step: Step, later: Step) {
   require is_within(runs, step), step <= later
   claim length_of(runs, later) == length_of(runs, step) and is_within(runs, later)
@@ -51,6 +63,7 @@ proof fn splitting(before: [Run], after: [Run], index: Int) {
   require shares_history(run, head), shares_history(run, rest), head.count + rest.count == run.count
   require head.first_picture == run.first_picture,
     rest.first_picture == run.first_picture + head.count
+  require head.first_serial == run.first_serial, rest.first_serial == run.first_serial + head.count
 
   claim frames_in(after) == frames_in(before)
 }
@@ -75,27 +88,24 @@ pub proof fn unseen(head: [Frame], added: [Frame], rest: [Frame], edition: Step)
   claim edition_of(head + added + rest, edition) == edition_of(head + rest, edition)
 }
 
-proof fn inserting(runs: [Run], index: Int, run: Run, edition: Step) {
+// A run of the edition begins with the frame at its position.
+proof fn begins_at(runs: [Run], index: Int, edition: Step) {
   require 0 <= index <= runs.size, index == runs.size or runs[index].is_in(edition)
-  require run.removed_at is none, run.decided_by == run.added_at
 
   spec frames = frames_in(runs)
   spec position = length_of(runs[..index], edition)
-  spec after = frames_in(runs[..index] + [run] + runs[index..])
-  claim position <= count_seen(frames, edition)
-  claim after == with_inserted(
-    frames,
-    edition,
-    position,
-    new_frames(run.added_at, run.first_picture, run.count),
-  )
-  claim every sent: Step {
-    if sent < run.added_at { edition_of(after, sent) == edition_of(frames, sent) }
+  spec at = frames_in(runs[..index]).size
+  claim position <= count_seen(frames, edition) and place_of(frames, edition, position) == at
+  claim frames[..at] == frames_in(runs[..index])
+  claim if index == runs.size {
+    at == frames.size
+  } else {
+    at < frames.size
+      and frames[at].added_at == runs[index].added_at
+      and frames[at].serial == runs[index].first_serial
   }
 
-  at = frames_in(runs[..index]).size
   frames_join(runs[..index], runs[index..])
-  frames_join(runs[..index] + [run], runs[index..])
   length_counts_frames(runs[..index], edition)
   if index < runs.size {
     frames_join([runs[index]], runs[index + 1..])
@@ -103,6 +113,66 @@ proof fn inserting(runs: [Run], index: Int, run: Run, edition: Step) {
   }
 
   only_one_place(frames, edition, position, at)
+}
+
+// The edition's last run ahead of runs[next] ends with the frame at the previous position.
+proof fn ends_at(runs: [Run], index: Int, next: Int, edition: Step) {
+  require 0 <= index < next <= runs.size, runs[index].is_in(edition)
+  require every i in index + 1..next { not runs[i].is_in(edition) }
+
+  spec frames = frames_in(runs)
+  spec position = length_of(runs[..next], edition)
+  spec run = runs[index]
+  claim anchor_at(frames, edition, position, :after)
+    == some((Side.after, run.added_at, run.first_serial + run.count - 1))
+
+  at = frames_in(runs[..index + 1]).size - 1
+  frames_join(runs[..index + 1], runs[index + 1..])
+  length_counts_frames(runs[..index + 1], edition)
+  prove length_of(runs[index + 1..next], edition) == 0
+  prove frames[at] == first_frames(run, run.count)[run.count - 1]
+  prove is_seen(frames[at], edition)
+  prove count_seen(frames[..at + 1], edition) == position
+  only_one_place(frames, edition, position - 1, at)
+}
+
+proof fn passing(
+  runs: [Run],
+  anchors: [Anchor?],
+  index: Int,
+  next: Int,
+  edition: Step,
+  anchor: Anchor,
+) {
+  require 0 < index <= next <= runs.size
+  require runs[index - 1].is_in(edition)
+    or hangs_on(anchors, runs[index - 1].added_at, edition) == anchor
+  require every i in index..next {
+    not runs[i].is_in(edition) and hangs_on(anchors, runs[i].added_at, edition) != anchor
+  }
+
+  claim place_behind(frames_in(runs[..next]), anchors, edition, anchor)
+    == frames_in(runs[..index]).size
+
+  if index < next { passing(runs, anchors, index, next - 1, edition, anchor) }
+}
+
+proof fn inserting(runs: [Run], index: Int, run: Run) {
+  require 0 <= index <= runs.size
+  require run.removed_at is none, run.decided_by == run.added_at, run.first_serial == 0
+
+  spec frames = frames_in(runs)
+  spec at = frames_in(runs[..index]).size
+  spec after = frames_in(runs[..index] + [run] + runs[index..])
+  claim at <= frames.size
+  claim after
+    == frames[..at] + new_frames(run.added_at, run.first_picture, run.count) + frames[at..]
+  claim every sent: Step {
+    if sent < run.added_at { edition_of(after, sent) == edition_of(frames, sent) }
+  }
+
+  frames_join(runs[..index], runs[index..])
+  frames_join(runs[..index] + [run], runs[index..])
   added = first_frames(run, run.count)
   prove every sent: Step {
     if sent < run.added_at { edition_of(after, sent) == edition_of(frames, sent) }
@@ -158,15 +228,18 @@ proof fn untouched_after(
 
 // `changed` is what the step makes of a run that's `offset` frames into its stretch.
 spec fn is_acted_on(run: Run, changed: Run, offset: Int, action: Action, step: Step) -> Bool {
-  changed.count == run.count and changed.added_at == run.added_at and match action {
-    :replace(_) if run.removed_at is not none => changed == run
-    :replace(first_picture) => changed.removed_at is none
-      and changed.decided_by == step
-      and changed.first_picture == first_picture + offset
-    :remove => changed.removed_at == some(run.removed_at else step)
-      and changed.decided_by == step
-      and changed.first_picture == run.first_picture
-  }
+  changed.count == run.count
+    and changed.added_at == run.added_at
+    and changed.first_serial == run.first_serial
+    and match action {
+      :replace(_) if run.removed_at is not none => changed == run
+      :replace(first_picture) => changed.removed_at is none
+        and changed.decided_by == step
+        and changed.first_picture == first_picture + offset
+      :remove => changed.removed_at == some(run.removed_at else step)
+        and changed.decided_by == step
+        and changed.first_picture == run.first_picture
+    }
 }
 
 proof fn inside(
