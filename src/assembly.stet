@@ -1,12 +1,12 @@
 // Applies each batch's corrections to the original, and works out the final reel.
-part proofs/assembly
+part proofs/assembly, proofs/insertions
 
 import ./delivery { Delivery, has_number }
-import ./fixes { Change, Fix, Fixes }
+import ./fixes { Change, Fix, Fixes, Side }
 import ./numbers { FrameNumber, Range, max_frame_number, size_of }
 import ./timeline {
   Anchor, Frame, Step, Stretch, Timeline, anchor_at, corrected, count_seen, edition_of, frames_in,
-  new_frames, with_inserted,
+  is_seen, new_frames, with_inserted,
 }
 
 // Names the first edition in fixes.txt, whatever the original's folder is called.
@@ -58,6 +58,36 @@ pub proof fn an_edition_stays_as_sent(original: Range, corrections: [Correction]
   }
 }
 
+// Each correction was made for an earlier edition, and each insertion for a place in it.
+pub spec fn are_in_editions(original: Range, corrections: [Correction]) -> Bool {
+  claim if result {
+    every i, correction in corrections { correction.stretch.edition <= i }
+  }
+
+  last = corrections.last() else return true
+  earlier = corrections[..corrections.size - 1]
+  are_in_editions(original, earlier)
+    and last.stretch.edition <= earlier.size
+    and (side_of(last) is none
+      or last.stretch.start <= count_seen(history(original, earlier), last.stretch.edition))
+}
+
+pub spec fn side_of(correction: Correction) -> Side? {
+  if correction.fix.change is :insert(_, side, _) { side } else { none }
+}
+
+// Whatever comes later, an inserted frame lies between those that its sender saw on either side.
+pub proof fn an_insertion_stays_between_its_neighbors(assembly: Assembly, step: Step, at: Int) {
+  spec frames = history(assembly.original, assembly.corrections)
+
+  require 1 <= step <= assembly.corrections.size, frames.get(at)?.added_at == step
+
+  spec stretch = assembly.corrections[step - 1].stretch
+  claim count_seen(frames[..at], stretch.edition) == stretch.start
+
+  staying_between(assembly.original, assembly.corrections, at)
+}
+
 pub spec fn inserted_by(fix: Fix) -> Int {
   if fix.change is :insert(pictures, _, _) { size_of(pictures) } else { 0 }
 }
@@ -72,6 +102,8 @@ pub type Assembly {
   claim frames_in(@timeline.runs) == history(@original, @corrections)
   claim @timeline.anchors == anchors_of(@original, @corrections)
   claim @timeline.latest == @corrections.size and @editions.size == @deliveries.size
+  claim are_in_editions(@original, @corrections)
+  claim every edition in @editions { edition <= @corrections.size }
   claim @timeline.original_count == size_of(@original)
   claim @timeline.inserted == @corrections.sum(correction => inserted_by(correction.fix))
   claim @original.last + @timeline.inserted <= max_frame_number
@@ -249,6 +281,7 @@ fn place(change: Change, edition: Step, first: FrameNumber, length: Int) -> Stre
 }
 
 fn Assembly.apply(edit self, correction: Correction) {
+  proved require correction.stretch.edition <= @corrections.size
   claim fails
     == (@original.last + old @timeline.inserted + inserted_by(correction.fix) > max_frame_number)
   claim if succeeds {

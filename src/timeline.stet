@@ -139,6 +139,7 @@ pub spec fn place_behind(
   anchor: Anchor,
 ) -> Int {
   claim 0 <= result <= frames.size
+  claim count_seen(frames[..result], edition) == count_seen(frames, edition)
   claim result == 0
     or is_seen(frames[result - 1], edition)
     or hangs_on(anchors, frames[result - 1].added_at, edition) == anchor
@@ -164,6 +165,9 @@ pub spec fn insertion_place(
   side: Side,
 ) -> Int {
   claim 0 <= result <= frames.size
+  claim if 0 <= position <= count_seen(frames, edition) {
+    count_seen(frames[..result], edition) == position
+  }
 
   next = place_of(frames, edition, position)
   if side == :after and anchor_at(frames, edition, position, side) is some(anchor) {

@@ -301,7 +301,7 @@ proof fn one_more_run(
   }
 }
 
-proof fn editions_are_kept(frames: [Frame], stretch: Stretch, action: Action, step: Step) {
+pub proof fn editions_are_kept(frames: [Frame], stretch: Stretch, action: Action, step: Step) {
   claim corrected(frames, stretch, action, step).size == frames.size
   claim every edition: Step {
     if edition < step {

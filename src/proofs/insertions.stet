@@ -1,0 +1,100 @@
+// The lemmas that follow an insertion and its neighbors through all the later corrections.
+part of assembly
+
+spec fn without_last(corrections: [Correction]) -> [Correction] {
+  corrections[..max(corrections.size - 1, 0)]
+}
+
+// Where the last correction added its frames, if it added any.
+spec fn last_place(original: Range, corrections: [Correction]) -> Int {
+  last = corrections.last() else return 0
+  side = side_of(last) else return 0
+  earlier = without_last(corrections)
+  timeline.insertion_place(
+    history(original, earlier),
+    anchors_of(original, earlier),
+    last.stretch.edition,
+    last.stretch.start,
+    side,
+  )
+}
+
+// Where an older frame was before the last correction.
+spec fn was_at(original: Range, corrections: [Correction], at: Int) -> Int {
+  last = corrections.last() else return at
+  if at < last_place(original, corrections) { at } else { at - inserted_by(last.fix) }
+}
+
+// A frame is either one of the last correction's, or is to every earlier edition what it was
+// before.
+proof fn tracing_back(original: Range, corrections: [Correction], at: Int, edition: Step) {
+  require edition < corrections.size, 0 <= at < history(original, corrections).size
+
+  spec last = corrections[corrections.size - 1]
+  spec before = history(original, without_last(corrections))
+  spec after = history(original, corrections)
+  spec start = last_place(original, corrections)
+  spec from = was_at(original, corrections, at)
+  claim 0 <= start <= before.size
+  claim if start <= at < start + inserted_by(last.fix) {
+    after[at].added_at == corrections.size
+      and count_seen(after[..at], edition) == count_seen(before[..start], edition)
+  } else {
+    0 <= from < before.size
+      and after[at].added_at < corrections.size
+      and after[at].added_at == before[from].added_at
+      and after[at].serial == before[from].serial
+      and is_seen(after[at], edition) == is_seen(before[from], edition)
+      and count_seen(after[..at], edition) == count_seen(before[..from], edition)
+  }
+
+  history_only_grows(original, without_last(corrections))
+  if last.fix.change is :insert(pictures, _, _) {
+    added = new_frames(corrections.size, pictures.first, size_of(pictures))
+    prove after == before[..start] + added + before[start..]
+    counting_past_unseen(before, start, added, at, edition)
+  } else {
+    action: timeline.Action = if last.fix.change is :replace(_, pictures) {
+      :replace(pictures.first)
+    } else {
+      :remove
+    }
+
+    timeline.editions_are_kept(before, last.stretch, action, corrections.size)
+    counting_kept(before, after, at, edition)
+  }
+}
+
+proof fn counting_past_unseen(before: [Frame], start: Int, added: [Frame], at: Int, edition: Step) {
+  require 0 <= start <= before.size, 0 <= at <= before.size + added.size
+  require every frame in added { frame.added_at > edition }
+
+  spec after = before[..start] + added + before[start..]
+  spec from = if at < start { at } else { max(at - added.size, start) }
+  claim count_seen(after[..at], edition) == count_seen(before[..from], edition)
+
+  if at > 0 { counting_past_unseen(before, start, added, at - 1, edition) }
+}
+
+proof fn counting_kept(before: [Frame], after: [Frame], at: Int, edition: Step) {
+  require timeline.keeps_edition(before, after, edition), 0 <= at <= before.size
+  claim count_seen(after[..at], edition) == count_seen(before[..at], edition)
+
+  if at > 0 { counting_kept(before, after, at - 1, edition) }
+}
+
+proof fn staying_between(original: Range, corrections: [Correction], at: Int) {
+  spec frames = history(original, corrections)
+
+  require are_in_editions(original, corrections), 0 <= at < frames.size
+  require 1 <= frames[at].added_at <= corrections.size
+
+  spec stretch = corrections[frames[at].added_at - 1].stretch
+  claim count_seen(frames[..at], stretch.edition) == stretch.start
+
+  earlier = without_last(corrections)
+  tracing_back(original, corrections, at, stretch.edition)
+  if frames[at].added_at < corrections.size {
+    staying_between(original, earlier, was_at(original, corrections, at))
+  }
+}
