@@ -6,7 +6,7 @@ import ./fixes { Change, Fix, Fixes, Side }
 import ./numbers { FrameNumber, Range, max_frame_number, size_of }
 import ./timeline {
   Anchor, Frame, Step, Stretch, Timeline, anchor_at, corrected, count_seen, edition_of, frames_in,
-  is_seen, new_frames, with_inserted,
+  hangs_on, is_seen, new_frames, with_inserted,
 }
 
 // Names the first edition in fixes.txt, whatever the original's folder is called.
@@ -58,7 +58,7 @@ pub proof fn an_edition_stays_as_sent(original: Range, corrections: [Correction]
   }
 }
 
-// Each correction was made for an earlier edition, and each insertion for a place in it.
+// Each correction was made for an earlier edition, and each insertion names a frame of it.
 pub spec fn are_in_editions(original: Range, corrections: [Correction]) -> Bool {
   claim if result {
     every i, correction in corrections { correction.stretch.edition <= i }
@@ -68,8 +68,16 @@ pub spec fn are_in_editions(original: Range, corrections: [Correction]) -> Bool 
   earlier = corrections[..corrections.size - 1]
   are_in_editions(original, earlier)
     and last.stretch.edition <= earlier.size
-    and (side_of(last) is none
-      or last.stretch.start <= count_seen(history(original, earlier), last.stretch.edition))
+    and names_a_frame(last, count_seen(history(original, earlier), last.stretch.edition))
+}
+
+pub spec fn names_a_frame(correction: Correction, length: Int) -> Bool {
+  side = side_of(correction) else return true
+  if side == :before {
+    correction.stretch.start < length
+  } else {
+    1 <= correction.stretch.start <= length
+  }
 }
 
 pub spec fn side_of(correction: Correction) -> Side? {
@@ -86,6 +94,25 @@ pub proof fn an_insertion_stays_between_its_neighbors(assembly: Assembly, step: 
   claim count_seen(frames[..at], stretch.edition) == stretch.start
 
   staying_between(assembly.original, assembly.corrections, at)
+}
+
+// Whatever lies among an insertion's frames was put there by a sender who had seen it.
+pub proof fn no_unseen_insertion_is_split(
+  assembly: Assembly,
+  step: Step,
+  first: Int,
+  at: Int,
+  last: Int,
+) {
+  spec frames = history(assembly.original, assembly.corrections)
+
+  require 1 <= step <= assembly.corrections.size, 0 <= first < at < last < frames.size
+  require frames[first].added_at == step, frames[at].added_at != step, frames[last].added_at == step
+
+  claim assembly.corrections.get(frames[at].added_at - 1) is some(inner)
+    and step <= inner.stretch.edition
+
+  splitting_only_the_seen(assembly.original, assembly.corrections, step, first, at, last)
 }
 
 pub spec fn inserted_by(fix: Fix) -> Int {
@@ -241,10 +268,12 @@ pub fn Assembly.with_batch(take self, take delivery: Delivery, fixes: Fixes) -> 
     }
 
     invariant every i in 0..done { fits(fixes.list[i].change, first, length) }
+    invariant length == count_seen(history(@original, @corrections), edition)
 
     stretch = place(fix.change, edition, first, length)
       else fail Refusal.outside_edition(fix.line_number, first, length)
     @apply(Correction { delivery: @deliveries.size, fix, stretch })
+    proof one_more_correction(@original, @corrections, edition)
   }
 
   @deliveries.push(delivery)
@@ -282,6 +311,10 @@ fn place(change: Change, edition: Step, first: FrameNumber, length: Int) -> Stre
 
 fn Assembly.apply(edit self, correction: Correction) {
   proved require correction.stretch.edition <= @corrections.size
+  proved require names_a_frame(
+    correction,
+    count_seen(history(@original, @corrections), correction.stretch.edition),
+  )
   claim fails
     == (@original.last + old @timeline.inserted + inserted_by(correction.fix) > max_frame_number)
   claim if succeeds {

@@ -98,3 +98,125 @@ proof fn staying_between(original: Range, corrections: [Correction], at: Int) {
     staying_between(original, earlier, was_at(original, corrections, at))
   }
 }
+
+proof fn anchors_are_older(original: Range, corrections: [Correction]) {
+  require are_in_editions(original, corrections)
+
+  claim timeline.point_back(anchors_of(original, corrections))
+
+  if corrections.size > 0 {
+    anchors_are_older(original, without_last(corrections))
+    history_only_grows(original, without_last(corrections))
+  }
+}
+
+// Whatever lies among an insertion's frames hangs on the frame that it named.
+proof fn nesting(
+  original: Range,
+  corrections: [Correction],
+  step: Step,
+  first: Int,
+  at: Int,
+  end: Int,
+) {
+  spec frames = history(original, corrections)
+  spec anchors = anchors_of(original, corrections)
+
+  require are_in_editions(original, corrections), 1 <= step <= corrections.size
+  require 0 <= first <= at < end < frames.size, frames[first].added_at == step
+  require frames[end].added_at == step
+
+  claim hangs_on(anchors, frames[at].added_at, step - 1) == anchors[step]
+
+  earlier = without_last(corrections)
+  last = corrections[corrections.size - 1]
+  before = history(original, earlier)
+  tracing_back(original, corrections, first, 0)
+  tracing_back(original, corrections, at, 0)
+  tracing_back(original, corrections, end, corrections[step - 1].stretch.edition)
+  (from, to) = (was_at(original, corrections, first), was_at(original, corrections, end))
+  if step < corrections.size {
+    if frames[at].added_at < corrections.size {
+      nesting(original, earlier, step, from, was_at(original, corrections, at), to)
+      timeline.hangs_as_before(
+        anchors_of(original, earlier),
+        anchors[corrections.size],
+        frames[at].added_at,
+        step - 1,
+      )
+    } else {
+      start = last_place(original, corrections)
+      prove from < start <= to
+      nesting(original, earlier, step, from, start - 1, to)
+      if start < to { nesting(original, earlier, step, from, start, to) }
+      anchors_are_older(original, earlier)
+      has_an_anchor(original, earlier, from)
+      timeline.nesting_within(
+        before,
+        anchors_of(original, earlier),
+        last.stretch.edition,
+        last.stretch.start,
+        side_of(last) else :before,
+        step,
+      )
+    }
+  }
+}
+
+proof fn has_an_anchor(original: Range, corrections: [Correction], at: Int) {
+  spec frames = history(original, corrections)
+
+  require are_in_editions(original, corrections), 0 <= at < frames.size
+  require 1 <= frames[at].added_at <= corrections.size
+
+  claim anchors_of(original, corrections)[frames[at].added_at] is some((side, _, _))
+    and side_of(corrections[frames[at].added_at - 1]) == side
+
+  tracing_back(original, corrections, at, 0)
+  if frames[at].added_at < corrections.size {
+    has_an_anchor(original, without_last(corrections), was_at(original, corrections, at))
+  }
+}
+
+proof fn splitting_only_the_seen(
+  original: Range,
+  corrections: [Correction],
+  step: Step,
+  first: Int,
+  at: Int,
+  end: Int,
+) {
+  spec frames = history(original, corrections)
+
+  require are_in_editions(original, corrections), 1 <= step <= corrections.size
+  require 0 <= first < at < end < frames.size
+  require frames[first].added_at == step, frames[at].added_at != step, frames[end].added_at == step
+
+  claim corrections.get(frames[at].added_at - 1) is some(inner) and step <= inner.stretch.edition
+
+  earlier = without_last(corrections)
+  last = corrections[corrections.size - 1]
+  tracing_back(original, corrections, first, 0)
+  tracing_back(original, corrections, at, 0)
+  tracing_back(original, corrections, end, 0)
+  (from, to) = (was_at(original, corrections, first), was_at(original, corrections, end))
+  prove step < corrections.size
+  if frames[at].added_at < corrections.size {
+    splitting_only_the_seen(original, earlier, step, from, was_at(original, corrections, at), to)
+  } else {
+    start = last_place(original, corrections)
+    prove from < start <= to
+    nesting(original, earlier, step, from, start - 1, to)
+    if start < to { nesting(original, earlier, step, from, start, to) }
+    anchors_are_older(original, earlier)
+    has_an_anchor(original, earlier, from)
+    timeline.not_splitting(
+      history(original, earlier),
+      anchors_of(original, earlier),
+      last.stretch.edition,
+      last.stretch.start,
+      side_of(last) else :before,
+      step,
+    )
+  }
+}

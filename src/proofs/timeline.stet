@@ -13,13 +13,13 @@ spec fn is_within(runs: [Run], step: Step) -> Bool {
 }
 
 // Each insertion names a frame that's older than it.
-spec fn point_back(anchors: [Anchor?]) -> Bool {
+pub spec fn point_back(anchors: [Anchor?]) -> Bool {
   every step, anchor in anchors {
     if anchor is some((_, parent, _)) { parent < step }
   }
 }
 
-proof fn hangs_as_before(anchors: [Anchor?], added: Anchor?, step: Int, edition: Int) {
+pub proof fn hangs_as_before(anchors: [Anchor?], added: Anchor?, step: Int, edition: Int) {
   require step < anchors.size
   claim hangs_on(anchors + [added], step, edition) == hangs_on(anchors, step, edition)
 }
@@ -355,5 +355,110 @@ pub proof fn correcting_later(
 
   if frames.size > 0 {
     correcting_later(frames[..frames.size - 1], stretch, action, step, edition)
+  }
+}
+
+// To find what a step hangs on in an older edition, go on from what it hangs on in a newer one.
+proof fn hanging_further(anchors: [Anchor?], step: Int, older: Int, newer: Int) {
+  require point_back(anchors), older <= newer < step
+  claim match hangs_on(anchors, step, newer) {
+    none => hangs_on(anchors, step, older) is none
+    some(anchor) => anchor.1 <= newer
+      and hangs_on(anchors, step, older)
+        == if anchor.1 <= older { some(anchor) } else { hangs_on(anchors, anchor.1, older) }
+  }
+
+  decreases step - newer
+
+  if anchors.get(step) is some(some((_, parent, _))) and parent > newer {
+    hanging_further(anchors, parent, older, newer)
+  }
+}
+
+// An insertion's anchor, in terms of the frames that it's put between.
+proof fn neighbors(frames: [Frame], anchors: [Anchor?], edition: Step, position: Int, side: Side) {
+  spec at = insertion_place(frames, anchors, edition, position, side)
+  spec anchor = anchor_at(frames, edition, position, side)
+
+  require 0 <= position <= count_seen(frames, edition), 0 < at < frames.size
+
+  spec previous = frames[at - 1]
+  spec next = frames[at]
+  claim anchor is not none
+  claim if side == :before {
+    is_seen(next, edition) and anchor == some((side, next.added_at, next.serial))
+  }
+
+  claim if side == :after {
+    anchor == some((side, previous.added_at, previous.serial))
+      or anchor == hangs_on(anchors, previous.added_at, edition)
+  }
+
+  claim if side == :after { anchor != hangs_on(anchors, next.added_at, edition) }
+
+  if side == :after and is_seen(previous, edition) {
+    only_one_place(frames, edition, position - 1, at - 1)
+  }
+}
+
+// What's inserted into the frames that hang where a step does, or between them and the frame that
+// they're before, hangs there too.
+pub proof fn nesting_within(
+  frames: [Frame],
+  anchors: [Anchor?],
+  edition: Step,
+  position: Int,
+  side: Side,
+  step: Step,
+) {
+  spec at = insertion_place(frames, anchors, edition, position, side)
+
+  require point_back(anchors), step < anchors.size, anchors[step] is not none
+  require 0 <= position <= count_seen(frames, edition), 0 < at < frames.size
+  require hangs_on(anchors, frames[at - 1].added_at, step - 1) == anchors[step]
+  require hangs_on(anchors, frames[at].added_at, step - 1) == anchors[step]
+    or anchors[step] == some((Side.before, frames[at].added_at, frames[at].serial))
+
+  spec anchor = anchor_at(frames, edition, position, side)
+  claim hangs_on(anchors + [anchor], anchors.size, step - 1) == anchors[step]
+
+  (previous, next) = (frames[at - 1].added_at, frames[at].added_at)
+  neighbors(frames, anchors, edition, position, side)
+  (older, newer) = (min(edition, step - 1), max(edition, step - 1))
+  if previous > newer { hanging_further(anchors, previous, older, newer) }
+  if next > newer { hanging_further(anchors, next, older, newer) }
+  if anchor is some((_, parent, _)) {
+    prove parent < anchors.size
+    hangs_as_before(anchors, anchor, parent, step - 1)
+    prove if parent < step {
+      anchor == anchors[step]
+    } else {
+      hangs_on(anchors, parent, step - 1) == anchors[step]
+    }
+  }
+}
+
+// Only a sender who saw a step can insert into the frames that hang where it does.
+pub proof fn not_splitting(
+  frames: [Frame],
+  anchors: [Anchor?],
+  edition: Step,
+  position: Int,
+  side: Side,
+  step: Step,
+) {
+  spec at = insertion_place(frames, anchors, edition, position, side)
+
+  require point_back(anchors), step < anchors.size, anchors[step] is not none
+  require 0 <= position <= count_seen(frames, edition), 0 < at < frames.size
+  require hangs_on(anchors, frames[at - 1].added_at, step - 1) == anchors[step]
+  require hangs_on(anchors, frames[at].added_at, step - 1) == anchors[step]
+
+  claim step <= edition
+
+  neighbors(frames, anchors, edition, position, side)
+  if edition < step {
+    hanging_further(anchors, frames[at - 1].added_at, edition, step - 1)
+    hanging_further(anchors, frames[at].added_at, edition, step - 1)
   }
 }
