@@ -100,6 +100,7 @@ Proved, for every run that doesn't panic:
 |-|-|
 | Each correction that's read from fixes.txt is what its line says. None is dropped or reordered. | Reading the `edition` line, refusing a line break other than LF or CR LF, and that a good file is accepted, are only tested. |
 | A replacement or a removal changes exactly the frames that it names, counted in the batch's edition and numbering. An insertion goes beside the frame that it names, by the rules under "A batch". No correction renumbers an earlier edition. | Opening each batch's own fixes.txt is only tested. |
+| Where two senders saw two frames side by side, what one inserts `after` the first is ahead of what the other inserts `before` the second. An insertion lies between the frames that its sender saw on either side, and splits no insertion that its sender hadn't seen. All this holds whatever corrections follow. | The warnings of unseen cuts are only tested. |
 | A batch that has been read is refused just when its name is taken, its edition is unknown or has another length, it names a frame outside that edition, or the reel would outgrow 18 digits. | The wording of a refusal is only tested, and so is refusing a folder that's named twice. |
 | A frame is missing just when the picture that has the last word on it is absent or empty. It keeps its number, and losing a picture moves no other frame. | Listing a folder, telling which names are numbered pictures, and that a good listing is accepted, are only tested. Without `--frames`, a frame that's absent from either end of the original isn't known to exist. |
 | The report's table has each final number once and in order, with its picture, and MISSING just where that's missing. | The names under SUPPLIED BY and the table's layout are only tested, and so is the Missing section below it. |
@@ -120,6 +121,7 @@ Tested:
 - The folder's names and pictures, the exit code and the report, against a frame-by-frame model, on
   generated films that may have lost frames anywhere. That includes which corrections meet an unseen
   cut. The rest of "Check", and "Missing, but no longer needed", are tested by examples.
+- The rules for insertions that meet, in every edition of generated films that are crowded with them.
 - That clearing an earlier draft loses no picture, on generated folders of links.
 - That the folder is whole or absent after a kill, a power cut, a disk error or a rival run, on a
   simulated machine.

@@ -115,6 +115,49 @@ pub proof fn no_unseen_insertion_is_split(
   splitting_only_the_seen(assembly.original, assembly.corrections, step, first, at, last)
 }
 
+// In its own edition, an insertion's stretch is directly on this side of frames[at].
+pub spec fn is_beside(stretch: Stretch, side: Side, frames: [Frame], at: Int) -> Bool {
+  0 <= at < frames.size
+    and is_seen(frames[at], stretch.edition)
+    and stretch.start
+      == count_seen(frames[..at], stretch.edition) + if side == :after { 1 } else { 0 }
+}
+
+// Two senders saw frames[first] and frames[second] side by side. What one inserted after the first
+// is ahead of what the other inserted before the second, whichever step came earlier.
+pub proof fn after_is_ahead_of_before(
+  assembly: Assembly,
+  first: Int,
+  second: Int,
+  tail_at: Int,
+  head_at: Int,
+) {
+  spec frames = history(assembly.original, assembly.corrections)
+
+  require 0 <= tail_at < frames.size, 1 <= frames[tail_at].added_at <= assembly.corrections.size
+  require 0 <= head_at < frames.size, 1 <= frames[head_at].added_at <= assembly.corrections.size
+
+  spec tail = assembly.corrections[frames[tail_at].added_at - 1]
+  spec head = assembly.corrections[frames[head_at].added_at - 1]
+
+  require side_of(tail) == Side.after, side_of(head) == Side.before
+  require is_beside(tail.stretch, :after, frames, first),
+    is_beside(tail.stretch, :before, frames, second)
+  require is_beside(head.stretch, :after, frames, first),
+    is_beside(head.stretch, :before, frames, second)
+
+  claim tail_at < head_at
+
+  (original, corrections) = (assembly.original, assembly.corrections)
+  staying_between(original, corrections, tail_at)
+  prove tail_at < second
+  anchor_is_named(original, corrections, frames[tail_at].added_at, :after, first)
+  anchor_is_named(original, corrections, frames[head_at].added_at, :before, second)
+  if head_at <= tail_at {
+    nesting(original, corrections, frames[head_at].added_at, head_at, tail_at, second)
+  }
+}
+
 pub spec fn inserted_by(fix: Fix) -> Int {
   if fix.change is :insert(pictures, _, _) { size_of(pictures) } else { 0 }
 }

@@ -110,7 +110,8 @@ proof fn anchors_are_older(original: Range, corrections: [Correction]) {
   }
 }
 
-// Whatever lies among an insertion's frames hangs on the frame that it named.
+// Whatever lies among an insertion's frames, or between them and the frame that it was made before,
+// hangs on the frame that it named.
 proof fn nesting(
   original: Range,
   corrections: [Correction],
@@ -125,6 +126,8 @@ proof fn nesting(
   require are_in_editions(original, corrections), 1 <= step <= corrections.size
   require 0 <= first <= at < end < frames.size, frames[first].added_at == step
   require frames[end].added_at == step
+    or (side_of(corrections[step - 1]) == Side.before
+      and is_beside(corrections[step - 1].stretch, :before, frames, end))
 
   claim hangs_on(anchors, frames[at].added_at, step - 1) == anchors[step]
 
@@ -135,6 +138,12 @@ proof fn nesting(
   tracing_back(original, corrections, at, 0)
   tracing_back(original, corrections, end, corrections[step - 1].stretch.edition)
   (from, to) = (was_at(original, corrections, first), was_at(original, corrections, end))
+  if frames[end].added_at != step {
+    anchor_is_named(original, corrections, step, :before, end)
+    stretch = corrections[step - 1].stretch
+    timeline.only_one_place(before, stretch.edition, stretch.start, to)
+  }
+
   if step < corrections.size {
     if frames[at].added_at < corrections.size {
       nesting(original, earlier, step, from, was_at(original, corrections, at), to)
@@ -217,6 +226,39 @@ proof fn splitting_only_the_seen(
       last.stretch.start,
       side_of(last) else :before,
       step,
+    )
+  }
+}
+
+// An insertion's anchor is still the frame that it named, wherever that has moved to.
+proof fn anchor_is_named(
+  original: Range,
+  corrections: [Correction],
+  step: Step,
+  side: Side,
+  at: Int,
+) {
+  spec frames = history(original, corrections)
+
+  require are_in_editions(original, corrections), 1 <= step <= corrections.size
+  require side_of(corrections[step - 1]) == side,
+    is_beside(corrections[step - 1].stretch, side, frames, at)
+
+  claim anchors_of(original, corrections)[step]
+    == some((side, frames[at].added_at, frames[at].serial))
+
+  earlier = without_last(corrections)
+  stretch = corrections[step - 1].stretch
+  from = was_at(original, corrections, at)
+  tracing_back(original, corrections, at, stretch.edition)
+  if step < corrections.size {
+    anchor_is_named(original, earlier, step, side, from)
+  } else {
+    timeline.only_one_place(
+      history(original, earlier),
+      stretch.edition,
+      count_seen(frames[..at], stretch.edition),
+      from,
     )
   }
 }

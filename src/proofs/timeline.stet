@@ -77,7 +77,7 @@ proof fn filtering(runs: [Run], edition: Step) {
   }
 }
 
-proof fn only_one_place(frames: [Frame], edition: Step, position: Int, at: Int) {
+pub proof fn only_one_place(frames: [Frame], edition: Step, position: Int, at: Int) {
   require 0 <= at <= frames.size, count_seen(frames[..at], edition) == position
   require at == frames.size or is_seen(frames[at], edition)
   claim place_of(frames, edition, position) == at
