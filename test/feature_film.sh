@@ -1,6 +1,6 @@
 #!/bin/sh
-# Assembles a two-hour film with 5,000 scattered repairs, and interrupts one run as it links and
-# another as it works out the order.
+# Assembles a two-hour film with 5,000 scattered repairs, and with 5,000 restored splices.
+# Interrupts one run as it links and another as it works out the order.
 set -eu
 
 frames=172800
@@ -32,6 +32,18 @@ wait "$run" || code=$?
 [ reel/f000001.dpx -ef scan/f000101.dpx ]
 [ reel/f149970.dpx -ef dust/d4999.dpx ]
 [ reel/f172699.dpx -ef scan/f172799.dpx ]
+
+# Each splice lists the start of the next shot ahead of the end of the previous one.
+mkdir splices
+echo head > splices/1.dpx
+echo tail > splices/2.dpx
+{
+  echo 'edition original'
+  seq 5000 | awk '{ print "insert 1 before", $1 * 30; print "insert 2 after", $1 * 30 - 1 }'
+} > splices/fixes.txt
+"$PROGRAM" scan splices > report
+[ "$(awk '$2 == "splices" { printf "%s", $5 }' report)" = "$(seq 5000 | awk '{ printf "21" }')" ]
+[ "$(tail -n 1 report)" = "$frames original + 10000 inserted - 0 removed = 182800 frames" ]
 
 # With a line for every frame, working out the order takes minutes. A signal mustn't wait for that.
 {
