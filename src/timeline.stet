@@ -434,7 +434,6 @@ fn count_to_pass(runs: [Run], anchors: [Anchor?], edition: Step, anchor: Anchor)
   // No chain of insertions is followed twice, or deep nesting would make this quadratic.
   var followed = Set<Int>()
   for index, run in reverse runs {
-    invariant every i in index..runs.size { hangs_on(anchors, runs[i].added_at, edition) != anchor }
     invariant every other in followed { hangs_on(anchors, other, edition) != anchor }
 
     spec root = hangs_on(anchors, run.added_at, edition)

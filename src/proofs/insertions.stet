@@ -51,7 +51,6 @@ proof fn tracing_back(original: Range, corrections: [Correction], at: Int, editi
   history_only_grows(original, without_last(corrections))
   if last.fix.change is :insert(pictures, _, _) {
     added = new_frames(corrections.size, pictures.first, size_of(pictures))
-    prove after == before[..start] + added + before[start..]
     counting_past_unseen(before, start, added, at, edition)
   } else {
     action: timeline.Action = if last.fix.change is :replace(_, pictures) {
@@ -61,7 +60,6 @@ proof fn tracing_back(original: Range, corrections: [Correction], at: Int, editi
     }
 
     timeline.editions_are_kept(before, last.stretch, action, corrections.size)
-    counting_kept(before, after, at, edition)
   }
 }
 
@@ -74,13 +72,6 @@ proof fn counting_past_unseen(before: [Frame], start: Int, added: [Frame], at: I
   claim count_seen(after[..at], edition) == count_seen(before[..from], edition)
 
   if at > 0 { counting_past_unseen(before, start, added, at - 1, edition) }
-}
-
-proof fn counting_kept(before: [Frame], after: [Frame], at: Int, edition: Step) {
-  require timeline.keeps_edition(before, after, edition), 0 <= at <= before.size
-  claim count_seen(after[..at], edition) == count_seen(before[..at], edition)
-
-  if at > 0 { counting_kept(before, after, at - 1, edition) }
 }
 
 proof fn staying_between(original: Range, corrections: [Correction], at: Int) {
@@ -104,10 +95,7 @@ proof fn anchors_are_older(original: Range, corrections: [Correction]) {
 
   claim timeline.point_back(anchors_of(original, corrections))
 
-  if corrections.size > 0 {
-    anchors_are_older(original, without_last(corrections))
-    history_only_grows(original, without_last(corrections))
-  }
+  if corrections.size > 0 { anchors_are_older(original, without_last(corrections)) }
 }
 
 // Whatever lies among an insertion's frames, or between them and the frame that it was made before,
@@ -209,12 +197,10 @@ proof fn splitting_only_the_seen(
   tracing_back(original, corrections, at, 0)
   tracing_back(original, corrections, end, 0)
   (from, to) = (was_at(original, corrections, first), was_at(original, corrections, end))
-  prove step < corrections.size
   if frames[at].added_at < corrections.size {
     splitting_only_the_seen(original, earlier, step, from, was_at(original, corrections, at), to)
   } else {
     start = last_place(original, corrections)
-    prove from < start <= to
     nesting(original, earlier, step, from, start - 1, to)
     if start < to { nesting(original, earlier, step, from, start, to) }
     anchors_are_older(original, earlier)

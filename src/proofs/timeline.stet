@@ -107,10 +107,7 @@ proof fn begins_at(runs: [Run], index: Int, edition: Step) {
 
   frames_join(runs[..index], runs[index..])
   length_counts_frames(runs[..index], edition)
-  if index < runs.size {
-    frames_join([runs[index]], runs[index + 1..])
-    prove is_seen(frames[at], edition)
-  }
+  if index < runs.size { frames_join([runs[index]], runs[index + 1..]) }
 
   only_one_place(frames, edition, position, at)
 }
@@ -130,8 +127,6 @@ proof fn ends_at(runs: [Run], index: Int, next: Int, edition: Step) {
   frames_join(runs[..index + 1], runs[index + 1..])
   length_counts_frames(runs[..index + 1], edition)
   prove length_of(runs[index + 1..next], edition) == 0
-  prove frames[at] == first_frames(run, run.count)[run.count - 1]
-  prove is_seen(frames[at], edition)
   prove count_seen(frames[..at + 1], edition) == position
   only_one_place(frames, edition, position - 1, at)
 }
@@ -427,15 +422,6 @@ pub proof fn nesting_within(
   (older, newer) = (min(edition, step - 1), max(edition, step - 1))
   if previous > newer { hanging_further(anchors, previous, older, newer) }
   if next > newer { hanging_further(anchors, next, older, newer) }
-  if anchor is some((_, parent, _)) {
-    prove parent < anchors.size
-    hangs_as_before(anchors, anchor, parent, step - 1)
-    prove if parent < step {
-      anchor == anchors[step]
-    } else {
-      hangs_on(anchors, parent, step - 1) == anchors[step]
-    }
-  }
 }
 
 // Only a sender who saw a step can insert into the frames that hang where it does.
@@ -456,6 +442,7 @@ pub proof fn not_splitting(
 
   claim step <= edition
 
+  // To an older edition both neighbors hang alike, and an insertion never stops between two such.
   neighbors(frames, anchors, edition, position, side)
   if edition < step {
     hanging_further(anchors, frames[at - 1].added_at, edition, step - 1)
