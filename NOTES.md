@@ -1,31 +1,44 @@
 # Notes
 
 ## Open questions
-None.
+1. A batch withdraws something that an earlier batch has already withdrawn. Are its corrections
+   still warned that they relied on it? For now they are, since withdrawing again changes nothing.
+2. Should "that is every correction in dust" be said of a batch that also has a withdrawal, or a
+   withdrawn line? For now it isn't: the one is still in force, and the other isn't superseded.
+3. How far do the warnings of unseen cuts ignore a withdrawn correction? For now it's never warned
+   of or named, and it hides no standing one. So they name an unseen insertion that only a withdrawn
+   removal had taken out, and the first standing removal of each frame that the sender saw, even if
+   that frame's insertion has been withdrawn.
 
 ## Rules that must always hold
 1. A correction lands on the frames that its sender saw, whatever has been cut or added since.
 2. A missing frame is reported and keeps its number. No neighbor or older picture stands in for it.
-3. The final count is the original count, plus the frames inserted, minus the frames removed.
+3. The final count is the original count, plus standing insertions, minus the frames that standing
+   removals took from those or from the original. No frame is counted twice.
 4. No picture is copied, and no delivery or existing folder is changed.
 5. The reel's folder appears whole or not at all.
-6. The report says truly who supplied each frame, and calls a correction superseded only if it has
-   the last word on no frame.
+6. The report says truly who supplied each frame, and calls a correction superseded only if it
+   stands and has the last word on no frame.
 7. Where two senders saw the same two frames side by side, what one inserts `after` the first comes
    ahead of what the other inserts `before` the second, in whatever order the lines and batches
    arrive. So it does for two lines of one batch.
 8. An insertion lies between the frames that its sender saw on either side of it, and never splits
    an insertion that its sender hadn't seen.
+9. A withdrawal never moves another correction off the frames that its sender saw, and never changes
+   the order of two frames.
+10. A withdrawn correction supplies no frame and keeps none out. Withdrawing all of the latest batch,
+    if that withdrew nothing itself, gives exactly the table and the count that the reel had before.
 
 ## Other rules
 The owner has settled these, on which SPEC.md is silent:
 - A batch says what it corrects in a file, fixes.txt, beside its pictures.
 - An edition is the original, or the reel as it stood after a given batch and all those before it on
-  the command line, numbered on from the original's first frame. `numbered` is optional. Without it,
-  a batch that was left off, or that the sender never had, can shift a correction unnoticed.
-- When corrections overlap, the later one wins, even if it was made for an older edition. But it
-  touches only frames that its own edition had, and a replacement never brings back a frame that was
-  removed. Where that leaves a cut that neither sender saw, the report warns of it.
+  the command line, numbered on from the original's first frame. It counts the corrections that
+  stood then, whatever is withdrawn later. `numbered` is optional. Without it, a batch that was left
+  off, or that the sender never had, can shift a correction unnoticed.
+- When standing corrections overlap, the later one wins, even if it was made for an older edition.
+  But it touches only frames that its own edition had, and a replacement never brings back a frame
+  that was removed. Where that leaves a cut that neither sender saw, the report warns of it.
 - A replacement has the length of its stretch. The batch has to insert or remove any difference.
 - A reel with a missing frame is built only with `--allow-gaps`, and that number stays vacant.
 - `--frames` is optional. Without it, a frame that's lost from either end of the original isn't
@@ -44,13 +57,21 @@ And in more detail:
 - A folder that's named twice is refused, even through a link. A copy of a batch is another batch.
 - fixes.txt has to be UTF-8, with lines that end in LF or CR LF. Any other line break within a line
   is refused, even in a comment.
-- A correction that names a frame outside its edition is refused, and so is a batch with none.
+- A correction that names a frame outside its edition is refused, and so is a batch with neither a
+  correction nor a withdrawal.
+- A withdrawal can't come ahead of `numbered`. It can't name the original, and it may name all of a
+  batch that has nothing left to withdraw.
+- Frames that were inserted count toward the limit of 18 digits, even once they're removed or
+  withdrawn.
+- If a sender's edition had lost a frame to several removals, and the frame is back, the sender
+  relied on each of them.
 - Within a batch, a later line wins over an earlier one, but can't bring back a removed frame.
 - An unseen insertion that lies beyond the next frame of a sender's edition has no bearing on where
   that sender's `insert … after` goes.
 - Frames inserted into a stretch survive its removal by a batch that never saw them.
 - An insertion whose pictures have all been replaced is called superseded, though its frames still
-  count. A removal is superseded when later removals cover all of it.
+  count. A removal is superseded when later standing removals, or the withdrawal of insertions,
+  cover all of it.
 - The reel's files take the original's prefix, padding and extension, with more digits if the last
   number needs them. A picture in another format keeps its own extension.
 - With `--frames`, the original's pictures outside that range are left out, and listed under Check.
