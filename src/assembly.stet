@@ -15,13 +15,13 @@ const original_name = "original"
 // A fix that has been placed in the timeline. An insertion's stretch is empty.
 pub data Correction { delivery: Size, fix: Fix, stretch: Stretch }
 
-// Every frame that there has ever been, once the corrections have been made one after another.
+// Every frame that there has ever been, once the cut has been corrected one step after another.
 pub spec fn history(original: Range, corrections: [Correction]) -> [Frame] {
   last = corrections.last() else return new_frames(0, original.first, size_of(original))
   before = history(original, corrections[..corrections.size - 1])
   step = corrections.size
   match last.fix.change {
-    :replace(_, pictures) => corrected(before, last.stretch, :replace(pictures.first), step)
+    :replace(_, _) => before
     :remove(_) => corrected(before, last.stretch, :remove, step)
     :insert(pictures, side, _) => with_inserted(
       before,
@@ -369,8 +369,11 @@ fn Assembly.apply(edit self, correction: Correction) {
 
   (fix, stretch) = (correction.fix, correction.stretch)
   match fix.change {
-    :replace(_, pictures) => @timeline.correct(stretch, :replace(pictures.first))
-    :remove(_) => @timeline.correct(stretch, :remove)
+    :replace(_, _) => @timeline.advance()
+    :remove(_) => {
+      @timeline.advance()
+      @timeline.correct(stretch, :remove)
+    }
     :insert(pictures, side, _) => {
       if @original.last + @timeline.inserted + pictures.count() > max_frame_number {
         fail Refusal.too_many_frames(fix.line_number)
@@ -394,12 +397,51 @@ pub fn Assembly.delivery_of(self, step: Step) -> Size {
   if step == 0 { 0 } else { @correction(step).delivery }
 }
 
+// The history, once each of the first `count` steps has had its word on the frames that it names.
+pub spec fn settled_by(original: Range, corrections: [Correction], count: Int) -> [Frame] {
+  last = corrections.get(count - 1) else return history(original, corrections)
+  before = settled_by(original, corrections, count - 1)
+  match last.fix.change {
+    :replace(_, pictures) =>
+      corrected(before, last.stretch, :replace(count, pictures.first), corrections.size)
+    :remove(_) => corrected(before, last.stretch, :credit_removal(count), corrections.size)
+    :insert(_, _, _) => before
+  }
+}
+
+pub spec fn final_frames(assembly: Assembly) -> [Frame] {
+  settled_by(assembly.original, assembly.corrections, assembly.corrections.size)
+}
+
+pub spec fn is_settled(settled: Timeline, assembly: Assembly) -> Bool {
+  frames_in(settled.runs) == final_frames(assembly) and settled.latest == assembly.corrections.size
+}
+
+// Returns the timeline with each frame's picture, and the step that has the last word on it.
+pub fn Assembly.settled(self) -> Timeline {
+  claim is_settled(result, self)
+
+  var settled = @timeline
+  for index, correction in @corrections {
+    invariant frames_in(settled.runs) == settled_by(@original, @corrections, index)
+
+    step = index + 1
+    match correction.fix.change {
+      :replace(_, pictures) => settled.correct(correction.stretch, :replace(step, pictures.first))
+      :remove(_) => settled.correct(correction.stretch, :credit_removal(step))
+      :insert(_, _, _) => {}
+    }
+  }
+
+  settled
+}
+
 // Consecutive frames of the final reel, and the pictures that one step supplies for them.
 pub data Segment { frames: Range, step: Step, pictures: Range, is_missing: Bool }
 
 // The frames that are left after the last correction, whether or not their pictures arrived.
 pub spec fn final_reel(assembly: Assembly) -> [Frame] {
-  edition_of(history(assembly.original, assembly.corrections), assembly.corrections.size)
+  edition_of(final_frames(assembly), assembly.corrections.size)
 }
 
 // The original count, plus the frames that lines inserted, minus those that were removed.
@@ -452,7 +494,8 @@ pub spec fn is_reel_of(segments: [Segment], assembly: Assembly) -> Bool {
 }
 
 // Returns the final reel, numbered on from the original's first frame.
-pub fn Assembly.segments(self) -> List<Segment> {
+pub fn Assembly.segments(self, settled: Timeline) -> List<Segment> {
+  proved require is_settled(settled, self)
   claim is_reel_of(result, self)
   claim result.sum(segment => size_of(segment.frames)) == final_count(self) by {
     counting_segments(result, self, final_reel(self).size)
@@ -460,7 +503,7 @@ pub fn Assembly.segments(self) -> List<Segment> {
   }
 
   var segments = List<Segment>(), next: Int = @original.first
-  runs = @timeline.reel()
+  runs = settled.reel()
   for index, run in runs {
     invariant next == @original.first + frames_in(runs[..index]).size
     invariant every segment in segments { is_true_of(segment, self) }

@@ -1,8 +1,8 @@
-import ./helpers { Batch, assemble, delivery_of }
+import ./helpers { Batch, assemble, delivery_of, segments_of }
 
 // Writes each segment as FRAMES=DELIVERY:PICTURES, with a ? if it's missing.
 fn outline(assembly: Assembly) -> Text {
-  assembly.segments()
+  segments_of(assembly)
     .map(segment => {
       name = assembly.deliveries[assembly.delivery_of(segment.step)].name
       "{segment.frames}={name}:{segment.pictures}{if segment.is_missing { "?" } else { "" }}"

@@ -1,6 +1,6 @@
 import io
 import system
-import ./assembly { Assembly }
+import ./assembly { Assembly, Segment }
 import ./delivery { Delivery }
 import ./fixes
 
@@ -24,3 +24,5 @@ pub fn assemble(original: [Int], batches: [Batch]) -> Assembly {
 
   assembly
 }
+
+pub fn segments_of(assembly: Assembly) -> List<Segment> { assembly.segments(assembly.settled()) }

@@ -2,7 +2,7 @@
 // It only looks at the editions that the program gives, and places nothing itself.
 import ./assembly { Assembly }
 import ./fixes { Side }
-import ./helpers { assemble, delivery_of }
+import ./helpers { assemble, delivery_of, segments_of }
 
 type Small = Int where 0 <= it <= 11
 
@@ -54,7 +54,7 @@ fn Film.of(batches: [DrawnBatch]) -> Film {
 
 fn reel_of(assembly: Assembly) -> List<Frame> {
   var frames = List<Frame>()
-  for segment in assembly.segments() {
+  for segment in segments_of(assembly) {
     for picture in segment.pictures.first..=segment.pictures.last {
       frames.push(Frame { step: segment.step, picture })
     }

@@ -1,11 +1,11 @@
-import ./helpers { Batch, assemble, delivery_of }
+import ./helpers { Batch, assemble, delivery_of, segments_of }
 
 fn range(first: numbers.FrameNumber, last: numbers.FrameNumber) -> Range { Range { first, last } }
 
 test "a gap is harmless only where it was replaced or removed" {
   batch = Batch { name: "a", text: "edition scan\nremove 2\nreplace 4-5 with 1-2\nremove 5" }
   assembly = assemble([1, 7], [batch])
-  expect harmless_gaps(assembly, assembly.segments())
+  expect harmless_gaps(assembly, segments_of(assembly))
     == [(0, range(2, 2)), (0, range(4, 5)), (2, range(2, 2))]
 }
 

@@ -1,9 +1,9 @@
 import ./delivery { Delivery }
 import ./fixes
-import ./helpers { Batch, assemble, entry }
+import ./helpers { Batch, assemble, entry, segments_of }
 
 fn outline(assembly: Assembly) -> Text {
-  plan(assembly, assembly.segments())
+  plan(assembly, segments_of(assembly))
     .map(link => "{link.name}={link.delivery}/{link.picture.file}")
     .join(" ")
 }

@@ -48,7 +48,7 @@ fn run(options: Options) -> u8 {
     folders == [options.original] + options.batches and frames == options.frames
   }
 
-  claim before report.write(assembly, _) { input.assemble returned assembly }
+  claim before report.write(assembly, _, _) { input.assemble returned assembly }
   claim before io.write_stdout(text) {
     any report.write returned written { text == written.bytes }
   }
@@ -81,8 +81,9 @@ fn run(options: Options) -> u8 {
 
   folders = [options.original] + options.batches
   assembly = input.assemble(folders, options.frames) catch e { return stop(:bad_input, e.message) }
-  segments = assembly.segments()
-  io.write_stdout(report.write(assembly, segments)) catch e {
+  settled = assembly.settled()
+  segments = assembly.segments(settled)
+  io.write_stdout(report.write(assembly, settled, segments)) catch e {
     return stop(:not_written, "the report was lost: {e}")
   }
 

@@ -3,7 +3,7 @@
 import ./assembly { Assembly }
 import ./delivery { Delivery }
 import ./fixes
-import ./helpers { entry }
+import ./helpers { entry, segments_of }
 import ./links
 import ./numbers { Range }
 import ./overlaps
@@ -327,7 +327,7 @@ fn delivery_in(folder: Folder) -> Delivery {
 
 fn frames_of(assembly: Assembly, first_number: Int) -> List<Frame> {
   var frames = List<Frame>()
-  for segment in assembly.segments() {
+  for segment in segments_of(assembly) {
     expect segment.frames.first == first_number + frames.size
     expect segment.frames.count() == segment.pictures.count()
     for picture in segment.pictures.first..=segment.pictures.last {
@@ -341,15 +341,16 @@ fn frames_of(assembly: Assembly, first_number: Int) -> List<Frame> {
 test "the reel, its count and what's superseded match the model" (film: DrawnFilm) {
   model = Model.of(film) else return
   assembly = assemble(model)
+  settled = assembly.settled()
   expect frames_of(assembly, model.first_number) == model.reel()
   expect assembly.editions.map(edition => assembly.timeline.length(edition))
     == model.editions.map(edition => Int(edition.size))
   expect assembly.timeline.inserted == model.inserted
   expect assembly.timeline.removed == model.frames.count(frame => frame.is_removed)
-  expect overlaps.superseded(assembly)
+  expect overlaps.superseded(assembly, settled)
       .map(overlap => (Int(overlap.step), overlap.others.map(step => Int(step))))
     == model.superseded()
-  for overlap in overlaps.superseded(assembly) + overlaps.crossed(assembly) {
+  for overlap in overlaps.superseded(assembly, settled) + overlaps.crossed(assembly) {
     expect not overlap.others.is_empty() and not overlap.others.has(overlap.step)
   }
 }
@@ -357,11 +358,11 @@ test "the reel, its count and what's superseded match the model" (film: DrawnFil
 test "the links and the report match the model" (film: DrawnFilm) {
   model = Model.of(film) else return
   assembly = assemble(model)
-  segments = assembly.segments()
+  segments = segments_of(assembly)
   expect links.plan(assembly, segments)
       .map(link => (link.name, "{model.folders[link.delivery].name}/{link.picture.file}"))
     == model.links()
-  expect main_lines(report.write(assembly, segments)) == model.report()
+  expect main_lines(report.write(assembly, assembly.settled(), segments)) == model.report()
 }
 
 test "the cuts that a sender hadn't seen match the model" (film: DrawnFilm) {

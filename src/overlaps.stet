@@ -1,28 +1,29 @@
 // Works out how corrections bear on each other.
-import ./assembly { Assembly, history }
-import ./timeline { Run, Step }
+import ./assembly { Assembly, final_frames, is_settled }
+import ./timeline { Run, Step, Timeline }
 
 // A correction, and the other steps that something is said of, in order.
 pub data Overlap { step: Step, others: List<Step> }
 
 // Returns the corrections that have the last word on no frame, each with the steps that have it.
-pub fn superseded(assembly: Assembly) -> List<Overlap> {
-  spec frames = history(assembly.original, assembly.corrections)
+pub fn superseded(assembly: Assembly, settled: Timeline) -> List<Overlap> {
+  proved require is_settled(settled, assembly)
+  spec frames = final_frames(assembly)
   claim result.map(overlap => Int(overlap.step))
     == range_list(1, assembly.corrections.size + 1)
       .filter(step => not frames.any(frame => frame.decided_by == step))
 
-  deciders = Set.of(assembly.timeline.runs.map(run => run.decided_by))
+  deciders = Set.of(settled.runs.map(run => run.decided_by))
   var found = List<Overlap>()
   for step in 1..=assembly.timeline.latest {
     invariant found.map(overlap => Int(overlap.step))
       == range_list(1, step).filter(earlier => not frames.any(frame => frame.decided_by == earlier))
 
-    proof timeline.same_deciders(assembly.timeline.runs, step)
+    proof timeline.same_deciders(settled.runs, step)
     if not deciders.has(step) {
       found.push(Overlap {
         step,
-        others: in_order(runs_of(assembly, step).map(run => run.decided_by)),
+        others: in_order(runs_of(assembly, settled, step).map(run => run.decided_by)),
       })
     }
   }
@@ -31,14 +32,14 @@ pub fn superseded(assembly: Assembly) -> List<Overlap> {
 }
 
 // Returns the frames that a correction replaced, inserted or removed.
-fn runs_of(assembly: Assembly, step: Step) -> List<Run> {
+fn runs_of(assembly: Assembly, settled: Timeline, step: Step) -> List<Run> {
   correction = assembly.correction(step)
   if correction.fix.change is :insert(_, _, _) {
-    return assembly.timeline.runs.filter(run => run.added_at == step)
+    return settled.runs.filter(run => run.added_at == step)
   }
 
   stretch = correction.stretch
-  assembly.timeline.runs_across(stretch.edition, stretch.start, stretch.start + stretch.count - 1)
+  settled.runs_across(stretch.edition, stretch.start, stretch.start + stretch.count - 1)
     .filter(run => run.is_in(stretch.edition))
 }
 

@@ -10,31 +10,33 @@ fn for_original(lines: [Str]) -> Assembly {
   assemble([1, 9], batches)
 }
 
+fn superseded_in(assembly: Assembly) -> List<Overlap> { superseded(assembly, assembly.settled()) }
+
 fn overlap(step: Step, others: [Step]) -> List<Overlap> { [Overlap { step, others }] }
 
 test "several corrections may supersede one between them" {
-  expect superseded(for_original(["replace 2-5 with 1-4", "remove 1-3", "replace 4-6 with 1-3"]))
+  expect superseded_in(for_original(["replace 2-5 with 1-4", "remove 1-3", "replace 4-6 with 1-3"]))
     == overlap(1, [2, 3])
 }
 
 test "a correction that keeps one frame isn't superseded" {
-  expect superseded(for_original(["replace 2-5 with 1-4", "remove 1-4"])) == []
-  expect superseded(for_original(["remove 2-5", "remove 1-4"])) == []
+  expect superseded_in(for_original(["replace 2-5 with 1-4", "remove 1-4"])) == []
+  expect superseded_in(for_original(["remove 2-5", "remove 1-4"])) == []
 }
 
 test "a removal supersedes a replacement, whichever came first" {
-  expect superseded(for_original(["replace 2 with 1", "remove 2"])) == overlap(1, [2])
-  expect superseded(for_original(["remove 2", "replace 2 with 1"])) == overlap(2, [1])
+  expect superseded_in(for_original(["replace 2 with 1", "remove 2"])) == overlap(1, [2])
+  expect superseded_in(for_original(["remove 2", "replace 2 with 1"])) == overlap(2, [1])
 }
 
 test "a removal is superseded by a later one that covers it" {
-  expect superseded(for_original(["remove 2-3", "remove 2-4"])) == overlap(1, [2])
+  expect superseded_in(for_original(["remove 2-3", "remove 2-4"])) == overlap(1, [2])
 }
 
 test "an insertion is superseded once none of its pictures is left" {
   first = Batch { name: "a", text: "edition original\ninsert 1-2 after 1" }
   second = Batch { name: "b", text: "edition a\nremove 2\nreplace 3 with 1" }
-  expect superseded(assemble([1, 9], [first, second])) == overlap(1, [2, 3])
+  expect superseded_in(assemble([1, 9], [first, second])) == overlap(1, [2, 3])
 }
 
 test "finds the cuts that neither sender saw" {

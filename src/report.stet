@@ -2,22 +2,22 @@
 import printf
 import unicode
 import ./assembly {
-  Assembly, Segment, count_adds_up, final_count, history, inserted_by, is_reel_of,
+  Assembly, Segment, count_adds_up, final_count, history, inserted_by, is_reel_of, is_settled,
 }
 import ./leftovers
 import ./links
 import ./numbers { parse_range, size_of }
 import ./overlaps
-import ./timeline { Step }
+import ./timeline { Step, Timeline }
 
-pub fn write(assembly: Assembly, segments: [Segment]) -> Text {
-  proved require is_reel_of(segments, assembly)
+pub fn write(assembly: Assembly, settled: Timeline, segments: [Segment]) -> Text {
+  proved require is_settled(settled, assembly) and is_reel_of(segments, assembly)
   claim result.starts_with(unicode.format_table(source_rows(assembly, segments), []))
   claim result.ends_with(count(assembly))
 
   [
     unicode.format_table(source_rows(assembly, segments), []),
-    section("Superseded", superseded(assembly)),
+    section("Superseded", superseded(assembly, settled)),
     section("Missing", missing(assembly, segments)),
     section("Missing, but no longer needed", harmless_gaps(assembly, segments)),
     section(
@@ -80,9 +80,11 @@ fn describe(assembly: Assembly, step: Step) -> Text {
   "{name_of(assembly, step)} ({assembly.correction(step).fix.change})"
 }
 
-fn superseded(assembly: Assembly) -> List<Text> {
+fn superseded(assembly: Assembly, settled: Timeline) -> List<Text> {
+  proved require is_settled(settled, assembly)
+
   var lines = List<Text>(), counts = Map<Size, Int>()
-  for overlap in overlaps.superseded(assembly) {
+  for overlap in overlaps.superseded(assembly, settled) {
     lines.push("{describe(assembly, overlap.step)}, by {names_of(assembly, overlap.others)}")
     counts.increment(assembly.delivery_of(overlap.step))
   }

@@ -2,7 +2,10 @@ import ./delivery { Delivery }
 import ./fixes
 import ./helpers { Batch, assemble, entry }
 
-fn report_on(assembly: Assembly) -> Text { write(assembly, assembly.segments()) }
+fn report_on(assembly: Assembly) -> Text {
+  settled = assembly.settled()
+  write(assembly, settled, assembly.segments(settled))
+}
 
 test "an original by itself" {
   expect report_on(assemble([7], [])) == """

@@ -2,6 +2,8 @@
 //
 // A frame stays in the timeline when it's removed, and remembers when it came and went. So any
 // earlier edition can be read back, and a position in it names the same frame for good.
+//
+// Which step has the last word on a frame has no bearing on any edition, so that's settled last.
 part proofs/timeline
 
 import ./fixes { Side }
@@ -16,6 +18,7 @@ pub data Run {
   added_at: Step,
   first_serial: Int = 0,  // among the frames that were added with them, whatever their pictures
   removed_at: Step? = none,
+  // The rest are those of the step that added the frames, until the timeline is settled.
   decided_by: Step,    // the last step to remove these frames, or else to supply their pictures
   first_picture: Int,  // in the numbering of the delivery that supplied it
 } where count >= 1
@@ -234,14 +237,19 @@ pub proof fn insertions_keep_their_order(
   prove insertion_place(once, anchors + [anchor], edition, position, side) == at + first.size
 }
 
-pub type Action = replace(first_picture: Int) | remove
+pub type Action =
+  | remove  // from the latest edition
+  // These two settle who has the last word, and change no edition.
+  | replace(step: Step, first_picture: Int)
+  | credit_removal(step: Step)
 
-// What a step does to the frame that's `offset` frames into its stretch.
+// What's done to the frame that's `offset` frames into the stretch, when `step` is the latest.
 pub spec fn acted_on(frame: Frame, offset: Int, action: Action, step: Int) -> Frame {
   match action {
-    :replace(_) if frame.removed_at is not none => frame
-    :replace(first_picture) => Frame { ..frame, decided_by: step, picture: first_picture + offset }
-    :remove => Frame { ..frame, removed_at: frame.removed_at else step, decided_by: step }
+    :remove => Frame { ..frame, removed_at: frame.removed_at else step }
+    :replace(_, _) if frame.removed_at is not none => frame
+    :replace(decided_by, first) => Frame { ..frame, decided_by, picture: first + offset }
+    :credit_removal(decided_by) => Frame { ..frame, decided_by }
   }
 }
 
@@ -319,15 +327,20 @@ pub fn Timeline.runs_across(self, edition: Step, first: Int, last: Int) -> [Run]
   @runs[from..min(to + 1, @runs.size)]
 }
 
-// Replaces or removes the stretch. Frames that have since been removed stay removed, and aren't
-// counted again.
+// Begins a step that inserts nothing.
+pub fn Timeline.advance(edit self) {
+  claim self == Timeline { ..old self, anchors: old @anchors + [none], latest: old @latest + 1 }
+
+  proof same_length_later(@runs, @latest, @latest + 1)
+  @latest += 1
+  @anchors.push(none)
+}
+
+// Frames that have already been removed stay removed, and aren't counted again.
 pub fn Timeline.correct(edit self, stretch: Stretch, action: Action) {
   claim frames_in(@runs) == corrected(frames_in(old @runs), stretch, action, @latest)
-  claim @anchors == old @anchors + [none]
-  claim @latest == old @latest + 1
-    and @original_count == old @original_count
-    and @inserted == old @inserted
-  claim if action is :replace(_) { @removed == old @removed }
+  claim self == Timeline { ..old self, runs: @runs, removed: @removed }
+  claim if action is not :remove { @removed == old @removed }
   claim every edition: Step {
     if edition < @latest {
       keeps_edition(frames_in(old @runs), frames_in(@runs), edition)
@@ -338,9 +351,6 @@ pub fn Timeline.correct(edit self, stretch: Stretch, action: Action) {
 
   from = split(edit @runs, 0, stretch.edition, stretch.start)
   to = split(edit @runs, from, stretch.edition, stretch.count)
-  @latest += 1
-  @anchors.push(none)
-  proof same_length_later(@runs, old @latest, @latest)
   @removed += correct_runs(edit @runs, from, to, stretch, action, @latest)
 }
 
@@ -471,7 +481,7 @@ fn correct_runs(
   proved require length_of(runs[from..to], stretch.edition) == stretch.count
   claim frames_in(runs) == corrected(frames_in(old runs), stretch, action, step)
   claim length_of(runs, step) == length_of(old runs, step) - result and is_within(runs, step)
-  claim if action is :replace(_) { result == 0 }
+  claim if action is not :remove { result == 0 }
 
   spec before = runs
   proof untouched_before(before[..from], stretch, action, step)
@@ -481,19 +491,11 @@ fn correct_runs(
     invariant frames_in(runs[..index])
       == corrected(frames_in(before[..index]), stretch, action, step)
 
-    run = runs[index]
     spec done = runs[..index]
+    edit run = runs[index]
     if run.is_in(stretch.edition) {
-      match action {
-        :replace(first_picture) => if run.removed_at is none {
-          runs[index] = Run { ..run, decided_by: step, first_picture: first_picture + offset }
-        }
-        :remove => {
-          if run.removed_at is none { removed += run.count }
-          runs[index] = Run { ..run, removed_at: run.removed_at else step, decided_by: step }
-        }
-      }
-
+      if action is :remove and run.removed_at is none { removed += run.count }
+      run.undergo(action, offset, step)
       offset += run.count
     }
 
@@ -503,6 +505,18 @@ fn correct_runs(
 
   proof untouched_after(before, runs, from, to, stretch, action, step)
   removed
+}
+
+// The run is `offset` frames into the stretch, and `step` is the latest.
+fn Run.undergo(edit self, action: Action, offset: Int, step: Step) {
+  match action {
+    :remove => @removed_at = @removed_at else step
+    :replace(replacement, first_picture) => if @removed_at is none {
+      @decided_by = replacement
+      @first_picture = first_picture + offset
+    }
+    :credit_removal(removal) => @decided_by = removal
+  }
 }
 
 // Counts `position` frames of an edition from runs[from], and returns the index of the run that

@@ -7,44 +7,54 @@ fn pictures(timeline: Timeline) -> List<Int> {
   found
 }
 
+fn Timeline.remove(edit self, stretch: Stretch) {
+  @advance()
+  @correct(stretch, :remove)
+}
+
+fn Timeline.replace(edit self, stretch: Stretch, first_picture: Int) {
+  @advance()
+  @correct(stretch, :replace(@latest, first_picture))
+}
+
 fn of_original(start: Int, count: Int) -> Stretch { Stretch { edition: 0, start, count } }
 
 test "a correction for the original isn't shifted by earlier cuts" {
   var timeline = Timeline(10, 6)
-  timeline.correct(of_original(0, 2), :remove)
+  timeline.remove(of_original(0, 2))
   timeline.insert(0, 3, each(Side.all), 100, 3)
-  timeline.correct(of_original(4, 1), :replace(200))
+  timeline.replace(of_original(4, 1), 200)
   expect pictures(timeline) == [12, 100, 101, 102, 13, 200, 15]
 }
 
 test "a correction for a later edition counts that edition's frames" {
   var timeline = Timeline(10, 4)
   timeline.insert(0, 1, each(Side.all), 100, 2)
-  timeline.correct(of_original(0, 1), :remove)
-  timeline.correct(Stretch { edition: 1, start: 2, count: 2 }, :replace(200))
+  timeline.remove(of_original(0, 1))
+  timeline.replace(Stretch { edition: 1, start: 2, count: 2 }, 200)
   expect pictures(timeline) == [100, 200, 201, 12, 13]
 }
 
 test "a correction leaves alone the frames that its edition didn't have" {
   var timeline = Timeline(10, 4)
   timeline.insert(0, 2, each(Side.all), 100, 1)
-  timeline.correct(of_original(1, 2), :replace(200))
+  timeline.replace(of_original(1, 2), 200)
   expect pictures(timeline) == [10, 200, 100, 201, 13]
-  timeline.correct(of_original(1, 2), :remove)
+  timeline.remove(of_original(1, 2))
   expect pictures(timeline) == [10, 100, 13]
 }
 
 test "a replacement doesn't bring back a removed frame, and the rest stay in step" {
   var timeline = Timeline(10, 3)
-  timeline.correct(of_original(1, 1), :remove)
-  timeline.correct(of_original(0, 3), :replace(200))
+  timeline.remove(of_original(1, 1))
+  timeline.replace(of_original(0, 3), 200)
   expect pictures(timeline) == [200, 202]
 }
 
 test "a frame that's removed twice is counted once" {
   var timeline = Timeline(10, 5)
-  timeline.correct(of_original(0, 3), :remove)
-  timeline.correct(of_original(2, 2), :remove)
+  timeline.remove(of_original(0, 3))
+  timeline.remove(of_original(2, 2))
   expect pictures(timeline) == [14]
   expect timeline.removed == 4
 }
@@ -71,7 +81,7 @@ test "an insertion doesn't follow an unseen one past the next frame of its editi
 test "an insertion follows an unseen one past a frame that its sender saw removed" {
   var timeline = Timeline(10, 2)
   timeline.insert(0, 1, :after, 100, 1)
-  timeline.correct(Stretch { edition: 1, start: 1, count: 1 }, :remove)
+  timeline.remove(Stretch { edition: 1, start: 1, count: 1 })
   timeline.insert(0, 1, :after, 200, 1)
   timeline.insert(2, 1, :after, 300, 1)
   expect pictures(timeline) == [10, 200, 300, 11]
@@ -80,16 +90,16 @@ test "an insertion follows an unseen one past a frame that its sender saw remove
 test "a frame is known by its place, whatever picture it has" {
   var timeline = Timeline(10, 3)
   timeline.insert(0, 1, :after, 100, 1)
-  timeline.correct(of_original(1, 1), :remove)
+  timeline.remove(of_original(1, 1))
   timeline.insert(0, 2, :after, 200, 1)
-  timeline.correct(of_original(0, 1), :replace(11))
+  timeline.replace(of_original(0, 1), 11)
   timeline.insert(0, 1, :after, 300, 1)
   expect pictures(timeline) == [11, 100, 300, 200, 12]
 }
 
 test "an insertion stays ahead of an unseen one that was made after a removed neighbor" {
   var timeline = Timeline(10, 3)
-  timeline.correct(of_original(1, 1), :remove)
+  timeline.remove(of_original(1, 1))
   timeline.insert(0, 2, :after, 100, 1)
   timeline.insert(1, 1, :after, 200, 1)
   expect pictures(timeline) == [10, 200, 100, 12]
@@ -97,7 +107,7 @@ test "an insertion stays ahead of an unseen one that was made after a removed ne
 
 test "an emptied reel can be filled again" {
   var timeline = Timeline(10, 2)
-  timeline.correct(of_original(0, 2), :remove)
+  timeline.remove(of_original(0, 2))
   expect timeline.length(1) == 0
   timeline.insert(1, 0, :before, 100, 1)
   expect pictures(timeline) == [100]

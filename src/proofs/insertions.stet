@@ -52,14 +52,8 @@ proof fn tracing_back(original: Range, corrections: [Correction], at: Int, editi
   if last.fix.change is :insert(pictures, _, _) {
     added = new_frames(corrections.size, pictures.first, size_of(pictures))
     counting_past_unseen(before, start, added, at, edition)
-  } else {
-    action: timeline.Action = if last.fix.change is :replace(_, pictures) {
-      :replace(pictures.first)
-    } else {
-      :remove
-    }
-
-    timeline.editions_are_kept(before, last.stretch, action, corrections.size)
+  } else if last.fix.change is :remove(_) {
+    timeline.editions_are_kept(before, last.stretch, :remove, corrections.size)
   }
 }
 

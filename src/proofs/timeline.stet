@@ -223,18 +223,10 @@ proof fn untouched_after(
 
 // `changed` is what the step makes of a run that's `offset` frames into its stretch.
 spec fn is_acted_on(run: Run, changed: Run, offset: Int, action: Action, step: Step) -> Bool {
-  changed.count == run.count
-    and changed.added_at == run.added_at
-    and changed.first_serial == run.first_serial
-    and match action {
-      :replace(_) if run.removed_at is not none => changed == run
-      :replace(first_picture) => changed.removed_at is none
-        and changed.decided_by == step
-        and changed.first_picture == first_picture + offset
-      :remove => changed.removed_at == some(run.removed_at else step)
-        and changed.decided_by == step
-        and changed.first_picture == run.first_picture
-    }
+  changed.count == run.count and every i in 0..run.count {
+    first_frames(changed, run.count)[i]
+      == acted_on(first_frames(run, run.count)[i], offset + i, action, step)
+  }
 }
 
 proof fn inside(
