@@ -168,15 +168,15 @@ pub type Assembly {
   pub readonly deliveries: List<Delivery>,          // the original, and then the batches
   pub readonly editions: List<Step>,                // the edition that each delivery completed
   pub readonly corrections: List<Correction> = [],  // steps 1 and up
+  pub readonly inserted: Int = 0,
 }
   claim frames_in(@timeline.runs) == history(@original, @corrections)
   claim @timeline.anchors == anchors_of(@original, @corrections)
   claim @timeline.latest == @corrections.size and @editions.size == @deliveries.size
   claim are_in_editions(@original, @corrections)
   claim every edition in @editions { edition <= @corrections.size }
-  claim @timeline.original_count == size_of(@original)
-  claim @timeline.inserted == @corrections.sum(correction => inserted_by(correction.fix))
-  claim @original.last + @timeline.inserted <= max_frame_number
+  claim @inserted == @corrections.sum(correction => inserted_by(correction.fix))
+  claim @original.last + @inserted <= max_frame_number
 
 pub type Refusal =
   | no_pictures
@@ -259,9 +259,7 @@ pub spec fn accepts(assembly: Assembly, name: Str, fixes: Fixes) -> Bool {
   edition_named(assembly, name) is none
     and (if fixes.numbered is some(numbered) { size_of(numbered) == length })
     and (every fix in fixes.list { fits(fix.change, first_number(assembly, fixes), length) })
-    and assembly.original.last
-        + assembly.timeline.inserted
-        + fixes.list.sum(fix => inserted_by(fix))
+    and assembly.original.last + assembly.inserted + fixes.list.sum(fix => inserted_by(fix))
       <= max_frame_number
 }
 
@@ -300,8 +298,7 @@ pub fn Assembly.with_batch(take self, take delivery: Delivery, fixes: Fixes) -> 
   first = fixes.numbered?.first else @original.first
   for done, fix in fixes.list {
     invariant @corrections.size == earlier + done and @corrections[..earlier] == before.corrections
-    invariant @timeline.inserted
-      == before.timeline.inserted + fixes.list[..done].sum(fix => inserted_by(fix))
+    invariant @inserted == before.inserted + fixes.list[..done].sum(fix => inserted_by(fix))
     invariant every i in 0..done {
       correction = @corrections[earlier + i]
       correction.fix == fixes.list[i]
@@ -358,11 +355,10 @@ fn Assembly.apply(edit self, correction: Correction) {
     correction,
     count_seen(history(@original, @corrections), correction.stretch.edition),
   )
-  claim fails
-    == (@original.last + old @timeline.inserted + inserted_by(correction.fix) > max_frame_number)
+  claim fails == (@original.last + old @inserted + inserted_by(correction.fix) > max_frame_number)
   claim if succeeds {
     @corrections == old @corrections + [correction]
-      and @timeline.inserted == old @timeline.inserted + inserted_by(correction.fix)
+      and @inserted == old @inserted + inserted_by(correction.fix)
   }
 
   claim @original == old @original and @deliveries == old @deliveries and @editions == old @editions
@@ -375,11 +371,12 @@ fn Assembly.apply(edit self, correction: Correction) {
       @timeline.correct(stretch, :remove)
     }
     :insert(pictures, side, _) => {
-      if @original.last + @timeline.inserted + pictures.count() > max_frame_number {
+      if @original.last + @inserted + pictures.count() > max_frame_number {
         fail Refusal.too_many_frames(fix.line_number)
       }
 
       @timeline.insert(stretch.edition, stretch.start, side, pictures.first, pictures.count())
+      @inserted += pictures.count()
     }
   }
 
@@ -404,8 +401,7 @@ pub spec fn settled_by(original: Range, corrections: [Correction], count: Int) -
   match last.fix.change {
     :replace(_, pictures) =>
       corrected(before, last.stretch, :replace(count, pictures.first), corrections.size)
-    :remove(_) => corrected(before, last.stretch, :credit_removal(count), corrections.size)
-    :insert(_, _, _) => before
+    :remove(_) | :insert(_, _, _) => before
   }
 }
 
@@ -428,8 +424,7 @@ pub fn Assembly.settled(self) -> Timeline {
     step = index + 1
     match correction.fix.change {
       :replace(_, pictures) => settled.correct(correction.stretch, :replace(step, pictures.first))
-      :remove(_) => settled.correct(correction.stretch, :credit_removal(step))
-      :insert(_, _, _) => {}
+      :remove(_) | :insert(_, _, _) => {}
     }
   }
 
@@ -449,6 +444,20 @@ pub spec fn final_count(assembly: Assembly) -> Int {
   size_of(assembly.original)
     + assembly.corrections.sum(correction => inserted_by(correction.fix))
     - history(assembly.original, assembly.corrections).count(frame => frame.removed_at is not none)
+}
+
+// The figures of the report's last line.
+pub data Tally { original: Int, inserted: Int, removed: Int, total: Int }
+
+pub fn Assembly.tally(self) -> Tally {
+  claim result.original == size_of(@original) and result.total == final_count(self)
+  claim result.inserted == @corrections.sum(correction => inserted_by(correction.fix))
+  claim result.removed
+    == history(@original, @corrections).count(frame => frame.removed_at is not none)
+
+  proof count_adds_up(self)
+  (original, total) = (@original.count(), @timeline.length(@timeline.latest))
+  Tally { original, inserted: @inserted, removed: original + @inserted - total, total }
 }
 
 // The index of the delivery that a step came in.

@@ -345,8 +345,8 @@ test "the reel, its count and what's superseded match the model" (film: DrawnFil
   expect frames_of(assembly, model.first_number) == model.reel()
   expect assembly.editions.map(edition => assembly.timeline.length(edition))
     == model.editions.map(edition => Int(edition.size))
-  expect assembly.timeline.inserted == model.inserted
-  expect assembly.timeline.removed == model.frames.count(frame => frame.is_removed)
+  expect assembly.tally().inserted == model.inserted
+  expect assembly.tally().removed == model.frames.count(frame => frame.is_removed)
   expect overlaps.superseded(assembly, settled)
       .map(overlap => (Int(overlap.step), overlap.others.map(step => Int(step))))
     == model.superseded()

@@ -13,7 +13,7 @@ pub fn superseded(assembly: Assembly, settled: Timeline) -> List<Overlap> {
     == range_list(1, assembly.corrections.size + 1)
       .filter(step => not frames.any(frame => frame.decided_by == step))
 
-  deciders = Set.of(settled.runs.map(run => run.decided_by))
+  deciders = Set.of(settled.runs.map(run => Step(run.decided_by)))
   var found = List<Overlap>()
   for step in 1..=assembly.timeline.latest {
     invariant found.map(overlap => Int(overlap.step))
@@ -23,7 +23,7 @@ pub fn superseded(assembly: Assembly, settled: Timeline) -> List<Overlap> {
     if not deciders.has(step) {
       found.push(Overlap {
         step,
-        others: in_order(runs_of(assembly, settled, step).map(run => run.decided_by)),
+        others: in_order(runs_of(assembly, settled, step).map(run => Step(run.decided_by))),
       })
     }
   }

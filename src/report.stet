@@ -1,9 +1,7 @@
 // Writes the report on an assembly.
 import printf
 import unicode
-import ./assembly {
-  Assembly, Segment, count_adds_up, final_count, history, inserted_by, is_reel_of, is_settled,
-}
+import ./assembly { Assembly, Segment, final_count, history, inserted_by, is_reel_of, is_settled }
 import ./leftovers
 import ./links
 import ./numbers { parse_range, size_of }
@@ -144,9 +142,7 @@ fn count(assembly: Assembly) -> Text {
       + " frame"
   ).is_prefix_of(result.bytes)
 
-  proof count_adds_up(assembly)
-  timeline = assembly.timeline
-  length = timeline.length(timeline.latest)
-  total = "{length} {if length == 1 { "frame" } else { "frames" }}"
-  "{timeline.original_count} original + {timeline.inserted} inserted - {timeline.removed} removed = {total}\n"
+  tally = assembly.tally()
+  total = "{tally.total} {if tally.total == 1 { "frame" } else { "frames" }}"
+  "{tally.original} original + {tally.inserted} inserted - {tally.removed} removed = {total}\n"
 }

@@ -3,28 +3,33 @@
 // A frame stays in the timeline when it's removed, and remembers when it came and went. So any
 // earlier edition can be read back, and a position in it names the same frame for good.
 //
-// Which step has the last word on a frame has no bearing on any edition, so that's settled last.
+// Pictures have no bearing on any edition, so they're settled last, when it's known which stand.
 part proofs/timeline
 
+import ./absences { Absence, Absences, is_absent }
 import ./fixes { Side }
 
 // The original is step 0, and each correction is the next step. An edition is named by the last
 // step that it includes.
 pub type Step = Size
 
-// Consecutive frames that share a history, and whose pictures are numbered consecutively.
+// Consecutive frames that share a history, and whose pictures are numbered consecutively. Each
+// correction scans and shifts the runs, so their size sets the speed: hence the u32s and the Box.
 pub data Run {
   count: Int,
-  added_at: Step,
   first_serial: Int = 0,  // among the frames that were added with them, whatever their pictures
-  removed_at: Step? = none,
-  // The rest are those of the step that added the frames, until the timeline is settled.
-  decided_by: Step,    // the last step to remove these frames, or else to supply their pictures
-  first_picture: Int,  // in the numbering of the delivery that supplied it
+  first_picture: Int,     // in the numbering of the delivery that supplied it
+  absences: Box<Absences>? = none,
+  added_at: u32,
+  removed_at: u32? = none,  // since when they've been out of the reel
+  holds: i32 = 0,  // how many steps are keeping them out
+  decided_by: u32,  // the last step to remove these frames, or else to supply their pictures
 } where count >= 1
 
 pub fn Run.is_in(self, edition: Step) -> Bool {
-  @added_at <= edition and not (@removed_at is some(step) and step <= edition)
+  @added_at <= edition
+    and not (@removed_at is some(step) and step <= edition)
+    and not (@absences is some(past) and past.cover(edition))
 }
 
 // Consecutive frames of one edition. Positions count from 0, whatever the frames' numbers are.
@@ -35,10 +40,18 @@ pub data Stretch { edition: Step, start: Int, count: Int } where start >= 0, cou
 pub type Anchor = (Side, Int, Int)
 
 // The claims speak of single frames, and say that keeping them in runs makes no difference.
-pub spec data Frame { added_at: Int, serial: Int, removed_at: Int?, decided_by: Int, picture: Int }
+pub spec data Frame {
+  added_at: Int,
+  serial: Int,
+  removed_at: Step? = none,
+  holds: Int = 0,
+  absences: List<Absence> = [],
+  decided_by: Int,
+  picture: Int,
+}
 
 pub spec fn is_seen(frame: Frame, edition: Int) -> Bool {
-  match frame.removed_at {
+  not is_absent(frame.absences, edition) and match frame.removed_at {
     none => frame.added_at <= edition
     some(step) => frame.added_at <= edition < step
   }
@@ -52,27 +65,24 @@ pub spec fn edition_of(frames: [Frame], edition: Int) -> [Frame] {
   frames.filter(frame => is_seen(frame, edition))
 }
 
+pub spec fn frame_of(run: Run, offset: Int) -> Frame {
+  Frame {
+    added_at: run.added_at,
+    serial: run.first_serial + offset,
+    removed_at: run.removed_at,
+    holds: run.holds,
+    absences: if run.absences is some(past) { past.list } else { [] },
+    decided_by: run.decided_by,
+    picture: run.first_picture + offset,
+  }
+}
+
 pub spec fn first_frames(run: Run, count: Int) -> [Frame] {
   claim result.size == max(count, 0)
-  claim every i, frame in result {
-    frame.added_at == run.added_at
-      and frame.serial == run.first_serial + i
-      and frame.removed_at == run.removed_at
-      and frame.decided_by == run.decided_by
-      and frame.picture == run.first_picture + i
-  }
+  claim every i, frame in result { frame == frame_of(run, i) }
 
   if count <= 0 { return [] }
-  picture = run.first_picture + count - 1
-  first_frames(run, count - 1) + [
-    Frame {
-      added_at: run.added_at,
-      serial: run.first_serial + count - 1,
-      removed_at: run.removed_at,
-      decided_by: run.decided_by,
-      picture,
-    },
-  ]
+  first_frames(run, count - 1) + [frame_of(run, count - 1)]
 }
 
 pub spec fn frames_in(runs: [Run]) -> [Frame] {
@@ -84,13 +94,7 @@ pub spec fn frames_in(runs: [Run]) -> [Frame] {
 pub spec fn new_frames(step: Int, first_picture: Int, count: Int) -> [Frame] {
   claim result.size == max(count, 0)
   claim every i, frame in result {
-    frame == Frame {
-      added_at: step,
-      serial: i,
-      removed_at: none,
-      decided_by: step,
-      picture: first_picture + i,
-    }
+    frame == Frame { added_at: step, serial: i, decided_by: step, picture: first_picture + i }
   }
 
   if count <= 0 { return [] }
@@ -98,7 +102,6 @@ pub spec fn new_frames(step: Int, first_picture: Int, count: Int) -> [Frame] {
     Frame {
       added_at: step,
       serial: count - 1,
-      removed_at: none,
       decided_by: step,
       picture: first_picture + count - 1,
     },
@@ -238,28 +241,37 @@ pub proof fn insertions_keep_their_order(
 }
 
 pub type Action =
-  | remove  // from the latest edition
-  // These two settle who has the last word, and change no edition.
+  // These two change the latest edition.
+  | remove
+  | restore  // undoes one removal, and forgets who else had removed the frames
+  // This changes no edition.
   | replace(step: Step, first_picture: Int)
-  | credit_removal(step: Step)
 
 // What's done to the frame that's `offset` frames into the stretch, when `step` is the latest.
-pub spec fn acted_on(frame: Frame, offset: Int, action: Action, step: Int) -> Frame {
+pub spec fn acted_on(frame: Frame, offset: Int, action: Action, step: Step) -> Frame {
   match action {
-    :remove => Frame { ..frame, removed_at: frame.removed_at else step }
+    :remove => Frame {
+      ..frame,
+      holds: frame.holds + 1,
+      removed_at: frame.removed_at else step,
+      decided_by: step,
+    }
+    :restore => if frame.holds == 1 and frame.removed_at is some(from) {
+      past = frame.absences + [Absence { from, until: step }]
+      Frame { ..frame, holds: 0, removed_at: none, absences: past, decided_by: frame.added_at }
+    } else {
+      Frame { ..frame, holds: frame.holds - 1, decided_by: frame.added_at }
+    }
     :replace(_, _) if frame.removed_at is not none => frame
     :replace(decided_by, first) => Frame { ..frame, decided_by, picture: first + offset }
-    :credit_removal(decided_by) => Frame { ..frame, decided_by }
   }
 }
 
 // Acts on the frames that are in the stretch when only its edition's frames are counted.
-pub spec fn corrected(frames: [Frame], stretch: Stretch, action: Action, step: Int) -> [Frame] {
+pub spec fn corrected(frames: [Frame], stretch: Stretch, action: Action, step: Step) -> [Frame] {
   claim result.size == frames.size
   claim every i, frame in result {
-    frame.added_at == frames[i].added_at
-      and frame.serial == frames[i].serial
-      and (frame.removed_at == frames[i].removed_at or frame.removed_at == step)
+    frame.added_at == frames[i].added_at and frame.serial == frames[i].serial
   }
 
   last = frames.last() else return []
@@ -268,6 +280,15 @@ pub spec fn corrected(frames: [Frame], stretch: Stretch, action: Action, step: I
   is_named = is_seen(last, stretch.edition) and 0 <= offset < stretch.count
   corrected(earlier, stretch, action, step)
     + [if is_named { acted_on(last, offset, action, step) } else { last }]
+}
+
+// Removes the frames that an insertion added, wherever they are.
+pub spec fn taken_out(frames: [Frame], insertion: Int, step: Step) -> [Frame] {
+  frames.map(frame => if frame.added_at == insertion {
+    acted_on(frame, 0, :remove, step)
+  } else {
+    frame
+  })
 }
 
 // An edition that has gone out never changes: each frame is in it, or not, as it always was.
@@ -280,29 +301,20 @@ pub type Timeline {
   pub readonly runs: List<Run>,
   pub readonly anchors: List<Anchor?> = [none],  // by step, and none unless it inserted
   pub readonly latest: Step = 0,
-  pub readonly original_count: Int,
-  pub readonly inserted: Int = 0,
-  pub readonly removed: Int = 0,
 }
-  claim length_of(@runs, @latest) == @original_count + @inserted - @removed
   claim is_within(@runs, @latest)
   claim @anchors.size == @latest + 1 and point_back(@anchors)
 
 pub fn Timeline.new(first_picture: Int, count: Int) -> Timeline {
   require count >= 1
-  claim result.original_count == count and result.inserted == 0 and result.removed == 0
   claim result.latest == 0 and frames_in(result.runs) == new_frames(0, first_picture, count)
   claim result.anchors == [none]
 
-  Timeline {
-    runs: [Run { count, added_at: 0, decided_by: 0, first_picture }],
-    original_count: count,
-  }
+  Timeline { runs: [Run { count, added_at: 0, decided_by: 0, first_picture }] }
 }
 
 pub fn Timeline.length(self, edition: Step) -> Int {
   claim result == count_seen(frames_in(@runs), edition)
-  claim if edition == @latest { result == @original_count + @inserted - @removed }
 
   proof length_counts_frames(@runs, edition)
   @runs.sum(run => if run.is_in(edition) { run.count } else { 0 })
@@ -310,7 +322,6 @@ pub fn Timeline.length(self, edition: Step) -> Int {
 
 // Returns the frames of the latest edition, in order.
 pub fn Timeline.reel(self) -> List<Run> {
-  claim result.sum(run => run.count) == @original_count + @inserted - @removed
   claim frames_in(result) == edition_of(frames_in(@runs), @latest)
 
   proof filtering(@runs, @latest)
@@ -331,16 +342,14 @@ pub fn Timeline.runs_across(self, edition: Step, first: Int, last: Int) -> [Run]
 pub fn Timeline.advance(edit self) {
   claim self == Timeline { ..old self, anchors: old @anchors + [none], latest: old @latest + 1 }
 
-  proof same_length_later(@runs, @latest, @latest + 1)
   @latest += 1
   @anchors.push(none)
 }
 
-// Frames that have already been removed stay removed, and aren't counted again.
+// A frame is out of the reel until it has been restored as often as it was removed.
 pub fn Timeline.correct(edit self, stretch: Stretch, action: Action) {
   claim frames_in(@runs) == corrected(frames_in(old @runs), stretch, action, @latest)
-  claim self == Timeline { ..old self, runs: @runs, removed: @removed }
-  claim if action is not :remove { @removed == old @removed }
+  claim self == Timeline { ..old self, runs: @runs }
   claim every edition: Step {
     if edition < @latest {
       keeps_edition(frames_in(old @runs), frames_in(@runs), edition)
@@ -351,7 +360,17 @@ pub fn Timeline.correct(edit self, stretch: Stretch, action: Action) {
 
   from = split(edit @runs, 0, stretch.edition, stretch.start)
   to = split(edit @runs, from, stretch.edition, stretch.count)
-  @removed += correct_runs(edit @runs, from, to, stretch, action, @latest)
+  correct_runs(edit @runs, from, to, stretch, action, @latest)
+}
+
+// Removes an insertion's frames, and leaves whatever was inserted among them.
+pub fn Timeline.take_out(edit self, insertion: Step) {
+  claim frames_in(@runs) == taken_out(frames_in(old @runs), insertion, @latest)
+  claim self == Timeline { ..old self, runs: @runs }
+
+  for edit run in @runs {
+    if run.added_at == insertion { run.undergo(:remove, 0, @latest) }
+  }
 }
 
 // Adds frames that have `position` of the edition's frames ahead of them. Frames of other editions
@@ -377,9 +396,6 @@ pub fn Timeline.insert(
   )
   claim @anchors == old @anchors + [anchor_at(before, edition, position, side)]
   claim @latest == old @latest + 1
-    and @original_count == old @original_count
-    and @removed == old @removed
-  claim @inserted == old @inserted + count
   claim every edition_sent: Step {
     if edition_sent < @latest {
       length_of(@runs, edition_sent) == length_of(old @runs, edition_sent)
@@ -391,11 +407,9 @@ pub fn Timeline.insert(
   (index, anchor) = find_place(@runs, @anchors, next, edition, side)
   @latest += 1
   @anchors.push(anchor)
-  proof same_length_later(@runs, old @latest, @latest)
-  run = Run { count, added_at: @latest, decided_by: @latest, first_picture }
+  run = Run { count, added_at: u32(@latest), decided_by: u32(@latest), first_picture }
   proof inserting(@runs, index, run)
   @runs.insert(index, run)
-  @inserted += count
 }
 
 // Returns the index and the anchor for an insertion, given the run that begins with the next frame
@@ -467,7 +481,7 @@ fn count_to_pass(runs: [Run], anchors: [Anchor?], edition: Step, anchor: Anchor)
   0
 }
 
-// Acts on runs[from..to], which begin and end with the stretch. Returns how many frames it removed.
+// Acts on runs[from..to], which begin and end with the stretch.
 fn correct_runs(
   edit runs: List<Run>,
   from: Size,
@@ -475,17 +489,16 @@ fn correct_runs(
   stretch: Stretch,
   action: Action,
   step: Step,
-) -> Int {
+) {
   proved require from <= to <= runs.size and is_within(runs, step)
   proved require length_of(runs[..from], stretch.edition) == stretch.start
   proved require length_of(runs[from..to], stretch.edition) == stretch.count
   claim frames_in(runs) == corrected(frames_in(old runs), stretch, action, step)
-  claim length_of(runs, step) == length_of(old runs, step) - result and is_within(runs, step)
-  claim if action is not :remove { result == 0 }
+  claim is_within(runs, step)
 
   spec before = runs
   proof untouched_before(before[..from], stretch, action, step)
-  var offset = 0, removed = 0
+  var offset = 0
   for index in from..to {
     invariant offset == length_of(before[from..index], stretch.edition)
     invariant frames_in(runs[..index])
@@ -494,7 +507,6 @@ fn correct_runs(
     spec done = runs[..index]
     edit run = runs[index]
     if run.is_in(stretch.edition) {
-      if action is :remove and run.removed_at is none { removed += run.count }
       run.undergo(action, offset, step)
       offset += run.count
     }
@@ -504,18 +516,29 @@ fn correct_runs(
   }
 
   proof untouched_after(before, runs, from, to, stretch, action, step)
-  removed
 }
 
 // The run is `offset` frames into the stretch, and `step` is the latest.
 fn Run.undergo(edit self, action: Action, offset: Int, step: Step) {
   match action {
-    :remove => @removed_at = @removed_at else step
+    :remove => {
+      @holds += 1
+      @removed_at = @removed_at else u32(step)
+      @decided_by = u32(step)
+    }
+    :restore => {
+      @holds -= 1
+      @decided_by = @added_at
+      if @holds == 0 and @removed_at is some(from) {
+        if @absences is none { @absences = Box.of(Absences()) }
+        if edit @absences is some(past) { past.add(Absence { from, until: step }) }
+        @removed_at = none
+      }
+    }
     :replace(replacement, first_picture) => if @removed_at is none {
-      @decided_by = replacement
+      @decided_by = u32(replacement)
       @first_picture = first_picture + offset
     }
-    :credit_removal(removal) => @decided_by = removal
   }
 }
 
@@ -567,7 +590,7 @@ fn split(edit runs: List<Run>, from: Size, edition: Step, position: Int) -> Size
     first_picture: run.first_picture + offset,
   }
 
-  runs[index] = Run { ..run, count: offset }
+  runs[index].count = offset
   runs.insert(index + 1, rest)
   proof splitting(old runs, runs, index)
   index + 1

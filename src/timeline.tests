@@ -12,6 +12,11 @@ fn Timeline.remove(edit self, stretch: Stretch) {
   @correct(stretch, :remove)
 }
 
+fn Timeline.restore(edit self, stretch: Stretch) {
+  @advance()
+  @correct(stretch, :restore)
+}
+
 fn Timeline.replace(edit self, stretch: Stretch, first_picture: Int) {
   @advance()
   @correct(stretch, :replace(@latest, first_picture))
@@ -56,7 +61,7 @@ test "a frame that's removed twice is counted once" {
   timeline.remove(of_original(0, 3))
   timeline.remove(of_original(2, 2))
   expect pictures(timeline) == [14]
-  expect timeline.removed == 4
+  expect timeline.length(0) - timeline.length(2) == 4
 }
 
 test "insertions at one place keep their order, at either end too" {
@@ -111,4 +116,44 @@ test "an emptied reel can be filled again" {
   expect timeline.length(1) == 0
   timeline.insert(1, 0, :before, 100, 1)
   expect pictures(timeline) == [100]
+}
+
+fn lengths(timeline: Timeline) -> List<Int> {
+  List.filled_by(timeline.latest + 1, edition => timeline.length(edition))
+}
+
+test "a frame is back once each of its removals is undone, and no edition changes" {
+  var timeline = Timeline(10, 5)
+  timeline.remove(of_original(0, 3))
+  timeline.remove(of_original(2, 2))
+  timeline.restore(of_original(0, 3))
+  expect pictures(timeline) == [10, 11, 14]
+  timeline.restore(of_original(2, 2))
+  expect pictures(timeline) == [10, 11, 12, 13, 14]
+  timeline.remove(of_original(1, 1))
+  timeline.restore(of_original(1, 1))
+  expect lengths(timeline) == [5, 2, 1, 3, 5, 4, 5]
+}
+
+test "a correction passes over the frames that its edition had lost, though they're back" {
+  var timeline = Timeline(10, 4)
+  timeline.remove(of_original(1, 2))
+  timeline.restore(of_original(1, 2))
+  timeline.replace(Stretch { edition: 1, start: 0, count: 2 }, 200)
+  timeline.insert(1, 1, :before, 300, 1)
+  timeline.insert(1, 1, :after, 400, 1)
+  expect pictures(timeline) == [200, 400, 11, 12, 300, 201]
+}
+
+test "an insertion is taken out for good, and what was inserted among its frames stays" {
+  var timeline = Timeline(10, 2)
+  timeline.insert(0, 1, :after, 100, 3)
+  timeline.insert(1, 2, :after, 200, 1)
+  timeline.remove(Stretch { edition: 1, start: 3, count: 2 })
+  timeline.advance()
+  timeline.take_out(1)
+  expect pictures(timeline) == [10, 200]
+  timeline.restore(Stretch { edition: 1, start: 3, count: 2 })
+  expect pictures(timeline) == [10, 200, 11]
+  expect lengths(timeline) == [2, 5, 6, 4, 2, 3]
 }

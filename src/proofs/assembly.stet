@@ -40,12 +40,9 @@ proof fn one_more_correction(original: Range, corrections: [Correction], edition
 }
 
 pub proof fn count_adds_up(assembly: Assembly) {
-  spec frames = history(assembly.original, assembly.corrections)
   claim final_reel(assembly).size == final_count(assembly)
-  claim assembly.timeline.removed == frames.count(frame => frame.removed_at is not none)
 
   history_only_grows(assembly.original, assembly.corrections)
-  timeline.counting_the_latest(assembly.timeline)
 }
 
 // The segments are those of the reel's first `count` frames.

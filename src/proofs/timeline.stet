@@ -7,9 +7,9 @@ spec fn length_of(runs: [Run], edition: Step) -> Int {
   runs.sum(run => if run.is_in(edition) { run.count } else { 0 })
 }
 
-// No run was added or removed after this step.
+// No run was added after this step.
 spec fn is_within(runs: [Run], step: Step) -> Bool {
-  every run in runs { run.added_at <= step and (run.removed_at else 0) <= step }
+  every run in runs { run.added_at <= step }
 }
 
 // Each insertion names a frame that's older than it.
@@ -22,11 +22,6 @@ pub spec fn point_back(anchors: [Anchor?]) -> Bool {
 pub proof fn hangs_as_before(anchors: [Anchor?], added: Anchor?, step: Int, edition: Int) {
   require step < anchors.size
   claim hangs_on(anchors + [added], step, edition) == hangs_on(anchors, step, edition)
-}
-
-proof fn same_length_later(runs: [Run], step: Step, later: Step) {
-  require is_within(runs, step), step <= later
-  claim length_of(runs, later) == length_of(runs, step) and is_within(runs, later)
 }
 
 proof fn frames_join(a: [Run], b: [Run]) {
@@ -49,7 +44,7 @@ proof fn length_counts_frames(runs: [Run], edition: Step) {
 }
 
 spec fn shares_history(a: Run, b: Run) -> Bool {
-  a.added_at == b.added_at and a.removed_at == b.removed_at and a.decided_by == b.decided_by
+  b == Run { ..a, count: b.count, first_serial: b.first_serial, first_picture: b.first_picture }
 }
 
 proof fn splitting(before: [Run], after: [Run], index: Int) {
@@ -154,7 +149,8 @@ proof fn passing(
 
 proof fn inserting(runs: [Run], index: Int, run: Run) {
   require 0 <= index <= runs.size
-  require run.removed_at is none, run.decided_by == run.added_at, run.first_serial == 0
+  require run.removed_at is none, run.holds == 0, run.absences is none
+  require run.decided_by == run.added_at, run.first_serial == 0
 
   spec frames = frames_in(runs)
   spec at = frames_in(runs[..index]).size
@@ -315,13 +311,6 @@ pub proof fn frames_of_run(runs: [Run], index: Int) {
   }
 }
 
-pub proof fn counting_the_latest(timeline: Timeline) {
-  claim edition_of(frames_in(timeline.runs), timeline.latest).size
-    == timeline.original_count + timeline.inserted - timeline.removed
-
-  length_counts_frames(timeline.runs, timeline.latest)
-}
-
 pub proof fn same_deciders(runs: [Run], step: Step) {
   claim frames_in(runs).any(frame => frame.decided_by == step)
     == runs.any(run => run.decided_by == step)
@@ -333,7 +322,7 @@ pub proof fn correcting_later(
   frames: [Frame],
   stretch: Stretch,
   action: Action,
-  step: Int,
+  step: Step,
   edition: Step,
 ) {
   require edition < step
