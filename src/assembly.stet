@@ -5,15 +5,48 @@ import ./delivery { Delivery, has_number }
 import ./fixes { Change, Fix, Fixes, Side }
 import ./numbers { FrameNumber, Range, max_frame_number, size_of }
 import ./timeline {
-  Anchor, Frame, Step, Stretch, Timeline, anchor_at, corrected, count_seen, edition_of, frames_in,
-  hangs_on, is_seen, new_frames, with_inserted,
+  Anchor, Frame, Step, Stretch, Timeline, anchor_at, corrected, count_seen, credited, edition_of,
+  frames_in, hangs_on, is_seen, new_frames, taken_out, with_inserted,
 }
 
 // Names the first edition in fixes.txt, whatever the original's folder is called.
 const original_name = "original"
 
-// A fix that has been placed in the timeline. An insertion's stretch is empty.
-pub data Correction { delivery: Size, fix: Fix, stretch: Stretch }
+// Consecutive steps, which don't include `after`.
+pub data Steps { after: Step = 0, last: Step = 0 }
+
+// A fix that has been placed in the timeline. An insertion's stretch is empty, and so is that of a
+// withdrawal, which has `targets` instead.
+pub data Correction { delivery: Size, fix: Fix, stretch: Stretch, targets: Steps }
+
+pub spec fn is_withdrawal(correction: Correction) -> Bool {
+  correction.fix.change is :withdraw(_, _)
+}
+
+// The first withdrawal to name a step. Neither the original nor a withdrawal can be withdrawn.
+pub spec fn withdrawal_of(corrections: [Correction], step: Int) -> Step? {
+  claim if result is some(withdrawal) { 1 <= step < withdrawal <= corrections.size }
+
+  if not (1 <= step < corrections.size) or is_withdrawal(corrections[step - 1]) { return none }
+  if withdrawal_of(corrections[..corrections.size - 1], step) is some(first) { return first }
+  last = corrections[corrections.size - 1]
+  if is_withdrawal(last) and last.targets.after < step <= last.targets.last {
+    corrections.size
+  } else {
+    none
+  }
+}
+
+pub spec fn withdrawals(corrections: [Correction]) -> [Step?] {
+  range_list(0, corrections.size + 1).map(step => withdrawal_of(corrections, step))
+}
+
+// The step is a replacement, an insertion or a removal, and hasn't been withdrawn.
+pub spec fn stands(corrections: [Correction], step: Int) -> Bool {
+  corrections.get(step - 1) is some(correction)
+    and not is_withdrawal(correction)
+    and withdrawal_of(corrections, step) is none
+}
 
 // Every frame that there has ever been, once the cut has been corrected one step after another.
 pub spec fn history(original: Range, corrections: [Correction]) -> [Frame] {
@@ -31,6 +64,33 @@ pub spec fn history(original: Range, corrections: [Correction]) -> [Frame] {
       side,
       new_frames(step, pictures.first, size_of(pictures)),
     )
+    :withdraw(_, _) => undone(
+      before,
+      corrections[..corrections.size - 1],
+      last.targets.after,
+      last.targets.last,
+      step,
+    )
+  }
+}
+
+// The frames, once `step` has undone the cuts that still stood among the steps up to `last`.
+pub spec fn undone(
+  frames: [Frame],
+  earlier: [Correction],
+  after: Int,
+  last: Int,
+  step: Step,
+) -> [Frame] {
+  decreases last - after
+
+  if last <= after { return frames }
+  before = undone(frames, earlier, after, last - 1, step)
+  if not stands(earlier, last) { return before }
+  match earlier[last - 1].fix.change {
+    :remove(_) => corrected(before, earlier[last - 1].stretch, :restore, step)
+    :insert(_, _, _) => taken_out(before, last, step)
+    :replace(_, _) | :withdraw(_, _) => before
   }
 }
 
@@ -168,12 +228,14 @@ pub type Assembly {
   pub readonly deliveries: List<Delivery>,          // the original, and then the batches
   pub readonly editions: List<Step>,                // the edition that each delivery completed
   pub readonly corrections: List<Correction> = [],  // steps 1 and up
-  pub readonly inserted: Int = 0,
+  pub readonly withdrawn_by: List<Step?> = [none],  // by step
+  pub readonly inserted: Int = 0,                   // frames, including those that have left
 }
   claim frames_in(@timeline.runs) == history(@original, @corrections)
   claim @timeline.anchors == anchors_of(@original, @corrections)
   claim @timeline.latest == @corrections.size and @editions.size == @deliveries.size
   claim are_in_editions(@original, @corrections)
+  claim @withdrawn_by == withdrawals(@corrections)
   claim every edition in @editions { edition <= @corrections.size }
   claim @inserted == @corrections.sum(correction => inserted_by(correction.fix))
   claim @original.last + @inserted <= max_frame_number
@@ -185,6 +247,8 @@ pub type Refusal =
   | wrong_length(numbered: Range, length: Int)
   | outside_edition(line_number: Int, first: Int, length: Int)
   | too_many_frames(line_number: Int)
+  | unknown_batch(line_number: Int, batch: Text)
+  | not_withdrawable(line_number: Int, batch: Text)
 
 pub Refusal is Shown {
   fn text(self) -> LogLine {
@@ -198,6 +262,9 @@ pub Refusal is Shown {
       :outside_edition(line, first, length) =>
         "line {line}: that edition only has frames {first}-{first + length - 1}"
       :too_many_frames(line) => "line {line}: the reel's numbers would need more than 18 digits"
+      :unknown_batch(line, batch) => "line {line}: no batch before it is named {batch}"
+      :not_withdrawable(line, batch) =>
+        "line {line}: that line of {batch} isn't a replacement, an insertion or a removal"
     }
   }
 }
@@ -229,6 +296,22 @@ pub spec fn edition_named(assembly: Assembly, name: Str) -> Step? {
   assembly.editions[try assembly.deliveries.find_where(delivery => delivery.name == name)]
 }
 
+// The steps that a change withdraws, or none if it names anything that can't be withdrawn.
+pub spec fn targets_of(assembly: Assembly, change: Change) -> Steps? {
+  :withdraw(name, line) = change else return Steps {}
+  batch = try assembly.deliveries.find_where(delivery => delivery.name == name)
+  if batch == 0 { return none }
+  number = line
+    else return Steps { after: assembly.editions[batch - 1], last: assembly.editions[batch] }
+  index = try assembly.corrections[..assembly.editions[batch]].find_where(correction => {
+    correction.delivery == batch
+      and correction.fix.line_number == number
+      and not is_withdrawal(correction)
+  })
+
+  Steps { after: index, last: index + 1 }
+}
+
 // The number that the batch's sender gave to the edition's first frame.
 pub spec fn first_number(assembly: Assembly, fixes: Fixes) -> Int {
   if fixes.numbered is some(numbered) { numbered.first } else { assembly.original.first }
@@ -239,6 +322,7 @@ pub spec fn fits(change: Change, first: Int, length: Int) -> Bool {
   match change {
     :replace(frames, _) | :remove(frames) => first <= frames.first and frames.last < first + length
     :insert(_, _, frame) => first <= frame < first + length
+    :withdraw(_, _) => true
   }
 }
 
@@ -250,6 +334,7 @@ pub spec fn is_named(stretch: Stretch, change: Change, first: Int) -> Bool {
     :insert(_, side, frame) => first + stretch.start
         == (if side == :before { frame } else { frame + 1 })
       and stretch.count == 0
+    :withdraw(_, _) => stretch.count == 0
   }
 }
 
@@ -259,6 +344,7 @@ pub spec fn accepts(assembly: Assembly, name: Str, fixes: Fixes) -> Bool {
   edition_named(assembly, name) is none
     and (if fixes.numbered is some(numbered) { size_of(numbered) == length })
     and (every fix in fixes.list { fits(fix.change, first_number(assembly, fixes), length) })
+    and (every fix in fixes.list { targets_of(assembly, fix.change) is not none })
     and assembly.original.last + assembly.inserted + fixes.list.sum(fix => inserted_by(fix))
       <= max_frame_number
 }
@@ -285,6 +371,7 @@ pub fn Assembly.with_batch(take self, take delivery: Delivery, fixes: Fixes) -> 
           and correction.delivery == before.deliveries.size
           and correction.stretch.edition == edition_named(before, fixes.edition)
           and is_named(correction.stretch, fix.change, first_number(before, fixes))
+          and correction.targets == targets_of(before, fix.change)
       }
   }
 
@@ -305,6 +392,7 @@ pub fn Assembly.with_batch(take self, take delivery: Delivery, fixes: Fixes) -> 
         and correction.delivery == before.deliveries.size
         and correction.stretch.edition == edition
         and is_named(correction.stretch, fixes.list[i].change, first)
+        and correction.targets == targets_of(before, fixes.list[i].change)
     }
 
     invariant every i in 0..done { fits(fixes.list[i].change, first, length) }
@@ -312,7 +400,7 @@ pub fn Assembly.with_batch(take self, take delivery: Delivery, fixes: Fixes) -> 
 
     stretch = place(fix.change, edition, first, length)
       else fail Refusal.outside_edition(fix.line_number, first, length)
-    @apply(Correction { delivery: @deliveries.size, fix, stretch })
+    @apply(Correction { delivery: @deliveries.size, fix, stretch, targets: @find_targets(fix) })
     proof one_more_correction(@original, @corrections, edition)
   }
 
@@ -326,6 +414,28 @@ fn Assembly.find_edition(self, name: Str) -> Step? {
 
   if name == original_name { return 0 }
   @editions[try @deliveries.find_where(delivery => delivery.name == name)]
+}
+
+fn Assembly.find_targets(self, fix: Fix) -> Steps {
+  claim if succeeds {
+    result == targets_of(self, fix.change)
+  } else {
+    targets_of(self, fix.change) is none
+  }
+
+  :withdraw(name, line) = fix.change else return Steps {}
+  batch = @deliveries.find_where(delivery => delivery.name == name)
+    else fail Refusal.unknown_batch(fix.line_number, name)
+  if batch == 0 { fail Refusal.unknown_batch(fix.line_number, name) }  // That's the original.
+
+  number = line else return Steps { after: @editions[batch - 1], last: @editions[batch] }
+  index = @corrections[..@editions[batch]].find_where(correction => {
+    correction.delivery == batch
+      and correction.fix.line_number == number
+      and correction.fix.change is not :withdraw(_, _)
+  }) else fail Refusal.not_withdrawable(fix.line_number, name)
+
+  Steps { after: index, last: index + 1 }
 }
 
 // Turns a change's numbers into positions, in an edition of `length` frames that's numbered from
@@ -346,6 +456,7 @@ fn place(change: Change, edition: Step, first: FrameNumber, length: Int) -> Stre
       if frame < first or frame - first >= length { return none }
       Stretch { edition, start: frame - first + if side == :after { 1 } else { 0 }, count: 0 }
     }
+    :withdraw(_, _) => Stretch { edition, start: 0, count: 0 }
   }
 }
 
@@ -378,9 +489,49 @@ fn Assembly.apply(edit self, correction: Correction) {
       @timeline.insert(stretch.edition, stretch.start, side, pictures.first, pictures.count())
       @inserted += pictures.count()
     }
+    :withdraw(_, _) => {
+      @timeline.advance()
+      withdraw(edit @timeline, edit @withdrawn_by, @corrections, correction.targets)
+    }
   }
 
   @corrections.push(correction)
+  @withdrawn_by.push(none)
+}
+
+// Has the timeline's latest step withdraw those of the targets that still stand.
+fn withdraw(
+  edit cut: Timeline,
+  edit withdrawn_by: List<Step?>,
+  earlier: [Correction],
+  targets: Steps,
+) {
+  for index in targets.after..targets.last {
+    (step, target) = (index + 1, earlier[index])
+    if withdrawn_by[step] is not none { continue }
+
+    match target.fix.change {
+      :replace(_, _) => {}
+      :remove(_) => cut.correct(target.stretch, :restore)
+      :insert(_, _, _) => cut.take_out(step)
+      :withdraw(_, _) => continue
+    }
+
+    withdrawn_by[step] = cut.latest
+  }
+}
+
+pub fn Assembly.is_standing(self, step: Step) -> Bool {
+  require step >= 1
+  claim result == stands(@corrections, step)
+
+  @withdrawn_by[step] is none and @correction(step).fix.change is not :withdraw(_, _)
+}
+
+pub fn Assembly.has_withdrawals(self) -> Bool {
+  claim result == @corrections.any(correction => is_withdrawal(correction))
+
+  @corrections.any(correction => correction.fix.change is :withdraw(_, _))
 }
 
 pub fn Assembly.correction(self, step: Step) -> read Correction {
@@ -394,19 +545,26 @@ pub fn Assembly.delivery_of(self, step: Step) -> Size {
   if step == 0 { 0 } else { @correction(step).delivery }
 }
 
-// The history, once each of the first `count` steps has had its word on the frames that it names.
+// The history, once each of the first `count` steps that stands has had its word on the frames that
+// it names. The removals have had theirs already, unless a withdrawal made the frames forget it.
 pub spec fn settled_by(original: Range, corrections: [Correction], count: Int) -> [Frame] {
   last = corrections.get(count - 1) else return history(original, corrections)
   before = settled_by(original, corrections, count - 1)
+  if not stands(corrections, count) { return before }
   match last.fix.change {
     :replace(_, pictures) =>
       corrected(before, last.stretch, :replace(count, pictures.first), corrections.size)
-    :remove(_) | :insert(_, _, _) => before
+    :remove(_) if corrections.any(correction => is_withdrawal(correction)) =>
+      corrected(before, last.stretch, :credit_removal(count), corrections.size)
+    :remove(_) | :insert(_, _, _) | :withdraw(_, _) => before
   }
 }
 
 pub spec fn final_frames(assembly: Assembly) -> [Frame] {
-  settled_by(assembly.original, assembly.corrections, assembly.corrections.size)
+  credited(
+    settled_by(assembly.original, assembly.corrections, assembly.corrections.size),
+    withdrawals(assembly.corrections),
+  )
 }
 
 pub spec fn is_settled(settled: Timeline, assembly: Assembly) -> Bool {
@@ -418,16 +576,21 @@ pub fn Assembly.settled(self) -> Timeline {
   claim is_settled(result, self)
 
   var settled = @timeline
+  has_withdrawals = @has_withdrawals()
   for index, correction in @corrections {
     invariant frames_in(settled.runs) == settled_by(@original, @corrections, index)
 
     step = index + 1
+    if not @is_standing(step) { continue }
+
     match correction.fix.change {
       :replace(_, pictures) => settled.correct(correction.stretch, :replace(step, pictures.first))
-      :remove(_) | :insert(_, _, _) => {}
+      :remove(_) if has_withdrawals => settled.correct(correction.stretch, :credit_removal(step))
+      :remove(_) | :insert(_, _, _) | :withdraw(_, _) => {}
     }
   }
 
+  settled.credit_withdrawals(@withdrawn_by)
   settled
 }
 
@@ -439,11 +602,24 @@ pub spec fn final_reel(assembly: Assembly) -> [Frame] {
   edition_of(final_frames(assembly), assembly.corrections.size)
 }
 
-// The original count, plus the frames that lines inserted, minus those that were removed.
+// The frames that were added by those of the first `count` steps that stand.
+pub spec fn inserted_count(corrections: [Correction], count: Int) -> Int {
+  last = corrections.get(count - 1) else return 0
+  inserted_count(corrections, count - 1)
+    + if stands(corrections, count) { inserted_by(last.fix) } else { 0 }
+}
+
+// The frames that are out of the reel, of the original and of the insertions that stand.
+pub spec fn removed_count(assembly: Assembly) -> Int {
+  history(assembly.original, assembly.corrections).count(frame => {
+    frame.removed_at is not none and withdrawal_of(assembly.corrections, frame.added_at) is none
+  })
+}
+
 pub spec fn final_count(assembly: Assembly) -> Int {
   size_of(assembly.original)
-    + assembly.corrections.sum(correction => inserted_by(correction.fix))
-    - history(assembly.original, assembly.corrections).count(frame => frame.removed_at is not none)
+    + inserted_count(assembly.corrections, assembly.corrections.size)
+    - removed_count(assembly)
 }
 
 // The figures of the report's last line.
@@ -451,13 +627,21 @@ pub data Tally { original: Int, inserted: Int, removed: Int, total: Int }
 
 pub fn Assembly.tally(self) -> Tally {
   claim result.original == size_of(@original) and result.total == final_count(self)
-  claim result.inserted == @corrections.sum(correction => inserted_by(correction.fix))
-  claim result.removed
-    == history(@original, @corrections).count(frame => frame.removed_at is not none)
+  claim result.inserted == inserted_count(@corrections, @corrections.size)
+  claim result.removed == removed_count(self)
+
+  var inserted = 0
+  for index, correction in @corrections {
+    invariant inserted == inserted_count(@corrections, index)
+
+    if correction.fix.change is :insert(pictures, _, _) and @is_standing(index + 1) {
+      inserted += pictures.count()
+    }
+  }
 
   proof count_adds_up(self)
   (original, total) = (@original.count(), @timeline.length(@timeline.latest))
-  Tally { original, inserted: @inserted, removed: original + @inserted - total, total }
+  Tally { original, inserted, removed: original + inserted - total, total }
 }
 
 // The index of the delivery that a step came in.

@@ -77,3 +77,71 @@ test "refuses a reel that it couldn't number" {
     "edition scan\ninsert 0-{max_frame_number} after 11"
   ) fails Refusal.too_many_frames(2)
 }
+
+// Each text is a batch's fixes.txt. The batches are named a, b, c and so on.
+fn with_batches(texts: [Str]) -> Assembly {
+  assemble(scan, List.filled_by(texts.size, i => Batch {
+    name: "abcde"[i..i + 1],
+    pictures: [1, 2],
+    text: texts[i],
+  }))
+}
+
+test "a frame shows its latest standing picture, even if that's missing" {
+  expect outline(with_batches([
+    "edition scan\nreplace 12-13 with 2-3",
+    "edition a\nreplace 11-14 with 1-4\nreplace 15 with 1",
+    "edition b\nwithdraw line 2 of b",
+  ])) == "11=scan:11 12=a:2 13=a:3? 14=scan:14 15=b:1"
+}
+
+test "a withdrawn removal's frames return, with what replaced them while they were out" {
+  assembly = with_batches([
+    "edition scan\nremove 12-14",
+    "edition scan\nremove 14\nreplace 12 with 1",
+    "edition scan\nwithdraw all of a",
+  ])
+  expect outline(assembly) == "11=scan:11 12=b:1 13=scan:13 14=scan:15"
+  expect assembly.tally() == Tally { original: 5, inserted: 0, removed: 1, total: 4 }
+}
+
+test "a withdrawn insertion's frames count as neither inserted nor removed" {
+  assembly = with_batches([
+    "edition scan\ninsert 1-2 after 11",
+    "edition a\nreplace 12 with 1\ninsert 2 after 12\nremove 13-14",
+    "edition b\nwithdraw all of a",
+  ])
+  expect outline(assembly) == "11=scan:11 12=b:2 13-15=scan:13-15"
+  expect assembly.tally() == Tally { original: 5, inserted: 1, removed: 1, total: 5 }
+}
+
+test "a withdrawal is for good, and a second one changes nothing" {
+  assembly = with_batches([
+    "edition scan\nremove 11-12\nremove 12",
+    "edition a\nwithdraw line 2 of a",
+    "edition b\nwithdraw all of b\nwithdraw line 2 of a",
+  ])
+  expect outline(assembly) == "11=scan:11 12-14=scan:13-15"
+  expect assembly.withdrawn_by == [none, 3, none, none, none, none]
+}
+
+test "a reel that was emptied can be brought back" {
+  expect outline(with_batches(["edition scan\nremove 11-15", "edition a\nwithdraw all of a"]))
+    == "11-15=scan:11-15"
+}
+
+test "refuses to withdraw anything but an earlier batch" {
+  name = each("original", "scan", "a", "b", "nobody")
+  expect with_batches([
+    "edition scan\n\nwithdraw {each("all", "line 2")} of {name}",
+    "edition scan\nremove 11",
+  ]) fails Refusal.unknown_batch(3, _)
+}
+
+test "refuses to withdraw a line that isn't a replacement, an insertion or a removal" {
+  expect with_batches([
+    "edition scan\nremove 11",
+    "edition scan\nnumbered 1-5\n# A note\n\nwithdraw all of a\nremove 1",
+    "edition scan\nwithdraw line {each(0, 1, 2, 3, 4, 5, 7)} of b",
+  ]) fails Refusal.not_withdrawable(2, "b")
+}

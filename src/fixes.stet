@@ -13,6 +13,7 @@ pub type Change =
   | replace(frames: Range, pictures: Range)
   | insert(pictures: Range, side: Side, frame: FrameNumber)
   | remove(frames: Range)
+  | withdraw(batch: Text, line: Size?)  // all of the batch, if there's no line
 
 pub data Fix { line_number: Int, change: Change }
 
@@ -26,6 +27,7 @@ pub table Problem | message: LogLine {
   unknown_line    | "expected a line such as 'replace 101-110 with 1-10', 'insert 1-10 after 100' or 'remove 101-110'"
   bad_range       | "expected a frame number of up to 18 digits, or a rising range such as 101-110"
   unequal_counts  | "a replacement needs one picture for each frame, so insert or remove the difference"
+  bad_withdrawal  | "expected 'withdraw all of NAME' or 'withdraw line NUMBER of NAME'"
   no_edition      | "fixes.txt has to begin by naming its edition, as in 'edition original'"
   misplaced       | "'edition' and 'numbered' may each come once, before the corrections"
   no_corrections  | "fixes.txt lists no corrections"
@@ -40,8 +42,9 @@ pub BadFixes is Shown {
   }
 }
 
-// The words ask for this change.
-pub spec fn says(words: [[u8]], change: Change) -> Bool {
+// The line asks for this change.
+pub spec fn says(line: Str, change: Change) -> Bool {
+  words = line.word_list()
   match change {
     :replace(frames, pictures) => words is ["replace", first, "with", second]
       and spells(first, frames)
@@ -52,6 +55,10 @@ pub spec fn says(words: [[u8]], change: Change) -> Bool {
       and word == (if side == :before { "before" } else { "after" })
       and second.parse_digits(10) == frame
     :remove(frames) => words is ["remove", first] and spells(first, frames)
+    :withdraw(batch, none) => words is ["withdraw", "all", "of", _, ..] and batch == name_in(line)
+    :withdraw(batch, some(number)) => words is ["withdraw", "line", digits, "of", _, ..]
+      and digits.parse_digits(10) == number
+      and batch == name_in(line)
   }
 }
 
@@ -70,7 +77,7 @@ pub spec fn is_heeded(line: Str, line_number: Int, fixes: Fixes) -> Bool {
 pub spec fn are_read_from(list: [Fix], lines: [Str]) -> Bool {
   every i, fix in list {
     lines.get(fix.line_number - 1) is some(line)
-      and says(line.word_list(), fix.change)
+      and says(line, fix.change)
       and (i == 0 or list[i - 1].line_number < fix.line_number)
   }
 }
@@ -129,18 +136,17 @@ fn begin(line: Str) -> Fixes {
 }
 
 fn Fixes.add(edit self, line_number: Int, line: Str) {
-  words = line.words().list()
-  match words {
+  match line.words().list() {
     ["numbered", range] if @numbered is none and @list.is_empty() => @numbered = range_of(range)
     ["numbered", _] | ["edition", ..] => fail Problem.misplaced
-    else => @list.push(Fix { line_number, change: parse_change(words) })
+    else => @list.push(Fix { line_number, change: parse_change(line) })
   }
 }
 
-fn parse_change(words: [Str]) -> Change {
-  claim if succeeds { says(words.map(word => word.bytes), result) }
+fn parse_change(line: Str) -> Change {
+  claim if succeeds { says(line, result) }
 
-  match words {
+  match line.words().list() {
     ["replace", old_range, "with", new_range] => {
       (frames, pictures) = (range_of(old_range), range_of(new_range))
       if frames.count() != pictures.count() { fail Problem.unequal_counts }
@@ -152,18 +158,29 @@ fn parse_change(words: [Str]) -> Change {
       parse_number(frame) else fail Problem.unknown_line,
     )
     ["remove", frames] => :remove(range_of(frames))
+    ["withdraw", "all", "of", _, ..] => :withdraw(name_in(line), none)
+    ["withdraw", "line", digits, "of", _, ..] => {
+      number = digits.parse_digits(10) else fail Problem.bad_withdrawal
+      :withdraw(name_in(line), Size.of(number) else fail Problem.bad_withdrawal)
+    }
+    ["withdraw", ..] => fail Problem.bad_withdrawal
     else => fail Problem.unknown_line
   }
 }
 
+// Returns the batch that a withdrawal names. None of the words ahead of its "of" contains another.
+fn name_in(line: Str) -> Str { (line.cut_text("of").1 else "").trim() }
+
 fn range_of(word: Str) -> Range { parse_range(word) else fail Problem.bad_range }
 
 pub Change is Shown {
-  fn text(self) -> LogLine {
+  fn text(self) -> Text {
     match self {
       :replace(frames, pictures) => "replace {frames} with {pictures}"
       :insert(pictures, side, frame) => "insert {pictures} {side} {frame}"
       :remove(frames) => "remove {frames}"
+      :withdraw(batch, none) => "withdraw all of {batch}"
+      :withdraw(batch, some(line)) => "withdraw line {line} of {batch}"
     }
   }
 }

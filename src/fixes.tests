@@ -23,6 +23,14 @@ test "reads each kind of line" {
   }
 }
 
+test "a withdrawal's name is the rest of its line" {
+  name = each("recut", "take  two", "of", "all of line 2 of #3")
+  expect parse("edition a\n withdraw all\tof  {name} \nwithdraw line 03 of {name}").list == [
+    Fix { line_number: 2, change: :withdraw(name, none) },
+    Fix { line_number: 3, change: :withdraw(name, 3) },
+  ]
+}
+
 test "reads a file that was written on Windows" {
   expect parse("\u{feff}edition a\r\nremove 7\r\n") == parse("edition a\nremove 7")
 }
@@ -35,6 +43,11 @@ test "refuses a bad line, and says which" {
     ("remove 1 - 3", Problem.unknown_line),
     ("insert 1 at 3", Problem.unknown_line),
     ("insert 1 after 3-4", Problem.unknown_line),
+    ("withdraw recut", Problem.bad_withdrawal),
+    ("withdraw all of", Problem.bad_withdrawal),
+    ("withdraw line of recut", Problem.bad_withdrawal),
+    ("withdraw line 2-3 of recut", Problem.bad_withdrawal),
+    ("withdraw line 99999999999999999999 of recut", Problem.bad_withdrawal),
     ("numbered 1-9", Problem.misplaced),
     ("edition b", Problem.misplaced),
   )
@@ -52,7 +65,14 @@ test "never guesses the edition" {
 
 expect parse("edition a\n") fails BadFixes { line_number: none, problem: :no_corrections }
 
-test "a correction reads back as it's printed" (change: Change) {
+test "a correction reads back as it's printed" (drawn: Change) {
+  // No line can give a name that's blank, or that has a line break in it.
+  change: Change = if drawn is :withdraw(name, line) {
+    :withdraw("a {name.percent_encode()}z", line)
+  } else {
+    drawn
+  }
+
   text = "edition a\n{change}"
   if change is :replace(frames, pictures) and frames.count() != pictures.count() {
     expect parse(text) fails BadFixes { line_number: 2, problem: :unequal_counts }

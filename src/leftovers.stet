@@ -3,17 +3,17 @@ import ./assembly { Assembly, Segment }
 import ./numbers { Range }
 import ./timeline { Step }
 
-// Returns the pictures that each step calls for, which is none for a removal.
+// Returns the pictures that each step calls for, even if it has been withdrawn.
 fn pictures_of(assembly: Assembly, step: Step) -> Range? {
   if step == 0 { return assembly.original }
   match assembly.correction(step).fix.change {
     :replace(_, pictures) | :insert(pictures, _, _) => pictures
-    :remove(_) => none
+    :remove(_) | :withdraw(_, _) => none
   }
 }
 
 // Returns the pictures that a step calls for and that didn't arrive, but whose frames were then
-// replaced or removed.
+// replaced or removed, or whose step was withdrawn.
 pub fn harmless_gaps(assembly: Assembly, segments: [Segment]) -> List<(Step, Range)> {
   var in_reel = Map<Step, List<Range>>(), found = List<(Step, Range)>()
   for segment in segments {

@@ -1,26 +1,31 @@
 // Works out how corrections bear on each other.
-import ./assembly { Assembly, final_frames, is_settled }
+import ./assembly { Assembly, final_frames, is_settled, stands }
 import ./timeline { Run, Step, Timeline }
 
 // A correction, and the other steps that something is said of, in order.
 pub data Overlap { step: Step, others: List<Step> }
 
-// Returns the corrections that have the last word on no frame, each with the steps that have it.
+// Returns the standing corrections that have the last word on no frame, each with the steps that
+// have it.
 pub fn superseded(assembly: Assembly, settled: Timeline) -> List<Overlap> {
   proved require is_settled(settled, assembly)
   spec frames = final_frames(assembly)
   claim result.map(overlap => Int(overlap.step))
-    == range_list(1, assembly.corrections.size + 1)
-      .filter(step => not frames.any(frame => frame.decided_by == step))
+    == range_list(1, assembly.corrections.size + 1).filter(
+      step => stands(assembly.corrections, step)
+        and not frames.any(frame => frame.decided_by == step)
+    )
 
   deciders = Set.of(settled.runs.map(run => Step(run.decided_by)))
   var found = List<Overlap>()
   for step in 1..=assembly.timeline.latest {
-    invariant found.map(overlap => Int(overlap.step))
-      == range_list(1, step).filter(earlier => not frames.any(frame => frame.decided_by == earlier))
+    invariant found.map(overlap => Int(overlap.step)) == range_list(1, step).filter(
+      earlier => stands(assembly.corrections, earlier)
+        and not frames.any(frame => frame.decided_by == earlier)
+    )
 
     proof timeline.same_deciders(settled.runs, step)
-    if not deciders.has(step) {
+    if assembly.is_standing(step) and not deciders.has(step) {
       found.push(Overlap {
         step,
         others: in_order(runs_of(assembly, settled, step).map(run => Step(run.decided_by))),

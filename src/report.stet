@@ -1,7 +1,9 @@
 // Writes the report on an assembly.
 import printf
 import unicode
-import ./assembly { Assembly, Segment, final_count, history, inserted_by, is_reel_of, is_settled }
+import ./assembly {
+  Assembly, Segment, final_count, inserted_count, is_reel_of, is_settled, removed_count,
+}
 import ./leftovers
 import ./links
 import ./numbers { parse_range, size_of }
@@ -128,9 +130,8 @@ fn other_formats(assembly: Assembly, segments: [Segment]) -> List<Text> {
 }
 
 fn count(assembly: Assembly) -> Text {
-  spec inserted = assembly.corrections.sum(correction => inserted_by(correction.fix))
-  spec removed =
-    history(assembly.original, assembly.corrections).count(frame => frame.removed_at is not none)
+  spec inserted = inserted_count(assembly.corrections, assembly.corrections.size)
+  spec removed = removed_count(assembly)
   claim (
     signed_decimal(size_of(assembly.original))
       + " original + "

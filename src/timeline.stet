@@ -9,8 +9,8 @@ part proofs/timeline
 import ./absences { Absence, Absences, is_absent }
 import ./fixes { Side }
 
-// The original is step 0, and each correction is the next step. An edition is named by the last
-// step that it includes.
+// The original is step 0, and each correction or withdrawal is the next step. An edition is named
+// by the last step that it includes.
 pub type Step = Size
 
 // Consecutive frames that share a history, and whose pictures are numbered consecutively. Each
@@ -244,8 +244,9 @@ pub type Action =
   // These two change the latest edition.
   | remove
   | restore  // undoes one removal, and forgets who else had removed the frames
-  // This changes no edition.
+  // These two settle who has the last word, and change no edition.
   | replace(step: Step, first_picture: Int)
+  | credit_removal(step: Step)
 
 // What's done to the frame that's `offset` frames into the stretch, when `step` is the latest.
 pub spec fn acted_on(frame: Frame, offset: Int, action: Action, step: Step) -> Frame {
@@ -264,6 +265,7 @@ pub spec fn acted_on(frame: Frame, offset: Int, action: Action, step: Step) -> F
     }
     :replace(_, _) if frame.removed_at is not none => frame
     :replace(decided_by, first) => Frame { ..frame, decided_by, picture: first + offset }
+    :credit_removal(decided_by) => Frame { ..frame, decided_by }
   }
 }
 
@@ -286,6 +288,15 @@ pub spec fn corrected(frames: [Frame], stretch: Stretch, action: Action, step: S
 pub spec fn taken_out(frames: [Frame], insertion: Int, step: Step) -> [Frame] {
   frames.map(frame => if frame.added_at == insertion {
     acted_on(frame, 0, :remove, step)
+  } else {
+    frame
+  })
+}
+
+// The step that withdrew an insertion has the last word on its frames.
+pub spec fn credited(frames: [Frame], withdrawn_by: [Step?]) -> [Frame] {
+  frames.map(frame => if withdrawn_by.get(frame.added_at) is some(some(decided_by)) {
+    Frame { ..frame, decided_by }
   } else {
     frame
   })
@@ -370,6 +381,15 @@ pub fn Timeline.take_out(edit self, insertion: Step) {
 
   for edit run in @runs {
     if run.added_at == insertion { run.undergo(:remove, 0, @latest) }
+  }
+}
+
+pub fn Timeline.credit_withdrawals(edit self, withdrawn_by: [Step?]) {
+  claim frames_in(@runs) == credited(frames_in(old @runs), withdrawn_by)
+  claim self == Timeline { ..old self, runs: @runs }
+
+  for edit run in @runs {
+    if withdrawn_by[run.added_at] is some(withdrawal) { run.decided_by = u32(withdrawal) }
   }
 }
 
@@ -539,6 +559,7 @@ fn Run.undergo(edit self, action: Action, offset: Int, step: Step) {
       @decided_by = u32(replacement)
       @first_picture = first_picture + offset
     }
+    :credit_removal(removal) => @decided_by = u32(removal)
   }
 }
 

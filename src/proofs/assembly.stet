@@ -23,7 +23,7 @@ proof fn one_more_correction(original: Range, corrections: [Correction], edition
 
   last = corrections[corrections.size - 1]
   match last.fix.change {
-    :replace(_, _) => {}
+    :replace(_, _) | :withdraw(_, _) => {}
     :remove(_) =>
       timeline.correcting_later(before, last.stretch, :remove, corrections.size, edition)
     :insert(pictures, side, _) => {
