@@ -1,5 +1,5 @@
 // Works out how corrections bear on each other.
-import ./assembly { Assembly, final_frames, is_settled, stands }
+import ./assembly { Assembly, Correction, final_frames, is_settled, stands }
 import ./timeline { Run, Step, Timeline }
 
 // A correction, and the other steps that something is said of, in order.
@@ -28,7 +28,9 @@ pub fn superseded(assembly: Assembly, settled: Timeline) -> List<Overlap> {
     if assembly.is_standing(step) and not deciders.has(step) {
       found.push(Overlap {
         step,
-        others: in_order(runs_of(assembly, settled, step).map(run => Step(run.decided_by))),
+        others: in_order(
+          runs_of(assembly, settled, step).map(at => Step(settled.runs[at].decided_by))
+        ),
       })
     }
   }
@@ -36,33 +38,41 @@ pub fn superseded(assembly: Assembly, settled: Timeline) -> List<Overlap> {
   found
 }
 
-// Returns the frames that a correction replaced, inserted or removed.
-fn runs_of(assembly: Assembly, settled: Timeline, step: Step) -> List<Run> {
+// Returns the indexes of the runs that a correction replaced, inserted or removed.
+fn runs_of(assembly: Assembly, cut: Timeline, step: Step) -> List<Size> {
   correction = assembly.correction(step)
-  if correction.fix.change is :insert(_, _, _) {
-    return settled.runs.filter(run => run.added_at == step)
-  }
+  if correction.fix.change is :insert(_, _, _) { return cut.runs_added(step) }
+  cut.runs_named(correction.stretch)
+}
 
+// Returns the bounds of the runs that a warning looks at.
+fn runs_around(assembly: Assembly, correction: Correction) -> (Size, Size) {
   stretch = correction.stretch
-  settled.runs_across(stretch.edition, stretch.start, stretch.start + stretch.count - 1)
-    .filter(run => run.is_in(stretch.edition))
+
+  // A change to the cut also meets the changes that border on it.
+  margin = if correction.fix.change is :replace(_, _) { 0 } else { 1 }
+  (first, last) = (stretch.start - margin, stretch.start + stretch.count - 1 + margin)
+  assembly.timeline.runs_across(stretch.edition, first, last)
 }
 
 // Returns the corrections that were made for an older edition, in a place where frames have since
 // been inserted or removed, each with the steps that did that. Nobody has seen the cut that
-// results.
+// results. Only standing corrections count, on either side.
 pub fn crossed(assembly: Assembly) -> List<Overlap> {
+  removals = first_removals(assembly)
   var found = List<Overlap>()
   for index, correction in assembly.corrections {
-    stretch = correction.stretch
-    current = assembly.editions[correction.delivery - 1]
-    if stretch.edition == current { continue }
+    (edition, current) = (correction.stretch.edition, assembly.editions[correction.delivery - 1])
+    if edition == current or not assembly.is_standing(index + 1) { continue }
 
-    // A change to the cut also meets the changes that border on it.
-    margin = if correction.fix.change is :replace(_, _) { 0 } else { 1 }
-    (first, last) = (stretch.start - margin, stretch.start + stretch.count - 1 + margin)
-    others = assembly.timeline.runs_across(stretch.edition, first, last)
-      .filter_map(run => change_between(run, stretch.edition, current))
+    (from, to) = runs_around(assembly, correction)
+    var others = List<Step>()
+    for at in from..to {
+      other =
+        change_between(assembly.timeline.runs[at], removals[at], edition, current) else continue
+      if assembly.withdrawn_by[other] is none { others.push(other) }
+    }
+
     if not others.is_empty() {
       found.push(Overlap { step: index + 1, others: in_order(others) })
     }
@@ -71,10 +81,30 @@ pub fn crossed(assembly: Assembly) -> List<Overlap> {
   found
 }
 
-// Returns the step that added or removed the run, if only one of the two editions has it.
-fn change_between(run: Run, older: Step, newer: Step) -> Step? {
-  if run.is_in(older) == run.is_in(newer) { return none }
-  if run.is_in(newer) { run.added_at } else { run.removed_at }
+// Returns the first standing removal of each run.
+fn first_removals(assembly: Assembly) -> List<Step?> {
+  runs = assembly.timeline.runs
+  if not assembly.has_withdrawals() {
+    return runs.map(run => run.removed_at.map(step => Step(step)))
+  }
+
+  var removals = List.filled<Step?>(runs.size, none)
+  for index, correction in reverse assembly.corrections {
+    if correction.fix.change is :remove(_) and assembly.is_standing(index + 1) {
+      for at in assembly.timeline.runs_named(correction.stretch) { removals[at] = index + 1 }
+    }
+  }
+
+  removals
+}
+
+// Returns the step that added or removed the run after the older edition, unless both happened.
+fn change_between(run: Run, removal: Step?, older: Step, newer: Step) -> Step? {
+  if removal is some(step) and step <= newer {
+    return if run.is_in(older) { step } else { none }
+  }
+
+  if older < run.added_at <= newer { run.added_at } else { none }
 }
 
 fn in_order(take steps: List<Step>) -> List<Step> {

@@ -66,3 +66,33 @@ test "says nothing of corrections that keep apart, or that only replace" {
 test "says nothing of lines that came together" {
   expect crossed(for_original(["remove 1", "remove 4-5\ninsert 1-3 after 4"])) == []
 }
+
+test "a withdrawn correction supersedes nothing, and isn't superseded" {
+  first = each("replace 2 with 1", "remove 2")
+  second = each("replace 2-3 with 1-2", "remove 2-3")
+  expect superseded_in(for_original([first, second, "withdraw all of batch{each(0, 1)}"])) == []
+}
+
+test "the last removal that stands has the last word" {
+  lines: [Str] = ["remove 2", "remove 2", "remove 2", "withdraw all of batch2"]
+  expect superseded_in(for_original(lines)) == overlap(1, [2])
+}
+
+test "the line that withdrew an insertion has the last word, even over a later removal" {
+  take_one = Batch { name: "a", text: "edition original\ninsert 1-2 after 1" }
+  dropped = Batch { name: "b", text: "edition a\nwithdraw all of a" }
+  late = Batch { name: "c", text: "edition a\nremove 2\nreplace 3 with 1\nwithdraw all of a" }
+  expect superseded_in(assemble([1, 9], [take_one, dropped, late]))
+    == overlap(3, [2]) + overlap(4, [2])
+}
+
+test "an unseen cut is forgotten once either side is withdrawn" {
+  first = each("insert 1 after 4", "remove 4")
+  expect crossed(for_original([first, "remove 3-6", "withdraw all of batch{each(0, 1)}"])) == []
+  expect crossed(for_original([first, "withdraw all of batch0", "remove 3-6"])) == []
+}
+
+test "a withdrawn removal doesn't hide a standing one" {
+  lines: [Str] = ["remove 4", "remove 4", "remove 4", "replace 4 with 1", "withdraw all of batch0"]
+  expect crossed(for_original(lines)) == overlap(3, [2]) + overlap(4, [2])
+}

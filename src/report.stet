@@ -17,6 +17,7 @@ pub fn write(assembly: Assembly, settled: Timeline, segments: [Segment]) -> Text
 
   [
     unicode.format_table(source_rows(assembly, segments), []),
+    section("Withdrawn", withdrawn(assembly)),
     section("Superseded", superseded(assembly, settled)),
     section("Missing", missing(assembly, segments)),
     section("Missing, but no longer needed", harmless_gaps(assembly, segments)),
@@ -78,6 +79,16 @@ fn names_of(assembly: Assembly, steps: [Step]) -> Text {
 
 fn describe(assembly: Assembly, step: Step) -> Text {
   "{name_of(assembly, step)} ({assembly.correction(step).fix.change})"
+}
+
+fn withdrawn(assembly: Assembly) -> List<Text> {
+  var lines = List<Text>()
+  for step, withdrawn_by in assembly.withdrawn_by {
+    withdrawal = withdrawn_by else continue
+    lines.push("{describe(assembly, step)}, by {name_of(assembly, withdrawal)}")
+  }
+
+  lines
 }
 
 fn superseded(assembly: Assembly, settled: Timeline) -> List<Text> {

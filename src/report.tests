@@ -66,3 +66,27 @@ test "warns of a reel in two formats" {
     .with_batch(Delivery("a", [entry("7.exr")]), fixes.parse("edition scan\nreplace 1 with 7"))
   expect report_on(assembly).contains("Check:\n  a isn't in the original's format")
 }
+
+test "a withdrawn correction is listed, and its pictures are neither needed nor uncalled for" {
+  batches = [
+    Batch { name: "a", pictures: [1, 3], text: "edition scan\ninsert 1-2 after 1\nremove 2" },
+    Batch { name: "b", text: "edition scan\nwithdraw line 3 of a\nwithdraw all of a" },
+  ]
+  expect report_on(assemble([1, 2], batches)) == """
+    FRAMES  SUPPLIED BY  PICTURES
+    1-2     scan         1-2
+
+    Withdrawn:
+      a line 2 (insert 1-2 after 1), by b line 3
+      a line 3 (remove 2), by b line 2
+
+    Missing, but no longer needed:
+      2 of a line 2
+
+    Check:
+      a holds 3, which nothing calls for
+
+    2 original + 0 inserted - 0 removed = 2 frames
+
+    """
+}

@@ -339,14 +339,34 @@ pub fn Timeline.reel(self) -> List<Run> {
   @runs.filter(run => run.is_in(@latest))
 }
 
-// Returns the runs from one position to another, with those of other editions that lie among them.
-// A position may be one past either end of the edition, to take in all that lies out there.
-pub fn Timeline.runs_across(self, edition: Step, first: Int, last: Int) -> [Run] {
+// Returns the bounds of the runs from one position to another. Those of other editions lie among
+// them. A position may be one past either end of the edition, to take in all that lies out there.
+pub fn Timeline.runs_across(self, edition: Step, first: Int, last: Int) -> (Size, Size) {
   require -1 <= first <= last
 
   from = if first < 0 { 0 } else { locate(@runs, 0, edition, first).0 }
   (to, _) = locate(@runs, 0, edition, last)
-  @runs[from..min(to + 1, @runs.size)]
+  (from, min(to + 1, @runs.size))
+}
+
+// Returns the indexes of the runs that have the stretch's frames, in order.
+pub fn Timeline.runs_named(self, stretch: Stretch) -> List<Size> {
+  (from, to) = @runs_across(stretch.edition, stretch.start, stretch.start + stretch.count - 1)
+  indexes_where(@runs, from, to, run => run.is_in(stretch.edition))
+}
+
+// Returns the indexes of the runs that have an insertion's frames, in order.
+pub fn Timeline.runs_added(self, insertion: Step) -> List<Size> {
+  indexes_where(@runs, 0, @runs.size, run => run.added_at == insertion)
+}
+
+fn indexes_where(runs: [Run], from: Size, to: Size, is_wanted: fn(Run) -> Bool) -> List<Size> {
+  var found = List<Size>()
+  for index in from..to {
+    if is_wanted(runs[index]) { found.push(index) }
+  }
+
+  found
 }
 
 // Begins a step that inserts nothing.
