@@ -107,6 +107,45 @@ fn change_between(run: Run, removal: Step?, older: Step, newer: Step) -> Step? {
   if older < run.added_at <= newer { run.added_at } else { none }
 }
 
+// Returns the standing corrections whose senders saw a cut there that has since been withdrawn,
+// each with the insertions and removals that had made it.
+pub fn relying(assembly: Assembly) -> List<Overlap> {
+  if not assembly.has_withdrawals() { return [] }
+
+  cut = assembly.timeline
+  bounds = assembly.corrections.map(correction => runs_around(assembly, correction))
+  var found = List.filled_by(bounds.size, index => Overlap { step: index + 1, others: [] })
+  for withdrawn, withdrawn_by in assembly.withdrawn_by {
+    withdrawal = withdrawn_by else continue
+    undone = runs_undone(assembly, withdrawn)
+    for index, correction in assembly.corrections {
+      edition = correction.stretch.edition
+      if not (withdrawn <= edition < withdrawal and assembly.is_standing(index + 1)) { continue }
+      if correction.delivery == assembly.delivery_of(withdrawal) { continue }
+
+      (from, to) = bounds[index]
+      near = undone[undone.partition_point(at => at < from)..undone.partition_point(at => at < to)]
+      if near.any(at => cut.runs[at].is_in(edition) != cut.runs[at].is_in(cut.latest)) {
+        found[index].others.push(withdrawn)
+      }
+    }
+  }
+
+  found.retain(overlap => not overlap.others.is_empty())
+  found
+}
+
+// Returns the indexes of a withdrawn insertion's runs, or of a withdrawn removal's that are back.
+fn runs_undone(assembly: Assembly, withdrawn: Step) -> List<Size> {
+  cut = assembly.timeline
+  correction = assembly.correction(withdrawn)
+  match correction.fix.change {
+    :insert(_, _, _) => cut.runs_added(withdrawn)
+    :remove(_) => cut.runs_named(correction.stretch).filter(at => cut.runs[at].is_in(cut.latest))
+    :replace(_, _) | :withdraw(_, _) => []
+  }
+}
+
 fn in_order(take steps: List<Step>) -> List<Step> {
   steps.sort()
   steps.dedup()

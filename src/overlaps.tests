@@ -96,3 +96,54 @@ test "a withdrawn removal doesn't hide a standing one" {
   lines: [Str] = ["remove 4", "remove 4", "remove 4", "replace 4 with 1", "withdraw all of batch0"]
   expect crossed(for_original(lines)) == overlap(3, [2]) + overlap(4, [2])
 }
+
+// The second batch is made for the first one's edition, and the third withdraws.
+fn relying_after(first: Str, second: Str, third: Str = "withdraw all of a") -> List<Overlap> {
+  relying(
+    assemble(
+      [1, 9],
+      [
+        Batch { name: "a", text: "edition original\n{first}" },
+        Batch { name: "b", text: "edition a\n{second}" },
+        Batch { name: "c", text: "edition original\n{third}" },
+      ],
+    )
+  )
+}
+
+test "a correction relied on the withdrawn cuts that it met" {
+  (first, second) = each(
+    ("insert 1 after 4", "replace 5 with 1"),
+    ("insert 1 after 4", "remove 6"),
+    ("insert 1 after 4", "insert 1 after 4"),
+    ("remove 5", "replace 4-5 with 1-2"),
+    ("remove 5", "remove 5"),
+    ("remove 1", "insert 1 before 1"),
+    ("remove 9", "insert 1 after 8"),
+  )
+  expect relying_after(first, second) == overlap(2, [1])
+}
+
+test "a correction didn't rely on a cut that was further off, or on a picture" {
+  (first, second) = each(
+    ("insert 1 after 4", "replace 6 with 1"),
+    ("insert 1 after 4", "remove 7"),
+    ("remove 5", "replace 5 with 1"),
+    ("remove 5", "insert 1 after 5"),
+    ("replace 5 with 1", "remove 5"),
+  )
+  expect relying_after(first, second) == []
+}
+
+test "the cuts that were relied on are named in order of arrival" {
+  expect relying_after("insert 1 after 6\nremove 3", "remove 1-9") == overlap(3, [1, 2])
+}
+
+test "nobody relied on frames that were out then and are out now" {
+  expect relying_after("remove 5\nremove 5", "remove 4-5", "withdraw line 2 of a") == []
+}
+
+test "a correction isn't warned if it's withdrawn too, or if its own batch withdrew the cut" {
+  expect relying_after("remove 5", "remove 4-5", "withdraw all of a\nwithdraw all of b") == []
+  expect relying_after("remove 5", "remove 4-5\nwithdraw all of a") == []
+}

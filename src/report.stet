@@ -23,7 +23,10 @@ pub fn write(assembly: Assembly, settled: Timeline, segments: [Segment]) -> Text
     section("Missing, but no longer needed", harmless_gaps(assembly, segments)),
     section(
       "Check",
-      crossed(assembly) + unused_pictures(assembly) + other_formats(assembly, segments),
+      crossed(assembly)
+        + relying(assembly)
+        + unused_pictures(assembly)
+        + other_formats(assembly, segments),
     ),
     count(assembly),
   ]
@@ -119,6 +122,13 @@ fn crossed(assembly: Assembly) -> List<Text> {
   overlaps.crossed(assembly).map(overlap => {
     others = names_of(assembly, overlap.others)
     "{describe(assembly, overlap.step)} was made without seeing {others}, which changed the cut there"
+  })
+}
+
+fn relying(assembly: Assembly) -> List<Text> {
+  overlaps.relying(assembly).map(overlap => {
+    others = names_of(assembly, overlap.others)
+    "{describe(assembly, overlap.step)} relied on the withdrawn {others}"
   })
 }
 
