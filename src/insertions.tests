@@ -1,5 +1,5 @@
-// Crowds insertions and removals into a very short film, and checks what each sender can rely on.
-// It only looks at the editions that the program gives, and places nothing itself.
+// Crowds insertions, removals and withdrawals into a very short film, and checks what each sender
+// can rely on. It only looks at the editions that the program gives, and places nothing itself.
 import ./assembly { Assembly }
 import ./fixes { Side }
 import ./helpers { assemble, delivery_of, segments_of }
@@ -8,7 +8,7 @@ type Small = Int where 0 <= it <= 11
 
 // A line with no side is a removal.
 data DrawnLine { side: Side?, frame: Small, is_long: Bool }
-data DrawnBatch { edition: Small, lines: [DrawnLine?; 3] }
+data DrawnBatch { edition: Small, lines: [DrawnLine?; 3], withdraws: Small? }
 
 // Nothing is replaced, so a frame is known by its picture.
 data Frame { step: Int, picture: Int }
@@ -43,6 +43,10 @@ fn Film.of(batches: [DrawnBatch]) -> Film {
         ahead: seen[..cut],
         behind: seen[cut..],
       })
+    }
+
+    if batch.withdraws is some(earlier) and 1 <= earlier < film.editions.size {
+      text += "\nwithdraw all of b{earlier}"
     }
 
     assembly = assembly.with_batch(delivery_of("b{film.editions.size}", []), fixes.parse(text))
@@ -96,6 +100,15 @@ test "an insertion splits none that its sender hadn't seen" (batches: [DrawnBatc
       for unseen in reel[..at].filter(frame => frame.step > insertion.edition) {
         expect not reel[at..].any(frame => frame.step == unseen.step)
       }
+    }
+  }
+}
+
+test "two frames are in the same order in every edition that has both" (batches: [DrawnBatch; 8]) {
+  film = Film.of(batches)
+  for index, later in film.editions {
+    for earlier in film.editions[..index] {
+      expect later.filter(frame => earlier.has(frame)) == earlier.filter(frame => later.has(frame))
     }
   }
 }

@@ -10,7 +10,7 @@ import ./overlaps
 import ./report
 
 type Small = Int where 0 <= it <= 11
-type Kind = replace | insert_before | insert_after | remove
+type Kind = replace | insert_before | insert_after | remove | withdraw
 type Arrival = whole | absent | empty
 data DrawnLine { kind: Kind, start: Small, count: Small, picture: Small }
 
@@ -34,23 +34,25 @@ pub data Folder { name: Text, extension: Text, files: List<(Text, Text)> = [] }
 data Source {
   folder: Int,
   name: Text,
+  kind: Kind? = none,
   line: Text = "",
+  edition: Int = 0,
+  reach: (Int, Int) = (0, 0),   // the positions in its edition that warnings look between
   named: List<Int> = [],        // the ids of the frames that it supplied, replaced or removed
-  unseen: List<Int> = [],       // the steps that changed the cut there, since its edition
+  supplied: List<Frame> = [],   // for each of those
   beside: (Kind, Int)? = none,  // for an insertion, its side and the id of the frame that it named
+  withdrawn_by: Int? = none,
 }
 
 pub data Model {
   declared: Range? = none,
   first_number: Int = 0,
   folders: List<Folder> = [],
-  frames: List<Frame> = [],  // by id
+  frames: List<Frame> = [],  // by id, as of the latest edition
   added_by: List<Int> = [],  // by id
-  first_removed_by: Map<Int, Int> = Map(),
-  order: List<Int> = [],  // the id of every frame that there has ever been
+  order: List<Int> = [],     // the id of every frame that there has ever been
   editions: List<List<Int>> = [],
   steps: List<Source> = [],
-  inserted: Int = 0,
 }
 
 // The original's files begin here, so that a reel may outgrow their two digits.
@@ -73,13 +75,13 @@ pub fn Model.of(film: DrawnFilm) -> Model? {
     model.declared = Range { first, last }
   }
 
+  model.steps.push(Source { folder: 0, name: "scan" })
   for picture in first..=last {
     is_missing = film.original.get(picture - lowest_number) != Arrival.whole
     model.add(model.order.size, Frame { step: 0, picture, is_missing })
   }
 
   model.first_number = first
-  model.steps.push(Source { folder: 0, name: "scan" })
   model.finish_edition(scan)
   for batch in film.batches { model.add_batch(batch) }
   model
@@ -88,7 +90,15 @@ pub fn Model.of(film: DrawnFilm) -> Model? {
 fn Model.add_batch(edit self, batch: DrawnBatch) {
   index = batch.edition % @editions.size
   edition = copy @editions[index]
-  if edition.is_empty() or batch.lines.is_empty() { return }  // Both are refused.
+
+  // A line with nothing to name is refused, and so is a batch with no lines.
+  drawn = batch.lines.filter(line => if line.kind == :withdraw {
+    @folders.size > 1
+  } else {
+    not edition.is_empty()
+  })
+
+  if drawn.is_empty() { return }
 
   var folder = Folder {
     name: "b{@folders.size}",
@@ -96,14 +106,20 @@ fn Model.add_batch(edit self, batch: DrawnBatch) {
   }
 
   var lines: List<Text> = [if index == 0 { "edition original" } else { "edition b{index}" }]
-  if batch.numbered_from is some(first) {
+  if batch.numbered_from is some(first) and not edition.is_empty() {
     lines.push("numbered {first}-{first + edition.size - 1}")
   }
 
   seen_steps = @steps.count(source => source.folder <= index)
-  for line in batch.lines {
-    @steps.push(Source { folder: @folders.size, name: "{folder.name} line {lines.size + 1}" })
-    text = @correct(edition, seen_steps, batch.numbered_from else @first_number, batch.lost, line)
+  for line in drawn {
+    name = "{folder.name} line {lines.size + 1}"
+    @steps.push(Source { folder: @folders.size, name, kind: line.kind, edition: index })
+    text = if line.kind == :withdraw {
+      @withdraw(line)
+    } else {
+      @correct(edition, seen_steps, batch.numbered_from else @first_number, batch.lost, line)
+    }
+
     @steps[@steps.size - 1].line = text
     lines.push(text)
   }
@@ -119,25 +135,88 @@ fn Model.add_batch(edit self, batch: DrawnBatch) {
 
 fn Model.finish_edition(edit self, folder: Folder) {
   @folders.push(folder)
+  @frames = List.filled_by(@order.size, id => @last_word(id))
   @editions.push(@order.filter(id => not @frames[id].is_removed))
 }
 
 fn Model.add(edit self, at: Int, frame: Frame) {
-  @order.insert(at, @frames.size)
-  @frames.push(frame)
+  id = @order.size
+  @order.insert(at, id)
   @added_by.push(frame.step)
+  @steps[frame.step].named.push(id)
+  @steps[frame.step].supplied.push(frame)
 }
 
-// Returns the steps by which the latest edition differs from this one, from one of its frames to
-// another. A position outside it stands for that end of the film.
-fn Model.cuts_since(self, edition: [Int], first: Int, last: Int) -> List<Int> {
-  from = if edition.get(first) is some(id) { @place_of(id) } else { 0 }
-  to = if edition.get(last) is some(id) { @place_of(id) + 1 } else { @order.size }
-  latest = @editions[@editions.size - 1]
-  steps = @order[from..to]
-    .filter(id => edition.has(id) != latest.has(id))
-    .map(id => if latest.has(id) { @added_by[id] } else { @first_removed_by[id] })
-  Set.of(steps).keys().sorted()
+fn Source.stands(self) -> Bool {
+  @kind is some(kind) and kind != :withdraw and @withdrawn_by is none
+}
+
+fn Source.removes(self, id: Int) -> Bool { @kind == Kind.remove and @named.has(id) }
+
+fn Model.steps_where(self, is_wanted: fn(Source) -> Bool) -> List<Int> {
+  List.filled_by(@steps.size, step => Int(step)).filter(step => is_wanted(@steps[step]))
+}
+
+fn Model.last_word(self, id: Int) -> Frame {
+  taker = @steps[@added_by[id]].withdrawn_by
+    else @steps_where(source => source.stands() and source.removes(id)).last()
+  if taker is some(step) {
+    return Frame { step, picture: 0, is_missing: false, is_removed: true }
+  }
+
+  for source in reverse @steps {
+    if source.withdrawn_by is none and source.named.find(id) is some(i) {
+      return source.supplied[i]
+    }
+  }
+
+  panic("the step that added the frame stands")
+}
+
+// Returns the ids of all the frames within a line's reach, of whatever edition. A position outside
+// its edition stands for that end of the film.
+fn Model.around(self, source: Source) -> [Int] {
+  edition = @editions[source.edition]
+  from = if edition.get(source.reach.0) is some(id) { @place_of(id) } else { 0 }
+  to = if edition.get(source.reach.1) is some(id) { @place_of(id) + 1 } else { @order.size }
+  @order[from..to]
+}
+
+// Returns the standing steps that changed the cut around a line, between its edition and its batch.
+fn Model.unseen_by(self, source: Source) -> List<Int> {
+  unseen = @steps_where(other => other.stands() and source.edition < other.folder < source.folder)
+  var steps = Set<Int>()
+  for id in @around(source) {
+    if unseen.first_where(step => @steps[step].removes(id)) is some(removal) {
+      if @editions[source.edition].has(id) { steps.add(removal) }
+    } else if unseen.has(@added_by[id]) {
+      steps.add(@added_by[id])
+    }
+  }
+
+  steps.keys().sorted()
+}
+
+fn Model.relied_on_by(self, source: Source) -> List<Int> {
+  (around, latest) = (@around(source), @editions[@editions.size - 1])
+  @steps_where(other => {
+    withdrawer = @steps[other.withdrawn_by else return false].folder
+    withdrawer != source.folder
+      and other.named.any(
+        id => around.has(id) and match other.kind {
+          some(:insert_before | :insert_after) => @editions[source.edition].has(id)
+          some(:remove) => other.folder <= source.edition < withdrawer and latest.has(id)
+          else => false
+        }
+      )
+  })
+}
+
+// Returns each standing step that has others to be warned of, with those others.
+fn Model.warnings(self, others_of: fn(Source) -> List<Int>) -> List<(Int, List<Int>)> {
+  @steps_where(source => source.stands())
+    .map(step => (step, others_of(@steps[step])))
+    .filter(((_, others)) => not others.is_empty())
 }
 
 fn Model.place_of(self, id: Int) -> Int { @order.find(id) else panic("every frame is kept") }
@@ -177,29 +256,22 @@ fn Model.correct(
   pictures = range_text(line.picture, count)
 
   // A change to the cut also meets what lies between it and the frames on either side.
-  @steps[step].unseen = match line.kind {
-    :replace => @cuts_since(edition, start, start + count - 1)
-    :remove => @cuts_since(edition, start - 1, start + count)
-    :insert_before => @cuts_since(edition, start - 1, start)
-    :insert_after => @cuts_since(edition, start, start + 1)
+  @steps[step].reach = match line.kind {
+    :replace | :withdraw => (start, start + count - 1)
+    :remove => (start - 1, start + count)
+    :insert_before => (start - 1, start)
+    :insert_after => (start, start + 1)
   }
 
   match line.kind {
+    :withdraw => panic("a withdrawal names no frames")
     :replace => {
       @steps[step].named = edition[start..start + count]
-      for i, id in edition[start..start + count] {
-        if not @frames[id].is_removed { @frames[id] = supplied[i] }
-      }
-
+      @steps[step].supplied = supplied
       "replace {frames} with {pictures}"
     }
     :remove => {
       @steps[step].named = edition[start..start + count]
-      for id in edition[start..start + count] {
-        if not @frames[id].is_removed { @first_removed_by[id] = step }
-        @frames[id] = Frame { ..@frames[id], step, is_removed: true }
-      }
-
       "remove {frames}"
     }
     :insert_before | :insert_after => {
@@ -211,15 +283,28 @@ fn Model.correct(
       }
 
       @steps[step].beside = (line.kind, edition[start])
-      for i, frame in supplied {
-        @steps[step].named.push(@frames.size)
-        @add(at + i, frame)
-      }
-
-      @inserted += count
+      for i, frame in supplied { @add(at + i, frame) }
       "insert {pictures} {if is_after { "after" } else { "before" }} {first + start}"
     }
   }
+}
+
+// Withdraws an earlier line or all of its batch, and returns the line that asks for that.
+fn Model.withdraw(edit self, line: DrawnLine) -> Text {
+  earlier = @steps_where(source => 0 < source.folder < @folders.size)
+  target = copy @steps[earlier[(line.start * 12 + line.picture) % earlier.size]]
+  is_all = line.count % 3 == 1 or target.kind == Kind.withdraw
+  step = @steps.size - 1
+  for edit source in @steps {
+    if source.stands()
+        and source.folder == target.folder
+        and (is_all or source.name == target.name) {
+      source.withdrawn_by = step
+    }
+  }
+
+  (batch, some(which)) = target.name.cut(' ') else panic("a line's name has its number")
+  "withdraw {if is_all { "all" } else { which }} of {batch}"
 }
 
 fn range_text(first: Int, count: Int) -> Text {
@@ -252,12 +337,17 @@ pub fn Model.links(self) -> List<(Text, Text)> {
   found
 }
 
-// Returns each step that has the last word on no frame, with those that have it on its frames.
+// Returns each standing step that has the last word on no frame, with those that have it.
 fn Model.superseded(self) -> List<(Int, List<Int>)> {
-  steps = List.filled_by(@steps.size, step => Int(step))
-  steps[1..].filter(step => not @frames.any(frame => frame.step == step)).map(step => {
-    (step, steps.filter(other => @steps[step].named.any(id => @frames[id].step == other)))
-  })
+  @steps_where(source => source.stands())
+    .filter(step => not @frames.any(frame => frame.step == step))
+    .map(step => (step, Set.of(@steps[step].named.map(id => @frames[id].step)).keys().sorted()))
+}
+
+fn Model.inserted(self) -> Int { @added_by.count(step => @steps[step].stands()) }
+
+fn Model.removed(self) -> Int {
+  @frames.count(frame => @steps[frame.step].kind == Kind.remove)
 }
 
 // Returns the report as `main_lines` gives it.
@@ -278,12 +368,16 @@ pub fn Model.report(self) -> List<Text> {
     start = i + 1
   }
 
-  removed = @frames.count(frame => frame.is_removed)
+  withdrawn = @steps.filter_map(source => {
+    source.withdrawn_by.map(step => "{source.name} ({source.line}), by {@steps[step].name}")
+  })
+
   total = "{reel.size} frame{if reel.size == 1 { "" } else { "s" }}"
   rows
+    + titled("Withdrawn:", withdrawn)
     + titled("Superseded:", @superseded_lines())
     + titled("Missing:", missing)
-    + ["{@editions[0].size} original + {@inserted} inserted - {removed} removed = {total}"]
+    + ["{@editions[0].size} original + {@inserted()} inserted - {@removed()} removed = {total}"]
 }
 
 fn Model.superseded_lines(self) -> List<Text> {
@@ -293,7 +387,8 @@ fn Model.superseded_lines(self) -> List<Text> {
   })
 
   for index in 1..@folders.size {
-    if not @frames.any(frame => @steps[frame.step].folder == index) {
+    if @steps.all(source => source.folder != index or source.stands())
+        and not @frames.any(frame => @steps[frame.step].folder == index) {
       lines.push("that is every correction in {@folders[index].name}")
     }
   }
@@ -338,6 +433,10 @@ fn frames_of(assembly: Assembly, first_number: Int) -> List<Frame> {
   frames
 }
 
+fn plain(found: [overlaps.Overlap]) -> List<(Int, List<Int>)> {
+  found.map(overlap => (Int(overlap.step), overlap.others.map(step => Int(step))))
+}
+
 test "the reel, its count and what's superseded match the model" (film: DrawnFilm) {
   model = Model.of(film) else return
   assembly = assemble(model)
@@ -345,11 +444,9 @@ test "the reel, its count and what's superseded match the model" (film: DrawnFil
   expect frames_of(assembly, model.first_number) == model.reel()
   expect assembly.editions.map(edition => assembly.timeline.length(edition))
     == model.editions.map(edition => Int(edition.size))
-  expect assembly.tally().inserted == model.inserted
-  expect assembly.tally().removed == model.frames.count(frame => frame.is_removed)
-  expect overlaps.superseded(assembly, settled)
-      .map(overlap => (Int(overlap.step), overlap.others.map(step => Int(step))))
-    == model.superseded()
+  expect assembly.tally().inserted == model.inserted()
+  expect assembly.tally().removed == model.removed()
+  expect plain(overlaps.superseded(assembly, settled)) == model.superseded()
   for overlap in overlaps.superseded(assembly, settled) + overlaps.crossed(assembly) {
     expect not overlap.others.is_empty() and not overlap.others.has(overlap.step)
   }
@@ -365,26 +462,57 @@ test "the links and the report match the model" (film: DrawnFilm) {
   expect main_lines(report.write(assembly, assembly.settled(), segments)) == model.report()
 }
 
-test "the cuts that a sender hadn't seen match the model" (film: DrawnFilm) {
-  model = Model.of(film) else return
-  var expected = List<(Int, List<Int>)>()
-  for step, source in model.steps {
-    if not source.unseen.is_empty() { expected.push((step, source.unseen)) }
-  }
+fn expect_warnings(model: Model, assembly: Assembly) {
+  expect plain(overlaps.crossed(assembly)) == model.warnings(source => model.unseen_by(source))
+  expect plain(overlaps.relying(assembly)) == model.warnings(source => model.relied_on_by(source))
+}
 
-  expect overlaps.crossed(assemble(model))
-      .map(overlap => (Int(overlap.step), overlap.others.map(step => Int(step))))
-    == expected
+test "the cuts that a sender hadn't seen, or relied on, match the model" (film: DrawnFilm) {
+  model = Model.of(film) else return
+  expect_warnings(model, assemble(model))
 }
 
 test "crowded corrections match the model" (drawn: [(Small, [DrawnLine; 2]); 12]) {
+  has_withdrawals = each(false, true)
   batches = drawn.map(((edition, lines)) => {
-    near_start =
-      lines.map(line => DrawnLine { ..line, start: line.start % 3, count: line.count % 2 })
+    near_start = lines.map(line => DrawnLine {
+      ..line,
+      kind: if line.kind == :withdraw and not has_withdrawals { :insert_after } else { line.kind },
+      start: line.start % 3,
+      count: line.count % 2,
+    })
+
     DrawnBatch { edition, numbered_from: none, lost: 0, is_exr: false, lines: near_start }
   })
 
   film = DrawnFilm { original: [:whole; 10], declared: none, batches }
   model = Model.of(film) else panic("the original has files")
-  expect frames_of(assemble(model), model.first_number) == model.reel()
+  assembly = assemble(model)
+  expect frames_of(assembly, model.first_number) == model.reel()
+  expect main_lines(report_on(assembly)) == model.report()
+  expect_warnings(model, assembly)
+}
+
+fn report_on(assembly: Assembly) -> Text {
+  report.write(assembly, assembly.settled(), segments_of(assembly))
+}
+
+// The model only writes the batches here. The program is compared with itself.
+test "withdrawing the latest batch brings back the table and the count" (
+  film: DrawnFilm,
+  batch: DrawnBatch,
+) {
+  var model = Model.of(film) else return
+  before = assemble(model)
+  model.add_batch(DrawnBatch { ..batch, lines: batch.lines.filter(line => line.kind != :withdraw) })
+  latest = model.folders.get(before.deliveries.size) else return
+  text = "edition {each("original", latest.name)}\nwithdraw all of {latest.name}"
+  after = assemble(model).with_batch(Delivery("undo", []), fixes.parse(text))
+  expect table_and_count(after) == table_and_count(before)
+}
+
+fn table_and_count(assembly: Assembly) -> (Text, Text) {
+  text = report_on(assembly)
+  parts = text.split_text("\n\n")
+  (parts[0], parts[parts.size - 1])
 }

@@ -147,3 +147,17 @@ test "a correction isn't warned if it's withdrawn too, or if its own batch withd
   expect relying_after("remove 5", "remove 4-5", "withdraw all of a\nwithdraw all of b") == []
   expect relying_after("remove 5", "remove 4-5\nwithdraw all of a") == []
 }
+
+test "nobody relied on a removal that was withdrawn before their edition" {
+  expect relying(
+    assemble(
+      [1, 9],
+      [
+        Batch { name: "a", text: "edition original\nremove 5" },
+        Batch { name: "b", text: "edition original\nwithdraw all of a\nremove 5" },
+        Batch { name: "c", text: "edition b\nremove 4-5" },
+        Batch { name: "d", text: "edition c\nwithdraw all of b" },
+      ],
+    )
+  ) == overlap(4, [3])
+}
