@@ -24,10 +24,15 @@ pub fn assemble(folders: [cli.File], frames: Range?) -> Assembly {
     invariant assembly.deliveries.size == 1 + done
       and (frames is none or frames == assembly.original)
 
-    assembly = blaming(batch, () => {
+    (listed, parsed) = blaming(batch, () => {
       folder = open(batch)
-      assembly.with_batch(list(batch, folder), fixes.parse(folder.read_text(fixes.file_name)))
+      (list(batch, folder), fixes.parse(folder.read_text(fixes.file_name)))
     })
+
+    // Within a closure, this would copy the whole assembly for each batch.
+    assembly = assembly.with_batch(listed, parsed) catch problem {
+      fail BadDelivery { message: "{batch.text()}: {problem}" }
+    }
   }
 
   assembly
@@ -59,10 +64,10 @@ pub fn last_name(path: Str) -> Str {
   path.split('/').filter(name => name != "" and name != ".").last() else path
 }
 
-fn blaming(
+fn blaming<T: Owned>(
   named: cli.File,
-  work: fn() -> Assembly fails io.Error | BadListing | BadFixes | Refusal,
-) -> Assembly {
+  work: fn() -> T fails io.Error | BadListing | BadFixes | Refusal,
+) -> T {
   work() catch e {
     fail BadDelivery {
       message: match e {

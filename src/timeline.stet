@@ -14,12 +14,13 @@ import ./fixes { Side }
 pub type Step = Size
 
 // Consecutive frames that share a history, and whose pictures are numbered consecutively. Each
-// correction scans and shifts the runs, so their size sets the speed: hence the u32s and the Box.
+// correction scans and shifts the runs, so their size sets the speed: hence the u32s and the
+// Frozen.
 pub data Run {
   count: Int,
   first_serial: Int = 0,  // among the frames that were added with them, whatever their pictures
   first_picture: Int,     // in the numbering of the delivery that supplied it
-  absences: Box<Absences>? = none,
+  absences: Frozen<Absences>? = none,
   added_at: u32,
   removed_at: u32? = none,  // since when they've been out of the reel
   holds: i32 = 0,  // how many steps are keeping them out
@@ -570,8 +571,13 @@ fn Run.undergo(edit self, action: Action, offset: Int, step: Step) {
       @holds -= 1
       @decided_by = @added_at
       if @holds == 0 and @removed_at is some(from) {
-        if @absences is none { @absences = Box.of(Absences()) }
-        if edit @absences is some(past) { past.add(Absence { from, until: step }) }
+        absence = Absence { from, until: step }
+        if edit @absences is some(past) {
+          past.edit_value(own => own.add(absence))
+        } else {
+          @absences = Frozen.of(Absences(absence))
+        }
+
         @removed_at = none
       }
     }

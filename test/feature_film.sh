@@ -1,5 +1,6 @@
 #!/bin/sh
 # Assembles a two-hour film with 5,000 scattered repairs, and with 5,000 restored splices.
+# Withdraws half of 5,000 corrections, all at once and then a batch at a time.
 # Interrupts one run as it links and another as it works out the order.
 set -eu
 
@@ -44,6 +45,35 @@ echo tail > splices/2.dpx
 "$PROGRAM" scan splices > report
 [ "$(awk '$2 == "splices" { printf "%s", $5 }' report)" = "$(seq 5000 | awk '{ printf "21" }')" ]
 [ "$(tail -n 1 report)" = "$frames original + 10000 inserted - 0 removed = 182800 frames" ]
+
+# The lines replace, insert and remove in turn, and the even ones are withdrawn.
+mkdir mixed reject
+echo mixed > mixed/1.dpx
+{
+  echo 'edition original'
+  seq 2 5001 | awk '
+    $1 % 3 == 0 { print "replace", $1 * 30, "with 1" }
+    $1 % 3 == 1 { print "insert 1 after", $1 * 30 }
+    $1 % 3 == 2 { print "remove", $1 * 30 "-" $1 * 30 + 1 }'
+} > mixed/fixes.txt
+{
+  echo 'edition mixed'
+  seq -f 'withdraw line %g of mixed' 2 2 5000
+} > reject/fixes.txt
+timeout 30 "$PROGRAM" scan mixed reject > report
+[ "$(grep -c ', by reject line' report)" = 2500 ]
+[ "$(tail -n 1 report)" = "$frames original + 833 inserted - 1666 removed = 171967 frames" ]
+
+# Each batch withdraws the one before, and removes nearly the whole film again.
+mkdir $(seq -f 'try%g' 2500)
+previous=reject
+for try in $(seq 2500); do
+  printf 'edition original\nwithdraw all of %s\nremove 1-%s\n' "$previous" $((frames - try)) \
+    > "try$try/fixes.txt"
+  previous=try$try
+done
+timeout 30 "$PROGRAM" scan mixed reject $(seq -f 'try%g' 2500) > report
+[ "$(tail -n 1 report)" = "$frames original + 833 inserted - 170300 removed = 3333 frames" ]
 
 # With a line for every frame, working out the order takes minutes. A signal mustn't wait for that.
 {
