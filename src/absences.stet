@@ -8,6 +8,7 @@ pub type Absences {
   pub readonly list: List<Absence>,
   span: Absence,  // takes in all of them, so that the oldest and newest editions need no search
 }
+  claim @list.size > 0
   claim every absence in @list { @span.from <= absence.from <= absence.until <= @span.until }
   claim every later in 0..@list.size {
     every earlier in 0..later {

@@ -6,7 +6,7 @@ import ./fixes { Change, Fix, Fixes, Side }
 import ./numbers { FrameNumber, Range, max_frame_number, size_of }
 import ./timeline {
   Anchor, Frame, Step, Stretch, Timeline, anchor_at, corrected, count_seen, credited, edition_of,
-  frames_in, hangs_on, is_seen, new_frames, taken_out, with_inserted,
+  frames_in, hangs_on, is_seen, keeps_edition, new_frames, taken_out, with_inserted,
 }
 
 // Names the first edition in fixes.txt, whatever the original's folder is called.
@@ -82,6 +82,11 @@ pub spec fn undone(
   last: Int,
   step: Step,
 ) -> [Frame] {
+  claim result.size == frames.size
+  claim every i, frame in result {
+    frame.added_at == frames[i].added_at and frame.serial == frames[i].serial
+  }
+
   decreases last - after
 
   if last <= after { return frames }
@@ -118,7 +123,26 @@ pub proof fn an_edition_stays_as_sent(original: Range, corrections: [Correction]
   }
 }
 
-// Each correction was made for an earlier edition, and each insertion names a frame of it.
+// A withdrawal, like any step but an insertion, leaves every frame where it was, and in the same
+// earlier editions. So every correction still names the frames that it did.
+pub proof fn no_frame_moves(original: Range, corrections: [Correction], edition: Step) {
+  require edition < corrections.size, side_of(corrections[corrections.size - 1]) is none
+
+  spec earlier = corrections[..corrections.size - 1]
+  spec before = history(original, earlier)
+  spec after = history(original, corrections)
+  claim keeps_edition(before, after, edition)
+  claim every i, frame in after {
+    frame.added_at == before[i].added_at and frame.serial == before[i].serial
+  }
+
+  last = corrections[earlier.size]
+  timeline.editions_are_kept(before, last.stretch, :remove, corrections.size)
+  undoing_later(before, earlier, last.targets.after, last.targets.last, corrections.size, edition)
+}
+
+// Each correction was made for an earlier edition, and each insertion names a frame of it. Each
+// withdrawal names earlier steps.
 pub spec fn are_in_editions(original: Range, corrections: [Correction]) -> Bool {
   claim if result {
     every i, correction in corrections { correction.stretch.edition <= i }
@@ -128,6 +152,7 @@ pub spec fn are_in_editions(original: Range, corrections: [Correction]) -> Bool 
   earlier = corrections[..corrections.size - 1]
   are_in_editions(original, earlier)
     and last.stretch.edition <= earlier.size
+    and last.targets.last <= earlier.size
     and names_a_frame(last, count_seen(history(original, earlier), last.stretch.edition))
 }
 
@@ -441,6 +466,7 @@ fn Assembly.find_targets(self, fix: Fix) -> Steps {
 // Turns a change's numbers into positions, in an edition of `length` frames that's numbered from
 // `first`. Returns none if it names a frame that the edition doesn't have.
 fn place(change: Change, edition: Step, first: FrameNumber, length: Int) -> Stretch? {
+  proved require length >= 0
   claim (result is not none) == fits(change, first, length)
   claim if result is some(stretch) { is_named(stretch, change, first) }
   claim if result is some(stretch) {
@@ -462,6 +488,7 @@ fn place(change: Change, edition: Step, first: FrameNumber, length: Int) -> Stre
 
 fn Assembly.apply(edit self, correction: Correction) {
   proved require correction.stretch.edition <= @corrections.size
+  proved require correction.targets.last <= @corrections.size
   proved require names_a_frame(
     correction,
     count_seen(history(@original, @corrections), correction.stretch.edition),
@@ -499,6 +526,24 @@ fn Assembly.apply(edit self, correction: Correction) {
   @withdrawn_by.push(none)
 }
 
+// `step` has withdrawn those of the steps up to `last` that stood, and nothing else has changed.
+spec fn is_marked(
+  withdrawn_by: [Step?],
+  earlier: [Correction],
+  after: Int,
+  last: Int,
+  step: Step,
+) -> Bool {
+  withdrawn_by.size == earlier.size + 1 and every target, withdrawal in withdrawn_by {
+    withdrawal
+      == if after < target <= last and stands(earlier, target) {
+        some(step)
+      } else {
+        withdrawal_of(earlier, target)
+      }
+  }
+}
+
 // Has the timeline's latest step withdraw those of the targets that still stand.
 fn withdraw(
   edit cut: Timeline,
@@ -506,7 +551,18 @@ fn withdraw(
   earlier: [Correction],
   targets: Steps,
 ) {
+  proved require withdrawn_by == withdrawals(earlier)
+  claim frames_in(cut.runs)
+    == undone(frames_in(old cut.runs), earlier, targets.after, targets.last, cut.latest)
+  claim cut.latest == old cut.latest and cut.anchors == old cut.anchors
+  claim is_marked(withdrawn_by, earlier, targets.after, targets.last, cut.latest)
+
   for index in targets.after..targets.last {
+    invariant cut.latest == old cut.latest and cut.anchors == old cut.anchors
+    invariant frames_in(cut.runs)
+      == undone(frames_in(old cut.runs), earlier, targets.after, index, cut.latest)
+    invariant is_marked(withdrawn_by, earlier, targets.after, index, cut.latest)
+
     (step, target) = (index + 1, earlier[index])
     if withdrawn_by[step] is not none { continue }
 

@@ -403,6 +403,8 @@ pub fn Timeline.take_out(edit self, insertion: Step) {
   for edit run in @runs {
     if run.added_at == insertion { run.undergo(:remove, 0, @latest) }
   }
+
+  proof taking_out(old @runs, @runs, insertion, @latest)
 }
 
 pub fn Timeline.credit_withdrawals(edit self, withdrawn_by: [Step?]) {

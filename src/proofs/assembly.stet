@@ -4,12 +4,35 @@ part of assembly
 proof fn history_only_grows(original: Range, corrections: [Correction]) {
   claim history(original, corrections).size
     == size_of(original) + corrections.sum(correction => inserted_by(correction.fix))
-  claim every frame in history(original, corrections) {
-    frame.added_at <= corrections.size and (frame.removed_at else 0) <= corrections.size
-  }
+  claim every frame in history(original, corrections) { frame.added_at <= corrections.size }
 
   if corrections.last() is some(last) {
     history_only_grows(original, corrections[..corrections.size - 1])
+  }
+}
+
+proof fn undoing_later(
+  frames: [Frame],
+  earlier: [Correction],
+  after: Int,
+  last: Int,
+  step: Step,
+  edition: Step,
+) {
+  require edition < step
+  claim keeps_edition(frames, undone(frames, earlier, after, last, step), edition)
+  decreases last - after
+
+  if last > after {
+    undoing_later(frames, earlier, after, last - 1, step, edition)
+    if stands(earlier, last) {
+      timeline.editions_are_kept(
+        undone(frames, earlier, after, last - 1, step),
+        earlier[last - 1].stretch,
+        :restore,
+        step,
+      )
+    }
   }
 }
 
@@ -23,9 +46,10 @@ proof fn one_more_correction(original: Range, corrections: [Correction], edition
 
   last = corrections[corrections.size - 1]
   match last.fix.change {
-    :replace(_, _) | :withdraw(_, _) => {}
-    :remove(_) =>
-      timeline.correcting_later(before, last.stretch, :remove, corrections.size, edition)
+    :replace(_, _) | :remove(_) | :withdraw(_, _) => {
+      no_frame_moves(original, corrections, edition)
+      timeline.same_sources(before, after, edition)
+    }
     :insert(pictures, side, _) => {
       anchors = anchors_of(original, corrections[..corrections.size - 1])
       at = timeline.insertion_place(before, anchors, last.stretch.edition, last.stretch.start, side)

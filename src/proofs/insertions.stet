@@ -52,8 +52,9 @@ proof fn tracing_back(original: Range, corrections: [Correction], at: Int, editi
   if last.fix.change is :insert(pictures, _, _) {
     added = new_frames(corrections.size, pictures.first, size_of(pictures))
     counting_past_unseen(before, start, added, at, edition)
-  } else if last.fix.change is :remove(_) {
-    timeline.editions_are_kept(before, last.stretch, :remove, corrections.size)
+  } else {
+    no_frame_moves(original, corrections, edition)
+    timeline.same_positions(before, after, edition, at)
   }
 }
 

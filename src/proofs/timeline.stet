@@ -284,6 +284,34 @@ proof fn one_more_run(
   }
 }
 
+proof fn taking_out(before: [Run], after: [Run], insertion: Step, step: Step) {
+  require after.size == before.size
+  require every i, run in before {
+    if run.added_at == insertion {
+      after[i] == Run {
+        ..run,
+        holds: after[i].holds,
+        removed_at: after[i].removed_at,
+        decided_by: after[i].decided_by,
+      }
+        and after[i].holds == run.holds + 1
+        and after[i].removed_at is some(since)
+        and since == (run.removed_at else step)
+        and after[i].decided_by == step
+    } else {
+      after[i] == run
+    }
+  }
+
+  claim frames_in(after) == taken_out(frames_in(before), insertion, step)
+
+  if before.last() is some(last) {
+    taking_out(before[..before.size - 1], after[..after.size - 1], insertion, step)
+    prove first_frames(after[after.size - 1], last.count)
+      == taken_out(first_frames(last, last.count), insertion, step)
+  }
+}
+
 pub proof fn editions_are_kept(frames: [Frame], stretch: Stretch, action: Action, step: Step) {
   claim corrected(frames, stretch, action, step).size == frames.size
   claim every edition: Step {
@@ -318,20 +346,22 @@ pub proof fn same_deciders(runs: [Run], step: Step) {
   if runs.last() is some(last) { same_deciders(runs[..runs.size - 1], step) }
 }
 
-pub proof fn correcting_later(
-  frames: [Frame],
-  stretch: Stretch,
-  action: Action,
-  step: Step,
-  edition: Step,
-) {
-  require edition < step
-  claim edition_of(corrected(frames, stretch, action, step), edition).map(frame => frame.added_at)
-    == edition_of(frames, edition).map(frame => frame.added_at)
+pub proof fn same_sources(before: [Frame], after: [Frame], edition: Step) {
+  require keeps_edition(before, after, edition)
+  require every i in 0..before.size { after[i].added_at == before[i].added_at }
+  claim edition_of(after, edition).map(frame => frame.added_at)
+    == edition_of(before, edition).map(frame => frame.added_at)
 
-  if frames.size > 0 {
-    correcting_later(frames[..frames.size - 1], stretch, action, step, edition)
+  if before.size > 0 {
+    same_sources(before[..before.size - 1], after[..after.size - 1], edition)
   }
+}
+
+pub proof fn same_positions(before: [Frame], after: [Frame], edition: Step, at: Int) {
+  require keeps_edition(before, after, edition), 0 <= at <= before.size
+  claim count_seen(after[..at], edition) == count_seen(before[..at], edition)
+
+  if at > 0 { same_positions(before, after, edition, at - 1) }
 }
 
 // To find what a step hangs on in an older edition, go on from what it hangs on in a newer one.
