@@ -1,12 +1,12 @@
 // Applies each batch's corrections to the original, and works out the final reel.
-part proofs/assembly, proofs/insertions
+part proofs/assembly, proofs/insertions, proofs/withdrawals
 
 import ./delivery { Delivery, has_number }
 import ./fixes { Change, Fix, Fixes, Side }
 import ./numbers { FrameNumber, Range, max_frame_number, size_of }
 import ./timeline {
   Anchor, Frame, Step, Stretch, Timeline, anchor_at, corrected, count_seen, credited, edition_of,
-  frames_in, hangs_on, is_seen, keeps_edition, new_frames, taken_out, with_inserted,
+  frames_in, hangs_on, is_in_stretch, is_seen, keeps_edition, new_frames, taken_out, with_inserted,
 }
 
 // Names the first edition in fixes.txt, whatever the original's folder is called.
@@ -621,6 +621,35 @@ pub spec fn final_frames(assembly: Assembly) -> [Frame] {
     settled_by(assembly.original, assembly.corrections, assembly.corrections.size),
     withdrawals(assembly.corrections),
   )
+}
+
+// The step is a standing removal that names frames[at].
+pub spec fn removes(corrections: [Correction], step: Int, frames: [Frame], at: Int) -> Bool {
+  stands(corrections, step)
+    and corrections[step - 1].fix.change is :remove(_)
+    and is_in_stretch(corrections[step - 1].stretch, frames, at)
+}
+
+// A frame is in the reel unless its insertion was withdrawn, or a standing removal names it.
+pub proof fn only_what_stands_keeps_a_frame_out(assembly: Assembly, at: Int) {
+  spec corrections = assembly.corrections
+  spec frames = history(assembly.original, corrections)
+
+  require 0 <= at < frames.size
+
+  claim is_seen(final_frames(assembly)[at], corrections.size)
+    == (withdrawal_of(corrections, frames[at].added_at) is none
+      and every step in 1..=corrections.size { not removes(corrections, step, frames, at) })
+  claim is_seen(final_frames(assembly)[at], corrections.size) == (frames[at].removed_at is none)
+
+  settling_keeps_the_reel(assembly)
+  history_only_grows(assembly.original, corrections)
+  counting_holds(assembly.original, corrections, at)
+  no_holds(corrections, corrections.size, frames, at)
+  prove is_seen(frames[at], corrections.size) == (frames[at].holds == 0)
+  prove if withdrawal_of(corrections, frames[at].added_at) is not none {
+    keeps_out(corrections, frames[at].added_at, frames, at)
+  }
 }
 
 pub spec fn is_settled(settled: Timeline, assembly: Assembly) -> Bool {

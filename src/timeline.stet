@@ -270,6 +270,12 @@ pub spec fn acted_on(frame: Frame, offset: Int, action: Action, step: Step) -> F
   }
 }
 
+pub spec fn is_in_stretch(stretch: Stretch, frames: [Frame], at: Int) -> Bool {
+  0 <= at < frames.size
+    and is_seen(frames[at], stretch.edition)
+    and 0 <= count_seen(frames[..at], stretch.edition) - stretch.start < stretch.count
+}
+
 // Acts on the frames that are in the stretch when only its edition's frames are counted.
 pub spec fn corrected(frames: [Frame], stretch: Stretch, action: Action, step: Step) -> [Frame] {
   claim result.size == frames.size

@@ -63,10 +63,75 @@ proof fn one_more_correction(original: Range, corrections: [Correction], edition
   }
 }
 
+// Counts the frames of the original and of the insertions that stand.
+spec fn count_standing(frames: [Frame], corrections: [Correction]) -> Int {
+  frames.count(frame => withdrawal_of(corrections, frame.added_at) is none)
+}
+
+proof fn standing_alike(before: [Frame], after: [Frame], corrections: [Correction]) {
+  require after.size == before.size,
+    every i, frame in after { frame.added_at == before[i].added_at }
+  claim count_standing(after, corrections) == count_standing(before, corrections)
+
+  if before.size > 0 {
+    standing_alike(before[..before.size - 1], after[..after.size - 1], corrections)
+  }
+}
+
+proof fn counting_insertions(original: Range, corrections: [Correction], count: Size) {
+  require count <= corrections.size
+  claim count_standing(history(original, corrections[..count]), corrections)
+    == size_of(original) + inserted_count(corrections, count)
+
+  if count > 0 {
+    counting_insertions(original, corrections, count - 1)
+    prove corrections[..count][..count - 1] == corrections[..count - 1]
+    (before, after) =
+      (history(original, corrections[..count - 1]), history(original, corrections[..count]))
+    if corrections[count - 1].fix.change is :insert(pictures, _, _) {
+      added = new_frames(count, pictures.first, size_of(pictures))
+      prove count_standing(added, corrections)
+        == if stands(corrections, count) { size_of(pictures) } else { 0 }
+      prove count_standing(after, corrections)
+        == count_standing(before, corrections) + count_standing(added, corrections)
+    } else {
+      no_frame_moves(original, corrections[..count], 0)
+      standing_alike(before, after, corrections)
+    }
+  }
+}
+
+proof fn in_or_removed(frames: [Frame], corrections: [Correction]) {
+  require every frame in frames {
+    is_seen(frame, corrections.size) == (frame.removed_at is none)
+      and (frame.removed_at is not none or withdrawal_of(corrections, frame.added_at) is none)
+  }
+
+  claim count_standing(frames, corrections)
+    == count_seen(frames, corrections.size) + frames.count(
+      frame => frame.removed_at is not none and withdrawal_of(corrections, frame.added_at) is none
+    )
+
+  if frames.size > 0 { in_or_removed(frames[..frames.size - 1], corrections) }
+}
+
 pub proof fn count_adds_up(assembly: Assembly) {
+  spec corrections = assembly.corrections
+  spec frames = history(assembly.original, corrections)
+  claim count_seen(frames, corrections.size) == final_count(assembly)
   claim final_reel(assembly).size == final_count(assembly)
 
-  history_only_grows(assembly.original, assembly.corrections)
+  settling_keeps_the_reel(assembly)
+  prove every at, frame in frames {
+    is_seen(frame, corrections.size) == (frame.removed_at is none)
+      and (frame.removed_at is not none or withdrawal_of(corrections, frame.added_at) is none)
+  } by {
+    only_what_stands_keeps_a_frame_out(assembly, at)
+  }
+
+  in_or_removed(frames, corrections)
+  counting_insertions(assembly.original, corrections, corrections.size)
+  timeline.same_positions(frames, final_frames(assembly), corrections.size, frames.size)
 }
 
 // The segments are those of the reel's first `count` frames.

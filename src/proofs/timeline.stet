@@ -312,6 +312,26 @@ proof fn taking_out(before: [Run], after: [Run], insertion: Step, step: Step) {
   }
 }
 
+pub proof fn correcting_one(
+  frames: [Frame],
+  stretch: Stretch,
+  action: Action,
+  step: Step,
+  at: Int,
+) {
+  require 0 <= at < frames.size
+  claim corrected(frames, stretch, action, step)[at]
+    == if is_in_stretch(stretch, frames, at) {
+      acted_on(frames[at], count_seen(frames[..at], stretch.edition) - stretch.start, action, step)
+    } else {
+      frames[at]
+    }
+
+  if at < frames.size - 1 {
+    correcting_one(frames[..frames.size - 1], stretch, action, step, at)
+  }
+}
+
 pub proof fn editions_are_kept(frames: [Frame], stretch: Stretch, action: Action, step: Step) {
   claim corrected(frames, stretch, action, step).size == frames.size
   claim every edition: Step {

@@ -1,0 +1,243 @@
+// The lemmas that show that a frame's holds count the steps that keep it out.
+part of assembly
+
+spec fn keeps_out(corrections: [Correction], step: Int, frames: [Frame], at: Int) -> Bool {
+  removes(corrections, step, frames, at)
+    or (frames.get(at)?.added_at == step and withdrawal_of(corrections, step) is not none)
+}
+
+// How many of the first `count` steps keep a frame out.
+spec fn holds_on(corrections: [Correction], count: Int, frames: [Frame], at: Int) -> Int {
+  claim result >= 0
+
+  if count <= 0 { return 0 }
+  holds_on(corrections, count - 1, frames, at)
+    + if keeps_out(corrections, count, frames, at) { 1 } else { 0 }
+}
+
+proof fn holds_add_up(corrections: [Correction], fewer: Int, count: Int, frames: [Frame], at: Int) {
+  require fewer <= count
+  claim holds_on(corrections, fewer, frames, at) <= holds_on(corrections, count, frames, at)
+  decreases count - fewer
+
+  if fewer < count { holds_add_up(corrections, fewer, count - 1, frames, at) }
+}
+
+proof fn no_holds(corrections: [Correction], count: Int, frames: [Frame], at: Int) {
+  claim (holds_on(corrections, count, frames, at) == 0)
+    == every step in 1..=count { not keeps_out(corrections, step, frames, at) }
+
+  if count > 0 { no_holds(corrections, count - 1, frames, at) }
+}
+
+// An earlier step names an older frame just if it did before, and names none of the last step's.
+proof fn named_as_before(original: Range, corrections: [Correction], step: Int, at: Int) {
+  spec before = history(original, without_last(corrections))
+  spec after = history(original, corrections)
+
+  require are_in_editions(original, corrections),
+    1 <= step <= corrections.size,
+    0 <= at < after.size
+
+  spec stretch = corrections[step - 1].stretch
+  claim is_in_stretch(stretch, after, at)
+    == (after[at].added_at < corrections.size
+      and is_in_stretch(stretch, before, was_at(original, corrections, at)))
+
+  tracing_back(original, corrections, at, stretch.edition)
+}
+
+proof fn held_as_before(original: Range, corrections: [Correction], count: Int, at: Int) {
+  spec earlier = without_last(corrections)
+  spec after = history(original, corrections)
+
+  require are_in_editions(original, corrections),
+    0 <= count < corrections.size,
+    0 <= at < after.size
+
+  spec last = corrections[earlier.size]
+
+  require not is_withdrawal(last)
+
+  claim holds_on(corrections, count, after, at)
+    == if after[at].added_at == corrections.size {
+      0
+    } else {
+      holds_on(earlier, count, history(original, earlier), was_at(original, corrections, at))
+    }
+
+  if count > 0 {
+    held_as_before(original, corrections, count - 1, at)
+    named_as_before(original, corrections, count, at)
+    tracing_back(original, corrections, at, 0)
+    prove withdrawal_of(corrections, count) == withdrawal_of(earlier, count)
+  }
+}
+
+// A frame is out just while something holds it. While it's in, its own step has the last word.
+spec fn follows_holds(frame: Frame, latest: Int) -> Bool {
+  (every absence in frame.absences { absence.until <= latest }) and match frame.removed_at {
+    none => frame.holds == 0 and frame.decided_by == frame.added_at
+    some(since) => frame.holds > 0 and since <= latest
+  }
+}
+
+// What a withdrawal does to one frame, as it comes to one more of its targets.
+proof fn undoing_one(
+  frames: [Frame],
+  earlier: [Correction],
+  after: Int,
+  target: Int,
+  step: Step,
+  at: Int,
+) {
+  require after < target, 1 <= target <= earlier.size, 0 <= at < frames.size
+  require earlier[target - 1].stretch.edition < step
+
+  spec before = undone(frames, earlier, after, target - 1, step)
+  claim undone(frames, earlier, after, target, step)[at]
+    == if removes(earlier, target, frames, at) {
+      timeline.acted_on(before[at], 0, :restore, step)
+    } else if stands(earlier, target)
+        and side_of(earlier[target - 1]) is not none
+        and frames[at].added_at == target {
+          timeline.acted_on(before[at], 0, :remove, step)
+        } else {
+          before[at]
+        }
+
+  stretch = earlier[target - 1].stretch
+  undoing_later(frames, earlier, after, target - 1, step, stretch.edition)
+  timeline.same_positions(frames, before, stretch.edition, at)
+  timeline.correcting_one(before, stretch, :restore, step, at)
+}
+
+// Partway through a withdrawal, the first `count` steps hold a frame as they will, and the rest as
+// they did.
+proof fn withdrawing(original: Range, corrections: [Correction], count: Int, at: Int) {
+  spec earlier = without_last(corrections)
+  spec before = history(original, earlier)
+  spec after = history(original, corrections)
+
+  require are_in_editions(original, corrections),
+    0 <= count < corrections.size,
+    0 <= at < before.size
+  require is_withdrawal(corrections[earlier.size])
+  require before[at].holds == holds_on(earlier, earlier.size, before, at)
+  require follows_holds(before[at], corrections.size)
+
+  spec targets = corrections[earlier.size].targets
+  spec frame =
+    undone(before, earlier, targets.after, min(count, targets.last), corrections.size)[at]
+  claim frame.holds
+    == before[at].holds
+      + holds_on(corrections, count, after, at)
+      - holds_on(earlier, count, before, at)
+  claim follows_holds(frame, corrections.size)
+
+  if count > 0 {
+    withdrawing(original, corrections, count - 1, at)
+    named_as_before(original, corrections, count, at)
+    prove was_at(original, corrections, at) == at
+    tracing_back(original, corrections, at, 0)
+    if targets.after < count <= targets.last {
+      undoing_one(before, earlier, targets.after, count, corrections.size, at)
+      holds_add_up(earlier, count, earlier.size, before, at)
+      if before[at].added_at == count { has_an_anchor(original, earlier, at) }
+      prove not stands(corrections, count)
+    } else {
+      prove withdrawal_of(corrections, count) == withdrawal_of(earlier, count)
+    }
+  }
+}
+
+proof fn counting_holds(original: Range, corrections: [Correction], at: Int) {
+  spec frames = history(original, corrections)
+
+  require are_in_editions(original, corrections), 0 <= at < frames.size
+
+  claim frames[at].holds == holds_on(corrections, corrections.size, frames, at)
+  claim follows_holds(frames[at], corrections.size)
+
+  if corrections.last() is some(last) {
+    earlier = without_last(corrections)
+    tracing_back(original, corrections, at, 0)
+    if frames[at].added_at < corrections.size {
+      counting_holds(original, earlier, was_at(original, corrections, at))
+    }
+
+    if is_withdrawal(last) {
+      withdrawing(original, corrections, earlier.size, at)
+    } else {
+      held_as_before(original, corrections, earlier.size, at)
+      correcting_last(original, corrections, at)
+    }
+  }
+}
+
+// What the last step did to one frame, unless it's a withdrawal.
+proof fn correcting_last(original: Range, corrections: [Correction], at: Int) {
+  spec frames = history(original, corrections)
+  spec step = corrections.size
+
+  require are_in_editions(original, corrections), 0 <= at < frames.size
+  require step > 0, not is_withdrawal(corrections[step - 1])
+
+  spec before = history(original, without_last(corrections))
+  claim if frames[at].added_at == step {
+    frames[at] == Frame {
+      added_at: step,
+      serial: frames[at].serial,
+      decided_by: step,
+      picture: frames[at].picture,
+    } and not removes(corrections, step, frames, at)
+  } else if removes(corrections, step, frames, at) {
+    frames[at] == timeline.acted_on(before[at], 0, :remove, step)
+      and was_at(original, corrections, at) == at
+  } else {
+    frames[at] == before[was_at(original, corrections, at)]
+  }
+
+  tracing_back(original, corrections, at, 0)
+  if corrections[step - 1].fix.change is :remove(_) {
+    named_as_before(original, corrections, step, at)
+    timeline.correcting_one(before, corrections[step - 1].stretch, :remove, step, at)
+  }
+}
+
+// Settling changes nothing but pictures, and who has the last word.
+spec fn has_same_cut(before: [Frame], after: [Frame]) -> Bool {
+  after.size == before.size and every i, frame in after {
+    frame == Frame { ..before[i], decided_by: frame.decided_by, picture: frame.picture }
+  }
+}
+
+proof fn settling(original: Range, corrections: [Correction], count: Int) {
+  claim has_same_cut(history(original, corrections), settled_by(original, corrections, count))
+
+  if corrections.get(count - 1) is some(last) {
+    settling(original, corrections, count - 1)
+    before = settled_by(original, corrections, count - 1)
+    action: timeline.Action = if last.fix.change is :replace(_, pictures) {
+      :replace(count, pictures.first)
+    } else {
+      :credit_removal(count)
+    }
+
+    prove every at, frame in corrected(before, last.stretch, action, corrections.size) {
+      frame == Frame { ..before[at], decided_by: frame.decided_by, picture: frame.picture }
+    } by {
+      timeline.correcting_one(before, last.stretch, action, corrections.size, at)
+    }
+  }
+}
+
+proof fn settling_keeps_the_reel(assembly: Assembly) {
+  claim keeps_edition(
+    history(assembly.original, assembly.corrections),
+    final_frames(assembly),
+    assembly.corrections.size,
+  )
+
+  settling(assembly.original, assembly.corrections, assembly.corrections.size)
+}
