@@ -1,5 +1,5 @@
 // Applies each batch's corrections to the original, and works out the final reel.
-part proofs/assembly, proofs/insertions, proofs/withdrawals
+part proofs/assembly, proofs/insertions, proofs/last_word, proofs/withdrawals
 
 import ./delivery { Delivery, has_number }
 import ./fixes { Change, Fix, Fixes, Side }
@@ -604,6 +604,8 @@ pub fn Assembly.delivery_of(self, step: Step) -> Size {
 // The history, once each of the first `count` steps that stands has had its word on the frames that
 // it names. The removals have had theirs already, unless a withdrawal made the frames forget it.
 pub spec fn settled_by(original: Range, corrections: [Correction], count: Int) -> [Frame] {
+  claim result.size == history(original, corrections).size
+
   last = corrections.get(count - 1) else return history(original, corrections)
   before = settled_by(original, corrections, count - 1)
   if not stands(corrections, count) { return before }
@@ -649,6 +651,77 @@ pub proof fn only_what_stands_keeps_a_frame_out(assembly: Assembly, at: Int) {
   prove is_seen(frames[at], corrections.size) == (frames[at].holds == 0)
   prove if withdrawal_of(corrections, frames[at].added_at) is not none {
     keeps_out(corrections, frames[at].added_at, frames, at)
+  }
+}
+
+pub spec fn is_last_removal(
+  corrections: [Correction],
+  step: Int,
+  count: Int,
+  frames: [Frame],
+  at: Int,
+) -> Bool {
+  removes(corrections, step, frames, at)
+    and every later in step + 1..=count { not removes(corrections, later, frames, at) }
+}
+
+// The picture that a step has for frames[at], if it's a standing replacement that names it.
+pub spec fn picture_from(corrections: [Correction], step: Int, frames: [Frame], at: Int) -> Int? {
+  correction = try corrections.get(step - 1)
+  stretch = correction.stretch
+  :replace(_, pictures) = correction.fix.change else return none
+  if not (stands(corrections, step) and is_in_stretch(stretch, frames, at)) { return none }
+  pictures.first + count_seen(frames[..at], stretch.edition) - stretch.start
+}
+
+// The last of the first `count` steps to have such a picture, and that picture.
+pub spec fn last_replacement(
+  corrections: [Correction],
+  count: Int,
+  frames: [Frame],
+  at: Int,
+) -> (Int, Int)? {
+  claim if result is some((step, _)) { stands(corrections, step) }
+
+  if count <= 0 { return none }
+  if picture_from(corrections, count, frames, at) is some(picture) { return (count, picture) }
+  last_replacement(corrections, count - 1, frames, at)
+}
+
+// The last word on a frame is with the line that withdrew its insertion, or else its last standing
+// removal, or else its latest standing picture. It's never with a withdrawn correction.
+pub proof fn only_what_stands_has_the_last_word(assembly: Assembly, at: Int) {
+  spec corrections = assembly.corrections
+  spec frames = history(assembly.original, corrections)
+
+  require 0 <= at < frames.size
+
+  spec frame = final_frames(assembly)[at]
+  claim if withdrawal_of(corrections, frame.added_at) is some(withdrawal) {
+    frame.decided_by == withdrawal
+  } else if not is_seen(frame, corrections.size) {
+    is_last_removal(corrections, frame.decided_by, corrections.size, frames, at)
+  } else {
+    (frame.decided_by, frame.picture)
+      == (last_replacement(corrections, corrections.size, frames, at)
+        else (frame.added_at, frames[at].picture))
+  }
+
+  claim withdrawal_of(corrections, frame.decided_by) is none
+
+  original = assembly.original
+  only_what_stands_keeps_a_frame_out(assembly, at)
+  history_only_grows(original, corrections)
+  settling(original, corrections, corrections.size)
+  only_withdrawals_withdraw(corrections, frame.added_at)
+  if frames[at].removed_at is none {
+    counting_holds(original, corrections, at)
+    settling_picture(original, corrections, corrections.size, at)
+  } else {
+    settling_removed(original, corrections, corrections.size, at)
+    if not corrections.any(correction => is_withdrawal(correction)) {
+      remembering(original, corrections, at)
+    }
   }
 }
 

@@ -1,0 +1,108 @@
+// The lemmas that show who has the last word on a frame, once the timeline is settled.
+part of assembly
+
+proof fn nothing_withdrawn(corrections: [Correction], step: Int) {
+  require not corrections.any(correction => is_withdrawal(correction))
+  claim withdrawal_of(corrections, step) is none
+
+  if corrections.size > 0 { nothing_withdrawn(without_last(corrections), step) }
+}
+
+proof fn only_withdrawals_withdraw(corrections: [Correction], step: Int) {
+  claim if withdrawal_of(corrections, step) is some(withdrawal) {
+    is_withdrawal(corrections[withdrawal - 1])
+  }
+
+  if corrections.size > 0 { only_withdrawals_withdraw(without_last(corrections), step) }
+}
+
+// Without withdrawals, a frame remembers its last removal.
+proof fn remembering(original: Range, corrections: [Correction], at: Int) {
+  spec frames = history(original, corrections)
+
+  require are_in_editions(original, corrections), 0 <= at < frames.size
+  require not corrections.any(correction => is_withdrawal(correction)),
+    frames[at].removed_at is not none
+
+  claim is_last_removal(corrections, frames[at].decided_by, corrections.size, frames, at)
+
+  (earlier, from) = (without_last(corrections), was_at(original, corrections, at))
+  correcting_last(original, corrections, at)
+  if not removes(corrections, corrections.size, frames, at) {
+    tracing_back(original, corrections, at, 0)
+    remembering(original, earlier, from)
+    prove every step in 1..corrections.size {
+      removes(corrections, step, frames, at)
+        == removes(earlier, step, history(original, earlier), from)
+    } by {
+      named_as_before(original, corrections, step, at)
+      nothing_withdrawn(corrections, step)
+      nothing_withdrawn(earlier, step)
+    }
+  }
+}
+
+proof fn settling_removed(original: Range, corrections: [Correction], count: Size, at: Int) {
+  spec frames = history(original, corrections)
+
+  require count <= corrections.size, 0 <= at < frames.size, frames[at].removed_at is not none
+
+  spec word = settled_by(original, corrections, count)[at].decided_by
+  claim if corrections.any(correction => is_withdrawal(correction)) {
+    is_last_removal(corrections, word, count, frames, at)
+      or every step in 1..=count { not removes(corrections, step, frames, at) }
+  } else {
+    word == frames[at].decided_by
+  }
+
+  if count > 0 {
+    settling_removed(original, corrections, count - 1, at)
+    settling_one(original, corrections, count, at)
+  }
+}
+
+proof fn settling_picture(original: Range, corrections: [Correction], count: Size, at: Int) {
+  spec frames = history(original, corrections)
+
+  require count <= corrections.size, 0 <= at < frames.size, frames[at].removed_at is none
+  require every step in 1..=count { not removes(corrections, step, frames, at) }
+
+  spec frame = settled_by(original, corrections, count)[at]
+  claim match last_replacement(corrections, count, frames, at) {
+    some((step, picture)) => frame.decided_by == step and frame.picture == picture
+    none => frame == frames[at]
+  }
+
+  if count > 0 {
+    settling_picture(original, corrections, count - 1, at)
+    settling_one(original, corrections, count, at)
+  }
+}
+
+// What settling one more step does to one frame.
+proof fn settling_one(original: Range, corrections: [Correction], step: Step, at: Int) {
+  spec frames = history(original, corrections)
+
+  require 1 <= step <= corrections.size, 0 <= at < frames.size
+
+  spec before = settled_by(original, corrections, step - 1)
+  claim settled_by(original, corrections, step)[at]
+    == if frames[at].removed_at is none
+        and picture_from(corrections, step, frames, at) is some(picture) {
+          Frame { ..before[at], decided_by: step, picture }
+        } else if removes(corrections, step, frames, at)
+            and corrections.any(correction => is_withdrawal(correction)) {
+              Frame { ..before[at], decided_by: step }
+            } else {
+              before[at]
+            }
+
+  stretch = corrections[step - 1].stretch
+  settling(original, corrections, step - 1)
+  timeline.same_positions(frames, before, stretch.edition, at)
+  if corrections[step - 1].fix.change is :replace(_, pictures) {
+    timeline.correcting_one(before, stretch, :replace(step, pictures.first), corrections.size, at)
+  } else {
+    timeline.correcting_one(before, stretch, :credit_removal(step), corrections.size, at)
+  }
+}
