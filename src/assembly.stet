@@ -235,7 +235,6 @@ pub proof fn after_is_ahead_of_before(
 
   (original, corrections) = (assembly.original, assembly.corrections)
   staying_between(original, corrections, tail_at)
-  prove tail_at < second
   anchor_is_named(original, corrections, frames[tail_at].added_at, :after, first)
   anchor_is_named(original, corrections, frames[head_at].added_at, :before, second)
   if head_at <= tail_at {
@@ -558,10 +557,8 @@ fn withdraw(
   claim is_marked(withdrawn_by, earlier, targets.after, targets.last, cut.latest)
 
   for index in targets.after..targets.last {
-    invariant cut.latest == old cut.latest and cut.anchors == old cut.anchors
     invariant frames_in(cut.runs)
       == undone(frames_in(old cut.runs), earlier, targets.after, index, cut.latest)
-    invariant is_marked(withdrawn_by, earlier, targets.after, index, cut.latest)
 
     (step, target) = (index + 1, earlier[index])
     if withdrawn_by[step] is not none { continue }
@@ -647,11 +644,10 @@ pub proof fn only_what_stands_keeps_a_frame_out(assembly: Assembly, at: Int) {
   settling_keeps_the_reel(assembly)
   history_only_grows(assembly.original, corrections)
   counting_holds(assembly.original, corrections, at)
-  no_holds(corrections, corrections.size, frames, at)
+
+  // It's in the reel just when nothing holds it out.
   prove is_seen(frames[at], corrections.size) == (frames[at].holds == 0)
-  prove if withdrawal_of(corrections, frames[at].added_at) is not none {
-    keeps_out(corrections, frames[at].added_at, frames, at)
-  }
+  no_holds(corrections, corrections.size, frames, at)
 }
 
 pub spec fn is_last_removal(
@@ -711,7 +707,6 @@ pub proof fn only_what_stands_has_the_last_word(assembly: Assembly, at: Int) {
 
   original = assembly.original
   only_what_stands_keeps_a_frame_out(assembly, at)
-  history_only_grows(original, corrections)
   settling(original, corrections, corrections.size)
   only_withdrawals_withdraw(corrections, frame.added_at)
   if frames[at].removed_at is none {
@@ -790,8 +785,6 @@ pub fn Assembly.tally(self) -> Tally {
 
   var inserted = 0
   for index, correction in @corrections {
-    invariant inserted == inserted_count(@corrections, index)
-
     if correction.fix.change is :insert(pictures, _, _) and @is_standing(index + 1) {
       inserted += pictures.count()
     }
@@ -857,7 +850,6 @@ pub fn Assembly.segments(self, settled: Timeline) -> List<Segment> {
   runs = settled.reel()
   for index, run in runs {
     invariant next == @original.first + frames_in(runs[..index]).size
-    invariant every segment in segments { is_true_of(segment, self) }
 
     spec start = next
     proof timeline.frames_of_run(runs, index)
@@ -867,7 +859,6 @@ pub fn Assembly.segments(self, settled: Timeline) -> List<Segment> {
       invariant next - start
         == if done == 0 { 0 } else { parts[done - 1].pictures.last + 1 - run.first_picture }
       invariant are_numbered(segments, @original.first, next)
-      invariant every segment in segments { is_true_of(segment, self) }
 
       frames = numbers.range_from(next, part.pictures.count())
       segment = Segment {

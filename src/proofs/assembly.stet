@@ -68,16 +68,6 @@ spec fn count_standing(frames: [Frame], corrections: [Correction]) -> Int {
   frames.count(frame => withdrawal_of(corrections, frame.added_at) is none)
 }
 
-proof fn standing_alike(before: [Frame], after: [Frame], corrections: [Correction]) {
-  require after.size == before.size,
-    every i, frame in after { frame.added_at == before[i].added_at }
-  claim count_standing(after, corrections) == count_standing(before, corrections)
-
-  if before.size > 0 {
-    standing_alike(before[..before.size - 1], after[..after.size - 1], corrections)
-  }
-}
-
 proof fn counting_insertions(original: Range, corrections: [Correction], count: Size) {
   require count <= corrections.size
   claim count_standing(history(original, corrections[..count]), corrections)
@@ -85,18 +75,12 @@ proof fn counting_insertions(original: Range, corrections: [Correction], count: 
 
   if count > 0 {
     counting_insertions(original, corrections, count - 1)
-    prove corrections[..count][..count - 1] == corrections[..count - 1]
     (before, after) =
       (history(original, corrections[..count - 1]), history(original, corrections[..count]))
     if corrections[count - 1].fix.change is :insert(pictures, _, _) {
       added = new_frames(count, pictures.first, size_of(pictures))
-      prove count_standing(added, corrections)
-        == if stands(corrections, count) { size_of(pictures) } else { 0 }
       prove count_standing(after, corrections)
         == count_standing(before, corrections) + count_standing(added, corrections)
-    } else {
-      no_frame_moves(original, corrections[..count], 0)
-      standing_alike(before, after, corrections)
     }
   }
 }
@@ -131,7 +115,6 @@ pub proof fn count_adds_up(assembly: Assembly) {
 
   in_or_removed(frames, corrections)
   counting_insertions(assembly.original, corrections, corrections.size)
-  timeline.same_positions(frames, final_frames(assembly), corrections.size, frames.size)
 }
 
 // The segments are those of the reel's first `count` frames.

@@ -54,7 +54,6 @@ proof fn tracing_back(original: Range, corrections: [Correction], at: Int, editi
     counting_past_unseen(before, start, added, at, edition)
   } else {
     no_frame_moves(original, corrections, edition)
-    timeline.same_positions(before, after, edition, at)
   }
 }
 

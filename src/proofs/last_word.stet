@@ -1,13 +1,6 @@
 // The lemmas that show who has the last word on a frame, once the timeline is settled.
 part of assembly
 
-proof fn nothing_withdrawn(corrections: [Correction], step: Int) {
-  require not corrections.any(correction => is_withdrawal(correction))
-  claim withdrawal_of(corrections, step) is none
-
-  if corrections.size > 0 { nothing_withdrawn(without_last(corrections), step) }
-}
-
 proof fn only_withdrawals_withdraw(corrections: [Correction], step: Int) {
   claim if withdrawal_of(corrections, step) is some(withdrawal) {
     is_withdrawal(corrections[withdrawal - 1])
@@ -29,15 +22,12 @@ proof fn remembering(original: Range, corrections: [Correction], at: Int) {
   (earlier, from) = (without_last(corrections), was_at(original, corrections, at))
   correcting_last(original, corrections, at)
   if not removes(corrections, corrections.size, frames, at) {
-    tracing_back(original, corrections, at, 0)
     remembering(original, earlier, from)
     prove every step in 1..corrections.size {
       removes(corrections, step, frames, at)
         == removes(earlier, step, history(original, earlier), from)
     } by {
       named_as_before(original, corrections, step, at)
-      nothing_withdrawn(corrections, step)
-      nothing_withdrawn(earlier, step)
     }
   }
 }

@@ -307,8 +307,6 @@ proof fn taking_out(before: [Run], after: [Run], insertion: Step, step: Step) {
 
   if before.last() is some(last) {
     taking_out(before[..before.size - 1], after[..after.size - 1], insertion, step)
-    prove first_frames(after[after.size - 1], last.count)
-      == taken_out(first_frames(last, last.count), insertion, step)
   }
 }
 

@@ -70,7 +70,6 @@ proof fn held_as_before(original: Range, corrections: [Correction], count: Int, 
     held_as_before(original, corrections, count - 1, at)
     named_as_before(original, corrections, count, at)
     tracing_back(original, corrections, at, 0)
-    prove withdrawal_of(corrections, count) == withdrawal_of(earlier, count)
   }
 }
 
@@ -108,7 +107,6 @@ proof fn undoing_one(
 
   stretch = earlier[target - 1].stretch
   undoing_later(frames, earlier, after, target - 1, step, stretch.edition)
-  timeline.same_positions(frames, before, stretch.edition, at)
   timeline.correcting_one(before, stretch, :restore, step, at)
 }
 
@@ -145,8 +143,6 @@ proof fn withdrawing(original: Range, corrections: [Correction], count: Int, at:
       holds_add_up(earlier, count, earlier.size, before, at)
       if before[at].added_at == count { has_an_anchor(original, earlier, at) }
       prove not stands(corrections, count)
-    } else {
-      prove withdrawal_of(corrections, count) == withdrawal_of(earlier, count)
     }
   }
 }
