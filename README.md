@@ -1,7 +1,7 @@
 # reel
 Builds one consecutively numbered folder of film frames from an original delivery and batches of
 corrections. The folder holds hard links, so no picture is duplicated. It prints which delivery
-supplied each range, which corrections were superseded, and which frames are missing.
+supplied each range, which corrections were withdrawn or superseded, and which frames are missing.
 
 Build it with `stet build`, and put tmp/main on your PATH as `reel`.
 
@@ -42,6 +42,27 @@ later than its edition, which include the earlier lines of its own batch.
 So `insert 3-4 after 4` comes ahead of `insert 1-2 before 5`, whichever arrives first. Every edition
 has this order, and a later batch's numbers count in it.
 
+## Withdrawing
+Anywhere among its corrections, or in place of any, a batch may say:
+
+    withdraw all of recut
+    withdraw line 3 of recut
+
+The name is the rest of the line, and is any earlier batch on the command line. Only replacements,
+insertions and removals can be withdrawn, so withdrawing a batch leaves its own withdrawals in
+force. Withdrawing something again changes nothing.
+
+From that batch on, editions count only the corrections that still stand. Earlier editions stay as
+they were, and batches may still be made for them. Keep a withdrawn batch on the command line.
+- A frame shows its latest standing picture, and is missing if that is.
+- A withdrawn removal's frames return, unless a standing removal covers them too. A replacement that
+  named them while they were out now counts.
+- A withdrawn insertion's frames leave, even if they've been replaced. Whatever was inserted beside
+  or among them stays.
+
+The report lists each one under "Withdrawn:", with the line that first withdrew it. Its last line
+counts the standing insertions, and what standing removals took from those or from the original.
+
 ## An example
 scan holds frames 1001 to 1100, and has lost 1050. The batches' fixes.txt files are:
 
@@ -69,9 +90,9 @@ scan holds frames 1001 to 1100, and has lost 1050. The batches' fixes.txt files 
     100 original + 12 inserted - 4 removed = 108 frames
 
 A section named Check lists what a person should look at: a correction that meets a cut which its
-sender hadn't seen, pictures that nothing calls for, and a batch in another format. Keep a
-superseded batch on the command line if it inserted or removed frames, since later editions count
-on it.
+sender hadn't seen, one that relied on a cut which another batch has withdrawn, pictures that
+nothing calls for, and a batch in another format. Keep a superseded batch on the command line if it
+inserted or removed frames, since later editions count on it.
 
 ## Missing frames and exit codes
 A frame whose file is absent or empty is missing, and keeps its number. The folder is then made only
@@ -88,25 +109,29 @@ last frames never arrived, so give the original's true range with `--frames 1001
 The folder has to be new, and on the same file system as the deliveries. Linux usually lets you link
 only to files that you own or may write. A frame that's edited in place changes in its delivery too.
 
-A two-hour film (172,800 frames) with 5,000 corrections took 3 s and 53 MB. Time grows with the
-square of the number of corrections: reporting on 40,000 took 3 s, and on 172,000 two minutes. The
-report names every correction that supersedes another, so thousands of lines that all overlap make
-it huge: 4,000 long removals under 4,000 short ones printed 256 MB.
+A two-hour film (172,800 frames) with 5,000 corrections took 3 s and 53 MB, with or without half of
+them withdrawn. Time grows with the square of the number of corrections: reporting on 40,000 took
+3 s, and on 172,000 two minutes. Frames that keep coming and going cost more: 2,500 batches that
+each withdrew a long removal and sent another took up to 15 s and 360 MB. The report names every
+correction that supersedes another, or that another relied on, so thousands of lines that all
+overlap make it huge: 4,000 long removals under 4,000 short ones printed 256 MB.
 
 ## What's proved, and what's tested
 Proved, for every run that doesn't panic:
 
 | Rule | Where the proof stops |
 |-|-|
-| Each correction that's read from fixes.txt is what its line says. None is dropped or reordered. | Reading the `edition` line, refusing a line break other than LF or CR LF, and that a good file is accepted, are only tested. |
+| Each correction or withdrawal that's read from fixes.txt is what its line says. None is dropped or reordered. | Reading the `edition` line and the name in a withdrawal, refusing a line break other than LF or CR LF, and that a good file is accepted, are only tested. |
 | A replacement or a removal changes exactly the frames that it names, counted in the batch's edition and numbering. An insertion goes beside the frame that it names, by the rules under "A batch". No correction renumbers an earlier edition. | Opening each batch's own fixes.txt is only tested. |
-| Where two senders saw two frames side by side, what one inserts `after` the first is ahead of what the other inserts `before` the second. An insertion lies between the frames that its sender saw on either side, and splits no insertion that its sender hadn't seen. All this holds whatever corrections follow. | The warnings of unseen cuts are only tested. |
-| A batch that has been read is refused just when its name is taken, its edition is unknown or has another length, it names a frame outside that edition, or the reel would outgrow 18 digits. | The wording of a refusal is only tested, and so is refusing a folder that's named twice. |
+| Where two senders saw two frames side by side, what one inserts `after` the first is ahead of what the other inserts `before` the second. An insertion lies between the frames that its sender saw on either side, and splits no insertion that its sender hadn't seen. All this holds whatever corrections or withdrawals follow. | The warnings of unseen cuts are only tested. |
+| A withdrawal takes back just the replacements, insertions and removals that it names. It changes neither the order of the frames nor any earlier edition, so it moves no other correction. | The Withdrawn section, and the warnings of what relied on a withdrawn cut, are only tested. |
+| A frame is in the reel unless its insertion was withdrawn or a standing removal names it, and it has its latest standing picture. A withdrawn correction has the last word on no frame. | That withdrawing the latest batch gives back exactly the earlier table and count is only tested. |
+| A batch that has been read is refused just when its name is taken, its edition is unknown or has another length, it names a frame outside that edition, it withdraws what can't be withdrawn, or the original and all that was ever inserted would outgrow 18 digits. | The wording of a refusal is only tested, and so is refusing a folder that's named twice. |
 | A frame is missing just when the picture that has the last word on it is absent or empty. It keeps its number, and losing a picture moves no other frame. | Listing a folder, telling which names are numbered pictures, and that a good listing is accepted, are only tested. Without `--frames`, a frame that's absent from either end of the original isn't known to exist. |
 | The report's table has each final number once and in order, with its picture, and MISSING just where that's missing. | The names under SUPPLIED BY and the table's layout are only tested, and so is the Missing section below it. |
 | One link is planned for each frame that isn't missing, from that frame's number to that frame's picture. No other link is made. | The names' extensions, the original's prefix and padding, and joining a name to its folder are only tested. |
-| The table's ranges, the links plus the missing frames, and the report's last line all come to the original count plus insertions minus removals, where a frame that's removed twice counts once. | The original count is that of `--frames`, or else from the lowest file to the highest. |
-| A correction is found to be superseded just when it has the last word on no frame. | Who superseded it, and printing that, are only tested. |
+| The table's ranges, the links plus the missing frames, and the report's last line all come to the original count, plus standing insertions, minus what standing removals took from those or from the original. A frame that's removed twice counts once. | The original count is that of `--frames`, or else from the lowest file to the highest. |
+| A correction is found to be superseded just when it stands and has the last word on no frame. | Who superseded it, and printing that, are only tested. |
 | Unless the input is refused or writing fails, the exit code is 0 if no frame is missing, and otherwise 1. The folder is made only after the report is printed, and has gaps only with `--allow-gaps`. | Reading the command line, and signals, are only tested. |
 | The program has no call that writes a file's contents or renames over anything, and without `--out` it only reads. | It trusts the standard library's file calls. |
 | It removes nothing but .NAME.reel-partial beside `--out`, and makes new names only there, until it renames that to NAME. Before its first removal it has taken the lock, and has checked that what's there looks like a draft, holds no delivery and is in none. Before it succeeds, it has synced the name. | Splitting `--out` into its folder and NAME, what looks like a draft, and keeping the lock are only tested. Someone else's folder with that very name passes for a draft if all it holds is hard links to pictures that are also elsewhere. A run that fails removes its own draft without looking again. |
@@ -119,8 +144,9 @@ very file that was planned for it, with the size and time that it had when it wa
 
 Tested:
 - The folder's names and pictures, the exit code and the report, against a frame-by-frame model, on
-  generated films that may have lost frames anywhere. That includes which corrections meet an unseen
-  cut. The rest of "Check", and "Missing, but no longer needed", are tested by examples.
+  generated films with withdrawals, that may have lost frames anywhere. That includes which
+  corrections meet an unseen cut, or relied on a withdrawn one. The rest of "Check", and "Missing,
+  but no longer needed", are tested by examples.
 - The rules for insertions that meet, in every edition of generated films that are crowded with them.
 - That clearing an earlier draft loses no picture, on generated folders of links.
 - That the folder is whole or absent after a kill, a power cut, a disk error or a rival run, on a
