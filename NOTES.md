@@ -1,22 +1,23 @@
 # Notes
 
 ## Open questions
-1. A batch withdraws something that an earlier batch has already withdrawn. Are its corrections
-   still warned that they relied on it? For now they are, since withdrawing again changes nothing.
-2. Should "that is every correction in dust" be said of a batch that also has a withdrawal, or a
-   withdrawn line? For now it isn't: the one is still in force, and the other isn't superseded.
-3. How far do the warnings of unseen cuts ignore a withdrawn correction? For now it's never warned
-   of or named, and it hides no standing one. So they name an unseen insertion that only a withdrawn
-   removal had taken out, and the first standing removal of each frame that the sender saw, even if
-   that frame's insertion has been withdrawn.
+1. Should `--overwrite` take an earlier reel that has one of the run's deliveries inside it, as in
+   `reel scan reel/dust --out reel`? The ticket says that the old folder goes with whatever is in it,
+   but rule 4 says that no delivery is changed. For now the rule wins, and the run exits with 3.
+2. Should `--overwrite` spare a delivery that isn't on the command line? For now it doesn't. If its
+   pictures have the original's prefix, it counts as an earlier reel, and so it goes.
+3. What's the exit code if the new reel is in place, but part of the old one can't be removed? For
+   now it's 3, and the message says both. Later runs for that name exit with 3 until it can be.
 
 ## Rules that must always hold
 1. A correction lands on the frames that its sender saw, whatever has been cut or added since.
 2. A missing frame is reported and keeps its number. No neighbor or older picture stands in for it.
 3. The final count is the original count, plus standing insertions, minus the frames that standing
    removals took from those or from the original. No frame is counted twice.
-4. No picture is copied, and no delivery or existing folder is changed.
-5. The reel's folder appears whole or not at all.
+4. No picture is copied, and no delivery is changed. Nor is any existing folder, except an earlier
+   reel that `--overwrite` replaces.
+5. The reel's folder appears whole or not at all. An earlier reel stays whole until a whole new one
+   takes its place.
 6. The report says truly who supplied each frame, and calls a correction superseded only if it
    stands and has the last word on no frame.
 7. Where two senders saw the same two frames side by side, what one inserts `after` the first comes
@@ -28,6 +29,8 @@
    the order of two frames.
 10. A withdrawn correction supplies no frame and keeps none out. Withdrawing all of the latest batch,
     if that withdrew nothing itself, gives exactly the table and the count that the reel had before.
+11. A rebuilt folder holds exactly what the same command would have put in a new one, with no frame
+    left over from the old reel.
 
 ## Other rules
 The owner has settled these, on which SPEC.md is silent:
@@ -46,6 +49,13 @@ The owner has settled these, on which SPEC.md is silent:
 - A picture that isn't empty counts as present, even if it was cut short.
 - A film may have any number of corrections, and may be slow beyond some 50,000. The other limits
   that this page and README.md give are accepted too.
+- A batch that only repeats an earlier batch's withdrawal is still warned that it relied on what was
+  withdrawn.
+- "That is every correction in dust" isn't said of a batch with a withdrawal or a withdrawn line.
+- The warnings of unseen cuts never warn of a withdrawn correction or name one, and it hides no
+  standing one. So they name an unseen insertion that only a withdrawn removal had taken out, and
+  the first standing removal of each frame that the sender saw, even if that frame's insertion has
+  been withdrawn.
 
 And in more detail:
 - A picture is a file that isn't hidden, whose name ends in digits and then a picture's extension
@@ -75,8 +85,14 @@ And in more detail:
 - The reel's files take the original's prefix, padding and extension, with more digits if the last
   number needs them. A picture in another format keeps its own extension.
 - With `--frames`, the original's pictures outside that range are left out, and listed under Check.
-- If `--out` already is exactly this reel, the run succeeds and changes nothing. Anything else
-  there, even an empty folder, is refused, and so is a folder inside a delivery.
+- If `--out` already is exactly this reel, the run succeeds and changes nothing. Without
+  `--overwrite`, anything else there is refused, even an empty folder. A delivery, or a folder inside
+  one, is always refused.
+- The picture that marks an earlier reel may be empty or in any format, but it has to be a regular
+  file, and its whole prefix has to match, in the same case.
+- A symbolic link in an earlier reel goes with it, and what it leads to stays.
+- An earlier reel can't be replaced as `.` or `..`, or on a file system that can't swap two folders
+  in one step, such as NFS.
 - The folder is drafted beside `--out` as .NAME.reel-partial. A failure or a signal removes the
   draft, and after a kill the next run does. So NAME has at most 241 bytes.
 - Runs that write in the same parent folder take turns, by locking it. A run waits silently for
@@ -84,3 +100,5 @@ And in more detail:
 - Whatever has the draft's name is taken for one only if it's a folder of nothing but pictures, each
   of which has a hard link outside it. Otherwise it's left for a person to remove, and the run is
   refused. So is an `--out` that ends in .reel-partial.
+- A rebuild is drafted one level down, in .NAME.reel-partial/swap.reel-partial, and the old reel is
+  removed from there. After a kill, only a run with `--overwrite` clears that, whatever it holds.
