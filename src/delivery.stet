@@ -142,6 +142,12 @@ pub fn is_picture(entry: io.Entry) -> Bool {
   entry.stat.kind is :file and split_name(entry.name) is not none
 }
 
+pub fn is_picture_with_prefix(entry: io.Entry, prefix: Str) -> Bool {
+  entry.stat.kind is :file
+    and split_name(entry.name) is some((naming, _))
+    and naming.prefix == prefix
+}
+
 // Returns none for a file that isn't a numbered picture. Hidden files never are, since a Mac adds
 // a ._ file for each frame.
 fn split_name(file: Str) -> (Naming, Str)? {

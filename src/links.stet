@@ -114,6 +114,6 @@ pub fn is_in_another_format(assembly: Assembly, delivery: Size) -> Bool {
     and format_of(naming.extension) != format_of(naming_of(assembly, 0).extension)
 }
 
-fn naming_of(assembly: Assembly, delivery: Size) -> Naming {
+pub fn naming_of(assembly: Assembly, delivery: Size) -> Naming {
   assembly.deliveries[delivery].naming else panic("a delivery with pictures has a naming")
 }

@@ -1,4 +1,4 @@
-// reel ORIGINAL [BATCH...] [--out FOLDER]
+// reel ORIGINAL [BATCH...] [--out FOLDER [--overwrite]]
 import cli
 import io
 import system
@@ -20,9 +20,10 @@ data Options {
   original: cli.File,  // the folder of the original delivery
   batches: List<cli.File>,  // folders of corrections, oldest first, each with a fixes.txt
   out: cli.File?,  // the folder to make. Without it, only the report is printed
+  overwrite: Bool,  // if the folder is an earlier reel, replace it and all that's in it
   allow_gaps: Bool,  // make the folder even if frames are missing, leaving their numbers vacant
   frames: Range?,  // the frames that the original should have, such as 1001-1500
-}
+} where out is not none or not overwrite, "--overwrite needs --out"
 
 Options is cli.Cli {
   original as "ORIGINAL", batches as "BATCH", out as "-o --out FOLDER", frames as "--frames RANGE"
@@ -54,7 +55,7 @@ fn run(options: Options) -> u8 {
   }
 
   // The folder is that assembly's. It's made only after the report, and has gaps only on request.
-  claim before output.build(out, folders, planned) {
+  claim before output.build(out, folders, planned, _) {
     out == options.out
       and io.write_stdout returned _
       and any input.assemble(named, _) returned assembly {
@@ -94,7 +95,12 @@ fn run(options: Options) -> u8 {
       return stop(:frames_missing, "{missing}, so {out.text()} wasn't made (see --allow-gaps)")
     }
 
-    output.build(out, folders, links.plan(assembly, segments)) catch e {
+    overwrite = if options.overwrite { links.naming_of(assembly, 0) } else { none }
+    output.build(out, folders, links.plan(assembly, segments), overwrite) catch e {
+      if e is output.OldReelLeft(left) {
+        return stop(:not_written, "{out.text()} was rebuilt, but {left}")
+      }
+
       return stop(:not_written, "couldn't make {out.text()}: {e}")
     }
   }

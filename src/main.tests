@@ -763,3 +763,224 @@ test "a later batch can't be withdrawn" with scenarios {
       == refusal("early: line 2: no batch before it is named cut")
   })
 }
+
+// scan holds frames 1 to 8. recut shortens it, and grade has lost a picture.
+fn with_film(scene: fn()) {
+  scenarios.run(main, autostart: false, () => {
+    for number in 1..=8 { write_file("scan/film.{number}.dpx", "scan {number}") }
+    deliver("recut", [1], "edition original\nremove 3-5\nreplace 7 with 1\n")
+    deliver("grade", [2], "edition recut\nreplace 2-3 with 1-2\n")
+    scene()
+  })
+}
+
+// The reel has been made from scan alone, and then played.
+fn with_old_reel(scene: fn()) {
+  with_film(() => {
+    expect run_command("scan --out reel --overwrite") == CommandResult { stdout: scan_report }
+    write_file("reel/Thumbs.db", "thumbs")
+    write_file("reel/cache/index.txt", "cache")
+    scene()
+  })
+}
+
+// Each name below the folder, with its inode.
+fn tree_of(folder: Path) -> List<(Text, Int)> {
+  main_host()
+    .run_function(() => io.walk(folder, _ => true).map(entry => (entry.name, entry.stat.inode)))
+}
+
+const scan_report = """
+  FRAMES  SUPPLIED BY  PICTURES
+  1-8     scan         1-8
+
+  8 original + 0 inserted - 0 removed = 8 frames
+
+  """
+
+const recut_report = """
+  FRAMES  SUPPLIED BY   PICTURES
+  1-2     scan          1-2
+  3       scan          6
+  4       recut line 3  1
+  5       scan          8
+
+  8 original + 0 inserted - 3 removed = 5 frames
+
+  """
+
+test "a reel is rebuilt as each batch arrives, but with a gap only on request" with scenarios {
+  with_old_reel(() => {
+    expect run_command("scan recut --out reel --overwrite")
+      == CommandResult { stdout: recut_report }
+    expect names_in("reel") == "film.1.dpx film.2.dpx film.3.dpx film.4.dpx film.5.dpx"
+
+    stdout = """
+      FRAMES  SUPPLIED BY   PICTURES
+      1       scan          1
+      2       grade line 2  1         MISSING
+      3       grade line 2  2
+      4       recut line 3  1
+      5       scan          8
+
+      Missing:
+        2 of the reel, which is 1 of grade line 2
+
+      8 original + 0 inserted - 3 removed = 5 frames
+
+      """
+    not_made = "reel: 1 frame is missing, so reel wasn't made (see --allow-gaps)\n"
+    expect run_command("scan recut grade --out reel --overwrite")
+      == CommandResult { exit_code: 1, stdout, stderr: not_made }
+    expect run_command("scan recut --out reel") == CommandResult { stdout: recut_report }
+
+    stderr = "reel: 1 frame is missing\n"
+    expect run_command("scan recut grade --out reel --overwrite --allow-gaps")
+      == CommandResult { exit_code: 1, stdout, stderr }
+    read_back = """
+      FRAMES  SUPPLIED BY  PICTURES
+      1       reel         1
+      2       reel         2         MISSING
+      3-5     reel         3-5
+
+      Missing:
+        2 of the reel, which is 2 of reel
+
+      5 original + 0 inserted - 0 removed = 5 frames
+
+      """
+    expect run_command("reel") == CommandResult { exit_code: 1, stdout: read_back, stderr }
+    expect names_in(".") == "data grade recut reel scan"
+  })
+}
+
+test "--overwrite needs --out" with scenarios {
+  with_film(() => {
+    expect run_command("scan --overwrite") == refusal("--overwrite needs --out (see --help)")
+  })
+}
+
+test "the old reel stays without --overwrite, or if the input is refused" with scenarios {
+  with_old_reel(() => {
+    before = tree_of("reel")
+    expect_not_made("scan recut", "reel", "it already exists, and isn't this reel")
+    expect run_command("scan grade -o reel --overwrite").exit_code == 2
+    expect tree_of("reel") == before
+  })
+}
+
+test "a folder that's already this reel isn't replaced" with scenarios {
+  with_film(() => {
+    expect run_command("scan -o reel").exit_code == 0
+    before = tree_of(".")
+    expect run_command("scan -o reel --overwrite") == CommandResult { stdout: scan_report }
+    expect tree_of(".") == before
+  })
+}
+
+test "an empty folder is an earlier reel, and so is one with any picture of the film"
+    with scenarios {
+  picture = each("", "film.9.dpx", "film.0001.TIFF")
+  out = each("reel", "reel/", "./reel/.", "/here/reel")
+  with_film(() => {
+    main_host().run_function(() => io.make_folders("reel"))
+    if picture != "" { write_file("reel/{picture}", "") }
+    expect run_command("scan -o {out} --overwrite") == CommandResult { stdout: scan_report }
+    expect tree_of("reel") == tree_of("scan")
+    expect names_in(".") == "data grade recut reel scan"
+  })
+}
+
+test "any other folder is refused" with scenarios {
+  file = each(
+    "credits.txt",
+    "1.dpx",
+    "film1.dpx",
+    "film.v2.1.dpx",
+    "Film.1.dpx",
+    "._film.1.dpx",
+    "film.1.md5",
+    "film.dpx",
+    "below/film.1.dpx",
+    "film.1.dpx/film.1.dpx",
+  )
+  with_film(() => {
+    write_file("stills/poster1.jpg", "poster")
+    write_file("stills/{file}", "mine")
+    before = tree_of(".")
+    stderr = "reel: couldn't make stills: it already exists, and isn't this reel\n"
+    expect run_command("scan --out stills --overwrite")
+      == CommandResult { exit_code: 3, stdout: scan_report, stderr }
+    expect tree_of(".") == before
+  })
+}
+
+test "a file or a symbolic link is never overwritten" with scenarios {
+  with_old_reel(() => {
+    write_file("film.1.dpx", "mine")
+    write_file("latest/film.1.dpx", "mine")
+    main_host().run_function(() => {
+      io.make_folders("links")
+      file_details.make_symlink("../reel", "links/latest")
+      file_details.make_symlink("../scan/film.1.dpx", "links/film.1.dpx")
+      file_details.make_symlink("nowhere", "dangling")
+    })
+
+    before = tree_of(".")
+    for out in [
+      "film.1.dpx", "links", "links/latest", "links/latest/", "links/latest/.", "dangling",
+    ] {
+      result = run_command("scan recut -o {out} --overwrite")
+      expect result.exit_code == 3 and result == run_command("scan recut -o {out}")
+      expect tree_of(".") == before
+    }
+  })
+}
+
+test "a delivery is never overwritten, even if it's inside the old reel" with scenarios {
+  with_old_reel(() => {
+    deliver("reel/in/dust", [1], "edition original\nreplace 1 with 1\n")
+    main_host().run_function(() => file_details.make_symlink("reel/in/dust", "dust"))
+    before = tree_of(".")
+    for (deliveries, out, spared) in [
+      ("scan recut", "scan", "scan"),
+      ("reel recut", "reel", "reel"),
+      ("scan reel/in/dust", "reel", "reel/in/dust"),
+      ("scan dust", "reel", "dust"),
+    ] {
+      expect_not_made("{deliveries} --overwrite", out, "it would change the delivery {spared}")
+      expect tree_of(".") == before
+    }
+  })
+}
+
+test "a reel that can't be replaced stays, and the run says why" with scenarios {
+  with_old_reel(() => {
+    before = tree_of(".")
+    expect_not_made(
+      "scan --overwrite",
+      "reel/cache/..",
+      "a folder can only be replaced under its own name",
+    )
+    main_host().edit_disk(disk => { disk.supports_swaps = false })
+    expect_not_made("scan --overwrite", "reel", "its file system can't swap one folder for another")
+    expect tree_of(".") == before
+
+    write_file("/tmp/reel/film.1.dpx", "old")
+    expect_not_made(
+      "scan --overwrite",
+      "/tmp/reel",
+      "hard links can't reach scan, which is on another file system",
+    )
+    expect (names_in("/tmp"), names_in("/tmp/reel")) == ("reel", "film.1.dpx")
+  })
+}
+
+test "a link in the old reel goes, and what it leads to stays" with scenarios {
+  with_old_reel(() => {
+    main_host().run_function(() => file_details.make_symlink("../scan", "reel/source"))
+    before = tree_of("scan")
+    expect run_command("scan -o reel --overwrite").exit_code == 0
+    expect tree_of("scan") == before and tree_of("reel") == before
+  })
+}

@@ -1,18 +1,24 @@
-// Makes the reel's folder. It's built under a hidden name, and renamed once it's whole.
+// Makes the reel's folder. It's built under a hidden name, and renamed once it's whole, or swapped
+// with the earlier reel.
 import cli
 import file_details
 import io
 import sockets
 import tasks
-import ./delivery { is_picture }
+import ./delivery { Naming, is_picture, is_picture_with_prefix }
 import ./input
 import ./links { Link }
 
 const draft_suffix = ".reel-partial"
 
+// A rebuild is drafted in this subfolder of the draft, which is where the swap puts the old reel.
+const swap_name = "swap.reel-partial"
+
 pub type NotBuilt =
   | inside_delivery(Text)
   | taken
+  | not_own_name
+  | cannot_swap
   | named_as_draft
   | not_a_draft(Text)
   | other_disk(Text)
@@ -25,6 +31,8 @@ pub NotBuilt is Shown {
     match self {
       :inside_delivery(folder) => "it would change the delivery {folder}"
       :taken => "it already exists, and isn't this reel"
+      :not_own_name => "a folder can only be replaced under its own name"
+      :cannot_swap => "its file system can't swap one folder for another"
       :named_as_draft => "names that end in .reel-partial are kept for drafts"
       :not_a_draft(name) => "{name} is in the way, and removing it could lose files"
       :other_disk(folder) => "hard links can't reach {folder}, which is on another file system"
@@ -35,6 +43,13 @@ pub NotBuilt is Shown {
   }
 }
 
+// The new reel is in place.
+pub data OldReelLeft { cause: io.Error }
+
+pub OldReelLeft is Shown {
+  fn text(self) -> LogLine { "part of the old folder couldn't be removed: {@cause}" }
+}
+
 fn parent_of(out: cli.File) -> Path { "{out.setting().parent_folder()}" }
 fn path_in(folder: Path, name: Str) -> Path { "{folder}/{name}" }
 
@@ -42,8 +57,16 @@ spec fn is_draft_name(name: Str, out: cli.File) -> Bool {
   name == ".{input.last_name(out.text())}.reel-partial"
 }
 
+spec fn is_cleared_draft(path: Path, out: cli.File, overwrite: Naming?) -> Bool {
+  is_draft_or_absent returned true and any io.Folder.remove_tree(_, name, _) returned _ {
+    draft = path_in(parent_of(out), name)
+    path == draft or (overwrite is not none and path == path_in(draft, swap_name))
+  }
+}
+
 // Succeeds without a change if `out` is already this reel, so a run can safely be repeated.
-pub fn build(out: cli.File, deliveries: [cli.File], links: [Link]) {
+// To replace an earlier reel, pass the original's naming as `overwrite`.
+pub fn build(out: cli.File, deliveries: [cli.File], links: [Link], overwrite: Naming?) {
   // The folder gets its name only once it has been filled, checked and synced.
   claim before io.Folder.rename_new(_, _, _, _, _) { fill returned _ }
   claim before io.Folder.rename_new(folder, from, to, durable, into) {
@@ -81,15 +104,11 @@ pub fn build(out: cli.File, deliveries: [cli.File], links: [Link]) {
   }
 
   // New names are made only in the draft.
-  claim never uses file_details.make_folder except [fill]
   claim never uses file_details.make_hard_link except [fill]
-  claim before fill(draft, _, _) {
-    is_draft_or_absent returned true and any io.Folder.remove_tree(_, name, _) returned _ {
-      draft == path_in(parent_of(out), name)
-    }
-  }
+  claim before file_details.make_folder(path, _, _) { is_cleared_draft(path, out, overwrite) }
+  claim before fill(draft, _, _) { is_cleared_draft(draft, out, overwrite) }
 
-  // Nothing here can write a file's contents, or put anything in the place of another name.
+  // Nothing here can write a file's contents, and only a swap takes another name's place.
   claim never uses files except [
     files.read,
     io.is_within,
@@ -97,6 +116,7 @@ pub fn build(out: cli.File, deliveries: [cli.File], links: [Link]) {
     io.Folder.lock,
     io.Folder.remove_tree,
     io.Folder.rename_new,
+    io.Folder.swap,
     io.Folder.sync,
     io.sync,
     file_details.make_folder,
@@ -122,17 +142,28 @@ pub fn build(out: cli.File, deliveries: [cli.File], links: [Link]) {
   _lock = parent.lock()
   if not is_draft_or_absent(parent, draft_name) { fail NotBuilt.not_a_draft(draft_name) }
   parent.remove_tree(draft_name)
-  if io.stat(out.path()) is some(existing) {
-    if existing.kind is not :folder or not holds_exactly(out.path(), links) { fail NotBuilt.taken }
-    parent.sync()
-    return
+  existing = io.stat(out.path())
+  if existing is some(stat) {
+    if stat.kind is :folder and holds_exactly(out.path(), links) {
+      parent.sync()
+      return
+    }
+
+    naming = overwrite else fail NotBuilt.taken
+    check_replaceable(parent, name, out, deliveries, naming)
   }
 
   // A signal cancels this, so that the draft is removed before the program ends.
   (_, received) = sockets.until_signal([:int, :term, :hup], 30s, () => {
     {
-      fill(draft_path, deliveries, links)
-      parent.rename_new(draft_name, name)
+      if existing is not none and overwrite is not none {
+        file_details.make_folder(draft_path, 0o777)
+        fill(path_in(draft_path, swap_name), deliveries, links)
+        if not parent.swap("{draft_name}/{swap_name}", name) { fail NotBuilt.cannot_swap }
+      } else {
+        fill(draft_path, deliveries, links)
+        parent.rename_new(draft_name, name)
+      }
     } catch e {
       as_cleanup(() => parent.remove_tree(draft_name)) catch left {
         Log.line("reel: couldn't clean up: {left}")
@@ -140,9 +171,39 @@ pub fn build(out: cli.File, deliveries: [cli.File], links: [Link]) {
 
       fail e
     }
+
+    if existing is not none {
+      as_cleanup(() => parent.remove_tree(draft_name)) catch cause { fail OldReelLeft { cause } }
+    }
   })
 
   if received is some(signal) { Signals.exit_with_signal(signal) }
+}
+
+// Fails unless `name` is an earlier reel, is the folder that `out` leads to, and holds no delivery.
+fn check_replaceable(
+  parent: io.Folder,
+  name: Str,
+  out: cli.File,
+  deliveries: [cli.File],
+  naming: Naming,
+) {
+  named = io.stat(out.path()) else fail io.error(out.path(), :missing)
+  if named.kind is not :folder or not is_earlier_reel(io.list(out.path()), naming) {
+    fail NotBuilt.taken
+  }
+
+  for delivery in deliveries {
+    if io.is_within(delivery.path(), out.path()) { fail NotBuilt.inside_delivery(delivery.text()) }
+  }
+
+  // This follows no link, even if `out` ends in "/" or "/.".
+  if name is "." | ".." { fail NotBuilt.not_own_name }
+  if not (parent.stat(name) is some(own) and own.is_same_file(named)) { fail NotBuilt.taken }
+}
+
+fn is_earlier_reel(listing: [io.Entry], naming: Naming) -> Bool {
+  listing.is_empty() or listing.any(entry => is_picture_with_prefix(entry, naming.prefix))
 }
 
 // A draft is a folder, and not a link to one, that holds nothing but pictures. Each has a name
