@@ -345,6 +345,7 @@ table Rival | arguments: Str {
   plain     | "scan -o reel"
   cut       | "scan in/cut -o reel"
   elsewhere | "scan in/cut -o other"
+  overwrite | "scan in/cut dust -o reel --overwrite"
 }
 
 test "two runs at once act as if one came after the other" (first: Rival, second: Rival)
@@ -982,5 +983,70 @@ test "a link in the old reel goes, and what it leads to stays" with scenarios {
     before = tree_of("scan")
     expect run_command("scan -o reel --overwrite").exit_code == 0
     expect tree_of("scan") == before and tree_of("reel") == before
+  })
+}
+
+test "if part of the old reel can't be removed, the run says so" with scenarios {
+  with_old_reel(() => {
+    main_host().run_function(() => file_details.chmod("reel/cache", 0o555))
+    result = run_command("scan -o reel --overwrite")
+    expect (result.exit_code, result.stdout) == (3, scan_report)
+    expect result.stderr.starts_with("reel: reel was rebuilt, but part of the old folder couldn't")
+    expect tree_of("reel") == tree_of("scan")
+    expect run_command("scan -o reel --overwrite").exit_code == 3
+
+    main_host()
+      .run_function(() => file_details.chmod(".reel.reel-partial/swap.reel-partial/cache", 0o755))
+    expect run_command("scan -o reel --overwrite") == CommandResult { stdout: scan_report }
+    expect names_in(".") == "data grade recut reel scan"
+  })
+}
+
+test "only --overwrite clears a killed rebuild, and only if nothing else is there" with scenarios {
+  why = `".reel.reel-partial" is in the way, and removing it could lose files`
+  with_old_reel(() => {
+    write_file(".reel.reel-partial/swap.reel-partial/Thumbs.db", "thumbs")
+    expect_not_made("scan", "reel", why)
+
+    write_file(".reel.reel-partial/notes.txt", "mine")
+    expect_not_made("scan --overwrite", "reel", why)
+
+    remove_file(".reel.reel-partial/notes.txt")
+    expect run_command("scan -o reel --overwrite") == CommandResult { stdout: scan_report }
+    expect names_in(".") == "data grade recut reel scan"
+  })
+}
+
+test "after a kill, a power cut or a disk error, the old reel or the new one is whole"
+    with scenarios {
+  with_deliveries(() => {
+    for name in ["s.07.dpx", "s.08.dpx", "cache/index.txt"] { write_file("reel/{name}", "old") }
+    check_all_or_nothing(
+      "scan in/cut dust -o reel --overwrite",
+      reads: ["reel", "scan in/cut dust"],
+      ignored_files: [
+        ".reel.reel-partial", "reel", "scan/s.09.dpx", "dust/d500.DPX", "in/cut/1.dpx",
+      ],
+    )
+  })
+}
+
+test "whatever fails, a rebuild mixes no files, and running it again leaves no backup"
+    with scenarios {
+  rebuild = "scan in/cut dust -o reel --overwrite"
+  with_deliveries(() => {
+    expect run_command("scan -o reel").exit_code == 0
+    write_file("reel/cache/index.txt", "cache")
+    before = tree_of("reel")
+    var exit_code = 1
+    simulate(() => { exit_code = run_command(rebuild).exit_code })
+
+    scenarios.power_loss()
+    if exit_code == 0 or tree_of("reel") != before { expect_whole_reel() }
+
+    expect run_command(rebuild) == CommandResult { stdout: whole_report }
+    scenarios.power_loss()
+    expect_whole_reel()
+    expect names_in(".") == "data dust in reel scan"
   })
 }

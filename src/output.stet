@@ -140,7 +140,9 @@ pub fn build(out: cli.File, deliveries: [cli.File], links: [Link], overwrite: Na
   // While this is held, a draft can only be one that a killed run left.
   parent = io.Folder.open_to_edit(parent_path)
   _lock = parent.lock()
-  if not is_draft_or_absent(parent, draft_name) { fail NotBuilt.not_a_draft(draft_name) }
+  can_clear = is_draft_or_absent(parent, draft_name)
+    or (overwrite is not none and is_unfinished_rebuild(parent, draft_name))
+  if not can_clear { fail NotBuilt.not_a_draft(draft_name) }
   parent.remove_tree(draft_name)
   existing = io.stat(out.path())
   if existing is some(stat) {
@@ -224,6 +226,15 @@ fn is_draft_or_absent(parent: io.Folder, name: Str) -> Bool {
   }
 
   true
+}
+
+// A rebuild's draft holds just its subfolder. That has the new reel before the swap, and whatever
+// is left of the old one after it.
+fn is_unfinished_rebuild(parent: io.Folder, name: Str) -> Bool {
+  parent.stat(name)?.kind == :folder
+    and parent.list(name) is [only]
+    and only.name == swap_name
+    and only.stat.kind is :folder
 }
 
 fn fill(draft: Path, deliveries: [cli.File], links: [Link]) {
