@@ -5,6 +5,7 @@ import server/scenarios {
   CommandResult, check_all_or_nothing, check_concurrent, start_command, main_host, read_file,
   remove_file, run_command, write_file,
 }
+import sim
 import ./model { DrawnFilm, Model, main_lines }
 
 fn with_deliveries(scene: fn()) {
@@ -1048,5 +1049,30 @@ test "whatever fails, a rebuild mixes no files, and running it again leaves no b
     scenarios.power_loss()
     expect_whole_reel()
     expect names_in(".") == "data dust in reel scan"
+  })
+}
+
+test "a folder that takes the old reel's name while links are being made stays" with scenarios {
+  operation = each(1..=150)
+  with_old_reel(() => {
+    (result, intruded) = sim.pause_at_file_operation(
+      operation,
+      1m,
+      () => run_command("scan -o reel --overwrite"),
+      _ => main_host().run_function(() => {
+        draft: Path = ".reel.reel-partial/swap.reel-partial"
+        is_linking =
+          io.exists("reel/Thumbs.db") and io.exists(draft) and not io.exists("{draft}/film.8.dpx")
+        if not is_linking { return false }
+
+        io.rename("reel", "kept")
+        io.make_folders("reel/stills")
+        true
+      }),
+    )
+
+    if operation == 150 { expect intruded is none }  // So no operation was left out.
+    expect (result.exit_code, names_in("reel"))
+      == if intruded == true { (3, "stills") } else { (0, names_in("scan")) }
   })
 }

@@ -158,9 +158,12 @@ pub fn build(out: cli.File, deliveries: [cli.File], links: [Link], overwrite: Na
   // A signal cancels this, so that the draft is removed before the program ends.
   (_, received) = sockets.until_signal([:int, :term, :hup], 30s, () => {
     {
-      if existing is not none and overwrite is not none {
+      if existing is not none and overwrite is some(naming) {
         file_details.make_folder(draft_path, 0o777)
         fill(path_in(draft_path, swap_name), deliveries, links)
+
+        // Linking takes seconds, and the lock only keeps out other runs.
+        check_replaceable(parent, name, out, deliveries, naming)
         if not parent.swap("{draft_name}/{swap_name}", name) { fail NotBuilt.cannot_swap }
       } else {
         fill(draft_path, deliveries, links)
