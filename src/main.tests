@@ -164,6 +164,28 @@ test "the folder, the report and the exit code match the model" (film: DrawnFilm
   })
 }
 
+test "a rebuilt folder holds just what a new one would" (film: DrawnFilm, allow_gaps: Bool)
+    with scenarios {
+  model = Model.of(film) else return
+  var arguments = model.folders.map(folder => folder.name).join(" ")
+  if model.declared is some(frames) { arguments += " --frames {frames}" }
+  if allow_gaps { arguments += " --allow-gaps" }
+
+  scenarios.run(main, autostart: false, () => {
+    for folder in model.folders {
+      for (file, contents) in folder.files { write_file("{folder.name}/{file}", contents) }
+    }
+
+    _ = run_command("{model.folders[0].name} -o reel --allow-gaps")
+    before = tree_of("reel")
+    fresh = run_command("{arguments} -o fresh")
+    rebuilt = run_command("{arguments} -o reel --overwrite")
+    expect rebuilt == CommandResult { ..fresh, stderr: fresh.stderr.replace("fresh", "reel") }
+    expect tree_of("reel")
+      == if model.missing_count() > 0 and not allow_gaps { before } else { tree_of("fresh") }
+  })
+}
+
 fn expect_not_made(arguments: Str, out: Str, why: Str) {
   result = run_command("{arguments} -o {out}")
   expect (result.exit_code, result.stderr) == (3, "reel: couldn't make {out}: {why}\n")

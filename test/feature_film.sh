@@ -1,6 +1,7 @@
 #!/bin/sh
 # Assembles a two-hour film with 5,000 scattered repairs, and with 5,000 restored splices.
 # Withdraws half of 5,000 corrections, all at once and then a batch at a time.
+# Rebuilds the reel under its name, after one rebuild is interrupted and another is killed.
 # Interrupts one run as it links and another as it works out the order.
 set -eu
 
@@ -33,6 +34,26 @@ wait "$run" || code=$?
 [ reel/f000001.dpx -ef scan/f000101.dpx ]
 [ reel/f149970.dpx -ef dust/d4999.dpx ]
 [ reel/f172699.dpx -ef scan/f172799.dpx ]
+
+for signal in TERM KILL; do
+  "$PROGRAM" scan dust --out reel --overwrite > report &
+  run=$!
+  while [ ! -e .reel.reel-partial/swap.reel-partial/f000000.dpx ]; do
+    kill -0 "$run"
+    sleep 0.01
+  done
+  kill -"$signal" "$run"
+  code=0
+  wait "$run" || code=$?
+  [ "$(kill -l "$code")" = "$signal" ]
+  [ "$(ls -A reel | wc -l)" = 172700 ]
+  [ "$signal" = KILL ] || [ ! -e .reel.reel-partial ]
+done
+
+timeout 60 "$PROGRAM" scan dust --out reel --overwrite > report
+[ "$(ls -A reel | wc -l)" = "$frames" ]
+[ reel/f000001.dpx -ef scan/f000001.dpx ]
+[ ! -e .reel.reel-partial ]
 
 # Each splice lists the start of the next shot ahead of the end of the previous one.
 mkdir splices

@@ -65,6 +65,17 @@ expect_link reel/film.001108.dpx scan/film.001100.dpx
 expect_exit 0 "$PROGRAM" scan dust recut grade --out reel/
 expect_exit 3 "$PROGRAM" scan recut --out reel --allow-gaps
 
+# A shorter reel takes its place, and what had collected in the folder goes.
+mkdir reel/cache
+touch reel/Thumbs.db reel/cache/index.txt
+mkfifo reel/cache/control
+ln -s ../scan reel/source
+expect_exit 0 "$PROGRAM" scan --frames 1001-1002 --out reel --overwrite
+[ "$(ls -A reel | paste -s -d ' ')" = 'film.001001.dpx film.001002.dpx' ]
+expect_link reel/film.001001.dpx scan/film.001001.dpx
+[ "$(ls -A scan | wc -l)" = 99 ]
+[ ! -e .reel.reel-partial ]
+
 expect_exit 1 "$PROGRAM" scan recut --out early
 expect_text out '1046 of the reel, which is 1050 of scan'
 [ ! -e early ]
@@ -76,6 +87,8 @@ ln -s "$latin" shortcut
 expect_exit 0 "$PROGRAM" shortcut --out "$latin reel"
 expect_link "$latin reel/${latin}2.dpx" "$latin/${latin}2.dpx"
 expect_exit 3 "$PROGRAM" "$latin" --out shortcut/reel
+expect_exit 0 "$PROGRAM" shortcut --frames 2-2 --out "$latin reel" --overwrite
+[ "$(ls -A "$latin reel")" = "${latin}2.dpx" ]
 
 # A killed run's draft is cleared away, but a link that only has a draft's name isn't.
 mkdir .again.reel-partial
