@@ -65,6 +65,13 @@ fn run(options: Options) -> u8 {
       }
   }
 
+  // A folder is replaced only on request, and it's the original's prefix that marks it as a reel.
+  claim before output.build(_, _, _, overwrite) {
+    any input.assemble returned assembly {
+      overwrite == if options.overwrite { assembly.deliveries.first()?.naming } else { none }
+    }
+  }
+
   // Unless reading or writing failed, the exit code says whether frames are missing, and a reel
   // that may be made has been.
   claim if input.assemble failed {

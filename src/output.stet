@@ -57,10 +57,16 @@ spec fn is_draft_name(name: Str, out: cli.File) -> Bool {
   name == ".{input.last_name(out.text())}.reel-partial"
 }
 
+spec fn may_clear(folder: io.Folder, name: Str, overwrite: Naming?) -> Bool {
+  is_draft_or_absent(folder, name) returned true
+    or (overwrite is not none and is_unfinished_rebuild(folder, name) returned true)
+}
+
 spec fn is_cleared_draft(path: Path, out: cli.File, overwrite: Naming?) -> Bool {
-  is_draft_or_absent returned true and any io.Folder.remove_tree(_, name, _) returned _ {
+  any io.Folder.remove_tree(folder, name, _) returned _ {
     draft = path_in(parent_of(out), name)
-    path == draft or (overwrite is not none and path == path_in(draft, swap_name))
+    may_clear(folder, name, overwrite)
+      and (path == draft or (overwrite is not none and path == path_in(draft, swap_name)))
   }
 }
 
@@ -68,13 +74,47 @@ spec fn is_cleared_draft(path: Path, out: cli.File, overwrite: Naming?) -> Bool 
 // To replace an earlier reel, pass the original's naming as `overwrite`.
 pub fn build(out: cli.File, deliveries: [cli.File], links: [Link], overwrite: Naming?) {
   // The folder gets its name only once it has been filled, checked and synced.
-  claim before io.Folder.rename_new(_, _, _, _, _) { fill returned _ }
+  claim before io.Folder.rename_new(_, from, _, _, _) {
+    fill(path_in(parent_of(out), from)) returned _
+  }
+
   claim before io.Folder.rename_new(folder, from, to, durable, into) {
     io.Folder.open_to_edit returned folder
       and into is none
       and is_draft_name(from, out)
       and to == input.last_name(out.text())
       and durable
+  }
+
+  // The same goes for a rebuild, and the old reel has that name until then.
+  claim io.Folder.swap.calls.size <= 1
+  claim before io.Folder.swap(folder, from, to, durable) {
+    io.Folder.open_to_edit returned folder
+      and to == input.last_name(out.text())
+      and durable
+      and any io.Folder.remove_tree(_, name, _) returned _ {
+        from == "{name}/{swap_name}"
+          and fill(path_in(path_in(parent_of(out), name), swap_name)) returned _
+      }
+  }
+
+  // Only an earlier reel is replaced, and only on request. It holds no delivery, and is in none.
+  claim before io.Folder.swap(folder, _, to, _) {
+    overwrite is some(naming) and after fill returned _ {
+      check_replaceable(folder, to, out, deliveries, naming) returned _
+    }
+  }
+
+  claim before io.Folder.swap(_, _, _, _) {
+    every delivery in deliveries {
+      io.is_within(delivery.path(), out.path()) returned false
+        and io.is_within(out.path(), delivery.path()) returned false
+    }
+  }
+
+  // No backup is kept.
+  claim if succeeds {
+    after io.Folder.swap returned _ { io.Folder.remove_tree returned _ }
   }
 
   // Only the draft beside `out` is ever removed, once the lock has been taken and what's there has
@@ -84,7 +124,7 @@ pub fn build(out: cli.File, deliveries: [cli.File], links: [Link], overwrite: Na
     is_draft_name(name, out)
       and io.Folder.open_to_edit returned folder
       and io.Folder.lock(folder, shared: false) returned _
-      and is_draft_or_absent(folder, name) returned true
+      and may_clear(folder, name, overwrite)
   }
 
   claim before io.Folder.remove_tree(_, name, _) {
@@ -99,6 +139,7 @@ pub fn build(out: cli.File, deliveries: [cli.File], links: [Link], overwrite: Na
   claim before fill(_, from, planned) { from == deliveries and planned == links }
   claim if succeeds {
     io.Folder.rename_new returned _
+      or io.Folder.swap returned true
       or (holds_exactly(out.path(), links) returned true
         and any io.Folder.open_to_edit returned folder { io.Folder.sync(folder, "") returned _ })
   }
@@ -193,6 +234,18 @@ fn check_replaceable(
   deliveries: [cli.File],
   naming: Naming,
 ) {
+  claim if succeeds {
+    any io.list(listed) returned entries {
+      listed == out.path()
+        and (entries.is_empty()
+          or any entry in entries { is_picture_with_prefix(entry, naming.prefix) })
+    }
+  }
+
+  claim if succeeds {
+    every delivery in deliveries { io.is_within(delivery.path(), out.path()) returned false }
+  }
+
   named = io.stat(out.path()) else fail io.error(out.path(), :missing)
   if named.kind is not :folder or not is_earlier_reel(io.list(out.path()), naming) {
     fail NotBuilt.taken
