@@ -5,7 +5,7 @@ supplied each range, which corrections were withdrawn or superseded, and which f
 
 Build it with `stet build`, and put tmp/main on your PATH as `reel`.
 
-    reel ORIGINAL [BATCH...] [--out FOLDER] [--allow-gaps] [--frames FIRST-LAST]
+    reel ORIGINAL [BATCH...] [--out FOLDER [--overwrite]] [--allow-gaps] [--frames FIRST-LAST]
 
 Name the batches oldest first. Without `--out` it only prints the report.
 
@@ -94,6 +94,19 @@ sender hadn't seen, one that relied on a cut which another batch has withdrawn, 
 nothing calls for, and a batch in another format. Keep a superseded batch on the command line if it
 inserted or removed frames, since later editions count on it.
 
+## Rebuilding under the same name
+    reel scan dust recut --out reel --overwrite
+
+If `--out` is an earlier reel, the new one takes its place in one step. A folder counts as an earlier
+reel if it's empty, or directly holds a numbered picture with the original's prefix. It goes with
+everything in it, and **no backup is kept**. It stays whenever no new reel is made.
+
+Any other folder, a file or a symbolic link is refused with exit code 3. So is a folder that is, or
+holds, a delivery on the command line. A delivery that you leave off has no such protection.
+
+If part of the old folder can't be removed, the new reel is in place, but the run says what's left
+and exits with 3. Mend that and run the same command again, as you would after a kill.
+
 ## Missing frames and exit codes
 A frame whose file is absent or empty is missing, and keeps its number. The folder is then made only
 with `--allow-gaps`, which leaves that number vacant. Nothing in a folder shows that its first or
@@ -104,17 +117,19 @@ last frames never arrived, so give the original's true range with `--frames 1001
 | 0 | The reel is complete |
 | 1 | Frames are missing, with or without `--allow-gaps` |
 | 2 | The command line or a delivery was refused |
-| 3 | The folder couldn't be made, or the report couldn't be printed |
+| 3 | The folder couldn't be made or replaced, or the report couldn't be printed |
 
-The folder has to be new, and on the same file system as the deliveries. Linux usually lets you link
-only to files that you own or may write. A frame that's edited in place changes in its delivery too.
+Without `--overwrite`, the folder has to be new. It has to be on the same file system as the
+deliveries. Linux usually lets you link only to files that you own or may write. A frame that's
+edited in place changes in its delivery too.
 
 A two-hour film (172,800 frames) with 5,000 corrections took 3 s and 53 MB, with or without half of
 them withdrawn. Time grows with the square of the number of corrections: reporting on 40,000 took
 3 s, and on 172,000 two minutes. Frames that keep coming and going cost more: 2,500 batches that
 each withdrew a long removal and sent another took up to 15 s and 360 MB. The report names every
 correction that supersedes another, or that another relied on, so thousands of lines that all
-overlap make it huge: 4,000 long removals under 4,000 short ones printed 256 MB.
+overlap make it huge: 4,000 long removals under 4,000 short ones printed 256 MB. Replacing an earlier
+reel of that film adds about 2 s.
 
 ## What's proved, and what's tested
 Proved, for every run that doesn't panic:
@@ -133,10 +148,11 @@ Proved, for every run that doesn't panic:
 | The table's ranges, the links plus the missing frames, and the report's last line all come to the original count, plus standing insertions, minus what standing removals took from those or from the original. A frame that's removed twice counts once. | The original count is that of `--frames`, or else from the lowest file to the highest. |
 | A correction is found to be superseded just when it stands and has the last word on no frame. | Who superseded it, and printing that, are only tested. |
 | Unless the input is refused or writing fails, the exit code is 0 if no frame is missing, and otherwise 1. The folder is made only after the report is printed, and has gaps only with `--allow-gaps`. | Reading the command line, and signals, are only tested. |
-| The program has no call that writes a file's contents or renames over anything, and without `--out` it only reads. | It trusts the standard library's file calls. |
-| It removes nothing but .NAME.reel-partial beside `--out`, and makes new names only there, until it renames that to NAME. Before its first removal it has taken the lock, and has checked that what's there looks like a draft, holds no delivery and is in none. Before it succeeds, it has synced the name. | Splitting `--out` into its folder and NAME, what looks like a draft, and keeping the lock are only tested. Someone else's folder with that very name passes for a draft if all it holds is hard links to pictures that are also elsewhere. A run that fails removes its own draft without looking again. |
+| A folder is replaced only with `--overwrite`, by one swap, once the new reel has been filled, checked and synced. Before that it was seen to be empty or to hold a picture with the original's prefix, to hold no delivery on the command line, and to be in none. A run that succeeds has then removed the draft, where the swap put the old folder. | Telling a picture's prefix, refusing a symbolic link, that the folder looked at is the one that's swapped, and that an earlier reel is accepted, are only tested. Another program could still change the folder between the last look and the swap. |
+| The program has no call that writes a file's contents or, but for that swap, renames over anything, and without `--out` it only reads. | It trusts the standard library's file calls. |
+| It removes nothing but .NAME.reel-partial beside `--out`, and makes new names only there, until the reel gets its name. Before its first removal it has taken the lock, and has checked that what's there looks like a draft, holds no delivery and is in none. Before it succeeds, it has synced the name. | Splitting `--out` into its folder and NAME, what looks like a draft, and keeping the lock are only tested. Someone else's folder with that very name passes for a draft if all it holds is hard links to pictures that are also elsewhere or, with `--overwrite`, a folder named swap.reel-partial. A run removes its own draft without looking again. |
 
-package.stet says `may edit anything`, because no argument names the draft. So it's the last two
+package.stet says `may edit anything`, because no argument names the draft. So it's the last three
 rows, and not a limit at run time, that keep the program away from other files.
 
 Checked on every run: before the folder gets its name, each of its entries is confirmed to be the
@@ -150,5 +166,6 @@ Tested:
 - The rules for insertions that meet, in every edition of generated films that are crowded with them.
 - That clearing an earlier draft loses no picture, on generated folders of links.
 - That the folder is whole or absent after a kill, a power cut, a disk error or a rival run, on a
-  simulated machine.
-- Real hard links, SIGTERM and a two-hour film, by the scripts in test/.
+  simulated machine. If it was being rebuilt, it's the whole old reel or the whole new one.
+- That a rebuild gives the same folder, report and exit code as a new folder, on generated films.
+- Real hard links, signals, and building and rebuilding a two-hour film, by the scripts in test/.
