@@ -1,0 +1,74 @@
+# Reviews
+
+## 2027-01-07, of 108d5cc, which added `--overwrite`
+Two bugs, both in rare cases. No run made a reel with a wrong or leftover frame.
+
+Below, scan holds film.1.dpx to film.8.dpx. recut holds film.1.dpx, and a fixes.txt with the lines
+`edition original`, `remove 3-5` and `replace 7 with 1`.
+
+### Bugs
+1. **`--overwrite` goes through a symbolic link that's typed as `NAME/.`, if the folder it leads to
+   is also called NAME.**
+
+       mkdir store && reel scan --out store/reel
+       echo mine > store/reel/notes.txt
+       ln -s store/reel reel
+       reel scan recut --out reel/. --overwrite
+
+   Right: exit 3, with nothing changed. The ticket and README.md say that a symbolic link is refused,
+   and the test "a file or a symbolic link is never overwritten" counts this spelling as one. It is
+   refused as `reel` or `reel/`, and as `reel/.` when the link leads to store/other.
+
+   Seen: exit 0. store/reel was replaced, and notes.txt is gone.
+
+2. **After a disk error just past the swap, the run says that it couldn't make the reel, but it has
+   replaced the old folder and deleted it.** Here strace supplies the error:
+
+       reel scan --out reel && touch reel/notes.txt
+       strace -f -o /dev/null -P "$PWD/.reel.reel-partial" -e inject=fsync:error=EIO \
+         reel scan recut --out reel --overwrite
+
+   Right: either the old reel stays, as README.md says it does "whenever no new reel is made", or the
+   message says that the new one is in place, as it does when the old one can't be removed. Otherwise
+   the user believes that the player and the encoder still have the old cut.
+
+   Seen: exit 3 and `couldn't make reel: ".reel.reel-partial/swap.reel-partial": the system reported
+   an error`. reel holds the new five frames, and the old folder is gone, with notes.txt. A new folder
+   also stays in place after "couldn't make", if the sync after its rename fails.
+
+### For the owner to decide
+Each was seen, and could hurt a user, though the ticket, README.md or NOTES.md allows it.
+1. **A delivery that's left off the command line can be destroyed** (question 2 in NOTES.md).
+   `reel scan --overwrite --out recut`, which is one word short of the usual command, deletes recut's
+   picture and fixes.txt and exits with 0. `reel reel --out scan --overwrite` destroys the original,
+   and an unnamed batch inside the old reel goes too. Should a folder be refused if it has a
+   fixes.txt, or the only copy of a picture?
+2. **If the original's names have no prefix, unrelated folders pass for a reel.** With an original of
+   1.dpx to 3.dpx, a folder that held 2026.jpg and contracts/a.pdf was deleted, with exit 0.
+3. **A rebuild can delete the last copy of a frame.** Build the reel, lose scan/film.8.dpx, and
+   rebuild without `--frames`: the reel has seven frames, the exit code is 0, and the picture is gone
+   for good. A frame from the middle goes too with `--allow-gaps`, though it's reported as missing.
+4. **A rebuild drops the folder's permissions and group.** Mode 2750 became 755, with the runner's
+   group. That could open a restricted film to other users, or keep a player from writing its cache.
+5. **One file that can't be removed stops every later rebuild** (question 3 in NOTES.md). A cache
+   that belongs to the player's user would do it. The first run replaces the reel, and later ones
+   leave it stale. All exit with 3, and name only ".reel.reel-partial", not the file at fault.
+6. **After a killed rebuild, a run without `--overwrite` exits with 3, even if the folder is exactly
+   this reel.** The ticket says that the option then makes no difference, and with it the run succeeds.
+7. **Two unlikely ways to lose someone else's folder,** both with exit 0: it takes the reel's name
+   between the last look and the swap, or it's called .reel.reel-partial/swap.reel-partial.
+
+These are still so, and NOTES.md has them as settled: a picture that's cut short counts as present, a
+copy of a batch inserts again, a batch that's left off shifts a correction that has no `numbered`,
+and a run under `flock` on the parent folder waits silently.
+
+### Also tried, with no fault found
+- 2,400 runs with `--overwrite` on 400 random films, against a model written for this review. They had
+  old editions, withdrawals, lost frames and changes of padding. Each folder and exit code matched.
+- Nine spellings of `--out`, a linked parent, a dangling link, another file system, the longest name,
+  running from inside the old reel, a reel as its own original, and a delivery inside the old reel.
+- Old reels with odd names, a pipe, a looping link or 1,500 nested folders, and folders whose files
+  only resemble the film's. An empty reel, a byte-order mark, and a line break in a batch's name.
+- A signal or a kill while linking, swapping and removing, other disk errors, a report that can't be
+  printed, 60 runs at once, and a player that writes in the folder during a rebuild.
+- A two-hour film with 5,000 removals, which was rebuilt in 5 s and 55 MB.
