@@ -148,12 +148,21 @@ Proved, for every run that doesn't panic:
 | The table's ranges, the links plus the missing frames, and the report's last line all come to the original count, plus standing insertions, minus what standing removals took from those or from the original. A frame that's removed twice counts once. | The original count is that of `--frames`, or else from the lowest file to the highest. |
 | A correction is found to be superseded just when it stands and has the last word on no frame. | Who superseded it, and printing that, are only tested. |
 | Unless the input is refused or writing fails, the exit code is 0 if no frame is missing, and otherwise 1. The folder is made only after the report is printed, and has gaps only with `--allow-gaps`. | Reading the command line, and signals, are only tested. |
-| A folder is replaced only with `--overwrite`, by one swap, once the new reel has been filled, checked and synced. Before that it was seen to be empty or to hold a picture with the original's prefix, to hold no delivery on the command line, and to be in none. A run that succeeds has then removed the draft, where the swap put the old folder. | Telling a picture's prefix, refusing a symbolic link, that the folder looked at is the one that's swapped, and that an earlier reel is accepted, are only tested. Another program could still change the folder between the last look and the swap. |
-| The program has no call that writes a file's contents or, but for that swap, renames over anything, and without `--out` it only reads. | It trusts the standard library's file calls. |
-| It removes nothing but .NAME.reel-partial beside `--out`, and makes new names only there, until the reel gets its name. Before its first removal it has taken the lock, and has checked that what's there looks like a draft, holds no delivery and is in none. Before it succeeds, it has synced the name. | Splitting `--out` into its folder and NAME, what looks like a draft, and keeping the lock are only tested. Someone else's folder with that very name passes for a draft if all it holds is hard links to pictures that are also elsewhere or, with `--overwrite`, a folder named swap.reel-partial. A run removes its own draft without looking again. |
 
-package.stet says `may edit anything`, because no argument names the draft. So it's the last three
-rows, and not a limit at run time, that keep the program away from other files.
+The reel is put together in a draft, a hidden folder beside `--out` that's named .NAME.reel-partial.
+A rebuild swaps the new reel with the old folder, which moves the old folder into the draft. Since
+package.stet has to say `may edit anything` to reach the draft, it's these proved rules that keep the
+program away from other files:
+
+| Rule | Where the proof stops |
+|-|-|
+| The program never writes a file's contents, and renames over nothing, apart from that swap. Without `--out` it only reads. | It trusts the standard library's file calls. |
+| It makes new names only in the draft, until the reel gets its name. That happens only once the reel is filled, checked and saved to disk. If the run succeeds, the name is saved too. | Splitting `--out` into its folder and NAME is only tested. |
+| A folder is replaced only with `--overwrite`, and in one step. If the run succeeds, the old folder has been removed. | A run that fails may still have replaced and removed it, even if it says "couldn't make" (bug 2 in REVIEWS.md). Leaving alone a folder that's already this reel is only tested. |
+| A folder is replaced only after it was seen to be empty, or to hold a picture with the original's prefix. | Matching the prefix, accepting an earlier reel, and swapping the same folder that was looked at are only tested. So is refusing a symbolic link, which can fail for one typed as `NAME/.` (bug 1 in REVIEWS.md). |
+| Nothing is removed but the draft. After a swap, that includes the old folder and all that's in it. | The program looks first and acts afterwards, so it can remove what another program puts in either folder in between. |
+| Before a folder is replaced or a draft is removed, it was seen to hold no delivery, and to be inside none. | This covers only the deliveries on the command line. |
+| Whatever already has the draft's name is removed only if it looks like a draft, and after taking the lock that keeps other runs out. | What looks like a draft, and keeping the lock, are only tested. Someone else's folder of that name passes if it holds only hard links to pictures that are also elsewhere. With `--overwrite`, so does one that holds only a folder named swap.reel-partial. |
 
 Checked on every run: before the folder gets its name, each of its entries is confirmed to be the
 very file that was planned for it, with the size and time that it had when it was listed.
