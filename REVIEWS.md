@@ -72,3 +72,54 @@ and a run under `flock` on the parent folder waits silently.
 - A signal or a kill while linking, swapping and removing, other disk errors, a report that can't be
   printed, 60 runs at once, and a player that writes in the folder during a rebuild.
 - A two-hour film with 5,000 removals, which was rebuilt in 5 s and 55 MB.
+
+## 2027-01-07, of 52d41a4, a second look at the same code
+No new bug. This review looked at the report's text, odd deliveries, errors in reading, and runs that
+overlap. The two bugs above haven't been fixed. scan and recut are as above.
+
+### For the owner to decide
+Each was seen, and could hurt a user, though nothing in SPEC.md, README.md or NOTES.md rules it out.
+1. **When two rebuilds wait for the lock, the older one can go last, and leave the old cut.** While a
+   two-hour film was being built in the same parent folder, I started `reel scan --out reel
+   --overwrite`, and half a second later the same with recut. Both exited with 0, and in three of six
+   tries the reel lacked recut. This matters if each batch's arrival starts a run.
+2. **A fixes.txt that's cut short is obeyed.** A batch with no pictures has the lines `edition
+   original`, `remove 3-5` and `remove 8`. Cut to 25 bytes, it ends in `remove 3`, and the reel has
+   seven frames in place of four, with exit 0 and no warning. Should Check mention a last line that
+   has no line ending?
+3. **An encoder that's reading during a rebuild gets some of each cut.** A loop that opened frames by
+   name read three, and then a rebuild applied `remove 1-2`. It got scan's 1-3 and 6-8, which is
+   neither edition. README.md's "in one step" could be taken to mean that this is safe.
+4. **A stray picture can hide a missing frame.** Delete recut/film.1.dpx, and the run exits with 1.
+   Add a mail's logo as recut/image001.png, and that becomes reel/film.4.png, with exit 0. Check says
+   only that recut is in another format. This needs a batch none of whose own pictures arrived.
+5. **A batch is accepted as the original, and its fixes.txt is ignored.** With scan left off,
+   `reel recut --out reel --overwrite` replaces the reel with one frame, with exit 0 and no warning.
+6. **A withdrawal by line lands on another correction if that batch's fixes.txt is edited.** With a
+   comment added at the top of recut's, a later `withdraw line 3 of recut` takes back the removal and
+   not the replacement. The exit code is 0, though the Withdrawn section shows it.
+7. **One insertion can rename every frame.** When 9,999 frames become 10,000, film.0001.dpx becomes
+   film.00001.dpx, and the report doesn't say so. That matters to an encoder set to film.%04d.dpx.
+8. **A rebuild can fail where a new folder wouldn't.** With one picture held for 33,000 frames, the
+   old and new reels together pass ext4's limit of 65,000 links. The run exits with 3, and gives the
+   reason as "the path or the operation is invalid". It works once the old reel is deleted.
+9. **A name such as Ọsun can be refused though it looks right,** if the folder spells Ọ as two code
+   points, as a Mac may, and the `edition` line as one. The run says that no delivery has that name.
+
+As README.md warns, writing over a frame changes its delivery. After `cp` onto reel/film.3.dpx, scan's
+picture 6 was gone for good, and `--overwrite` exited with 0 and left the changed frame in the reel.
+
+### Also tried, with no fault found
+- Every line of the report, and the exit code, on 19,918 random films, against a model written for
+  this review. Of those, 7,573 warned of an unseen cut, and 5,364 of relying on a withdrawn one.
+- Each byte that a name can hold, and Yoruba and invisible characters, in the prefix and in the names
+  of the original, a batch, `--out` and its parent: 4,110 rebuilds. Each was right, or was refused
+  because the pictures were hidden or fixes.txt couldn't spell the batch's name.
+- 2,008 builds and rebuilds with one file call made to fail, each followed by a run that succeeded.
+  Bug 2 showed again. A false "no such file" can leave the draft behind, or drop an end frame when
+  there's no `--frames`. Otherwise the folder was always the old one or the new one.
+- A fixes.txt that's a link, a pipe, a folder or UTF-16, numbers of 18 digits, paths with `/./` or
+  with `..` behind a link, a closed or full output, a hangup under `nohup`, a disk that stalls for
+  40 s at each of eight points, and a picture that's replaced while the run waits for the lock.
+- A two-hour film with 5,000 batches (2 s), with 50,000 dust fixes under a regrade (7 s for the
+  report), and with 43,200 insertions withdrawn (12 s). 1,100,000 frames were linked in 14 s and 276 MB.
