@@ -1098,3 +1098,66 @@ test "a folder that takes the old reel's name while links are being made stays" 
       == if intruded == true { (3, "stills") } else { (0, names_in("scan")) }
   })
 }
+
+// The run prints its report, names the file that would have been lost, and changes nothing.
+fn expect_spared(deliveries: Str, out: Str, file: Str) {
+  before = tree_of(".")
+  result = run_command("{deliveries} --out {out} --overwrite")
+  expect (result.exit_code, result.stdout) == (3, run_command(deliveries).stdout)
+  expect result.stderr.starts_with("reel: couldn't make {out}: ") and result.stderr.contains(file)
+  expect tree_of(".") == before
+}
+
+test "a batch that's left off the command line isn't overwritten" with scenarios {
+  picture = each("film.1.dpx", "1.dpx")
+  with_film(() => {
+    remove_file("recut/1.dpx")
+    write_file("recut/{picture}", "recut 1")
+    expect_spared("scan", "recut", "recut/fixes.txt")
+  })
+}
+
+test "a batch inside the old reel isn't overwritten, though thumbnails are" with scenarios {
+  with_film(() => {
+    expect run_command("scan recut --out reel") == CommandResult { stdout: recut_report }
+    for name in ["Thumbs.db", "poster1.jpg", "cache/film.1.jpg"] { write_file("reel/{name}", "x") }
+    expect run_command("scan --out reel --overwrite") == CommandResult { stdout: scan_report }
+    expect tree_of("reel") == tree_of("scan")
+
+    deliver("reel/new/grade", [1], "edition original\nreplace 2 with 1\n")
+    expect_spared("scan recut", "reel", "reel/new/grade/fixes.txt")
+    stdout = """
+      FRAMES  SUPPLIED BY   PICTURES
+      1       scan          1
+      2       grade line 2  1
+      3-8     scan          3-8
+
+      8 original + 0 inserted - 0 removed = 8 frames
+
+      """
+    expect run_command("scan reel/new/grade") == CommandResult { stdout }
+  })
+}
+
+test "the original isn't overwritten by its own reel" with scenarios {
+  with_film(() => {
+    expect run_command("scan recut --out reel").exit_code == 0
+    expect_spared("reel", "scan", "scan/film.3.dpx")
+  })
+}
+
+test "a rebuild keeps the last copy of a picture that the original has lost" with scenarios {
+  lost = each("film.4.dpx", "film.8.dpx")
+  with_old_reel(() => {
+    main_host().run_function(() => io.remove("scan/{lost}"))
+    expect_spared("scan --allow-gaps", "reel", "reel/{lost}")
+  })
+}
+
+test "a folder of papers isn't overwritten by a film that has no prefix" with scenarios {
+  with_scan(() => {
+    write_file("papers/2026.jpg", "calendar")
+    write_file("papers/contracts/a.pdf", "contract")
+    expect_spared("scan", "papers", "papers/2026.jpg")
+  })
+}
