@@ -1161,3 +1161,80 @@ test "a folder of papers isn't overwritten by a film that has no prefix" with sc
     expect_spared("scan", "papers", "papers/2026.jpg")
   })
 }
+
+// A name in the old folder. `is_frame` says whether a player would take it for one of the film's.
+table Slot   | path: Str               | is_frame: Bool | is_fixes: Bool {
+  frame      | "film.1.dpx"            | true           | false
+  next_frame | "film.2.dpx"            | true           | false
+  tiff_frame | "film.0003.TIFF"        | true           | false
+  poster     | "poster1.jpg"           | false          | false
+  checksum   | "film.1.md5"            | false          | false
+  hidden     | "._film.1.dpx"          | false          | false
+  thumbnail  | "cache/film.1.jpg"      | false          | false
+  old_fixes  | "cache/old-fixes.txt"   | false          | false
+  fixes      | "fixes.txt"             | false          | true
+  deep_fixes | ".new/a/dust/fixes.txt" | false          | true
+}
+
+// How a file in the old folder can be reached from outside it.
+type Elsewhere = nowhere | symbolic_link | hard_link
+data OldFile { is_empty: Bool, elsewhere: Elsewhere }
+
+test "a folder is replaced just when that loses no frame and no fixes.txt" (
+  names: [(Slot, PictureId)?; 4],
+  files: [OldFile; 3],
+  names_recut: Bool,
+) with scenarios {
+  held = Map.of_pairs(names.filter_map(name => name))
+  deliveries = if names_recut { "scan recut" } else { "scan" }
+  with_film(() => {
+    for id, file in files {
+      write_file("store/{id}", if file.is_empty { "" } else { "picture" })
+    }
+
+    main_host().run_function(() => {
+      io.make_folders("reel/cache")
+      io.make_folders("reel/.new/a/dust")
+      file_details.make_hard_link("scan/film.8.dpx", "reel/film.8.dpx")
+      file_details.make_symlink("../recut", "reel/latest")
+      for slot, id in held {
+        file_details.make_hard_link_in(
+          io.Folder.open_to_edit("."),
+          "store/{id}",
+          "reel/{slot.path}",
+        )
+      }
+
+      for id, file in files {
+        if file.elsewhere is not :hard_link { io.remove("store/{id}") }
+      }
+
+      for slot, id in held {
+        if files[id].elsewhere is :symbolic_link {
+          file_details.make_symlink_below(
+            io.Folder.open_to_edit("."),
+            slot.name,
+            "reel/{slot.path}",
+          )
+        }
+      }
+    })
+
+    precious = held.filter_map((slot, id) => {
+      is_last_copy = not files[id].is_empty and files[id].elsewhere is not :hard_link
+      if slot.is_fixes or (slot.is_frame and is_last_copy) { "reel/{slot.path}" } else { none }
+    })
+
+    before = tree_of(".")
+    result = run_command("{deliveries} --out reel --overwrite")
+    expect result.stdout == if names_recut { recut_report } else { scan_report }
+    if precious.is_empty() {
+      expect (result.exit_code, result.stderr) == (0, "")
+      expect run_command("{deliveries} --out fresh").exit_code == 0
+      expect tree_of("reel") == tree_of("fresh")
+    } else {
+      expect result.exit_code == 3 and precious.any(file => result.stderr.contains(file))
+      expect tree_of(".") == before
+    }
+  })
+}
