@@ -1,13 +1,7 @@
 # Notes
 
 ## Open questions
-1. Should `--overwrite` take an earlier reel that has one of the run's deliveries inside it, as in
-   `reel scan reel/dust --out reel`? The ticket says that the old folder goes with whatever is in it,
-   but rule 4 says that no delivery is changed. For now the rule wins, and the run exits with 3.
-2. Should `--overwrite` spare a delivery that isn't on the command line? For now it doesn't. If its
-   pictures have the original's prefix, it counts as an earlier reel, and so it goes.
-3. What's the exit code if the new reel is in place, but part of the old one can't be removed? For
-   now it's 3, and the message says both. Later runs for that name exit with 3 until it can be.
+None.
 
 ## Rules that must always hold
 1. A correction lands on the frames that its sender saw, whatever has been cut or added since.
@@ -31,6 +25,8 @@
     if that withdrew nothing itself, gives exactly the table and the count that the reel had before.
 11. A rebuilt folder holds exactly what the same command would have put in a new one, with no frame
     left over from the old reel.
+12. A folder that holds a fixes.txt or the only copy of a frame is never replaced, whichever
+    deliveries are named.
 
 ## Other rules
 The owner has settled these, on which SPEC.md is silent:
@@ -56,6 +52,8 @@ The owner has settled these, on which SPEC.md is silent:
   standing one. So they name an unseen insertion that only a withdrawn removal had taken out, and
   the first standing removal of each frame that the sender saw, even if that frame's insertion has
   been withdrawn.
+- An earlier reel that has one of the run's deliveries inside it isn't replaced.
+- If part of the old reel can't be removed, later runs for that name exit with 3 until it can be.
 
 And in more detail:
 - A picture is a file that isn't hidden, whose name ends in digits and then a picture's extension
@@ -90,6 +88,7 @@ And in more detail:
   one, is always refused.
 - The picture that marks an earlier reel may be empty or in any format, but it has to be a regular
   file, and its whole prefix has to match, in the same case.
+- Anything named exactly fixes.txt counts as one, even an empty file, a symbolic link or a folder.
 - A symbolic link in an earlier reel goes with it, and what it leads to stays.
 - An earlier reel can't be replaced as `.` or `..`, or on a file system that can't swap two folders
   in one step, such as NFS.

@@ -990,7 +990,7 @@ test "a reel that can't be replaced stays, and the run says why" with scenarios 
     expect_not_made("scan --overwrite", "reel", "its file system can't swap one folder for another")
     expect tree_of(".") == before
 
-    write_file("/tmp/reel/film.1.dpx", "old")
+    write_file("/tmp/reel/film.1.dpx", "")
     expect_not_made(
       "scan --overwrite",
       "/tmp/reel",
@@ -1044,6 +1044,13 @@ test "after a kill, a power cut or a disk error, the old reel or the new one is 
     with scenarios {
   with_deliveries(() => {
     for name in ["s.07.dpx", "s.08.dpx", "cache/index.txt"] { write_file("reel/{name}", "old") }
+    main_host().run_function(() => {
+      io.make_folders("kept")
+      for name in ["s.07.dpx", "s.08.dpx"] {
+        file_details.make_hard_link("reel/{name}", "kept/{name}")
+      }
+    })
+
     check_all_or_nothing(
       "scan in/cut dust -o reel --overwrite",
       reads: ["reel", "scan in/cut dust"],
@@ -1074,8 +1081,11 @@ test "whatever fails, a rebuild mixes no files, and running it again leaves no b
   })
 }
 
+// A run on these small films makes fewer file calls than this.
+const max_operations = 300
+
 test "a folder that takes the old reel's name while links are being made stays" with scenarios {
-  operation = each(1..=150)
+  operation = each(1..=max_operations)
   with_old_reel(() => {
     (result, intruded) = sim.pause_at_file_operation(
       operation,
@@ -1093,7 +1103,7 @@ test "a folder that takes the old reel's name while links are being made stays" 
       }),
     )
 
-    if operation == 150 { expect intruded is none }  // So no operation was left out.
+    if operation == max_operations { expect intruded is none }  // So no operation was left out.
     expect (result.exit_code, names_in("reel"))
       == if intruded == true { (3, "stills") } else { (0, names_in("scan")) }
   })
@@ -1136,6 +1146,17 @@ test "a batch inside the old reel isn't overwritten, though thumbnails are" with
 
       """
     expect run_command("scan reel/new/grade") == CommandResult { stdout }
+  })
+}
+
+test "a folder isn't overwritten if part of it can't be searched" with scenarios {
+  with_old_reel(() => {
+    deliver("reel/cache/dust", [], "edition original\nremove 1\n")
+    before = tree_of(".")
+    main_host().run_function(() => file_details.chmod("reel/cache", 0o300))
+    expect_not_made("scan --overwrite", "reel", `"reel/cache": access is denied`)
+    main_host().run_function(() => file_details.chmod("reel/cache", 0o755))
+    expect tree_of(".") == before
   })
 }
 

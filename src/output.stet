@@ -2,10 +2,13 @@
 // with the earlier reel.
 import cli
 import file_details
+import file_trees
 import io
 import sockets
+import system
 import tasks
 import ./delivery { Naming, is_picture, is_picture_with_prefix }
+import ./fixes
 import ./input
 import ./links { Link }
 
@@ -17,6 +20,8 @@ const swap_name = "swap.reel-partial"
 pub type NotBuilt =
   | inside_delivery(Text)
   | taken
+  | holds_batch(Text)
+  | holds_only_copy(Text)
   | not_own_name
   | cannot_swap
   | named_as_draft
@@ -31,6 +36,8 @@ pub NotBuilt is Shown {
     match self {
       :inside_delivery(folder) => "it would change the delivery {folder}"
       :taken => "it already exists, and isn't this reel"
+      :holds_batch(file) => "replacing it would destroy a batch's {file}"
+      :holds_only_copy(file) => "replacing it would destroy the only copy of {file}"
       :not_own_name => "a folder can only be replaced under its own name"
       :cannot_swap => "its file system can't swap one folder for another"
       :named_as_draft => "names that end in .reel-partial are kept for drafts"
@@ -226,7 +233,8 @@ pub fn build(out: cli.File, deliveries: [cli.File], links: [Link], overwrite: Na
   if received is some(signal) { Signals.exit_with_signal(signal) }
 }
 
-// Fails unless `name` is an earlier reel, is the folder that `out` leads to, and holds no delivery.
+// Fails unless `name` is an earlier reel, is the folder that `out` leads to, and holds no delivery
+// and nothing that can't be had again.
 fn check_replaceable(
   parent: io.Folder,
   name: Str,
@@ -246,10 +254,16 @@ fn check_replaceable(
     every delivery in deliveries { io.is_within(delivery.path(), out.path()) returned false }
   }
 
-  named = io.stat(out.path()) else fail io.error(out.path(), :missing)
-  if named.kind is not :folder or not is_earlier_reel(io.list(out.path()), naming) {
-    fail NotBuilt.taken
+  claim if succeeds {
+    any io.Folder.subfolder(above, own) returned folder {
+      above == parent and own == name and any io.list(listed) returned entries {
+        listed == out.path() and check_expendable(folder, entries, _, naming) returned _
+      }
+    }
   }
+
+  named = io.stat(out.path()) else fail io.error(out.path(), :missing)
+  if named.kind is not :folder { fail NotBuilt.taken }
 
   for delivery in deliveries {
     if io.is_within(delivery.path(), out.path()) { fail NotBuilt.inside_delivery(delivery.text()) }
@@ -258,6 +272,34 @@ fn check_replaceable(
   // This follows no link, even if `out` ends in "/" or "/.".
   if name is "." | ".." { fail NotBuilt.not_own_name }
   if not (parent.stat(name) is some(own) and own.is_same_file(named)) { fail NotBuilt.taken }
+
+  listing = io.list(out.path())
+  check_expendable(parent.subfolder(name), listing, out, naming)
+  if not is_earlier_reel(listing, naming) { fail NotBuilt.taken }
+}
+
+// Fails if the folder holds a fixes.txt at any depth, or if its listing has a frame's only copy.
+fn check_expendable(folder: io.Folder, listing: [io.Entry], out: cli.File, naming: Naming) {
+  // A reel may use a picture more than once, so its other names may all be in here.
+  var links_outside = Map<(Int, Int), Int>()
+  file_trees.walk_in(folder, entry => {
+    path = "{out.text()}/{system.decode_file_name(entry.relative_path)}"
+    if entry.event is :failed(reason) { fail io.Error { path, reason } }
+    if entry.name == fixes.file_name.bytes { fail NotBuilt.holds_batch(path) }
+    if entry.event is :found(:file) and file_trees.metadata_of(entry) is some(file) {
+      links_outside.get_or_insert((file.device, file.inode), file.links) -= 1
+    }
+
+    :enter
+  })
+
+  for entry in listing {
+    is_only_copy =
+      links_outside.get((entry.stat.device, entry.stat.inode)) is some(count) and count <= 0
+    if is_only_copy and entry.stat.size > 0 and is_picture_with_prefix(entry, naming.prefix) {
+      fail NotBuilt.holds_only_copy("{out.text()}/{entry.name}")
+    }
+  }
 }
 
 fn is_earlier_reel(listing: [io.Entry], naming: Naming) -> Bool {

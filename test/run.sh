@@ -76,6 +76,16 @@ expect_link reel/film.001001.dpx scan/film.001001.dpx
 [ "$(ls -A scan | wc -l)" = 99 ]
 [ ! -e .reel.reel-partial ]
 
+# A picture that's sent again leaves its only old copy in the reel. README.md says what to do.
+expect_exit 0 "$PROGRAM" scan dust --frames 1001-1030 --out reel --overwrite
+rm dust/d1.dpx
+echo again > dust/d1.dpx
+expect_exit 3 "$PROGRAM" scan dust --frames 1001-1030 --out reel --overwrite
+expect_text err 'the only copy of reel/film.001020.dpx'
+cp -al reel reel.old
+expect_exit 0 "$PROGRAM" scan dust --frames 1001-1030 --out reel --overwrite
+expect_link reel/film.001020.dpx dust/d1.dpx
+
 expect_exit 1 "$PROGRAM" scan recut --out early
 expect_text out '1046 of the reel, which is 1050 of scan'
 [ ! -e early ]
