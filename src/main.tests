@@ -1259,3 +1259,15 @@ test "a folder is replaced just when that loses no frame and no fixes.txt" (
     }
   })
 }
+
+test "a batch doesn't pass for the original" with scenarios {
+  options = each("", "--out new", "--out reel --overwrite")
+  with_old_reel(() => {
+    remove_file("recut/1.dpx")
+    write_file("recut/film.1.dpx", "recut 1")
+    before = tree_of(".")
+    expect run_command("recut {options}")
+      == refusal("recut: has a fixes.txt, so it's a batch. Name the original first")
+    expect tree_of(".") == before
+  })
+}
