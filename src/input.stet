@@ -18,6 +18,14 @@ pub fn assemble(folders: [cli.File], frames: Range?) -> Assembly {
       and (frames is none or frames == result.original)
   }
 
+  // No delivery's fixes.txt is passed over.
+  claim if succeeds {
+    after io.Folder.open_to_read returned folder {
+      io.Folder.read_text(folder, "fixes.txt") returned _
+        or io.Folder.exists(folder, "fixes.txt") returned false
+    }
+  }
+
   refuse_repeats(folders)
   var assembly = blaming(folders[0], () => Assembly(list(folders[0], open(folders[0])), frames))
   for done, batch in folders[1..] {
