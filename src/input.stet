@@ -27,7 +27,12 @@ pub fn assemble(folders: [cli.File], frames: Range?) -> Assembly {
   }
 
   refuse_repeats(folders)
-  var assembly = blaming(folders[0], () => Assembly(list(folders[0], open(folders[0])), frames))
+  var assembly = blaming(folders[0], () => {
+    folder = open(folders[0])
+    if folder.exists(fixes.file_name) { fail BadListing.not_original }
+    Assembly(list(folders[0], folder), frames)
+  })
+
   for done, batch in folders[1..] {
     invariant assembly.deliveries.size == 1 + done
       and (frames is none or frames == assembly.original)
