@@ -1271,3 +1271,42 @@ test "a batch doesn't pass for the original" with scenarios {
     expect tree_of(".") == before
   })
 }
+
+fn mode_and_group(folder: Path) -> (Int, Int) {
+  found =
+    main_host().run_function(() => file_details.metadata(folder, false)) else panic("no folder")
+  (found.mode, found.group)
+}
+
+fn restrict(folder: Path, mode: Int, group: Int) {
+  main_host().run_function(() => {
+    file_details.chown(folder, none, group)
+    file_details.chmod(folder, mode)
+  })
+}
+
+test "a restricted reel is still restricted once it's rebuilt" with scenarios {
+  with_old_reel(() => {
+    restrict("reel", 0o2750, 44)
+    expect run_command("scan recut -o reel --overwrite") == CommandResult { stdout: recut_report }
+    expect mode_and_group("reel") == (0o2750, 44)
+  })
+}
+
+test "the old reel stays if the new one can't have its mode or its group" with scenarios {
+  has_fixed_mode = each(true, false)
+  with_old_reel(() => {
+    restrict("reel", 0o2750, 44)
+    main_host().edit_disk(disk => {
+      if has_fixed_mode { disk.fixed_mode = 0o755 } else { disk.user = 1000 }
+    })
+
+    before = tree_of(".")
+    result = run_command("scan recut -o reel --overwrite")
+    expect result.exit_code == 3
+    expect result.stderr.starts_with(
+      "reel: couldn't make reel: the new folder can't have the old one's mode 2750 and group 44: "
+    )
+    expect (tree_of("."), mode_and_group("reel")) == (before, (0o2750, 44))
+  })
+}
