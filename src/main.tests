@@ -1310,3 +1310,52 @@ test "the old reel stays if the new one can't have its mode or its group" with s
     expect (tree_of("."), mode_and_group("reel")) == (before, (0o2750, 44))
   })
 }
+
+type Digit = Int where 0 <= it <= 7
+type Operation = Int where 1 <= it <= max_operations
+
+test "a reel has its mode and group at every moment of a rebuild, and after a kill" (
+  digits: [Digit; 4],
+  group: u8,
+  operation: Operation,
+  is_killed: Bool,
+) with scenarios {
+  mode = digits[0] * 0o1000 + digits[1] * 0o100 + digits[2] * 0o10 + digits[3]
+  rebuild = "scan recut -o reel --overwrite"
+  with_old_reel(() => {
+    main_host().edit_disk(disk => { disk.ignores_modes = true })  // As for root.
+    restrict("reel", mode, group)
+    _ = sim.pause_at_file_operation(
+      operation,
+      1m,
+      () => run_command(rebuild),
+      caller => {
+        expect mode_and_group("reel") == (mode, group)
+        if is_killed { sim.kill(caller) }
+      },
+    )
+
+    expect run_command(rebuild) == CommandResult { stdout: recut_report }
+    scenarios.power_loss()
+    expect mode_and_group("reel") == (mode, group)
+  })
+}
+
+test "a restricted film's pictures are never in a draft that others can read" with scenarios {
+  operation = each(1..=max_operations)
+  draft: Path = ".reel.reel-partial/swap.reel-partial"
+  with_old_reel(() => {
+    restrict("reel", 0o2750, 44)
+    _ = sim.pause_at_file_operation(
+      operation,
+      1m,
+      () => run_command("scan -o reel --overwrite"),
+      _ => {
+        expect mode_and_group("reel") == (0o2750, 44)
+        if main_host().run_function(() => io.exists("{draft}/film.1.dpx")) {
+          expect mode_and_group(draft) == (0o2750, 44)
+        }
+      },
+    )
+  })
+}
