@@ -103,16 +103,16 @@ expect_exit 0 "$PROGRAM" shortcut --frames 2-2 --out "$latin reel" --overwrite
 # A killed run's draft is cleared away, but a link that only has a draft's name isn't.
 mkdir .again.reel-partial
 ln grade/*.dpx .again.reel-partial
-expect_exit 0 "$PROGRAM" dust --out again
+expect_exit 0 "$PROGRAM" shortcut --out again
 [ ! -e .again.reel-partial ]
 ln -s recut .linked.reel-partial
-expect_exit 3 "$PROGRAM" dust --out linked
+expect_exit 3 "$PROGRAM" shortcut --out linked
 expect_link .linked.reel-partial/shot_0001.dpx recut/shot_0001.dpx
 
 # Nor is a folder that has the only copy of a picture, even under two names.
 deliver .kept.reel-partial film. %g 1 1
 ln .kept.reel-partial/film.1.dpx .kept.reel-partial/film.2.dpx
-expect_exit 3 "$PROGRAM" dust --out kept
+expect_exit 3 "$PROGRAM" shortcut --out kept
 expect_link .kept.reel-partial/film.1.dpx .kept.reel-partial/film.2.dpx
 
 expect_exit 2 "$PROGRAM" missing
