@@ -27,6 +27,8 @@ None.
     left over from the old reel.
 12. A folder that holds a fixes.txt or the only copy of a frame is never replaced, whichever
     deliveries are named.
+13. A rebuilt folder has the mode and group of the one that it replaced, from the moment it takes
+    the name.
 
 ## Other rules
 The owner has settled these, on which SPEC.md is silent:

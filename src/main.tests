@@ -1311,6 +1311,15 @@ test "the old reel stays if the new one can't have its mode or its group" with s
   })
 }
 
+test "a read-only reel's draft is cleared after a failure" with scenarios {
+  with_old_reel(() => {
+    restrict("reel", 0o555, 44)
+    main_host().edit_disk(disk => { disk.supports_swaps = false })
+    expect_not_made("scan --overwrite", "reel", "its file system can't swap one folder for another")
+    expect (names_in("."), mode_and_group("reel")) == ("data grade recut reel scan", (0o555, 44))
+  })
+}
+
 type Digit = Int where 0 <= it <= 7
 type Operation = Int where 1 <= it <= max_operations
 

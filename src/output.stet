@@ -17,6 +17,11 @@ const draft_suffix = ".reel-partial"
 // A rebuild is drafted in this subfolder of the draft, which is where the swap puts the old reel.
 const swap_name = "swap.reel-partial"
 
+// A draft that has a read-only reel's mode can't be filled or emptied without these.
+const owner_rights = 0o700
+
+pub data Access { mode: Int, group: Int }
+
 pub type NotBuilt =
   | inside_delivery(Text)
   | taken
@@ -24,6 +29,7 @@ pub type NotBuilt =
   | holds_only_copy(Text)
   | not_own_name
   | cannot_swap
+  | access_not_kept(Access, why: Text)
   | named_as_draft
   | not_a_draft(Text)
   | other_disk(Text)
@@ -40,6 +46,7 @@ pub NotBuilt is Shown {
       :holds_only_copy(file) => "replacing it would destroy the only copy of {file}"
       :not_own_name => "a folder can only be replaced under its own name"
       :cannot_swap => "its file system can't swap one folder for another"
+      :access_not_kept(Access { mode, group }, why) => "the new folder can't have the old one's mode {mode.to_radix(8, 3)} and group {group}: {system.unquoted_line(why)}"
       :named_as_draft => "names that end in .reel-partial are kept for drafts"
       :not_a_draft(name) => "{name} is in the way, and removing it could lose files"
       :other_disk(folder) => "hard links can't reach {folder}, which is on another file system"
@@ -119,6 +126,21 @@ pub fn build(out: cli.File, deliveries: [cli.File], links: [Link], overwrite: Na
     }
   }
 
+  // Once it's filled, the new folder is seen to have the old one's mode and group. No other
+  // folder's are changed.
+  claim before io.Folder.swap(folder, from, to, _) {
+    after fill returned _ {
+      any access_of(above, name) returned access {
+        above == folder and name == to and access_of(folder, from) returned access
+      }
+    }
+  }
+
+  claim before file_details.set_metadata<io.Folder>(file: folder, path: path) {
+    io.Folder.open_to_edit returned folder
+      and path == ".{input.last_name(out.text())}.reel-partial/{swap_name}"
+  }
+
   // No backup is kept.
   claim if succeeds {
     after io.Folder.swap returned _ { io.Folder.remove_tree returned _ }
@@ -169,6 +191,7 @@ pub fn build(out: cli.File, deliveries: [cli.File], links: [Link], overwrite: Na
     io.sync,
     file_details.make_folder,
     file_details.make_hard_link,
+    file_details.set_metadata,
   ]
 
   parent_path = parent_of(out)
@@ -191,7 +214,7 @@ pub fn build(out: cli.File, deliveries: [cli.File], links: [Link], overwrite: Na
   can_clear = is_draft_or_absent(parent, draft_name)
     or (overwrite is not none and is_unfinished_rebuild(parent, draft_name))
   if not can_clear { fail NotBuilt.not_a_draft(draft_name) }
-  parent.remove_tree(draft_name)
+  remove_draft(parent, draft_name)
   existing = io.stat(out.path())
   if existing is some(stat) {
     if stat.kind is :folder and holds_exactly(out.path(), links) {
@@ -207,18 +230,25 @@ pub fn build(out: cli.File, deliveries: [cli.File], links: [Link], overwrite: Na
   (_, received) = sockets.until_signal([:int, :term, :hup], 30s, () => {
     {
       if existing is not none and overwrite is some(naming) {
+        (drafted, drafted_path) = ("{draft_name}/{swap_name}", path_in(draft_path, swap_name))
+        access = access_of(parent, name)
+        while_linking = Access { ..access, mode: access.mode | owner_rights }
         file_details.make_folder(draft_path, 0o777)
-        fill(path_in(draft_path, swap_name), deliveries, links)
+        file_details.make_folder(drafted_path, while_linking.mode, durable: false)
+        set_access(parent, drafted, while_linking)
+        fill(drafted_path, deliveries, links)
 
         // Linking takes seconds, and the lock only keeps out other runs.
         check_replaceable(parent, name, out, deliveries, naming)
-        if not parent.swap("{draft_name}/{swap_name}", name) { fail NotBuilt.cannot_swap }
+        set_access(parent, drafted, access_of(parent, name))
+        if not parent.swap(drafted, name) { fail NotBuilt.cannot_swap }
       } else {
+        file_details.make_folder(draft_path, 0o777, durable: false)
         fill(draft_path, deliveries, links)
         parent.rename_new(draft_name, name)
       }
     } catch e {
-      as_cleanup(() => parent.remove_tree(draft_name)) catch left {
+      as_cleanup(() => remove_draft(parent, draft_name)) catch left {
         Log.line("reel: couldn't clean up: {left}")
       }
 
@@ -226,11 +256,47 @@ pub fn build(out: cli.File, deliveries: [cli.File], links: [Link], overwrite: Na
     }
 
     if existing is not none {
-      as_cleanup(() => parent.remove_tree(draft_name)) catch cause { fail OldReelLeft { cause } }
+      as_cleanup(() => remove_draft(parent, draft_name)) catch cause { fail OldReelLeft { cause } }
     }
   })
 
   if received is some(signal) { Signals.exit_with_signal(signal) }
+}
+
+fn access_of(parent: io.Folder, path: Str) -> Access {
+  claim if succeeds {
+    last file_details.metadata_in(parent, path) returned some(found)
+      and result.mode == found.mode
+      and result.group == found.group
+  }
+
+  found = file_details.metadata_in(parent, path) else fail parent.error(path, :missing)
+  Access { mode: found.mode, group: found.group }
+}
+
+fn set_access(parent: io.Folder, path: Str, access: Access) {
+  claim if succeeds { last access_of(parent, path) returned access }
+
+  // For a user outside the folder's group, Linux drops set-group-ID from any new mode, silently.
+  // So a mode that's right is left alone, and one that's set is read back.
+  if access_of(parent, path) == access { return }
+  file_details.set_metadata(parent, path, mode: access.mode, group: access.group) catch e {
+    fail NotBuilt.access_not_kept(access, "{e}")
+  }
+
+  if access_of(parent, path) != access {
+    fail NotBuilt.access_not_kept(access, "the system didn't keep them")
+  }
+}
+
+fn remove_draft(parent: io.Folder, name: Str) {
+  drafted = "{name}/{swap_name}"
+  if file_details.metadata_in(parent, drafted) is some(found)
+      and (found.mode & owner_rights) != owner_rights {
+    file_details.set_metadata(parent, drafted, mode: found.mode | owner_rights)
+  }
+
+  parent.remove_tree(name)
 }
 
 // Fails unless `name` is an earlier reel, is the folder that `out` leads to, and holds no delivery
@@ -340,7 +406,6 @@ fn fill(draft: Path, deliveries: [cli.File], links: [Link]) {
     holds_exactly(draft, links) returned true and io.sync(draft) returned _
   }
 
-  claim before file_details.make_folder(path, _, _) { path == draft }
   claim before file_details.make_hard_link(from, at) {
     any link in links {
       link.delivery < deliveries.size
@@ -349,7 +414,6 @@ fn fill(draft: Path, deliveries: [cli.File], links: [Link]) {
     }
   }
 
-  file_details.make_folder(draft, 0o777, durable: false)
   for link in links {
     // Linking never waits, and a signal is only noticed at a wait.
     if not tasks.yield_now() { fail NotBuilt.interrupted }

@@ -70,9 +70,13 @@ mkdir reel/cache
 touch reel/Thumbs.db reel/cache/index.txt
 mkfifo reel/cache/control
 ln -s ../scan reel/source
+if [ "$(id -u)" = 0 ]; then group=44; else group=$(id -G | awk '{ print $NF }'); fi
+chgrp "$group" reel
+chmod 2750 reel
 expect_exit 0 "$PROGRAM" scan --frames 1001-1002 --out reel --overwrite
 [ "$(ls -A reel | paste -s -d ' ')" = 'film.001001.dpx film.001002.dpx' ]
 expect_link reel/film.001001.dpx scan/film.001001.dpx
+[ "$(stat -c '%a %g' reel)" = "2750 $group" ]
 [ "$(ls -A scan | wc -l)" = 99 ]
 [ ! -e .reel.reel-partial ]
 
