@@ -1368,3 +1368,25 @@ test "a restricted film's pictures are never in a draft that others can read" wi
     )
   })
 }
+
+// reel is a symbolic link to an earlier reel of the same name, which has a killed run's draft.
+fn with_linked_reel(scene: fn()) {
+  with_film(() => {
+    main_host().run_function(() => io.make_folders("store"))
+    expect run_command("scan -o store/reel").exit_code == 0
+    main_host().run_function(() => {
+      io.make_folders("store/.reel.reel-partial")
+      file_details.make_symlink("store/reel", "reel")
+    })
+
+    scene()
+  })
+}
+
+test "a symbolic link isn't overwritten as NAME/." with scenarios {
+  with_linked_reel(() => {
+    before = tree_of(".")
+    expect_not_made("scan recut --overwrite", "reel/.", "it already exists, and isn't this reel")
+    expect tree_of(".") == before
+  })
+}
