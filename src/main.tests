@@ -1390,3 +1390,29 @@ test "a symbolic link isn't overwritten as NAME/." with scenarios {
     expect tree_of(".") == before
   })
 }
+
+table Start | text: Str {
+  bare      | ""
+  dotted    | "./"
+  absolute  | "/here/"
+  from_scan | "scan/.././"
+}
+
+test "however --out is typed, a folder is replaced and a link to it isn't" (
+  start: Start,
+  is_link: Bool,
+  dots: [Bool?; 3],
+) with scenarios {
+  ending = dots.filter_map(dot => dot).map(dot => if dot { "/." } else { "/" }).join("")
+  out = "{start.text}{if is_link { "reel" } else { "store/reel" }}{ending}"
+  with_linked_reel(() => {
+    before = tree_of(".")
+    exit_code = run_command("scan recut -o {out} --overwrite").exit_code
+    if is_link {
+      expect (exit_code, tree_of(".")) == (3, before)
+    } else {
+      expect (exit_code, names_in("store")) == (0, "reel")
+      expect names_in("store/reel") == "film.1.dpx film.2.dpx film.3.dpx film.4.dpx film.5.dpx"
+    }
+  })
+}
