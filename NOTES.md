@@ -92,6 +92,7 @@ And in more detail:
   file, and its whole prefix has to match, in the same case.
 - Anything named exactly fixes.txt counts as one, even an empty file, a symbolic link or a folder.
 - A symbolic link in an earlier reel goes with it, and what it leads to stays.
+- Only the last name in `--out` is refused for being a symbolic link. A folder above it may be one.
 - An earlier reel can't be replaced as `.` or `..`, or on a file system that can't swap two folders
   in one step, such as NFS.
 - The folder is drafted beside `--out` as .NAME.reel-partial. A failure or a signal removes the

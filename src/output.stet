@@ -64,7 +64,18 @@ pub OldReelLeft is Shown {
   fn text(self) -> LogLine { "part of the old folder couldn't be removed: {@cause}" }
 }
 
-fn parent_of(out: cli.File) -> Path { "{out.setting().parent_folder()}" }
+// Returns the folder that has the last name in `out`. For NAME/. that isn't NAME/./.., which is
+// somewhere else if NAME is a symbolic link.
+fn parent_of(out: cli.File) -> Path {
+  names = out.setting().split_settings("/")
+  var plain: system.Setting = if names[0] == "" { "/" } else { names[0] }
+  for name in names[1..] {
+    if name != "" and name != "." { plain = plain.join_path(name) }
+  }
+
+  "{plain.parent_folder()}"
+}
+
 fn path_in(folder: Path, name: Str) -> Path { "{folder}/{name}" }
 
 spec fn is_draft_name(name: Str, out: cli.File) -> Bool {
