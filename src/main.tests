@@ -1416,3 +1416,19 @@ test "however --out is typed, a folder is replaced and a link to it isn't" (
     }
   })
 }
+
+test "after a disk error just past the swap or the rename, the run says that the reel is there"
+    with scenarios {
+  (out, done) = each(("reel", "rebuilt"), ("new", "made"))
+  syncs = each(0..10)
+  with_old_reel(() => {
+    main_host().edit_disk(disk => { disk.syncs_before_failure = syncs })
+    result = run_command("scan recut -o {out} --overwrite")
+    if result.exit_code != 0 and has_recut(out) {
+      expect result.exit_code == 3 and result.stderr.contains("reel: {out} was {done}, but ")
+      expect not result.stderr.contains("couldn't make")
+    }
+  })
+}
+
+fn has_recut(out: Str) -> Bool { is_same_file("./{out}/film.4.dpx", "recut/1.dpx") }
