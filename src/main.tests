@@ -1432,3 +1432,86 @@ test "after a disk error just past the swap or the rename, the run says that the
 }
 
 fn has_recut(out: Str) -> Bool { is_same_file("./{out}/film.4.dpx", "recut/1.dpx") }
+
+// What's at --out to begin with, and what the run should say once the new reel is there.
+table Target | out: Str | done: Str {
+  nothing    | "new"    | "was made"
+  old_reel   | "reel"   | "was rebuilt"
+}
+
+// Checks a run of `scan recut` against what's on the disk. `before` is the old reel's tree.
+fn expect_true_message(stderr: Str, target: Target, before: [(Text, Int)]) {
+  is_in_place = has_recut(target.out)
+  expect stderr.contains("reel: {target.out} {target.done}, but ") == is_in_place
+  expect stderr.contains("couldn't make") == not is_in_place
+  if not is_in_place {
+    expect tree_of("reel") == before and not names_in(".").contains(" new")
+  }
+}
+
+test "whichever file calls fail, the run says truly whether the new reel is in place"
+    with scenarios {
+  target = each(Target.all)
+  calls = each(0..=max_operations)
+  next_fails_too = each(false, true)
+  with_old_reel(() => {
+    before = tree_of("reel")
+    main_host().edit_disk(disk => {
+      disk.failing_calls = if next_fails_too { [calls, 0] } else { [calls] }
+    })
+
+    result = run_command("scan recut -o {target.out} --overwrite")
+    main_host().edit_disk(disk => { disk.failing_calls = [] })
+
+    if calls == max_operations { expect result.exit_code == 0 }
+    if result.exit_code == 0 {
+      expect has_recut(target.out)
+    } else if result.stdout == "" {
+      expect (result.exit_code, tree_of("reel"), has_recut(target.out)) == (2, before, false)
+    } else if result.stderr.contains("may or may not") {
+      expect result.exit_code == 3
+        and next_fails_too
+        and not result.stderr.contains("couldn't make")
+    } else {
+      expect result.exit_code == 3
+      expect_true_message(result.stderr, target, before)
+    }
+  })
+}
+
+test "whenever a signal stops the run, it says truly whether the new reel is in place"
+    with scenarios {
+  target = each(Target.all)
+  operation = each(1..=max_operations)
+  with_old_reel(() => {
+    before = tree_of("reel")
+    process = start_command("scan recut -o {target.out} --overwrite")
+    (exit_code, _) = sim.pause_at_file_operation(
+      operation,
+      1m,
+      () => process.wait_for_exit(1m),
+      _ => process.signal(:term),
+    )
+
+    // Until it has a draft, a run just ends, with no message.
+    if exit_code != 0 and (process.stderr() != "" or has_recut(target.out)) {
+      expect_true_message(process.stderr(), target, before)
+    }
+  })
+}
+
+test "a run that finds the reel in place, and then fails, says that it's there" with scenarios {
+  has_leftover = each(false, true)
+  with_film(() => {
+    expect run_command("scan -o reel").exit_code == 0
+    if has_leftover {
+      write_file(".reel.reel-partial/swap.reel-partial/Thumbs.db", "thumbs")
+    } else {
+      syncs = each(0, 1)
+      main_host().edit_disk(disk => { disk.syncs_before_failure = syncs })
+    }
+
+    result = run_command("scan -o reel")
+    expect result.exit_code == 3 and result.stderr.starts_with("reel: reel was already made, but ")
+  })
+}
