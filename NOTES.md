@@ -29,6 +29,7 @@ None.
     deliveries are named.
 13. A rebuilt folder has the mode and group of the one that it replaced, from the moment it takes
     the name.
+14. A failed run's message says truly whether the new reel is in place.
 
 ## Other rules
 The owner has settled these, on which SPEC.md is silent:

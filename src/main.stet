@@ -104,10 +104,7 @@ fn run(options: Options) -> u8 {
 
     overwrite = if options.overwrite { links.naming_of(assembly, 0) } else { none }
     output.build(out, folders, links.plan(assembly, segments), overwrite) catch e {
-      if e is output.OldReelLeft(left) {
-        return stop(:not_written, "{out.text()} was rebuilt, but {left}")
-      }
-
+      if e is output.LateFailure(late) { return stop(:not_written, late.message(out)) }
       return stop(:not_written, "couldn't make {out.text()}: {e}")
     }
   }

@@ -1453,12 +1453,10 @@ test "whichever file calls fail, the run says truly whether the new reel is in p
     with scenarios {
   target = each(Target.all)
   calls = each(0..=max_operations)
-  next_fails_too = each(false, true)
+  more_failures = each(0, 1, max_operations)
   with_old_reel(() => {
     before = tree_of("reel")
-    main_host().edit_disk(disk => {
-      disk.failing_calls = if next_fails_too { [calls, 0] } else { [calls] }
-    })
+    main_host().edit_disk(disk => { disk.failing_calls = [calls] + List.filled(more_failures, 0) })
 
     result = run_command("scan recut -o {target.out} --overwrite")
     main_host().edit_disk(disk => { disk.failing_calls = [] })
@@ -1470,7 +1468,7 @@ test "whichever file calls fail, the run says truly whether the new reel is in p
       expect (result.exit_code, tree_of("reel"), has_recut(target.out)) == (2, before, false)
     } else if result.stderr.contains("may or may not") {
       expect result.exit_code == 3
-        and next_fails_too
+        and more_failures > 0
         and not result.stderr.contains("couldn't make")
     } else {
       expect result.exit_code == 3

@@ -57,11 +57,18 @@ pub NotBuilt is Shown {
   }
 }
 
-// The new reel is in place.
-pub data OldReelLeft { cause: io.Error }
+pub table Outcome | words: Str {
+  made            | "was made, but"
+  rebuilt         | "was rebuilt, but"
+  found           | "was already made, but"
+  unknown         | "may or may not be the new reel:"
+}
 
-pub OldReelLeft is Shown {
-  fn text(self) -> LogLine { "part of the old folder couldn't be removed: {@cause}" }
+// A failure with the new reel in place, or perhaps so. After any other, `out` is as it was.
+pub data LateFailure { outcome: Outcome, problem: Text }
+
+pub fn LateFailure.message(self, out: cli.File) -> Text {
+  "{out.text()} {@outcome.words} {@problem}"
 }
 
 // Returns the folder that has the last name in `out`. For NAME/. that isn't NAME/./.., which is
@@ -95,6 +102,15 @@ spec fn is_cleared_draft(path: Path, out: cli.File, overwrite: Naming?) -> Bool 
   }
 }
 
+spec fn is_synced(folder: io.Folder) -> Bool { io.Folder.sync(folder, "") returned _ }
+
+spec fn is_in_place(out: cli.File, links: [Link]) -> Bool {
+  io.Folder.rename_new returned _
+    or io.Folder.swap returned true
+    or has_name returned true
+    or is_already_made(out, links) returned true
+}
+
 // Succeeds without a change if `out` is already this reel, so a run can safely be repeated.
 // To replace an earlier reel, pass the original's naming as `overwrite`.
 pub fn build(out: cli.File, deliveries: [cli.File], links: [Link], overwrite: Naming?) {
@@ -103,20 +119,18 @@ pub fn build(out: cli.File, deliveries: [cli.File], links: [Link], overwrite: Na
     fill(path_in(parent_of(out), from)) returned _
   }
 
-  claim before io.Folder.rename_new(folder, from, to, durable, into) {
+  claim before io.Folder.rename_new(folder, from, to, _, into) {
     io.Folder.open_to_edit returned folder
       and into is none
       and is_draft_name(from, out)
       and to == input.last_name(out.text())
-      and durable
   }
 
   // The same goes for a rebuild, and the old reel has that name until then.
   claim io.Folder.swap.calls.size <= 1
-  claim before io.Folder.swap(folder, from, to, durable) {
+  claim before io.Folder.swap(folder, from, to, _) {
     io.Folder.open_to_edit returned folder
       and to == input.last_name(out.text())
-      and durable
       and any io.Folder.remove_tree(_, name, _) returned _ {
         from == "{name}/{swap_name}"
           and fill(path_in(path_in(parent_of(out), name), swap_name)) returned _
@@ -178,10 +192,26 @@ pub fn build(out: cli.File, deliveries: [cli.File], links: [Link], overwrite: Na
   // name has been synced.
   claim before fill(_, from, planned) { from == deliveries and planned == links }
   claim if succeeds {
-    io.Folder.rename_new returned _
-      or io.Folder.swap returned true
-      or (holds_exactly(out.path(), links) returned true
-        and any io.Folder.open_to_edit returned folder { io.Folder.sync(folder, "") returned _ })
+    is_in_place(out, links) and any io.Folder.open_to_edit returned folder { is_synced(folder) }
+  }
+
+  claim if succeeds {
+    after io.Folder.rename_new(folder, _, _, _, _) returned _ { is_synced(folder) }
+  }
+
+  claim if succeeds {
+    after io.Folder.swap(folder, _, _, _) returned _ { is_synced(folder) }
+  }
+
+  // A failure says that the reel is in place just when it is. It says that `out` is as it was only
+  // if no move was tried, or the move was seen not to have happened.
+  claim if fails {
+    is_in_place(out, links) == fails LateFailure { outcome: :made | :rebuilt | :found, .. }
+  }
+
+  claim if not fails LateFailure { .. } {
+    (after io.Folder.rename_new failed _ { has_name returned false })
+      and after io.Folder.swap failed _ { has_name returned false }
   }
 
   // New names are made only in the draft.
@@ -222,25 +252,24 @@ pub fn build(out: cli.File, deliveries: [cli.File], links: [Link], overwrite: Na
   // While this is held, a draft can only be one that a killed run left.
   parent = io.Folder.open_to_edit(parent_path)
   _lock = parent.lock()
-  can_clear = is_draft_or_absent(parent, draft_name)
-    or (overwrite is not none and is_unfinished_rebuild(parent, draft_name))
-  if not can_clear { fail NotBuilt.not_a_draft(draft_name) }
-  remove_draft(parent, draft_name)
-  existing = io.stat(out.path())
-  if existing is some(stat) {
-    if stat.kind is :folder and holds_exactly(out.path(), links) {
-      parent.sync()
-      return
-    }
+  clear_earlier_draft(parent, draft_name, overwrite) catch e {
+    if is_already_made(out, links) { fail LateFailure { outcome: :found, problem: "{e}" } }
+    fail e
+  }
 
+  if is_already_made(out, links) { return save_names(parent, "", :found) }
+
+  is_rebuild = io.stat(out.path()) is not none
+  if is_rebuild {
     naming = overwrite else fail NotBuilt.taken
     check_replaceable(parent, name, out, deliveries, naming)
   }
 
   // A signal cancels this, so that the draft is removed before the program ends.
+  outcome: Outcome = if is_rebuild { :rebuilt } else { :made }
   (_, received) = sockets.until_signal([:int, :term, :hup], 30s, () => {
     {
-      if existing is not none and overwrite is some(naming) {
+      if is_rebuild and overwrite is some(naming) {
         (drafted, drafted_path) = ("{draft_name}/{swap_name}", path_in(draft_path, swap_name))
         access = access_of(parent, name)
         while_linking = Access { ..access, mode: access.mode | owner_rights }
@@ -252,11 +281,12 @@ pub fn build(out: cli.File, deliveries: [cli.File], links: [Link], overwrite: Na
         // Linking takes seconds, and the lock only keeps out other runs.
         check_replaceable(parent, name, out, deliveries, naming)
         set_access(parent, drafted, access_of(parent, name))
-        if not parent.swap(drafted, name) { fail NotBuilt.cannot_swap }
+        put_in_place(parent, drafted, name, outcome)
+        save_names(parent, draft_name, outcome)
       } else {
         file_details.make_folder(draft_path, 0o777, durable: false)
         fill(draft_path, deliveries, links)
-        parent.rename_new(draft_name, name)
+        put_in_place(parent, draft_name, name, outcome)
       }
     } catch e {
       as_cleanup(() => remove_draft(parent, draft_name)) catch left {
@@ -266,12 +296,64 @@ pub fn build(out: cli.File, deliveries: [cli.File], links: [Link], overwrite: Na
       fail e
     }
 
-    if existing is not none {
-      as_cleanup(() => remove_draft(parent, draft_name)) catch cause { fail OldReelLeft { cause } }
+    if is_rebuild {
+      as_cleanup(() => remove_draft(parent, draft_name)) catch e {
+        fail LateFailure { outcome, problem: "part of the old folder couldn't be removed: {e}" }
+      }
     }
   })
 
-  if received is some(signal) { Signals.exit_with_signal(signal) }
+  if received is some(signal) {
+    late = LateFailure { outcome, problem: "{NotBuilt.interrupted}" }
+    Log.line("reel: {system.unquoted_line(late.message(out))}")
+    Signals.exit_with_signal(signal)
+  }
+}
+
+fn is_already_made(out: cli.File, links: [Link]) -> Bool {
+  claim if succeeds and result { holds_exactly(out.path(), links) returned true }
+
+  io.stat(out.path())?.kind == :folder and holds_exactly(out.path(), links)
+}
+
+fn clear_earlier_draft(parent: io.Folder, name: Str, overwrite: Naming?) {
+  can_clear = is_draft_or_absent(parent, name)
+    or (overwrite is not none and is_unfinished_rebuild(parent, name))
+  if not can_clear { fail NotBuilt.not_a_draft(name) }
+  remove_draft(parent, name)
+}
+
+// The move and its sync are separate calls, so that a failure shows which of them it came from.
+fn put_in_place(parent: io.Folder, drafted: Str, name: Str, outcome: Outcome) {
+  draft = parent.stat(drafted) else fail parent.error(drafted, :missing)
+  {
+    if outcome is :rebuilt {
+      if not parent.swap(drafted, name, durable: false) { fail NotBuilt.cannot_swap }
+    } else {
+      parent.rename_new(drafted, name, durable: false)
+    }
+  } catch io.Error(e) {
+    // A failing disk may report an error for a move that it has made.
+    has_moved = has_name(draft, parent, name) catch _ {
+      fail LateFailure { outcome: :unknown, problem: "{e}" }
+    }
+
+    if has_moved { fail LateFailure { outcome, problem: "{e}" } }
+    fail e
+  }
+
+  save_names(parent, "", outcome)
+}
+
+fn has_name(folder: system.Stat, parent: io.Folder, name: Str) -> Bool {
+  parent.stat(name) is some(named) and named.is_same_file(folder)
+}
+
+// Syncs a folder once the reel is in place, even after a signal.
+fn save_names(parent: io.Folder, folder: Str, outcome: Outcome) {
+  as_cleanup(() => parent.sync(folder)) catch e {
+    fail LateFailure { outcome, problem: "it couldn't be saved to disk: {e}" }
+  }
 }
 
 fn access_of(parent: io.Folder, path: Str) -> Access {
@@ -298,6 +380,8 @@ fn set_access(parent: io.Folder, path: Str, access: Access) {
   if access_of(parent, path) != access {
     fail NotBuilt.access_not_kept(access, "the system didn't keep them")
   }
+
+  parent.sync(path)
 }
 
 fn remove_draft(parent: io.Folder, name: Str) {
