@@ -22,6 +22,10 @@ const owner_rights = 0o700
 
 pub data Access { mode: Int, group: Int }
 
+pub Access is Shown {
+  fn text(self) -> LogLine { "mode {@mode.to_radix(8, 3)} and group {@group}" }
+}
+
 pub type NotBuilt =
   | inside_delivery(Text)
   | taken
@@ -46,7 +50,8 @@ pub NotBuilt is Shown {
       :holds_only_copy(file) => "replacing it would destroy the only copy of {file}"
       :not_own_name => "a folder can only be replaced under its own name"
       :cannot_swap => "its file system can't swap one folder for another"
-      :access_not_kept(Access { mode, group }, why) => "the new folder can't have the old one's mode {mode.to_radix(8, 3)} and group {group}: {system.unquoted_line(why)}"
+      :access_not_kept(access, why) =>
+        "the new folder can't have the old one's {access}: {system.unquoted_line(why)}"
       :named_as_draft => "names that end in .reel-partial are kept for drafts"
       :not_a_draft(name) => "{name} is in the way, and removing it could lose files"
       :other_disk(folder) => "hard links can't reach {folder}, which is on another file system"
@@ -107,7 +112,7 @@ spec fn is_synced(folder: io.Folder) -> Bool { io.Folder.sync(folder, "") return
 spec fn is_in_place(out: cli.File, links: [Link]) -> Bool {
   io.Folder.rename_new returned _
     or io.Folder.swap returned true
-    or has_name returned true
+    or ((io.Folder.rename_new failed or io.Folder.swap failed) and last has_name returned true)
     or is_already_made(out, links) returned true
 }
 
@@ -423,6 +428,10 @@ fn check_replaceable(
     }
   }
 
+  claim if succeeds {
+    after check_expendable returned _ { has_name(_, parent, name) returned true }
+  }
+
   named = io.stat(out.path()) else fail io.error(out.path(), :missing)
   if named.kind is not :folder { fail NotBuilt.taken }
 
@@ -432,11 +441,14 @@ fn check_replaceable(
 
   // This follows no link, even if `out` ends in "/" or "/.".
   if name is "." | ".." { fail NotBuilt.not_own_name }
-  if not (parent.stat(name) is some(own) and own.is_same_file(named)) { fail NotBuilt.taken }
+  if not has_name(named, parent, name) { fail NotBuilt.taken }
 
   listing = io.list(out.path())
   check_expendable(parent.subfolder(name), listing, out, naming)
   if not is_earlier_reel(listing, naming) { fail NotBuilt.taken }
+
+  // Searching a long film gives another folder time to take its name.
+  if not has_name(named, parent, name) { fail NotBuilt.taken }
 }
 
 // Fails if the folder holds a fixes.txt at any depth, or if its listing has a frame's only copy.
