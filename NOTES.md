@@ -57,6 +57,9 @@ The owner has settled these, on which SPEC.md is silent:
   been withdrawn.
 - An earlier reel that has one of the run's deliveries inside it isn't replaced.
 - If part of the old reel can't be removed, later runs for that name exit with 3 until it can be.
+- A picture that's held for very many frames can fail a rebuild, since the old reel's links and the
+  new one's both count toward the file system's limit.
+- Names are compared byte for byte, so two Unicode spellings of a name are different names.
 
 And in more detail:
 - A picture is a file that isn't hidden, whose name ends in digits and then a picture's extension
@@ -105,3 +108,5 @@ And in more detail:
   refused. So is an `--out` that ends in .reel-partial.
 - A rebuild is drafted one level down, in .NAME.reel-partial/swap.reel-partial, and the old reel is
   removed from there. After a kill, only a run with `--overwrite` clears that, whatever it holds.
+  Any other run exits with 3, even if `--out` is already this reel.
+- Only root can rebuild a reel whose mode doesn't let its owner write.

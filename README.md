@@ -7,7 +7,8 @@ Build it with `stet build`, and put tmp/main on your PATH as `reel`.
 
     reel ORIGINAL [BATCH...] [--out FOLDER [--overwrite]] [--allow-gaps] [--frames FIRST-LAST]
 
-Name the batches oldest first. Without `--out` it only prints the report.
+Name the batches oldest first. Without `--out` it only prints the report. An original that directly
+holds a fixes.txt is refused, since that makes it a batch.
 
 ## A batch
 A batch is a folder of numbered pictures, with a fixes.txt:
@@ -27,6 +28,12 @@ A batch is a folder of numbered pictures, with a fixes.txt:
   catches most cases of an earlier batch being left off the command line.
 - The pictures, here 501 to 544, go by the numbers of the batch's own files. All other numbers are
   the edition's, so no line shifts the ones below it.
+
+Two mistakes in a batch can pass with exit code 0:
+- **A fixes.txt that's cut short or edited is obeyed.** `remove 3-5` may arrive as `remove 3`, and
+  adding a line changes what a later `withdraw line` means.
+- **A lone stray picture counts as its batch's own.** If none of the real ones arrived, a logo named
+  image001.png is picture 1.
 
 Where corrections overlap, the later one wins, but only on frames that its own edition had.
 
@@ -101,11 +108,45 @@ If `--out` is an earlier reel, the new one takes its place in one step. A folder
 reel if it's empty, or directly holds a numbered picture with the original's prefix. It goes with
 everything in it, and **no backup is kept**. It stays whenever no new reel is made.
 
-Any other folder, a file or a symbolic link is refused with exit code 3. So is a folder that is, or
-holds, a delivery on the command line. A delivery that you leave off has no such protection.
+Any other folder, a file or a symbolic link is refused with exit code 3, however its name is typed.
+So is a folder that is, or holds, a delivery on the command line.
 
-If part of the old folder can't be removed, the new reel is in place, but the run says what's left
-and exits with 3. Mend that and run the same command again, as you would after a kill.
+- **Rebuilds that wait may go in any order.** Runs in one parent folder take turns, and an older
+  command can go last and leave the older cut. Let each finish before you start the next.
+- **A reader during a rebuild may get both cuts,** since it opens the frames one at a time. Stop the
+  encoder first.
+- **A longer reel may need more digits in every name.** At 10,000 frames, film.0001.dpx becomes
+  film.00001.dpx, and the report doesn't say so.
+
+### Folders that are never replaced
+The run prints the report, names one such file and exits with 3 if the folder holds:
+- A fixes.txt, at any depth. Symbolic links to folders aren't followed, and a subfolder that can't
+  be read stops the run too.
+- Directly in it, the only copy of a frame: a numbered picture with the original's prefix, in any
+  format, that isn't empty and has no hard link outside the folder.
+
+The rule has limits:
+- Everything else goes with the old reel, even if there's no other copy: documents, pictures with
+  another prefix, and pictures in subfolders, whether they're thumbnails or a whole delivery with no
+  fixes.txt.
+- Only hard links count. A picture that you've copied elsewhere is still taken for the only copy. An
+  original that's left off the command line can be replaced if a reel links to all its pictures.
+- It misses what arrives between the last look and the swap. Nor does it cover what an unfinished
+  rebuild left in .NAME.reel-partial, which the next `--overwrite` clears.
+
+**If a picture was sent again** and took the old one's place in its delivery, the reel has the only
+copy of the old one, so the rebuild is refused. Move that file out of the reel, or delete it if you
+don't want it, and run again. For many pictures, `cp -al reel reel.old` links them all from outside,
+and you can delete reel.old once you're happy with the new reel. If instead the delivery has lost the
+picture, link it back with `ln`, under the number that it had there.
+
+### Permissions
+From the moment it takes the name, the new folder has the old one's mode and group. If it can't, as
+when you aren't in that group, the old reel stays, and the run says why and exits with 3.
+
+**Nothing else is kept.** The owner is whoever ran the rebuild, and the old folder's ACLs, extended
+attributes, security label and times are lost. Set any ACL again, since without it the whole group
+has the rights that `ls -l` showed. Each picture has the permissions that it has in its delivery.
 
 ## Missing frames and exit codes
 A frame whose file is absent or empty is missing, and keeps its number. The folder is then made only
@@ -117,7 +158,19 @@ last frames never arrived, so give the original's true range with `--frames 1001
 | 0 | The reel is complete |
 | 1 | Frames are missing, with or without `--allow-gaps` |
 | 2 | The command line or a delivery was refused |
-| 3 | The folder couldn't be made or replaced, or the report couldn't be printed |
+| 3 | The folder couldn't be made or replaced, something failed afterwards, or the report couldn't be printed |
+
+After a failure in making the folder, the message says what's at `--out`:
+
+| Message | What's there |
+|-|-|
+| couldn't make reel: … | What was there before |
+| reel was made, was rebuilt or was already made, but … | The new reel. If it couldn't be saved to disk, a power cut may undo that |
+| reel may or may not be the new reel: … | The move reported an error, and so did looking to see whether it had happened |
+
+Mend what it names and run the same command again, as you would after a kill. A run that's stopped
+by Ctrl-C, SIGTERM or SIGHUP while it makes the folder gives these messages too, but ends by that
+signal.
 
 Without `--overwrite`, the folder has to be new. It has to be on the same file system as the
 deliveries. Linux usually lets you link only to files that you own or may write. A frame that's
@@ -129,7 +182,7 @@ them withdrawn. Time grows with the square of the number of corrections: reporti
 each withdrew a long removal and sent another took up to 15 s and 360 MB. The report names every
 correction that supersedes another, or that another relied on, so thousands of lines that all
 overlap make it huge: 4,000 long removals under 4,000 short ones printed 256 MB. Replacing an earlier
-reel of that film adds about 2 s.
+reel of that film adds about 3 s and 15 MB.
 
 ## What's proved, and what's tested
 Proved, for every run that doesn't panic:
@@ -137,6 +190,7 @@ Proved, for every run that doesn't panic:
 | Rule | Where the proof stops |
 |-|-|
 | Each correction or withdrawal that's read from fixes.txt is what its line says. None is dropped or reordered. | Reading the `edition` line and the name in a withdrawal, refusing a line break other than LF or CR LF, and that a good file is accepted, are only tested. |
+| No delivery's fixes.txt is passed over: it's read, or seen to be absent, or the run is refused. | That an original with one is refused is only tested. |
 | A replacement or a removal changes exactly the frames that it names, counted in the batch's edition and numbering. An insertion goes beside the frame that it names, by the rules under "A batch". No correction renumbers an earlier edition. | Opening each batch's own fixes.txt is only tested. |
 | Where two senders saw two frames side by side, what one inserts `after` the first is ahead of what the other inserts `before` the second. An insertion lies between the frames that its sender saw on either side, and splits no insertion that its sender hadn't seen. All this holds whatever corrections or withdrawals follow. | The warnings of unseen cuts are only tested. |
 | A withdrawal takes back just the replacements, insertions and removals that it names. It changes neither the order of the frames nor any earlier edition, so it moves no other correction. | The Withdrawn section, and the warnings of what relied on a withdrawn cut, are only tested. |
@@ -158,8 +212,11 @@ program away from other files:
 |-|-|
 | The program never writes a file's contents, and renames over nothing, apart from that swap. Without `--out` it only reads. | It trusts the standard library's file calls. |
 | It makes new names only in the draft, until the reel gets its name. That happens only once the reel is filled, checked and saved to disk. If the run succeeds, the name is saved too. | Splitting `--out` into its folder and NAME is only tested. |
-| A folder is replaced only with `--overwrite`, and in one step. If the run succeeds, the old folder has been removed. | A run that fails may still have replaced and removed it, even if it says "couldn't make" (bug 2 in REVIEWS.md). Leaving alone a folder that's already this reel is only tested. |
-| A folder is replaced only after it was seen to be empty, or to hold a picture with the original's prefix. | Matching the prefix, accepting an earlier reel, and swapping the same folder that was looked at are only tested. So is refusing a symbolic link, which can fail for one typed as `NAME/.` (bug 1 in REVIEWS.md). |
+| A folder is replaced only with `--overwrite`, and in one step. If the run succeeds, the old folder has been removed. | A run that fails after the swap may have removed it too. Leaving alone a folder that's already this reel is only tested. |
+| A folder is replaced only after it was seen to be empty, or to hold a picture with the original's prefix. | Matching the prefix, accepting an earlier reel, and swapping the same folder that was looked at are only tested. So is refusing a symbolic link. |
+| A folder is replaced only if it passed a search for a fixes.txt and for a frame's only copy, after the new reel was linked. | That the search finds them is only tested. |
+| Before a swap, the new folder was seen to have the mode and group that the old one was seen to have. None outside the draft is changed. | That they survive a power cut, and that the draft is restricted while it's being filled, are only tested. |
+| A failure counts as one with the reel in place just when the run had moved it there, or seen it there. A move that fails counts as changing nothing only after a look at what has the name. | The message's words, and that look itself, aren't proved. The words are tested, but a move that's made despite its error isn't. |
 | Nothing is removed but the draft. After a swap, that includes the old folder and all that's in it. | The program looks first and acts afterwards, so it can remove what another program puts in either folder in between. |
 | Before a folder is replaced or a draft is removed, it was seen to hold no delivery, and to be inside none. | This covers only the deliveries on the command line. |
 | Whatever already has the draft's name is removed only if it looks like a draft, and after taking the lock that keeps other runs out. | What looks like a draft, and keeping the lock, are only tested. Someone else's folder of that name passes if it holds only hard links to pictures that are also elsewhere. With `--overwrite`, so does one that holds only a folder named swap.reel-partial. |
@@ -176,5 +233,8 @@ Tested:
 - That clearing an earlier draft loses no picture, on generated folders of links.
 - That the folder is whole or absent after a kill, a power cut, a disk error or a rival run, on a
   simulated machine. If it was being rebuilt, it's the whole old reel or the whole new one.
+- That a folder is replaced just when it has no fixes.txt and no frame's only copy, on generated
+  folders, and that no generated spelling of a symbolic link gets through it.
+- That the message matches the disk, with a failure or a signal at each file call in turn.
 - That a rebuild gives the same folder, report and exit code as a new folder, on generated films.
 - Real hard links, signals, and building and rebuilding a two-hour film, by the scripts in test/.
