@@ -1513,3 +1513,22 @@ test "a run that finds the reel in place, and then fails, says that it's there" 
     expect result.exit_code == 3 and result.stderr.starts_with("reel: reel was already made, but ")
   })
 }
+
+test "the old reel is kept whole until the swap is saved, by the next run if need be"
+    with scenarios {
+  syncs = each(0..10)
+  rebuild = "scan recut -o reel --overwrite"
+  with_old_reel(() => {
+    before = tree_of("reel")
+    main_host().edit_disk(disk => { disk.syncs_before_failure = syncs })
+    if run_command(rebuild).stderr.contains(`it couldn't be saved to disk: "."`) {
+      expect run_command(rebuild).exit_code == 3
+      expect names_in(".").contains(".reel.reel-partial")
+      expect tree_of(".reel.reel-partial/swap.reel-partial") == before
+    }
+
+    main_host().edit_disk(disk => { disk.syncs_before_failure = none })
+    expect run_command(rebuild) == CommandResult { stdout: recut_report }
+    expect names_in(".") == "data grade recut reel scan"
+  })
+}
