@@ -171,6 +171,11 @@ pub fn build(out: cli.File, deliveries: [cli.File], links: [Link], overwrite: Na
       and path == ".{input.last_name(out.text())}.reel-partial/{swap_name}"
   }
 
+  // A power cut can undo a swap that isn't saved, so the old reel stays whole until it is.
+  claim before io.Folder.remove_tree(folder, _, _) {
+    after io.Folder.swap returned true { is_synced(folder) }
+  }
+
   // No backup is kept.
   claim if succeeds {
     after io.Folder.swap returned _ { io.Folder.remove_tree returned _ }
