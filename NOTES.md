@@ -109,4 +109,5 @@ And in more detail:
 - A rebuild is drafted one level down, in .NAME.reel-partial/swap.reel-partial, and the old reel is
   removed from there. After a kill, only a run with `--overwrite` clears that, whatever it holds.
   Any other run exits with 3, even if `--out` is already this reel.
+- If the swap can't be saved to disk, the old reel stays in the draft, as it does after a kill.
 - Only root can rebuild a reel whose mode doesn't let its owner write.

@@ -212,7 +212,7 @@ program away from other files:
 |-|-|
 | The program never writes a file's contents, and renames over nothing, apart from that swap. Without `--out` it only reads. | It trusts the standard library's file calls. |
 | It makes new names only in the draft, until the reel gets its name. That happens only once the reel is filled, checked and saved to disk. If the run succeeds, the name is saved too. | Splitting `--out` into its folder and NAME is only tested. |
-| A folder is replaced only with `--overwrite`, and in one step. If the run succeeds, the old folder has been removed. | A run that fails after the swap may have removed it too. Leaving alone a folder that's already this reel is only tested. |
+| A folder is replaced only with `--overwrite`, and in one step. If the run succeeds, the old folder has been removed. The run never removes it before the swap is saved. | A run that fails after that may have removed it too. That a later run saves an unfinished swap first is only tested. Leaving alone a folder that's already this reel is only tested. |
 | A folder is replaced only after it was seen to be empty, or to hold a picture with the original's prefix. | Matching the prefix, accepting an earlier reel, and swapping the same folder that was looked at are only tested. So is refusing a symbolic link. |
 | A folder is replaced only if it passed a search for a fixes.txt and for a frame's only copy, after the new reel was linked. | That the search finds them is only tested. |
 | Before a swap, the new folder was seen to have the mode and group that the old one was seen to have. None outside the draft is changed. | That they survive a power cut, and that the draft is restricted while it's being filled, are only tested. |

@@ -292,21 +292,23 @@ pub fn build(out: cli.File, deliveries: [cli.File], links: [Link], overwrite: Na
         check_replaceable(parent, name, out, deliveries, naming)
         set_access(parent, drafted, access_of(parent, name))
         put_in_place(parent, drafted, name, outcome)
-        save_names(parent, draft_name, outcome)
       } else {
         file_details.make_folder(draft_path, 0o777, durable: false)
         fill(draft_path, deliveries, links)
         put_in_place(parent, draft_name, name, outcome)
       }
     } catch e {
-      as_cleanup(() => remove_draft(parent, draft_name)) catch left {
-        Log.line("reel: couldn't clean up: {left}")
-      }
-
+      // After a late failure the draft may hold the old reel, which a power cut could bring back.
+      if e is not LateFailure(_) { clean_up(parent, draft_name) }
       fail e
     }
 
     if is_rebuild {
+      save_names(parent, draft_name, outcome) catch e {
+        clean_up(parent, draft_name)
+        fail e
+      }
+
       as_cleanup(() => remove_draft(parent, draft_name)) catch e {
         fail LateFailure { outcome, problem: "part of the old folder couldn't be removed: {e}" }
       }
@@ -327,10 +329,20 @@ fn is_already_made(out: cli.File, links: [Link]) -> Bool {
 }
 
 fn clear_earlier_draft(parent: io.Folder, name: Str, overwrite: Naming?) {
-  can_clear = is_draft_or_absent(parent, name)
-    or (overwrite is not none and is_unfinished_rebuild(parent, name))
-  if not can_clear { fail NotBuilt.not_a_draft(name) }
+  if not is_draft_or_absent(parent, name) {
+    if overwrite is none or not is_unfinished_rebuild(parent, name) {
+      fail NotBuilt.not_a_draft(name)
+    }
+
+    parent.sync()  // That rebuild may not have saved its swap.
+  }
+
   remove_draft(parent, name)
+}
+
+// Removes the draft after a failure, which stays the one to report.
+fn clean_up(parent: io.Folder, name: Str) {
+  as_cleanup(() => remove_draft(parent, name)) catch e { Log.line("reel: couldn't clean up: {e}") }
 }
 
 // The move and its sync are separate calls, so that a failure shows which of them it came from.
