@@ -1532,3 +1532,144 @@ test "the old reel is kept whole until the swap is saved, by the next run if nee
     expect names_in(".") == "data grade recut reel scan"
   })
 }
+
+test "a gap and a batch that have been regraded are listed, and aren't needed" with scenarios {
+  with_scan(() => {
+    remove_file("scan/5.dpx")
+    deliver("dust", [1, 2], "edition original\nreplace 2-3 with 1-2\n")
+    deliver(
+      "grade",
+      [11, 12, 13, 14],
+      "# Regraded\r\nedition dust\r\nnumbered 101-108\r\n\r\nreplace 102-105 with 11-14\r\n",
+    )
+    stdout = """
+      FRAMES  SUPPLIED BY   PICTURES
+      1       scan          1
+      2-5     grade line 5  11-14
+      6-8     scan          6-8
+
+      Superseded:
+        dust line 2 (replace 2-3 with 1-2), by grade line 5
+        that is every correction in dust
+
+      Missing, but no longer needed:
+        5 of scan
+
+      8 original + 0 inserted - 0 removed = 8 frames
+
+      """
+    expect run_command("scan dust grade") == CommandResult { stdout }
+  })
+}
+
+test "--frames leaves out the pictures before it, and misses those past the last one"
+    with scenarios {
+  with_scan(() => {
+    stdout = """
+      FRAMES  SUPPLIED BY  PICTURES
+      2-8     scan         2-8
+      9-10    scan         9-10      MISSING
+
+      Missing:
+        9-10 of the reel, which is 9-10 of scan
+
+      Check:
+        scan holds 1, which nothing calls for
+
+      9 original + 0 inserted - 0 removed = 9 frames
+
+      """
+    expect run_command("scan --frames 2-10")
+      == CommandResult { exit_code: 1, stdout, stderr: "reel: 2 frames are missing\n" }
+  })
+}
+
+test "a spare picture and another format are pointed out, and other files aren't" with scenarios {
+  with_scan(() => {
+    deliver("grade", [], "edition original\nreplace 4 with 1\n")
+    for name in ["1.exr", "2.exr", "._3.exr", "3.exr.md5"] { write_file("grade/{name}", name) }
+    stdout = """
+      FRAMES  SUPPLIED BY   PICTURES
+      1-3     scan          1-3
+      4       grade line 2  1
+      5-8     scan          5-8
+
+      Check:
+        grade holds 2, which nothing calls for
+        grade isn't in the original's format, so its frames keep their extension
+
+      8 original + 0 inserted - 0 removed = 8 frames
+
+      """
+    expect run_command("scan grade --out reel") == CommandResult { stdout }
+    expect is_same_file("reel/4.exr", "grade/1.exr")
+  })
+}
+
+test "a batch is refused if its sender's copy had another length" with scenarios {
+  with_scan(() => {
+    deliver("trim", [], "edition original\nnumbered 1-5\nremove 4\n")
+    expect run_command("scan trim")
+      == refusal("trim: was made for an edition of 5 frames, but that edition has 8")
+  })
+}
+
+test "once the first of two removals is withdrawn, the warning names the second" with scenarios {
+  with_scan(() => {
+    deliver("trim", [], "edition original\nremove 3-4\n")
+    deliver("cut", [], "edition original\nremove 2-5\n")
+    deliver("dust", [1], "edition original\nreplace 3 with 1\n")
+    before = """
+      FRAMES  SUPPLIED BY  PICTURES
+      1       scan         1
+      2-4     scan         6-8
+
+      Superseded:
+        trim line 2 (remove 3-4), by cut line 2
+        dust line 2 (replace 3 with 1), by cut line 2
+        that is every correction in trim
+        that is every correction in dust
+
+      Check:
+        cut line 2 (remove 2-5) was made without seeing trim line 2, which changed the cut there
+        dust line 2 (replace 3 with 1) was made without seeing trim line 2, which changed the cut there
+
+      8 original + 0 inserted - 4 removed = 4 frames
+
+      """
+    expect run_command("scan trim cut dust") == CommandResult { stdout: before }
+
+    deliver("back", [], "edition dust\nwithdraw all of trim\n")
+    after = """
+      FRAMES  SUPPLIED BY  PICTURES
+      1       scan         1
+      2-4     scan         6-8
+
+      Withdrawn:
+        trim line 2 (remove 3-4), by back line 2
+
+      Superseded:
+        dust line 2 (replace 3 with 1), by cut line 2
+        that is every correction in dust
+
+      Check:
+        dust line 2 (replace 3 with 1) was made without seeing cut line 2, which changed the cut there
+
+      8 original + 0 inserted - 4 removed = 4 frames
+
+      """
+    expect run_command("scan trim cut dust back") == CommandResult { stdout: after }
+  })
+}
+
+test "a killed rebuild's draft needs --overwrite, even if there's no reel" with scenarios {
+  with_scan(() => {
+    write_file(".reel.reel-partial/swap.reel-partial/Thumbs.db", "thumbs")
+    why = `".reel.reel-partial" is in the way, and removing it could lose files`
+    stderr = "reel: couldn't make reel: {why}\n"
+    expect run_command("scan --out reel")
+      == CommandResult { exit_code: 3, stdout: scan_report, stderr }
+    expect run_command("scan --out reel --overwrite") == CommandResult { stdout: scan_report }
+    expect names_in(".") == "data reel scan"
+  })
+}
