@@ -8,6 +8,68 @@ import server/scenarios {
 import sim
 import ./model { DrawnFilm, Model, main_lines }
 
+fn with_empty_disk(scene: fn()) { scenarios.run(main, autostart: false, scene) }
+
+// Each picture holds its folder's name and its number.
+fn write_pictures(folder: Str, prefix: Str, numbers: [Int]) {
+  for number in numbers {
+    write_file("{folder}/{prefix}{number}.dpx", "{folder} {number}")
+  }
+}
+
+fn deliver(name: Str, pictures: [Int], text: Str, prefix: Str = "") {
+  write_file("{name}/fixes.txt", text)
+  write_pictures(name, prefix, pictures)
+}
+
+// The original is scan, which holds film.1.dpx and so on.
+fn with_scan(frame_count: Size, scene: fn()) {
+  with_empty_disk(() => {
+    write_pictures("scan", "film.", List.filled_by(frame_count, i => i + 1))
+    scene()
+  })
+}
+
+const recut_fixes = "edition original\nremove 3-5\nreplace 7 with 1\n"
+
+// scan has eight frames. recut shortens it to five, and then grade replaces two of those.
+fn with_film(scene: fn()) {
+  with_scan(8, () => {
+    deliver("recut", [1], recut_fixes)
+    deliver("grade", [1, 2], "edition recut\nreplace 2-3 with 1-2\n")
+    scene()
+  })
+}
+
+// The reel has been made from scan alone, and then played.
+fn with_old_reel(scene: fn()) {
+  with_film(() => {
+    expect run_command("scan --out reel --overwrite") == CommandResult { stdout: scan_report }
+    write_file("reel/Thumbs.db", "thumbs")
+    write_file("reel/cache/index.txt", "cache")
+    scene()
+  })
+}
+
+const scan_report = """
+  FRAMES  SUPPLIED BY  PICTURES
+  1-8     scan         1-8
+
+  8 original + 0 inserted - 0 removed = 8 frames
+
+  """
+
+const recut_report = """
+  FRAMES  SUPPLIED BY   PICTURES
+  1-2     scan          1-2
+  3       scan          6
+  4       recut line 3  1
+  5       scan          8
+
+  8 original + 0 inserted - 3 removed = 5 frames
+
+  """
+
 fn with_deliveries(scene: fn()) {
   files: [(Str, [u8])] = [
     ("scan/s.08.dpx", "scan 8"),
@@ -138,22 +200,26 @@ test "a reel with a gap is made only on request, and keeps the gap" with scenari
   })
 }
 
-test "the folder, the report and the exit code match the model" (film: DrawnFilm, allow_gaps: Bool)
-    with scenarios {
+// Writes the model's deliveries, and gives the scene the arguments that name them.
+fn with_drawn_film(film: DrawnFilm, allow_gaps: Bool, scene: fn(Model, Str)) {
   model = Model.of(film) else return
-  var arguments = model.folders.map(folder => folder.name).join(" ") + " -o reel"
+  var arguments = model.folders.map(folder => folder.name).join(" ")
   if model.declared is some(frames) { arguments += " --frames {frames}" }
   if allow_gaps { arguments += " --allow-gaps" }
-  files = model.folders.flat_map(
-    folder => folder.files.map(((file, contents)) => ("{folder.name}/{file}", contents))
-  )
 
-  scenarios.run(main, autostart: false, () => {
-    for (path, contents) in files { write_file(path, contents) }
-    result = run_command(arguments)
+  with_empty_disk(() => {
+    for (path, contents) in model.files() { write_file(path, contents) }
+    scene(model, arguments)
+  })
+}
+
+test "the folder, the report and the exit code match the model" (film: DrawnFilm, allow_gaps: Bool)
+    with scenarios {
+  with_drawn_film(film, allow_gaps, (model, arguments) => {
+    result = run_command("{arguments} -o reel")
     expect main_lines(result.stdout) == model.report()
     expect result.exit_code == if model.missing_count() == 0 { 0 } else { 1 }
-    for (path, contents) in files { expect text_of(path) == contents }
+    for (path, contents) in model.files() { expect text_of(path) == contents }
 
     if model.missing_count() > 0 and not allow_gaps {
       expect not names_in(".").contains("reel")
@@ -166,16 +232,7 @@ test "the folder, the report and the exit code match the model" (film: DrawnFilm
 
 test "a rebuilt folder holds just what a new one would" (film: DrawnFilm, allow_gaps: Bool)
     with scenarios {
-  model = Model.of(film) else return
-  var arguments = model.folders.map(folder => folder.name).join(" ")
-  if model.declared is some(frames) { arguments += " --frames {frames}" }
-  if allow_gaps { arguments += " --allow-gaps" }
-
-  scenarios.run(main, autostart: false, () => {
-    for folder in model.folders {
-      for (file, contents) in folder.files { write_file("{folder.name}/{file}", contents) }
-    }
-
+  with_drawn_film(film, allow_gaps, (model, arguments) => {
     _ = run_command("{model.folders[0].name} -o reel --allow-gaps")
     before = tree_of("reel")
     fresh = run_command("{arguments} -o fresh")
@@ -398,22 +455,9 @@ test "a picture that changes after it was listed isn't put in the reel" with sce
   })
 }
 
-// scan holds frames 1 to 8, and a shot ends at 4.
-fn with_scan(scene: fn()) {
-  scenarios.run(main, autostart: false, () => {
-    for number in 1..=8 { write_file("scan/{number}.dpx", "scan {number}") }
-    scene()
-  })
-}
-
-fn deliver(name: Str, pictures: [Int], text: Str) {
-  write_file("{name}/fixes.txt", text)
-  for number in pictures { write_file("{name}/{number}.dpx", "{name} {number}") }
-}
-
 test "the end of one shot comes ahead of the start of the next, though it's listed second"
     with scenarios {
-  with_scan(() => {
+  with_scan(8, () => {
     deliver("splice", [1, 2, 3, 4], "edition original\ninsert 1-2 before 5\ninsert 3-4 after 4\n")
     stdout = """
       FRAMES  SUPPLIED BY    PICTURES
@@ -426,7 +470,7 @@ test "the end of one shot comes ahead of the start of the next, though it's list
 
       """
     expect run_command("scan splice --out reel") == CommandResult { stdout }
-    expect List.filled_by(12, i => text_of("reel/{(i + 1).zero_pad(2)}.dpx")) == [
+    expect List.filled_by(12, i => text_of("reel/film.{(i + 1).zero_pad(2)}.dpx")) == [
       "scan 1", "scan 2", "scan 3", "scan 4", "splice 3", "splice 4", "splice 1", "splice 2",
       "scan 5", "scan 6", "scan 7", "scan 8",
     ]
@@ -434,7 +478,7 @@ test "the end of one shot comes ahead of the start of the next, though it's list
 }
 
 test "the end of one shot comes ahead of the start of the next, from a later batch" with scenarios {
-  with_scan(() => {
+  with_scan(8, () => {
     deliver("head", [1, 2], "edition original\ninsert 1-2 before 5\n")
     deliver("tail", [1, 2], "edition original\ninsert 1-2 after 4\n")
     stdout = """
@@ -455,7 +499,7 @@ test "the end of one shot comes ahead of the start of the next, from a later bat
 }
 
 test "insertions on each side of a cut stay in the order they came" with scenarios {
-  with_scan(() => {
+  with_scan(8, () => {
     deliver(
       "mix",
       [1, 2, 3, 4],
@@ -478,7 +522,7 @@ test "insertions on each side of a cut stay in the order they came" with scenari
 }
 
 test "a removed frame still marks the place for an insertion" with scenarios {
-  with_scan(() => {
+  with_scan(8, () => {
     deliver("cut", [], "edition original\nremove 5\n")
     deliver("tail", [1, 2], "edition cut\ninsert 1-2 after 4\n")
     deliver("head", [1, 2], "edition original\ninsert 1-2 before 5\n")
@@ -500,7 +544,7 @@ test "a removed frame still marks the place for an insertion" with scenarios {
 }
 
 test "an insertion goes behind an unseen one, and all that has been added to that" with scenarios {
-  with_scan(() => {
+  with_scan(8, () => {
     deliver("tail", [1, 2], "edition original\ninsert 1-2 after 4\n")
     deliver(
       "inner",
@@ -530,7 +574,7 @@ test "an insertion goes behind an unseen one, and all that has been added to tha
 }
 
 test "an insertion goes ahead of one that its sender saw" with scenarios {
-  with_scan(() => {
+  with_scan(8, () => {
     deliver("tail", [1, 2], "edition original\ninsert 1-2 after 4\n")
     deliver("more", [1, 2], "edition tail\ninsert 1 before 5\ninsert 2 after 4\n")
     stdout = """
@@ -550,7 +594,7 @@ test "an insertion goes ahead of one that its sender saw" with scenarios {
 
 test "a later batch counts frames with each insertion beside the frame that it names"
     with scenarios {
-  with_scan(() => {
+  with_scan(8, () => {
     deliver("splice", [1, 3, 4], "edition original\ninsert 1-2 before 5\ninsert 3-4 after 4\n")
     deliver("dust", [11, 12], "edition splice\nreplace 5-6 with 11-12\n")
     stdout = """
@@ -576,8 +620,7 @@ test "a later batch counts frames with each insertion beside the frame that it n
 }
 
 test "a batch that's sent again replaces the one that it withdraws" with scenarios {
-  with_scan(() => {
-    for number in 9..=12 { write_file("scan/{number}.dpx", "scan {number}") }
+  with_scan(12, () => {
     deliver("recut", [1, 2, 3, 4], "edition original\nremove 5-6\ninsert 1-4 after 4\nremove 9\n")
     deliver("dust", [1], "edition recut\nreplace 12 with 1\n")
     deliver(
@@ -602,7 +645,7 @@ test "a batch that's sent again replaces the one that it withdraws" with scenari
 
       """
     expect run_command("scan recut dust again --out reel") == CommandResult { stdout }
-    expect List.filled_by(12, i => text_of("reel/{(i + 1).zero_pad(2)}.dpx")) == [
+    expect List.filled_by(12, i => text_of("reel/film.{(i + 1).zero_pad(2)}.dpx")) == [
       "scan 1", "scan 2", "scan 3", "scan 4", "again 1", "again 2", "scan 7", "scan 8", "scan 9",
       "scan 10", "dust 1", "scan 12",
     ]
@@ -610,7 +653,7 @@ test "a batch that's sent again replaces the one that it withdraws" with scenari
 }
 
 test "the older pictures show again once a replacement is withdrawn" with scenarios {
-  with_scan(() => {
+  with_scan(8, () => {
     deliver("dust", [1, 2], "edition original\nreplace 2-3 with 1-2\n")
     deliver(
       "grade",
@@ -639,8 +682,8 @@ test "the older pictures show again once a replacement is withdrawn" with scenar
 }
 
 test "a frame that returns may be missing, and then there's no folder" with scenarios {
-  with_scan(() => {
-    remove_file("scan/4.dpx")
+  with_scan(8, () => {
+    remove_file("scan/film.4.dpx")
     deliver("cut", [], "edition original\nremove 3-6\n")
     deliver("trim", [], "edition original\nremove 6\n")
     deliver("dust", [1], "edition original\nreplace 3 with 1\n")
@@ -676,7 +719,7 @@ test "a frame that returns may be missing, and then there's no folder" with scen
 }
 
 test "what was inserted among a withdrawn take's frames stays" with scenarios {
-  with_scan(() => {
+  with_scan(8, () => {
     deliver("take", [1, 2, 3, 4], "edition original\ninsert 1-4 after 4\n")
     deliver(
       "work",
@@ -712,7 +755,7 @@ test "what was inserted among a withdrawn take's frames stays" with scenarios {
 }
 
 test "editions from before and after a withdrawal keep their own numbers" with scenarios {
-  with_scan(() => {
+  with_scan(8, () => {
     deliver("cut", [], "edition original\nremove 1-2\n")
     deliver("back", [1], "edition cut\nwithdraw all of cut\nreplace 2 with 1\n")
     deliver("late", [1], "edition cut\nnumbered 101-106\nreplace 104 with 1\n")
@@ -737,7 +780,7 @@ test "editions from before and after a withdrawal keep their own numbers" with s
 }
 
 test "withdrawing a batch leaves its own withdrawals in force" with scenarios {
-  with_scan(() => {
+  with_scan(8, () => {
     deliver("take one", [1, 2, 3], "edition original\ninsert 1-3 after 4\n")
     deliver(
       "take two",
@@ -768,8 +811,7 @@ test "withdrawing a batch leaves its own withdrawals in force" with scenarios {
 }
 
 test "a withdrawal can't be withdrawn" with scenarios {
-  with_scan(() => {
-    for number in 5..=8 { remove_file("scan/{number}.dpx") }
+  with_scan(4, () => {
     deliver("cut", [], "edition original\nremove 2\n")
     deliver("back", [], "edition cut\nwithdraw all of cut\n")
     deliver("undo", [], "edition back\nremove 4\nwithdraw line 2 of back\n")
@@ -779,32 +821,11 @@ test "a withdrawal can't be withdrawn" with scenarios {
 }
 
 test "a later batch can't be withdrawn" with scenarios {
-  with_scan(() => {
-    for number in 5..=8 { remove_file("scan/{number}.dpx") }
+  with_scan(4, () => {
     deliver("early", [], "edition original\nwithdraw all of cut\n")
     deliver("cut", [], "edition original\nremove 2\n")
     expect run_command("scan early cut")
       == refusal("early: line 2: no batch before it is named cut")
-  })
-}
-
-// scan holds frames 1 to 8. recut shortens it, and grade has lost a picture.
-fn with_film(scene: fn()) {
-  scenarios.run(main, autostart: false, () => {
-    for number in 1..=8 { write_file("scan/film.{number}.dpx", "scan {number}") }
-    deliver("recut", [1], "edition original\nremove 3-5\nreplace 7 with 1\n")
-    deliver("grade", [2], "edition recut\nreplace 2-3 with 1-2\n")
-    scene()
-  })
-}
-
-// The reel has been made from scan alone, and then played.
-fn with_old_reel(scene: fn()) {
-  with_film(() => {
-    expect run_command("scan --out reel --overwrite") == CommandResult { stdout: scan_report }
-    write_file("reel/Thumbs.db", "thumbs")
-    write_file("reel/cache/index.txt", "cache")
-    scene()
   })
 }
 
@@ -814,31 +835,13 @@ fn tree_of(folder: Path) -> List<(Text, Int)> {
     .run_function(() => io.walk(folder, _ => true).map(entry => (entry.name, entry.stat.inode)))
 }
 
-const scan_report = """
-  FRAMES  SUPPLIED BY  PICTURES
-  1-8     scan         1-8
-
-  8 original + 0 inserted - 0 removed = 8 frames
-
-  """
-
-const recut_report = """
-  FRAMES  SUPPLIED BY   PICTURES
-  1-2     scan          1-2
-  3       scan          6
-  4       recut line 3  1
-  5       scan          8
-
-  8 original + 0 inserted - 3 removed = 5 frames
-
-  """
-
 test "a reel is rebuilt as each batch arrives, but with a gap only on request" with scenarios {
   with_old_reel(() => {
     expect run_command("scan recut --out reel --overwrite")
       == CommandResult { stdout: recut_report }
     expect names_in("reel") == "film.1.dpx film.2.dpx film.3.dpx film.4.dpx film.5.dpx"
 
+    remove_file("grade/1.dpx")
     stdout = """
       FRAMES  SUPPLIED BY   PICTURES
       1       scan          1
@@ -1119,10 +1122,9 @@ fn expect_spared(deliveries: Str, out: Str, file: Str) {
 }
 
 test "a batch that's left off the command line isn't overwritten" with scenarios {
-  picture = each("film.1.dpx", "1.dpx")
-  with_film(() => {
-    remove_file("recut/1.dpx")
-    write_file("recut/{picture}", "recut 1")
+  prefix = each("film.", "")
+  with_scan(8, () => {
+    deliver("recut", [1], recut_fixes, prefix)
     expect_spared("scan", "recut", "recut/fixes.txt")
   })
 }
@@ -1176,7 +1178,8 @@ test "a rebuild keeps the last copy of a picture that the original has lost" wit
 }
 
 test "a folder of papers isn't overwritten by a film that has no prefix" with scenarios {
-  with_scan(() => {
+  with_empty_disk(() => {
+    write_pictures("scan", "", [1, 2, 3, 4, 5, 6, 7, 8])
     write_file("papers/2026.jpg", "calendar")
     write_file("papers/contracts/a.pdf", "contract")
     expect_spared("scan", "papers", "papers/2026.jpg")
@@ -1262,9 +1265,9 @@ test "a folder is replaced just when that loses no frame and no fixes.txt" (
 
 test "a batch doesn't pass for the original" with scenarios {
   options = each("", "--out new", "--out reel --overwrite")
-  with_old_reel(() => {
-    remove_file("recut/1.dpx")
-    write_file("recut/film.1.dpx", "recut 1")
+  with_scan(8, () => {
+    deliver("recut", [1], recut_fixes, prefix: "film.")
+    expect run_command("scan --out reel").exit_code == 0
     before = tree_of(".")
     expect run_command("recut {options}")
       == refusal("recut: has a fixes.txt, so it's a batch. Name the original first")
@@ -1534,8 +1537,8 @@ test "the old reel is kept whole until the swap is saved, by the next run if nee
 }
 
 test "a gap and a batch that have been regraded are listed, and aren't needed" with scenarios {
-  with_scan(() => {
-    remove_file("scan/5.dpx")
+  with_scan(8, () => {
+    remove_file("scan/film.5.dpx")
     deliver("dust", [1, 2], "edition original\nreplace 2-3 with 1-2\n")
     deliver(
       "grade",
@@ -1564,7 +1567,7 @@ test "a gap and a batch that have been regraded are listed, and aren't needed" w
 
 test "--frames leaves out the pictures before it, and misses those past the last one"
     with scenarios {
-  with_scan(() => {
+  with_scan(8, () => {
     stdout = """
       FRAMES  SUPPLIED BY  PICTURES
       2-8     scan         2-8
@@ -1585,7 +1588,7 @@ test "--frames leaves out the pictures before it, and misses those past the last
 }
 
 test "a spare picture and another format are pointed out, and other files aren't" with scenarios {
-  with_scan(() => {
+  with_scan(8, () => {
     deliver("grade", [], "edition original\nreplace 4 with 1\n")
     for name in ["1.exr", "2.exr", "._3.exr", "3.exr.md5"] { write_file("grade/{name}", name) }
     stdout = """
@@ -1602,12 +1605,12 @@ test "a spare picture and another format are pointed out, and other files aren't
 
       """
     expect run_command("scan grade --out reel") == CommandResult { stdout }
-    expect is_same_file("reel/4.exr", "grade/1.exr")
+    expect is_same_file("reel/film.4.exr", "grade/1.exr")
   })
 }
 
 test "a batch is refused if its sender's copy had another length" with scenarios {
-  with_scan(() => {
+  with_scan(8, () => {
     deliver("trim", [], "edition original\nnumbered 1-5\nremove 4\n")
     expect run_command("scan trim")
       == refusal("trim: was made for an edition of 5 frames, but that edition has 8")
@@ -1615,7 +1618,7 @@ test "a batch is refused if its sender's copy had another length" with scenarios
 }
 
 test "once the first of two removals is withdrawn, the warning names the second" with scenarios {
-  with_scan(() => {
+  with_scan(8, () => {
     deliver("trim", [], "edition original\nremove 3-4\n")
     deliver("cut", [], "edition original\nremove 2-5\n")
     deliver("dust", [1], "edition original\nreplace 3 with 1\n")
@@ -1663,7 +1666,7 @@ test "once the first of two removals is withdrawn, the warning names the second"
 }
 
 test "a killed rebuild's draft needs --overwrite, even if there's no reel" with scenarios {
-  with_scan(() => {
+  with_scan(8, () => {
     write_file(".reel.reel-partial/swap.reel-partial/Thumbs.db", "thumbs")
     why = `".reel.reel-partial" is in the way, and removing it could lose files`
     stderr = "reel: couldn't make reel: {why}\n"

@@ -315,6 +315,13 @@ fn Model.reel(self) -> List<Frame> { @editions[@editions.size - 1].map(id => @fr
 
 pub fn Model.missing_count(self) -> Int { @reel().count(frame => frame.is_missing) }
 
+// Returns the path and the contents of each file in the deliveries.
+pub fn Model.files(self) -> List<(Text, Text)> {
+  @folders.flat_map(
+    folder => folder.files.map(((file, contents)) => ("{folder.name}/{file}", contents))
+  )
+}
+
 // Returns each name in the reel's folder, with the path of its picture.
 pub fn Model.links(self) -> List<(Text, Text)> {
   reel = @reel()
