@@ -70,71 +70,94 @@ const recut_report = """
 
   """
 
-fn with_deliveries(scene: fn()) {
-  files: [(Str, [u8])] = [
-    ("scan/s.08.dpx", "scan 8"),
-    ("scan/s.09.dpx", "scan 9"),
-    ("scan/s.10.dpx", "scan 10"),
-    ("in/cut/fixes.txt", "edition original\nremove 8\ninsert 1 after 10"),
-    ("in/cut/1.dpx", "cut 1"),
-    ("dust/fixes.txt", "edition cut\nreplace 9 with 500"),
-    ("dust/d500.DPX", "dust 500"),
-  ]
-  scenarios.run(main, autostart: false, files: files, scene)
-}
+const graded_report = """
+  FRAMES  SUPPLIED BY   PICTURES
+  1       scan          1
+  2-3     grade line 2  1-2
+  4       recut line 3  1
+  5       scan          8
 
-const whole_report = """
-  FRAMES  SUPPLIED BY  PICTURES
-  8       scan         9
-  9       dust line 2  500
-  10      cut line 3   1
-
-  3 original + 1 inserted - 1 removed = 3 frames
+  8 original + 0 inserted - 3 removed = 5 frames
 
   """
+
+// The reel is that of `scan recut grade`.
+fn expect_graded_reel() {
+  expect names_in("reel") == "film.1.dpx film.2.dpx film.3.dpx film.4.dpx film.5.dpx"
+  expect is_same_file("reel/film.1.dpx", "scan/film.1.dpx")
+  expect is_same_file("reel/film.2.dpx", "grade/1.dpx")
+  expect is_same_file("reel/film.3.dpx", "grade/2.dpx")
+  expect is_same_file("reel/film.4.dpx", "recut/1.dpx")
+  expect is_same_file("reel/film.5.dpx", "scan/film.8.dpx")
+}
 
 fn refusal(message: Str) -> CommandResult {
   CommandResult { exit_code: 2, stderr: "reel: {message}\n" }
 }
 
 test "reports who supplied each range" with scenarios {
-  with_deliveries(() => {
-    expect run_command("scan in/cut/ dust") == CommandResult { stdout: whole_report }
+  with_film(() => {
+    expect run_command("scan recut/ grade") == CommandResult { stdout: graded_report }
+  })
+}
+
+test "the reel is named as the original is, however the batches' files are" with scenarios {
+  prefix = each("s.", "")
+  with_empty_disk(() => {
+    for number in ["08", "09", "10"] { write_file("scan/{prefix}{number}.dpx", "scan {number}") }
+    deliver("in/cut", [1], "edition original\nremove 8\ninsert 1 after 10")
+    deliver("dust", [], "edition cut\nreplace 9 with 500")
+    write_file("dust/d500.DPX", "dust 500")
+    stdout = """
+      FRAMES  SUPPLIED BY  PICTURES
+      8       scan         9
+      9       dust line 2  500
+      10      cut line 3   1
+
+      3 original + 1 inserted - 1 removed = 3 frames
+
+      """
+    expect run_command("scan in/cut/ dust --out reel") == CommandResult { stdout }
+    expect names_in("reel") == "{prefix}08.dpx {prefix}09.dpx {prefix}10.dpx"
+    expect is_same_file("reel/{prefix}08.dpx", "scan/{prefix}09.dpx")
+    expect is_same_file("reel/{prefix}09.dpx", "dust/d500.DPX")
+    expect is_same_file("reel/{prefix}10.dpx", "in/cut/1.dpx")
   })
 }
 
 test "a missing frame ends the run with 1" with scenarios {
-  with_deliveries(() => {
-    remove_file("scan/s.09.dpx")
-    result = run_command("scan --frames 8-11")
+  with_film(() => {
+    remove_file("scan/film.2.dpx")
+    result = run_command("scan --frames 1-9")
     expect (result.exit_code, result.stderr) == (1, "reel: 2 frames are missing\n")
-    expect result.stdout.contains("Missing:\n  9 of the reel, which is 9 of scan\n  11 of the reel")
+    expect result.stdout.contains("Missing:\n  2 of the reel, which is 2 of scan\n  9 of the reel")
   })
 }
 
 test "a refusal names the delivery at fault" with scenarios {
-  with_deliveries(() => {
+  with_film(() => {
+    write_file("notes/credits.txt", "credits")
     expect run_command("gone") == refusal("gone: no such file or folder")
-    expect run_command("in") == refusal("in: has no numbered pictures, such as scan.000123.dpx")
-    expect run_command("scan in") == refusal("in/fixes.txt: no such file or folder")
-    expect run_command("scan dust in/cut")
-      == refusal("dust: was made for cut, but no delivery before it has that name")
+    expect run_command("notes")
+      == refusal("notes: has no numbered pictures, such as scan.000123.dpx")
+    expect run_command("scan notes") == refusal("notes/fixes.txt: no such file or folder")
+    expect run_command("scan grade recut")
+      == refusal("grade: was made for recut, but no delivery before it has that name")
 
-    write_file("dust/fixes.txt", "edition scan\nremove 11")
-    expect run_command("scan dust") == refusal("dust: line 2: that edition only has frames 8-10")
-    write_file("dust/fixes.txt", "edition scan\nremove 9-8")
+    deliver("dust", [], "edition scan\nremove 9")
+    expect run_command("scan dust") == refusal("dust: line 2: that edition only has frames 1-8")
+    deliver("dust", [], "edition scan\nremove 8-7")
     expect run_command("scan dust").stderr.starts_with("reel: dust: line 2: expected a frame")
-    write_file("scan/s.8.dpx", "again")
+    write_file("scan/film.08.dpx", "again")
     expect run_command("scan")
-      == refusal("scan: the files s.08.dpx and s.8.dpx have the same number")
+      == refusal("scan: the files film.08.dpx and film.8.dpx have the same number")
   })
 }
 
 test "a batch isn't applied again under a link's name" with scenarios {
-  with_deliveries(() => {
-    main_host().run_function(() => file_details.make_symlink("cut", "in/latest"))
-    expect run_command("scan in/cut in/latest")
-      == refusal("in/latest: is the same folder as in/cut")
+  with_film(() => {
+    main_host().run_function(() => file_details.make_symlink("recut", "latest"))
+    expect run_command("scan recut latest") == refusal("latest: is the same folder as recut")
   })
 }
 
@@ -149,9 +172,9 @@ table Spelling | path: Str       | batch: Str {
 
 test "however the batches are spelled, each inserts once" (drawn: [Spelling?; 3]) with scenarios {
   named = drawn.filter_map(spelling => spelling)
-  with_deliveries(() => {
-    write_file("title/fixes.txt", "edition original\ninsert 1 before 9")
-    write_file("title/1.dpx", "title 1")
+  with_scan(3, () => {
+    deliver("in/cut", [1], "edition original\nremove 1\ninsert 1 after 3")
+    deliver("title", [1], "edition original\ninsert 1 before 2")
     main_host().run_function(() => {
       io.make_folders("in/cut/sub")
       file_details.make_symlink("in/cut", "latest")
@@ -181,22 +204,22 @@ fn is_same_file(a: Path, b: Path) -> Bool { main_host().run_function(() => io.is
 
 test "makes a folder of hard links, and can be run again" with scenarios {
   out = each("reel", "reel/", "./reel", "/here/reel")
-  with_deliveries(() => {
+  with_film(() => {
     for _ in 0..2 {
-      expect run_command("scan in/cut dust --out {out}") == CommandResult { stdout: whole_report }
-      expect names_in(".") == "data dust in reel scan"
-      expect_whole_reel()
+      expect run_command("scan recut grade --out {out}") == CommandResult { stdout: graded_report }
+      expect names_in(".") == "data grade recut reel scan"
+      expect_graded_reel()
     }
   })
 }
 
 test "a reel with a gap is made only on request, and keeps the gap" with scenarios {
-  with_deliveries(() => {
-    write_file("scan/s.09.dpx", "")
+  with_scan(3, () => {
+    write_file("scan/film.2.dpx", "")
     expect run_command("scan -o reel").exit_code == 1
-    expect names_in(".") == "data dust in scan"
+    expect names_in(".") == "data scan"
     expect run_command("scan -o reel --allow-gaps").exit_code == 1
-    expect names_in("reel") == "s.08.dpx s.10.dpx"
+    expect names_in("reel") == "film.1.dpx film.3.dpx"
   })
 }
 
@@ -252,23 +275,23 @@ fn expect_not_made(arguments: Str, out: Str, why: Str) {
 fn leave_draft(name: Str) {
   main_host().run_function(() => {
     io.make_folders(".reel.reel-partial")
-    file_details.make_hard_link("in/cut/1.dpx", ".reel.reel-partial/{name}")
+    file_details.make_hard_link("recut/1.dpx", ".reel.reel-partial/{name}")
   })
 }
 
 test "leaves alone whatever has the name already" with scenarios {
-  with_deliveries(() => {
+  with_film(() => {
     expect run_command("scan -o reel").exit_code == 0
-    for out in ["reel", "in", ".", "dust/fixes.txt"] {
-      expect_not_made("scan in/cut", out, "it already exists, and isn't this reel")
+    for out in ["reel", "grade", ".", "grade/fixes.txt"] {
+      expect_not_made("scan recut", out, "it already exists, and isn't this reel")
     }
 
-    expect read_file("reel/s.08.dpx") == "scan 8"
+    expect text_of("reel/film.8.dpx") == "scan 8"
   })
 }
 
 test "never writes in a delivery, or takes one for its own draft" with scenarios {
-  with_deliveries(() => {
+  with_film(() => {
     expect_not_made("scan", "scan/reel", "it would change the delivery scan")
     write_file(".reel.reel-partial/1.dpx", "one")
     expect_not_made(".reel.reel-partial", "reel", "it would change the delivery .reel.reel-partial")
@@ -278,8 +301,8 @@ test "never writes in a delivery, or takes one for its own draft" with scenarios
 
 test "clears no draft from a delivery, even if --out is a link that leads out of it"
     with scenarios {
-  with_deliveries(() => {
-    main_host().run_function(() => file_details.make_symlink("../in", "scan/link"))
+  with_film(() => {
+    main_host().run_function(() => file_details.make_symlink("../recut", "scan/link"))
     write_file("scan/.link.reel-partial/1.dpx", "one")
     expect_not_made("scan", "scan/link", "it would change the delivery scan")
     expect read_file("scan/.link.reel-partial/1.dpx") == "one"
@@ -289,7 +312,7 @@ test "clears no draft from a delivery, even if --out is a link that leads out of
 test "what only has the draft's name isn't removed" with scenarios {
   path =
     each(".reel.reel-partial", ".reel.reel-partial/notes.txt", ".reel.reel-partial/1.dpx/1.dpx")
-  with_deliveries(() => {
+  with_film(() => {
     write_file(path, "mine")
     expect_not_made(
       "scan",
@@ -301,7 +324,7 @@ test "what only has the draft's name isn't removed" with scenarios {
 }
 
 test "a folder of someone's pictures isn't taken for a draft" with scenarios {
-  with_deliveries(() => {
+  with_film(() => {
     write_file(".reel.reel-partial/1.dpx", "the only copy")
     expect run_command("scan -o reel").exit_code == 3
     expect read_file(".reel.reel-partial/1.dpx") == "the only copy"
@@ -315,7 +338,7 @@ test "a draft is cleared just when that loses no picture" (
   drafted: [PictureId?; 4],
   is_elsewhere: [Bool; 3],
 ) with scenarios {
-  with_deliveries(() => {
+  with_film(() => {
     for id in 0..3 { write_file("store/{id}.dpx", "picture {id}") }
     main_host().run_function(() => {
       io.make_folders(".reel.reel-partial")
@@ -340,15 +363,15 @@ test "a draft is cleared just when that loses no picture" (
 
     expect (exit_code, names_in("."))
       == if has_only_copy {
-        (3, ".reel.reel-partial data dust in scan store")
+        (3, ".reel.reel-partial data grade recut scan store")
       } else {
-        (0, "data dust in reel scan store")
+        (0, "data grade recut reel scan store")
       }
   })
 }
 
 test "a link that leads to a delivery isn't removed with a draft" with scenarios {
-  with_deliveries(() => {
+  with_film(() => {
     leave_draft("1.dpx")
     main_host().run_function(() => file_details.make_symlink("../scan", ".reel.reel-partial/via"))
     expect_not_made(
@@ -361,18 +384,18 @@ test "a link that leads to a delivery isn't removed with a draft" with scenarios
 }
 
 test "a finished reel can't have a name that a later run would clear away" with scenarios {
-  with_deliveries(() => {
+  with_film(() => {
     expect_not_made(
       "scan",
       ".reel.reel-partial",
       "names that end in .reel-partial are kept for drafts",
     )
-    expect names_in(".") == "data dust in scan"
+    expect names_in(".") == "data grade recut scan"
   })
 }
 
 test "doesn't fall back to copying across file systems" with scenarios {
-  with_deliveries(() => {
+  with_film(() => {
     expect_not_made(
       "scan",
       "/tmp/reel",
@@ -384,74 +407,70 @@ test "doesn't fall back to copying across file systems" with scenarios {
 
 // The fake disk lists a linked file under any one of its names, and a restart may change which. So
 // the linked files are left out of its comparison, and the state is read by reporting on the reel
-// and the deliveries. The next test checks the files themselves.
-test "after a kill, a power cut or a disk error, the reel is whole or absent" with scenarios {
-  with_deliveries(
-    () => check_all_or_nothing(
-      "scan in/cut dust -o reel",
-      reads: ["reel", "scan in/cut dust"],
-      ignored_files: [
-        ".reel.reel-partial", "reel", "scan/s.09.dpx", "dust/d500.DPX", "in/cut/1.dpx",
-      ],
-    )
+// and the deliveries. The tests that begin "whatever fails" check the files themselves.
+fn expect_all_or_nothing(options: Str) {
+  check_all_or_nothing(
+    "scan recut grade {options}",
+    reads: ["reel", "scan recut grade"],
+    ignored_files: [
+      ".reel.reel-partial", "reel", "scan/film.1.dpx", "grade/1.dpx", "grade/2.dpx", "recut/1.dpx",
+      "scan/film.8.dpx",
+    ],
   )
 }
 
-fn expect_whole_reel() {
-  expect names_in("reel") == "s.08.dpx s.09.dpx s.10.dpx"
-  expect is_same_file("reel/s.08.dpx", "scan/s.09.dpx")
-  expect is_same_file("reel/s.09.dpx", "dust/d500.DPX")
-  expect is_same_file("reel/s.10.dpx", "in/cut/1.dpx")
+test "after a kill, a power cut or a disk error, the reel is whole or absent" with scenarios {
+  with_film(() => expect_all_or_nothing("-o reel"))
 }
 
 test "whatever fails, each name in the reel links to its own picture" with scenarios {
-  with_deliveries(() => {
+  with_film(() => {
     var exit_code = 1
     simulate(() => {
-      exit_code = run_command("scan in/cut dust -o reel").exit_code
+      exit_code = run_command("scan recut grade -o reel").exit_code
     })
 
-    if exit_code == 0 or main_host().run_function(() => io.exists("reel")) { expect_whole_reel() }
+    if exit_code == 0 or main_host().run_function(() => io.exists("reel")) { expect_graded_reel() }
 
-    expect run_command("scan in/cut dust -o reel") == CommandResult { stdout: whole_report }
+    expect run_command("scan recut grade -o reel") == CommandResult { stdout: graded_report }
     scenarios.power_loss()
-    expect_whole_reel()
-    expect names_in(".") == "data dust in reel scan"
-    expect main_host().run_function(() => io.read_text("scan/s.09.dpx")) == "scan 9"
+    expect_graded_reel()
+    expect names_in(".") == "data grade recut reel scan"
+    expect main_host().run_function(() => io.read_text("scan/film.8.dpx")) == "scan 8"
   })
 }
 
 table Rival | arguments: Str {
   plain     | "scan -o reel"
-  cut       | "scan in/cut -o reel"
-  elsewhere | "scan in/cut -o other"
-  overwrite | "scan in/cut dust -o reel --overwrite"
+  cut       | "scan recut -o reel"
+  elsewhere | "scan recut -o other"
+  overwrite | "scan recut grade -o reel --overwrite"
 }
 
 test "two runs at once act as if one came after the other" (first: Rival, second: Rival)
     with scenarios {
-  with_deliveries(() => check_concurrent(first.arguments, second.arguments))
+  with_film(() => check_concurrent(first.arguments, second.arguments))
 }
 
 test "a killed run's draft is cleared away, and none of it is reused" with scenarios {
-  with_deliveries(() => {
-    leave_draft("s.07.dpx")
+  with_film(() => {
+    leave_draft("film.0.dpx")
     expect run_command("scan -o reel").exit_code == 0
-    expect names_in(".") == "data dust in reel scan"
-    expect names_in("reel") == "s.08.dpx s.09.dpx s.10.dpx"
+    expect names_in(".") == "data grade recut reel scan"
+    expect names_in("reel") == names_in("scan")
   })
 }
 
 test "a picture that changes after it was listed isn't put in the reel" with scenarios {
-  with_deliveries(() => {
+  with_film(() => {
     var lock: io.Lock? = main_host().run_function(() => io.lock("./"))
     process = start_command("scan -o reel")
     scenarios.wait_for(5s, () => process.stdout() != "")
-    write_file("scan/s.09.dpx", "")
+    write_file("scan/film.2.dpx", "")
     main_host().run_function(() => { _ = lock.take() })
     expect process.wait_for_exit(1m) == 3
     expect process.stderr().contains("a picture changed while it was being linked")
-    expect names_in(".") == "data dust in scan"
+    expect names_in(".") == "data grade recut scan"
   })
 }
 
@@ -1045,29 +1064,23 @@ test "only --overwrite clears a killed rebuild, and only if nothing else is ther
 
 test "after a kill, a power cut or a disk error, the old reel or the new one is whole"
     with scenarios {
-  with_deliveries(() => {
-    for name in ["s.07.dpx", "s.08.dpx", "cache/index.txt"] { write_file("reel/{name}", "old") }
+  with_film(() => {
+    for name in ["film.0.dpx", "film.1.dpx", "cache/index.txt"] { write_file("reel/{name}", "old") }
     main_host().run_function(() => {
       io.make_folders("kept")
-      for name in ["s.07.dpx", "s.08.dpx"] {
+      for name in ["film.0.dpx", "film.1.dpx"] {
         file_details.make_hard_link("reel/{name}", "kept/{name}")
       }
     })
 
-    check_all_or_nothing(
-      "scan in/cut dust -o reel --overwrite",
-      reads: ["reel", "scan in/cut dust"],
-      ignored_files: [
-        ".reel.reel-partial", "reel", "scan/s.09.dpx", "dust/d500.DPX", "in/cut/1.dpx",
-      ],
-    )
+    expect_all_or_nothing("-o reel --overwrite")
   })
 }
 
 test "whatever fails, a rebuild mixes no files, and running it again leaves no backup"
     with scenarios {
-  rebuild = "scan in/cut dust -o reel --overwrite"
-  with_deliveries(() => {
+  rebuild = "scan recut grade -o reel --overwrite"
+  with_film(() => {
     expect run_command("scan -o reel").exit_code == 0
     write_file("reel/cache/index.txt", "cache")
     before = tree_of("reel")
@@ -1075,12 +1088,12 @@ test "whatever fails, a rebuild mixes no files, and running it again leaves no b
     simulate(() => { exit_code = run_command(rebuild).exit_code })
 
     scenarios.power_loss()
-    if exit_code == 0 or tree_of("reel") != before { expect_whole_reel() }
+    if exit_code == 0 or tree_of("reel") != before { expect_graded_reel() }
 
-    expect run_command(rebuild) == CommandResult { stdout: whole_report }
+    expect run_command(rebuild) == CommandResult { stdout: graded_report }
     scenarios.power_loss()
-    expect_whole_reel()
-    expect names_in(".") == "data dust in reel scan"
+    expect_graded_reel()
+    expect names_in(".") == "data grade recut reel scan"
   })
 }
 
