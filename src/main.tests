@@ -1433,26 +1433,33 @@ test "however --out is typed, a folder is replaced and a link to it isn't" (
   })
 }
 
-test "after a disk error just past the swap or the rename, the run says that the reel is there"
-    with scenarios {
-  (out, done) = each(("reel", "rebuilt"), ("new", "made"))
-  syncs = each(0..10)
-  with_old_reel(() => {
-    main_host().edit_disk(disk => { disk.syncs_before_failure = syncs })
-    result = run_command("scan recut -o {out} --overwrite")
-    if result.exit_code != 0 and has_recut(out) {
-      expect result.exit_code == 3 and result.stderr.contains("reel: {out} was {done}, but ")
-      expect not result.stderr.contains("couldn't make")
-    }
-  })
-}
-
 fn has_recut(out: Str) -> Bool { is_same_file("./{out}/film.4.dpx", "recut/1.dpx") }
 
-// What's at --out to begin with, and what the run should say once the new reel is there.
-table Target | out: Str | done: Str {
-  nothing    | "new"    | "was made"
-  old_reel   | "reel"   | "was rebuilt"
+// What's at --out to begin with, what the run should say once the new reel is there, and how often
+// it syncs before it moves the reel there, and in all.
+table Target | out: Str | done: Str     | syncs_before_move: Int | syncs: Int {
+  nothing    | "new"    | "was made"    | 2                      | 3
+  old_reel   | "reel"   | "was rebuilt" | 3                      | 6
+}
+
+// With none, the disk works again.
+fn fail_syncs_after(good_syncs: Int?) {
+  main_host().edit_disk(disk => { disk.syncs_before_failure = good_syncs })
+}
+
+test "after a disk error just past the swap or the rename, the run says that the reel is there"
+    with scenarios {
+  target = each(Target.all)
+  good_syncs = each(0..10)
+  (has_moved, has_failed) = (good_syncs >= target.syncs_before_move, good_syncs < target.syncs)
+  with_old_reel(() => {
+    fail_syncs_after(good_syncs)
+    result = run_command("scan recut -o {target.out} --overwrite")
+    expect (result.exit_code, has_recut(target.out)) == (if has_failed { 3 } else { 0 }, has_moved)
+    expect result.stderr.contains("reel: {target.out} {target.done}, but ")
+      == (has_moved and has_failed)
+    expect result.stderr.contains("couldn't make") == not has_moved
+  })
 }
 
 // Checks a run of `scan recut` against what's on the disk. `before` is the old reel's tree.
@@ -1521,8 +1528,7 @@ test "a run that finds the reel in place, and then fails, says that it's there" 
     if has_leftover {
       write_file(".reel.reel-partial/swap.reel-partial/Thumbs.db", "thumbs")
     } else {
-      syncs = each(0, 1)
-      main_host().edit_disk(disk => { disk.syncs_before_failure = syncs })
+      fail_syncs_after(each(0, 1))
     }
 
     result = run_command("scan -o reel")
@@ -1532,18 +1538,29 @@ test "a run that finds the reel in place, and then fails, says that it's there" 
 
 test "the old reel is kept whole until the swap is saved, by the next run if need be"
     with scenarios {
-  syncs = each(0..10)
   rebuild = "scan recut -o reel --overwrite"
   with_old_reel(() => {
     before = tree_of("reel")
-    main_host().edit_disk(disk => { disk.syncs_before_failure = syncs })
-    if run_command(rebuild).stderr.contains(`it couldn't be saved to disk: "."`) {
-      expect run_command(rebuild).exit_code == 3
-      expect names_in(".").contains(".reel.reel-partial")
-      expect tree_of(".reel.reel-partial/swap.reel-partial") == before
-    }
+    fail_syncs_after(Target.old_reel.syncs_before_move)
+    expect run_command(rebuild).stderr.contains(`it couldn't be saved to disk: "."`)
+    expect run_command(rebuild).exit_code == 3
+    expect tree_of(".reel.reel-partial/swap.reel-partial") == before
 
-    main_host().edit_disk(disk => { disk.syncs_before_failure = none })
+    fail_syncs_after(none)
+    expect run_command(rebuild) == CommandResult { stdout: recut_report }
+    expect names_in(".") == "data grade recut reel scan"
+  })
+}
+
+test "whichever sync fails, the same command finishes the rebuild once the disk works"
+    with scenarios {
+  good_syncs = each(0..10)
+  rebuild = "scan recut -o reel --overwrite"
+  with_old_reel(() => {
+    fail_syncs_after(good_syncs)
+    _ = run_command(rebuild)
+
+    fail_syncs_after(none)
     expect run_command(rebuild) == CommandResult { stdout: recut_report }
     expect names_in(".") == "data grade recut reel scan"
   })
