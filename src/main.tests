@@ -1,11 +1,11 @@
 // These tests run the real main on a simulated machine.
 import file_details
 import io
-import server/scenarios {
-  CommandResult, check_all_or_nothing, check_concurrent, start_command, main_host, read_file,
-  remove_file, run_command, write_file,
-}
 import sim
+import server/scenarios {
+  CommandResult, check_all_or_nothing, check_concurrent, main_host, read_file, remove_file,
+  run_command, start_command, write_file,
+}
 import ./model { DrawnFilm, Model, main_lines }
 
 fn with_empty_disk(scene: fn()) { scenarios.run(main, autostart: false, scene) }
@@ -17,13 +17,13 @@ fn write_pictures(folder: Str, prefix: Str, numbers: [Int]) {
   }
 }
 
-fn deliver(name: Str, pictures: [Int], text: Str, prefix: Str = "") {
+pub fn deliver(name: Str, pictures: [Int], text: Str, prefix: Str = "") {
   write_file("{name}/fixes.txt", text)
   write_pictures(name, prefix, pictures)
 }
 
 // The original is scan, which holds film.1.dpx and so on.
-fn with_scan(frame_count: Size, scene: fn()) {
+pub fn with_scan(frame_count: Size, scene: fn()) {
   with_empty_disk(() => {
     write_pictures("scan", "film.", List.filled_by(frame_count, i => i + 1))
     scene()
@@ -81,6 +81,33 @@ const graded_report = """
 
   """
 
+// The simulated machine starts with a folder of its own, named data.
+fn names_in(folder: Path) -> Text {
+  main_host().run_function(() => io.list_names(folder)).join(" ")
+}
+
+// `read_file` finds a linked file under only one of its names.
+pub fn text_of(path: Str) -> Text {
+  main_host().run_function(() => io.Folder.open_to_read(".").read_text(path))
+}
+
+fn is_same_file(a: Path, b: Path) -> Bool { main_host().run_function(() => io.is_same_file(a, b)) }
+
+// Each name below the folder, with its inode.
+fn tree_of(folder: Path) -> List<(Text, Int)> {
+  main_host()
+    .run_function(() => io.walk(folder, _ => true).map(entry => (entry.name, entry.stat.inode)))
+}
+
+fn refusal(message: Str) -> CommandResult {
+  CommandResult { exit_code: 2, stderr: "reel: {message}\n" }
+}
+
+fn expect_not_made(arguments: Str, out: Str, why: Str) {
+  result = run_command("{arguments} -o {out}")
+  expect (result.exit_code, result.stderr) == (3, "reel: couldn't make {out}: {why}\n")
+}
+
 // The reel is that of `scan recut grade`.
 fn expect_graded_reel() {
   expect names_in("reel") == "film.1.dpx film.2.dpx film.3.dpx film.4.dpx film.5.dpx"
@@ -91,9 +118,8 @@ fn expect_graded_reel() {
   expect is_same_file("reel/film.5.dpx", "scan/film.8.dpx")
 }
 
-fn refusal(message: Str) -> CommandResult {
-  CommandResult { exit_code: 2, stderr: "reel: {message}\n" }
-}
+// A run on these small films makes fewer file calls than this.
+const max_operations = 300
 
 test "reports who supplied each range" with scenarios {
   with_film(() => {
@@ -190,18 +216,6 @@ test "however the batches are spelled, each inserts once" (drawn: [Spelling?; 3]
   })
 }
 
-// The simulated machine starts with a folder of its own, named data.
-fn names_in(folder: Path) -> Text {
-  main_host().run_function(() => io.list_names(folder)).join(" ")
-}
-
-// `read_file` finds a linked file under only one of its names.
-fn text_of(path: Str) -> Text {
-  main_host().run_function(() => io.Folder.open_to_read(".").read_text(path))
-}
-
-fn is_same_file(a: Path, b: Path) -> Bool { main_host().run_function(() => io.is_same_file(a, b)) }
-
 test "makes a folder of hard links, and can be run again" with scenarios {
   out = each("reel", "reel/", "./reel", "/here/reel")
   with_film(() => {
@@ -264,11 +278,6 @@ test "a rebuilt folder holds just what a new one would" (film: DrawnFilm, allow_
     expect tree_of("reel")
       == if model.missing_count() > 0 and not allow_gaps { before } else { tree_of("fresh") }
   })
-}
-
-fn expect_not_made(arguments: Str, out: Str, why: Str) {
-  result = run_command("{arguments} -o {out}")
-  expect (result.exit_code, result.stderr) == (3, "reel: couldn't make {out}: {why}\n")
 }
 
 // Makes what a killed run would leave: a link to a delivered picture, in the draft of `reel`.
@@ -471,170 +480,6 @@ test "a picture that changes after it was listed isn't put in the reel" with sce
     expect process.wait_for_exit(1m) == 3
     expect process.stderr().contains("a picture changed while it was being linked")
     expect names_in(".") == "data grade recut scan"
-  })
-}
-
-test "the end of one shot comes ahead of the start of the next, though it's listed second"
-    with scenarios {
-  with_scan(8, () => {
-    deliver("splice", [1, 2, 3, 4], "edition original\ninsert 1-2 before 5\ninsert 3-4 after 4\n")
-    stdout = """
-      FRAMES  SUPPLIED BY    PICTURES
-      1-4     scan           1-4
-      5-6     splice line 3  3-4
-      7-8     splice line 2  1-2
-      9-12    scan           5-8
-
-      8 original + 4 inserted - 0 removed = 12 frames
-
-      """
-    expect run_command("scan splice --out reel") == CommandResult { stdout }
-    expect List.filled_by(12, i => text_of("reel/film.{(i + 1).zero_pad(2)}.dpx")) == [
-      "scan 1", "scan 2", "scan 3", "scan 4", "splice 3", "splice 4", "splice 1", "splice 2",
-      "scan 5", "scan 6", "scan 7", "scan 8",
-    ]
-  })
-}
-
-test "the end of one shot comes ahead of the start of the next, from a later batch" with scenarios {
-  with_scan(8, () => {
-    deliver("head", [1, 2], "edition original\ninsert 1-2 before 5\n")
-    deliver("tail", [1, 2], "edition original\ninsert 1-2 after 4\n")
-    stdout = """
-      FRAMES  SUPPLIED BY  PICTURES
-      1-4     scan         1-4
-      5-6     tail line 2  1-2
-      7-8     head line 2  1-2
-      9-12    scan         5-8
-
-      Check:
-        tail line 2 (insert 1-2 after 4) was made without seeing head line 2, which changed the cut there
-
-      8 original + 4 inserted - 0 removed = 12 frames
-
-      """
-    expect run_command("scan head tail") == CommandResult { stdout }
-  })
-}
-
-test "insertions on each side of a cut stay in the order they came" with scenarios {
-  with_scan(8, () => {
-    deliver(
-      "mix",
-      [1, 2, 3, 4],
-      "edition original\ninsert 1 before 5\ninsert 2 after 4\ninsert 3 before 5\ninsert 4 after 4\n",
-    )
-    stdout = """
-      FRAMES  SUPPLIED BY  PICTURES
-      1-4     scan         1-4
-      5       mix line 3   2
-      6       mix line 5   4
-      7       mix line 2   1
-      8       mix line 4   3
-      9-12    scan         5-8
-
-      8 original + 4 inserted - 0 removed = 12 frames
-
-      """
-    expect run_command("scan mix") == CommandResult { stdout }
-  })
-}
-
-test "a removed frame still marks the place for an insertion" with scenarios {
-  with_scan(8, () => {
-    deliver("cut", [], "edition original\nremove 5\n")
-    deliver("tail", [1, 2], "edition cut\ninsert 1-2 after 4\n")
-    deliver("head", [1, 2], "edition original\ninsert 1-2 before 5\n")
-    stdout = """
-      FRAMES  SUPPLIED BY  PICTURES
-      1-4     scan         1-4
-      5-6     tail line 2  1-2
-      7-8     head line 2  1-2
-      9-11    scan         6-8
-
-      Check:
-        head line 2 (insert 1-2 before 5) was made without seeing cut line 2, tail line 2, which changed the cut there
-
-      8 original + 4 inserted - 1 removed = 11 frames
-
-      """
-    expect run_command("scan cut tail head") == CommandResult { stdout }
-  })
-}
-
-test "an insertion goes behind an unseen one, and all that has been added to that" with scenarios {
-  with_scan(8, () => {
-    deliver("tail", [1, 2], "edition original\ninsert 1-2 after 4\n")
-    deliver(
-      "inner",
-      [1, 2, 3],
-      "edition tail\ninsert 1 before 6\ninsert 2 after 6\ninsert 3 before 7\n",
-    )
-    deliver("late", [1], "edition original\ninsert 1 after 4\n")
-    stdout = """
-      FRAMES  SUPPLIED BY   PICTURES
-      1-4     scan          1-4
-      5       tail line 2   1
-      6       inner line 2  1
-      7       tail line 2   2
-      8       inner line 3  2
-      9       late line 2   1
-      10      inner line 4  3
-      11-14   scan          5-8
-
-      Check:
-        late line 2 (insert 1 after 4) was made without seeing tail line 2, inner line 2, inner line 3, inner line 4, which changed the cut there
-
-      8 original + 6 inserted - 0 removed = 14 frames
-
-      """
-    expect run_command("scan tail inner late") == CommandResult { stdout }
-  })
-}
-
-test "an insertion goes ahead of one that its sender saw" with scenarios {
-  with_scan(8, () => {
-    deliver("tail", [1, 2], "edition original\ninsert 1-2 after 4\n")
-    deliver("more", [1, 2], "edition tail\ninsert 1 before 5\ninsert 2 after 4\n")
-    stdout = """
-      FRAMES  SUPPLIED BY  PICTURES
-      1-4     scan         1-4
-      5       more line 3  2
-      6       more line 2  1
-      7-8     tail line 2  1-2
-      9-12    scan         5-8
-
-      8 original + 4 inserted - 0 removed = 12 frames
-
-      """
-    expect run_command("scan tail more") == CommandResult { stdout }
-  })
-}
-
-test "a later batch counts frames with each insertion beside the frame that it names"
-    with scenarios {
-  with_scan(8, () => {
-    deliver("splice", [1, 3, 4], "edition original\ninsert 1-2 before 5\ninsert 3-4 after 4\n")
-    deliver("dust", [11, 12], "edition splice\nreplace 5-6 with 11-12\n")
-    stdout = """
-      FRAMES  SUPPLIED BY    PICTURES
-      1-4     scan           1-4
-      5-6     dust line 2    11-12
-      7       splice line 2  1
-      8       splice line 2  2         MISSING
-      9-12    scan           5-8
-
-      Superseded:
-        splice line 3 (insert 3-4 after 4), by dust line 2
-
-      Missing:
-        8 of the reel, which is 2 of splice line 2
-
-      8 original + 4 inserted - 0 removed = 12 frames
-
-      """
-    expect run_command("scan splice dust")
-      == CommandResult { exit_code: 1, stdout, stderr: "reel: 1 frame is missing\n" }
   })
 }
 
@@ -846,12 +691,6 @@ test "a later batch can't be withdrawn" with scenarios {
     expect run_command("scan early cut")
       == refusal("early: line 2: no batch before it is named cut")
   })
-}
-
-// Each name below the folder, with its inode.
-fn tree_of(folder: Path) -> List<(Text, Int)> {
-  main_host()
-    .run_function(() => io.walk(folder, _ => true).map(entry => (entry.name, entry.stat.inode)))
 }
 
 test "a reel is rebuilt as each batch arrives, but with a gap only on request" with scenarios {
@@ -1096,9 +935,6 @@ test "whatever fails, a rebuild mixes no files, and running it again leaves no b
     expect names_in(".") == "data grade recut reel scan"
   })
 }
-
-// A run on these small films makes fewer file calls than this.
-const max_operations = 300
 
 test "a folder that takes the old reel's name while links are being made stays" with scenarios {
   operation = each(1..=max_operations)
