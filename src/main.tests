@@ -30,10 +30,10 @@ pub fn with_scan(frame_count: Size, scene: fn()) {
   })
 }
 
-const recut_fixes = "edition original\nremove 3-5\nreplace 7 with 1\n"
+pub const recut_fixes = "edition original\nremove 3-5\nreplace 7 with 1\n"
 
 // scan has eight frames. recut shortens it to five, and then grade replaces two of those.
-fn with_film(scene: fn()) {
+pub fn with_film(scene: fn()) {
   with_scan(8, () => {
     deliver("recut", [1], recut_fixes)
     deliver("grade", [1, 2], "edition recut\nreplace 2-3 with 1-2\n")
@@ -70,7 +70,7 @@ const recut_report = """
 
   """
 
-const graded_report = """
+pub const graded_report = """
   FRAMES  SUPPLIED BY   PICTURES
   1       scan          1
   2-3     grade line 2  1-2
@@ -91,10 +91,12 @@ pub fn text_of(path: Str) -> Text {
   main_host().run_function(() => io.Folder.open_to_read(".").read_text(path))
 }
 
-fn is_same_file(a: Path, b: Path) -> Bool { main_host().run_function(() => io.is_same_file(a, b)) }
+pub fn is_same_file(a: Path, b: Path) -> Bool {
+  main_host().run_function(() => io.is_same_file(a, b))
+}
 
 // Each name below the folder, with its inode.
-fn tree_of(folder: Path) -> List<(Text, Int)> {
+pub fn tree_of(folder: Path) -> List<(Text, Int)> {
   main_host()
     .run_function(() => io.walk(folder, _ => true).map(entry => (entry.name, entry.stat.inode)))
 }
@@ -121,12 +123,6 @@ fn expect_graded_reel() {
 // A run on these small films makes fewer file calls than this.
 const max_operations = 300
 
-test "reports who supplied each range" with scenarios {
-  with_film(() => {
-    expect run_command("scan recut/ grade") == CommandResult { stdout: graded_report }
-  })
-}
-
 test "the reel is named as the original is, however the batches' files are" with scenarios {
   prefix = each("s.", "")
   with_empty_disk(() => {
@@ -148,71 +144,6 @@ test "the reel is named as the original is, however the batches' files are" with
     expect is_same_file("reel/{prefix}08.dpx", "scan/{prefix}09.dpx")
     expect is_same_file("reel/{prefix}09.dpx", "dust/d500.DPX")
     expect is_same_file("reel/{prefix}10.dpx", "in/cut/1.dpx")
-  })
-}
-
-test "a missing frame ends the run with 1" with scenarios {
-  with_film(() => {
-    remove_file("scan/film.2.dpx")
-    result = run_command("scan --frames 1-9")
-    expect (result.exit_code, result.stderr) == (1, "reel: 2 frames are missing\n")
-    expect result.stdout.contains("Missing:\n  2 of the reel, which is 2 of scan\n  9 of the reel")
-  })
-}
-
-test "a refusal names the delivery at fault" with scenarios {
-  with_film(() => {
-    write_file("notes/credits.txt", "credits")
-    expect run_command("gone") == refusal("gone: no such file or folder")
-    expect run_command("notes")
-      == refusal("notes: has no numbered pictures, such as scan.000123.dpx")
-    expect run_command("scan notes") == refusal("notes/fixes.txt: no such file or folder")
-    expect run_command("scan grade recut")
-      == refusal("grade: was made for recut, but no delivery before it has that name")
-
-    deliver("dust", [], "edition scan\nremove 9")
-    expect run_command("scan dust") == refusal("dust: line 2: that edition only has frames 1-8")
-    deliver("dust", [], "edition scan\nremove 8-7")
-    expect run_command("scan dust").stderr.starts_with("reel: dust: line 2: expected a frame")
-    write_file("scan/film.08.dpx", "again")
-    expect run_command("scan")
-      == refusal("scan: the files film.08.dpx and film.8.dpx have the same number")
-  })
-}
-
-test "a batch isn't applied again under a link's name" with scenarios {
-  with_film(() => {
-    main_host().run_function(() => file_details.make_symlink("recut", "latest"))
-    expect run_command("scan recut latest") == refusal("latest: is the same folder as recut")
-  })
-}
-
-table Spelling | path: Str       | batch: Str {
-  plain        | "in/cut"        | "cut"
-  slashed      | "./in/cut/"     | "cut"
-  linked       | "latest"        | "cut"
-  from_below   | "in/cut/sub/.." | "cut"
-  other        | "title"         | "title"
-  other_linked | "in/opening"    | "title"
-}
-
-test "however the batches are spelled, each inserts once" (drawn: [Spelling?; 3]) with scenarios {
-  named = drawn.filter_map(spelling => spelling)
-  with_scan(3, () => {
-    deliver("in/cut", [1], "edition original\nremove 1\ninsert 1 after 3")
-    deliver("title", [1], "edition original\ninsert 1 before 2")
-    main_host().run_function(() => {
-      io.make_folders("in/cut/sub")
-      file_details.make_symlink("in/cut", "latest")
-      file_details.make_symlink("../title", "in/opening")
-    })
-
-    result = run_command("scan " + named.map(spelling => spelling.path).join(" "))
-    if Set.of(named.map(spelling => Text(spelling.batch))).size < named.size {
-      expect (result.exit_code, result.stdout) == (2, "")
-    } else {
-      expect result.exit_code == 0 and result.stdout.contains("+ {named.size} inserted")
-    }
   })
 }
 
@@ -526,12 +457,6 @@ test "a reel is rebuilt as each batch arrives, but with a gap only on request" w
       """
     expect run_command("reel") == CommandResult { exit_code: 1, stdout: read_back, stderr }
     expect names_in(".") == "data grade recut reel scan"
-  })
-}
-
-test "--overwrite needs --out" with scenarios {
-  with_film(() => {
-    expect run_command("scan --overwrite") == refusal("--overwrite needs --out (see --help)")
   })
 }
 
@@ -902,18 +827,6 @@ test "a folder is replaced just when that loses no frame and no fixes.txt" (
   })
 }
 
-test "a batch doesn't pass for the original" with scenarios {
-  options = each("", "--out new", "--out reel --overwrite")
-  with_scan(8, () => {
-    deliver("recut", [1], recut_fixes, prefix: "film.")
-    expect run_command("scan --out reel").exit_code == 0
-    before = tree_of(".")
-    expect run_command("recut {options}")
-      == refusal("recut: has a fixes.txt, so it's a batch. Name the original first")
-    expect tree_of(".") == before
-  })
-}
-
 fn mode_and_group(folder: Path) -> (Int, Int) {
   found =
     main_host().run_function(() => file_details.metadata(folder, false)) else panic("no folder")
@@ -1189,87 +1102,6 @@ test "whichever sync fails, the same command finishes the rebuild once the disk 
     fail_syncs_after(none)
     expect run_command(rebuild) == CommandResult { stdout: recut_report }
     expect names_in(".") == "data grade recut reel scan"
-  })
-}
-
-test "a gap and a batch that have been regraded are listed, and aren't needed" with scenarios {
-  with_scan(8, () => {
-    remove_file("scan/film.5.dpx")
-    deliver("dust", [1, 2], "edition original\nreplace 2-3 with 1-2\n")
-    deliver(
-      "grade",
-      [11, 12, 13, 14],
-      "# Regraded\r\nedition dust\r\nnumbered 101-108\r\n\r\nreplace 102-105 with 11-14\r\n",
-    )
-    stdout = """
-      FRAMES  SUPPLIED BY   PICTURES
-      1       scan          1
-      2-5     grade line 5  11-14
-      6-8     scan          6-8
-
-      Superseded:
-        dust line 2 (replace 2-3 with 1-2), by grade line 5
-        that is every correction in dust
-
-      Missing, but no longer needed:
-        5 of scan
-
-      8 original + 0 inserted - 0 removed = 8 frames
-
-      """
-    expect run_command("scan dust grade") == CommandResult { stdout }
-  })
-}
-
-test "--frames leaves out the pictures before it, and misses those past the last one"
-    with scenarios {
-  with_scan(8, () => {
-    stdout = """
-      FRAMES  SUPPLIED BY  PICTURES
-      2-8     scan         2-8
-      9-10    scan         9-10      MISSING
-
-      Missing:
-        9-10 of the reel, which is 9-10 of scan
-
-      Check:
-        scan holds 1, which nothing calls for
-
-      9 original + 0 inserted - 0 removed = 9 frames
-
-      """
-    expect run_command("scan --frames 2-10")
-      == CommandResult { exit_code: 1, stdout, stderr: "reel: 2 frames are missing\n" }
-  })
-}
-
-test "a spare picture and another format are pointed out, and other files aren't" with scenarios {
-  with_scan(8, () => {
-    deliver("grade", [], "edition original\nreplace 4 with 1\n")
-    for name in ["1.exr", "2.exr", "._3.exr", "3.exr.md5"] { write_file("grade/{name}", name) }
-    stdout = """
-      FRAMES  SUPPLIED BY   PICTURES
-      1-3     scan          1-3
-      4       grade line 2  1
-      5-8     scan          5-8
-
-      Check:
-        grade holds 2, which nothing calls for
-        grade isn't in the original's format, so its frames keep their extension
-
-      8 original + 0 inserted - 0 removed = 8 frames
-
-      """
-    expect run_command("scan grade --out reel") == CommandResult { stdout }
-    expect is_same_file("reel/film.4.exr", "grade/1.exr")
-  })
-}
-
-test "a batch is refused if its sender's copy had another length" with scenarios {
-  with_scan(8, () => {
-    deliver("trim", [], "edition original\nnumbered 1-5\nremove 4\n")
-    expect run_command("scan trim")
-      == refusal("trim: was made for an edition of 5 frames, but that edition has 8")
   })
 }
 
