@@ -42,7 +42,7 @@ pub fn with_film(scene: fn()) {
 }
 
 // The reel has been made from scan alone, and then played.
-fn with_old_reel(scene: fn()) {
+pub fn with_old_reel(scene: fn()) {
   with_film(() => {
     expect run_command("scan --out reel --overwrite") == CommandResult { stdout: scan_report }
     write_file("reel/Thumbs.db", "thumbs")
@@ -51,7 +51,7 @@ fn with_old_reel(scene: fn()) {
   })
 }
 
-const scan_report = """
+pub const scan_report = """
   FRAMES  SUPPLIED BY  PICTURES
   1-8     scan         1-8
 
@@ -105,7 +105,7 @@ pub fn refusal(message: Str) -> CommandResult {
   CommandResult { exit_code: 2, stderr: "reel: {message}\n" }
 }
 
-fn expect_not_made(arguments: Str, out: Str, why: Str) {
+pub fn expect_not_made(arguments: Str, out: Str, why: Str) {
   result = run_command("{arguments} -o {out}")
   expect (result.exit_code, result.stderr) == (3, "reel: couldn't make {out}: {why}\n")
 }
@@ -119,6 +119,9 @@ fn expect_graded_reel() {
   expect is_same_file("reel/film.4.dpx", "recut/1.dpx")
   expect is_same_file("reel/film.5.dpx", "scan/film.8.dpx")
 }
+
+// One of three pictures, so that generated names often share one.
+pub type PictureId = Int where 0 <= it <= 2
 
 // A run on these small films makes fewer file calls than this.
 const max_operations = 300
@@ -211,14 +214,6 @@ test "a rebuilt folder holds just what a new one would" (film: DrawnFilm, allow_
   })
 }
 
-// Makes what a killed run would leave: a link to a delivered picture, in the draft of `reel`.
-fn leave_draft(name: Str) {
-  main_host().run_function(() => {
-    io.make_folders(".reel.reel-partial")
-    file_details.make_hard_link("recut/1.dpx", ".reel.reel-partial/{name}")
-  })
-}
-
 test "leaves alone whatever has the name already" with scenarios {
   with_film(() => {
     expect run_command("scan -o reel").exit_code == 0
@@ -236,101 +231,6 @@ test "never writes in a delivery, or takes one for its own draft" with scenarios
     write_file(".reel.reel-partial/1.dpx", "one")
     expect_not_made(".reel.reel-partial", "reel", "it would change the delivery .reel.reel-partial")
     expect read_file(".reel.reel-partial/1.dpx") == "one"
-  })
-}
-
-test "clears no draft from a delivery, even if --out is a link that leads out of it"
-    with scenarios {
-  with_film(() => {
-    main_host().run_function(() => file_details.make_symlink("../recut", "scan/link"))
-    write_file("scan/.link.reel-partial/1.dpx", "one")
-    expect_not_made("scan", "scan/link", "it would change the delivery scan")
-    expect read_file("scan/.link.reel-partial/1.dpx") == "one"
-  })
-}
-
-test "what only has the draft's name isn't removed" with scenarios {
-  path =
-    each(".reel.reel-partial", ".reel.reel-partial/notes.txt", ".reel.reel-partial/1.dpx/1.dpx")
-  with_film(() => {
-    write_file(path, "mine")
-    expect_not_made(
-      "scan",
-      "reel",
-      `".reel.reel-partial" is in the way, and removing it could lose files`,
-    )
-    expect read_file(path) == "mine"
-  })
-}
-
-test "a folder of someone's pictures isn't taken for a draft" with scenarios {
-  with_film(() => {
-    write_file(".reel.reel-partial/1.dpx", "the only copy")
-    expect run_command("scan -o reel").exit_code == 3
-    expect read_file(".reel.reel-partial/1.dpx") == "the only copy"
-  })
-}
-
-type PictureId = Int where 0 <= it <= 2
-
-// Each name in the draft is a link to one of three pictures, which may have a name elsewhere too.
-test "a draft is cleared just when that loses no picture" (
-  drafted: [PictureId?; 4],
-  is_elsewhere: [Bool; 3],
-) with scenarios {
-  with_film(() => {
-    for id in 0..3 { write_file("store/{id}.dpx", "picture {id}") }
-    main_host().run_function(() => {
-      io.make_folders(".reel.reel-partial")
-      for at, picture in drafted {
-        id = picture else continue
-        file_details.make_hard_link("store/{id}.dpx", ".reel.reel-partial/{at}.dpx")
-      }
-
-      for id, is_kept in is_elsewhere {
-        if not is_kept { io.remove("store/{id}.dpx") }
-      }
-    })
-
-    exit_code = run_command("scan -o reel").exit_code
-    var has_only_copy = false
-    for at, picture in drafted {
-      id = picture else continue
-      path = if is_elsewhere[id] { "store/{id}.dpx" } else { ".reel.reel-partial/{at}.dpx" }
-      expect text_of(path) == "picture {id}"
-      if not is_elsewhere[id] { has_only_copy = true }
-    }
-
-    expect (exit_code, names_in("."))
-      == if has_only_copy {
-        (3, ".reel.reel-partial data grade recut scan store")
-      } else {
-        (0, "data grade recut reel scan store")
-      }
-  })
-}
-
-test "a link that leads to a delivery isn't removed with a draft" with scenarios {
-  with_film(() => {
-    leave_draft("1.dpx")
-    main_host().run_function(() => file_details.make_symlink("../scan", ".reel.reel-partial/via"))
-    expect_not_made(
-      ".reel.reel-partial/via",
-      "reel",
-      `".reel.reel-partial" is in the way, and removing it could lose files`,
-    )
-    expect names_in(".reel.reel-partial") == "1.dpx via"
-  })
-}
-
-test "a finished reel can't have a name that a later run would clear away" with scenarios {
-  with_film(() => {
-    expect_not_made(
-      "scan",
-      ".reel.reel-partial",
-      "names that end in .reel-partial are kept for drafts",
-    )
-    expect names_in(".") == "data grade recut scan"
   })
 }
 
@@ -390,15 +290,6 @@ table Rival | arguments: Str {
 test "two runs at once act as if one came after the other" (first: Rival, second: Rival)
     with scenarios {
   with_film(() => check_concurrent(first.arguments, second.arguments))
-}
-
-test "a killed run's draft is cleared away, and none of it is reused" with scenarios {
-  with_film(() => {
-    leave_draft("film.0.dpx")
-    expect run_command("scan -o reel").exit_code == 0
-    expect names_in(".") == "data grade recut reel scan"
-    expect names_in("reel") == names_in("scan")
-  })
 }
 
 test "a picture that changes after it was listed isn't put in the reel" with scenarios {
@@ -596,21 +487,6 @@ test "if part of the old reel can't be removed, the run says so" with scenarios 
 
     main_host()
       .run_function(() => file_details.chmod(".reel.reel-partial/swap.reel-partial/cache", 0o755))
-    expect run_command("scan -o reel --overwrite") == CommandResult { stdout: scan_report }
-    expect names_in(".") == "data grade recut reel scan"
-  })
-}
-
-test "only --overwrite clears a killed rebuild, and only if nothing else is there" with scenarios {
-  why = `".reel.reel-partial" is in the way, and removing it could lose files`
-  with_old_reel(() => {
-    write_file(".reel.reel-partial/swap.reel-partial/Thumbs.db", "thumbs")
-    expect_not_made("scan", "reel", why)
-
-    write_file(".reel.reel-partial/notes.txt", "mine")
-    expect_not_made("scan --overwrite", "reel", why)
-
-    remove_file(".reel.reel-partial/notes.txt")
     expect run_command("scan -o reel --overwrite") == CommandResult { stdout: scan_report }
     expect names_in(".") == "data grade recut reel scan"
   })
@@ -1102,17 +978,5 @@ test "whichever sync fails, the same command finishes the rebuild once the disk 
     fail_syncs_after(none)
     expect run_command(rebuild) == CommandResult { stdout: recut_report }
     expect names_in(".") == "data grade recut reel scan"
-  })
-}
-
-test "a killed rebuild's draft needs --overwrite, even if there's no reel" with scenarios {
-  with_scan(8, () => {
-    write_file(".reel.reel-partial/swap.reel-partial/Thumbs.db", "thumbs")
-    why = `".reel.reel-partial" is in the way, and removing it could lose files`
-    stderr = "reel: couldn't make reel: {why}\n"
-    expect run_command("scan --out reel")
-      == CommandResult { exit_code: 3, stdout: scan_report, stderr }
-    expect run_command("scan --out reel --overwrite") == CommandResult { stdout: scan_report }
-    expect names_in(".") == "data reel scan"
   })
 }
