@@ -59,7 +59,7 @@ pub const scan_report = """
 
   """
 
-const recut_report = """
+pub const recut_report = """
   FRAMES  SUPPLIED BY   PICTURES
   1-2     scan          1-2
   3       scan          6
@@ -124,7 +124,7 @@ fn expect_graded_reel() {
 pub type PictureId = Int where 0 <= it <= 2
 
 // A run on these small films makes fewer file calls than this.
-const max_operations = 300
+pub const max_operations = 300
 
 test "the reel is named as the original is, however the batches' files are" with scenarios {
   prefix = each("s.", "")
@@ -406,28 +406,6 @@ test "any other folder is refused" with scenarios {
   })
 }
 
-test "a file or a symbolic link is never overwritten" with scenarios {
-  with_old_reel(() => {
-    write_file("film.1.dpx", "mine")
-    write_file("latest/film.1.dpx", "mine")
-    main_host().run_function(() => {
-      io.make_folders("links")
-      file_details.make_symlink("../reel", "links/latest")
-      file_details.make_symlink("../scan/film.1.dpx", "links/film.1.dpx")
-      file_details.make_symlink("nowhere", "dangling")
-    })
-
-    before = tree_of(".")
-    for out in [
-      "film.1.dpx", "links", "links/latest", "links/latest/", "links/latest/.", "dangling",
-    ] {
-      result = run_command("scan recut -o {out} --overwrite")
-      expect result.exit_code == 3 and result == run_command("scan recut -o {out}")
-      expect tree_of(".") == before
-    }
-  })
-}
-
 test "a delivery is never overwritten, even if it's inside the old reel" with scenarios {
   with_old_reel(() => {
     deliver("reel/in/dust", [1], "edition original\nreplace 1 with 1\n")
@@ -464,15 +442,6 @@ test "a reel that can't be replaced stays, and the run says why" with scenarios 
       "hard links can't reach scan, which is on another file system",
     )
     expect (names_in("/tmp"), names_in("/tmp/reel")) == ("reel", "film.1.dpx")
-  })
-}
-
-test "a link in the old reel goes, and what it leads to stays" with scenarios {
-  with_old_reel(() => {
-    main_host().run_function(() => file_details.make_symlink("../scan", "reel/source"))
-    before = tree_of("scan")
-    expect run_command("scan -o reel --overwrite").exit_code == 0
-    expect tree_of("scan") == before and tree_of("reel") == before
   })
 }
 
@@ -699,151 +668,6 @@ test "a folder is replaced just when that loses no frame and no fixes.txt" (
     } else {
       expect result.exit_code == 3 and precious.any(file => result.stderr.contains(file))
       expect tree_of(".") == before
-    }
-  })
-}
-
-fn mode_and_group(folder: Path) -> (Int, Int) {
-  found =
-    main_host().run_function(() => file_details.metadata(folder, false)) else panic("no folder")
-  (found.mode, found.group)
-}
-
-fn restrict(folder: Path, mode: Int, group: Int) {
-  main_host().run_function(() => {
-    file_details.chown(folder, none, group)
-    file_details.chmod(folder, mode)
-  })
-}
-
-test "a restricted reel is still restricted once it's rebuilt" with scenarios {
-  with_old_reel(() => {
-    restrict("reel", 0o2750, 44)
-    expect run_command("scan recut -o reel --overwrite") == CommandResult { stdout: recut_report }
-    expect mode_and_group("reel") == (0o2750, 44)
-  })
-}
-
-test "the old reel stays if the new one can't have its mode or its group" with scenarios {
-  has_fixed_mode = each(true, false)
-  with_old_reel(() => {
-    restrict("reel", 0o2750, 44)
-    main_host().edit_disk(disk => {
-      if has_fixed_mode { disk.fixed_mode = 0o755 } else { disk.user = 1000 }
-    })
-
-    before = tree_of(".")
-    result = run_command("scan recut -o reel --overwrite")
-    expect result.exit_code == 3
-    expect result.stderr.starts_with(
-      "reel: couldn't make reel: the new folder can't have the old one's mode 2750 and group 44: "
-    )
-    expect (tree_of("."), mode_and_group("reel")) == (before, (0o2750, 44))
-  })
-}
-
-test "a read-only reel's draft is cleared after a failure" with scenarios {
-  with_old_reel(() => {
-    restrict("reel", 0o555, 44)
-    main_host().edit_disk(disk => { disk.supports_swaps = false })
-    expect_not_made("scan --overwrite", "reel", "its file system can't swap one folder for another")
-    expect (names_in("."), mode_and_group("reel")) == ("data grade recut reel scan", (0o555, 44))
-  })
-}
-
-type Digit = Int where 0 <= it <= 7
-type Operation = Int where 1 <= it <= max_operations
-
-test "a reel has its mode and group at every moment of a rebuild, and after a kill" (
-  digits: [Digit; 4],
-  group: u8,
-  operation: Operation,
-  is_killed: Bool,
-) with scenarios {
-  mode = digits[0] * 0o1000 + digits[1] * 0o100 + digits[2] * 0o10 + digits[3]
-  rebuild = "scan recut -o reel --overwrite"
-  with_old_reel(() => {
-    main_host().edit_disk(disk => { disk.ignores_modes = true })  // As for root.
-    restrict("reel", mode, group)
-    _ = sim.pause_at_file_operation(
-      operation,
-      1m,
-      () => run_command(rebuild),
-      caller => {
-        expect mode_and_group("reel") == (mode, group)
-        if is_killed { sim.kill(caller) }
-      },
-    )
-
-    expect run_command(rebuild) == CommandResult { stdout: recut_report }
-    scenarios.power_loss()
-    expect mode_and_group("reel") == (mode, group)
-  })
-}
-
-test "a restricted film's pictures are never in a draft that others can read" with scenarios {
-  operation = each(1..=max_operations)
-  draft: Path = ".reel.reel-partial/swap.reel-partial"
-  with_old_reel(() => {
-    restrict("reel", 0o2750, 44)
-    _ = sim.pause_at_file_operation(
-      operation,
-      1m,
-      () => run_command("scan -o reel --overwrite"),
-      _ => {
-        expect mode_and_group("reel") == (0o2750, 44)
-        if main_host().run_function(() => io.exists("{draft}/film.1.dpx")) {
-          expect mode_and_group(draft) == (0o2750, 44)
-        }
-      },
-    )
-  })
-}
-
-// reel is a symbolic link to an earlier reel of the same name, which has a killed run's draft.
-fn with_linked_reel(scene: fn()) {
-  with_film(() => {
-    main_host().run_function(() => io.make_folders("store"))
-    expect run_command("scan -o store/reel").exit_code == 0
-    main_host().run_function(() => {
-      io.make_folders("store/.reel.reel-partial")
-      file_details.make_symlink("store/reel", "reel")
-    })
-
-    scene()
-  })
-}
-
-test "a symbolic link isn't overwritten as NAME/." with scenarios {
-  with_linked_reel(() => {
-    before = tree_of(".")
-    expect_not_made("scan recut --overwrite", "reel/.", "it already exists, and isn't this reel")
-    expect tree_of(".") == before
-  })
-}
-
-table Start | text: Str {
-  bare      | ""
-  dotted    | "./"
-  absolute  | "/here/"
-  from_scan | "scan/.././"
-}
-
-test "however --out is typed, a folder is replaced and a link to it isn't" (
-  start: Start,
-  is_link: Bool,
-  dots: [Bool?; 3],
-) with scenarios {
-  ending = dots.filter_map(dot => dot).map(dot => if dot { "/." } else { "/" }).join("")
-  out = "{start.text}{if is_link { "reel" } else { "store/reel" }}{ending}"
-  with_linked_reel(() => {
-    before = tree_of(".")
-    exit_code = run_command("scan recut -o {out} --overwrite").exit_code
-    if is_link {
-      expect (exit_code, tree_of(".")) == (3, before)
-    } else {
-      expect (exit_code, names_in("store")) == (0, "reel")
-      expect names_in("store/reel") == "film.1.dpx film.2.dpx film.3.dpx film.4.dpx film.5.dpx"
     }
   })
 }
