@@ -3,8 +3,8 @@ import file_details
 import io
 import sim
 import server/scenarios {
-  CommandResult, check_all_or_nothing, check_concurrent, main_host, read_file, remove_file,
-  run_command, start_command, write_file,
+  CommandResult, check_concurrent, main_host, read_file, remove_file, run_command, start_command,
+  write_file,
 }
 import ./model { DrawnFilm, Model, main_lines }
 
@@ -111,7 +111,7 @@ pub fn expect_not_made(arguments: Str, out: Str, why: Str) {
 }
 
 // The reel is that of `scan recut grade`.
-fn expect_graded_reel() {
+pub fn expect_graded_reel() {
   expect names_in("reel") == "film.1.dpx film.2.dpx film.3.dpx film.4.dpx film.5.dpx"
   expect is_same_file("reel/film.1.dpx", "scan/film.1.dpx")
   expect is_same_file("reel/film.2.dpx", "grade/1.dpx")
@@ -231,52 +231,6 @@ test "never writes in a delivery, or takes one for its own draft" with scenarios
     write_file(".reel.reel-partial/1.dpx", "one")
     expect_not_made(".reel.reel-partial", "reel", "it would change the delivery .reel.reel-partial")
     expect read_file(".reel.reel-partial/1.dpx") == "one"
-  })
-}
-
-test "doesn't fall back to copying across file systems" with scenarios {
-  with_film(() => {
-    expect_not_made(
-      "scan",
-      "/tmp/reel",
-      "hard links can't reach scan, which is on another file system",
-    )
-    expect names_in("/tmp") == ""
-  })
-}
-
-// The fake disk lists a linked file under any one of its names, and a restart may change which. So
-// the linked files are left out of its comparison, and the state is read by reporting on the reel
-// and the deliveries. The tests that begin "whatever fails" check the files themselves.
-fn expect_all_or_nothing(options: Str) {
-  check_all_or_nothing(
-    "scan recut grade {options}",
-    reads: ["reel", "scan recut grade"],
-    ignored_files: [
-      ".reel.reel-partial", "reel", "scan/film.1.dpx", "grade/1.dpx", "grade/2.dpx", "recut/1.dpx",
-      "scan/film.8.dpx",
-    ],
-  )
-}
-
-test "after a kill, a power cut or a disk error, the reel is whole or absent" with scenarios {
-  with_film(() => expect_all_or_nothing("-o reel"))
-}
-
-test "whatever fails, each name in the reel links to its own picture" with scenarios {
-  with_film(() => {
-    var exit_code = 1
-    simulate(() => {
-      exit_code = run_command("scan recut grade -o reel").exit_code
-    })
-
-    if exit_code == 0 or main_host().run_function(() => io.exists("reel")) { expect_graded_reel() }
-
-    expect run_command("scan recut grade -o reel") == CommandResult { stdout: graded_report }
-    scenarios.power_loss()
-    expect_graded_reel()
-    expect names_in(".") == "data grade recut reel scan"
-    expect main_host().run_function(() => io.read_text("scan/film.8.dpx")) == "scan 8"
   })
 }
 
@@ -420,79 +374,6 @@ test "a delivery is never overwritten, even if it's inside the old reel" with sc
       expect_not_made("{deliveries} --overwrite", out, "it would change the delivery {spared}")
       expect tree_of(".") == before
     }
-  })
-}
-
-test "a reel that can't be replaced stays, and the run says why" with scenarios {
-  with_old_reel(() => {
-    before = tree_of(".")
-    expect_not_made(
-      "scan --overwrite",
-      "reel/cache/..",
-      "a folder can only be replaced under its own name",
-    )
-    main_host().edit_disk(disk => { disk.supports_swaps = false })
-    expect_not_made("scan --overwrite", "reel", "its file system can't swap one folder for another")
-    expect tree_of(".") == before
-
-    write_file("/tmp/reel/film.1.dpx", "")
-    expect_not_made(
-      "scan --overwrite",
-      "/tmp/reel",
-      "hard links can't reach scan, which is on another file system",
-    )
-    expect (names_in("/tmp"), names_in("/tmp/reel")) == ("reel", "film.1.dpx")
-  })
-}
-
-test "if part of the old reel can't be removed, the run says so" with scenarios {
-  with_old_reel(() => {
-    main_host().run_function(() => file_details.chmod("reel/cache", 0o555))
-    result = run_command("scan -o reel --overwrite")
-    expect (result.exit_code, result.stdout) == (3, scan_report)
-    expect result.stderr.starts_with("reel: reel was rebuilt, but part of the old folder couldn't")
-    expect tree_of("reel") == tree_of("scan")
-    expect run_command("scan -o reel --overwrite").exit_code == 3
-
-    main_host()
-      .run_function(() => file_details.chmod(".reel.reel-partial/swap.reel-partial/cache", 0o755))
-    expect run_command("scan -o reel --overwrite") == CommandResult { stdout: scan_report }
-    expect names_in(".") == "data grade recut reel scan"
-  })
-}
-
-test "after a kill, a power cut or a disk error, the old reel or the new one is whole"
-    with scenarios {
-  with_film(() => {
-    for name in ["film.0.dpx", "film.1.dpx", "cache/index.txt"] { write_file("reel/{name}", "old") }
-    main_host().run_function(() => {
-      io.make_folders("kept")
-      for name in ["film.0.dpx", "film.1.dpx"] {
-        file_details.make_hard_link("reel/{name}", "kept/{name}")
-      }
-    })
-
-    expect_all_or_nothing("-o reel --overwrite")
-  })
-}
-
-test "whatever fails, a rebuild mixes no files, and running it again leaves no backup"
-    with scenarios {
-  rebuild = "scan recut grade -o reel --overwrite"
-  with_film(() => {
-    expect run_command("scan -o reel").exit_code == 0
-    write_file("reel/cache/index.txt", "cache")
-    before = tree_of("reel")
-    var exit_code = 1
-    simulate(() => { exit_code = run_command(rebuild).exit_code })
-
-    scenarios.power_loss()
-    if exit_code == 0 or tree_of("reel") != before { expect_graded_reel() }
-
-    expect run_command(rebuild) == CommandResult { stdout: graded_report }
-    scenarios.power_loss()
-    expect_graded_reel()
-    expect names_in(".") == "data grade recut reel scan"
   })
 }
 
@@ -669,138 +550,5 @@ test "a folder is replaced just when that loses no frame and no fixes.txt" (
       expect result.exit_code == 3 and precious.any(file => result.stderr.contains(file))
       expect tree_of(".") == before
     }
-  })
-}
-
-fn has_recut(out: Str) -> Bool { is_same_file("./{out}/film.4.dpx", "recut/1.dpx") }
-
-// What's at --out to begin with, what the run should say once the new reel is there, and how often
-// it syncs before it moves the reel there, and in all.
-table Target | out: Str | done: Str     | syncs_before_move: Int | syncs: Int {
-  nothing    | "new"    | "was made"    | 2                      | 3
-  old_reel   | "reel"   | "was rebuilt" | 3                      | 6
-}
-
-// With none, the disk works again.
-fn fail_syncs_after(good_syncs: Int?) {
-  main_host().edit_disk(disk => { disk.syncs_before_failure = good_syncs })
-}
-
-test "after a disk error just past the swap or the rename, the run says that the reel is there"
-    with scenarios {
-  target = each(Target.all)
-  good_syncs = each(0..10)
-  (has_moved, has_failed) = (good_syncs >= target.syncs_before_move, good_syncs < target.syncs)
-  with_old_reel(() => {
-    fail_syncs_after(good_syncs)
-    result = run_command("scan recut -o {target.out} --overwrite")
-    expect (result.exit_code, has_recut(target.out)) == (if has_failed { 3 } else { 0 }, has_moved)
-    expect result.stderr.contains("reel: {target.out} {target.done}, but ")
-      == (has_moved and has_failed)
-    expect result.stderr.contains("couldn't make") == not has_moved
-  })
-}
-
-// Checks a run of `scan recut` against what's on the disk. `before` is the old reel's tree.
-fn expect_true_message(stderr: Str, target: Target, before: [(Text, Int)]) {
-  is_in_place = has_recut(target.out)
-  expect stderr.contains("reel: {target.out} {target.done}, but ") == is_in_place
-  expect stderr.contains("couldn't make") == not is_in_place
-  if not is_in_place {
-    expect tree_of("reel") == before and not names_in(".").contains(" new")
-  }
-}
-
-test "whichever file calls fail, the run says truly whether the new reel is in place"
-    with scenarios {
-  target = each(Target.all)
-  calls = each(0..=max_operations)
-  more_failures = each(0, 1, max_operations)
-  with_old_reel(() => {
-    before = tree_of("reel")
-    main_host().edit_disk(disk => { disk.failing_calls = [calls] + List.filled(more_failures, 0) })
-
-    result = run_command("scan recut -o {target.out} --overwrite")
-    main_host().edit_disk(disk => { disk.failing_calls = [] })
-
-    if calls == max_operations { expect result.exit_code == 0 }
-    if result.exit_code == 0 {
-      expect has_recut(target.out)
-    } else if result.stdout == "" {
-      expect (result.exit_code, tree_of("reel"), has_recut(target.out)) == (2, before, false)
-    } else if result.stderr.contains("may or may not") {
-      expect result.exit_code == 3
-        and more_failures > 0
-        and not result.stderr.contains("couldn't make")
-    } else {
-      expect result.exit_code == 3
-      expect_true_message(result.stderr, target, before)
-    }
-  })
-}
-
-test "whenever a signal stops the run, it says truly whether the new reel is in place"
-    with scenarios {
-  target = each(Target.all)
-  operation = each(1..=max_operations)
-  with_old_reel(() => {
-    before = tree_of("reel")
-    process = start_command("scan recut -o {target.out} --overwrite")
-    (exit_code, _) = sim.pause_at_file_operation(
-      operation,
-      1m,
-      () => process.wait_for_exit(1m),
-      _ => process.signal(:term),
-    )
-
-    // Until it has a draft, a run just ends, with no message.
-    if exit_code != 0 and (process.stderr() != "" or has_recut(target.out)) {
-      expect_true_message(process.stderr(), target, before)
-    }
-  })
-}
-
-test "a run that finds the reel in place, and then fails, says that it's there" with scenarios {
-  has_leftover = each(false, true)
-  with_film(() => {
-    expect run_command("scan -o reel").exit_code == 0
-    if has_leftover {
-      write_file(".reel.reel-partial/swap.reel-partial/Thumbs.db", "thumbs")
-    } else {
-      fail_syncs_after(each(0, 1))
-    }
-
-    result = run_command("scan -o reel")
-    expect result.exit_code == 3 and result.stderr.starts_with("reel: reel was already made, but ")
-  })
-}
-
-test "the old reel is kept whole until the swap is saved, by the next run if need be"
-    with scenarios {
-  rebuild = "scan recut -o reel --overwrite"
-  with_old_reel(() => {
-    before = tree_of("reel")
-    fail_syncs_after(Target.old_reel.syncs_before_move)
-    expect run_command(rebuild).stderr.contains(`it couldn't be saved to disk: "."`)
-    expect run_command(rebuild).exit_code == 3
-    expect tree_of(".reel.reel-partial/swap.reel-partial") == before
-
-    fail_syncs_after(none)
-    expect run_command(rebuild) == CommandResult { stdout: recut_report }
-    expect names_in(".") == "data grade recut reel scan"
-  })
-}
-
-test "whichever sync fails, the same command finishes the rebuild once the disk works"
-    with scenarios {
-  good_syncs = each(0..10)
-  rebuild = "scan recut -o reel --overwrite"
-  with_old_reel(() => {
-    fail_syncs_after(good_syncs)
-    _ = run_command(rebuild)
-
-    fail_syncs_after(none)
-    expect run_command(rebuild) == CommandResult { stdout: recut_report }
-    expect names_in(".") == "data grade recut reel scan"
   })
 }
