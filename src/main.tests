@@ -1,10 +1,8 @@
-// These tests run the real main on a simulated machine.
+// The tests in scenes/ run the real main on a simulated machine, with a file for each subject. This
+// file has the film that they share, and the ways to look at the disk.
 import io
-import sim
-import server/scenarios {
-  CommandResult, check_concurrent, main_host, remove_file, run_command, start_command, write_file,
-}
-import ./model { DrawnFilm, Model, main_lines }
+import server/scenarios { CommandResult, main_host, run_command, write_file }
+import ./model { DrawnFilm, Model }
 
 pub fn with_empty_disk(scene: fn()) { scenarios.run(main, autostart: false, scene) }
 
@@ -46,6 +44,19 @@ pub fn with_old_reel(scene: fn()) {
     write_file("reel/Thumbs.db", "thumbs")
     write_file("reel/cache/index.txt", "cache")
     scene()
+  })
+}
+
+// Writes the model's deliveries, and gives the scene the arguments that name them.
+pub fn with_drawn_film(film: DrawnFilm, allow_gaps: Bool, scene: fn(Model, Str)) {
+  model = Model.of(film) else return
+  var arguments = model.folders.map(folder => folder.name).join(" ")
+  if model.declared is some(frames) { arguments += " --frames {frames}" }
+  if allow_gaps { arguments += " --allow-gaps" }
+
+  with_empty_disk(() => {
+    for (path, contents) in model.files() { write_file(path, contents) }
+    scene(model, arguments)
   })
 }
 
@@ -123,229 +134,3 @@ pub type PictureId = Int where 0 <= it <= 2
 
 // A run on these small films makes fewer file calls than this.
 pub const max_operations = 300
-
-test "the reel is named as the original is, however the batches' files are" with scenarios {
-  prefix = each("s.", "")
-  with_empty_disk(() => {
-    for number in ["08", "09", "10"] { write_file("scan/{prefix}{number}.dpx", "scan {number}") }
-    deliver("in/cut", [1], "edition original\nremove 8\ninsert 1 after 10")
-    deliver("dust", [], "edition cut\nreplace 9 with 500")
-    write_file("dust/d500.DPX", "dust 500")
-    stdout = """
-      FRAMES  SUPPLIED BY  PICTURES
-      8       scan         9
-      9       dust line 2  500
-      10      cut line 3   1
-
-      3 original + 1 inserted - 1 removed = 3 frames
-
-      """
-    expect run_command("scan in/cut/ dust --out reel") == CommandResult { stdout }
-    expect names_in("reel") == "{prefix}08.dpx {prefix}09.dpx {prefix}10.dpx"
-    expect is_same_file("reel/{prefix}08.dpx", "scan/{prefix}09.dpx")
-    expect is_same_file("reel/{prefix}09.dpx", "dust/d500.DPX")
-    expect is_same_file("reel/{prefix}10.dpx", "in/cut/1.dpx")
-  })
-}
-
-test "makes a folder of hard links, and can be run again" with scenarios {
-  out = each("reel", "reel/", "./reel", "/here/reel")
-  with_film(() => {
-    for _ in 0..2 {
-      expect run_command("scan recut grade --out {out}") == CommandResult { stdout: graded_report }
-      expect names_in(".") == "data grade recut reel scan"
-      expect_graded_reel()
-    }
-  })
-}
-
-test "a reel with a gap is made only on request, and keeps the gap" with scenarios {
-  with_scan(3, () => {
-    write_file("scan/film.2.dpx", "")
-    expect run_command("scan -o reel").exit_code == 1
-    expect names_in(".") == "data scan"
-    expect run_command("scan -o reel --allow-gaps").exit_code == 1
-    expect names_in("reel") == "film.1.dpx film.3.dpx"
-  })
-}
-
-// Writes the model's deliveries, and gives the scene the arguments that name them.
-fn with_drawn_film(film: DrawnFilm, allow_gaps: Bool, scene: fn(Model, Str)) {
-  model = Model.of(film) else return
-  var arguments = model.folders.map(folder => folder.name).join(" ")
-  if model.declared is some(frames) { arguments += " --frames {frames}" }
-  if allow_gaps { arguments += " --allow-gaps" }
-
-  with_empty_disk(() => {
-    for (path, contents) in model.files() { write_file(path, contents) }
-    scene(model, arguments)
-  })
-}
-
-test "the folder, the report and the exit code match the model" (film: DrawnFilm, allow_gaps: Bool)
-    with scenarios {
-  with_drawn_film(film, allow_gaps, (model, arguments) => {
-    result = run_command("{arguments} -o reel")
-    expect main_lines(result.stdout) == model.report()
-    expect result.exit_code == if model.missing_count() == 0 { 0 } else { 1 }
-    for (path, contents) in model.files() { expect text_of(path) == contents }
-
-    if model.missing_count() > 0 and not allow_gaps {
-      expect not names_in(".").contains("reel")
-    } else {
-      expect names_in("reel") == model.links().map(link => link.0).join(" ")
-      for (name, picture) in model.links() { expect text_of("reel/{name}") == picture }
-    }
-  })
-}
-
-test "a rebuilt folder holds just what a new one would" (film: DrawnFilm, allow_gaps: Bool)
-    with scenarios {
-  with_drawn_film(film, allow_gaps, (model, arguments) => {
-    _ = run_command("{model.folders[0].name} -o reel --allow-gaps")
-    before = tree_of("reel")
-    fresh = run_command("{arguments} -o fresh")
-    rebuilt = run_command("{arguments} -o reel --overwrite")
-    expect rebuilt == CommandResult { ..fresh, stderr: fresh.stderr.replace("fresh", "reel") }
-    expect tree_of("reel")
-      == if model.missing_count() > 0 and not allow_gaps { before } else { tree_of("fresh") }
-  })
-}
-
-test "leaves alone whatever has the name already" with scenarios {
-  with_film(() => {
-    expect run_command("scan -o reel").exit_code == 0
-    for out in ["reel", "grade", ".", "grade/fixes.txt"] {
-      expect_not_made("scan recut", out, "it already exists, and isn't this reel")
-    }
-
-    expect text_of("reel/film.8.dpx") == "scan 8"
-  })
-}
-
-table Rival | arguments: Str {
-  plain     | "scan -o reel"
-  cut       | "scan recut -o reel"
-  elsewhere | "scan recut -o other"
-  overwrite | "scan recut grade -o reel --overwrite"
-}
-
-test "two runs at once act as if one came after the other" (first: Rival, second: Rival)
-    with scenarios {
-  with_film(() => check_concurrent(first.arguments, second.arguments))
-}
-
-test "a picture that changes after it was listed isn't put in the reel" with scenarios {
-  with_film(() => {
-    var lock: io.Lock? = main_host().run_function(() => io.lock("./"))
-    process = start_command("scan -o reel")
-    scenarios.wait_for(5s, () => process.stdout() != "")
-    write_file("scan/film.2.dpx", "")
-    main_host().run_function(() => { _ = lock.take() })
-    expect process.wait_for_exit(1m) == 3
-    expect process.stderr().contains("a picture changed while it was being linked")
-    expect names_in(".") == "data grade recut scan"
-  })
-}
-
-test "a reel is rebuilt as each batch arrives, but with a gap only on request" with scenarios {
-  with_old_reel(() => {
-    expect run_command("scan recut --out reel --overwrite")
-      == CommandResult { stdout: recut_report }
-    expect names_in("reel") == "film.1.dpx film.2.dpx film.3.dpx film.4.dpx film.5.dpx"
-
-    remove_file("grade/1.dpx")
-    stdout = """
-      FRAMES  SUPPLIED BY   PICTURES
-      1       scan          1
-      2       grade line 2  1         MISSING
-      3       grade line 2  2
-      4       recut line 3  1
-      5       scan          8
-
-      Missing:
-        2 of the reel, which is 1 of grade line 2
-
-      8 original + 0 inserted - 3 removed = 5 frames
-
-      """
-    not_made = "reel: 1 frame is missing, so reel wasn't made (see --allow-gaps)\n"
-    expect run_command("scan recut grade --out reel --overwrite")
-      == CommandResult { exit_code: 1, stdout, stderr: not_made }
-    expect run_command("scan recut --out reel") == CommandResult { stdout: recut_report }
-
-    stderr = "reel: 1 frame is missing\n"
-    expect run_command("scan recut grade --out reel --overwrite --allow-gaps")
-      == CommandResult { exit_code: 1, stdout, stderr }
-    read_back = """
-      FRAMES  SUPPLIED BY  PICTURES
-      1       reel         1
-      2       reel         2         MISSING
-      3-5     reel         3-5
-
-      Missing:
-        2 of the reel, which is 2 of reel
-
-      5 original + 0 inserted - 0 removed = 5 frames
-
-      """
-    expect run_command("reel") == CommandResult { exit_code: 1, stdout: read_back, stderr }
-    expect names_in(".") == "data grade recut reel scan"
-  })
-}
-
-test "the old reel stays without --overwrite, or if the input is refused" with scenarios {
-  with_old_reel(() => {
-    before = tree_of("reel")
-    expect_not_made("scan recut", "reel", "it already exists, and isn't this reel")
-    expect run_command("scan grade -o reel --overwrite").exit_code == 2
-    expect tree_of("reel") == before
-  })
-}
-
-test "a folder that's already this reel isn't replaced" with scenarios {
-  with_film(() => {
-    expect run_command("scan -o reel").exit_code == 0
-    before = tree_of(".")
-    expect run_command("scan -o reel --overwrite") == CommandResult { stdout: scan_report }
-    expect tree_of(".") == before
-  })
-}
-
-test "an empty folder is an earlier reel, and so is one with any picture of the film"
-    with scenarios {
-  picture = each("", "film.9.dpx", "film.0001.TIFF")
-  out = each("reel", "reel/", "./reel/.", "/here/reel")
-  with_film(() => {
-    main_host().run_function(() => io.make_folders("reel"))
-    if picture != "" { write_file("reel/{picture}", "") }
-    expect run_command("scan -o {out} --overwrite") == CommandResult { stdout: scan_report }
-    expect tree_of("reel") == tree_of("scan")
-    expect names_in(".") == "data grade recut reel scan"
-  })
-}
-
-test "a folder that takes the old reel's name while links are being made stays" with scenarios {
-  operation = each(1..=max_operations)
-  with_old_reel(() => {
-    (result, intruded) = sim.pause_at_file_operation(
-      operation,
-      1m,
-      () => run_command("scan -o reel --overwrite"),
-      _ => main_host().run_function(() => {
-        draft: Path = ".reel.reel-partial/swap.reel-partial"
-        is_linking =
-          io.exists("reel/Thumbs.db") and io.exists(draft) and not io.exists("{draft}/film.8.dpx")
-        if not is_linking { return false }
-
-        io.rename("reel", "kept")
-        io.make_folders("reel/stills")
-        true
-      }),
-    )
-
-    if operation == max_operations { expect intruded is none }  // So no operation was left out.
-    expect (result.exit_code, names_in("reel"))
-      == if intruded == true { (3, "stills") } else { (0, names_in("scan")) }
-  })
-}
