@@ -1,4 +1,4 @@
-import ./helpers { Batch, assemble, delivery_of, segments_of }
+import ./helpers { Batch, assemble, assemble_texts, delivery_with, segments_of }
 
 // Writes each segment as FRAMES=DELIVERY:PICTURES, with a ? if it's missing.
 fn outline(assembly: Assembly) -> Text {
@@ -12,13 +12,9 @@ fn outline(assembly: Assembly) -> Text {
 
 const scan: List<Int> = [11, 12, 13, 14, 15]
 
-fn with_one(text: Str) -> Assembly {
-  assemble(scan, [Batch { name: "a", pictures: [1, 2], text }])
-}
-
 test "a batch's lines don't shift each other" {
-  expect outline(with_one("edition scan\nremove 11\ninsert 1 after 12\nreplace 14 with 2"))
-    == "11=scan:12 12=a:1 13=scan:13 14=a:2 15=scan:15"
+  text = "edition scan\nremove 11\ninsert 1 after 12\nreplace 14 with 2"
+  expect outline(assemble_texts(scan, [text])) == "11=scan:12 12=a:1 13=scan:13 14=a:2 15=scan:15"
 }
 
 test "the same numbers name other frames in another edition" {
@@ -39,12 +35,12 @@ test "a gap in the original keeps its number until it's repaired" {
 }
 
 test "the older picture doesn't stand in for a missing replacement" {
-  expect outline(with_one("edition scan\nreplace 13-15 with 1-3"))
+  expect outline(assemble_texts(scan, ["edition scan\nreplace 13-15 with 1-3"]))
     == "11-12=scan:11-12 13-14=a:1-2 15=a:3?"
 }
 
 test "a declared range shows the frames that are missing from the ends" {
-  expect outline(Assembly(delivery_of("scan", [2]), Range { first: 1, last: 4 }))
+  expect outline(Assembly(delivery_with("scan", [2]), Range { first: 1, last: 4 }))
     == "1=scan:1? 2=scan:2 3-4=scan:3-4?"
 }
 
@@ -60,12 +56,13 @@ test "refuses a frame that the edition doesn't have" {
     "insert 1 after 10",
     "insert 1 before 16",
   )
-  expect with_one("edition scan\n{line}") fails Refusal.outside_edition(2, 11, 5)
+  expect assemble_texts(scan, ["edition scan\n{line}"]) fails Refusal.outside_edition(2, 11, 5)
 }
 
 test "refuses an edition that it can't be sure of" {
-  expect with_one("edition a\nremove 11") fails Refusal.unknown_edition("a")
-  expect with_one("edition scan\nnumbered 1-6\nremove 1") fails Refusal.wrong_length(_, 5)
+  expect assemble_texts(scan, ["edition a\nremove 11"]) fails Refusal.unknown_edition("a")
+  too_long = "edition scan\nnumbered 1-6\nremove 1"
+  expect assemble_texts(scan, [too_long]) fails Refusal.wrong_length(_, 5)
   expect assemble(scan, [
     Batch { name: each("scan", "original"), text: "edition scan\nremove 11" },
   ]) fails Refusal.name_taken
@@ -73,22 +70,13 @@ test "refuses an edition that it can't be sure of" {
 
 test "refuses a reel that it couldn't number" {
   expect assemble([], []) fails Refusal.no_pictures
-  expect with_one(
-    "edition scan\ninsert 0-{max_frame_number} after 11"
-  ) fails Refusal.too_many_frames(2)
-}
-
-// Each text is a batch's fixes.txt. The batches are named a, b, c and so on.
-fn with_batches(texts: [Str]) -> Assembly {
-  assemble(scan, List.filled_by(texts.size, i => Batch {
-    name: "abcde"[i..i + 1],
-    pictures: [1, 2],
-    text: texts[i],
-  }))
+  expect assemble_texts(scan, [
+    "edition scan\ninsert 0-{max_frame_number} after 11",
+  ]) fails Refusal.too_many_frames(2)
 }
 
 test "a frame shows its latest standing picture, even if that's missing" {
-  expect outline(with_batches([
+  expect outline(assemble_texts(scan, [
     "edition scan\nreplace 12-13 with 2-3",
     "edition a\nreplace 11-14 with 1-4\nreplace 15 with 1",
     "edition b\nwithdraw line 2 of b",
@@ -96,7 +84,7 @@ test "a frame shows its latest standing picture, even if that's missing" {
 }
 
 test "a withdrawn removal's frames return, with what replaced them while they were out" {
-  assembly = with_batches([
+  assembly = assemble_texts(scan, [
     "edition scan\nremove 12-14",
     "edition scan\nremove 14\nreplace 12 with 1",
     "edition scan\nwithdraw all of a",
@@ -106,7 +94,7 @@ test "a withdrawn removal's frames return, with what replaced them while they we
 }
 
 test "a withdrawn insertion's frames count as neither inserted nor removed" {
-  assembly = with_batches([
+  assembly = assemble_texts(scan, [
     "edition scan\ninsert 1-2 after 11",
     "edition a\nreplace 12 with 1\ninsert 2 after 12\nremove 13-14",
     "edition b\nwithdraw all of a",
@@ -116,7 +104,7 @@ test "a withdrawn insertion's frames count as neither inserted nor removed" {
 }
 
 test "a withdrawal is for good, and a second one changes nothing" {
-  assembly = with_batches([
+  assembly = assemble_texts(scan, [
     "edition scan\nremove 11-12\nremove 12",
     "edition a\nwithdraw line 2 of a",
     "edition b\nwithdraw all of b\nwithdraw line 2 of a",
@@ -126,20 +114,22 @@ test "a withdrawal is for good, and a second one changes nothing" {
 }
 
 test "a reel that was emptied can be brought back" {
-  expect outline(with_batches(["edition scan\nremove 11-15", "edition a\nwithdraw all of a"]))
-    == "11-15=scan:11-15"
+  expect outline(assemble_texts(scan, [
+    "edition scan\nremove 11-15",
+    "edition a\nwithdraw all of a",
+  ])) == "11-15=scan:11-15"
 }
 
 test "refuses to withdraw anything but an earlier batch" {
   name = each("original", "scan", "a", "b", "nobody")
-  expect with_batches([
+  expect assemble_texts(scan, [
     "edition scan\n\nwithdraw {each("all", "line 2")} of {name}",
     "edition scan\nremove 11",
   ]) fails Refusal.unknown_batch(3, _)
 }
 
 test "refuses to withdraw a line that isn't a replacement, an insertion or a removal" {
-  expect with_batches([
+  expect assemble_texts(scan, [
     "edition scan\nremove 11",
     "edition scan\nnumbered 1-5\n# A note\n\nwithdraw all of a\nremove 1",
     "edition scan\nwithdraw line {each(0, 1, 2, 3, 4, 5, 7)} of b",

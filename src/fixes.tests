@@ -1,4 +1,4 @@
-fn range(first: FrameNumber, last: FrameNumber) -> Range { Range { first, last } }
+import ./helpers { range }
 
 test "reads each kind of line" {
   text = """

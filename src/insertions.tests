@@ -2,7 +2,7 @@
 // can rely on. It only looks at the editions that the program gives, and places nothing itself.
 import ./assembly { Assembly }
 import ./fixes { Side }
-import ./helpers { assemble, delivery_of, segments_of }
+import ./helpers { assemble, delivery_with, segments_of }
 
 type Small = Int where 0 <= it <= 11
 
@@ -49,7 +49,7 @@ fn Film.of(batches: [DrawnBatch]) -> Film {
       text += "\nwithdraw all of b{earlier}"
     }
 
-    assembly = assembly.with_batch(delivery_of("b{film.editions.size}", []), fixes.parse(text))
+    assembly = assembly.with_batch(delivery_with("b{film.editions.size}", []), fixes.parse(text))
     film.editions.push(reel_of(assembly))
   }
 

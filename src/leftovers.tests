@@ -1,6 +1,4 @@
-import ./helpers { Batch, assemble, delivery_of, segments_of }
-
-fn range(first: numbers.FrameNumber, last: numbers.FrameNumber) -> Range { Range { first, last } }
+import ./helpers { Batch, assemble, delivery_with, range, segments_of }
 
 test "a gap is harmless only where it was replaced or removed" {
   batch = Batch { name: "a", text: "edition scan\nremove 2\nreplace 4-5 with 1-2\nremove 5" }
@@ -17,6 +15,6 @@ test "finds the pictures that no line names" {
 }
 
 test "finds the pictures outside the original's declared range" {
-  expect unused_pictures(Assembly(delivery_of("scan", [1, 2, 3]), range(1, 2)))
+  expect unused_pictures(Assembly(delivery_with("scan", [1, 2, 3]), range(1, 2)))
     == [(0, range(3, 3))]
 }

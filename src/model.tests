@@ -3,11 +3,10 @@
 import ./assembly { Assembly }
 import ./delivery { Delivery }
 import ./fixes
-import ./helpers { entry, segments_of }
+import ./helpers { entry, report_on, segments_of }
 import ./links
 import ./numbers { Range }
 import ./overlaps
-import ./report
 
 type Small = Int where 0 <= it <= 11
 type Kind = replace | insert_before | insert_after | remove | withdraw
@@ -462,11 +461,10 @@ test "the reel, its count and what's superseded match the model" (film: DrawnFil
 test "the links and the report match the model" (film: DrawnFilm) {
   model = Model.of(film) else return
   assembly = assemble(model)
-  segments = segments_of(assembly)
-  expect links.plan(assembly, segments)
+  expect links.plan(assembly, segments_of(assembly))
       .map(link => (link.name, "{model.folders[link.delivery].name}/{link.picture.file}"))
     == model.links()
-  expect main_lines(report.write(assembly, assembly.settled(), segments)) == model.report()
+  expect main_lines(report_on(assembly)) == model.report()
 }
 
 fn expect_warnings(model: Model, assembly: Assembly) {
@@ -498,10 +496,6 @@ test "crowded corrections match the model" (drawn: [(Small, [DrawnLine; 2]); 12]
   expect frames_of(assembly, model.first_number) == model.reel()
   expect main_lines(report_on(assembly)) == model.report()
   expect_warnings(model, assembly)
-}
-
-fn report_on(assembly: Assembly) -> Text {
-  report.write(assembly, assembly.settled(), segments_of(assembly))
 }
 
 // The model only writes the batches here. The program is compared with itself.

@@ -1,11 +1,6 @@
 import ./delivery { Delivery }
 import ./fixes
-import ./helpers { Batch, assemble, entry }
-
-fn report_on(assembly: Assembly) -> Text {
-  settled = assembly.settled()
-  write(assembly, settled, assembly.segments(settled))
-}
+import ./helpers { Batch, assemble, entry, report_on }
 
 test "an original by itself" {
   expect report_on(assemble([7], [])) == """
