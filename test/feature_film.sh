@@ -1,113 +1,141 @@
 #!/bin/sh
-# Assembles a two-hour film with 5,000 scattered repairs, and with 5,000 restored splices.
-# Withdraws half of 5,000 corrections, all at once and then a batch at a time.
-# Rebuilds the reel under its name, after one rebuild is interrupted and another is killed.
-# Interrupts one run as it links and another as it works out the order.
+# Tries the built program on a two-hour film. Each case is a function, and they're run at the end.
 set -eu
+. "$(dirname "$0")/checks.sh"
 
 frames=172800
-mkdir scan cut dust
-seq "$frames" | split -l 1 -d -a 6 --additional-suffix=.dpx - scan/f
-seq 5000 | split -l 1 -d -a 4 --additional-suffix=.dpx - dust/d
-printf 'edition original\nremove 0-99\n' > cut/fixes.txt
-{
-  echo 'edition original'
-  seq 0 4999 | awk '{ print "replace", 100 + $1 * 30, "with", $1 }'
-} > dust/fixes.txt
+ended_by_term=143
+ended_by_kill=137
 
-"$PROGRAM" scan cut dust --out reel > report &
-run=$!
-while [ ! -e .reel.reel-partial/f000000.dpx ] && [ ! -e reel ]; do
-  kill -0 "$run"
-  sleep 0.01
-done
-kill -TERM "$run"
-code=0
-wait "$run" || code=$?
-[ "$code" = 143 ]
-[ ! -e reel ]
-[ ! -e .reel.reel-partial ]
+# Makes a batch's folder, with a fixes.txt for an edition. Its other lines come from standard input.
+write_fixes() {
+  mkdir -p "$1"
+  { echo "edition $2"; cat; } > "$1/fixes.txt"
+}
 
-"$PROGRAM" scan cut dust --out reel > report
-[ "$(tail -n 1 report)" = "$frames original + 0 inserted - 100 removed = 172700 frames" ]
-[ "$(ls -A reel | wc -l)" = 172700 ]
-[ reel/f000001.dpx -ef scan/f000101.dpx ]
-[ reel/f149970.dpx -ef dust/d4999.dpx ]
-[ reel/f172699.dpx -ef scan/f172799.dpx ]
+# The deliveries that several cases use.
+deliver_film() {
+  mkdir scan
+  seq "$frames" | split -l 1 -d -a 6 --additional-suffix=.dpx - scan/f
 
-for signal in TERM KILL; do
-  "$PROGRAM" scan dust --out reel --overwrite > report &
-  run=$!
-  while [ ! -e .reel.reel-partial/swap.reel-partial/f000000.dpx ]; do
-    kill -0 "$run"
-    sleep 0.01
-  done
-  kill -"$signal" "$run"
-  code=0
-  wait "$run" || code=$?
-  [ "$(kill -l "$code")" = "$signal" ]
-  [ "$(ls -A reel | wc -l)" = 172700 ]
-  [ "$signal" = KILL ] || [ ! -e .reel.reel-partial ]
-done
+  echo 'remove 0-99' | write_fixes cut original
 
-timeout 60 "$PROGRAM" scan dust --out reel --overwrite > report
-[ "$(ls -A reel | wc -l)" = "$frames" ]
-[ reel/f000001.dpx -ef scan/f000001.dpx ]
-[ ! -e .reel.reel-partial ]
+  seq 0 4999 | awk '{ print "replace", 100 + $1 * 30, "with", $1 }' | write_fixes dust original
+  seq 5000 | split -l 1 -d -a 4 --additional-suffix=.dpx - dust/d
 
-# Each splice lists the start of the next shot ahead of the end of the previous one.
-mkdir splices
-echo head > splices/1.dpx
-echo tail > splices/2.dpx
-{
-  echo 'edition original'
-  seq 5000 | awk '{ print "insert 1 before", $1 * 30; print "insert 2 after", $1 * 30 - 1 }'
-} > splices/fixes.txt
-"$PROGRAM" scan splices > report
-[ "$(awk '$2 == "splices" { printf "%s", $5 }' report)" = "$(seq 5000 | awk '{ printf "21" }')" ]
-[ "$(tail -n 1 report)" = "$frames original + 10000 inserted - 0 removed = 182800 frames" ]
-
-# The lines replace, insert and remove in turn, and the even ones are withdrawn.
-mkdir mixed reject
-echo mixed > mixed/1.dpx
-{
-  echo 'edition original'
+  # The lines of mixed replace, insert and remove in turn, and reject withdraws the even ones.
   seq 2 5001 | awk '
     $1 % 3 == 0 { print "replace", $1 * 30, "with 1" }
     $1 % 3 == 1 { print "insert 1 after", $1 * 30 }
-    $1 % 3 == 2 { print "remove", $1 * 30 "-" $1 * 30 + 1 }'
-} > mixed/fixes.txt
-{
-  echo 'edition mixed'
-  seq -f 'withdraw line %g of mixed' 2 2 5000
-} > reject/fixes.txt
-timeout 30 "$PROGRAM" scan mixed reject > report
-[ "$(grep -c ', by reject line' report)" = 2500 ]
-[ "$(tail -n 1 report)" = "$frames original + 833 inserted - 1666 removed = 171967 frames" ]
+    $1 % 3 == 2 { print "remove", $1 * 30 "-" $1 * 30 + 1 }' | write_fixes mixed original
+  echo mixed > mixed/1.dpx
+  seq -f 'withdraw line %g of mixed' 2 2 5000 | write_fixes reject mixed
+}
+
+# Starts the program in the background, with its process id in $run.
+start() {
+  "$PROGRAM" "$@" > report &
+  run=$!
+}
+
+# Sends the run a signal once it has made its first link in this folder.
+signal_while_linking() {
+  while [ ! -e "$2/f000000.dpx" ]; do
+    kill -0 "$run"
+    sleep 0.01
+  done
+  kill -"$1" "$run"
+}
+
+expect_last_line() {
+  [ "$(tail -n 1 out)" = "$1" ] || fail "expected '$1', but got: $(tail -n 1 out)"
+}
+
+build_scattered_repairs_after_an_interruption() {
+  start scan cut dust --out reel
+  signal_while_linking TERM .reel.reel-partial
+  expect_exit "$ended_by_term" wait "$run"
+  expect_absent reel
+  expect_absent .reel.reel-partial
+
+  expect_exit 0 "$PROGRAM" scan cut dust --out reel
+  expect_last_line "$frames original + 0 inserted - 100 removed = 172700 frames"
+  expect_file_count reel 172700
+  expect_link reel/f000001.dpx scan/f000101.dpx
+  expect_link reel/f149970.dpx dust/d4999.dpx
+  expect_link reel/f172699.dpx scan/f172799.dpx
+}
+
+# This replaces the reel that the case above made.
+rebuild_after_an_interruption_and_a_kill() {
+  start scan dust --out reel --overwrite
+  signal_while_linking TERM .reel.reel-partial/swap.reel-partial
+  expect_exit "$ended_by_term" wait "$run"
+  expect_file_count reel 172700
+  expect_absent .reel.reel-partial
+
+  start scan dust --out reel --overwrite
+  signal_while_linking KILL .reel.reel-partial/swap.reel-partial
+  expect_exit "$ended_by_kill" wait "$run"
+  expect_file_count reel 172700
+
+  expect_exit 0 timeout 60 "$PROGRAM" scan dust --out reel --overwrite
+  expect_file_count reel "$frames"
+  expect_link reel/f000001.dpx scan/f000001.dpx
+  expect_absent .reel.reel-partial
+}
+
+# Each splice lists the start of the next shot ahead of the end of the previous one.
+restore_splices() {
+  seq 5000 | awk '{ print "insert 1 before", $1 * 30; print "insert 2 after", $1 * 30 - 1 }' |
+    write_fixes splices original
+  echo head > splices/1.dpx
+  echo tail > splices/2.dpx
+
+  expect_exit 0 "$PROGRAM" scan splices
+  [ "$(awk '$2 == "splices" { printf "%s", $5 }' out)" = "$(seq 5000 | awk '{ printf "21" }')" ]
+  expect_last_line "$frames original + 10000 inserted - 0 removed = 182800 frames"
+}
+
+withdraw_half_of_a_batch() {
+  expect_exit 0 timeout 30 "$PROGRAM" scan mixed reject
+  [ "$(grep -c ', by reject line' out)" = 2500 ]
+  expect_last_line "$frames original + 833 inserted - 1666 removed = 171967 frames"
+}
 
 # Each batch withdraws the one before, and removes nearly the whole film again.
-mkdir $(seq -f 'try%g' 2500)
-previous=reject
-for try in $(seq 2500); do
-  printf 'edition original\nwithdraw all of %s\nremove 1-%s\n' "$previous" $((frames - try)) \
-    > "try$try/fixes.txt"
-  previous=try$try
-done
-timeout 30 "$PROGRAM" scan mixed reject $(seq -f 'try%g' 2500) > report
-[ "$(tail -n 1 report)" = "$frames original + 833 inserted - 170300 removed = 3333 frames" ]
+withdraw_batch_after_batch() {
+  tries=$(seq -f 'try%g' 2500)
+  mkdir $tries
+  previous=reject
+  for try in $(seq 2500); do
+    printf 'edition original\nwithdraw all of %s\nremove 1-%s\n' "$previous" $((frames - try)) \
+      > "try$try/fixes.txt"
+    previous=try$try
+  done
+
+  expect_exit 0 timeout 30 "$PROGRAM" scan mixed reject $tries
+  expect_last_line "$frames original + 833 inserted - 170300 removed = 3333 frames"
+}
 
 # With a line for every frame, working out the order takes minutes. A signal mustn't wait for that.
-{
-  echo 'edition original'
-  seq 0 $((frames - 1)) | awk '{ print "replace", $1, "with 0" }'
-} > dust/fixes.txt
-"$PROGRAM" scan dust --out never > report &
-run=$!
-sleep 3
-kill -TERM "$run"
-sent=$(date +%s)
-code=0
-wait "$run" || code=$?
-[ "$code" = 143 ]
-waited=$(($(date +%s) - sent))
-[ "$waited" -lt 10 ] || { echo "SIGTERM took $waited s to stop the run"; exit 1; }
+interrupt_the_ordering() {
+  seq -f 'replace %g with 0' 0 $((frames - 1)) | write_fixes flat original
+  echo flat > flat/0.dpx
+
+  start scan flat --out never
+  sleep 3
+  kill -TERM "$run"
+  sent=$(date +%s)
+  expect_exit "$ended_by_term" wait "$run"
+  waited=$(($(date +%s) - sent))
+  [ "$waited" -lt 10 ] || fail "SIGTERM took $waited s to stop the run"
+}
+
+deliver_film
+build_scattered_repairs_after_an_interruption
+rebuild_after_an_interruption_and_a_kill
+restore_splices
+withdraw_half_of_a_batch
+withdraw_batch_after_batch
+interrupt_the_ordering

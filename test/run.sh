@@ -1,31 +1,12 @@
 #!/bin/sh
 # Tests the output and exit codes of the built program, $PROGRAM. It runs in an empty folder.
 set -eu
-
-# Runs a command, saves what it prints in the files out and err, and checks its exit code.
-expect_exit() {
-  expected_code=$1
-  shift
-  code=0
-  "$@" > out 2> err || code=$?
-  if [ "$code" != "$expected_code" ]; then
-    echo "$*: expected exit code $expected_code, but got $code: $(cat err)"
-    exit 1
-  fi
-}
-
-expect_text() {
-  grep -qF -- "$2" "$1" || { echo "expected '$2' in $1, but got: $(cat "$1")"; exit 1; }
-}
+. "$(dirname "$0")/checks.sh"
 
 # Makes a folder of pictures, each of which holds its own path.
 deliver() {
   mkdir "$1"
   for number in $(seq -f "$3" "$4" "$5"); do echo "$1/$2$number" > "$1/$2$number.dpx"; done
-}
-
-expect_link() {
-  [ "$1" -ef "$2" ] || { echo "$1 isn't a hard link to $2"; exit 1; }
 }
 
 # The example in README.md.
@@ -57,7 +38,7 @@ Missing, but no longer needed:
 END
 expect_exit 0 "$PROGRAM" scan dust recut grade --out reel
 diff expected out
-[ "$(ls -A reel | wc -l)" = 108 ]
+expect_file_count reel 108
 expect_link reel/film.001001.dpx scan/film.001005.dpx
 expect_link reel/film.001011.dpx grade/g501.dpx
 expect_link reel/film.001088.dpx recut/shot_0012.dpx
@@ -77,8 +58,8 @@ expect_exit 0 "$PROGRAM" scan --frames 1001-1002 --out reel --overwrite
 [ "$(ls -A reel | paste -s -d ' ')" = 'film.001001.dpx film.001002.dpx' ]
 expect_link reel/film.001001.dpx scan/film.001001.dpx
 [ "$(stat -c '%a %g' reel)" = "2750 $group" ]
-[ "$(ls -A scan | wc -l)" = 99 ]
-[ ! -e .reel.reel-partial ]
+expect_file_count scan 99
+expect_absent .reel.reel-partial
 
 # A picture that's sent again leaves its only old copy in the reel. README.md says what to do.
 expect_exit 0 "$PROGRAM" scan dust --frames 1001-1030 --out reel --overwrite
@@ -92,7 +73,7 @@ expect_link reel/film.001020.dpx dust/d1.dpx
 
 expect_exit 1 "$PROGRAM" scan recut --out early
 expect_text out '1046 of the reel, which is 1050 of scan'
-[ ! -e early ]
+expect_absent early
 
 # Names needn't be UTF-8, and a delivery may be named through a symbolic link.
 latin=$(printf 'caf\351')
@@ -108,7 +89,7 @@ expect_exit 0 "$PROGRAM" shortcut --frames 2-2 --out "$latin reel" --overwrite
 mkdir .again.reel-partial
 ln grade/*.dpx .again.reel-partial
 expect_exit 0 "$PROGRAM" shortcut --out again
-[ ! -e .again.reel-partial ]
+expect_absent .again.reel-partial
 ln -s recut .linked.reel-partial
 expect_exit 3 "$PROGRAM" shortcut --out linked
 expect_link .linked.reel-partial/shot_0001.dpx recut/shot_0001.dpx
