@@ -44,7 +44,6 @@ pub type BadListing =
   | number_too_long(Text)
   | two_sequences(Text, Text)
   | same_number(Text, Text)
-  | not_original
 
 pub BadListing is Shown {
   fn text(self) -> LogLine {
@@ -53,7 +52,6 @@ pub BadListing is Shown {
       :number_too_long(file) => "the number of {file} has more than 18 digits"
       :two_sequences(a, b) => "the files {a} and {b} belong to different sequences"
       :same_number(a, b) => "the files {a} and {b} have the same number"
-      :not_original => "has a fixes.txt, so it's a batch. Name the original first"
     }
   }
 }

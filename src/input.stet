@@ -9,6 +9,18 @@ import ./numbers { Range }
 // A delivery that can't be used, and why.
 pub data BadDelivery { message: Text }
 
+// A folder that can't be used where it's named on the command line.
+type Misplaced = batch_as_original | repeats(earlier: Text)
+
+Misplaced is Shown {
+  fn text(self) -> Text {
+    match self {
+      :batch_as_original => "has a fixes.txt, so it's a batch. Name the original first"
+      :repeats(earlier) => "is the same folder as {earlier}"
+    }
+  }
+}
+
 // The first folder is the original, and the others are the batches in the order they arrived.
 pub fn assemble(folders: [cli.File], frames: Range?) -> Assembly {
   require folders.size > 0
@@ -27,25 +39,13 @@ pub fn assemble(folders: [cli.File], frames: Range?) -> Assembly {
   }
 
   refuse_repeats(folders)
-  var assembly = blaming(folders[0], () => {
-    folder = open(folders[0])
-    if folder.exists(fixes.file_name) { fail BadListing.not_original }
-    Assembly(list(folders[0], folder), frames)
-  })
-
+  var assembly = blaming(folders[0], () => read_original(folders[0], frames))
   for done, batch in folders[1..] {
     invariant assembly.deliveries.size == 1 + done
       and (frames is none or frames == assembly.original)
 
-    (listed, parsed) = blaming(batch, () => {
-      folder = open(batch)
-      (list(batch, folder), fixes.parse(folder.read_text(fixes.file_name)))
-    })
-
-    // Within a closure, this would copy the whole assembly for each batch.
-    assembly = assembly.with_batch(listed, parsed) catch problem {
-      fail BadDelivery { message: "{batch.text()}: {problem}" }
-    }
+    // Within the closure, this would copy the whole assembly for each batch.
+    assembly = read_batch(assembly, batch) catch problem { blaming(batch, () => fail problem) }
   }
 
   assembly
@@ -55,18 +55,25 @@ pub fn assemble(folders: [cli.File], frames: Range?) -> Assembly {
 fn refuse_repeats(folders: [cli.File]) {
   var first_names = Map<(Int, Int), Text>()
   for named in folders {
-    found = io.stat(named.path()) catch e { fail BadDelivery { message: e.unquoted() } }
-    stat = found else continue  // That's reported when it's opened.
-    identity = (stat.device, stat.inode)
-    if first_names.get(identity) is some(earlier) {
-      fail BadDelivery { message: "{named.text()}: is the same folder as {earlier}" }
-    }
-
-    first_names[identity] = named.text()
+    blaming(named, () => {
+      stat = io.stat(named.path()) else return  // That's reported when it's opened.
+      identity = (stat.device, stat.inode)
+      if first_names.get(identity) is some(earlier) { fail Misplaced.repeats(earlier) }
+      first_names[identity] = named.text()
+    })
   }
 }
 
-fn open(named: cli.File) -> io.Folder { io.Folder.open_to_read(named.path()) }
+fn read_original(named: cli.File, frames: Range?) -> Assembly {
+  folder = io.Folder.open_to_read(named.path())
+  if folder.exists(fixes.file_name) { fail Misplaced.batch_as_original }
+  Assembly(list(named, folder), frames)
+}
+
+fn read_batch(take assembly: Assembly, named: cli.File) -> Assembly {
+  folder = io.Folder.open_to_read(named.path())
+  assembly.with_batch(list(named, folder), fixes.parse(folder.read_text(fixes.file_name)))
+}
 
 fn list(named: cli.File, folder: io.Folder) -> Delivery {
   Delivery(last_name(named.text()), folder.list())
@@ -77,19 +84,14 @@ pub fn last_name(path: Str) -> Str {
   path.split('/').filter(name => name != "" and name != ".").last() else path
 }
 
+// Puts the delivery's name ahead of any problem. A file error has its own path there already.
 fn blaming<T: Owned>(
   named: cli.File,
-  work: fn() -> T fails io.Error | BadListing | BadFixes | Refusal,
+  work: fn() -> T fails io.Error | Misplaced | BadListing | BadFixes | Refusal,
 ) -> T {
-  work() catch e {
-    fail BadDelivery {
-      message: match e {
-        io.Error(error) => error.unquoted()
-        BadListing(problem) => "{named.text()}: {problem}"
-        BadFixes(problem) => "{named.text()}: {problem}"
-        Refusal(problem) => "{named.text()}: {problem}"
-      },
-    }
+  work() catch problem {
+    if problem is io.Error(error) { fail BadDelivery { message: error.unquoted() } }
+    fail BadDelivery { message: "{named.text()}: {problem}" }
   }
 }
 
