@@ -5,6 +5,7 @@ import ./assembly { Assembly, Refusal }
 import ./delivery { BadListing, Delivery }
 import ./fixes { BadFixes }
 import ./numbers { Range }
+import ./paths { last_name }
 
 // A delivery that can't be used, and why.
 pub data BadDelivery { message: Text }
@@ -26,7 +27,7 @@ pub fn assemble(folders: [cli.File], frames: Range?) -> Assembly {
   require folders.size > 0
   claim if succeeds {
     result.deliveries.size == folders.size
-      and (every i, folder in folders { result.deliveries[i].name == last_name(folder.text()) })
+      and (every i, folder in folders { result.deliveries[i].name == last_name(folder.setting()) })
       and (frames is none or frames == result.original)
   }
 
@@ -76,12 +77,7 @@ fn read_batch(take assembly: Assembly, named: cli.File) -> Assembly {
 }
 
 fn list(named: cli.File, folder: io.Folder) -> Delivery {
-  Delivery(last_name(named.text()), folder.list())
-}
-
-// Returns "regrade" for "in/regrade/".
-pub fn last_name(path: Str) -> Str {
-  path.split('/').filter(name => name != "" and name != ".").last() else path
+  Delivery(last_name(named.setting()), folder.list())
 }
 
 // Puts the delivery's name ahead of any problem. A file error has its own path there already.
@@ -94,5 +90,3 @@ fn blaming<T: Owned>(
     fail BadDelivery { message: "{named.text()}: {problem}" }
   }
 }
-
-expect last_name(each("regrade", "in/regrade/", "/in/regrade/.")) == "regrade"

@@ -9,8 +9,8 @@ import system
 import tasks
 import ./delivery { Naming, is_picture, is_picture_with_prefix }
 import ./fixes
-import ./input
 import ./links { Link }
+import ./paths { last_name, parent_of }
 
 const draft_suffix = ".reel-partial"
 
@@ -76,22 +76,10 @@ pub fn LateFailure.message(self, out: cli.File) -> Text {
   "{out.text()} {@outcome.words} {@problem}"
 }
 
-// Returns the folder that has the last name in `out`. For NAME/. that isn't NAME/./.., which is
-// somewhere else if NAME is a symbolic link.
-fn parent_of(out: cli.File) -> Path {
-  names = out.setting().split_settings("/")
-  var plain: system.Setting = if names[0] == "" { "/" } else { names[0] }
-  for name in names[1..] {
-    if name != "" and name != "." { plain = plain.join_path(name) }
-  }
-
-  "{plain.parent_folder()}"
-}
-
 fn path_in(folder: Path, name: Str) -> Path { "{folder}/{name}" }
 
 spec fn is_draft_name(name: Str, out: cli.File) -> Bool {
-  name == ".{input.last_name(out.text())}.reel-partial"
+  name == ".{last_name(out.setting())}.reel-partial"
 }
 
 spec fn may_clear(folder: io.Folder, name: Str, overwrite: Naming?) -> Bool {
@@ -101,7 +89,7 @@ spec fn may_clear(folder: io.Folder, name: Str, overwrite: Naming?) -> Bool {
 
 spec fn is_cleared_draft(path: Path, out: cli.File, overwrite: Naming?) -> Bool {
   any io.Folder.remove_tree(folder, name, _) returned _ {
-    draft = path_in(parent_of(out), name)
+    draft = path_in(parent_of(out.setting()), name)
     may_clear(folder, name, overwrite)
       and (path == draft or (overwrite is not none and path == path_in(draft, swap_name)))
   }
@@ -121,24 +109,24 @@ spec fn is_in_place(out: cli.File, links: [Link]) -> Bool {
 pub fn build(out: cli.File, deliveries: [cli.File], links: [Link], overwrite: Naming?) {
   // The folder gets its name only once it has been filled, checked and synced.
   claim before io.Folder.rename_new(_, from, _, _, _) {
-    fill(path_in(parent_of(out), from)) returned _
+    fill(path_in(parent_of(out.setting()), from)) returned _
   }
 
   claim before io.Folder.rename_new(folder, from, to, _, into) {
     io.Folder.open_to_edit returned folder
       and into is none
       and is_draft_name(from, out)
-      and to == input.last_name(out.text())
+      and to == last_name(out.setting())
   }
 
   // The same goes for a rebuild, and the old reel has that name until then.
   claim io.Folder.swap.calls.size <= 1
   claim before io.Folder.swap(folder, from, to, _) {
     io.Folder.open_to_edit returned folder
-      and to == input.last_name(out.text())
+      and to == last_name(out.setting())
       and any io.Folder.remove_tree(_, name, _) returned _ {
         from == "{name}/{swap_name}"
-          and fill(path_in(path_in(parent_of(out), name), swap_name)) returned _
+          and fill(path_in(path_in(parent_of(out.setting()), name), swap_name)) returned _
       }
   }
 
@@ -168,7 +156,7 @@ pub fn build(out: cli.File, deliveries: [cli.File], links: [Link], overwrite: Na
 
   claim before file_details.set_metadata<io.Folder>(file: folder, path: path) {
     io.Folder.open_to_edit returned folder
-      and path == ".{input.last_name(out.text())}.reel-partial/{swap_name}"
+      and path == ".{last_name(out.setting())}.reel-partial/{swap_name}"
   }
 
   // A power cut can undo a swap that isn't saved, so the old reel stays whole until it is.
@@ -183,7 +171,7 @@ pub fn build(out: cli.File, deliveries: [cli.File], links: [Link], overwrite: Na
 
   // Only the draft beside `out` is ever removed, once the lock has been taken and what's there has
   // been looked at. No delivery is in the draft, and the draft is in no delivery.
-  claim before io.Folder.open_to_edit(path) { path == parent_of(out) }
+  claim before io.Folder.open_to_edit(path) { path == parent_of(out.setting()) }
   claim before io.Folder.remove_tree(folder, name, _) {
     is_draft_name(name, out)
       and io.Folder.open_to_edit returned folder
@@ -193,8 +181,8 @@ pub fn build(out: cli.File, deliveries: [cli.File], links: [Link], overwrite: Na
 
   claim before io.Folder.remove_tree(_, name, _) {
     every delivery in deliveries {
-      io.is_within(parent_of(out), delivery.path()) returned false
-        and io.is_within(delivery.path(), path_in(parent_of(out), name)) returned false
+      io.is_within(parent_of(out.setting()), delivery.path()) returned false
+        and io.is_within(delivery.path(), path_in(parent_of(out.setting()), name)) returned false
     }
   }
 
@@ -245,8 +233,8 @@ pub fn build(out: cli.File, deliveries: [cli.File], links: [Link], overwrite: Na
     file_details.set_metadata,
   ]
 
-  parent_path = parent_of(out)
-  name = input.last_name(out.text())
+  parent_path = parent_of(out.setting())
+  name = last_name(out.setting())
   if name.ends_with(draft_suffix) { fail NotBuilt.named_as_draft }
 
   draft_name = ".{name}{draft_suffix}"
