@@ -1,5 +1,7 @@
 // Makes the reel's folder. It's built under a hidden name, and renamed once it's whole, or swapped
 // with the earlier reel.
+part output/access, output/drafts, output/failures, output/linking, output/replaceable
+
 import cli
 import file_details
 import file_trees
@@ -16,65 +18,6 @@ const draft_suffix = ".reel-partial"
 
 // A rebuild is drafted in this subfolder of the draft, which is where the swap puts the old reel.
 const swap_name = "swap.reel-partial"
-
-// A draft that has a read-only reel's mode can't be filled or emptied without these.
-const owner_rights = 0o700
-
-pub data Access { mode: Int, group: Int }
-
-pub Access is Shown {
-  fn text(self) -> LogLine { "mode {@mode.to_radix(8, 3)} and group {@group}" }
-}
-
-pub type NotBuilt =
-  | inside_delivery(Text)
-  | taken
-  | holds_batch(Text)
-  | holds_only_copy(Text)
-  | not_own_name
-  | cannot_swap
-  | access_not_kept(Access, why: Text)
-  | named_as_draft
-  | not_a_draft(Text)
-  | other_disk(Text)
-  | not_linked(Text, io.Error)
-  | delivery_changed
-  | interrupted
-
-pub NotBuilt is Shown {
-  fn text(self) -> LogLine {
-    match self {
-      :inside_delivery(folder) => "it would change the delivery {folder}"
-      :taken => "it already exists, and isn't this reel"
-      :holds_batch(file) => "replacing it would destroy a batch's {file}"
-      :holds_only_copy(file) => "replacing it would destroy the only copy of {file}"
-      :not_own_name => "a folder can only be replaced under its own name"
-      :cannot_swap => "its file system can't swap one folder for another"
-      :access_not_kept(access, why) =>
-        "the new folder can't have the old one's {access}: {system.unquoted_line(why)}"
-      :named_as_draft => "names that end in .reel-partial are kept for drafts"
-      :not_a_draft(name) => "{name} is in the way, and removing it could lose files"
-      :other_disk(folder) => "hard links can't reach {folder}, which is on another file system"
-      :not_linked(file, error) => "couldn't link {file}: {error}"
-      :delivery_changed => "a picture changed while it was being linked"
-      :interrupted => "the run was interrupted"
-    }
-  }
-}
-
-pub table Outcome | words: Str {
-  made            | "was made, but"
-  rebuilt         | "was rebuilt, but"
-  found           | "was already made, but"
-  unknown         | "may or may not be the new reel:"
-}
-
-// A failure with the new reel in place, or perhaps so. After any other, `out` is as it was.
-pub data LateFailure { outcome: Outcome, problem: Text }
-
-pub fn LateFailure.message(self, out: cli.File) -> Text {
-  "{out.text()} {@outcome.words} {@problem}"
-}
 
 fn path_in(folder: Path, name: Str) -> Path { "{folder}/{name}" }
 
@@ -310,29 +253,6 @@ pub fn build(out: cli.File, deliveries: [cli.File], links: [Link], overwrite: Na
   }
 }
 
-fn is_already_made(out: cli.File, links: [Link]) -> Bool {
-  claim if succeeds and result { holds_exactly(out.path(), links) returned true }
-
-  io.stat(out.path())?.kind == :folder and holds_exactly(out.path(), links)
-}
-
-fn clear_earlier_draft(parent: io.Folder, name: Str, overwrite: Naming?) {
-  if not is_draft_or_absent(parent, name) {
-    if overwrite is none or not is_unfinished_rebuild(parent, name) {
-      fail NotBuilt.not_a_draft(name)
-    }
-
-    parent.sync()  // That rebuild may not have saved its swap.
-  }
-
-  remove_draft(parent, name)
-}
-
-// Removes the draft after a failure, which stays the one to report.
-fn clean_up(parent: io.Folder, name: Str) {
-  as_cleanup(() => remove_draft(parent, name)) catch e { Log.line("reel: couldn't clean up: {e}") }
-}
-
 // The move and its sync are separate calls, so that a failure shows which of them it came from.
 fn put_in_place(parent: io.Folder, drafted: Str, name: Str, outcome: Outcome) {
   draft = parent.stat(drafted) else fail parent.error(drafted, :missing)
@@ -364,202 +284,4 @@ fn save_names(parent: io.Folder, folder: Str, outcome: Outcome) {
   as_cleanup(() => parent.sync(folder)) catch e {
     fail LateFailure { outcome, problem: "it couldn't be saved to disk: {e}" }
   }
-}
-
-fn access_of(parent: io.Folder, path: Str) -> Access {
-  claim if succeeds {
-    last file_details.metadata_in(parent, path) returned some(found)
-      and result.mode == found.mode
-      and result.group == found.group
-  }
-
-  found = file_details.metadata_in(parent, path) else fail parent.error(path, :missing)
-  Access { mode: found.mode, group: found.group }
-}
-
-fn set_access(parent: io.Folder, path: Str, access: Access) {
-  claim if succeeds { last access_of(parent, path) returned access }
-
-  // For a user outside the folder's group, Linux drops set-group-ID from any new mode, silently.
-  // So a mode that's right is left alone, and one that's set is read back.
-  if access_of(parent, path) == access { return }
-  file_details.set_metadata(parent, path, mode: access.mode, group: access.group) catch e {
-    fail NotBuilt.access_not_kept(access, "{e}")
-  }
-
-  if access_of(parent, path) != access {
-    fail NotBuilt.access_not_kept(access, "the system didn't keep them")
-  }
-
-  parent.sync(path)
-}
-
-fn remove_draft(parent: io.Folder, name: Str) {
-  drafted = "{name}/{swap_name}"
-  if file_details.metadata_in(parent, drafted) is some(found)
-      and (found.mode & owner_rights) != owner_rights {
-    file_details.set_metadata(parent, drafted, mode: found.mode | owner_rights)
-  }
-
-  parent.remove_tree(name)
-}
-
-// Fails unless `name` is an earlier reel, is the folder that `out` leads to, and holds no delivery
-// and nothing that can't be had again.
-fn check_replaceable(
-  parent: io.Folder,
-  name: Str,
-  out: cli.File,
-  deliveries: [cli.File],
-  naming: Naming,
-) {
-  claim if succeeds {
-    any io.list(listed) returned entries {
-      listed == out.path()
-        and (entries.is_empty()
-          or any entry in entries { is_picture_with_prefix(entry, naming.prefix) })
-    }
-  }
-
-  claim if succeeds {
-    every delivery in deliveries { io.is_within(delivery.path(), out.path()) returned false }
-  }
-
-  claim if succeeds {
-    any io.Folder.subfolder(above, own) returned folder {
-      above == parent and own == name and any io.list(listed) returned entries {
-        listed == out.path() and check_expendable(folder, entries, _, naming) returned _
-      }
-    }
-  }
-
-  claim if succeeds {
-    after check_expendable returned _ { has_name(_, parent, name) returned true }
-  }
-
-  named = io.stat(out.path()) else fail io.error(out.path(), :missing)
-  if named.kind is not :folder { fail NotBuilt.taken }
-
-  for delivery in deliveries {
-    if io.is_within(delivery.path(), out.path()) { fail NotBuilt.inside_delivery(delivery.text()) }
-  }
-
-  // This follows no link, even if `out` ends in "/" or "/.".
-  if name is "." | ".." { fail NotBuilt.not_own_name }
-  if not has_name(named, parent, name) { fail NotBuilt.taken }
-
-  listing = io.list(out.path())
-  check_expendable(parent.subfolder(name), listing, out, naming)
-  if not is_earlier_reel(listing, naming) { fail NotBuilt.taken }
-
-  // Searching a long film gives another folder time to take its name.
-  if not has_name(named, parent, name) { fail NotBuilt.taken }
-}
-
-// Fails if the folder holds a fixes.txt at any depth, or if its listing has a frame's only copy.
-fn check_expendable(folder: io.Folder, listing: [io.Entry], out: cli.File, naming: Naming) {
-  // A reel may use a picture more than once, so its other names may all be in here.
-  var links_outside = Map<(Int, Int), Int>()
-  file_trees.walk_in(folder, entry => {
-    path = "{out.text()}/{system.decode_file_name(entry.relative_path)}"
-    if entry.event is :failed(reason) { fail io.Error { path, reason } }
-    if entry.name == fixes.file_name.bytes { fail NotBuilt.holds_batch(path) }
-    if entry.event is :found(:file) and file_trees.metadata_of(entry) is some(file) {
-      links_outside.get_or_insert((file.device, file.inode), file.links) -= 1
-    }
-
-    :enter
-  })
-
-  for entry in listing {
-    is_only_copy =
-      links_outside.get((entry.stat.device, entry.stat.inode)) is some(count) and count <= 0
-    if is_only_copy and entry.stat.size > 0 and is_picture_with_prefix(entry, naming.prefix) {
-      fail NotBuilt.holds_only_copy("{out.text()}/{entry.name}")
-    }
-  }
-}
-
-fn is_earlier_reel(listing: [io.Entry], naming: Naming) -> Bool {
-  listing.is_empty() or listing.any(entry => is_picture_with_prefix(entry, naming.prefix))
-}
-
-// A draft is a folder, and not a link to one, that holds nothing but pictures. Each has a name
-// outside it too, so that removing a draft loses none.
-fn is_draft_or_absent(parent: io.Folder, name: Str) -> Bool {
-  stat = parent.stat(name) else return true
-  if stat.kind is not :folder { return false }
-
-  // A reel may use a picture more than once, so its other names may all be in here.
-  draft = parent.subfolder(name)
-  var names_here = Map<Int, Int>()
-  for entry in draft.list() {
-    if not is_picture(entry) { return false }
-
-    file = file_details.metadata_in(draft, entry.name) else continue
-    names_here.increment(file.inode)
-    if names_here[file.inode] >= file.links { return false }
-  }
-
-  true
-}
-
-// A rebuild's draft holds just its subfolder. That has the new reel before the swap, and whatever
-// is left of the old one after it.
-fn is_unfinished_rebuild(parent: io.Folder, name: Str) -> Bool {
-  parent.stat(name)?.kind == :folder
-    and parent.list(name) is [only]
-    and only.name == swap_name
-    and only.stat.kind is :folder
-}
-
-fn fill(draft: Path, deliveries: [cli.File], links: [Link]) {
-  claim if succeeds {
-    holds_exactly(draft, links) returned true and io.sync(draft) returned _
-  }
-
-  claim before file_details.make_hard_link(from, at) {
-    any link in links {
-      link.delivery < deliveries.size
-        and from == path_in(deliveries[link.delivery].path(), link.picture.file)
-        and at == path_in(draft, link.name)
-    }
-  }
-
-  for link in links {
-    // Linking never waits, and a signal is only noticed at a wait.
-    if not tasks.yield_now() { fail NotBuilt.interrupted }
-
-    delivery = deliveries[link.delivery]
-    file_details.make_hard_link(
-      path_in(delivery.path(), link.picture.file),
-      path_in(draft, link.name),
-    ) catch e {
-      if e.reason is :cross_device { fail NotBuilt.other_disk(delivery.text()) }
-      fail NotBuilt.not_linked("{delivery.text()}/{link.picture.file}", e)
-    }
-  }
-
-  if not holds_exactly(draft, links) { fail NotBuilt.delivery_changed }
-  io.sync(draft)
-}
-
-// Returns true if the folder has just these names, each for the very file that was listed earlier.
-// Both lists are in order of name.
-fn holds_exactly(folder: Path, links: [Link]) -> Bool {
-  claim if succeeds and result {
-    any io.list(listed) returned entries {
-      listed == folder and entries.size == links.size and every i, link in links {
-        entries[i].name == link.name and entries[i].stat == link.picture.stat
-      }
-    }
-  }
-
-  entries = io.list(folder)
-  if entries.size != links.size { return false }
-  for index, link in links {
-    if entries[index].name != link.name or entries[index].stat != link.picture.stat { return false }
-  }
-
-  true
 }

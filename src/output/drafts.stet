@@ -1,0 +1,58 @@
+// Recognizes and removes drafts. Nothing else is ever removed.
+part of output
+
+fn clear_earlier_draft(parent: io.Folder, name: Str, overwrite: Naming?) {
+  if not is_draft_or_absent(parent, name) {
+    if overwrite is none or not is_unfinished_rebuild(parent, name) {
+      fail NotBuilt.not_a_draft(name)
+    }
+
+    parent.sync()  // That rebuild may not have saved its swap.
+  }
+
+  remove_draft(parent, name)
+}
+
+// A draft is a folder, and not a link to one, that holds nothing but pictures. Each has a name
+// outside it too, so that removing a draft loses none.
+fn is_draft_or_absent(parent: io.Folder, name: Str) -> Bool {
+  stat = parent.stat(name) else return true
+  if stat.kind is not :folder { return false }
+
+  // A reel may use a picture more than once, so its other names may all be in here.
+  draft = parent.subfolder(name)
+  var names_here = Map<Int, Int>()
+  for entry in draft.list() {
+    if not is_picture(entry) { return false }
+
+    file = file_details.metadata_in(draft, entry.name) else continue
+    names_here.increment(file.inode)
+    if names_here[file.inode] >= file.links { return false }
+  }
+
+  true
+}
+
+// A rebuild's draft holds just its subfolder. That has the new reel before the swap, and whatever
+// is left of the old one after it.
+fn is_unfinished_rebuild(parent: io.Folder, name: Str) -> Bool {
+  parent.stat(name)?.kind == :folder
+    and parent.list(name) is [only]
+    and only.name == swap_name
+    and only.stat.kind is :folder
+}
+
+// Removes the draft after a failure, which stays the one to report.
+fn clean_up(parent: io.Folder, name: Str) {
+  as_cleanup(() => remove_draft(parent, name)) catch e { Log.line("reel: couldn't clean up: {e}") }
+}
+
+fn remove_draft(parent: io.Folder, name: Str) {
+  drafted = "{name}/{swap_name}"
+  if file_details.metadata_in(parent, drafted) is some(found)
+      and (found.mode & owner_rights) != owner_rights {
+    file_details.set_metadata(parent, drafted, mode: found.mode | owner_rights)
+  }
+
+  parent.remove_tree(name)
+}
