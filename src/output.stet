@@ -11,6 +11,7 @@ import system
 import tasks
 import ./delivery { Naming, is_picture, is_picture_with_prefix }
 import ./fixes
+import ./link_counts { LinkCounts }
 import ./links { Link }
 import ./paths { last_name, parent_of }
 

@@ -19,15 +19,14 @@ fn is_draft_or_absent(parent: io.Folder, name: Str) -> Bool {
   stat = parent.stat(name) else return true
   if stat.kind is not :folder { return false }
 
-  // A reel may use a picture more than once, so its other names may all be in here.
   draft = parent.subfolder(name)
-  var names_here = Map<Int, Int>()
+  var counts = LinkCounts()
   for entry in draft.list() {
     if not is_picture(entry) { return false }
 
     file = file_details.metadata_in(draft, entry.name) else continue
-    names_here.increment(file.inode)
-    if names_here[file.inode] >= file.links { return false }
+    counts.add(file)
+    if counts.has_all_names(file.device, file.inode) { return false }
   }
 
   true

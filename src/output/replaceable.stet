@@ -55,22 +55,20 @@ fn check_replaceable(
 
 // Fails if the folder holds a fixes.txt at any depth, or if its listing has a frame's only copy.
 fn check_expendable(folder: io.Folder, listing: [io.Entry], out: cli.File, naming: Naming) {
-  // A reel may use a picture more than once, so its other names may all be in here.
-  var links_outside = Map<(Int, Int), Int>()
+  var counts = LinkCounts()
   file_trees.walk_in(folder, entry => {
     path = "{out.text()}/{system.decode_file_name(entry.relative_path)}"
     if entry.event is :failed(reason) { fail io.Error { path, reason } }
     if entry.name == fixes.file_name.bytes { fail NotBuilt.holds_batch(path) }
     if entry.event is :found(:file) and file_trees.metadata_of(entry) is some(file) {
-      links_outside.get_or_insert((file.device, file.inode), file.links) -= 1
+      counts.add(file)
     }
 
     :enter
   })
 
   for entry in listing {
-    is_only_copy =
-      links_outside.get((entry.stat.device, entry.stat.inode)) is some(count) and count <= 0
+    is_only_copy = counts.has_all_names(entry.stat.device, entry.stat.inode)
     if is_only_copy and entry.stat.size > 0 and is_picture_with_prefix(entry, naming.prefix) {
       fail NotBuilt.holds_only_copy("{out.text()}/{entry.name}")
     }
