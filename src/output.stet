@@ -1,6 +1,6 @@
 // Makes the reel's folder. It's built under a hidden name, and renamed once it's whole, or swapped
 // with the earlier reel.
-part output/access, output/drafts, output/failures, output/linking, output/replaceable
+part output/access, output/drafts, output/failures, output/linking, output/replaceable, output/site
 
 import cli
 import file_details
@@ -14,13 +14,6 @@ import ./fixes
 import ./link_counts { LinkCounts }
 import ./links { Link }
 import ./paths { last_name, parent_of }
-
-const draft_suffix = ".reel-partial"
-
-// A rebuild is drafted in this subfolder of the draft, which is where the swap puts the old reel.
-const swap_name = "swap.reel-partial"
-
-fn path_in(folder: Path, name: Str) -> Path { "{folder}/{name}" }
 
 spec fn is_draft_name(name: Str, out: cli.File) -> Bool {
   name == ".{last_name(out.setting())}.reel-partial"
@@ -44,7 +37,8 @@ spec fn is_synced(folder: io.Folder) -> Bool { io.Folder.sync(folder, "") return
 spec fn is_in_place(out: cli.File, links: [Link]) -> Bool {
   io.Folder.rename_new returned _
     or io.Folder.swap returned true
-    or ((io.Folder.rename_new failed or io.Folder.swap failed) and last has_name returned true)
+    or ((io.Folder.rename_new failed or io.Folder.swap failed)
+      and last Site.has_reel_name returned true)
     or is_already_made(out, links) returned true
 }
 
@@ -77,7 +71,13 @@ pub fn build(out: cli.File, deliveries: [cli.File], links: [Link], overwrite: Na
   // Only an earlier reel is replaced, and only on request. It holds no delivery, and is in none.
   claim before io.Folder.swap(folder, _, to, _) {
     overwrite is some(naming) and after fill returned _ {
-      check_replaceable(folder, to, out, deliveries, naming) returned _
+      any Site.check_replaceable(site, spared, marker) returned _ {
+        site.parent == folder
+          and site.out == out
+          and site.name_of(:reel) == to
+          and spared == deliveries
+          and marker == naming
+      }
     }
   }
 
@@ -92,8 +92,11 @@ pub fn build(out: cli.File, deliveries: [cli.File], links: [Link], overwrite: Na
   // folder's are changed.
   claim before io.Folder.swap(folder, from, to, _) {
     after fill returned _ {
-      any access_of(above, name) returned access {
-        above == folder and name == to and access_of(folder, from) returned access
+      any Site.access_of(site, place) returned access {
+        site.parent == folder
+          and site.name_of(place) == to
+          and site.name_of(:swap) == from
+          and Site.access_of(site, Place.swap) returned access
       }
     }
   }
@@ -152,8 +155,8 @@ pub fn build(out: cli.File, deliveries: [cli.File], links: [Link], overwrite: Na
   }
 
   claim if not fails LateFailure { .. } {
-    (after io.Folder.rename_new failed _ { has_name returned false })
-      and after io.Folder.swap failed _ { has_name returned false }
+    (after io.Folder.rename_new failed _ { Site.has_reel_name returned false })
+      and after io.Folder.swap failed _ { Site.has_reel_name returned false }
   }
 
   // New names are made only in the draft.
@@ -177,34 +180,30 @@ pub fn build(out: cli.File, deliveries: [cli.File], links: [Link], overwrite: Na
     file_details.set_metadata,
   ]
 
-  parent_path = parent_of(out.setting())
-  name = last_name(out.setting())
-  if name.ends_with(draft_suffix) { fail NotBuilt.named_as_draft }
+  if last_name(out.setting()).ends_with(draft_suffix) { fail NotBuilt.named_as_draft }
 
-  draft_name = ".{name}{draft_suffix}"
-  draft_path = path_in(parent_path, draft_name)
   for delivery in deliveries {
-    if io.is_within(out.path(), delivery.path())
-        or io.is_within(parent_path, delivery.path())
-        or io.is_within(delivery.path(), draft_path) {
+    if io.is_within(path_of(out, :reel), delivery.path())
+        or io.is_within(path_of(out, :parent), delivery.path())
+        or io.is_within(delivery.path(), path_of(out, :draft)) {
       fail NotBuilt.inside_delivery(delivery.text())
     }
   }
 
   // While this is held, a draft can only be one that a killed run left.
-  parent = io.Folder.open_to_edit(parent_path)
-  _lock = parent.lock()
-  clear_earlier_draft(parent, draft_name, overwrite) catch e {
+  site = Site { out, parent: io.Folder.open_to_edit(path_of(out, :parent)) }
+  _lock = site.parent.lock()
+  site.clear_earlier_draft(overwrite) catch e {
     if is_already_made(out, links) { fail LateFailure { outcome: :found, problem: "{e}" } }
     fail e
   }
 
-  if is_already_made(out, links) { return save_names(parent, "", :found) }
+  if is_already_made(out, links) { return site.save_names(:parent, :found) }
 
   is_rebuild = io.stat(out.path()) is not none
   if is_rebuild {
     naming = overwrite else fail NotBuilt.taken
-    check_replaceable(parent, name, out, deliveries, naming)
+    site.check_replaceable(deliveries, naming)
   }
 
   // A signal cancels this, so that the draft is removed before the program ends.
@@ -212,36 +211,35 @@ pub fn build(out: cli.File, deliveries: [cli.File], links: [Link], overwrite: Na
   (_, received) = sockets.until_signal([:int, :term, :hup], 30s, () => {
     {
       if is_rebuild and overwrite is some(naming) {
-        (drafted, drafted_path) = ("{draft_name}/{swap_name}", path_in(draft_path, swap_name))
-        access = access_of(parent, name)
+        access = site.access_of(:reel)
         while_linking = Access { ..access, mode: access.mode | owner_rights }
-        file_details.make_folder(draft_path, 0o777)
-        file_details.make_folder(drafted_path, while_linking.mode, durable: false)
-        set_access(parent, drafted, while_linking)
-        fill(drafted_path, deliveries, links)
+        file_details.make_folder(path_of(out, :draft), 0o777)
+        file_details.make_folder(path_of(out, :swap), while_linking.mode, durable: false)
+        site.set_swap_access(while_linking)
+        fill(path_of(out, :swap), deliveries, links)
 
         // Linking takes seconds, and the lock only keeps out other runs.
-        check_replaceable(parent, name, out, deliveries, naming)
-        set_access(parent, drafted, access_of(parent, name))
-        put_in_place(parent, drafted, name, outcome)
+        site.check_replaceable(deliveries, naming)
+        site.set_swap_access(site.access_of(:reel))
+        site.put_in_place(:swap, outcome)
       } else {
-        file_details.make_folder(draft_path, 0o777, durable: false)
-        fill(draft_path, deliveries, links)
-        put_in_place(parent, draft_name, name, outcome)
+        file_details.make_folder(path_of(out, :draft), 0o777, durable: false)
+        fill(path_of(out, :draft), deliveries, links)
+        site.put_in_place(:draft, outcome)
       }
     } catch e {
       // After a late failure the draft may hold the old reel, which a power cut could bring back.
-      if e is not LateFailure(_) { clean_up(parent, draft_name) }
+      if e is not LateFailure(_) { site.clean_up() }
       fail e
     }
 
     if is_rebuild {
-      save_names(parent, draft_name, outcome) catch e {
-        clean_up(parent, draft_name)
+      site.save_names(:draft, outcome) catch e {
+        site.clean_up()
         fail e
       }
 
-      as_cleanup(() => remove_draft(parent, draft_name)) catch e {
+      as_cleanup(() => site.remove_draft()) catch e {
         fail LateFailure { outcome, problem: "part of the old folder couldn't be removed: {e}" }
       }
     }
@@ -255,17 +253,18 @@ pub fn build(out: cli.File, deliveries: [cli.File], links: [Link], overwrite: Na
 }
 
 // The move and its sync are separate calls, so that a failure shows which of them it came from.
-fn put_in_place(parent: io.Folder, drafted: Str, name: Str, outcome: Outcome) {
-  draft = parent.stat(drafted) else fail parent.error(drafted, :missing)
+fn Site.put_in_place(self, place: Place, outcome: Outcome) {
+  (drafted, name) = (@name_of(place), @name_of(:reel))
+  draft = @parent.stat(drafted) else fail @parent.error(drafted, :missing)
   {
     if outcome is :rebuilt {
-      if not parent.swap(drafted, name, durable: false) { fail NotBuilt.cannot_swap }
+      if not @parent.swap(drafted, name, durable: false) { fail NotBuilt.cannot_swap }
     } else {
-      parent.rename_new(drafted, name, durable: false)
+      @parent.rename_new(drafted, name, durable: false)
     }
   } catch io.Error(e) {
     // A failing disk may report an error for a move that it has made.
-    has_moved = has_name(draft, parent, name) catch _ {
+    has_moved = @has_reel_name(draft) catch _ {
       fail LateFailure { outcome: :unknown, problem: "{e}" }
     }
 
@@ -273,16 +272,16 @@ fn put_in_place(parent: io.Folder, drafted: Str, name: Str, outcome: Outcome) {
     fail e
   }
 
-  save_names(parent, "", outcome)
+  @save_names(:parent, outcome)
 }
 
-fn has_name(folder: system.Stat, parent: io.Folder, name: Str) -> Bool {
-  parent.stat(name) is some(named) and named.is_same_file(folder)
+fn Site.has_reel_name(self, folder: system.Stat) -> Bool {
+  @parent.stat(@name_of(:reel)) is some(named) and named.is_same_file(folder)
 }
 
 // Syncs a folder once the reel is in place, even after a signal.
-fn save_names(parent: io.Folder, folder: Str, outcome: Outcome) {
-  as_cleanup(() => parent.sync(folder)) catch e {
+fn Site.save_names(self, place: Place, outcome: Outcome) {
+  as_cleanup(() => @parent.sync(@name_of(place))) catch e {
     fail LateFailure { outcome, problem: "it couldn't be saved to disk: {e}" }
   }
 }

@@ -10,30 +10,41 @@ pub Access is Shown {
   fn text(self) -> LogLine { "mode {@mode.to_radix(8, 3)} and group {@group}" }
 }
 
-fn access_of(parent: io.Folder, path: Str) -> Access {
+fn Site.access_of(self, place: Place) -> Access {
   claim if succeeds {
-    last file_details.metadata_in(parent, path) returned some(found)
+    last file_details.metadata_in(@parent, @name_of(place)) returned some(found)
       and result.mode == found.mode
       and result.group == found.group
   }
 
-  found = file_details.metadata_in(parent, path) else fail parent.error(path, :missing)
+  name = @name_of(place)
+  found = file_details.metadata_in(@parent, name) else fail @parent.error(name, :missing)
   Access { mode: found.mode, group: found.group }
 }
 
-fn set_access(parent: io.Folder, path: Str, access: Access) {
-  claim if succeeds { last access_of(parent, path) returned access }
+fn Site.set_swap_access(self, access: Access) {
+  claim if succeeds { last Site.access_of(self, Place.swap) returned access }
 
   // For a user outside the folder's group, Linux drops set-group-ID from any new mode, silently.
   // So a mode that's right is left alone, and one that's set is read back.
-  if access_of(parent, path) == access { return }
-  file_details.set_metadata(parent, path, mode: access.mode, group: access.group) catch e {
+  if @access_of(:swap) == access { return }
+
+  name = @name_of(:swap)
+  file_details.set_metadata(@parent, name, mode: access.mode, group: access.group) catch e {
     fail NotBuilt.access_not_kept(access, "{e}")
   }
 
-  if access_of(parent, path) != access {
+  if @access_of(:swap) != access {
     fail NotBuilt.access_not_kept(access, "the system didn't keep them")
   }
 
-  parent.sync(path)
+  @parent.sync(name)
+}
+
+fn Site.make_swap_writable(self) {
+  name = @name_of(:swap)
+  if file_details.metadata_in(@parent, name) is some(found)
+      and (found.mode & owner_rights) != owner_rights {
+    file_details.set_metadata(@parent, name, mode: found.mode | owner_rights)
+  }
 }

@@ -1,16 +1,17 @@
 // Recognizes and removes drafts. Nothing else is ever removed.
 part of output
 
-fn clear_earlier_draft(parent: io.Folder, name: Str, overwrite: Naming?) {
-  if not is_draft_or_absent(parent, name) {
-    if overwrite is none or not is_unfinished_rebuild(parent, name) {
+fn Site.clear_earlier_draft(self, overwrite: Naming?) {
+  name = @name_of(:draft)
+  if not is_draft_or_absent(@parent, name) {
+    if overwrite is none or not is_unfinished_rebuild(@parent, name) {
       fail NotBuilt.not_a_draft(name)
     }
 
-    parent.sync()  // That rebuild may not have saved its swap.
+    @parent.sync()  // That rebuild may not have saved its swap.
   }
 
-  remove_draft(parent, name)
+  @remove_draft()
 }
 
 // A draft is a folder, and not a link to one, that holds nothing but pictures. Each has a name
@@ -42,16 +43,11 @@ fn is_unfinished_rebuild(parent: io.Folder, name: Str) -> Bool {
 }
 
 // Removes the draft after a failure, which stays the one to report.
-fn clean_up(parent: io.Folder, name: Str) {
-  as_cleanup(() => remove_draft(parent, name)) catch e { Log.line("reel: couldn't clean up: {e}") }
+fn Site.clean_up(self) {
+  as_cleanup(() => @remove_draft()) catch e { Log.line("reel: couldn't clean up: {e}") }
 }
 
-fn remove_draft(parent: io.Folder, name: Str) {
-  drafted = "{name}/{swap_name}"
-  if file_details.metadata_in(parent, drafted) is some(found)
-      and (found.mode & owner_rights) != owner_rights {
-    file_details.set_metadata(parent, drafted, mode: found.mode | owner_rights)
-  }
-
-  parent.remove_tree(name)
+fn Site.remove_draft(self) {
+  @make_swap_writable()
+  @parent.remove_tree(@name_of(:draft))
 }

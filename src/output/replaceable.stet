@@ -1,56 +1,51 @@
 // Decides whether a folder may be replaced.
 part of output
 
-// Fails unless `name` is an earlier reel, is the folder that `out` leads to, and holds no delivery
-// and nothing that can't be had again.
-fn check_replaceable(
-  parent: io.Folder,
-  name: Str,
-  out: cli.File,
-  deliveries: [cli.File],
-  naming: Naming,
-) {
+// Fails unless the reel's name belongs to an earlier reel, which is the folder that --out leads to,
+// and holds no delivery and nothing that can't be had again.
+fn Site.check_replaceable(self, deliveries: [cli.File], naming: Naming) {
   claim if succeeds {
     any io.list(listed) returned entries {
-      listed == out.path()
+      listed == @out.path()
         and (entries.is_empty()
           or any entry in entries { is_picture_with_prefix(entry, naming.prefix) })
     }
   }
 
   claim if succeeds {
-    every delivery in deliveries { io.is_within(delivery.path(), out.path()) returned false }
+    every delivery in deliveries { io.is_within(delivery.path(), @out.path()) returned false }
   }
 
   claim if succeeds {
     any io.Folder.subfolder(above, own) returned folder {
-      above == parent and own == name and any io.list(listed) returned entries {
-        listed == out.path() and check_expendable(folder, entries, _, naming) returned _
+      above == @parent and own == @name_of(:reel) and any io.list(listed) returned entries {
+        listed == @out.path() and check_expendable(folder, entries, _, naming) returned _
       }
     }
   }
 
   claim if succeeds {
-    after check_expendable returned _ { has_name(_, parent, name) returned true }
+    after check_expendable returned _ { Site.has_reel_name(self, _) returned true }
   }
 
-  named = io.stat(out.path()) else fail io.error(out.path(), :missing)
+  named = io.stat(@out.path()) else fail io.error(@out.path(), :missing)
   if named.kind is not :folder { fail NotBuilt.taken }
 
   for delivery in deliveries {
-    if io.is_within(delivery.path(), out.path()) { fail NotBuilt.inside_delivery(delivery.text()) }
+    if io.is_within(delivery.path(), @out.path()) { fail NotBuilt.inside_delivery(delivery.text()) }
   }
 
   // This follows no link, even if `out` ends in "/" or "/.".
+  name = @name_of(:reel)
   if name is "." | ".." { fail NotBuilt.not_own_name }
-  if not has_name(named, parent, name) { fail NotBuilt.taken }
+  if not @has_reel_name(named) { fail NotBuilt.taken }
 
-  listing = io.list(out.path())
-  check_expendable(parent.subfolder(name), listing, out, naming)
+  listing = io.list(@out.path())
+  check_expendable(@parent.subfolder(name), listing, @out, naming)
   if not is_earlier_reel(listing, naming) { fail NotBuilt.taken }
 
   // Searching a long film gives another folder time to take its name.
-  if not has_name(named, parent, name) { fail NotBuilt.taken }
+  if not @has_reel_name(named) { fail NotBuilt.taken }
 }
 
 // Fails if the folder holds a fixes.txt at any depth, or if its listing has a frame's only copy.
