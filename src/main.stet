@@ -66,9 +66,13 @@ fn run(options: Options) -> u8 {
   }
 
   // A folder is replaced only on request, and it's the original's prefix that marks it as a reel.
-  claim before output.build(_, _, _, overwrite) {
+  claim before output.build(_, _, _, if_taken) {
     any input.assemble returned assembly {
-      overwrite == if options.overwrite { assembly.deliveries.first()?.naming } else { none }
+      match if_taken {
+        :refuse => not options.overwrite
+        :replace_reel(prefix) =>
+          options.overwrite and assembly.deliveries.first()?.naming?.prefix == prefix
+      }
     }
   }
 
@@ -102,8 +106,13 @@ fn run(options: Options) -> u8 {
       return stop(:frames_missing, "{missing}, so {out.text()} wasn't made (see --allow-gaps)")
     }
 
-    overwrite = if options.overwrite { links.naming_of(assembly, 0) } else { none }
-    output.build(out, folders, links.plan(assembly, segments), overwrite) catch e {
+    if_taken: output.IfTaken = if options.overwrite {
+      :replace_reel(links.naming_of(assembly, 0).prefix)
+    } else {
+      :refuse
+    }
+
+    output.build(out, folders, links.plan(assembly, segments), if_taken) catch e {
       if e is output.LateFailure(late) { return stop(:not_written, late.message(out)) }
       return stop(:not_written, "couldn't make {out.text()}: {e}")
     }

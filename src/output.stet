@@ -1,6 +1,12 @@
 // Makes the reel's folder. It's built under a hidden name, and renamed once it's whole, or swapped
 // with the earlier reel.
-part output/access, output/drafts, output/failures, output/linking, output/replaceable, output/site
+part output/access
+part output/drafts
+part output/failures
+part output/linking
+part output/moving
+part output/replaceable
+part output/site
 
 import cli
 import file_details
@@ -9,26 +15,29 @@ import io
 import sockets
 import system
 import tasks
-import ./delivery { Naming, is_picture, is_picture_with_prefix }
+import ./delivery { is_picture, is_picture_with_prefix }
 import ./fixes
 import ./link_counts { LinkCounts }
 import ./links { Link }
 import ./paths { last_name, parent_of }
 
+// What to do if --out exists, and isn't this reel. An earlier reel has the original's prefix.
+pub type IfTaken = refuse | replace_reel(prefix: Text)
+
 spec fn is_draft_name(name: Str, out: cli.File) -> Bool {
   name == ".{last_name(out.setting())}.reel-partial"
 }
 
-spec fn may_clear(folder: io.Folder, name: Str, overwrite: Naming?) -> Bool {
+spec fn may_clear(folder: io.Folder, name: Str, if_taken: IfTaken) -> Bool {
   is_draft_or_absent(folder, name) returned true
-    or (overwrite is not none and is_unfinished_rebuild(folder, name) returned true)
+    or (if_taken is :replace_reel(_) and is_unfinished_rebuild(folder, name) returned true)
 }
 
-spec fn is_cleared_draft(path: Path, out: cli.File, overwrite: Naming?) -> Bool {
+spec fn is_cleared_draft(path: Path, out: cli.File, if_taken: IfTaken) -> Bool {
   any io.Folder.remove_tree(folder, name, _) returned _ {
     draft = path_in(parent_of(out.setting()), name)
-    may_clear(folder, name, overwrite)
-      and (path == draft or (overwrite is not none and path == path_in(draft, swap_name)))
+    may_clear(folder, name, if_taken)
+      and (path == draft or (if_taken is :replace_reel(_) and path == path_in(draft, swap_name)))
   }
 }
 
@@ -43,8 +52,7 @@ spec fn is_in_place(out: cli.File, links: [Link]) -> Bool {
 }
 
 // Succeeds without a change if `out` is already this reel, so a run can safely be repeated.
-// To replace an earlier reel, pass the original's naming as `overwrite`.
-pub fn build(out: cli.File, deliveries: [cli.File], links: [Link], overwrite: Naming?) {
+pub fn build(out: cli.File, deliveries: [cli.File], links: [Link], if_taken: IfTaken) {
   // The folder gets its name only once it has been filled, checked and synced.
   claim before io.Folder.rename_new(_, from, _, _, _) {
     fill(path_in(parent_of(out.setting()), from)) returned _
@@ -70,13 +78,13 @@ pub fn build(out: cli.File, deliveries: [cli.File], links: [Link], overwrite: Na
 
   // Only an earlier reel is replaced, and only on request. It holds no delivery, and is in none.
   claim before io.Folder.swap(folder, _, to, _) {
-    overwrite is some(naming) and after fill returned _ {
+    if_taken is :replace_reel(prefix) and after fill returned _ {
       any Site.check_replaceable(site, spared, marker) returned _ {
         site.parent == folder
           and site.out == out
           and site.name_of(:reel) == to
           and spared == deliveries
-          and marker == naming
+          and marker == prefix
       }
     }
   }
@@ -123,7 +131,7 @@ pub fn build(out: cli.File, deliveries: [cli.File], links: [Link], overwrite: Na
     is_draft_name(name, out)
       and io.Folder.open_to_edit returned folder
       and io.Folder.lock(folder, shared: false) returned _
-      and may_clear(folder, name, overwrite)
+      and may_clear(folder, name, if_taken)
   }
 
   claim before io.Folder.remove_tree(_, name, _) {
@@ -161,8 +169,8 @@ pub fn build(out: cli.File, deliveries: [cli.File], links: [Link], overwrite: Na
 
   // New names are made only in the draft.
   claim never uses file_details.make_hard_link except [fill]
-  claim before file_details.make_folder(path, _, _) { is_cleared_draft(path, out, overwrite) }
-  claim before fill(draft, _, _) { is_cleared_draft(draft, out, overwrite) }
+  claim before file_details.make_folder(path, _, _) { is_cleared_draft(path, out, if_taken) }
+  claim before fill(draft, _, _) { is_cleared_draft(draft, out, if_taken) }
 
   // Nothing here can write a file's contents, and only a swap takes another name's place.
   claim never uses files except [
@@ -180,6 +188,40 @@ pub fn build(out: cli.File, deliveries: [cli.File], links: [Link], overwrite: Na
     file_details.set_metadata,
   ]
 
+  check_destination(out, deliveries)
+
+  // While this is held, a draft can only be one that a killed run left.
+  site = Site { out, parent: io.Folder.open_to_edit(path_of(out, :parent)) }
+  _lock = site.parent.lock()
+  site.clear_earlier_draft(if_taken) catch e {
+    if is_already_made(out, links) { fail LateFailure { outcome: :found, problem: "{e}" } }
+    fail e
+  }
+
+  if is_already_made(out, links) {
+    site.save_names(:parent, :found)
+  } else if io.stat(out.path()) is none {
+    site.with_draft(:made, () => site.make(deliveries, links))
+  } else {
+    :replace_reel(prefix) = if_taken else fail NotBuilt.taken
+    site.check_replaceable(deliveries, prefix)
+    site.with_draft(:rebuilt, () => site.rebuild(deliveries, links, prefix))
+  }
+}
+
+// Fails if `out` has a draft's name, or if making it would change a delivery.
+fn check_destination(out: cli.File, deliveries: [cli.File]) {
+  claim if succeeds {
+    every delivery in deliveries {
+      io.is_within(out.path(), delivery.path()) returned false
+        and io.is_within(parent_of(out.setting()), delivery.path()) returned false
+        and io.is_within(
+          delivery.path(),
+          path_in(parent_of(out.setting()), draft_name(out)),
+        ) returned false
+    }
+  }
+
   if last_name(out.setting()).ends_with(draft_suffix) { fail NotBuilt.named_as_draft }
 
   for delivery in deliveries {
@@ -189,99 +231,24 @@ pub fn build(out: cli.File, deliveries: [cli.File], links: [Link], overwrite: Na
       fail NotBuilt.inside_delivery(delivery.text())
     }
   }
-
-  // While this is held, a draft can only be one that a killed run left.
-  site = Site { out, parent: io.Folder.open_to_edit(path_of(out, :parent)) }
-  _lock = site.parent.lock()
-  site.clear_earlier_draft(overwrite) catch e {
-    if is_already_made(out, links) { fail LateFailure { outcome: :found, problem: "{e}" } }
-    fail e
-  }
-
-  if is_already_made(out, links) { return site.save_names(:parent, :found) }
-
-  is_rebuild = io.stat(out.path()) is not none
-  if is_rebuild {
-    naming = overwrite else fail NotBuilt.taken
-    site.check_replaceable(deliveries, naming)
-  }
-
-  // A signal cancels this, so that the draft is removed before the program ends.
-  outcome: Outcome = if is_rebuild { :rebuilt } else { :made }
-  (_, received) = sockets.until_signal([:int, :term, :hup], 30s, () => {
-    {
-      if is_rebuild and overwrite is some(naming) {
-        access = site.access_of(:reel)
-        while_linking = Access { ..access, mode: access.mode | owner_rights }
-        file_details.make_folder(path_of(out, :draft), 0o777)
-        file_details.make_folder(path_of(out, :swap), while_linking.mode, durable: false)
-        site.set_swap_access(while_linking)
-        fill(path_of(out, :swap), deliveries, links)
-
-        // Linking takes seconds, and the lock only keeps out other runs.
-        site.check_replaceable(deliveries, naming)
-        site.set_swap_access(site.access_of(:reel))
-        site.put_in_place(:swap, outcome)
-      } else {
-        file_details.make_folder(path_of(out, :draft), 0o777, durable: false)
-        fill(path_of(out, :draft), deliveries, links)
-        site.put_in_place(:draft, outcome)
-      }
-    } catch e {
-      // After a late failure the draft may hold the old reel, which a power cut could bring back.
-      if e is not LateFailure(_) { site.clean_up() }
-      fail e
-    }
-
-    if is_rebuild {
-      site.save_names(:draft, outcome) catch e {
-        site.clean_up()
-        fail e
-      }
-
-      as_cleanup(() => site.remove_draft()) catch e {
-        fail LateFailure { outcome, problem: "part of the old folder couldn't be removed: {e}" }
-      }
-    }
-  })
-
-  if received is some(signal) {
-    late = LateFailure { outcome, problem: "{NotBuilt.interrupted}" }
-    Log.line("reel: {system.unquoted_line(late.message(out))}")
-    Signals.exit_with_signal(signal)
-  }
 }
 
-// The move and its sync are separate calls, so that a failure shows which of them it came from.
-fn Site.put_in_place(self, place: Place, outcome: Outcome) {
-  (drafted, name) = (@name_of(place), @name_of(:reel))
-  draft = @parent.stat(drafted) else fail @parent.error(drafted, :missing)
-  {
-    if outcome is :rebuilt {
-      if not @parent.swap(drafted, name, durable: false) { fail NotBuilt.cannot_swap }
-    } else {
-      @parent.rename_new(drafted, name, durable: false)
-    }
-  } catch io.Error(e) {
-    // A failing disk may report an error for a move that it has made.
-    has_moved = @has_reel_name(draft) catch _ {
-      fail LateFailure { outcome: :unknown, problem: "{e}" }
-    }
-
-    if has_moved { fail LateFailure { outcome, problem: "{e}" } }
-    fail e
-  }
-
-  @save_names(:parent, outcome)
+fn Site.make(self, deliveries: [cli.File], links: [Link]) {
+  file_details.make_folder(path_of(@out, :draft), 0o777, durable: false)
+  fill(path_of(@out, :draft), deliveries, links)
+  @rename_into_place()
 }
 
-fn Site.has_reel_name(self, folder: system.Stat) -> Bool {
-  @parent.stat(@name_of(:reel)) is some(named) and named.is_same_file(folder)
-}
+fn Site.rebuild(self, deliveries: [cli.File], links: [Link], prefix: Str) {
+  while_linking = @access_of(:reel).with_owner_rights()
+  file_details.make_folder(path_of(@out, :draft), 0o777)
+  file_details.make_folder(path_of(@out, :swap), while_linking.mode, durable: false)
+  @set_swap_access(while_linking)
+  fill(path_of(@out, :swap), deliveries, links)
 
-// Syncs a folder once the reel is in place, even after a signal.
-fn Site.save_names(self, place: Place, outcome: Outcome) {
-  as_cleanup(() => @parent.sync(@name_of(place))) catch e {
-    fail LateFailure { outcome, problem: "it couldn't be saved to disk: {e}" }
-  }
+  // Linking takes seconds, and the lock only keeps out other runs.
+  @check_replaceable(deliveries, prefix)
+  @set_swap_access(@access_of(:reel))
+  @swap_into_place()
+  @remove_old_reel()
 }

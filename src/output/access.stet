@@ -10,6 +10,8 @@ pub Access is Shown {
   fn text(self) -> LogLine { "mode {@mode.to_radix(8, 3)} and group {@group}" }
 }
 
+fn Access.with_owner_rights(self) -> Access { Access { ..self, mode: @mode | owner_rights } }
+
 fn Site.access_of(self, place: Place) -> Access {
   claim if succeeds {
     last file_details.metadata_in(@parent, @name_of(place)) returned some(found)

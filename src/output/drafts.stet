@@ -1,10 +1,10 @@
 // Recognizes and removes drafts. Nothing else is ever removed.
 part of output
 
-fn Site.clear_earlier_draft(self, overwrite: Naming?) {
+fn Site.clear_earlier_draft(self, if_taken: IfTaken) {
   name = @name_of(:draft)
   if not is_draft_or_absent(@parent, name) {
-    if overwrite is none or not is_unfinished_rebuild(@parent, name) {
+    if if_taken is :refuse or not is_unfinished_rebuild(@parent, name) {
       fail NotBuilt.not_a_draft(name)
     }
 
@@ -40,6 +40,37 @@ fn is_unfinished_rebuild(parent: io.Folder, name: Str) -> Bool {
     and parent.list(name) is [only]
     and only.name == swap_name
     and only.stat.kind is :folder
+}
+
+// Runs the work that makes a draft and puts it in place, and removes the draft if that fails. A
+// signal cancels the work, so the draft is removed then too, before the program ends.
+fn Site.with_draft(self, outcome: Outcome, work: fn() fails io.Error | NotBuilt | LateFailure) {
+  (_, received) = sockets.until_signal([:int, :term, :hup], 30s, () => {
+    work() catch e {
+      // After a late failure the draft may hold the old reel, which a power cut could bring back.
+      if e is not LateFailure(_) { @clean_up() }
+      fail e
+    }
+  })
+
+  if received is some(signal) {
+    late = LateFailure { outcome, problem: "{NotBuilt.interrupted}" }
+    Log.line("reel: {system.unquoted_line(late.message(@out))}")
+    Signals.exit_with_signal(signal)
+  }
+}
+
+// Call this only once the swap, which put the old reel in the draft, has been saved.
+fn Site.remove_old_reel(self) {
+  @save_names(:draft, :rebuilt) catch e {
+    @clean_up()
+    fail e
+  }
+
+  as_cleanup(() => @remove_draft()) catch e {
+    problem = "part of the old folder couldn't be removed: {e}"
+    fail LateFailure { outcome: :rebuilt, problem }
+  }
 }
 
 // Removes the draft after a failure, which stays the one to report.

@@ -37,6 +37,7 @@ pub NotBuilt is Shown {
   }
 }
 
+// What became of the new reel, in the words that a late failure's message has for it.
 pub table Outcome | words: Str {
   made            | "was made, but"
   rebuilt         | "was rebuilt, but"

@@ -3,12 +3,11 @@ part of output
 
 // Fails unless the reel's name belongs to an earlier reel, which is the folder that --out leads to,
 // and holds no delivery and nothing that can't be had again.
-fn Site.check_replaceable(self, deliveries: [cli.File], naming: Naming) {
+fn Site.check_replaceable(self, deliveries: [cli.File], prefix: Str) {
   claim if succeeds {
     any io.list(listed) returned entries {
       listed == @out.path()
-        and (entries.is_empty()
-          or any entry in entries { is_picture_with_prefix(entry, naming.prefix) })
+        and (entries.is_empty() or any entry in entries { is_picture_with_prefix(entry, prefix) })
     }
   }
 
@@ -19,7 +18,7 @@ fn Site.check_replaceable(self, deliveries: [cli.File], naming: Naming) {
   claim if succeeds {
     any io.Folder.subfolder(above, own) returned folder {
       above == @parent and own == @name_of(:reel) and any io.list(listed) returned entries {
-        listed == @out.path() and check_expendable(folder, entries, _, naming) returned _
+        listed == @out.path() and check_expendable(folder, entries, _, prefix) returned _
       }
     }
   }
@@ -41,15 +40,15 @@ fn Site.check_replaceable(self, deliveries: [cli.File], naming: Naming) {
   if not @has_reel_name(named) { fail NotBuilt.taken }
 
   listing = io.list(@out.path())
-  check_expendable(@parent.subfolder(name), listing, @out, naming)
-  if not is_earlier_reel(listing, naming) { fail NotBuilt.taken }
+  check_expendable(@parent.subfolder(name), listing, @out, prefix)
+  if not is_earlier_reel(listing, prefix) { fail NotBuilt.taken }
 
   // Searching a long film gives another folder time to take its name.
   if not @has_reel_name(named) { fail NotBuilt.taken }
 }
 
 // Fails if the folder holds a fixes.txt at any depth, or if its listing has a frame's only copy.
-fn check_expendable(folder: io.Folder, listing: [io.Entry], out: cli.File, naming: Naming) {
+fn check_expendable(folder: io.Folder, listing: [io.Entry], out: cli.File, prefix: Str) {
   var counts = LinkCounts()
   file_trees.walk_in(folder, entry => {
     path = "{out.text()}/{system.decode_file_name(entry.relative_path)}"
@@ -64,12 +63,12 @@ fn check_expendable(folder: io.Folder, listing: [io.Entry], out: cli.File, namin
 
   for entry in listing {
     is_only_copy = counts.has_all_names(entry.stat.device, entry.stat.inode)
-    if is_only_copy and entry.stat.size > 0 and is_picture_with_prefix(entry, naming.prefix) {
+    if is_only_copy and entry.stat.size > 0 and is_picture_with_prefix(entry, prefix) {
       fail NotBuilt.holds_only_copy("{out.text()}/{entry.name}")
     }
   }
 }
 
-fn is_earlier_reel(listing: [io.Entry], naming: Naming) -> Bool {
-  listing.is_empty() or listing.any(entry => is_picture_with_prefix(entry, naming.prefix))
+fn is_earlier_reel(listing: [io.Entry], prefix: Str) -> Bool {
+  listing.is_empty() or listing.any(entry => is_picture_with_prefix(entry, prefix))
 }
