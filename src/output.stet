@@ -1,12 +1,7 @@
 // Makes the reel's folder. It's built under a hidden name, and renamed once it's whole, or swapped
 // with the earlier reel.
-part output/access
-part output/drafts
-part output/failures
-part output/linking
-part output/moving
-part output/replaceable
-part output/site
+part output/access, output/drafts, output/failures, output/linking, output/moving
+part output/replaceable, output/site, specs/output
 
 import cli
 import file_details
@@ -24,94 +19,34 @@ import ./paths { last_name, parent_of }
 // What to do if --out exists, and isn't this reel. An earlier reel has the original's prefix.
 pub type IfTaken = refuse | replace_reel(prefix: Text)
 
-spec fn is_draft_name(name: Str, out: cli.File) -> Bool {
-  name == ".{last_name(out.setting())}.reel-partial"
-}
-
-spec fn may_clear(folder: io.Folder, name: Str, if_taken: IfTaken) -> Bool {
-  is_draft_or_absent(folder, name) returned true
-    or (if_taken is :replace_reel(_) and is_unfinished_rebuild(folder, name) returned true)
-}
-
-spec fn is_cleared_draft(path: Path, out: cli.File, if_taken: IfTaken) -> Bool {
-  any io.Folder.remove_tree(folder, name, _) returned _ {
-    draft = path_in(parent_of(out.setting()), name)
-    may_clear(folder, name, if_taken)
-      and (path == draft or (if_taken is :replace_reel(_) and path == path_in(draft, swap_name)))
-  }
-}
-
-spec fn is_synced(folder: io.Folder) -> Bool { io.Folder.sync(folder, "") returned _ }
-
-spec fn is_in_place(out: cli.File, links: [Link]) -> Bool {
-  io.Folder.rename_new returned _
-    or io.Folder.swap returned true
-    or ((io.Folder.rename_new failed or io.Folder.swap failed)
-      and last Site.has_reel_name returned true)
-    or is_already_made(out, links) returned true
-}
-
 // Succeeds without a change if `out` is already this reel, so a run can safely be repeated.
 pub fn build(out: cli.File, deliveries: [cli.File], links: [Link], if_taken: IfTaken) {
-  // The folder gets its name only once it has been filled, checked and synced.
-  claim before io.Folder.rename_new(_, from, _, _, _) {
-    fill(path_in(parent_of(out.setting()), from)) returned _
-  }
-
+  // The reel gets its name in one step, and only when it's ready. Until then any old reel has it.
+  claim before io.Folder.open_to_edit(path) { path == parent_of(out.setting()) }
   claim before io.Folder.rename_new(folder, from, to, _, into) {
-    io.Folder.open_to_edit returned folder
-      and into is none
-      and is_draft_name(from, out)
-      and to == last_name(out.setting())
+    into is none and is_ready_to_rename(folder, from, to, out)
   }
 
-  // The same goes for a rebuild, and the old reel has that name until then.
+  claim before io.Folder.swap(folder, from, to, _) { is_ready_to_swap(folder, from, to, out) }
   claim io.Folder.swap.calls.size <= 1
-  claim before io.Folder.swap(folder, from, to, _) {
-    io.Folder.open_to_edit returned folder
-      and to == last_name(out.setting())
-      and any io.Folder.remove_tree(_, name, _) returned _ {
-        from == "{name}/{swap_name}"
-          and fill(path_in(path_in(parent_of(out.setting()), name), swap_name)) returned _
-      }
-  }
 
-  // Only an earlier reel is replaced, and only on request. It holds no delivery, and is in none.
+  // Only an earlier reel is replaced, and only on request.
   claim before io.Folder.swap(folder, _, to, _) {
-    if_taken is :replace_reel(prefix) and after fill returned _ {
-      any Site.check_replaceable(site, spared, marker) returned _ {
-        site.parent == folder
-          and site.out == out
-          and site.name_of(:reel) == to
-          and spared == deliveries
-          and marker == prefix
-      }
-    }
+    may_replace(folder, to, out, deliveries, if_taken) and reel_spares(deliveries, out)
   }
 
-  claim before io.Folder.swap(_, _, _, _) {
-    every delivery in deliveries {
-      io.is_within(delivery.path(), out.path()) returned false
-        and io.is_within(out.path(), delivery.path()) returned false
-    }
-  }
-
-  // Once it's filled, the new folder is seen to have the old one's mode and group. No other
-  // folder's are changed.
-  claim before io.Folder.swap(folder, from, to, _) {
-    after fill returned _ {
-      any Site.access_of(site, place) returned access {
-        site.parent == folder
-          and site.name_of(place) == to
-          and site.name_of(:swap) == from
-          and Site.access_of(site, Place.swap) returned access
-      }
-    }
-  }
-
+  // The new folder has the old one's mode and group. No other folder's are changed.
+  claim before io.Folder.swap(folder, from, to, _) { has_same_access(folder, from, to) }
   claim before file_details.set_metadata<io.Folder>(file: folder, path: path) {
-    io.Folder.open_to_edit returned folder
-      and path == ".{last_name(out.setting())}.reel-partial/{swap_name}"
+    is_opened(folder) and is_swap_name(path, out)
+  }
+
+  // Only the draft beside `out` is ever removed.
+  claim before io.Folder.remove_tree(folder, name, _) {
+    is_draft_name(name, out)
+      and is_locked(folder)
+      and may_clear(folder, name, if_taken)
+      and draft_spares(deliveries, name, out)
   }
 
   // A power cut can undo a swap that isn't saved, so the old reel stays whole until it is.
@@ -122,23 +57,6 @@ pub fn build(out: cli.File, deliveries: [cli.File], links: [Link], if_taken: IfT
   // No backup is kept.
   claim if succeeds {
     after io.Folder.swap returned _ { io.Folder.remove_tree returned _ }
-  }
-
-  // Only the draft beside `out` is ever removed, once the lock has been taken and what's there has
-  // been looked at. No delivery is in the draft, and the draft is in no delivery.
-  claim before io.Folder.open_to_edit(path) { path == parent_of(out.setting()) }
-  claim before io.Folder.remove_tree(folder, name, _) {
-    is_draft_name(name, out)
-      and io.Folder.open_to_edit returned folder
-      and io.Folder.lock(folder, shared: false) returned _
-      and may_clear(folder, name, if_taken)
-  }
-
-  claim before io.Folder.remove_tree(_, name, _) {
-    every delivery in deliveries {
-      io.is_within(parent_of(out.setting()), delivery.path()) returned false
-        and io.is_within(delivery.path(), path_in(parent_of(out.setting()), name)) returned false
-    }
   }
 
   // Success means that these very links were given that name, or were found under it, and that the

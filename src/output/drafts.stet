@@ -1,4 +1,4 @@
-// Recognizes and removes drafts. Nothing else is ever removed.
+// Recognizes drafts and removes them. Nothing else is ever removed.
 part of output
 
 fn Site.clear_earlier_draft(self, if_taken: IfTaken) {
