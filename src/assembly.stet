@@ -1,5 +1,7 @@
 // Applies each batch's corrections to the original, and works out the final reel.
-part proofs/assembly, proofs/insertions, proofs/last_word, proofs/withdrawals
+part assembly/reel
+part specs/reel
+part proofs/history, proofs/insertions, proofs/last_word, proofs/reel, proofs/withdrawals
 
 import ./delivery { Delivery, has_number }
 import ./fixes { Change, Fix, Fixes, Side }
@@ -745,177 +747,4 @@ pub fn Assembly.settled(self) -> Timeline {
 
   settled.credit_withdrawals(@withdrawn_by)
   settled
-}
-
-// Consecutive frames of the final reel, and the pictures that one step supplies for them.
-pub data Segment { frames: Range, step: Step, pictures: Range, is_missing: Bool }
-
-// The frames that are left after the last correction, whether or not their pictures arrived.
-pub spec fn final_reel(assembly: Assembly) -> [Frame] {
-  edition_of(final_frames(assembly), assembly.corrections.size)
-}
-
-// The frames that were added by those of the first `count` steps that stand.
-pub spec fn inserted_count(corrections: [Correction], count: Int) -> Int {
-  last = corrections.get(count - 1) else return 0
-  inserted_count(corrections, count - 1)
-    + if stands(corrections, count) { inserted_by(last.fix) } else { 0 }
-}
-
-// The frames that are out of the reel, of the original and of the insertions that stand.
-pub spec fn removed_count(assembly: Assembly) -> Int {
-  history(assembly.original, assembly.corrections).count(frame => {
-    frame.removed_at is not none and withdrawal_of(assembly.corrections, frame.added_at) is none
-  })
-}
-
-pub spec fn final_count(assembly: Assembly) -> Int {
-  size_of(assembly.original)
-    + inserted_count(assembly.corrections, assembly.corrections.size)
-    - removed_count(assembly)
-}
-
-// The figures of the report's last line.
-pub data Tally { original: Int, inserted: Int, removed: Int, total: Int }
-
-pub fn Assembly.tally(self) -> Tally {
-  claim result.original == size_of(@original) and result.total == final_count(self)
-  claim result.inserted == inserted_count(@corrections, @corrections.size)
-  claim result.removed == removed_count(self)
-
-  var inserted = 0
-  for index, correction in @corrections {
-    if correction.fix.change is :insert(pictures, _, _) and @is_standing(index + 1) {
-      inserted += pictures.count()
-    }
-  }
-
-  proof count_adds_up(self)
-  (original, total) = (@original.count(), @timeline.length(@timeline.latest))
-  Tally { original, inserted, removed: original + inserted - total, total }
-}
-
-// The index of the delivery that a step came in.
-pub spec fn supplier(assembly: Assembly, step: Int) -> Int {
-  if assembly.corrections.get(step - 1) is some(correction) { correction.delivery } else { 0 }
-}
-
-// The picture that has the last word on the frame didn't arrive, whatever other pictures did.
-pub spec fn is_lost(assembly: Assembly, frame: Frame) -> Bool {
-  not (assembly.deliveries.get(supplier(assembly, frame.decided_by)) is some(delivery)
-    and has_number(delivery.pictures, frame.picture))
-}
-
-pub spec fn lost_count(assembly: Assembly) -> Int {
-  final_reel(assembly).count(frame => is_lost(assembly, frame))
-}
-
-// The segment has the right step and picture for each of its numbers, and says if that's missing.
-pub spec fn is_true_of(segment: Segment, assembly: Assembly) -> Bool {
-  size_of(segment.pictures) == size_of(segment.frames)
-    and every number in segment.frames.first..=segment.frames.last {
-      final_reel(assembly).get(number - assembly.original.first) is some(frame)
-        and frame.decided_by == segment.step
-        and frame.picture == segment.pictures.first + number - segment.frames.first
-        and is_lost(assembly, frame) == segment.is_missing
-    }
-}
-
-// The segments have each number from `first` up to `end`, once and in order.
-pub spec fn are_numbered(segments: [Segment], first: Int, end: Int) -> Bool {
-  end == (if segments.last() is some(last) { last.frames.last + 1 } else { first })
-    and every i, segment in segments {
-      segment.frames.first == if i == 0 { first } else { segments[i - 1].frames.last + 1 }
-    }
-}
-
-pub spec fn is_reel_of(segments: [Segment], assembly: Assembly) -> Bool {
-  are_numbered(
-    segments,
-    assembly.original.first,
-    assembly.original.first + final_reel(assembly).size,
-  ) and every segment in segments { is_true_of(segment, assembly) }
-}
-
-// Returns the final reel, numbered on from the original's first frame.
-pub fn Assembly.segments(self, settled: Timeline) -> List<Segment> {
-  proved require is_settled(settled, self)
-  claim is_reel_of(result, self)
-  claim result.sum(segment => size_of(segment.frames)) == final_count(self) by {
-    counting_segments(result, self, final_reel(self).size)
-    count_adds_up(self)
-  }
-
-  var segments = List<Segment>(), next: Int = @original.first
-  runs = settled.reel()
-  for index, run in runs {
-    invariant next == @original.first + frames_in(runs[..index]).size
-
-    spec start = next
-    proof timeline.frames_of_run(runs, index)
-    delivery = @deliveries[@delivery_of(run.decided_by)]
-    parts = delivery.parts_of(numbers.range_from(run.first_picture, run.count))
-    for done, part in parts {
-      invariant next - start
-        == if done == 0 { 0 } else { parts[done - 1].pictures.last + 1 - run.first_picture }
-      invariant are_numbered(segments, @original.first, next)
-
-      frames = numbers.range_from(next, part.pictures.count())
-      segment = Segment {
-        frames,
-        step: run.decided_by,
-        pictures: part.pictures,
-        is_missing: part.is_missing,
-      }
-
-      // It's true by itself, so it stays true when it's joined to the one before.
-      prove is_true_of(segment, self)
-      if edit segments.last() is some(last) and last.is_continued_by(segment) {
-        last.frames.last = segment.frames.last
-        last.pictures.last = segment.pictures.last
-      } else {
-        segments.push(segment)
-      }
-
-      next += frames.count()
-    }
-  }
-
-  segments
-}
-
-pub fn Assembly.count_missing(self, segments: [Segment]) -> Int {
-  proved require is_reel_of(segments, self)
-  claim result == lost_count(self)
-
-  proof counting_segments(segments, self, final_reel(self).size)
-  segments.sum(segment => if segment.is_missing { segment.frames.count() } else { 0 })
-}
-
-// Which pictures arrived has no bearing on how long the reel is, or on what belongs at a number.
-pub proof fn a_loss_moves_no_frame(
-  whole: Assembly,
-  ours: [Segment],
-  damaged: Assembly,
-  theirs: [Segment],
-) {
-  require whole.original == damaged.original, whole.corrections == damaged.corrections
-  require is_reel_of(ours, whole), is_reel_of(theirs, damaged)
-  claim ours.last()?.frames.last == theirs.last()?.frames.last
-  claim every a in ours {
-    every b in theirs {
-      if max(a.frames.first, b.frames.first) <= min(a.frames.last, b.frames.last) {
-        a.step == b.step and a.pictures.first - a.frames.first == b.pictures.first - b.frames.first
-      }
-    }
-  }
-
-  counting_segments(ours, whole, final_reel(whole).size)
-  counting_segments(theirs, damaged, final_reel(whole).size)
-}
-
-fn Segment.is_continued_by(self, next: Segment) -> Bool {
-  @step == next.step
-    and @is_missing == next.is_missing
-    and @pictures.last + 1 == next.pictures.first
 }
