@@ -1,5 +1,42 @@
-// The lemmas that show who has the last word on a frame, once the timeline is settled.
+// The lemmas that show that settling keeps the cut, and who has the last word once it's done.
 part of assembly
+
+// Settling changes nothing but pictures, and who has the last word.
+spec fn has_same_cut(before: [Frame], after: [Frame]) -> Bool {
+  after.size == before.size and every i, frame in after {
+    frame == Frame { ..before[i], decided_by: frame.decided_by, picture: frame.picture }
+  }
+}
+
+proof fn settling(original: Range, corrections: [Correction], count: Int) {
+  claim has_same_cut(history(original, corrections), settled_by(original, corrections, count))
+
+  if corrections.get(count - 1) is some(last) {
+    settling(original, corrections, count - 1)
+    before = settled_by(original, corrections, count - 1)
+    action: timeline.Action = if last.fix.change is :replace(_, pictures) {
+      :replace(count, pictures.first)
+    } else {
+      :credit_removal(count)
+    }
+
+    prove every at, frame in corrected(before, last.stretch, action, corrections.size) {
+      frame == Frame { ..before[at], decided_by: frame.decided_by, picture: frame.picture }
+    } by {
+      timeline.correcting_one(before, last.stretch, action, corrections.size, at)
+    }
+  }
+}
+
+proof fn settling_keeps_the_reel(assembly: Assembly) {
+  claim keeps_edition(
+    history(assembly.original, assembly.corrections),
+    final_frames(assembly),
+    assembly.corrections.size,
+  )
+
+  settling(assembly.original, assembly.corrections, assembly.corrections.size)
+}
 
 proof fn only_withdrawals_withdraw(corrections: [Correction], step: Int) {
   claim if withdrawal_of(corrections, step) is some(withdrawal) {

@@ -1,0 +1,25 @@
+// Settles who has the last word on each frame.
+part of assembly
+
+// Returns the timeline with each frame's picture, and the step that has the last word on it.
+pub fn Assembly.settled(self) -> Timeline {
+  claim is_settled(result, self)
+
+  var settled = @timeline
+  has_withdrawals = @has_withdrawals()
+  for index, correction in @corrections {
+    invariant frames_in(settled.runs) == settled_by(@original, @corrections, index)
+
+    step = index + 1
+    if not @is_standing(step) { continue }
+
+    match correction.fix.change {
+      :replace(_, pictures) => settled.correct(correction.stretch, :replace(step, pictures.first))
+      :remove(_) if has_withdrawals => settled.correct(correction.stretch, :credit_removal(step))
+      :remove(_) | :insert(_, _, _) | :withdraw(_, _) => {}
+    }
+  }
+
+  settled.credit_withdrawals(@withdrawn_by)
+  settled
+}
