@@ -1,6 +1,6 @@
 // Applies each batch's corrections to the original, and works out the final reel.
 part assembly/reel, assembly/settling
-part specs/reel, specs/settling
+part specs/history, specs/insertions, specs/reel, specs/settling
 part proofs/history, proofs/insertions, proofs/reel, proofs/settling, proofs/withdrawals
 
 import ./delivery { Delivery, has_number }
@@ -20,233 +20,6 @@ pub data Steps { after: Step = 0, last: Step = 0 }
 // A fix that has been placed in the timeline. An insertion's stretch is empty, and so is that of a
 // withdrawal, which has `targets` instead.
 pub data Correction { delivery: Size, fix: Fix, stretch: Stretch, targets: Steps }
-
-pub spec fn is_withdrawal(correction: Correction) -> Bool {
-  correction.fix.change is :withdraw(_, _)
-}
-
-// The first withdrawal to name a step. Neither the original nor a withdrawal can be withdrawn.
-pub spec fn withdrawal_of(corrections: [Correction], step: Int) -> Step? {
-  claim if result is some(withdrawal) { 1 <= step < withdrawal <= corrections.size }
-
-  if not (1 <= step < corrections.size) or is_withdrawal(corrections[step - 1]) { return none }
-  if withdrawal_of(corrections[..corrections.size - 1], step) is some(first) { return first }
-  last = corrections[corrections.size - 1]
-  if is_withdrawal(last) and last.targets.after < step <= last.targets.last {
-    corrections.size
-  } else {
-    none
-  }
-}
-
-pub spec fn withdrawals(corrections: [Correction]) -> [Step?] {
-  range_list(0, corrections.size + 1).map(step => withdrawal_of(corrections, step))
-}
-
-// The step is a replacement, an insertion or a removal, and hasn't been withdrawn.
-pub spec fn stands(corrections: [Correction], step: Int) -> Bool {
-  corrections.get(step - 1) is some(correction)
-    and not is_withdrawal(correction)
-    and withdrawal_of(corrections, step) is none
-}
-
-// Every frame that there has ever been, once the cut has been corrected one step after another.
-pub spec fn history(original: Range, corrections: [Correction]) -> [Frame] {
-  last = corrections.last() else return new_frames(0, original.first, size_of(original))
-  before = history(original, corrections[..corrections.size - 1])
-  step = corrections.size
-  match last.fix.change {
-    :replace(_, _) => before
-    :remove(_) => corrected(before, last.stretch, :remove, step)
-    :insert(pictures, side, _) => with_inserted(
-      before,
-      anchors_of(original, corrections[..corrections.size - 1]),
-      last.stretch.edition,
-      last.stretch.start,
-      side,
-      new_frames(step, pictures.first, size_of(pictures)),
-    )
-    :withdraw(_, _) => undone(
-      before,
-      corrections[..corrections.size - 1],
-      last.targets.after,
-      last.targets.last,
-      step,
-    )
-  }
-}
-
-// The frames, once `step` has undone the cuts that still stood among the steps up to `last`.
-pub spec fn undone(
-  frames: [Frame],
-  earlier: [Correction],
-  after: Int,
-  last: Int,
-  step: Step,
-) -> [Frame] {
-  claim result.size == frames.size
-  claim every i, frame in result {
-    frame.added_at == frames[i].added_at and frame.serial == frames[i].serial
-  }
-
-  decreases last - after
-
-  if last <= after { return frames }
-  before = undone(frames, earlier, after, last - 1, step)
-  if not stands(earlier, last) { return before }
-  match earlier[last - 1].fix.change {
-    :remove(_) => corrected(before, earlier[last - 1].stretch, :restore, step)
-    :insert(_, _, _) => taken_out(before, last, step)
-    :replace(_, _) | :withdraw(_, _) => before
-  }
-}
-
-// The frame that each step was inserted beside, if it's an insertion.
-pub spec fn anchors_of(original: Range, corrections: [Correction]) -> [Anchor?] {
-  claim result.size == corrections.size + 1
-
-  last = corrections.last() else return [none]
-  earlier = corrections[..corrections.size - 1]
-  :insert(_, side, _) = last.fix.change else return anchors_of(original, earlier) + [none]
-  anchors_of(original, earlier)
-    + [anchor_at(history(original, earlier), last.stretch.edition, last.stretch.start, side)]
-}
-
-// Whatever comes later, an edition has as many frames from each step, in the same order, as the
-// reel had when that edition was the latest.
-pub proof fn an_edition_stays_as_sent(original: Range, corrections: [Correction], edition: Step) {
-  require edition <= corrections.size
-  claim edition_of(history(original, corrections), edition).map(frame => frame.added_at)
-    == edition_of(history(original, corrections[..edition]), edition).map(frame => frame.added_at)
-
-  if edition < corrections.size {
-    an_edition_stays_as_sent(original, corrections[..corrections.size - 1], edition)
-    one_more_correction(original, corrections, edition)
-  }
-}
-
-// A withdrawal, like any step but an insertion, leaves every frame where it was, and in the same
-// earlier editions. So every correction still names the frames that it did.
-pub proof fn no_frame_moves(original: Range, corrections: [Correction], edition: Step) {
-  require edition < corrections.size, side_of(corrections[corrections.size - 1]) is none
-
-  spec earlier = corrections[..corrections.size - 1]
-  spec before = history(original, earlier)
-  spec after = history(original, corrections)
-  claim keeps_edition(before, after, edition)
-  claim every i, frame in after {
-    frame.added_at == before[i].added_at and frame.serial == before[i].serial
-  }
-
-  last = corrections[earlier.size]
-  timeline.editions_are_kept(before, last.stretch, :remove, corrections.size)
-  undoing_later(before, earlier, last.targets.after, last.targets.last, corrections.size, edition)
-}
-
-// Each correction was made for an earlier edition, and each insertion names a frame of it. Each
-// withdrawal names earlier steps.
-pub spec fn are_in_editions(original: Range, corrections: [Correction]) -> Bool {
-  claim if result {
-    every i, correction in corrections { correction.stretch.edition <= i }
-  }
-
-  last = corrections.last() else return true
-  earlier = corrections[..corrections.size - 1]
-  are_in_editions(original, earlier)
-    and last.stretch.edition <= earlier.size
-    and last.targets.last <= earlier.size
-    and names_a_frame(last, count_seen(history(original, earlier), last.stretch.edition))
-}
-
-pub spec fn names_a_frame(correction: Correction, length: Int) -> Bool {
-  side = side_of(correction) else return true
-  if side == :before {
-    correction.stretch.start < length
-  } else {
-    1 <= correction.stretch.start <= length
-  }
-}
-
-pub spec fn side_of(correction: Correction) -> Side? {
-  if correction.fix.change is :insert(_, side, _) { side } else { none }
-}
-
-// Whatever comes later, an inserted frame lies between those that its sender saw on either side.
-pub proof fn an_insertion_stays_between_its_neighbors(assembly: Assembly, step: Step, at: Int) {
-  spec frames = history(assembly.original, assembly.corrections)
-
-  require 1 <= step <= assembly.corrections.size, frames.get(at)?.added_at == step
-
-  spec stretch = assembly.corrections[step - 1].stretch
-  claim count_seen(frames[..at], stretch.edition) == stretch.start
-
-  staying_between(assembly.original, assembly.corrections, at)
-}
-
-// Whatever lies among an insertion's frames was put there by a sender who had seen it.
-pub proof fn no_unseen_insertion_is_split(
-  assembly: Assembly,
-  step: Step,
-  first: Int,
-  at: Int,
-  last: Int,
-) {
-  spec frames = history(assembly.original, assembly.corrections)
-
-  require 1 <= step <= assembly.corrections.size, 0 <= first < at < last < frames.size
-  require frames[first].added_at == step, frames[at].added_at != step, frames[last].added_at == step
-
-  claim assembly.corrections.get(frames[at].added_at - 1) is some(inner)
-    and step <= inner.stretch.edition
-
-  splitting_only_the_seen(assembly.original, assembly.corrections, step, first, at, last)
-}
-
-// In its own edition, an insertion's stretch is directly on this side of frames[at].
-pub spec fn is_beside(stretch: Stretch, side: Side, frames: [Frame], at: Int) -> Bool {
-  0 <= at < frames.size
-    and is_seen(frames[at], stretch.edition)
-    and stretch.start
-      == count_seen(frames[..at], stretch.edition) + if side == :after { 1 } else { 0 }
-}
-
-// Two senders saw frames[first] and frames[second] side by side. What one inserted after the first
-// is ahead of what the other inserted before the second, whichever step came earlier.
-pub proof fn after_is_ahead_of_before(
-  assembly: Assembly,
-  first: Int,
-  second: Int,
-  tail_at: Int,
-  head_at: Int,
-) {
-  spec frames = history(assembly.original, assembly.corrections)
-
-  require 0 <= tail_at < frames.size, 1 <= frames[tail_at].added_at <= assembly.corrections.size
-  require 0 <= head_at < frames.size, 1 <= frames[head_at].added_at <= assembly.corrections.size
-
-  spec tail = assembly.corrections[frames[tail_at].added_at - 1]
-  spec head = assembly.corrections[frames[head_at].added_at - 1]
-
-  require side_of(tail) == Side.after, side_of(head) == Side.before
-  require is_beside(tail.stretch, :after, frames, first),
-    is_beside(tail.stretch, :before, frames, second)
-  require is_beside(head.stretch, :after, frames, first),
-    is_beside(head.stretch, :before, frames, second)
-
-  claim tail_at < head_at
-
-  (original, corrections) = (assembly.original, assembly.corrections)
-  staying_between(original, corrections, tail_at)
-  anchor_is_named(original, corrections, frames[tail_at].added_at, :after, first)
-  anchor_is_named(original, corrections, frames[head_at].added_at, :before, second)
-  if head_at <= tail_at {
-    nesting(original, corrections, frames[head_at].added_at, head_at, tail_at, second)
-  }
-}
-
-pub spec fn inserted_by(fix: Fix) -> Int {
-  if fix.change is :insert(pictures, _, _) { size_of(pictures) } else { 0 }
-}
 
 pub type Assembly {
   pub readonly original: Range,
@@ -598,11 +371,4 @@ pub fn Assembly.correction(self, step: Step) -> read Correction {
 // Returns the index of the delivery that a step came in.
 pub fn Assembly.delivery_of(self, step: Step) -> Size {
   if step == 0 { 0 } else { @correction(step).delivery }
-}
-
-// The step is a standing removal that names frames[at].
-pub spec fn removes(corrections: [Correction], step: Int, frames: [Frame], at: Int) -> Bool {
-  stands(corrections, step)
-    and corrections[step - 1].fix.change is :remove(_)
-    and is_in_stretch(corrections[step - 1].stretch, frames, at)
 }
