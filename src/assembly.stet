@@ -1,6 +1,7 @@
-// Applies each batch's corrections to the original, and works out the final reel.
-part assembly/reel, assembly/settling
-part specs/history, specs/insertions, specs/reel, specs/settling
+// The original, and the batches that have been applied to it. The code that works on that is in
+// assembly/, what it has to do is in specs/, and the lemmas that show that it does are in proofs/.
+part assembly/batches, assembly/reel, assembly/settling
+part specs/batches, specs/history, specs/insertions, specs/reel, specs/settling
 part proofs/history, proofs/insertions, proofs/reel, proofs/settling, proofs/withdrawals
 
 import ./delivery { Delivery, has_number }
@@ -10,9 +11,6 @@ import ./timeline {
   Anchor, Frame, Step, Stretch, Timeline, anchor_at, corrected, count_seen, credited, edition_of,
   frames_in, hangs_on, is_in_stretch, is_seen, keeps_edition, new_frames, taken_out, with_inserted,
 }
-
-// Names the first edition in fixes.txt, whatever the original's folder is called.
-const original_name = "original"
 
 // Consecutive steps, which don't include `after`.
 pub data Steps { after: Step = 0, last: Step = 0 }
@@ -39,35 +37,6 @@ pub type Assembly {
   claim @inserted == @corrections.sum(correction => inserted_by(correction.fix))
   claim @original.last + @inserted <= max_frame_number
 
-pub type Refusal =
-  | no_pictures
-  | name_taken
-  | unknown_edition(Text)
-  | wrong_length(numbered: Range, length: Int)
-  | outside_edition(line_number: Int, first: Int, length: Int)
-  | too_many_frames(line_number: Int)
-  | unknown_batch(line_number: Int, batch: Text)
-  | not_withdrawable(line_number: Int, batch: Text)
-
-pub Refusal is Shown {
-  fn text(self) -> LogLine {
-    match self {
-      :no_pictures => "has no numbered pictures, such as scan.000123.dpx"
-      :name_taken => "a batch's folder needs a name of its own, and not 'original'"
-      :unknown_edition(name) => "was made for {name}, but no delivery before it has that name"
-      :wrong_length(numbered, length) =>
-        "was made for an edition of {numbered.count()} frames, but that edition has {length}"
-      :outside_edition(line, _, 0) => "line {line}: that edition has no frames"
-      :outside_edition(line, first, length) =>
-        "line {line}: that edition only has frames {first}-{first + length - 1}"
-      :too_many_frames(line) => "line {line}: the reel's numbers would need more than 18 digits"
-      :unknown_batch(line, batch) => "line {line}: no batch before it is named {batch}"
-      :not_withdrawable(line, batch) =>
-        "line {line}: that line of {batch} isn't a replacement, an insertion or a removal"
-    }
-  }
-}
-
 // `frames` is what the original should hold. Without it, a frame that's missing from either end
 // can't be noticed.
 pub fn Assembly.new(take delivery: Delivery, frames: Range? = none) -> Assembly {
@@ -86,266 +55,6 @@ pub fn Assembly.new(take delivery: Delivery, frames: Range? = none) -> Assembly 
     timeline: Timeline(original.first, original.count()),
     deliveries: [delivery],
     editions: [0],
-  }
-}
-
-// The edition that was completed by the delivery with this name.
-pub spec fn edition_named(assembly: Assembly, name: Str) -> Step? {
-  if name == "original" { return 0 }
-  assembly.editions[try assembly.deliveries.find_where(delivery => delivery.name == name)]
-}
-
-// The steps that a change withdraws, or none if it names anything that can't be withdrawn.
-pub spec fn targets_of(assembly: Assembly, change: Change) -> Steps? {
-  :withdraw(name, line) = change else return Steps {}
-  batch = try assembly.deliveries.find_where(delivery => delivery.name == name)
-  if batch == 0 { return none }
-  number = line
-    else return Steps { after: assembly.editions[batch - 1], last: assembly.editions[batch] }
-  index = try assembly.corrections[..assembly.editions[batch]].find_where(correction => {
-    correction.delivery == batch
-      and correction.fix.line_number == number
-      and not is_withdrawal(correction)
-  })
-
-  Steps { after: index, last: index + 1 }
-}
-
-// The number that the batch's sender gave to the edition's first frame.
-pub spec fn first_number(assembly: Assembly, fixes: Fixes) -> Int {
-  if fixes.numbered is some(numbered) { numbered.first } else { assembly.original.first }
-}
-
-// The change names only frames of an edition of this length, which is numbered from `first`.
-pub spec fn fits(change: Change, first: Int, length: Int) -> Bool {
-  match change {
-    :replace(frames, _) | :remove(frames) => first <= frames.first and frames.last < first + length
-    :insert(_, _, frame) => first <= frame < first + length
-    :withdraw(_, _) => true
-  }
-}
-
-// The stretch is what the change names, in an edition that's numbered from `first`.
-pub spec fn is_named(stretch: Stretch, change: Change, first: Int) -> Bool {
-  match change {
-    :replace(frames, _) | :remove(frames) =>
-      first + stretch.start == frames.first and stretch.count == size_of(frames)
-    :insert(_, side, frame) => first + stretch.start
-        == (if side == :before { frame } else { frame + 1 })
-      and stretch.count == 0
-    :withdraw(_, _) => stretch.count == 0
-  }
-}
-
-pub spec fn accepts(assembly: Assembly, name: Str, fixes: Fixes) -> Bool {
-  edition = edition_named(assembly, fixes.edition) else return false
-  length = count_seen(history(assembly.original, assembly.corrections), edition)
-  edition_named(assembly, name) is none
-    and (if fixes.numbered is some(numbered) { size_of(numbered) == length })
-    and (every fix in fixes.list { fits(fix.change, first_number(assembly, fixes), length) })
-    and (every fix in fixes.list { targets_of(assembly, fix.change) is not none })
-    and assembly.original.last + assembly.inserted + fixes.list.sum(fix => inserted_by(fix))
-      <= max_frame_number
-}
-
-// Every number in the batch is read against its edition, so no line shifts the ones below it.
-pub fn Assembly.with_batch(take self, take delivery: Delivery, fixes: Fixes) -> Assembly {
-  spec before = old self
-  spec earlier = before.corrections.size
-  claim succeeds == accepts(before, delivery.name, fixes)
-  claim if succeeds {
-    result.original == before.original
-      and result.deliveries == before.deliveries + [delivery]
-      and result.editions == before.editions + [result.timeline.latest]
-  }
-
-  // Each line becomes the next step, at the frames that it names in the edition that the batch
-  // names.
-  claim if succeeds {
-    result.corrections.size == earlier + fixes.list.size
-      and result.corrections[..earlier] == before.corrections
-      and every i, fix in fixes.list {
-        correction = result.corrections[earlier + i]
-        correction.fix == fix
-          and correction.delivery == before.deliveries.size
-          and correction.stretch.edition == edition_named(before, fixes.edition)
-          and is_named(correction.stretch, fix.change, first_number(before, fixes))
-          and correction.targets == targets_of(before, fix.change)
-      }
-  }
-
-  if @find_edition(delivery.name) is not none { fail Refusal.name_taken }
-  edition = @find_edition(fixes.edition) else fail Refusal.unknown_edition(fixes.edition)
-  length = @timeline.length(edition)
-  if fixes.numbered is some(numbered) and numbered.count() != length {
-    fail Refusal.wrong_length(numbered, length)
-  }
-
-  first = fixes.numbered?.first else @original.first
-  for done, fix in fixes.list {
-    invariant @corrections.size == earlier + done and @corrections[..earlier] == before.corrections
-    invariant @inserted == before.inserted + fixes.list[..done].sum(fix => inserted_by(fix))
-    invariant every i in 0..done {
-      correction = @corrections[earlier + i]
-      correction.fix == fixes.list[i]
-        and correction.delivery == before.deliveries.size
-        and correction.stretch.edition == edition
-        and is_named(correction.stretch, fixes.list[i].change, first)
-        and correction.targets == targets_of(before, fixes.list[i].change)
-    }
-
-    invariant every i in 0..done { fits(fixes.list[i].change, first, length) }
-    invariant length == count_seen(history(@original, @corrections), edition)
-
-    stretch = place(fix.change, edition, first, length)
-      else fail Refusal.outside_edition(fix.line_number, first, length)
-    @apply(Correction { delivery: @deliveries.size, fix, stretch, targets: @find_targets(fix) })
-    proof one_more_correction(@original, @corrections, edition)
-  }
-
-  @deliveries.push(delivery)
-  @editions.push(@timeline.latest)
-  self
-}
-
-fn Assembly.find_edition(self, name: Str) -> Step? {
-  claim result == edition_named(self, name)
-
-  if name == original_name { return 0 }
-  @editions[try @deliveries.find_where(delivery => delivery.name == name)]
-}
-
-fn Assembly.find_targets(self, fix: Fix) -> Steps {
-  claim if succeeds {
-    result == targets_of(self, fix.change)
-  } else {
-    targets_of(self, fix.change) is none
-  }
-
-  :withdraw(name, line) = fix.change else return Steps {}
-  batch = @deliveries.find_where(delivery => delivery.name == name)
-    else fail Refusal.unknown_batch(fix.line_number, name)
-  if batch == 0 { fail Refusal.unknown_batch(fix.line_number, name) }  // That's the original.
-
-  number = line else return Steps { after: @editions[batch - 1], last: @editions[batch] }
-  index = @corrections[..@editions[batch]].find_where(correction => {
-    correction.delivery == batch
-      and correction.fix.line_number == number
-      and correction.fix.change is not :withdraw(_, _)
-  }) else fail Refusal.not_withdrawable(fix.line_number, name)
-
-  Steps { after: index, last: index + 1 }
-}
-
-// Turns a change's numbers into positions, in an edition of `length` frames that's numbered from
-// `first`. Returns none if it names a frame that the edition doesn't have.
-fn place(change: Change, edition: Step, first: FrameNumber, length: Int) -> Stretch? {
-  proved require length >= 0
-  claim (result is not none) == fits(change, first, length)
-  claim if result is some(stretch) { is_named(stretch, change, first) }
-  claim if result is some(stretch) {
-    stretch.edition == edition and stretch.start + stretch.count <= length
-  }
-
-  match change {
-    :replace(frames, _) | :remove(frames) => {
-      if frames.first < first or frames.last - first >= length { return none }
-      Stretch { edition, start: frames.first - first, count: frames.count() }
-    }
-    :insert(_, side, frame) => {
-      if frame < first or frame - first >= length { return none }
-      Stretch { edition, start: frame - first + if side == :after { 1 } else { 0 }, count: 0 }
-    }
-    :withdraw(_, _) => Stretch { edition, start: 0, count: 0 }
-  }
-}
-
-fn Assembly.apply(edit self, correction: Correction) {
-  proved require correction.stretch.edition <= @corrections.size
-  proved require correction.targets.last <= @corrections.size
-  proved require names_a_frame(
-    correction,
-    count_seen(history(@original, @corrections), correction.stretch.edition),
-  )
-  claim fails == (@original.last + old @inserted + inserted_by(correction.fix) > max_frame_number)
-  claim if succeeds {
-    @corrections == old @corrections + [correction]
-      and @inserted == old @inserted + inserted_by(correction.fix)
-  }
-
-  claim @original == old @original and @deliveries == old @deliveries and @editions == old @editions
-
-  (fix, stretch) = (correction.fix, correction.stretch)
-  match fix.change {
-    :replace(_, _) => @timeline.advance()
-    :remove(_) => {
-      @timeline.advance()
-      @timeline.correct(stretch, :remove)
-    }
-    :insert(pictures, side, _) => {
-      if @original.last + @inserted + pictures.count() > max_frame_number {
-        fail Refusal.too_many_frames(fix.line_number)
-      }
-
-      @timeline.insert(stretch.edition, stretch.start, side, pictures.first, pictures.count())
-      @inserted += pictures.count()
-    }
-    :withdraw(_, _) => {
-      @timeline.advance()
-      withdraw(edit @timeline, edit @withdrawn_by, @corrections, correction.targets)
-    }
-  }
-
-  @corrections.push(correction)
-  @withdrawn_by.push(none)
-}
-
-// `step` has withdrawn those of the steps up to `last` that stood, and nothing else has changed.
-spec fn is_marked(
-  withdrawn_by: [Step?],
-  earlier: [Correction],
-  after: Int,
-  last: Int,
-  step: Step,
-) -> Bool {
-  withdrawn_by.size == earlier.size + 1 and every target, withdrawal in withdrawn_by {
-    withdrawal
-      == if after < target <= last and stands(earlier, target) {
-        some(step)
-      } else {
-        withdrawal_of(earlier, target)
-      }
-  }
-}
-
-// Has the timeline's latest step withdraw those of the targets that still stand.
-fn withdraw(
-  edit cut: Timeline,
-  edit withdrawn_by: List<Step?>,
-  earlier: [Correction],
-  targets: Steps,
-) {
-  proved require withdrawn_by == withdrawals(earlier)
-  claim frames_in(cut.runs)
-    == undone(frames_in(old cut.runs), earlier, targets.after, targets.last, cut.latest)
-  claim cut.latest == old cut.latest and cut.anchors == old cut.anchors
-  claim is_marked(withdrawn_by, earlier, targets.after, targets.last, cut.latest)
-
-  for index in targets.after..targets.last {
-    invariant frames_in(cut.runs)
-      == undone(frames_in(old cut.runs), earlier, targets.after, index, cut.latest)
-
-    (step, target) = (index + 1, earlier[index])
-    if withdrawn_by[step] is not none { continue }
-
-    match target.fix.change {
-      :replace(_, _) => {}
-      :remove(_) => cut.correct(target.stretch, :restore)
-      :insert(_, _, _) => cut.take_out(step)
-      :withdraw(_, _) => continue
-    }
-
-    withdrawn_by[step] = cut.latest
   }
 }
 

@@ -1,0 +1,79 @@
+// Which batches have to be accepted, and what their lines have to become.
+part of assembly
+
+// The edition that was completed by the delivery with this name.
+pub spec fn edition_named(assembly: Assembly, name: Str) -> Step? {
+  if name == "original" { return 0 }
+  assembly.editions[try assembly.deliveries.find_where(delivery => delivery.name == name)]
+}
+
+// The steps that a change withdraws, or none if it names anything that can't be withdrawn.
+pub spec fn targets_of(assembly: Assembly, change: Change) -> Steps? {
+  :withdraw(name, line) = change else return Steps {}
+  batch = try assembly.deliveries.find_where(delivery => delivery.name == name)
+  if batch == 0 { return none }
+  number = line
+    else return Steps { after: assembly.editions[batch - 1], last: assembly.editions[batch] }
+  index = try assembly.corrections[..assembly.editions[batch]].find_where(correction => {
+    correction.delivery == batch
+      and correction.fix.line_number == number
+      and not is_withdrawal(correction)
+  })
+
+  Steps { after: index, last: index + 1 }
+}
+
+// The number that the batch's sender gave to the edition's first frame.
+pub spec fn first_number(assembly: Assembly, fixes: Fixes) -> Int {
+  if fixes.numbered is some(numbered) { numbered.first } else { assembly.original.first }
+}
+
+// The change names only frames of an edition of this length, which is numbered from `first`.
+pub spec fn fits(change: Change, first: Int, length: Int) -> Bool {
+  match change {
+    :replace(frames, _) | :remove(frames) => first <= frames.first and frames.last < first + length
+    :insert(_, _, frame) => first <= frame < first + length
+    :withdraw(_, _) => true
+  }
+}
+
+// The stretch is what the change names, in an edition that's numbered from `first`.
+pub spec fn is_named(stretch: Stretch, change: Change, first: Int) -> Bool {
+  match change {
+    :replace(frames, _) | :remove(frames) =>
+      first + stretch.start == frames.first and stretch.count == size_of(frames)
+    :insert(_, side, frame) => first + stretch.start
+        == (if side == :before { frame } else { frame + 1 })
+      and stretch.count == 0
+    :withdraw(_, _) => stretch.count == 0
+  }
+}
+
+pub spec fn accepts(assembly: Assembly, name: Str, fixes: Fixes) -> Bool {
+  edition = edition_named(assembly, fixes.edition) else return false
+  length = count_seen(history(assembly.original, assembly.corrections), edition)
+  edition_named(assembly, name) is none
+    and (if fixes.numbered is some(numbered) { size_of(numbered) == length })
+    and (every fix in fixes.list { fits(fix.change, first_number(assembly, fixes), length) })
+    and (every fix in fixes.list { targets_of(assembly, fix.change) is not none })
+    and assembly.original.last + assembly.inserted + fixes.list.sum(fix => inserted_by(fix))
+      <= max_frame_number
+}
+
+// `step` has withdrawn those of the steps up to `last` that stood, and nothing else has changed.
+spec fn is_marked(
+  withdrawn_by: [Step?],
+  earlier: [Correction],
+  after: Int,
+  last: Int,
+  step: Step,
+) -> Bool {
+  withdrawn_by.size == earlier.size + 1 and every target, withdrawal in withdrawn_by {
+    withdrawal
+      == if after < target <= last and stands(earlier, target) {
+        some(step)
+      } else {
+        withdrawal_of(earlier, target)
+      }
+  }
+}
