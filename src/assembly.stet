@@ -26,7 +26,7 @@ pub type Assembly {
   pub readonly editions: List<Step>,                // the edition that each delivery completed
   pub readonly corrections: List<Correction> = [],  // steps 1 and up
   pub readonly withdrawn_by: List<Step?> = [none],  // by step
-  pub readonly inserted: Int = 0,                   // frames, including those that have left
+  pub readonly ever_inserted: Int = 0,              // frames, even if withdrawn
 }
   claim frames_in(@timeline.runs) == history(@original, @corrections)
   claim @timeline.anchors == anchors_of(@original, @corrections)
@@ -34,8 +34,8 @@ pub type Assembly {
   claim are_in_editions(@original, @corrections)
   claim @withdrawn_by == withdrawals(@corrections)
   claim every edition in @editions { edition <= @corrections.size }
-  claim @inserted == @corrections.sum(correction => inserted_by(correction.fix))
-  claim @original.last + @inserted <= max_frame_number
+  claim @ever_inserted == @corrections.sum(correction => inserted_by(correction.fix))
+  claim @original.last + @ever_inserted <= max_frame_number
 
 // `frames` is what the original should hold. Without it, a frame that's missing from either end
 // can't be noticed.

@@ -242,12 +242,14 @@ pub proof fn insertions_keep_their_order(
 }
 
 pub type Action =
-  // These two change the latest edition.
+  // These two change the latest edition. A frame is out of it until it has been restored as often
+  // as it was removed.
   | remove
   | restore  // undoes one removal, and forgets who else had removed the frames
   // These two settle who has the last word, and change no edition.
+  // gives new pictures to the frames that are in the reel
   | replace(step: Step, first_picture: Int)
-  | credit_removal(step: Step)
+  | credit_removal(step: Step)  // gives the last word to a removal that has already been made
 
 // What's done to the frame that's `offset` frames into the stretch, when `step` is the latest.
 pub spec fn acted_on(frame: Frame, offset: Int, action: Action, step: Step) -> Frame {
@@ -376,15 +378,15 @@ fn indexes_where(runs: [Run], from: Size, to: Size, is_wanted: fn(Run) -> Bool) 
   found
 }
 
-// Begins a step that inserts nothing.
-pub fn Timeline.advance(edit self) {
+// Every step begins with this. What `insert`, `correct` and `take_out` then do is part of it.
+pub fn Timeline.begin_step(edit self) {
   claim self == Timeline { ..old self, anchors: old @anchors + [none], latest: old @latest + 1 }
 
   @latest += 1
   @anchors.push(none)
 }
 
-// A frame is out of the reel until it has been restored as often as it was removed.
+// Acts on the stretch's frames, as each case of Action describes.
 pub fn Timeline.correct(edit self, stretch: Stretch, action: Action) {
   claim frames_in(@runs) == corrected(frames_in(old @runs), stretch, action, @latest)
   claim self == Timeline { ..old self, runs: @runs }
@@ -433,18 +435,23 @@ pub fn Timeline.insert(
   count: Int,
 ) {
   require position >= 0, count >= 1
+
+  // A step has one anchor, so it inserts only once.
+  proved require @latest >= 1 and every run in @runs { run.added_at < @latest }
+
   spec before = frames_in(old @runs)
+  spec earlier = (old @anchors)[..old @latest]
   claim position <= count_seen(before, edition)
   claim frames_in(@runs) == with_inserted(
     before,
-    old @anchors,
+    earlier,
     edition,
     position,
     side,
     new_frames(@latest, first_picture, count),
   )
-  claim @anchors == old @anchors + [anchor_at(before, edition, position, side)]
-  claim @latest == old @latest + 1
+  claim @anchors == earlier + [anchor_at(before, edition, position, side)]
+  claim @latest == old @latest
   claim every edition_sent: Step {
     if edition_sent < @latest {
       length_of(@runs, edition_sent) == length_of(old @runs, edition_sent)
@@ -453,9 +460,8 @@ pub fn Timeline.insert(
   }
 
   next = split(edit @runs, 0, edition, position)
-  (index, anchor) = find_place(@runs, @anchors, next, edition, side)
-  @latest += 1
-  @anchors.push(anchor)
+  (index, anchor) = find_place(@runs, @anchors[..@latest], next, edition, side)
+  @anchors[@latest] = anchor
   run = Run { count, added_at: u32(@latest), decided_by: u32(@latest), first_picture }
   proof inserting(@runs, index, run)
   @runs.insert(index, run)

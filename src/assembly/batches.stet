@@ -69,7 +69,8 @@ pub fn Assembly.with_batch(take self, take delivery: Delivery, fixes: Fixes) -> 
   first = fixes.numbered?.first else @original.first
   for done, fix in fixes.list {
     invariant @corrections.size == earlier + done and @corrections[..earlier] == before.corrections
-    invariant @inserted == before.inserted + fixes.list[..done].sum(fix => inserted_by(fix))
+    invariant @ever_inserted
+      == before.ever_inserted + fixes.list[..done].sum(fix => inserted_by(fix))
     invariant every i in 0..done {
       correction = @corrections[earlier + i]
       correction.fix == fixes.list[i]
@@ -152,33 +153,32 @@ fn Assembly.apply(edit self, correction: Correction) {
     correction,
     count_seen(history(@original, @corrections), correction.stretch.edition),
   )
-  claim fails == (@original.last + old @inserted + inserted_by(correction.fix) > max_frame_number)
+  claim fails
+    == (@original.last + old @ever_inserted + inserted_by(correction.fix) > max_frame_number)
   claim if succeeds {
     @corrections == old @corrections + [correction]
-      and @inserted == old @inserted + inserted_by(correction.fix)
+      and @ever_inserted == old @ever_inserted + inserted_by(correction.fix)
   }
 
   claim @original == old @original and @deliveries == old @deliveries and @editions == old @editions
 
   (fix, stretch) = (correction.fix, correction.stretch)
-  match fix.change {
-    :replace(_, _) => @timeline.advance()
-    :remove(_) => {
-      @timeline.advance()
-      @timeline.correct(stretch, :remove)
+  if fix.change is :insert(pictures, _, _) {
+    if @original.last + @ever_inserted + pictures.count() > max_frame_number {
+      fail Refusal.too_many_frames(fix.line_number)
     }
-    :insert(pictures, side, _) => {
-      if @original.last + @inserted + pictures.count() > max_frame_number {
-        fail Refusal.too_many_frames(fix.line_number)
-      }
 
+    @ever_inserted += pictures.count()
+  }
+
+  @timeline.begin_step()
+  match fix.change {
+    :replace(_, _) => {}  // Pictures are settled last.
+    :remove(_) => @timeline.correct(stretch, :remove)
+    :insert(pictures, side, _) =>
       @timeline.insert(stretch.edition, stretch.start, side, pictures.first, pictures.count())
-      @inserted += pictures.count()
-    }
-    :withdraw(_, _) => {
-      @timeline.advance()
+    :withdraw(_, _) =>
       withdraw(edit @timeline, edit @withdrawn_by, @corrections, correction.targets)
-    }
   }
 
   @corrections.push(correction)

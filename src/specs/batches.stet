@@ -56,7 +56,7 @@ pub spec fn accepts(assembly: Assembly, name: Str, fixes: Fixes) -> Bool {
     and (if fixes.numbered is some(numbered) { size_of(numbered) == length })
     and (every fix in fixes.list { fits(fix.change, first_number(assembly, fixes), length) })
     and (every fix in fixes.list { targets_of(assembly, fix.change) is not none })
-    and assembly.original.last + assembly.inserted + fixes.list.sum(fix => inserted_by(fix))
+    and assembly.original.last + assembly.ever_inserted + fixes.list.sum(fix => inserted_by(fix))
       <= max_frame_number
 }
 
