@@ -15,26 +15,26 @@ import ./timeline {
 // Consecutive steps, which don't include `after`.
 pub data Steps { after: Step = 0, last: Step = 0 }
 
-// A fix that has been placed in the timeline. An insertion's stretch is empty, and so is that of a
-// withdrawal, which has `targets` instead.
-pub data Correction { delivery: Size, fix: Fix, stretch: Stretch, targets: Steps }
+// A line of fixes.txt that has been placed in the timeline. It's a correction or a withdrawal. An
+// insertion's stretch is empty, and so is that of a withdrawal, which has `targets` instead.
+pub data Line { delivery: Size, fix: Fix, stretch: Stretch, targets: Steps }
 
 pub type Assembly {
   pub readonly original: Range,
   pub readonly timeline: Timeline,
   pub readonly deliveries: List<Delivery>,          // the original, and then the batches
   pub readonly editions: List<Step>,                // the edition that each delivery completed
-  pub readonly corrections: List<Correction> = [],  // steps 1 and up
+  pub readonly lines: List<Line> = [],              // steps 1 and up
   pub readonly withdrawn_by: List<Step?> = [none],  // by step
   pub readonly ever_inserted: Int = 0,              // frames, even if withdrawn
 }
-  claim frames_in(@timeline.runs) == history(@original, @corrections)
-  claim @timeline.anchors == anchors_of(@original, @corrections)
-  claim @timeline.latest == @corrections.size and @editions.size == @deliveries.size
-  claim are_in_editions(@original, @corrections)
-  claim @withdrawn_by == withdrawals(@corrections)
-  claim every edition in @editions { edition <= @corrections.size }
-  claim @ever_inserted == @corrections.sum(correction => inserted_by(correction.fix))
+  claim frames_in(@timeline.runs) == history(@original, @lines)
+  claim @timeline.anchors == anchors_of(@original, @lines)
+  claim @timeline.latest == @lines.size and @editions.size == @deliveries.size
+  claim are_in_editions(@original, @lines)
+  claim @withdrawn_by == withdrawals(@lines)
+  claim every edition in @editions { edition <= @lines.size }
+  claim @ever_inserted == @lines.sum(line => inserted_by(line.fix))
   claim @original.last + @ever_inserted <= max_frame_number
 
 // `frames` is what the original should hold. Without it, a frame that's missing from either end
@@ -45,7 +45,7 @@ pub fn Assembly.new(take delivery: Delivery, frames: Range? = none) -> Assembly 
     some(result.original) == (frames else delivery.span)
       and result.deliveries == [delivery]
       and result.editions == [0]
-      and result.corrections.is_empty()
+      and result.lines.is_empty()
   }
 
   span = delivery.span else fail Refusal.no_pictures
@@ -60,24 +60,24 @@ pub fn Assembly.new(take delivery: Delivery, frames: Range? = none) -> Assembly 
 
 pub fn Assembly.is_standing(self, step: Step) -> Bool {
   require step >= 1
-  claim result == stands(@corrections, step)
+  claim result == stands(@lines, step)
 
-  @withdrawn_by[step] is none and @correction(step).fix.change is not :withdraw(_, _)
+  @withdrawn_by[step] is none and @line(step).fix.change is not :withdraw(_, _)
 }
 
 pub fn Assembly.has_withdrawals(self) -> Bool {
-  claim result == @corrections.any(correction => is_withdrawal(correction))
+  claim result == @lines.any(line => is_withdrawal(line))
 
-  @corrections.any(correction => correction.fix.change is :withdraw(_, _))
+  @lines.any(line => line.fix.change is :withdraw(_, _))
 }
 
-pub fn Assembly.correction(self, step: Step) -> read Correction {
+pub fn Assembly.line(self, step: Step) -> read Line {
   require step >= 1
 
-  @corrections[step - 1]
+  @lines[step - 1]
 }
 
 // Returns the index of the delivery that a step came in.
 pub fn Assembly.delivery_of(self, step: Step) -> Size {
-  if step == 0 { 0 } else { @correction(step).delivery }
+  if step == 0 { 0 } else { @line(step).delivery }
 }

@@ -37,7 +37,7 @@ fn Film.of(batches: [DrawnBatch]) -> Film {
       text += "\ninsert {if line.is_long { "1-2" } else { "1" }} {side} {number}"
       cut = if side == :after { number + 1 } else { number }
       film.insertions.push(Insertion {
-        step: assembly.corrections.size + done + 1,
+        step: assembly.lines.size + done + 1,
         edition: assembly.editions[index],
         side,
         ahead: seen[..cut],

@@ -6,7 +6,7 @@ import ./timeline { Step }
 // Returns the pictures that each step calls for, even if it has been withdrawn.
 fn pictures_of(assembly: Assembly, step: Step) -> Range? {
   if step == 0 { return assembly.original }
-  match assembly.correction(step).fix.change {
+  match assembly.line(step).fix.change {
     :replace(_, pictures) | :insert(pictures, _, _) => pictures
     :remove(_) | :withdraw(_, _) => none
   }

@@ -1,5 +1,5 @@
 // Works out how corrections bear on each other.
-import ./assembly { Assembly, Correction, final_frames, is_settled, stands }
+import ./assembly { Assembly, Line, final_frames, is_settled, stands }
 import ./timeline { Run, Step, Timeline }
 
 // A correction, and the other steps that something is said of, in order.
@@ -10,17 +10,15 @@ pub data Overlap { step: Step, others: List<Step> }
 pub fn superseded(assembly: Assembly, settled: Timeline) -> List<Overlap> {
   proved require is_settled(settled, assembly)
   spec frames = final_frames(assembly)
-  claim result.map(overlap => Int(overlap.step))
-    == range_list(1, assembly.corrections.size + 1).filter(
-      step => stands(assembly.corrections, step)
-        and not frames.any(frame => frame.decided_by == step)
-    )
+  claim result.map(overlap => Int(overlap.step)) == range_list(1, assembly.lines.size + 1).filter(
+    step => stands(assembly.lines, step) and not frames.any(frame => frame.decided_by == step)
+  )
 
   deciders = Set.of(settled.runs.map(run => Step(run.decided_by)))
   var found = List<Overlap>()
   for step in 1..=assembly.timeline.latest {
     invariant found.map(overlap => Int(overlap.step)) == range_list(1, step).filter(
-      earlier => stands(assembly.corrections, earlier)
+      earlier => stands(assembly.lines, earlier)
         and not frames.any(frame => frame.decided_by == earlier)
     )
 
@@ -40,17 +38,17 @@ pub fn superseded(assembly: Assembly, settled: Timeline) -> List<Overlap> {
 
 // Returns the indexes of the runs that a correction replaced, inserted or removed.
 fn runs_of(assembly: Assembly, cut: Timeline, step: Step) -> List<Size> {
-  correction = assembly.correction(step)
-  if correction.fix.change is :insert(_, _, _) { return cut.runs_added(step) }
-  cut.runs_named(correction.stretch)
+  line = assembly.line(step)
+  if line.fix.change is :insert(_, _, _) { return cut.runs_added(step) }
+  cut.runs_named(line.stretch)
 }
 
 // Returns the bounds of the runs that a warning looks at.
-fn runs_around(assembly: Assembly, correction: Correction) -> (Size, Size) {
-  stretch = correction.stretch
+fn runs_around(assembly: Assembly, line: Line) -> (Size, Size) {
+  stretch = line.stretch
 
   // A change to the cut also meets the changes that border on it.
-  margin = if correction.fix.change is :replace(_, _) { 0 } else { 1 }
+  margin = if line.fix.change is :replace(_, _) { 0 } else { 1 }
   (first, last) = (stretch.start - margin, stretch.start + stretch.count - 1 + margin)
   assembly.timeline.runs_across(stretch.edition, first, last)
 }
@@ -61,11 +59,11 @@ fn runs_around(assembly: Assembly, correction: Correction) -> (Size, Size) {
 pub fn crossed(assembly: Assembly) -> List<Overlap> {
   removals = first_removals(assembly)
   var found = List<Overlap>()
-  for index, correction in assembly.corrections {
-    (edition, current) = (correction.stretch.edition, assembly.editions[correction.delivery - 1])
+  for index, line in assembly.lines {
+    (edition, current) = (line.stretch.edition, assembly.editions[line.delivery - 1])
     if edition == current or not assembly.is_standing(index + 1) { continue }
 
-    (from, to) = runs_around(assembly, correction)
+    (from, to) = runs_around(assembly, line)
     var others = List<Step>()
     for at in from..to {
       other =
@@ -89,9 +87,9 @@ fn first_removals(assembly: Assembly) -> List<Step?> {
   }
 
   var removals = List.filled<Step?>(runs.size, none)
-  for index, correction in reverse assembly.corrections {
-    if correction.fix.change is :remove(_) and assembly.is_standing(index + 1) {
-      for at in assembly.timeline.runs_named(correction.stretch) { removals[at] = index + 1 }
+  for index, line in reverse assembly.lines {
+    if line.fix.change is :remove(_) and assembly.is_standing(index + 1) {
+      for at in assembly.timeline.runs_named(line.stretch) { removals[at] = index + 1 }
     }
   }
 
@@ -113,15 +111,15 @@ pub fn relying(assembly: Assembly) -> List<Overlap> {
   if not assembly.has_withdrawals() { return [] }
 
   cut = assembly.timeline
-  bounds = assembly.corrections.map(correction => runs_around(assembly, correction))
+  bounds = assembly.lines.map(line => runs_around(assembly, line))
   var found = List.filled_by(bounds.size, index => Overlap { step: index + 1, others: [] })
   for withdrawn, withdrawn_by in assembly.withdrawn_by {
     withdrawal = withdrawn_by else continue
     undone = runs_undone(assembly, withdrawn)
-    for index, correction in assembly.corrections {
-      edition = correction.stretch.edition
+    for index, line in assembly.lines {
+      edition = line.stretch.edition
       if not (withdrawn <= edition < withdrawal and assembly.is_standing(index + 1)) { continue }
-      if correction.delivery == assembly.delivery_of(withdrawal) { continue }
+      if line.delivery == assembly.delivery_of(withdrawal) { continue }
 
       (from, to) = bounds[index]
       near = undone[undone.partition_point(at => at < from)..undone.partition_point(at => at < to)]
@@ -138,10 +136,10 @@ pub fn relying(assembly: Assembly) -> List<Overlap> {
 // Returns the indexes of a withdrawn insertion's runs, or of a withdrawn removal's that are back.
 fn runs_undone(assembly: Assembly, withdrawn: Step) -> List<Size> {
   cut = assembly.timeline
-  correction = assembly.correction(withdrawn)
-  match correction.fix.change {
+  line = assembly.line(withdrawn)
+  match line.fix.change {
     :insert(_, _, _) => cut.runs_added(withdrawn)
-    :remove(_) => cut.runs_named(correction.stretch).filter(at => cut.runs[at].is_in(cut.latest))
+    :remove(_) => cut.runs_named(line.stretch).filter(at => cut.runs[at].is_in(cut.latest))
     :replace(_, _) | :withdraw(_, _) => []
   }
 }

@@ -73,7 +73,7 @@ fn source_rows(assembly: Assembly, segments: [Segment]) -> List<List<Text>> {
 
 fn name_of(assembly: Assembly, step: Step) -> Text {
   name = assembly.deliveries[assembly.delivery_of(step)].name
-  if step == 0 { name } else { "{name} line {assembly.correction(step).fix.line_number}" }
+  if step == 0 { name } else { "{name} line {assembly.line(step).fix.line_number}" }
 }
 
 fn names_of(assembly: Assembly, steps: [Step]) -> Text {
@@ -81,7 +81,7 @@ fn names_of(assembly: Assembly, steps: [Step]) -> Text {
 }
 
 fn describe(assembly: Assembly, step: Step) -> Text {
-  "{name_of(assembly, step)} ({assembly.correction(step).fix.change})"
+  "{name_of(assembly, step)} ({assembly.line(step).fix.change})"
 }
 
 fn withdrawn(assembly: Assembly) -> List<Text> {
@@ -151,7 +151,7 @@ fn other_formats(assembly: Assembly, segments: [Segment]) -> List<Text> {
 }
 
 fn count(assembly: Assembly) -> Text {
-  spec inserted = inserted_count(assembly.corrections, assembly.corrections.size)
+  spec inserted = inserted_count(assembly.lines, assembly.lines.size)
   spec removed = removed_count(assembly)
   claim (
     signed_decimal(size_of(assembly.original))

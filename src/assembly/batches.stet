@@ -36,7 +36,7 @@ pub Refusal is Shown {
 // Every number in the batch is read against its edition, so no line shifts the ones below it.
 pub fn Assembly.with_batch(take self, take delivery: Delivery, fixes: Fixes) -> Assembly {
   spec before = old self
-  spec earlier = before.corrections.size
+  spec earlier = before.lines.size
   claim succeeds == accepts(before, delivery.name, fixes)
   claim if succeeds {
     result.original == before.original
@@ -47,15 +47,15 @@ pub fn Assembly.with_batch(take self, take delivery: Delivery, fixes: Fixes) -> 
   // Each line becomes the next step, at the frames that it names in the edition that the batch
   // names.
   claim if succeeds {
-    result.corrections.size == earlier + fixes.list.size
-      and result.corrections[..earlier] == before.corrections
+    result.lines.size == earlier + fixes.list.size
+      and result.lines[..earlier] == before.lines
       and every i, fix in fixes.list {
-        correction = result.corrections[earlier + i]
-        correction.fix == fix
-          and correction.delivery == before.deliveries.size
-          and correction.stretch.edition == edition_named(before, fixes.edition)
-          and is_named(correction.stretch, fix.change, first_number(before, fixes))
-          and correction.targets == targets_of(before, fix.change)
+        line = result.lines[earlier + i]
+        line.fix == fix
+          and line.delivery == before.deliveries.size
+          and line.stretch.edition == edition_named(before, fixes.edition)
+          and is_named(line.stretch, fix.change, first_number(before, fixes))
+          and line.targets == targets_of(before, fix.change)
       }
   }
 
@@ -68,25 +68,25 @@ pub fn Assembly.with_batch(take self, take delivery: Delivery, fixes: Fixes) -> 
 
   first = fixes.numbered?.first else @original.first
   for done, fix in fixes.list {
-    invariant @corrections.size == earlier + done and @corrections[..earlier] == before.corrections
+    invariant @lines.size == earlier + done and @lines[..earlier] == before.lines
     invariant @ever_inserted
       == before.ever_inserted + fixes.list[..done].sum(fix => inserted_by(fix))
     invariant every i in 0..done {
-      correction = @corrections[earlier + i]
-      correction.fix == fixes.list[i]
-        and correction.delivery == before.deliveries.size
-        and correction.stretch.edition == edition
-        and is_named(correction.stretch, fixes.list[i].change, first)
-        and correction.targets == targets_of(before, fixes.list[i].change)
+      line = @lines[earlier + i]
+      line.fix == fixes.list[i]
+        and line.delivery == before.deliveries.size
+        and line.stretch.edition == edition
+        and is_named(line.stretch, fixes.list[i].change, first)
+        and line.targets == targets_of(before, fixes.list[i].change)
     }
 
     invariant every i in 0..done { fits(fixes.list[i].change, first, length) }
-    invariant length == count_seen(history(@original, @corrections), edition)
+    invariant length == count_seen(history(@original, @lines), edition)
 
     stretch = place(fix.change, edition, first, length)
       else fail Refusal.outside_edition(fix.line_number, first, length)
-    @apply(Correction { delivery: @deliveries.size, fix, stretch, targets: @find_targets(fix) })
-    proof one_more_correction(@original, @corrections, edition)
+    @apply(Line { delivery: @deliveries.size, fix, stretch, targets: @find_targets(fix) })
+    proof one_more_line(@original, @lines, edition)
   }
 
   @deliveries.push(delivery)
@@ -108,16 +108,16 @@ fn Assembly.find_targets(self, fix: Fix) -> Steps {
     targets_of(self, fix.change) is none
   }
 
-  :withdraw(name, line) = fix.change else return Steps {}
+  :withdraw(name, line_number) = fix.change else return Steps {}
   batch = @deliveries.find_where(delivery => delivery.name == name)
     else fail Refusal.unknown_batch(fix.line_number, name)
   if batch == 0 { fail Refusal.unknown_batch(fix.line_number, name) }  // That's the original.
 
-  number = line else return Steps { after: @editions[batch - 1], last: @editions[batch] }
-  index = @corrections[..@editions[batch]].find_where(correction => {
-    correction.delivery == batch
-      and correction.fix.line_number == number
-      and correction.fix.change is not :withdraw(_, _)
+  number = line_number else return Steps { after: @editions[batch - 1], last: @editions[batch] }
+  index = @lines[..@editions[batch]].find_where(line => {
+    line.delivery == batch
+      and line.fix.line_number == number
+      and line.fix.change is not :withdraw(_, _)
   }) else fail Refusal.not_withdrawable(fix.line_number, name)
 
   Steps { after: index, last: index + 1 }
@@ -146,23 +146,18 @@ fn place(change: Change, edition: Step, first: FrameNumber, length: Int) -> Stre
   }
 }
 
-fn Assembly.apply(edit self, correction: Correction) {
-  proved require correction.stretch.edition <= @corrections.size
-  proved require correction.targets.last <= @corrections.size
-  proved require names_a_frame(
-    correction,
-    count_seen(history(@original, @corrections), correction.stretch.edition),
-  )
-  claim fails
-    == (@original.last + old @ever_inserted + inserted_by(correction.fix) > max_frame_number)
+fn Assembly.apply(edit self, line: Line) {
+  proved require line.stretch.edition <= @lines.size
+  proved require line.targets.last <= @lines.size
+  proved require names_a_frame(line, count_seen(history(@original, @lines), line.stretch.edition))
+  claim fails == (@original.last + old @ever_inserted + inserted_by(line.fix) > max_frame_number)
   claim if succeeds {
-    @corrections == old @corrections + [correction]
-      and @ever_inserted == old @ever_inserted + inserted_by(correction.fix)
+    @lines == old @lines + [line] and @ever_inserted == old @ever_inserted + inserted_by(line.fix)
   }
 
   claim @original == old @original and @deliveries == old @deliveries and @editions == old @editions
 
-  (fix, stretch) = (correction.fix, correction.stretch)
+  (fix, stretch) = (line.fix, line.stretch)
   if fix.change is :insert(pictures, _, _) {
     if @original.last + @ever_inserted + pictures.count() > max_frame_number {
       fail Refusal.too_many_frames(fix.line_number)
@@ -177,21 +172,15 @@ fn Assembly.apply(edit self, correction: Correction) {
     :remove(_) => @timeline.correct(stretch, :remove)
     :insert(pictures, side, _) =>
       @timeline.insert(stretch.edition, stretch.start, side, pictures.first, pictures.count())
-    :withdraw(_, _) =>
-      withdraw(edit @timeline, edit @withdrawn_by, @corrections, correction.targets)
+    :withdraw(_, _) => withdraw(edit @timeline, edit @withdrawn_by, @lines, line.targets)
   }
 
-  @corrections.push(correction)
+  @lines.push(line)
   @withdrawn_by.push(none)
 }
 
 // Has the timeline's latest step withdraw those of the targets that still stand.
-fn withdraw(
-  edit cut: Timeline,
-  edit withdrawn_by: List<Step?>,
-  earlier: [Correction],
-  targets: Steps,
-) {
+fn withdraw(edit cut: Timeline, edit withdrawn_by: List<Step?>, earlier: [Line], targets: Steps) {
   proved require withdrawn_by == withdrawals(earlier)
   claim frames_in(cut.runs)
     == undone(frames_in(old cut.runs), earlier, targets.after, targets.last, cut.latest)

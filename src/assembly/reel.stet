@@ -6,12 +6,12 @@ pub data Tally { original: Int, inserted: Int, removed: Int, total: Int }
 
 pub fn Assembly.tally(self) -> Tally {
   claim result.original == size_of(@original) and result.total == final_count(self)
-  claim result.inserted == inserted_count(@corrections, @corrections.size)
+  claim result.inserted == inserted_count(@lines, @lines.size)
   claim result.removed == removed_count(self)
 
   var inserted = 0
-  for index, correction in @corrections {
-    if correction.fix.change is :insert(pictures, _, _) and @is_standing(index + 1) {
+  for index, line in @lines {
+    if line.fix.change is :insert(pictures, _, _) and @is_standing(index + 1) {
       inserted += pictures.count()
     }
   }

@@ -7,15 +7,15 @@ pub fn Assembly.settled(self) -> Timeline {
 
   var settled = @timeline
   has_withdrawals = @has_withdrawals()
-  for index, correction in @corrections {
-    invariant frames_in(settled.runs) == settled_by(@original, @corrections, index)
+  for index, line in @lines {
+    invariant frames_in(settled.runs) == settled_by(@original, @lines, index)
 
     step = index + 1
     if not @is_standing(step) { continue }
 
-    match correction.fix.change {
-      :replace(_, pictures) => settled.correct(correction.stretch, :replace(step, pictures.first))
-      :remove(_) if has_withdrawals => settled.correct(correction.stretch, :credit_removal(step))
+    match line.fix.change {
+      :replace(_, pictures) => settled.correct(line.stretch, :replace(step, pictures.first))
+      :remove(_) if has_withdrawals => settled.correct(line.stretch, :credit_removal(step))
       :remove(_) | :insert(_, _, _) | :withdraw(_, _) => {}
     }
   }

@@ -1,19 +1,17 @@
-// The lemmas about a whole history of corrections.
+// The lemmas about a whole history of lines.
 part of assembly
 
-proof fn history_only_grows(original: Range, corrections: [Correction]) {
-  claim history(original, corrections).size
-    == size_of(original) + corrections.sum(correction => inserted_by(correction.fix))
-  claim every frame in history(original, corrections) { frame.added_at <= corrections.size }
+proof fn history_only_grows(original: Range, lines: [Line]) {
+  claim history(original, lines).size
+    == size_of(original) + lines.sum(line => inserted_by(line.fix))
+  claim every frame in history(original, lines) { frame.added_at <= lines.size }
 
-  if corrections.last() is some(last) {
-    history_only_grows(original, corrections[..corrections.size - 1])
-  }
+  if lines.last() is some(last) { history_only_grows(original, lines[..lines.size - 1]) }
 }
 
 proof fn undoing_later(
   frames: [Frame],
-  earlier: [Correction],
+  earlier: [Line],
   after: Int,
   last: Int,
   step: Step,
@@ -36,26 +34,26 @@ proof fn undoing_later(
   }
 }
 
-proof fn one_more_correction(original: Range, corrections: [Correction], edition: Step) {
-  require edition < corrections.size
+proof fn one_more_line(original: Range, lines: [Line], edition: Step) {
+  require edition < lines.size
 
-  spec before = history(original, corrections[..corrections.size - 1])
-  spec after = history(original, corrections)
+  spec before = history(original, lines[..lines.size - 1])
+  spec after = history(original, lines)
   claim edition_of(after, edition).map(frame => frame.added_at)
     == edition_of(before, edition).map(frame => frame.added_at)
 
-  last = corrections[corrections.size - 1]
+  last = lines[lines.size - 1]
   match last.fix.change {
     :replace(_, _) | :remove(_) | :withdraw(_, _) => {
-      no_frame_moves(original, corrections, edition)
+      no_frame_moves(original, lines, edition)
       timeline.same_sources(before, after, edition)
     }
     :insert(pictures, side, _) => {
-      anchors = anchors_of(original, corrections[..corrections.size - 1])
+      anchors = anchors_of(original, lines[..lines.size - 1])
       at = timeline.insertion_place(before, anchors, last.stretch.edition, last.stretch.start, side)
       timeline.unseen(
         before[..at],
-        new_frames(corrections.size, pictures.first, size_of(pictures)),
+        new_frames(lines.size, pictures.first, size_of(pictures)),
         before[at..],
         edition,
       )

@@ -1,15 +1,13 @@
-// The lemmas that follow an insertion and its neighbors through all the later corrections.
+// The lemmas that follow an insertion and its neighbors through all the later lines.
 part of assembly
 
-spec fn without_last(corrections: [Correction]) -> [Correction] {
-  corrections[..max(corrections.size - 1, 0)]
-}
+spec fn without_last(lines: [Line]) -> [Line] { lines[..max(lines.size - 1, 0)] }
 
-// Where the last correction added its frames, if it added any.
-spec fn last_place(original: Range, corrections: [Correction]) -> Int {
-  last = corrections.last() else return 0
+// Where the last line added its frames, if it added any.
+spec fn last_place(original: Range, lines: [Line]) -> Int {
+  last = lines.last() else return 0
   side = side_of(last) else return 0
-  earlier = without_last(corrections)
+  earlier = without_last(lines)
   timeline.insertion_place(
     history(original, earlier),
     anchors_of(original, earlier),
@@ -19,41 +17,41 @@ spec fn last_place(original: Range, corrections: [Correction]) -> Int {
   )
 }
 
-// Where an older frame was before the last correction.
-spec fn was_at(original: Range, corrections: [Correction], at: Int) -> Int {
-  last = corrections.last() else return at
-  if at < last_place(original, corrections) { at } else { at - inserted_by(last.fix) }
+// Where an older frame was before the last line.
+spec fn was_at(original: Range, lines: [Line], at: Int) -> Int {
+  last = lines.last() else return at
+  if at < last_place(original, lines) { at } else { at - inserted_by(last.fix) }
 }
 
-// A frame is either one of the last correction's, or is to every earlier edition what it was
+// A frame is either one of the last line's, or is to every earlier edition what it was
 // before.
-proof fn tracing_back(original: Range, corrections: [Correction], at: Int, edition: Step) {
-  require edition < corrections.size, 0 <= at < history(original, corrections).size
+proof fn tracing_back(original: Range, lines: [Line], at: Int, edition: Step) {
+  require edition < lines.size, 0 <= at < history(original, lines).size
 
-  spec last = corrections[corrections.size - 1]
-  spec before = history(original, without_last(corrections))
-  spec after = history(original, corrections)
-  spec start = last_place(original, corrections)
-  spec from = was_at(original, corrections, at)
+  spec last = lines[lines.size - 1]
+  spec before = history(original, without_last(lines))
+  spec after = history(original, lines)
+  spec start = last_place(original, lines)
+  spec from = was_at(original, lines, at)
   claim 0 <= start <= before.size
   claim if start <= at < start + inserted_by(last.fix) {
-    after[at].added_at == corrections.size
+    after[at].added_at == lines.size
       and count_seen(after[..at], edition) == count_seen(before[..start], edition)
   } else {
     0 <= from < before.size
-      and after[at].added_at < corrections.size
+      and after[at].added_at < lines.size
       and after[at].added_at == before[from].added_at
       and after[at].serial == before[from].serial
       and is_seen(after[at], edition) == is_seen(before[from], edition)
       and count_seen(after[..at], edition) == count_seen(before[..from], edition)
   }
 
-  history_only_grows(original, without_last(corrections))
+  history_only_grows(original, without_last(lines))
   if last.fix.change is :insert(pictures, _, _) {
-    added = new_frames(corrections.size, pictures.first, size_of(pictures))
+    added = new_frames(lines.size, pictures.first, size_of(pictures))
     counting_past_unseen(before, start, added, at, edition)
   } else {
-    no_frame_moves(original, corrections, edition)
+    no_frame_moves(original, lines, edition)
   }
 }
 
@@ -68,75 +66,68 @@ proof fn counting_past_unseen(before: [Frame], start: Int, added: [Frame], at: I
   if at > 0 { counting_past_unseen(before, start, added, at - 1, edition) }
 }
 
-proof fn staying_between(original: Range, corrections: [Correction], at: Int) {
-  spec frames = history(original, corrections)
+proof fn staying_between(original: Range, lines: [Line], at: Int) {
+  spec frames = history(original, lines)
 
-  require are_in_editions(original, corrections), 0 <= at < frames.size
-  require 1 <= frames[at].added_at <= corrections.size
+  require are_in_editions(original, lines), 0 <= at < frames.size
+  require 1 <= frames[at].added_at <= lines.size
 
-  spec stretch = corrections[frames[at].added_at - 1].stretch
+  spec stretch = lines[frames[at].added_at - 1].stretch
   claim count_seen(frames[..at], stretch.edition) == stretch.start
 
-  earlier = without_last(corrections)
-  tracing_back(original, corrections, at, stretch.edition)
-  if frames[at].added_at < corrections.size {
-    staying_between(original, earlier, was_at(original, corrections, at))
+  earlier = without_last(lines)
+  tracing_back(original, lines, at, stretch.edition)
+  if frames[at].added_at < lines.size {
+    staying_between(original, earlier, was_at(original, lines, at))
   }
 }
 
-proof fn anchors_are_older(original: Range, corrections: [Correction]) {
-  require are_in_editions(original, corrections)
+proof fn anchors_are_older(original: Range, lines: [Line]) {
+  require are_in_editions(original, lines)
 
-  claim timeline.point_back(anchors_of(original, corrections))
+  claim timeline.point_back(anchors_of(original, lines))
 
-  if corrections.size > 0 { anchors_are_older(original, without_last(corrections)) }
+  if lines.size > 0 { anchors_are_older(original, without_last(lines)) }
 }
 
 // Whatever lies among an insertion's frames, or between them and the frame that it was made before,
 // hangs on the frame that it named.
-proof fn nesting(
-  original: Range,
-  corrections: [Correction],
-  step: Step,
-  first: Int,
-  at: Int,
-  end: Int,
-) {
-  spec frames = history(original, corrections)
-  spec anchors = anchors_of(original, corrections)
+proof fn nesting(original: Range, lines: [Line], step: Step, first: Int, at: Int, end: Int) {
+  spec frames = history(original, lines)
+  spec anchors = anchors_of(original, lines)
 
-  require are_in_editions(original, corrections), 1 <= step <= corrections.size
+  require are_in_editions(original, lines), 1 <= step <= lines.size
   require 0 <= first <= at < end < frames.size, frames[first].added_at == step
   require frames[end].added_at == step
-    or (side_of(corrections[step - 1]) == Side.before
-      and is_beside(corrections[step - 1].stretch, :before, frames, end))
+    or (side_of(lines[step - 1]) == Side.before
+      and is_beside(lines[step - 1].stretch, :before, frames, end))
 
   claim hangs_on(anchors, frames[at].added_at, step - 1) == anchors[step]
 
-  earlier = without_last(corrections)
-  last = corrections[corrections.size - 1]
+  earlier = without_last(lines)
+  last = lines[lines.size - 1]
   before = history(original, earlier)
-  tracing_back(original, corrections, first, 0)
-  tracing_back(original, corrections, at, 0)
-  tracing_back(original, corrections, end, corrections[step - 1].stretch.edition)
-  (from, to) = (was_at(original, corrections, first), was_at(original, corrections, end))
+  tracing_back(original, lines, first, 0)
+  tracing_back(original, lines, at, 0)
+  tracing_back(original, lines, end, lines[step - 1].stretch.edition)
+  (from, to) = (was_at(original, lines, first), was_at(original, lines, end))
   if frames[end].added_at != step {
-    anchor_is_named(original, corrections, step, :before, end)
-    stretch = corrections[step - 1].stretch
+    anchor_is_named(original, lines, step, :before, end)
+    stretch = lines[step - 1].stretch
     timeline.only_one_place(before, stretch.edition, stretch.start, to)
   }
 
-  if step < corrections.size {
-    if frames[at].added_at < corrections.size {
-      nesting(original, earlier, step, from, was_at(original, corrections, at), to)
+  if step < lines.size {
+    if frames[at].added_at < lines.size {
+      nesting(original, earlier, step, from, was_at(original, lines, at), to)
       timeline.hangs_as_before(
         anchors_of(original, earlier),
-        anchors[corrections.size],
+        anchors[lines.size],
         frames[at].added_at,
         step - 1,
       )
     } else {
-      start = last_place(original, corrections)
+      start = last_place(original, lines)
       prove from < start <= to
       nesting(original, earlier, step, from, start - 1, to)
       if start < to { nesting(original, earlier, step, from, start, to) }
@@ -154,47 +145,47 @@ proof fn nesting(
   }
 }
 
-proof fn has_an_anchor(original: Range, corrections: [Correction], at: Int) {
-  spec frames = history(original, corrections)
+proof fn has_an_anchor(original: Range, lines: [Line], at: Int) {
+  spec frames = history(original, lines)
 
-  require are_in_editions(original, corrections), 0 <= at < frames.size
-  require 1 <= frames[at].added_at <= corrections.size
+  require are_in_editions(original, lines), 0 <= at < frames.size
+  require 1 <= frames[at].added_at <= lines.size
 
-  claim anchors_of(original, corrections)[frames[at].added_at] is some((side, _, _))
-    and side_of(corrections[frames[at].added_at - 1]) == side
+  claim anchors_of(original, lines)[frames[at].added_at] is some((side, _, _))
+    and side_of(lines[frames[at].added_at - 1]) == side
 
-  tracing_back(original, corrections, at, 0)
-  if frames[at].added_at < corrections.size {
-    has_an_anchor(original, without_last(corrections), was_at(original, corrections, at))
+  tracing_back(original, lines, at, 0)
+  if frames[at].added_at < lines.size {
+    has_an_anchor(original, without_last(lines), was_at(original, lines, at))
   }
 }
 
 proof fn splitting_only_the_seen(
   original: Range,
-  corrections: [Correction],
+  lines: [Line],
   step: Step,
   first: Int,
   at: Int,
   end: Int,
 ) {
-  spec frames = history(original, corrections)
+  spec frames = history(original, lines)
 
-  require are_in_editions(original, corrections), 1 <= step <= corrections.size
+  require are_in_editions(original, lines), 1 <= step <= lines.size
   require 0 <= first < at < end < frames.size
   require frames[first].added_at == step, frames[at].added_at != step, frames[end].added_at == step
 
-  claim corrections.get(frames[at].added_at - 1) is some(inner) and step <= inner.stretch.edition
+  claim lines.get(frames[at].added_at - 1) is some(inner) and step <= inner.stretch.edition
 
-  earlier = without_last(corrections)
-  last = corrections[corrections.size - 1]
-  tracing_back(original, corrections, first, 0)
-  tracing_back(original, corrections, at, 0)
-  tracing_back(original, corrections, end, 0)
-  (from, to) = (was_at(original, corrections, first), was_at(original, corrections, end))
-  if frames[at].added_at < corrections.size {
-    splitting_only_the_seen(original, earlier, step, from, was_at(original, corrections, at), to)
+  earlier = without_last(lines)
+  last = lines[lines.size - 1]
+  tracing_back(original, lines, first, 0)
+  tracing_back(original, lines, at, 0)
+  tracing_back(original, lines, end, 0)
+  (from, to) = (was_at(original, lines, first), was_at(original, lines, end))
+  if frames[at].added_at < lines.size {
+    splitting_only_the_seen(original, earlier, step, from, was_at(original, lines, at), to)
   } else {
-    start = last_place(original, corrections)
+    start = last_place(original, lines)
     nesting(original, earlier, step, from, start - 1, to)
     if start < to { nesting(original, earlier, step, from, start, to) }
     anchors_are_older(original, earlier)
@@ -211,27 +202,19 @@ proof fn splitting_only_the_seen(
 }
 
 // An insertion's anchor is still the frame that it named, wherever that has moved to.
-proof fn anchor_is_named(
-  original: Range,
-  corrections: [Correction],
-  step: Step,
-  side: Side,
-  at: Int,
-) {
-  spec frames = history(original, corrections)
+proof fn anchor_is_named(original: Range, lines: [Line], step: Step, side: Side, at: Int) {
+  spec frames = history(original, lines)
 
-  require are_in_editions(original, corrections), 1 <= step <= corrections.size
-  require side_of(corrections[step - 1]) == side,
-    is_beside(corrections[step - 1].stretch, side, frames, at)
+  require are_in_editions(original, lines), 1 <= step <= lines.size
+  require side_of(lines[step - 1]) == side, is_beside(lines[step - 1].stretch, side, frames, at)
 
-  claim anchors_of(original, corrections)[step]
-    == some((side, frames[at].added_at, frames[at].serial))
+  claim anchors_of(original, lines)[step] == some((side, frames[at].added_at, frames[at].serial))
 
-  earlier = without_last(corrections)
-  stretch = corrections[step - 1].stretch
-  from = was_at(original, corrections, at)
-  tracing_back(original, corrections, at, stretch.edition)
-  if step < corrections.size {
+  earlier = without_last(lines)
+  stretch = lines[step - 1].stretch
+  from = was_at(original, lines, at)
+  tracing_back(original, lines, at, stretch.edition)
+  if step < lines.size {
     anchor_is_named(original, earlier, step, side, from)
   } else {
     timeline.only_one_place(

@@ -2,57 +2,56 @@
 part of assembly
 
 // Counts the frames of the original and of the insertions that stand.
-spec fn count_standing(frames: [Frame], corrections: [Correction]) -> Int {
-  frames.count(frame => withdrawal_of(corrections, frame.added_at) is none)
+spec fn count_standing(frames: [Frame], lines: [Line]) -> Int {
+  frames.count(frame => withdrawal_of(lines, frame.added_at) is none)
 }
 
-proof fn counting_insertions(original: Range, corrections: [Correction], count: Size) {
-  require count <= corrections.size
-  claim count_standing(history(original, corrections[..count]), corrections)
-    == size_of(original) + inserted_count(corrections, count)
+proof fn counting_insertions(original: Range, lines: [Line], count: Size) {
+  require count <= lines.size
+  claim count_standing(history(original, lines[..count]), lines)
+    == size_of(original) + inserted_count(lines, count)
 
   if count > 0 {
-    counting_insertions(original, corrections, count - 1)
-    (before, after) =
-      (history(original, corrections[..count - 1]), history(original, corrections[..count]))
-    if corrections[count - 1].fix.change is :insert(pictures, _, _) {
+    counting_insertions(original, lines, count - 1)
+    (before, after) = (history(original, lines[..count - 1]), history(original, lines[..count]))
+    if lines[count - 1].fix.change is :insert(pictures, _, _) {
       added = new_frames(count, pictures.first, size_of(pictures))
-      prove count_standing(after, corrections)
-        == count_standing(before, corrections) + count_standing(added, corrections)
+      prove count_standing(after, lines)
+        == count_standing(before, lines) + count_standing(added, lines)
     }
   }
 }
 
-proof fn in_or_removed(frames: [Frame], corrections: [Correction]) {
+proof fn in_or_removed(frames: [Frame], lines: [Line]) {
   require every frame in frames {
-    is_seen(frame, corrections.size) == (frame.removed_at is none)
-      and (frame.removed_at is not none or withdrawal_of(corrections, frame.added_at) is none)
+    is_seen(frame, lines.size) == (frame.removed_at is none)
+      and (frame.removed_at is not none or withdrawal_of(lines, frame.added_at) is none)
   }
 
-  claim count_standing(frames, corrections)
-    == count_seen(frames, corrections.size) + frames.count(
-      frame => frame.removed_at is not none and withdrawal_of(corrections, frame.added_at) is none
+  claim count_standing(frames, lines)
+    == count_seen(frames, lines.size) + frames.count(
+      frame => frame.removed_at is not none and withdrawal_of(lines, frame.added_at) is none
     )
 
-  if frames.size > 0 { in_or_removed(frames[..frames.size - 1], corrections) }
+  if frames.size > 0 { in_or_removed(frames[..frames.size - 1], lines) }
 }
 
 pub proof fn count_adds_up(assembly: Assembly) {
-  spec corrections = assembly.corrections
-  spec frames = history(assembly.original, corrections)
-  claim count_seen(frames, corrections.size) == final_count(assembly)
+  spec lines = assembly.lines
+  spec frames = history(assembly.original, lines)
+  claim count_seen(frames, lines.size) == final_count(assembly)
   claim final_reel(assembly).size == final_count(assembly)
 
   settling_keeps_the_reel(assembly)
   prove every at, frame in frames {
-    is_seen(frame, corrections.size) == (frame.removed_at is none)
-      and (frame.removed_at is not none or withdrawal_of(corrections, frame.added_at) is none)
+    is_seen(frame, lines.size) == (frame.removed_at is none)
+      and (frame.removed_at is not none or withdrawal_of(lines, frame.added_at) is none)
   } by {
     only_what_stands_keeps_a_frame_out(assembly, at)
   }
 
-  in_or_removed(frames, corrections)
-  counting_insertions(assembly.original, corrections, corrections.size)
+  in_or_removed(frames, lines)
+  counting_insertions(assembly.original, lines, lines.size)
 }
 
 // The segments are those of the reel's first `count` frames.

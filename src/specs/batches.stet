@@ -9,15 +9,13 @@ pub spec fn edition_named(assembly: Assembly, name: Str) -> Step? {
 
 // The steps that a change withdraws, or none if it names anything that can't be withdrawn.
 pub spec fn targets_of(assembly: Assembly, change: Change) -> Steps? {
-  :withdraw(name, line) = change else return Steps {}
+  :withdraw(name, line_number) = change else return Steps {}
   batch = try assembly.deliveries.find_where(delivery => delivery.name == name)
   if batch == 0 { return none }
-  number = line
+  number = line_number
     else return Steps { after: assembly.editions[batch - 1], last: assembly.editions[batch] }
-  index = try assembly.corrections[..assembly.editions[batch]].find_where(correction => {
-    correction.delivery == batch
-      and correction.fix.line_number == number
-      and not is_withdrawal(correction)
+  index = try assembly.lines[..assembly.editions[batch]].find_where(line => {
+    line.delivery == batch and line.fix.line_number == number and not is_withdrawal(line)
   })
 
   Steps { after: index, last: index + 1 }
@@ -51,7 +49,7 @@ pub spec fn is_named(stretch: Stretch, change: Change, first: Int) -> Bool {
 
 pub spec fn accepts(assembly: Assembly, name: Str, fixes: Fixes) -> Bool {
   edition = edition_named(assembly, fixes.edition) else return false
-  length = count_seen(history(assembly.original, assembly.corrections), edition)
+  length = count_seen(history(assembly.original, assembly.lines), edition)
   edition_named(assembly, name) is none
     and (if fixes.numbered is some(numbered) { size_of(numbered) == length })
     and (every fix in fixes.list { fits(fix.change, first_number(assembly, fixes), length) })
@@ -63,7 +61,7 @@ pub spec fn accepts(assembly: Assembly, name: Str, fixes: Fixes) -> Bool {
 // `step` has withdrawn those of the steps up to `last` that stood, and nothing else has changed.
 spec fn is_marked(
   withdrawn_by: [Step?],
-  earlier: [Correction],
+  earlier: [Line],
   after: Int,
   last: Int,
   step: Step,

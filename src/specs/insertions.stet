@@ -3,14 +3,14 @@ part of assembly
 
 // Whatever comes later, an inserted frame lies between those that its sender saw on either side.
 pub proof fn an_insertion_stays_between_its_neighbors(assembly: Assembly, step: Step, at: Int) {
-  spec frames = history(assembly.original, assembly.corrections)
+  spec frames = history(assembly.original, assembly.lines)
 
-  require 1 <= step <= assembly.corrections.size, frames.get(at)?.added_at == step
+  require 1 <= step <= assembly.lines.size, frames.get(at)?.added_at == step
 
-  spec stretch = assembly.corrections[step - 1].stretch
+  spec stretch = assembly.lines[step - 1].stretch
   claim count_seen(frames[..at], stretch.edition) == stretch.start
 
-  staying_between(assembly.original, assembly.corrections, at)
+  staying_between(assembly.original, assembly.lines, at)
 }
 
 // Whatever lies among an insertion's frames was put there by a sender who had seen it.
@@ -21,15 +21,14 @@ pub proof fn no_unseen_insertion_is_split(
   at: Int,
   last: Int,
 ) {
-  spec frames = history(assembly.original, assembly.corrections)
+  spec frames = history(assembly.original, assembly.lines)
 
-  require 1 <= step <= assembly.corrections.size, 0 <= first < at < last < frames.size
+  require 1 <= step <= assembly.lines.size, 0 <= first < at < last < frames.size
   require frames[first].added_at == step, frames[at].added_at != step, frames[last].added_at == step
 
-  claim assembly.corrections.get(frames[at].added_at - 1) is some(inner)
-    and step <= inner.stretch.edition
+  claim assembly.lines.get(frames[at].added_at - 1) is some(inner) and step <= inner.stretch.edition
 
-  splitting_only_the_seen(assembly.original, assembly.corrections, step, first, at, last)
+  splitting_only_the_seen(assembly.original, assembly.lines, step, first, at, last)
 }
 
 // In its own edition, an insertion's stretch is directly on this side of frames[at].
@@ -49,13 +48,13 @@ pub proof fn after_is_ahead_of_before(
   tail_at: Int,
   head_at: Int,
 ) {
-  spec frames = history(assembly.original, assembly.corrections)
+  spec frames = history(assembly.original, assembly.lines)
 
-  require 0 <= tail_at < frames.size, 1 <= frames[tail_at].added_at <= assembly.corrections.size
-  require 0 <= head_at < frames.size, 1 <= frames[head_at].added_at <= assembly.corrections.size
+  require 0 <= tail_at < frames.size, 1 <= frames[tail_at].added_at <= assembly.lines.size
+  require 0 <= head_at < frames.size, 1 <= frames[head_at].added_at <= assembly.lines.size
 
-  spec tail = assembly.corrections[frames[tail_at].added_at - 1]
-  spec head = assembly.corrections[frames[head_at].added_at - 1]
+  spec tail = assembly.lines[frames[tail_at].added_at - 1]
+  spec head = assembly.lines[frames[head_at].added_at - 1]
 
   require side_of(tail) == Side.after, side_of(head) == Side.before
   require is_beside(tail.stretch, :after, frames, first),
@@ -65,11 +64,11 @@ pub proof fn after_is_ahead_of_before(
 
   claim tail_at < head_at
 
-  (original, corrections) = (assembly.original, assembly.corrections)
-  staying_between(original, corrections, tail_at)
-  anchor_is_named(original, corrections, frames[tail_at].added_at, :after, first)
-  anchor_is_named(original, corrections, frames[head_at].added_at, :before, second)
+  (original, lines) = (assembly.original, assembly.lines)
+  staying_between(original, lines, tail_at)
+  anchor_is_named(original, lines, frames[tail_at].added_at, :after, first)
+  anchor_is_named(original, lines, frames[head_at].added_at, :before, second)
   if head_at <= tail_at {
-    nesting(original, corrections, frames[head_at].added_at, head_at, tail_at, second)
+    nesting(original, lines, frames[head_at].added_at, head_at, tail_at, second)
   }
 }

@@ -3,32 +3,31 @@ part of assembly
 
 // The frames that are left after the last correction, whether or not their pictures arrived.
 pub spec fn final_reel(assembly: Assembly) -> [Frame] {
-  edition_of(final_frames(assembly), assembly.corrections.size)
+  edition_of(final_frames(assembly), assembly.lines.size)
 }
 
 // The frames that were added by those of the first `count` steps that stand.
-pub spec fn inserted_count(corrections: [Correction], count: Int) -> Int {
-  last = corrections.get(count - 1) else return 0
-  inserted_count(corrections, count - 1)
-    + if stands(corrections, count) { inserted_by(last.fix) } else { 0 }
+pub spec fn inserted_count(lines: [Line], count: Int) -> Int {
+  last = lines.get(count - 1) else return 0
+  inserted_count(lines, count - 1) + if stands(lines, count) { inserted_by(last.fix) } else { 0 }
 }
 
 // The frames that are out of the reel, of the original and of the insertions that stand.
 pub spec fn removed_count(assembly: Assembly) -> Int {
-  history(assembly.original, assembly.corrections).count(frame => {
-    frame.removed_at is not none and withdrawal_of(assembly.corrections, frame.added_at) is none
+  history(assembly.original, assembly.lines).count(frame => {
+    frame.removed_at is not none and withdrawal_of(assembly.lines, frame.added_at) is none
   })
 }
 
 pub spec fn final_count(assembly: Assembly) -> Int {
   size_of(assembly.original)
-    + inserted_count(assembly.corrections, assembly.corrections.size)
+    + inserted_count(assembly.lines, assembly.lines.size)
     - removed_count(assembly)
 }
 
 // The index of the delivery that a step came in.
 pub spec fn supplier(assembly: Assembly, step: Int) -> Int {
-  if assembly.corrections.get(step - 1) is some(correction) { correction.delivery } else { 0 }
+  if assembly.lines.get(step - 1) is some(line) { line.delivery } else { 0 }
 }
 
 // The picture that has the last word on the frame didn't arrive, whatever other pictures did.
@@ -75,7 +74,7 @@ pub proof fn a_loss_moves_no_frame(
   damaged: Assembly,
   theirs: [Segment],
 ) {
-  require whole.original == damaged.original, whole.corrections == damaged.corrections
+  require whole.original == damaged.original, whole.lines == damaged.lines
   require is_reel_of(ours, whole), is_reel_of(theirs, damaged)
   claim ours.last()?.frames.last == theirs.last()?.frames.last
   claim every a in ours {
