@@ -13,11 +13,18 @@ import ./timeline {
 }
 
 // Consecutive steps, which don't include `after`.
-pub data Steps { after: Step = 0, last: Step = 0 }
+pub data Steps { after: Step, last: Step }
 
-// A line of fixes.txt that has been placed in the timeline. It's a correction or a withdrawal. An
-// insertion's stretch is empty, and so is that of a withdrawal, which has `targets` instead.
-pub data Line { delivery: Size, fix: Fix, stretch: Stretch, targets: Steps }
+// What a change does, once its numbers have been turned into positions and its names into steps.
+// The first three are corrections. An insertion's stretch is empty, and marks where it goes.
+pub type Effect =
+  | replace(stretch: Stretch, pictures: Range)
+  | insert(stretch: Stretch, side: Side, pictures: Range)
+  | remove(stretch: Stretch)
+  | withdraw(targets: Steps)
+
+// A line of fixes.txt that has become a step of the timeline.
+pub data Line { delivery: Size, fix: Fix, effect: Effect }
 
 pub type Assembly {
   pub readonly original: Range,
@@ -34,7 +41,7 @@ pub type Assembly {
   claim are_in_editions(@original, @lines)
   claim @withdrawn_by == withdrawals(@lines)
   claim every edition in @editions { edition <= @lines.size }
-  claim @ever_inserted == @lines.sum(line => inserted_by(line.fix))
+  claim @ever_inserted == @lines.sum(line => inserted_by(line))
   claim @original.last + @ever_inserted <= max_frame_number
 
 // `frames` is what the original should hold. Without it, a frame that's missing from either end
@@ -62,13 +69,13 @@ pub fn Assembly.is_standing(self, step: Step) -> Bool {
   require step >= 1
   claim result == stands(@lines, step)
 
-  @withdrawn_by[step] is none and @line(step).fix.change is not :withdraw(_, _)
+  @withdrawn_by[step] is none and @line(step).effect is not :withdraw(_)
 }
 
 pub fn Assembly.has_withdrawals(self) -> Bool {
   claim result == @lines.any(line => is_withdrawal(line))
 
-  @lines.any(line => line.fix.change is :withdraw(_, _))
+  @lines.any(line => line.effect is :withdraw(_))
 }
 
 pub fn Assembly.line(self, step: Step) -> read Line {

@@ -6,9 +6,9 @@ import ./timeline { Step }
 // Returns the pictures that each step calls for, even if it has been withdrawn.
 fn pictures_of(assembly: Assembly, step: Step) -> Range? {
   if step == 0 { return assembly.original }
-  match assembly.line(step).fix.change {
-    :replace(_, pictures) | :insert(pictures, _, _) => pictures
-    :remove(_) | :withdraw(_, _) => none
+  match assembly.line(step).effect {
+    :replace(_, pictures) | :insert(_, _, pictures) => pictures
+    :remove(_) | :withdraw(_) => none
   }
 }
 

@@ -1,5 +1,5 @@
 // Works out how corrections bear on each other.
-import ./assembly { Assembly, Line, final_frames, is_settled, stands }
+import ./assembly { Assembly, Effect, final_frames, is_settled, stands }
 import ./timeline { Run, Step, Timeline }
 
 // A correction, and the other steps that something is said of, in order.
@@ -36,22 +36,32 @@ pub fn superseded(assembly: Assembly, settled: Timeline) -> List<Overlap> {
   found
 }
 
-// Returns the indexes of the runs that a correction replaced, inserted or removed.
+// Returns the indexes of the runs that a step replaced, inserted or removed.
 fn runs_of(assembly: Assembly, cut: Timeline, step: Step) -> List<Size> {
-  line = assembly.line(step)
-  if line.fix.change is :insert(_, _, _) { return cut.runs_added(step) }
-  cut.runs_named(line.stretch)
+  match assembly.line(step).effect {
+    :replace(stretch, _) | :remove(stretch) => cut.runs_named(stretch)
+    :insert(_, _, _) => cut.runs_added(step)
+    :withdraw(_) => []
+  }
 }
 
-// Returns the bounds of the runs that a warning looks at.
-fn runs_around(assembly: Assembly, line: Line) -> (Size, Size) {
-  stretch = line.stretch
+// The positions in a correction's edition that a warning looks between.
+data Reach { edition: Step, first: Int, last: Int }
 
-  // A change to the cut also meets the changes that border on it.
-  margin = if line.fix.change is :replace(_, _) { 0 } else { 1 }
+// A change to the cut also meets the changes that border on it. A withdrawal is never warned of.
+fn reach_of(effect: Effect) -> Reach? {
+  (stretch, margin) = match effect {
+    :replace(named, _) => (named, 0)
+    :insert(named, _, _) | :remove(named) => (named, 1)
+    :withdraw(_) => return none
+  }
+
   (first, last) = (stretch.start - margin, stretch.start + stretch.count - 1 + margin)
-  assembly.timeline.runs_across(stretch.edition, first, last)
+  Reach { edition: stretch.edition, first, last }
 }
+
+// Returns the bounds of the runs that are within reach.
+fn Reach.runs_in(self, cut: Timeline) -> (Size, Size) { cut.runs_across(@edition, @first, @last) }
 
 // Returns the corrections that were made for an older edition, in a place where frames have since
 // been inserted or removed, each with the steps that did that. Nobody has seen the cut that
@@ -60,10 +70,11 @@ pub fn crossed(assembly: Assembly) -> List<Overlap> {
   removals = first_removals(assembly)
   var found = List<Overlap>()
   for index, line in assembly.lines {
-    (edition, current) = (line.stretch.edition, assembly.editions[line.delivery - 1])
+    reach = reach_of(line.effect) else continue
+    (edition, current) = (reach.edition, assembly.editions[line.delivery - 1])
     if edition == current or not assembly.is_standing(index + 1) { continue }
 
-    (from, to) = runs_around(assembly, line)
+    (from, to) = reach.runs_in(assembly.timeline)
     var others = List<Step>()
     for at in from..to {
       other =
@@ -88,8 +99,8 @@ fn first_removals(assembly: Assembly) -> List<Step?> {
 
   var removals = List.filled<Step?>(runs.size, none)
   for index, line in reverse assembly.lines {
-    if line.fix.change is :remove(_) and assembly.is_standing(index + 1) {
-      for at in assembly.timeline.runs_named(line.stretch) { removals[at] = index + 1 }
+    if line.effect is :remove(stretch) and assembly.is_standing(index + 1) {
+      for at in assembly.timeline.runs_named(stretch) { removals[at] = index + 1 }
     }
   }
 
@@ -105,42 +116,59 @@ fn change_between(run: Run, removal: Step?, older: Step, newer: Step) -> Step? {
   if older < run.added_at <= newer { run.added_at } else { none }
 }
 
+// A standing correction, the bounds of the runs within its reach, and what it has relied on.
+data Reliance { edition: Step, delivery: Size, bounds: (Size, Size), overlap: Overlap }
+
 // Returns the standing corrections whose senders saw a cut there that has since been withdrawn,
 // each with the insertions and removals that had made it.
 pub fn relying(assembly: Assembly) -> List<Overlap> {
   if not assembly.has_withdrawals() { return [] }
 
   cut = assembly.timeline
-  bounds = assembly.lines.map(line => runs_around(assembly, line))
-  var found = List.filled_by(bounds.size, index => Overlap { step: index + 1, others: [] })
+  var standing = List<Reliance>()
+  for index, line in assembly.lines {
+    if assembly.is_standing(index + 1) and reach_of(line.effect) is some(reach) {
+      overlap = Overlap { step: index + 1, others: [] }
+      standing.push(Reliance {
+        edition: reach.edition,
+        delivery: line.delivery,
+        bounds: reach.runs_in(cut),
+        overlap,
+      })
+    }
+  }
+
   for withdrawn, withdrawn_by in assembly.withdrawn_by {
     withdrawal = withdrawn_by else continue
     undone = runs_undone(assembly, withdrawn)
-    for index, line in assembly.lines {
-      edition = line.stretch.edition
-      if not (withdrawn <= edition < withdrawal and assembly.is_standing(index + 1)) { continue }
-      if line.delivery == assembly.delivery_of(withdrawal) { continue }
+    for edit correction in standing {
+      edition = correction.edition
+      if not (withdrawn <= edition < withdrawal) { continue }
+      if correction.delivery == assembly.delivery_of(withdrawal) { continue }
 
-      (from, to) = bounds[index]
+      (from, to) = correction.bounds
       near = undone[undone.partition_point(at => at < from)..undone.partition_point(at => at < to)]
       if near.any(at => cut.runs[at].is_in(edition) != cut.runs[at].is_in(cut.latest)) {
-        found[index].others.push(withdrawn)
+        correction.overlap.others.push(withdrawn)
       }
     }
   }
 
-  found.retain(overlap => not overlap.others.is_empty())
+  var found = List<Overlap>()
+  for correction in take standing {
+    if not correction.overlap.others.is_empty() { found.push(correction.overlap) }
+  }
+
   found
 }
 
 // Returns the indexes of a withdrawn insertion's runs, or of a withdrawn removal's that are back.
 fn runs_undone(assembly: Assembly, withdrawn: Step) -> List<Size> {
   cut = assembly.timeline
-  line = assembly.line(withdrawn)
-  match line.fix.change {
+  match assembly.line(withdrawn).effect {
     :insert(_, _, _) => cut.runs_added(withdrawn)
-    :remove(_) => cut.runs_named(line.stretch).filter(at => cut.runs[at].is_in(cut.latest))
-    :replace(_, _) | :withdraw(_, _) => []
+    :remove(stretch) => cut.runs_named(stretch).filter(at => cut.runs[at].is_in(cut.latest))
+    :replace(_, _) | :withdraw(_) => []
   }
 }
 

@@ -53,9 +53,8 @@ pub fn Assembly.with_batch(take self, take delivery: Delivery, fixes: Fixes) -> 
         line = result.lines[earlier + i]
         line.fix == fix
           and line.delivery == before.deliveries.size
-          and line.stretch.edition == edition_named(before, fixes.edition)
-          and is_named(line.stretch, fix.change, first_number(before, fixes))
-          and line.targets == targets_of(before, fix.change)
+          and edition_named(before, fixes.edition) is some(named)
+          and is_effect_of(line.effect, fix.change, before, named, first_number(before, fixes))
       }
   }
 
@@ -70,22 +69,19 @@ pub fn Assembly.with_batch(take self, take delivery: Delivery, fixes: Fixes) -> 
   for done, fix in fixes.list {
     invariant @lines.size == earlier + done and @lines[..earlier] == before.lines
     invariant @ever_inserted
-      == before.ever_inserted + fixes.list[..done].sum(fix => inserted_by(fix))
+      == before.ever_inserted + fixes.list[..done].sum(fix => frames_to_insert(fix))
     invariant every i in 0..done {
       line = @lines[earlier + i]
       line.fix == fixes.list[i]
         and line.delivery == before.deliveries.size
-        and line.stretch.edition == edition
-        and is_named(line.stretch, fixes.list[i].change, first)
-        and line.targets == targets_of(before, fixes.list[i].change)
+        and is_effect_of(line.effect, fixes.list[i].change, before, edition, first)
     }
 
-    invariant every i in 0..done { fits(fixes.list[i].change, first, length) }
+    invariant every i in 0..done { fits(fixes.list[i].change, before, first, length) }
     invariant length == count_seen(history(@original, @lines), edition)
 
-    stretch = place(fix.change, edition, first, length)
-      else fail Refusal.outside_edition(fix.line_number, first, length)
-    @apply(Line { delivery: @deliveries.size, fix, stretch, targets: @find_targets(fix) })
+    effect = @effect_of(fix, edition, first, length)
+    @apply(Line { delivery: @deliveries.size, fix, effect })
     proof one_more_line(@original, @lines, edition)
   }
 
@@ -101,78 +97,85 @@ fn Assembly.find_edition(self, name: Str) -> Step? {
   @editions[try @deliveries.find_where(delivery => delivery.name == name)]
 }
 
-fn Assembly.find_targets(self, fix: Fix) -> Steps {
-  claim if succeeds {
-    result == targets_of(self, fix.change)
-  } else {
-    targets_of(self, fix.change) is none
+// Turns a fix's numbers into positions, in an edition of `length` frames that's numbered from
+// `first`, or its names into steps.
+fn Assembly.effect_of(self, fix: Fix, edition: Step, first: FrameNumber, length: Int) -> Effect {
+  proved require length >= 0
+  claim succeeds == fits(fix.change, self, first, length)
+  claim if succeeds { is_effect_of(result, fix.change, self, edition, first) }
+
+  outside = Refusal.outside_edition(fix.line_number, first, length)
+  match fix.change {
+    :replace(frames, pictures) =>
+      :replace(place(frames, edition, first, length) else fail outside, pictures)
+    :insert(pictures, side, frame) => {
+      named = place(Range { first: frame, last: frame }, edition, first, length) else fail outside
+      start = named.start + if side == :after { 1 } else { 0 }
+      :insert(Stretch { edition, start, count: 0 }, side, pictures)
+    }
+    :remove(frames) => :remove(place(frames, edition, first, length) else fail outside)
+    :withdraw(name, line_number) => :withdraw(@find_targets(fix, name, line_number))
+  }
+}
+
+// Returns none if the edition doesn't have all the frames.
+fn place(frames: Range, edition: Step, first: FrameNumber, length: Int) -> Stretch? {
+  claim if result is some(stretch) {
+    is_named(stretch, frames, edition, first) and stretch.start + stretch.count <= length
   }
 
-  :withdraw(name, line_number) = fix.change else return Steps {}
+  if frames.first < first or frames.last - first >= length { return none }
+  Stretch { edition, start: frames.first - first, count: frames.count() }
+}
+
+fn Assembly.find_targets(self, withdrawal: Fix, name: Str, line_number: Size?) -> Steps {
+  claim if succeeds {
+    result == targets_of(self, name, line_number)
+  } else {
+    targets_of(self, name, line_number) is none
+  }
+
   batch = @deliveries.find_where(delivery => delivery.name == name)
-    else fail Refusal.unknown_batch(fix.line_number, name)
-  if batch == 0 { fail Refusal.unknown_batch(fix.line_number, name) }  // That's the original.
+    else fail Refusal.unknown_batch(withdrawal.line_number, name)
+  if batch == 0 { fail Refusal.unknown_batch(withdrawal.line_number, name) }  // The original.
 
   number = line_number else return Steps { after: @editions[batch - 1], last: @editions[batch] }
   index = @lines[..@editions[batch]].find_where(line => {
-    line.delivery == batch
-      and line.fix.line_number == number
-      and line.fix.change is not :withdraw(_, _)
-  }) else fail Refusal.not_withdrawable(fix.line_number, name)
+    line.delivery == batch and line.fix.line_number == number and line.effect is not :withdraw(_)
+  }) else fail Refusal.not_withdrawable(withdrawal.line_number, name)
 
   Steps { after: index, last: index + 1 }
 }
 
-// Turns a change's numbers into positions, in an edition of `length` frames that's numbered from
-// `first`. Returns none if it names a frame that the edition doesn't have.
-fn place(change: Change, edition: Step, first: FrameNumber, length: Int) -> Stretch? {
-  proved require length >= 0
-  claim (result is not none) == fits(change, first, length)
-  claim if result is some(stretch) { is_named(stretch, change, first) }
-  claim if result is some(stretch) {
-    stretch.edition == edition and stretch.start + stretch.count <= length
-  }
-
-  match change {
-    :replace(frames, _) | :remove(frames) => {
-      if frames.first < first or frames.last - first >= length { return none }
-      Stretch { edition, start: frames.first - first, count: frames.count() }
-    }
-    :insert(_, side, frame) => {
-      if frame < first or frame - first >= length { return none }
-      Stretch { edition, start: frame - first + if side == :after { 1 } else { 0 }, count: 0 }
-    }
-    :withdraw(_, _) => Stretch { edition, start: 0, count: 0 }
-  }
-}
-
 fn Assembly.apply(edit self, line: Line) {
-  proved require line.stretch.edition <= @lines.size
-  proved require line.targets.last <= @lines.size
-  proved require names_a_frame(line, count_seen(history(@original, @lines), line.stretch.edition))
-  claim fails == (@original.last + old @ever_inserted + inserted_by(line.fix) > max_frame_number)
+  proved require stretch_of(line).edition <= @lines.size
+  proved require if line.effect is :withdraw(targets) { targets.last <= @lines.size }
+  proved require names_a_frame(
+    line,
+    count_seen(history(@original, @lines), stretch_of(line).edition),
+  )
+  claim fails == (@original.last + old @ever_inserted + inserted_by(line) > max_frame_number)
   claim if succeeds {
-    @lines == old @lines + [line] and @ever_inserted == old @ever_inserted + inserted_by(line.fix)
+    @lines == old @lines + [line] and @ever_inserted == old @ever_inserted + inserted_by(line)
   }
 
   claim @original == old @original and @deliveries == old @deliveries and @editions == old @editions
 
-  (fix, stretch) = (line.fix, line.stretch)
-  if fix.change is :insert(pictures, _, _) {
+  if line.effect is :insert(_, _, pictures) {
     if @original.last + @ever_inserted + pictures.count() > max_frame_number {
-      fail Refusal.too_many_frames(fix.line_number)
+      fail Refusal.too_many_frames(line.fix.line_number)
     }
 
     @ever_inserted += pictures.count()
   }
 
   @timeline.begin_step()
-  match fix.change {
+  match line.effect {
     :replace(_, _) => {}  // Pictures are settled last.
-    :remove(_) => @timeline.correct(stretch, :remove)
-    :insert(pictures, side, _) =>
+    :insert(stretch, side, pictures) =>
       @timeline.insert(stretch.edition, stretch.start, side, pictures.first, pictures.count())
-    :withdraw(_, _) => withdraw(edit @timeline, edit @withdrawn_by, @lines, line.targets)
+    :remove(stretch) => @timeline.correct(stretch, :remove)
+    :withdraw(targets) => withdraw(edit @timeline, edit @withdrawn_by, @lines, targets)
   }
 
   @lines.push(line)
@@ -194,11 +197,11 @@ fn withdraw(edit cut: Timeline, edit withdrawn_by: List<Step?>, earlier: [Line],
     (step, target) = (index + 1, earlier[index])
     if withdrawn_by[step] is not none { continue }
 
-    match target.fix.change {
+    match target.effect {
       :replace(_, _) => {}
-      :remove(_) => cut.correct(target.stretch, :restore)
+      :remove(stretch) => cut.correct(stretch, :restore)
       :insert(_, _, _) => cut.take_out(step)
-      :withdraw(_, _) => continue
+      :withdraw(_) => continue
     }
 
     withdrawn_by[step] = cut.latest

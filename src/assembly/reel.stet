@@ -11,7 +11,7 @@ pub fn Assembly.tally(self) -> Tally {
 
   var inserted = 0
   for index, line in @lines {
-    if line.fix.change is :insert(pictures, _, _) and @is_standing(index + 1) {
+    if line.effect is :insert(_, _, pictures) and @is_standing(index + 1) {
       inserted += pictures.count()
     }
   }

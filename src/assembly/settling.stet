@@ -13,10 +13,10 @@ pub fn Assembly.settled(self) -> Timeline {
     step = index + 1
     if not @is_standing(step) { continue }
 
-    match line.fix.change {
-      :replace(_, pictures) => settled.correct(line.stretch, :replace(step, pictures.first))
-      :remove(_) if has_withdrawals => settled.correct(line.stretch, :credit_removal(step))
-      :remove(_) | :insert(_, _, _) | :withdraw(_, _) => {}
+    match line.effect {
+      :replace(stretch, pictures) => settled.correct(stretch, :replace(step, pictures.first))
+      :remove(stretch) if has_withdrawals => settled.correct(stretch, :credit_removal(step))
+      :remove(_) | :insert(_, _, _) | :withdraw(_) => {}
     }
   }
 

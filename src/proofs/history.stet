@@ -2,8 +2,7 @@
 part of assembly
 
 proof fn history_only_grows(original: Range, lines: [Line]) {
-  claim history(original, lines).size
-    == size_of(original) + lines.sum(line => inserted_by(line.fix))
+  claim history(original, lines).size == size_of(original) + lines.sum(line => inserted_by(line))
   claim every frame in history(original, lines) { frame.added_at <= lines.size }
 
   if lines.last() is some(last) { history_only_grows(original, lines[..lines.size - 1]) }
@@ -26,7 +25,7 @@ proof fn undoing_later(
     if stands(earlier, last) {
       timeline.editions_are_kept(
         undone(frames, earlier, after, last - 1, step),
-        earlier[last - 1].stretch,
+        stretch_of(earlier[last - 1]),
         :restore,
         step,
       )
@@ -43,14 +42,20 @@ proof fn one_more_line(original: Range, lines: [Line], edition: Step) {
     == edition_of(before, edition).map(frame => frame.added_at)
 
   last = lines[lines.size - 1]
-  match last.fix.change {
-    :replace(_, _) | :remove(_) | :withdraw(_, _) => {
+  match last.effect {
+    :replace(_, _) | :remove(_) | :withdraw(_) => {
       no_frame_moves(original, lines, edition)
       timeline.same_sources(before, after, edition)
     }
-    :insert(pictures, side, _) => {
+    :insert(_, side, pictures) => {
       anchors = anchors_of(original, lines[..lines.size - 1])
-      at = timeline.insertion_place(before, anchors, last.stretch.edition, last.stretch.start, side)
+      at = timeline.insertion_place(
+        before,
+        anchors,
+        stretch_of(last).edition,
+        stretch_of(last).start,
+        side,
+      )
       timeline.unseen(
         before[..at],
         new_frames(lines.size, pictures.first, size_of(pictures)),

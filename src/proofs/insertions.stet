@@ -11,8 +11,8 @@ spec fn last_place(original: Range, lines: [Line]) -> Int {
   timeline.insertion_place(
     history(original, earlier),
     anchors_of(original, earlier),
-    last.stretch.edition,
-    last.stretch.start,
+    stretch_of(last).edition,
+    stretch_of(last).start,
     side,
   )
 }
@@ -20,7 +20,7 @@ spec fn last_place(original: Range, lines: [Line]) -> Int {
 // Where an older frame was before the last line.
 spec fn was_at(original: Range, lines: [Line], at: Int) -> Int {
   last = lines.last() else return at
-  if at < last_place(original, lines) { at } else { at - inserted_by(last.fix) }
+  if at < last_place(original, lines) { at } else { at - inserted_by(last) }
 }
 
 // A frame is either one of the last line's, or is to every earlier edition what it was
@@ -34,7 +34,7 @@ proof fn tracing_back(original: Range, lines: [Line], at: Int, edition: Step) {
   spec start = last_place(original, lines)
   spec from = was_at(original, lines, at)
   claim 0 <= start <= before.size
-  claim if start <= at < start + inserted_by(last.fix) {
+  claim if start <= at < start + inserted_by(last) {
     after[at].added_at == lines.size
       and count_seen(after[..at], edition) == count_seen(before[..start], edition)
   } else {
@@ -47,7 +47,7 @@ proof fn tracing_back(original: Range, lines: [Line], at: Int, edition: Step) {
   }
 
   history_only_grows(original, without_last(lines))
-  if last.fix.change is :insert(pictures, _, _) {
+  if last.effect is :insert(_, _, pictures) {
     added = new_frames(lines.size, pictures.first, size_of(pictures))
     counting_past_unseen(before, start, added, at, edition)
   } else {
@@ -72,7 +72,7 @@ proof fn staying_between(original: Range, lines: [Line], at: Int) {
   require are_in_editions(original, lines), 0 <= at < frames.size
   require 1 <= frames[at].added_at <= lines.size
 
-  spec stretch = lines[frames[at].added_at - 1].stretch
+  spec stretch = stretch_of(lines[frames[at].added_at - 1])
   claim count_seen(frames[..at], stretch.edition) == stretch.start
 
   earlier = without_last(lines)
@@ -100,7 +100,7 @@ proof fn nesting(original: Range, lines: [Line], step: Step, first: Int, at: Int
   require 0 <= first <= at < end < frames.size, frames[first].added_at == step
   require frames[end].added_at == step
     or (side_of(lines[step - 1]) == Side.before
-      and is_beside(lines[step - 1].stretch, :before, frames, end))
+      and is_beside(stretch_of(lines[step - 1]), :before, frames, end))
 
   claim hangs_on(anchors, frames[at].added_at, step - 1) == anchors[step]
 
@@ -109,11 +109,11 @@ proof fn nesting(original: Range, lines: [Line], step: Step, first: Int, at: Int
   before = history(original, earlier)
   tracing_back(original, lines, first, 0)
   tracing_back(original, lines, at, 0)
-  tracing_back(original, lines, end, lines[step - 1].stretch.edition)
+  tracing_back(original, lines, end, stretch_of(lines[step - 1]).edition)
   (from, to) = (was_at(original, lines, first), was_at(original, lines, end))
   if frames[end].added_at != step {
     anchor_is_named(original, lines, step, :before, end)
-    stretch = lines[step - 1].stretch
+    stretch = stretch_of(lines[step - 1])
     timeline.only_one_place(before, stretch.edition, stretch.start, to)
   }
 
@@ -136,8 +136,8 @@ proof fn nesting(original: Range, lines: [Line], step: Step, first: Int, at: Int
       timeline.nesting_within(
         before,
         anchors_of(original, earlier),
-        last.stretch.edition,
-        last.stretch.start,
+        stretch_of(last).edition,
+        stretch_of(last).start,
         side_of(last) else :before,
         step,
       )
@@ -174,7 +174,7 @@ proof fn splitting_only_the_seen(
   require 0 <= first < at < end < frames.size
   require frames[first].added_at == step, frames[at].added_at != step, frames[end].added_at == step
 
-  claim lines.get(frames[at].added_at - 1) is some(inner) and step <= inner.stretch.edition
+  claim lines.get(frames[at].added_at - 1) is some(inner) and step <= stretch_of(inner).edition
 
   earlier = without_last(lines)
   last = lines[lines.size - 1]
@@ -193,8 +193,8 @@ proof fn splitting_only_the_seen(
     timeline.not_splitting(
       history(original, earlier),
       anchors_of(original, earlier),
-      last.stretch.edition,
-      last.stretch.start,
+      stretch_of(last).edition,
+      stretch_of(last).start,
       side_of(last) else :before,
       step,
     )
@@ -206,12 +206,12 @@ proof fn anchor_is_named(original: Range, lines: [Line], step: Step, side: Side,
   spec frames = history(original, lines)
 
   require are_in_editions(original, lines), 1 <= step <= lines.size
-  require side_of(lines[step - 1]) == side, is_beside(lines[step - 1].stretch, side, frames, at)
+  require side_of(lines[step - 1]) == side, is_beside(stretch_of(lines[step - 1]), side, frames, at)
 
   claim anchors_of(original, lines)[step] == some((side, frames[at].added_at, frames[at].serial))
 
   earlier = without_last(lines)
-  stretch = lines[step - 1].stretch
+  stretch = stretch_of(lines[step - 1])
   from = was_at(original, lines, at)
   tracing_back(original, lines, at, stretch.edition)
   if step < lines.size {

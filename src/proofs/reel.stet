@@ -14,7 +14,7 @@ proof fn counting_insertions(original: Range, lines: [Line], count: Size) {
   if count > 0 {
     counting_insertions(original, lines, count - 1)
     (before, after) = (history(original, lines[..count - 1]), history(original, lines[..count]))
-    if lines[count - 1].fix.change is :insert(pictures, _, _) {
+    if lines[count - 1].effect is :insert(_, _, pictures) {
       added = new_frames(count, pictures.first, size_of(pictures))
       prove count_standing(after, lines)
         == count_standing(before, lines) + count_standing(added, lines)

@@ -14,16 +14,16 @@ proof fn settling(original: Range, lines: [Line], count: Int) {
   if lines.get(count - 1) is some(last) {
     settling(original, lines, count - 1)
     before = settled_by(original, lines, count - 1)
-    action: timeline.Action = if last.fix.change is :replace(_, pictures) {
+    action: timeline.Action = if last.effect is :replace(_, pictures) {
       :replace(count, pictures.first)
     } else {
       :credit_removal(count)
     }
 
-    prove every at, frame in corrected(before, last.stretch, action, lines.size) {
+    prove every at, frame in corrected(before, stretch_of(last), action, lines.size) {
       frame == Frame { ..before[at], decided_by: frame.decided_by, picture: frame.picture }
     } by {
-      timeline.correcting_one(before, last.stretch, action, lines.size, at)
+      timeline.correcting_one(before, stretch_of(last), action, lines.size, at)
     }
   }
 }
@@ -118,10 +118,10 @@ proof fn settling_one(original: Range, lines: [Line], step: Step, at: Int) {
       before[at]
     }
 
-  stretch = lines[step - 1].stretch
+  stretch = stretch_of(lines[step - 1])
   settling(original, lines, step - 1)
   timeline.same_positions(frames, before, stretch.edition, at)
-  if lines[step - 1].fix.change is :replace(_, pictures) {
+  if lines[step - 1].effect is :replace(_, pictures) {
     timeline.correcting_one(before, stretch, :replace(step, pictures.first), lines.size, at)
   } else {
     timeline.correcting_one(before, stretch, :credit_removal(step), lines.size, at)

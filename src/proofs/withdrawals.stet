@@ -36,7 +36,7 @@ proof fn named_as_before(original: Range, lines: [Line], step: Int, at: Int) {
 
   require are_in_editions(original, lines), 1 <= step <= lines.size, 0 <= at < after.size
 
-  spec stretch = lines[step - 1].stretch
+  spec stretch = stretch_of(lines[step - 1])
   claim is_in_stretch(stretch, after, at)
     == (after[at].added_at < lines.size
       and is_in_stretch(stretch, before, was_at(original, lines, at)))
@@ -86,7 +86,7 @@ proof fn undoing_one(
   at: Int,
 ) {
   require after < target, 1 <= target <= earlier.size, 0 <= at < frames.size
-  require earlier[target - 1].stretch.edition < step
+  require stretch_of(earlier[target - 1]).edition < step
 
   spec before = undone(frames, earlier, after, target - 1, step)
   claim undone(frames, earlier, after, target, step)[at]
@@ -100,31 +100,30 @@ proof fn undoing_one(
           before[at]
         }
 
-  stretch = earlier[target - 1].stretch
+  stretch = stretch_of(earlier[target - 1])
   undoing_later(frames, earlier, after, target - 1, step, stretch.edition)
   timeline.correcting_one(before, stretch, :restore, step, at)
 }
 
 // Partway through a withdrawal, the first `count` steps hold a frame as they will, and the rest as
 // they did.
-proof fn withdrawing(original: Range, lines: [Line], count: Int, at: Int) {
+proof fn withdrawing(original: Range, lines: [Line], targets: Steps, count: Int, at: Int) {
   spec earlier = without_last(lines)
   spec before = history(original, earlier)
   spec after = history(original, lines)
 
   require are_in_editions(original, lines), 0 <= count < lines.size, 0 <= at < before.size
-  require is_withdrawal(lines[earlier.size])
+  require lines[earlier.size].effect == :withdraw(targets)
   require before[at].holds == holds_on(earlier, earlier.size, before, at)
   require follows_holds(before[at], lines.size)
 
-  spec targets = lines[earlier.size].targets
   spec frame = undone(before, earlier, targets.after, min(count, targets.last), lines.size)[at]
   claim frame.holds
     == before[at].holds + holds_on(lines, count, after, at) - holds_on(earlier, count, before, at)
   claim follows_holds(frame, lines.size)
 
   if count > 0 {
-    withdrawing(original, lines, count - 1, at)
+    withdrawing(original, lines, targets, count - 1, at)
     named_as_before(original, lines, count, at)
     prove was_at(original, lines, at) == at
     tracing_back(original, lines, at, 0)
@@ -152,8 +151,8 @@ proof fn counting_holds(original: Range, lines: [Line], at: Int) {
       counting_holds(original, earlier, was_at(original, lines, at))
     }
 
-    if is_withdrawal(last) {
-      withdrawing(original, lines, earlier.size, at)
+    if last.effect is :withdraw(targets) {
+      withdrawing(original, lines, targets, earlier.size, at)
     } else {
       held_as_before(original, lines, earlier.size, at)
       correcting_last(original, lines, at)
@@ -185,8 +184,8 @@ proof fn correcting_last(original: Range, lines: [Line], at: Int) {
   }
 
   tracing_back(original, lines, at, 0)
-  if lines[step - 1].fix.change is :remove(_) {
+  if lines[step - 1].effect is :remove(_) {
     named_as_before(original, lines, step, at)
-    timeline.correcting_one(before, lines[step - 1].stretch, :remove, step, at)
+    timeline.correcting_one(before, stretch_of(lines[step - 1]), :remove, step, at)
   }
 }

@@ -7,9 +7,8 @@ pub spec fn edition_named(assembly: Assembly, name: Str) -> Step? {
   assembly.editions[try assembly.deliveries.find_where(delivery => delivery.name == name)]
 }
 
-// The steps that a change withdraws, or none if it names anything that can't be withdrawn.
-pub spec fn targets_of(assembly: Assembly, change: Change) -> Steps? {
-  :withdraw(name, line_number) = change else return Steps {}
+// The steps that a withdrawal names, or none if that's anything that can't be withdrawn.
+pub spec fn targets_of(assembly: Assembly, name: Str, line_number: Size?) -> Steps? {
   batch = try assembly.deliveries.find_where(delivery => delivery.name == name)
   if batch == 0 { return none }
   number = line_number
@@ -26,25 +25,48 @@ pub spec fn first_number(assembly: Assembly, fixes: Fixes) -> Int {
   if fixes.numbered is some(numbered) { numbered.first } else { assembly.original.first }
 }
 
-// The change names only frames of an edition of this length, which is numbered from `first`.
-pub spec fn fits(change: Change, first: Int, length: Int) -> Bool {
+// The change names only frames of an edition of this length, which is numbered from `first`, or
+// else only what can be withdrawn.
+pub spec fn fits(change: Change, assembly: Assembly, first: Int, length: Int) -> Bool {
   match change {
     :replace(frames, _) | :remove(frames) => first <= frames.first and frames.last < first + length
     :insert(_, _, frame) => first <= frame < first + length
-    :withdraw(_, _) => true
+    :withdraw(name, line_number) => targets_of(assembly, name, line_number) is not none
   }
 }
 
-// The stretch is what the change names, in an edition that's numbered from `first`.
-pub spec fn is_named(stretch: Stretch, change: Change, first: Int) -> Bool {
-  match change {
-    :replace(frames, _) | :remove(frames) =>
-      first + stretch.start == frames.first and stretch.count == size_of(frames)
-    :insert(_, side, frame) => first + stretch.start
-        == (if side == :before { frame } else { frame + 1 })
+// The stretch has just these frames of an edition that's numbered from `first`.
+pub spec fn is_named(stretch: Stretch, frames: Range, edition: Step, first: Int) -> Bool {
+  stretch.edition == edition
+    and first + stretch.start == frames.first
+    and stretch.count == size_of(frames)
+}
+
+// The effect is what the change asks for, in an edition that's numbered from `first`.
+pub spec fn is_effect_of(
+  effect: Effect,
+  change: Change,
+  assembly: Assembly,
+  edition: Step,
+  first: Int,
+) -> Bool {
+  match (change, effect) {
+    (:replace(frames, sent), :replace(stretch, pictures)) =>
+      is_named(stretch, frames, edition, first) and pictures == sent
+    (:insert(sent, asked, frame), :insert(stretch, side, pictures)) => stretch.edition == edition
+      and first + stretch.start == (if asked == :before { frame } else { frame + 1 })
       and stretch.count == 0
-    :withdraw(_, _) => stretch.count == 0
+      and side == asked
+      and pictures == sent
+    (:remove(frames), :remove(stretch)) => is_named(stretch, frames, edition, first)
+    (:withdraw(name, line_number), :withdraw(targets)) =>
+      targets == targets_of(assembly, name, line_number)
+    else => false
   }
+}
+
+pub spec fn frames_to_insert(fix: Fix) -> Int {
+  if fix.change is :insert(pictures, _, _) { size_of(pictures) } else { 0 }
 }
 
 pub spec fn accepts(assembly: Assembly, name: Str, fixes: Fixes) -> Bool {
@@ -52,9 +74,12 @@ pub spec fn accepts(assembly: Assembly, name: Str, fixes: Fixes) -> Bool {
   length = count_seen(history(assembly.original, assembly.lines), edition)
   edition_named(assembly, name) is none
     and (if fixes.numbered is some(numbered) { size_of(numbered) == length })
-    and (every fix in fixes.list { fits(fix.change, first_number(assembly, fixes), length) })
-    and (every fix in fixes.list { targets_of(assembly, fix.change) is not none })
-    and assembly.original.last + assembly.ever_inserted + fixes.list.sum(fix => inserted_by(fix))
+    and (every fix in fixes.list {
+      fits(fix.change, assembly, first_number(assembly, fixes), length)
+    })
+    and assembly.original.last
+        + assembly.ever_inserted
+        + fixes.list.sum(fix => frames_to_insert(fix))
       <= max_frame_number
 }
 

@@ -1,14 +1,22 @@
 // What a list of steps does to the frames, one frame at a time, and the theorems on editions.
 part of assembly
 
-pub spec fn is_withdrawal(line: Line) -> Bool { line.fix.change is :withdraw(_, _) }
+pub spec fn is_withdrawal(line: Line) -> Bool { line.effect is :withdraw(_) }
 
 pub spec fn side_of(line: Line) -> Side? {
-  if line.fix.change is :insert(_, side, _) { side } else { none }
+  if line.effect is :insert(_, side, _) { side } else { none }
 }
 
-pub spec fn inserted_by(fix: Fix) -> Int {
-  if fix.change is :insert(pictures, _, _) { size_of(pictures) } else { 0 }
+pub spec fn inserted_by(line: Line) -> Int {
+  if line.effect is :insert(_, _, pictures) { size_of(pictures) } else { 0 }
+}
+
+// A withdrawal names no frames.
+pub spec fn stretch_of(line: Line) -> Stretch {
+  match line.effect {
+    :replace(stretch, _) | :insert(stretch, _, _) | :remove(stretch) => stretch
+    :withdraw(_) => Stretch { edition: 0, start: 0, count: 0 }
+  }
 }
 
 // The first withdrawal to name a step. Neither the original nor a withdrawal can be withdrawn.
@@ -18,7 +26,7 @@ pub spec fn withdrawal_of(lines: [Line], step: Int) -> Step? {
   if not (1 <= step < lines.size) or is_withdrawal(lines[step - 1]) { return none }
   if withdrawal_of(lines[..lines.size - 1], step) is some(first) { return first }
   last = lines[lines.size - 1]
-  if is_withdrawal(last) and last.targets.after < step <= last.targets.last {
+  if last.effect is :withdraw(targets) and targets.after < step <= targets.last {
     lines.size
   } else {
     none
@@ -39,8 +47,8 @@ pub spec fn stands(lines: [Line], step: Int) -> Bool {
 // The step is a standing removal that names frames[at].
 pub spec fn removes(lines: [Line], step: Int, frames: [Frame], at: Int) -> Bool {
   stands(lines, step)
-    and lines[step - 1].fix.change is :remove(_)
-    and is_in_stretch(lines[step - 1].stretch, frames, at)
+    and lines[step - 1].effect is :remove(stretch)
+    and is_in_stretch(stretch, frames, at)
 }
 
 // Every frame that there has ever been, once the cut has been corrected one step after another.
@@ -48,19 +56,18 @@ pub spec fn history(original: Range, lines: [Line]) -> [Frame] {
   last = lines.last() else return new_frames(0, original.first, size_of(original))
   before = history(original, lines[..lines.size - 1])
   step = lines.size
-  match last.fix.change {
+  match last.effect {
     :replace(_, _) => before
-    :remove(_) => corrected(before, last.stretch, :remove, step)
-    :insert(pictures, side, _) => with_inserted(
+    :remove(stretch) => corrected(before, stretch, :remove, step)
+    :insert(stretch, side, pictures) => with_inserted(
       before,
       anchors_of(original, lines[..lines.size - 1]),
-      last.stretch.edition,
-      last.stretch.start,
+      stretch.edition,
+      stretch.start,
       side,
       new_frames(step, pictures.first, size_of(pictures)),
     )
-    :withdraw(_, _) =>
-      undone(before, lines[..lines.size - 1], last.targets.after, last.targets.last, step)
+    :withdraw(targets) => undone(before, lines[..lines.size - 1], targets.after, targets.last, step)
   }
 }
 
@@ -76,10 +83,10 @@ pub spec fn undone(frames: [Frame], earlier: [Line], after: Int, last: Int, step
   if last <= after { return frames }
   before = undone(frames, earlier, after, last - 1, step)
   if not stands(earlier, last) { return before }
-  match earlier[last - 1].fix.change {
-    :remove(_) => corrected(before, earlier[last - 1].stretch, :restore, step)
+  match earlier[last - 1].effect {
+    :remove(stretch) => corrected(before, stretch, :restore, step)
     :insert(_, _, _) => taken_out(before, last, step)
-    :replace(_, _) | :withdraw(_, _) => before
+    :replace(_, _) | :withdraw(_) => before
   }
 }
 
@@ -89,29 +96,29 @@ pub spec fn anchors_of(original: Range, lines: [Line]) -> [Anchor?] {
 
   last = lines.last() else return [none]
   earlier = lines[..lines.size - 1]
-  :insert(_, side, _) = last.fix.change else return anchors_of(original, earlier) + [none]
+  :insert(stretch, side, _) = last.effect else return anchors_of(original, earlier) + [none]
   anchors_of(original, earlier)
-    + [anchor_at(history(original, earlier), last.stretch.edition, last.stretch.start, side)]
+    + [anchor_at(history(original, earlier), stretch.edition, stretch.start, side)]
 }
 
 // Each correction was made for an earlier edition, and each insertion names a frame of it. Each
 // withdrawal names earlier steps.
 pub spec fn are_in_editions(original: Range, lines: [Line]) -> Bool {
   claim if result {
-    every i, line in lines { line.stretch.edition <= i }
+    every i, line in lines { stretch_of(line).edition <= i }
   }
 
   last = lines.last() else return true
   earlier = lines[..lines.size - 1]
   are_in_editions(original, earlier)
-    and last.stretch.edition <= earlier.size
-    and last.targets.last <= earlier.size
-    and names_a_frame(last, count_seen(history(original, earlier), last.stretch.edition))
+    and stretch_of(last).edition <= earlier.size
+    and (if last.effect is :withdraw(targets) { targets.last <= earlier.size })
+    and names_a_frame(last, count_seen(history(original, earlier), stretch_of(last).edition))
 }
 
 pub spec fn names_a_frame(line: Line, length: Int) -> Bool {
-  side = side_of(line) else return true
-  if side == :before { line.stretch.start < length } else { 1 <= line.stretch.start <= length }
+  :insert(stretch, side, _) = line.effect else return true
+  if side == :before { stretch.start < length } else { 1 <= stretch.start <= length }
 }
 
 // Whatever comes later, an edition has as many frames from each step, in the same order, as the
@@ -141,6 +148,8 @@ pub proof fn no_frame_moves(original: Range, lines: [Line], edition: Step) {
   }
 
   last = lines[earlier.size]
-  timeline.editions_are_kept(before, last.stretch, :remove, lines.size)
-  undoing_later(before, earlier, last.targets.after, last.targets.last, lines.size, edition)
+  timeline.editions_are_kept(before, stretch_of(last), :remove, lines.size)
+  if last.effect is :withdraw(targets) {
+    undoing_later(before, earlier, targets.after, targets.last, lines.size, edition)
+  }
 }

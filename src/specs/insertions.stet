@@ -7,7 +7,7 @@ pub proof fn an_insertion_stays_between_its_neighbors(assembly: Assembly, step: 
 
   require 1 <= step <= assembly.lines.size, frames.get(at)?.added_at == step
 
-  spec stretch = assembly.lines[step - 1].stretch
+  spec stretch = stretch_of(assembly.lines[step - 1])
   claim count_seen(frames[..at], stretch.edition) == stretch.start
 
   staying_between(assembly.original, assembly.lines, at)
@@ -26,7 +26,8 @@ pub proof fn no_unseen_insertion_is_split(
   require 1 <= step <= assembly.lines.size, 0 <= first < at < last < frames.size
   require frames[first].added_at == step, frames[at].added_at != step, frames[last].added_at == step
 
-  claim assembly.lines.get(frames[at].added_at - 1) is some(inner) and step <= inner.stretch.edition
+  claim assembly.lines.get(frames[at].added_at - 1) is some(inner)
+    and step <= stretch_of(inner).edition
 
   splitting_only_the_seen(assembly.original, assembly.lines, step, first, at, last)
 }
@@ -57,10 +58,10 @@ pub proof fn after_is_ahead_of_before(
   spec head = assembly.lines[frames[head_at].added_at - 1]
 
   require side_of(tail) == Side.after, side_of(head) == Side.before
-  require is_beside(tail.stretch, :after, frames, first),
-    is_beside(tail.stretch, :before, frames, second)
-  require is_beside(head.stretch, :after, frames, first),
-    is_beside(head.stretch, :before, frames, second)
+  require is_beside(stretch_of(tail), :after, frames, first),
+    is_beside(stretch_of(tail), :before, frames, second)
+  require is_beside(stretch_of(head), :after, frames, first),
+    is_beside(stretch_of(head), :before, frames, second)
 
   claim tail_at < head_at
 

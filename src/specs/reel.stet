@@ -9,7 +9,7 @@ pub spec fn final_reel(assembly: Assembly) -> [Frame] {
 // The frames that were added by those of the first `count` steps that stand.
 pub spec fn inserted_count(lines: [Line], count: Int) -> Int {
   last = lines.get(count - 1) else return 0
-  inserted_count(lines, count - 1) + if stands(lines, count) { inserted_by(last.fix) } else { 0 }
+  inserted_count(lines, count - 1) + if stands(lines, count) { inserted_by(last) } else { 0 }
 }
 
 // The frames that are out of the reel, of the original and of the insertions that stand.

@@ -9,12 +9,12 @@ pub spec fn settled_by(original: Range, lines: [Line], count: Int) -> [Frame] {
   last = lines.get(count - 1) else return history(original, lines)
   before = settled_by(original, lines, count - 1)
   if not stands(lines, count) { return before }
-  match last.fix.change {
-    :replace(_, pictures) =>
-      corrected(before, last.stretch, :replace(count, pictures.first), lines.size)
-    :remove(_) if lines.any(line => is_withdrawal(line)) =>
-      corrected(before, last.stretch, :credit_removal(count), lines.size)
-    :remove(_) | :insert(_, _, _) | :withdraw(_, _) => before
+  match last.effect {
+    :replace(stretch, pictures) =>
+      corrected(before, stretch, :replace(count, pictures.first), lines.size)
+    :remove(stretch) if lines.any(line => is_withdrawal(line)) =>
+      corrected(before, stretch, :credit_removal(count), lines.size)
+    :remove(_) | :insert(_, _, _) | :withdraw(_) => before
   }
 }
 
@@ -64,8 +64,7 @@ pub spec fn is_last_removal(
 // The picture that a step has for frames[at], if it's a standing replacement that names it.
 pub spec fn picture_from(lines: [Line], step: Int, frames: [Frame], at: Int) -> Int? {
   line = try lines.get(step - 1)
-  stretch = line.stretch
-  :replace(_, pictures) = line.fix.change else return none
+  :replace(stretch, pictures) = line.effect else return none
   if not (stands(lines, step) and is_in_stretch(stretch, frames, at)) { return none }
   pictures.first + count_seen(frames[..at], stretch.edition) - stretch.start
 }
