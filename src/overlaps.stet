@@ -93,6 +93,9 @@ pub fn crossed(assembly: Assembly) -> List<Overlap> {
 // Returns the first standing removal of each run.
 fn first_removals(assembly: Assembly) -> List<Step?> {
   runs = assembly.timeline.runs
+
+  // This is only for speed. The search below suits any film, but scans the runs for each removal,
+  // and until something is withdrawn, each run still remembers its first one.
   if not assembly.has_withdrawals() {
     return runs.map(run => run.removed_at.map(step => Step(step)))
   }

@@ -247,9 +247,8 @@ pub type Action =
   | remove
   | restore  // undoes one removal, and forgets who else had removed the frames
   // These two settle who has the last word, and change no edition.
-  // gives new pictures to the frames that are in the reel
-  | replace(step: Step, first_picture: Int)
-  | credit_removal(step: Step)  // gives the last word to a removal that has already been made
+  | replace(step: Step, first_picture: Int)  // gives new pictures to those still in the reel
+  | credit_removal(step: Step)  // gives the last word to a removal that's already made
 
 // What's done to the frame that's `offset` frames into the stretch, when `step` is the latest.
 pub spec fn acted_on(frame: Frame, offset: Int, action: Action, step: Step) -> Frame {

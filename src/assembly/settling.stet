@@ -5,8 +5,10 @@ part of assembly
 pub fn Assembly.settled(self) -> Timeline {
   claim is_settled(result, self)
 
-  var settled = @timeline
+  // Crediting the removals would be right for any film, and is skipped only for speed. Until
+  // something is withdrawn, each frame still remembers its last removal.
   has_withdrawals = @has_withdrawals()
+  var settled = @timeline
   for index, line in @lines {
     invariant frames_in(settled.runs) == settled_by(@original, @lines, index)
 
