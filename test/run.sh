@@ -9,7 +9,7 @@ deliver() {
   for number in $(seq -f "$3" "$4" "$5"); do echo "$1/$2$number" > "$1/$2$number.dpx"; done
 }
 
-# The example in README.md.
+# The film of README.md's example, with another way of naming files in each delivery.
 deliver scan film. %06g 1001 1100
 rm scan/film.001050.dpx
 deliver dust d %g 1 5
