@@ -293,9 +293,9 @@ These rules are proved:
 The original count is that of `--frames`, or else from the lowest file to the highest. So without
 `--frames`, a frame that's absent from either end of the original isn't known to exist.
 
-The table's layout, the names under SUPPLIED BY, and every section between the table and the last
-line are only tested. That includes who superseded a correction, and the warnings of unseen and
-withdrawn cuts. Reading the command line and handling signals are only tested too.
+The table's layout, the names under SUPPLIED BY, and what's printed between the table and the last
+line are only tested. That includes the Withdrawn and Missing sections, who superseded a correction,
+and the warnings of unseen and withdrawn cuts. So are reading the command line and handling signals.
 
 ### Making the folder
 package.stet has to say `may edit anything` to reach the draft. So it's the rules here and in the
